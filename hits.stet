@@ -1,0 +1,18 @@
+// A pulse on one channel, from its trigger to the end of the channel's recovery.
+pub data Hit {
+  // The sample at which the shaped signal reached the threshold. A run's first sample is 0.
+  time: Size,
+  channel: Size,
+
+  // The top of the shaped pulse, in counts above the baseline.
+  height: Int,
+
+  // How many samples the channel was dead for, starting with the one at `time`.
+  length: Int,
+
+  // Another pulse came before this one was over, so `height` may have some of both.
+  has_overlap: Bool = false,
+
+  // The hit reached `longest_hit` or the end of the run, so `height` may be too low.
+  is_cut_short: Bool = false,
+}

@@ -1,0 +1,137 @@
+// The plain version, which says what the package has to find. It takes a whole run at once, one
+// channel and one sample at a time, in numbers too wide to wrap. It calls none of the package's
+// code.
+import ./hits { Hit }
+import ./settings { Settings }
+
+// The filters work in fractions of a count.
+const count = 16_384
+
+type State = settling(Int) | armed | triggered | recovering(Int)
+
+// `valley` is the lowest point since the pulse fell a threshold below its peak.
+type Pulse { time: Size, peak: Int, valley: Int? = none, has_overlap: Bool = false }
+
+pub data Trace { hits: List<Hit> = [], live: Int = 0, dead: Int = 0 }
+
+fn follow(value: Int, target: Int, shift: Int) -> Int {
+  value + (target - value).floor_div(1 << shift)
+}
+
+fn Pulse.observe(edit self, shaped: Int, threshold: Int) {
+  @peak = max(@peak, shaped)
+  if @peak - shaped >= threshold { @valley = min(@valley else shaped, shaped) }
+  if @valley is some(valley) and shaped - valley >= threshold { @has_overlap = true }
+}
+
+fn Pulse.to_hit(self, channel: Size, end: Int, is_cut_short: Bool) -> Hit {
+  height = (@peak + count / 2) / count
+  Hit { time: @time, channel, height, length: end - @time, has_overlap: @has_overlap, is_cut_short }
+}
+
+// Runs the filter and the trigger over all of one channel's samples.
+pub fn trace_channel(samples: [u16], channel: Size, counts: u16, settings: Settings) -> Trace {
+  threshold = Int(counts) * count
+  var found = Trace {}, state = State.settling(settings.settling)
+  var baseline = 0, smoothed = 0, shaped = 0, pulse = Pulse { time: 0, peak: 0 }
+  for time, sample in samples {
+    level = count * if settings.polarity == :negative { 65_535 - Int(sample) } else { Int(sample) }
+    if time == 0 { baseline = level }
+    smoothed = follow(smoothed, level - baseline, settings.shaping_shift)
+    shaped = follow(shaped, smoothed, settings.shaping_shift)
+    if state is :settling(_) | :armed {
+      baseline = follow(baseline, level, settings.baseline_shift)
+    }
+
+    if state is :armed and shaped < threshold { found.live += 1 } else { found.dead += 1 }
+    match state {
+      :settling(left) => state = if left == 1 { :armed } else { :settling(left - 1) }
+      :armed => if shaped >= threshold {
+        pulse = Pulse { time, peak: shaped }
+        state = :triggered
+      }
+      :triggered => {
+        pulse.observe(shaped, threshold)
+        if shaped < threshold / 2 { state = :recovering(settings.recovery) }
+      }
+      :recovering(left) => {
+        pulse.observe(shaped, threshold)
+        if shaped >= threshold {
+          pulse.has_overlap = true
+          state = :triggered
+        } else if left == 1 {
+          found.hits.push(pulse.to_hit(channel, time + 1, false))
+          state = :armed
+        } else {
+          state = :recovering(left - 1)
+        }
+      }
+    }
+
+    if state is :triggered | :recovering(_) and time + 1 - pulse.time == settings.longest_hit {
+      found.hits.push(pulse.to_hit(channel, time + 1, true))
+      (baseline, smoothed, shaped) = (level, 0, 0)
+      state = :settling(settings.settling)
+    }
+  }
+
+  if state is :triggered | :recovering(_) {
+    found.hits.push(pulse.to_hit(channel, samples.size, true))
+  }
+
+  found
+}
+
+// With no shaping and a baseline that hardly moves, the answers can be worked out by hand.
+const bare = Settings {
+  baseline_shift: 12,
+  shaping_shift: 0,
+  recovery: 2,
+  longest_hit: 8,
+  settling: 1,
+}
+
+fn hits_in(samples: [u16], settings: Settings = bare) -> List<Hit> {
+  trace_channel(samples, 0, 10, settings).hits
+}
+
+test "a pulse keeps its channel dead until it has fallen and the channel has recovered" {
+  expect trace_channel([100, 100, 120, 150, 108, 102, 100, 100, 100], 0, 10, bare)
+    == Trace { hits: [Hit { time: 2, channel: 0, height: 50, length: 6 }], live: 2, dead: 7 }
+}
+
+test "a pulse has to reach the threshold, in the direction of the polarity" {
+  expect hits_in([100, 109, 100, 100, 100]).is_empty()
+  expect hits_in([100, 110, 100, 100, 100]).map(hit => hit.height) == [10]
+  expect hits_in([100, 70, 100, 100, 100]).is_empty()
+
+  negative = Settings { ..bare, polarity: :negative }
+  expect hits_in([100, 70, 100, 100, 100], negative).map(hit => hit.height) == [30]
+}
+
+test "a second pulse on the tail or during recovery is an overlap, and a wiggle isn't" {
+  expect hits_in([0, 50, 30, 45, 0, 0, 0]).map(hit => hit.has_overlap) == [true]
+  expect hits_in([0, 12, 4, 12, 0, 0, 0]).map(hit => hit.has_overlap) == [true]
+  expect hits_in([0, 50, 30, 39, 0, 0, 0]).map(hit => hit.has_overlap) == [false]
+  expect hits_in([0, 50, 0, 0, 0, 50, 0, 0, 0]).map(hit => hit.has_overlap) == [false, false]
+}
+
+test "the shaper smooths away a spike of one sample, and keeps a wider pulse" {
+  shaping = Settings { ..bare, shaping_shift: 1, longest_hit: 99 }
+  expect hits_in([0, 32, 0, 0, 0, 0], shaping).is_empty()
+
+  // The stages go 16, 24, 28, 14 and 8, 16, 22, 18.
+  expect hits_in([0, 32, 32, 32, 0], shaping).map(hit => (hit.time, hit.height)) == [(2, 22)]
+}
+
+test "a slow drift doesn't trigger, and heights are measured from where it got to" {
+  drift = List.filled_by(400, i => u16(min(i / 2, 150))) + [190, 150, 150, 150]
+  expect hits_in(drift, Settings { ..bare, baseline_shift: 3 }).map(hit => hit.height) == [40]
+}
+
+test "after a step in the baseline, a channel hears pulses again" {
+  expect hits_in(List.filled(2, u16(0)) + List.filled(12, u16(500)) + [530, 500, 500, 500]) == [
+    Hit { time: 2, channel: 0, height: 500, length: 8, is_cut_short: true },
+    Hit { time: 14, channel: 0, height: 30, length: 4 },
+  ]
+}

@@ -1,0 +1,33 @@
+// What a run can be tuned by. Times are in samples, and heights are in the digitizer's counts.
+
+// How far the shaped signal has to rise above the baseline to trigger a channel.
+pub type Threshold = u16 where it >= 1
+
+// A filter's time constant is 2^shift samples. The filters keep 14 bits below a count, so at 12
+// they still settle to within a quarter of one.
+pub type Shift = Int where 0 <= it <= 12
+
+// A time that a trigger counts off in its 32-bit lane.
+pub type Span = i32 where it >= 1
+
+pub type Polarity = positive | negative
+
+pub data Settings {
+  // Which way a pulse moves the samples.
+  polarity: Polarity = :positive,
+
+  // How slowly the baseline follows the samples between pulses.
+  baseline_shift: Shift = 8,
+
+  // How much each of the shaper's two stages smooths a pulse. At 0 they pass it on unchanged.
+  shaping_shift: Shift = 2,
+
+  // How long a channel waits after a pulse has fallen, before it's armed again.
+  recovery: Span = 16,
+
+  // How long a hit may last before it's cut short, and its channel looks for a new baseline.
+  longest_hit: Span = 1024,
+
+  // How long a channel looks for its baseline, both then and at the start of a run.
+  settling: Span = 2048,
+}
