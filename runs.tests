@@ -1,0 +1,67 @@
+// Makes up runs for the tests. Times are short, so that every state and limit is reached often.
+import random { Rng }
+import ./settings { Settings, Threshold }
+
+pub data Run { thresholds: List<Threshold>, settings: Settings, streams: List<List<u16>> }
+
+fn pick(edit rng: Rng, choices: [Int]) -> Int { choices[rng.below(choices.size)] }
+
+fn any_settings(edit rng: Rng) -> Settings {
+  Settings {
+    polarity: if rng.chance(0.5) { :positive } else { :negative },
+    baseline_shift: pick(edit rng, [0, 2, 4, 6, 8, 12, 12]),
+    shaping_shift: pick(edit rng, [0, 0, 0, 1, 1, 2, 3, 12]),
+    recovery: i32(pick(edit rng, [1, 2, 5, 17])),
+    longest_hit: i32(pick(edit rng, [1, 2, 9, 20, 40, 0x7fff_ffff])),
+    settling: i32(pick(edit rng, [1, 3, 16, 25])),
+  }
+}
+
+// Noise, pulses of any height and steps in the baseline. A digitizer clips at both ends.
+fn any_stream(edit rng: Rng, frames: Size, threshold: Int, rate: F64) -> List<u16> {
+  var baseline = pick(edit rng, [0, 1000, 30_000, 65_535]), pulse = 0
+  noise = pick(edit rng, [0, 0, 1, threshold / 4])
+  List.filled_by(frames, _ => {
+    pulse = pulse * 3 / 4
+    if rng.chance(rate) {
+      size = pick(edit rng, [threshold, rng.between(1, 8 * threshold), 200_000])
+      pulse += if rng.chance(0.5) { size } else { -size }
+    }
+
+    if rng.chance(rate / 8.0) { baseline = pick(edit rng, [0, 65_535, rng.below(65_536)]) }
+    u16((baseline + pulse + rng.between(-noise, noise)).clamp(0, 65_535))
+  })
+}
+
+pub fn any_run(edit rng: Rng) -> Run {
+  channels = pick(edit rng, [1, 3, 5, 8, 31, 32, 33, 70])
+  frames = rng.below(300)
+  rate = [0.001, 0.01, 0.03, 0.3][rng.below(4)]
+  thresholds = List.filled_by(channels, _ => Threshold(pick(edit rng, [1, 9, 20, 500, 65_535])))
+  streams = thresholds.map(threshold => {
+    any_stream(edit rng, frames, threshold, if rng.chance(0.1) { 0.1 } else { rate })
+  })
+
+  Run { thresholds, settings: any_settings(edit rng), streams }
+}
+
+pub fn Run.frames(self) -> Size { @streams[0].size }
+
+// The frames from `start` up to `end`, as a digitizer would deliver them.
+pub fn Run.block(self, start: Size, end: Size) -> List<u16> {
+  channels = @streams.size
+  List.filled_by((end - start) * channels, i => @streams[i % channels][start + i / channels])
+}
+
+// The whole run, cut into blocks of any size, including empty ones.
+pub fn Run.any_blocks(self, edit rng: Rng) -> List<List<u16>> {
+  largest = pick(edit rng, [1, 7, 50, 400])
+  var blocks = List<List<u16>>(), start = 0
+  while start < @frames() {
+    end = min(start + rng.between(0, largest), @frames())
+    blocks.push(@block(start, end))
+    start = end
+  }
+
+  blocks
+}
