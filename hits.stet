@@ -15,4 +15,7 @@ pub data Hit {
 
   // The hit reached `longest_hit` or the end of the run, so `height` may be too low.
   is_cut_short: Bool = false,
+
+  // The channel was masked as noisy at `time`, so the hit is in no event.
+  is_masked: Bool = false,
 }

@@ -10,6 +10,9 @@ pub type Shift = Int where 0 <= it <= 12
 // A time that a trigger counts off in its 32-bit lane.
 pub type Span = i32 where it >= 1
 
+// Any other time.
+pub type Period = Size where it >= 1
+
 pub type Polarity = positive | negative
 
 pub data Settings {
@@ -30,4 +33,14 @@ pub data Settings {
 
   // How long a channel looks for its baseline, both then and at the start of a run.
   settling: Span = 2048,
+
+  // Channels are judged once for each period of this length.
+  review_period: Period = 1_000_000,
+
+  // A channel with more hits than this in a period is noisy, and is masked from that period's
+  // start. It's unmasked from the start of a whole period with at most half as many.
+  most_hits: Size = 200,
+
+  // A channel that has had no hit for this long is silent.
+  silent_after: Period = 2_000_000,
 }

@@ -1,0 +1,44 @@
+const limits = Settings { review_period: 100, most_hits: 4, silent_after: 150 }
+
+// Judges a period in which channel 1 has `count` hits, at its first samples.
+fn Monitor.hear(edit self, count: Size, samples: Size = 100) -> List<MaskChange> {
+  var hits =
+    List.filled_by(count, i => Hit { time: @reviewed + i, channel: 1, height: 9, length: 1 })
+  log = @review(edit hits, @reviewed + samples, limits)
+  expect hits.all(hit => hit.is_masked == (@condition(1, limits) == :noisy))
+  log
+}
+
+test "a channel is masked from the start of the period in which it passes the limit" {
+  var monitor = Monitor(2)
+  expect monitor.hear(4) == []
+  expect monitor.hear(5) == [MaskChange { time: 100, channel: 1, is_masked: true, hits: 5 }]
+  expect monitor.condition(1, limits) == :noisy
+  expect monitor.hear(50) == []
+  expect monitor.channels[1] == History { hits: 59, last_hit: 249, is_masked: true, masked: 200 }
+  expect monitor.channels[0] == History {}
+}
+
+test "a channel stays masked until a whole period has at most half the limit" {
+  var monitor = Monitor(2)
+  _ = monitor.hear(5)
+  expect monitor.hear(3) == []
+  expect monitor.hear(2) == [MaskChange { time: 200, channel: 1, is_masked: false, hits: 2 }]
+  expect monitor.condition(1, limits) == :healthy
+}
+
+test "a short last period can mask a channel, but can't unmask one" {
+  var monitor = Monitor(2)
+  expect monitor.hear(5, 10).size == 1
+  expect monitor.hear(0, 99) == []
+}
+
+test "a channel is silent once it has had no hit for long enough, and until its next one" {
+  var monitor = Monitor(2)
+  _ = monitor.hear(1, 150)
+  expect (monitor.condition(0, limits), monitor.condition(1, limits)) == (:silent, :healthy)
+  _ = monitor.hear(0, 1)
+  expect monitor.condition(1, limits) == :silent
+  _ = monitor.hear(1)
+  expect monitor.condition(1, limits) == :healthy
+}
