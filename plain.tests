@@ -82,6 +82,23 @@ pub fn trace_channel(samples: [u16], channel: Size, counts: u16, settings: Setti
   found
 }
 
+// Returns the hits of each event, given all of a run's hits in order.
+pub fn group(hits: [Hit], settings: Settings) -> List<List<Hit>> {
+  var events = List<List<Hit>>(), left = hits.filter(hit => not hit.is_masked)
+  while not left.is_empty() {
+    window_end = left[0].time + settings.window
+    channels = Set.of(left.filter(hit => hit.time < window_end).map(hit => hit.channel))
+    if channels.size >= settings.coincidence {
+      events.push(left.filter(hit => hit.time < window_end + settings.event_tail))
+      left.retain(hit => hit.time >= window_end + settings.event_tail)
+    } else {
+      _ = left.remove(0)
+    }
+  }
+
+  events
+}
+
 // With no shaping and a baseline that hardly moves, the answers can be worked out by hand.
 const bare = Settings {
   baseline_shift: 12,

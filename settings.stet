@@ -13,6 +13,7 @@ pub type Span = i32 where it >= 1
 // Any other time.
 pub type Period = Size where it >= 1
 
+pub type ChannelCount = Size where it >= 1
 pub type Polarity = positive | negative
 
 pub data Settings {
@@ -43,4 +44,13 @@ pub data Settings {
 
   // A channel that has had no hit for this long is silent.
   silent_after: Period = 2_000_000,
+
+  // A hit opens an event if this many unmasked channels, counting its own, are hit within the
+  // window that starts with it.
+  coincidence: ChannelCount = 4,
+  window: Period = 8,
+
+  // How long an event goes on taking hits after its window. Keep it at least as long as the window,
+  // so that a stray hit just before a flash can't split the flash in two.
+  event_tail: Size = 24,
 }
