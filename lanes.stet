@@ -163,7 +163,7 @@ fn Group.leave_hit(edit self, lane: Lane32, level: i32, settings: Settings) {
   @shaped[lane] = 0
 }
 
-// Adds the hits that are still going on when a run ends.
+// Adds the hits that are still going on just before the sample `end`, as cut short.
 pub fn Group.add_open_hits(self, end: Size, edit hits: List<Hit>) {
   for lane in 0..width {
     if @state[lane] >= triggered { hits.push(@hit(lane, end)) }

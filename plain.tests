@@ -1,6 +1,7 @@
 // The plain version, which says what the package has to find. It takes a whole run at once, one
 // channel and one sample at a time, in numbers too wide to wrap. It calls none of the package's
 // code.
+import ./health { Condition, MaskChange }
 import ./hits { Hit }
 import ./settings { Settings }
 
@@ -80,6 +81,36 @@ pub fn trace_channel(samples: [u16], channel: Size, counts: u16, settings: Setti
   }
 
   found
+}
+
+pub data Verdict { hits: List<Hit>, log: List<MaskChange>, masked: Int, condition: Condition }
+
+// Judges a channel by all of its hits in a run of `total` samples.
+pub fn judge(hits: [Hit], channel: Size, total: Size, settings: Settings) -> Verdict {
+  var verdict = Verdict { hits: [], log: [], masked: 0, condition: :healthy }, is_masked = false
+  for index in 0..total.ceil_div(settings.review_period) {
+    start = index * settings.review_period
+    end = start + settings.review_period
+    inside = hits.filter(hit => start <= hit.time < end)
+    changes = if is_masked {
+      end <= total and 2 * inside.size <= settings.most_hits
+    } else {
+      inside.size > settings.most_hits
+    }
+
+    if changes {
+      is_masked = not is_masked
+      verdict.log.push(MaskChange { time: start, channel, is_masked, hits: inside.size })
+    }
+
+    for hit in inside { verdict.hits.push(Hit { ..hit, is_masked }) }
+    if is_masked { verdict.masked += min(end, total) - start }
+  }
+
+  lately = total - settings.silent_after
+  if lately >= 0 and not hits.any(hit => hit.time >= lately) { verdict.condition = :silent }
+  if is_masked { verdict.condition = :noisy }
+  verdict
 }
 
 // Returns the hits of each event, given all of a run's hits in order.

@@ -14,6 +14,12 @@ fn any_settings(edit rng: Rng) -> Settings {
     recovery: i32(pick(edit rng, [1, 2, 5, 17])),
     longest_hit: i32(pick(edit rng, [1, 2, 9, 20, 40, 0x7fff_ffff])),
     settling: i32(pick(edit rng, [1, 3, 16, 25])),
+    review_period: pick(edit rng, [1, 10, 32, 50, 50, 1000]),
+    most_hits: pick(edit rng, [0, 1, 1, 2, 4, 100]),
+    silent_after: pick(edit rng, [1, 30, 100]),
+    coincidence: rng.between(1, 3),
+    window: pick(edit rng, [1, 4, 12, 60]),
+    event_tail: pick(edit rng, [0, 4, 30]),
   }
 }
 

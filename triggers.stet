@@ -55,9 +55,11 @@ pub fn Triggers.scan(edit self, block: [u16], edit hits: List<Hit>) {
   @time += total
 }
 
-// Adds the hits that are still going on, as cut short.
-pub fn Triggers.add_open_hits(self, edit hits: List<Hit>) {
+// The hits that are still going on, as they would be if the run ended now.
+pub fn Triggers.open_hits(self) -> List<Hit> {
+  var hits = List<Hit>()
   for group in @groups { group.add_open_hits(@time, edit hits) }
+  hits
 }
 
 // How many of a channel's samples came while it was settling or in a hit.

@@ -5,7 +5,7 @@ import ./runs { Run }
 fn expect_plain_answers(run: Run, blocks: [List<u16>]) {
   var triggers = Triggers(run.thresholds, run.settings), hits = List<Hit>()
   for block in blocks { triggers.scan(block, edit hits) }
-  triggers.add_open_hits(edit hits)
+  hits.append(triggers.open_hits())
 
   expect triggers.time == run.frames()
   expect hits.all(hit => hit.channel < run.streams.size)
