@@ -8,6 +8,9 @@ import ./settings { Settings, Threshold }
 // A group's samples for one moment fill a cache line.
 pub const width = 32
 
+// All groups take this many frames before any takes more, so a block is read nearly in order.
+pub const tile_frames = 16
+
 // Levels are in fractions of a count, and stay below 2^30. A filter only ever moves toward its
 // input, so each is within 2^30 of 0 and their differences fit a lane. No `+%` or `-%` here wraps.
 const fraction_bits = 14
@@ -77,9 +80,12 @@ pub simd fn Group.scan(edit self, tile: Tile, settings: Settings, edit hits: Lis
     for lane in 0..width { @baseline[lane] = level_of(tile.samples[lane], flip) }
   }
 
+  if @scan_if_quiet(tile, settings) { return }
+
   var dead: Row = [0; width]
   for frame in 0..Int(tile.frames) {
     samples = tile.samples[frame * tile.stride..][..width]
+    tile.samples.prefetch((frame + tile_frames) * tile.stride)
     var ended = @step(samples, settings, edit dead)
     while ended != 0 {
       lane = Lane32(masks.first_set_bit(ended))
@@ -90,6 +96,34 @@ pub simd fn Group.scan(edit self, tile: Tile, settings: Settings, edit hits: Lis
   }
 
   for lane in 0..width { @dead[lane] +%= Int(dead[lane]) }
+}
+
+// Nearly always, every lane is armed and stays so for a whole tile. Then only the filters have to
+// run, and they fit in registers. Otherwise this changes nothing, and returns false.
+inline fn Group.scan_if_quiet(edit self, tile: Tile, settings: Settings) -> Bool {
+  if masks.bitmask_x32(k => @state[k] != armed) != 0 { return false }
+
+  Settings { baseline_shift, shaping_shift, .. } = settings
+  flip = flip_for(settings)
+  var baseline = @baseline, smoothed = @smoothed, shaped = @shaped, highest: Row = [0; width]
+  var at: Size = 0
+  for _ in 0..Int(tile.frames) {
+    samples = tile.samples[at..at + width]
+    tile.samples.prefetch(at + tile_frames * tile.stride)
+    for k in 0..width {
+      level = level_of(samples[k], flip)
+      smoothed[k] = follow(smoothed[k], level -% baseline[k], shaping_shift)
+      shaped[k] = follow(shaped[k], smoothed[k], shaping_shift)
+      baseline[k] = follow(baseline[k], level, baseline_shift)
+      highest[k] = max(highest[k], shaped[k])
+    }
+
+    at += tile.stride
+  }
+
+  if masks.bitmask_x32(k => highest[k] >= @threshold[k]) != 0 { return false }
+  (@baseline, @smoothed, @shaped) = (baseline, smoothed, shaped)
+  true
 }
 
 // Takes every lane through one sample, and returns a bit for each lane whose hit has ended. Every

@@ -1,10 +1,7 @@
 // Runs every channel's trigger over a stream of blocks, by dealing them out to groups of lanes.
 import ./hits { Hit }
-import ./lanes { Group, Tile, width }
+import ./lanes { Group, Tile, tile_frames, width }
 import ./settings { Settings, Threshold }
-
-// All groups take this many frames before any takes more, so a block is read nearly in order.
-const tile_frames = 16
 
 pub type Triggers {
   settings: Settings,

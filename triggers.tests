@@ -1,6 +1,8 @@
 import random
+import ./demo/tank { Tank }
 import ./plain
 import ./runs { Run }
+import ./settings { Polarity }
 
 fn expect_plain_answers(run: Run, blocks: [List<u16>]) {
   var triggers = Triggers(run.thresholds, run.settings), hits = List<Hit>()
@@ -55,4 +57,33 @@ test "swings over the digitizer's whole range don't wrap a lane" {
   thresholds = List.filled(8, Threshold(each(1, 40_000, 65_535)))
   run = Run { thresholds, settings, streams }
   expect_plain_answers(run, [run.block(0, 100)])
+}
+
+// Generated runs are short and busy. This one spends most of its time on the path for quiet tiles.
+test "hundreds of mostly quiet channels match the plain version" {
+  set_time_limit(120s)
+
+  var sensors = Tank(300, 0.000_3)
+  blocks = List.filled_by(20, index => {
+    if index % 8 == 7 { sensors.flash(0.5) }
+    sensors.read(499)
+  })
+
+  streams = List.filled_by(300, channel => {
+    blocks.flat_map(block => List.filled_by(499, frame => block[frame * 300 + channel]))
+  })
+
+  thresholds = List.filled_by(300, channel => Threshold(10 + channel % 90))
+  expect_plain_answers(Run { thresholds, settings: Settings {}, streams }, blocks)
+}
+
+test "a pulse that just reaches the threshold is seen at any sample of a quiet tile" {
+  (at, polarity) = (each(16..48), each(Polarity.all))
+  top: u16 = if polarity == :positive { 120 } else { 80 }
+  stream = List.filled_by(60, time => if time == at { top } else { 100 })
+  settings = Settings { polarity, shaping_shift: 0, settling: 1 }
+  expect plain.trace_channel(stream, 0, 20, settings).hits.map(hit => hit.time) == [at]
+
+  run = Run { thresholds: [20], settings, streams: [stream] }
+  expect_plain_answers(run, [stream])
 }
