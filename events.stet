@@ -16,6 +16,8 @@ pub fn Builder.new(channels: Size) -> Builder { Builder { channels } }
 
 // Takes the next hits, in order. Masked ones stop here, so they count toward nothing.
 pub fn Builder.add(edit self, hits: [Hit]) {
+  claim @waiting == old @waiting + hits.filter(hit => not hit.is_masked)
+
   for hit in hits {
     if not hit.is_masked { @waiting.push(hit) }
   }

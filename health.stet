@@ -50,9 +50,42 @@ pub fn Monitor.review(
   settings: Settings,
 ) -> List<MaskChange> {
   require end >= @reviewed
+  claim @reviewed == end and @channels.size == old @channels.size
+
+  // A channel with too many hits is masked, and no other channel gains a mask.
+  claim every channel, history in @channels {
+    if (old hits).count(hit => hit.channel == channel) > settings.most_hits {
+      history.is_masked
+    } else {
+      not history.is_masked or (old @channels)[channel].is_masked
+    }
+  }
+
+  // The log has every change, and nothing else.
+  claim every channel, history in @channels {
+    history.is_masked == (old @channels)[channel].is_masked
+      or result.any(entry => entry.channel == channel)
+  }
+
+  claim every entry in result {
+    entry.time == old @reviewed
+      and entry.channel < @channels.size
+      and entry.is_masked == @channels[entry.channel].is_masked
+      and entry.is_masked != (old @channels)[entry.channel].is_masked
+  }
+
+  // A hit is marked exactly if its channel is masked, and is otherwise left alone.
+  claim every index, hit in hits {
+    hit.channel < @channels.size
+      and hit == Hit { ..(old hits)[index], is_masked: @channels[hit.channel].is_masked }
+  }
 
   var counts = List.filled(@channels.size, Size(0))
-  for hit in hits {
+  for at, hit in hits {
+    invariant every channel, count in counts {
+      count == hits[..at].count(each => each.channel == channel)
+    }
+
     counts[hit.channel] += 1
     @channels[hit.channel].last_hit = hit.time
   }

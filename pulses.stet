@@ -11,17 +11,14 @@ import ./hits
 import ./settings
 import ./triggers { Triggers }
 
-pub type ChannelCount = settings.ChannelCount
-
-pub type Period = settings.Period
-
-pub type Span = settings.Span
-
-pub type Shift = settings.Shift
-
 pub type Settings = settings.Settings
 pub type Polarity = settings.Polarity
 pub type Threshold = settings.Threshold
+pub type Shift = settings.Shift
+pub type Span = settings.Span
+pub type Period = settings.Period
+pub type ChannelCount = settings.ChannelCount
+
 pub type Hit = hits.Hit
 pub type Event = events.Event
 pub type MaskChange = health.MaskChange
@@ -91,6 +88,9 @@ pub fn Detector.samples(self) -> Size { @triggers.time }
 // Takes the next block, which is any number of frames. A frame has one sample from each channel, in
 // the channels' order. A review period's findings are returned as soon as its last hit has ended.
 pub fn Detector.push(edit self, block: [u16]) -> Findings fails Problem {
+  claim fails == (old @is_finished or block.size % old @triggers.channels != 0)
+  claim if fails { identical(self, old self) } else { logs_changes(old @monitor, @monitor, result) }
+
   if @is_finished { fail Problem.finished }
   if block.size % @triggers.channels != 0 { fail Problem.partial_frame }
 
@@ -103,6 +103,9 @@ pub fn Detector.push(edit self, block: [u16]) -> Findings fails Problem {
 
 // Ends the run, and returns all that was still held back. Hits that are going on are cut short.
 pub fn Detector.finish(edit self) -> Findings fails Problem {
+  claim fails == old @is_finished
+  claim if fails { identical(self, old self) } else { logs_changes(old @monitor, @monitor, result) }
+
   if @is_finished { fail Problem.finished }
 
   @is_finished = true
@@ -113,11 +116,16 @@ pub fn Detector.finish(edit self) -> Findings fails Problem {
 // Judges the periods up to `until`. Only then do their hits go on to form events, so that the burst
 // that gets a channel masked is kept out of them too.
 fn Detector.release(edit self, until: Size) -> Findings {
+  claim logs_changes(old @monitor, @monitor, result)
+
   var found = Findings {}
   @unjudged.sort_by_int(hit => hit.time * @triggers.channels + hit.channel)
 
   var judged: Size = 0
   while @monitor.reviewed < until {
+    invariant logs_changes(old @monitor, @monitor, found)
+    decreases until - @monitor.reviewed
+
     end = min(@monitor.reviewed + @settings.review_period, until)
     next = judged + @unjudged[judged..].partition_point(hit => hit.time < end)
     found.mask_log.append(@monitor.review(edit @unjudged[judged..next], end, @settings))
@@ -131,8 +139,21 @@ fn Detector.release(edit self, until: Size) -> Findings {
   found
 }
 
+// Each channel whose mask differs has an entry in the log that says so.
+spec fn logs_changes(before: health.Monitor, after: health.Monitor, found: Findings) -> Bool {
+  after.channels.size == before.channels.size and every channel, history in after.channels {
+    history.is_masked == before.channels[channel].is_masked
+      or found.mask_log.any(
+        entry => entry.channel == channel and entry.is_masked == history.is_masked
+      )
+  }
+}
+
 // A report on each channel, in order. It can be asked for during a run or after it.
 pub fn Detector.channels(self) -> List<ChannelReport> {
+  claim result.size == @triggers.channels
+  claim every report in result { report.live + report.dead == @samples() }
+
   List.filled_by(@triggers.channels, channel => {
     dead = @triggers.dead(channel)
     history = @monitor.channels[channel]
