@@ -98,7 +98,8 @@ pub fn Detector.push(edit self, block: [u16]) -> Findings fails Problem {
   if @samples() - @monitor.reviewed < @settings.review_period { return Findings {} }
 
   complete = @triggers.open_hits().map(hit => hit.time).min() else @samples()
-  @release(complete - complete % @settings.review_period)
+  until = complete - complete % @settings.review_period
+  if until > @monitor.reviewed { @release(until) } else { Findings {} }
 }
 
 // Ends the run, and returns all that was still held back. Hits that are going on are cut short.
