@@ -18,5 +18,21 @@ SPEC.md is a brief, so these were decided here.
 3. Each channel's live and dead samples add up to the total.
 4. A channel that's masked as noisy never helps form an event.
 5. Every masking is logged, and so is every unmasking.
-6. No flash is missed or counted twice: when enough unmasked channels are hit together there's an
-   event, and no hit is in two events.
+6. No flash goes unseen: when enough unmasked channels are hit together, there's an event at that
+   time, and no hit is in two events.
+
+## Other rules
+- A channel is dead for its first `settling` samples, while it finds its baseline.
+- The sample that triggers a channel counts as dead, as does the rest of the hit.
+- A hit that lasts for `longest_hit` samples is cut short. Its channel then takes the latest sample
+  as its baseline and settles again, so a step in the baseline can't leave it triggered for good.
+- An overlap is a fall of a threshold from the peak and then a rise of a threshold, or a new trigger
+  during recovery. Two pulses that are closer than that look like one larger pulse.
+- A height is that of the shaped pulse, to the nearest count. A short pulse's raw peak is higher.
+  Nothing warns that the digitizer clipped.
+- A hit belongs to the review period in which it triggered, and that period's mask applies to it.
+- A run's last, short period has the same limit on hits as a whole one, and never unmasks a channel.
+- A silent channel isn't masked. A channel that's both masked and silent is reported as noisy.
+- A flash that comes as an event's tail is ending is divided: that event takes the hits that came
+  in time, and the rest need a coincidence of their own.
+- A detector with fewer channels than `coincidence` finds hits, but no events.
