@@ -113,3 +113,69 @@ test "a refused call changes nothing" {
   expect detector.finish() fails :finished
   expect detector.samples() == 0 and detector.misbehaving().is_empty()
 }
+
+// A flat signal, except that each `(level, time)` sets the eight samples from `time` to `level`.
+fn flat_with(pulses: [(u16, Int)], flat: u16 = 1000) -> List<u16> {
+  var stream = List.filled(4500, flat)
+  for (level, time) in pulses { stream[time..][..8].fill(level) }
+  stream
+}
+
+// Plays one channel, with a threshold of 20. Returns its hits, and its live and dead samples.
+fn hear(stream: [u16], settings: Settings = Settings {}) -> plain.Trace {
+  var detector = Detector([20], settings), found = detector.push(stream)
+  found.add(detector.finish())
+  report = detector.channels()[0]
+  plain.Trace { hits: found.hits, live: report.live, dead: report.dead }
+}
+
+const faint = Hit { time: 3202, channel: 0, height: 70, length: 35 }
+const bright = Hit { time: 3000, channel: 0, height: 27_986, length: 61 }
+
+test "a small pulse by itself" {
+  expect hear(flat_with([(1100, 3200)])) == plain.Trace { hits: [faint], live: 2417, dead: 2083 }
+}
+
+test "a small pulse after a large one keeps its time and its height" {
+  expect hear(flat_with([(17_000, 3000), (1100, 3200)])).hits
+    == [Hit { time: 3000, channel: 0, height: 11_195, length: 57 }, faint]
+}
+
+test "a small pulse after a very large one is found, in either polarity" {
+  expected = plain.Trace { hits: [bright, faint], live: 2356, dead: 2144 }
+  expect hear(flat_with([(41_000, 3000), (1100, 3200)])) == expected
+
+  dips = flat_with([(20_000, 3000), (59_900, 3200)], 60_000)
+  expect hear(dips, Settings { polarity: :negative }) == expected
+}
+
+test "a bright flash and then a faint one are two events, with blocks cut inside both" {
+  run = Run {
+    thresholds: List.filled(4, Threshold(20)),
+    settings: Settings {},
+    streams: List.filled(4, flat_with([(41_000, 3000), (1100, 3200)])),
+  }
+
+  var detector = Detector(run.thresholds), found = Findings {}
+  for (start, end) in [(0, 3000), (3000, 3001), (3001, 3203), (3203, 4500)] {
+    found.add(detector.push(run.block(start, end)))
+  }
+
+  found.add(detector.finish())
+  expect found.events.map(event => event.time) == [3000, 3202]
+  expect found.events.map(event => event.hits)
+    == [bright, faint].map(hit => List.filled_by(4, channel => Hit { ..hit, channel }))
+}
+
+test "a slow drift doesn't trigger" {
+  expect hear(List.filled_by(4500, time => u16(1000 + max(time - 2500, 0) / 50))).hits == []
+}
+
+test "a step is cut short, and heights are then counted from the new level" {
+  var stream = List.filled(3000, u16(1000)) + List.filled(4000, u16(1500))
+  stream[6500..][..8].fill(1600)
+  expect hear(stream).hits == [
+    Hit { time: 3000, channel: 0, height: 500, length: 1024, is_cut_short: true },
+    Hit { ..faint, time: 6502 },
+  ]
+}
