@@ -131,6 +131,9 @@ inline fn Group.scan_if_quiet(edit self, tile: Tile, settings: Settings) -> Bool
 inline fn Group.step(edit self, samples: [u16], settings: Settings, edit dead: Row) -> u64 {
   require samples.size == width
 
+  // No sample of a hit, from its first to its last, moves the baseline.
+  claim every k in 0..width { @state[k] < triggered or @baseline[k] == (old @baseline)[k] }
+
   Settings { baseline_shift, shaping_shift, recovery, longest_hit, .. } = settings
   flip = flip_for(settings)
   for k in 0..width {

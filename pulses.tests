@@ -179,3 +179,40 @@ test "a step is cut short, and heights are then counted from the new level" {
     Hit { ..faint, time: 6502 },
   ]
 }
+
+// A pulse of any height that the digitizer can take, above a level of 1,000. It rises for up to 16
+// samples, stays for up to `longest_top`, and ends at once or with a tail of under 200 samples.
+fn any_pulse(edit rng: random.Rng, longest_top: Size) -> List<Int> {
+  (height, rise) = (rng.between(200, 64_535 >> rng.below(8)), rng.between(1, 16))
+  var pulse = List.filled_by(rise, i => height * (i + 1) / rise)
+  pulse.grow_by(rng.between(0, longest_top), height)
+
+  kept = rng.below(16)
+  while pulse[pulse.size - 1] > 0 { pulse.push(pulse[pulse.size - 1] * kept / 16) }
+  pulse
+}
+
+// The samples that a digitizer of this polarity gives for a signal.
+fn digitize(signal: [Int], polarity: Polarity) -> List<u16> {
+  signal.map(level => u16(if polarity == :positive { 1000 + level } else { 64_535 - level }))
+}
+
+// The start of a pulse's rise and the end of its tail are outside its hit, so the baseline follows
+// them. They're near or below the threshold, and are worth under a count, whatever its height.
+test "no earlier hit changes how a small pulse reads, whatever its size or shape" (seed: u64) {
+  var rng = random.new(seed)
+  settings = Settings { polarity: Polarity.all[rng.below(2)], settling: 16 }
+  before = List.filled(rng.between(16, 48), 0)
+    + any_pulse(edit rng, 40)
+    + List.filled(rng.between(100, 300), 0)
+
+  signal = before + List.filled(8, 100) + List.filled(60, 0)
+  run = Run { thresholds: [20], settings, streams: [digitize(signal, settings.polarity)] }
+  var detector = Detector(run.thresholds, settings), found = Findings {}
+  for block in run.any_blocks(edit rng) { found.add(detector.push(block)) }
+  found.add(detector.finish())
+
+  expect found.hits.size == 2
+  expect found.hits[1].time == before.size + 2
+  expect 69 <= found.hits[1].height <= 70
+}
