@@ -11,6 +11,9 @@ SPEC.md is a brief, so these were decided here.
   crew can look at them afterward.
 - **Is a masked channel listening?** Its trigger keeps running, so its samples still count as live
   or dead. The time that it spent masked is reported beside those.
+- **Where does a channel start afresh from, after a hit that's cut short?** From that hit's last
+  sample. It's the one exception to rule 7: the old baseline is thrown away, and that sample is only
+  a first guess at the new one, which settling then corrects.
 
 ## Rules that must always hold
 1. The hits are exactly those that a plain version finds, one channel and one sample at a time.
@@ -20,6 +23,8 @@ SPEC.md is a brief, so these were decided here.
 5. Every masking is logged, and so is every unmasking.
 6. No flash goes unseen: when enough unmasked channels are hit together, there's an event at that
    time, and no hit is in two events.
+7. Nothing in a hit, from its first sample to its last, counts toward the channel's baseline. A hit
+   that's cut short still makes its channel start afresh.
 
 ## Other rules
 - A channel is dead for its first `settling` samples, while it finds its baseline.

@@ -73,6 +73,9 @@ is built like the demo, times 500 channels on one core. On a shared Xeon it gave
 | One in 100 | 0.6 | 0.3 |
 
 ## What's proved
+- The trigger's step leaves a channel's baseline alone for each sample of a hit, including the one
+  that triggers it. That the code around the step does too, unless the hit is cut short, is only
+  tested.
 - A review masks every channel that has too many hits among those that it's given, adds no other
   mask, and marks each of those hits exactly if its channel is masked.
 - No hit that's marked as masked is in an event, or among the hits that events are built from.

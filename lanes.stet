@@ -141,7 +141,6 @@ inline fn Group.step(edit self, samples: [u16], settings: Settings, edit dead: R
     level = level_of(samples[k], flip)
     smoothed = follow(@smoothed[k], level -% baseline, shaping_shift)
     shaped = follow(@shaped[k], smoothed, shaping_shift)
-    @baseline[k] = if was < triggered { follow(baseline, level, baseline_shift) } else { baseline }
     @smoothed[k] = smoothed
     @shaped[k] = shaped
 
@@ -165,6 +164,10 @@ inline fn Group.step(edit self, samples: [u16], settings: Settings, edit dead: R
     state = if (was != settling) & is_over { triggered } else { state }
     dead[k] +%= if state == armed { 0 } else { 1 }
     state = if (was == settling) & (countdown == 0) { armed } else { state }
+
+    // The new state decides this, since the sample that triggers is already part of the hit.
+    followed = follow(baseline, level, baseline_shift)
+    @baseline[k] = if state < triggered { followed } else { baseline }
 
     is_in_hit = (state == triggered) | (state == recovering)
     @state[k] = if is_in_hit & (length == longest_hit) { cut_short } else { state }

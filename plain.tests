@@ -40,9 +40,8 @@ pub fn trace_channel(samples: [u16], channel: Size, counts: u16, settings: Setti
     if time == 0 { baseline = level }
     smoothed = follow(smoothed, level - baseline, settings.shaping_shift)
     shaped = follow(shaped, smoothed, settings.shaping_shift)
-    if state is :settling(_) | :armed {
-      baseline = follow(baseline, level, settings.baseline_shift)
-    }
+    is_in_hit = state is :triggered | :recovering(_) or (state is :armed and shaped >= threshold)
+    if not is_in_hit { baseline = follow(baseline, level, settings.baseline_shift) }
 
     if state is :armed and shaped < threshold { found.live += 1 } else { found.dead += 1 }
     match state {
