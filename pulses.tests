@@ -216,3 +216,15 @@ test "no earlier hit changes how a small pulse reads, whatever its size or shape
   expect found.hits[1].time == before.size + 2
   expect 69 <= found.hits[1].height <= 70
 }
+
+// The large pulse comes during settling, or just as that ends, or is cut short and goes on. Each
+// time the baseline follows what isn't in a hit, and is still far too high when settling is over.
+test "a channel that a large pulse has left deaf isn't reported as live" {
+  (start, length, missed) = each((1950, 8, 2150), (2040, 8, 2240), (3000, 2000, 6100))
+  var stream = List.filled(12_000, u16(1000))
+  stream[start..][..length].fill(41_000)
+  for time in [missed, 11_000] { stream[time..][..8].fill(1100) }
+
+  expect hear(stream).hits.filter(hit => hit.time >= missed) == [Hit { ..faint, time: 11_002 }]
+  expect hear(stream[..missed + 8]).live == hear(stream[..missed]).live
+}
