@@ -228,3 +228,36 @@ test "a channel that a large pulse has left deaf isn't reported as live" {
   expect hear(stream).hits.filter(hit => hit.time >= missed) == [Hit { ..faint, time: 11_002 }]
   expect hear(stream[..missed + 8]).live == hear(stream[..missed]).live
 }
+
+// Plays a large pulse, which may come during settling or be long enough to be cut short. At every
+// eighth sample, a copy of the detector is given a probe, whose shaped height is just over two
+// thresholds.
+test "wherever a channel is reported as live, it would have heard a pulse" (seed: u64) {
+  var rng = random.new(seed)
+  (shaping_shift, probe) = [(0, 42), (2, 60), (4, 400)][rng.below(3)]
+  settings = Settings {
+    polarity: Polarity.all[rng.below(2)],
+    shaping_shift,
+    longest_hit: i32(rng.between(1, 200)),
+    settling: i32(rng.between(1, 200)),
+  }
+
+  pulse = any_pulse(edit rng, [8, 500][rng.below(2)])
+  signal = List.filled(rng.below(250), 0) + pulse + List.filled(2500, 0)
+  var detector = Detector([20], settings), is_live = false
+  for chunk in signal.chunks(8) {
+    var probed = copy detector
+    (time, live) = (detector.samples(), detector.channels()[0].live)
+    _ = detector.push(digitize(chunk, settings.polarity))
+    is_live = detector.channels()[0].live - live == chunk.size
+
+    // The digitizer may have no room for a probe on top of the pulse.
+    if is_live and chunk.size == 8 and chunk.all(level => level + probe <= 64_535) {
+      _ = probed.push(digitize(chunk.map(level => level + probe), settings.polarity))
+      expect probed.finish().hits.any(hit => hit.time >= time)
+    }
+  }
+
+  // It isn't enough to call the channel dead for good.
+  expect is_live
+}
