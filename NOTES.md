@@ -14,6 +14,13 @@ SPEC.md is a brief, so these were decided here.
 - **Where does a channel start afresh from, after a hit that's cut short?** From that hit's last
   sample. It's the one exception to rule 7: the old baseline is thrown away, and that sample is only
   a first guess at the new one, which settling then corrects.
+- **What about a large pulse that isn't in a hit?** One that comes during settling, or goes on after
+  its hit is cut short, does raise the baseline, and small pulses are missed or read low until that
+  wears off. Rule 8 is kept by counting that time as dead. Hearing those pulses would take a change
+  to how the baseline follows the signal outside hits.
+- **Is a channel live while its digitizer is stuck at the top of its range?** It is once it has
+  settled there, as after any step, since the package isn't told where that range ends. It has no
+  hits, so it's soon reported as silent.
 
 ## Rules that must always hold
 1. The hits are exactly those that a plain version finds, one channel and one sample at a time.
@@ -25,10 +32,15 @@ SPEC.md is a brief, so these were decided here.
    time, and no hit is in two events.
 7. Nothing in a hit, from its first sample to its last, counts toward the channel's baseline. A hit
    that's cut short still makes its channel start afresh.
+8. However large a pulse is, it doesn't leave its channel deaf while that channel is reported as
+   live.
 
 ## Other rules
 - A channel is dead for its first `settling` samples, while it finds its baseline.
 - The sample that triggers a channel counts as dead, as does the rest of the hit.
+- A channel is deaf, and counts as dead, while its shaped signal is a threshold or more below its
+  baseline, whether a pulse, a dip or a step down put it there. A large enough pulse still triggers
+  it. So a live channel may need up to twice its threshold.
 - A hit that lasts for `longest_hit` samples is cut short. Its channel then takes the latest sample
   as its baseline and settles again, so a step in the baseline can't leave it triggered for good.
 - An overlap is a fall of a threshold from the peak and then a rise of a threshold, or a new trigger

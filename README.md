@@ -57,6 +57,8 @@ sooner.
 2. **Trigger.** An *armed* channel is *triggered* when the shaped signal reaches its threshold. It's
    *recovering* once that falls below half the threshold, and armed again `recovery` samples later.
    A second pulse in that time is part of the same hit, which gets an overlap warning.
+   A channel is *live* while it's armed and its shaped signal is within a threshold of the baseline.
+   Further below than that it would miss pulses, so it counts as dead.
 3. **Review.** A channel with more than `most_hits` hits in a period is masked for that whole
    period, and until it calms down. One with no hit for `silent_after` samples is silent.
 4. **Events.** Unmasked hits on `coincidence` different channels within a `window` make an event,
@@ -94,6 +96,10 @@ samples, mask log, conditions and events. That's the only check on:
 - handing each hit to the right review, and on to the event builder
 - when a channel is unmasked or called silent
 - which hits make up an event, and that no hit is in two
+
+Two generated tests don't use the plain version. In one, a small pulse has to read the same, to
+within a count, after a hit of any height. In the other, a pulse of just over twice the threshold
+has to be heard wherever the channel is reported as live, around a large pulse at any time.
 
 test/full_size.stet runs 1.25 billion samples at the default settings. Indexes and sums that aren't
 proved safe are checked at run time, apart from the lanes' arithmetic.

@@ -66,6 +66,8 @@ inline fn flip_for(settings: Settings) -> u16 {
 
 inline fn level_of(sample: u16, flip: u16) -> i32 { i32(sample ^ flip) << fraction_bits }
 
+inline fn magnitude(value: i32) -> i32 { max(value, 0 -% value) }
+
 // One step of a recursive low-pass filter.
 inline fn follow(value: i32, target: i32, shift: Lane32) -> i32 {
   value +% ((target -% value) >> shift)
@@ -98,14 +100,14 @@ pub simd fn Group.scan(edit self, tile: Tile, settings: Settings, edit hits: Lis
   for lane in 0..width { @dead[lane] +%= Int(dead[lane]) }
 }
 
-// Nearly always, every lane is armed and stays so for a whole tile. Then only the filters have to
+// Nearly always, every lane is live and stays so for a whole tile. Then only the filters have to
 // run, and they fit in registers. Otherwise this changes nothing, and returns false.
 inline fn Group.scan_if_quiet(edit self, tile: Tile, settings: Settings) -> Bool {
   if masks.bitmask_x32(k => @state[k] != armed) != 0 { return false }
 
   Settings { baseline_shift, shaping_shift, .. } = settings
   flip = flip_for(settings)
-  var baseline = @baseline, smoothed = @smoothed, shaped = @shaped, highest: Row = [0; width]
+  var baseline = @baseline, smoothed = @smoothed, shaped = @shaped, farthest: Row = [0; width]
   var at: Size = 0
   for _ in 0..Int(tile.frames) {
     samples = tile.samples[at..at + width]
@@ -115,13 +117,13 @@ inline fn Group.scan_if_quiet(edit self, tile: Tile, settings: Settings) -> Bool
       smoothed[k] = follow(smoothed[k], level -% baseline[k], shaping_shift)
       shaped[k] = follow(shaped[k], smoothed[k], shaping_shift)
       baseline[k] = follow(baseline[k], level, baseline_shift)
-      highest[k] = max(highest[k], shaped[k])
+      farthest[k] = max(farthest[k], magnitude(shaped[k]))
     }
 
     at += tile.stride
   }
 
-  if masks.bitmask_x32(k => highest[k] >= @threshold[k]) != 0 { return false }
+  if masks.bitmask_x32(k => farthest[k] >= @threshold[k]) != 0 { return false }
   (@baseline, @smoothed, @shaped) = (baseline, smoothed, shaped)
   true
 }
@@ -162,7 +164,9 @@ inline fn Group.step(edit self, samples: [u16], settings: Settings, edit dead: R
     state = if (was == triggered) & (shaped < threshold >> 1) { recovering } else { state }
     state = if (was == recovering) & (countdown == 0) { recovered } else { state }
     state = if (was != settling) & is_over { triggered } else { state }
-    dead[k] +%= if state == armed { 0 } else { 1 }
+
+    // An armed lane is deaf, and so dead, while its signal is a threshold below its baseline.
+    dead[k] +%= if (state == armed) & (magnitude(shaped) < threshold) { 0 } else { 1 }
     state = if (was == settling) & (countdown == 0) { armed } else { state }
 
     // The new state decides this, since the sample that triggers is already part of the hit.

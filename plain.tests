@@ -43,7 +43,8 @@ pub fn trace_channel(samples: [u16], channel: Size, counts: u16, settings: Setti
     is_in_hit = state is :triggered | :recovering(_) or (state is :armed and shaped >= threshold)
     if not is_in_hit { baseline = follow(baseline, level, settings.baseline_shift) }
 
-    if state is :armed and shaped < threshold { found.live += 1 } else { found.dead += 1 }
+    is_live = state is :armed and -threshold < shaped < threshold
+    if is_live { found.live += 1 } else { found.dead += 1 }
     match state {
       :settling(left) => state = if left == 1 { :armed } else { :settling(left - 1) }
       :armed => if shaped >= threshold {

@@ -47,7 +47,8 @@ pub data Findings {
 pub data ChannelReport {
   channel: Size,
 
-  // The samples that the channel listened to, and those it spent settling or in a hit.
+  // The samples that the channel listened to, and those it spent settling, in a hit, or deaf
+  // because its signal was a threshold or more below its baseline.
   live: Int,
   dead: Int,
 

@@ -59,7 +59,7 @@ pub fn Triggers.open_hits(self) -> List<Hit> {
   hits
 }
 
-// How many of a channel's samples came while it was settling or in a hit.
+// How many of a channel's samples came while it was settling, in a hit or deaf.
 pub fn Triggers.dead(self, channel: Size) -> Int {
   require channel < @channels
 
