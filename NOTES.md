@@ -16,8 +16,9 @@ SPEC.md is a brief, so these were decided here.
   a first guess at the new one, which settling then corrects.
 - **What about a large pulse that isn't in a hit?** One that comes during settling, or goes on after
   its hit is cut short, does raise the baseline, and small pulses are missed or read low until that
-  wears off. Rule 8 is kept by counting that time as dead. Hearing those pulses would take a change
-  to how the baseline follows the signal outside hits.
+  wears off. With a slow shaper, so can the samples before a pulse triggers. Rule 8 is kept by
+  counting that time as dead. Hearing those pulses would take a change to how the baseline follows
+  the signal outside hits.
 - **Is a channel live while its digitizer is stuck at the top of its range?** It is once it has
   settled there, as after any step, since the package isn't told where that range ends. It has no
   hits, so it's soon reported as silent.

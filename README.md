@@ -91,15 +91,16 @@ is built like the demo, times 500 channels on one core. On a shared Xeon it gave
 ## What's only tested
 plain.tests has a plain version, which takes a whole run one channel and one sample at a time.
 Generated runs, cut into blocks of any size, have to match it exactly in their hits, live and dead
-samples, mask log, conditions and events. That's the only check on:
+samples, mask log, conditions and events. That's the main check on:
 - the SIMD filter and trigger, including pulses that straddle blocks, and that no lane wraps
 - handing each hit to the right review, and on to the event builder
 - when a channel is unmasked or called silent
 - which hits make up an event, and that no hit is in two
 
 Two generated tests don't use the plain version. In one, a small pulse has to read the same, to
-within a count, after a hit of any height. In the other, a pulse of just over twice the threshold
-has to be heard wherever the channel is reported as live, around a large pulse at any time.
+within a count, after a hit of any height that isn't cut short, with the default filters. In the
+other, a large pulse comes at any time, and a pulse of just over twice the threshold has to be heard
+wherever the channel is reported as live.
 
 test/full_size.stet runs 1.25 billion samples at the default settings. Indexes and sums that aren't
 proved safe are checked at run time, apart from the lanes' arithmetic.
