@@ -40,7 +40,7 @@ fn any_stream(edit rng: Rng, frames: Size, threshold: Int, rate: F64) -> List<u1
 }
 
 pub fn any_run(edit rng: Rng) -> Run {
-  channels = pick(edit rng, [1, 3, 5, 8, 31, 32, 33, 70])
+  channels = pick(edit rng, [1, 3, 5, 8, 31, 32, 33, 70, 129])
   frames = rng.below(300)
   rate = [0.001, 0.01, 0.03, 0.3][rng.below(4)]
   thresholds = List.filled_by(channels, _ => Threshold(pick(edit rng, [1, 9, 20, 500, 65_535])))

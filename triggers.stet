@@ -1,11 +1,14 @@
-// Runs every channel's trigger over a stream of blocks, by dealing them out to groups of lanes.
+// Runs every channel's trigger over a stream of blocks, by dealing the channels out in strips.
 import ./hits { Hit }
-import ./lanes { Group, Tile, tile_frames, width }
 import ./settings { Settings, Threshold }
+import ./strips { Block, Strip, strip_width }
+
+// A block with fewer samples than this takes less time than sharing it among the cores would.
+const least_to_share = 32_768
 
 pub type Triggers {
   settings: Settings,
-  groups: List<Group>,
+  strips: List<Strip>,
   pub readonly channels: Size,
 
   // How many samples each channel has been given.
@@ -15,47 +18,35 @@ pub type Triggers {
 pub fn Triggers.new(thresholds: [Threshold], settings: Settings) -> Triggers {
   require thresholds.size >= 1
 
-  groups = List.filled_by(thresholds.size.ceil_div(width), index => {
-    first = index * width
-    Group(first, thresholds[first..].first_items(width), settings)
+  strips = List.filled_by(thresholds.size.ceil_div(strip_width), index => {
+    first = index * strip_width
+    Strip(first, thresholds[first..].first_items(strip_width), settings)
   })
 
-  Triggers { settings, groups, channels: thresholds.size }
+  Triggers { settings, strips, channels: thresholds.size }
 }
 
 // Takes whole frames, each with a sample for every channel. Adds the hits that end in them, in no
 // particular order.
-pub fn Triggers.scan(edit self, block: [u16], edit hits: List<Hit>) {
-  require block.size % @channels == 0
+pub fn Triggers.scan(edit self, samples: [u16], edit hits: List<Hit>) {
+  require samples.size % @channels == 0
 
-  (channels, total) = (@channels, block.size / @channels)
-  var padded = [u16(0); width * tile_frames]
-  for start in 0..total by tile_frames {
-    (frames, time) = (u8(min(tile_frames, total - start)), @time + start)
-    for index, edit group in @groups {
-      samples = block[start * channels + index * width..]
-      used = channels - index * width
-      if used >= width {
-        group.scan(Tile { samples, stride: channels, frames, time }, @settings, edit hits)
-        continue
-      }
-
-      // The last group has spare lanes, which read the zeros in `padded`.
-      for frame in 0..Int(frames) {
-        padded[frame * width..][..used].copy_from(samples[frame * channels..][..used])
-      }
-
-      group.scan(Tile { samples: padded, stride: width, frames, time }, @settings, edit hits)
-    }
+  block = Block { samples, channels: @channels, frames: samples.size / @channels, time: @time }
+  settings = @settings
+  if samples.size >= least_to_share {
+    @strips.parallel_each((_, edit strip) => strip.scan(block, settings))
+  } else {
+    for edit strip in @strips { strip.scan(block, settings) }
   }
 
-  @time += total
+  for edit strip in @strips { strip.collect(edit hits) }
+  @time += block.frames
 }
 
 // The hits that are still going on, as they would be if the run ended now.
 pub fn Triggers.open_hits(self) -> List<Hit> {
   var hits = List<Hit>()
-  for group in @groups { group.add_open_hits(@time, edit hits) }
+  for strip in @strips { strip.add_open_hits(@time, edit hits) }
   hits
 }
 
@@ -63,5 +54,5 @@ pub fn Triggers.open_hits(self) -> List<Hit> {
 pub fn Triggers.dead(self, channel: Size) -> Int {
   require channel < @channels
 
-  @groups[channel / width].dead[channel % width]
+  @strips[channel / strip_width].dead(channel % strip_width)
 }
