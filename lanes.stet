@@ -1,215 +1,228 @@
-// The filter and the trigger for a group of channels, with one channel in each SIMD lane.
-// plain.tests says the same thing for one channel, and is the place to start reading.
-import masks { Lane32 }
+// The trigger for a group of channels, with one channel in each SIMD lane.
+import hint
+import masks { Lane16 }
 import cpu/simd512
+import ./filters {
+  Filters, Frames, Row, Weights, follow, fraction_bits, levels_of, magnitude, width,
+}
 import ./hits { Hit }
 import ./settings { Settings, Threshold }
 
-// A group's samples for one moment fill a cache line.
-pub const width = 32
+// No signal gets this far from its baseline.
+const out_of_reach: i32 = 1 << 30
 
-// All groups take this many frames before any takes more, so a block is read nearly in order.
-pub const tile_frames = 16
-
-// Levels are in fractions of a count, and stay below 2^30. A filter only ever moves toward its
-// input, so each is within 2^30 of 0 and their differences fit a lane. No `+%` or `-%` here wraps.
-const fraction_bits = 14
-
-type Row = [i32; width]
-
-// A lane's states. From `triggered` up, it's in a hit. The last two only last until it's collected.
-const armed: i32 = 0
-const settling: i32 = 1
-const triggered: i32 = 2
-const recovering: i32 = 3
-const recovered: i32 = 4
-const cut_short: i32 = 5
-
+const no_peak: i32 = -0x8000_0000
 const no_rebound: i32 = 0x7fff_ffff
 
-pub type Group {
-  first_channel: Size,
-  threshold: Row,
-  baseline: Row = [0; width],
-  smoothed: Row = [0; width],
-  shaped: Row = [0; width],
-  state: Row = [settling; width],
+// Each lane's state, in counters that take fewer instructions to step than named states would:
+//
+//     settling     length < 0
+//     armed        length == 0
+//     triggered    length > 0, and since_high == 0
+//     recovering   length > 0, and since_high > 0
+type Lanes {
+  filters: Filters = Filters {},
 
-  // The samples that are left of settling or recovering.
-  countdown: Row,
+  // The samples in the current hit, or minus those that are left of settling.
+  length: Row,
+
+  // A signal is high if it reaches `bar`, which is the threshold, or half of it while triggered.
+  bar: Row,
+  since_high: Row = [0; width],
 
   // These describe the current hit. Rising to `rebound` means that a second pulse has come.
-  length: Row = [0; width],
-  peak: Row = [0; width],
+  peak: Row = [no_peak; width],
   rebound: Row = [no_rebound; width],
   has_overlap: Row = [0; width],
+}
 
+// Lane k has the channel `first_channel + 2 * k`.
+pub type Group {
+  first_channel: Size,
+  weights: Weights,
+  threshold: Row,
+  lanes: Lanes,
+  is_all_armed: Bool = false,
   pub readonly dead: [Int; width] = [0; width],
 }
 
-// A few frames of a group's samples. Frame i starts at `samples[i * stride]`.
-pub data Tile { samples: [u16], stride: Size, frames: u8, time: Size }
-
-// Lanes beyond the thresholds are spare. They have to be given a constant signal.
-pub fn Group.new(first_channel: Size, thresholds: [Threshold], settings: Settings) -> Group {
-  require thresholds.size <= width
-
-  var threshold: Row = [1 << fraction_bits; width]
-  for lane, counts in thresholds { threshold[lane] = i32(counts) << fraction_bits }
-  Group { first_channel, threshold, countdown: [settings.settling; width] }
-}
-
-// Flipping every bit of a sample turns a negative pulse into a positive one.
-inline fn flip_for(settings: Settings) -> u16 {
-  if settings.polarity == :negative { 0xffff } else { 0 }
-}
-
-inline fn level_of(sample: u16, flip: u16) -> i32 { i32(sample ^ flip) << fraction_bits }
-
-inline fn magnitude(value: i32) -> i32 { max(value, 0 -% value) }
-
-// One step of a recursive low-pass filter.
-inline fn follow(value: i32, target: i32, shift: Lane32) -> i32 {
-  value +% ((target -% value) >> shift)
-}
-
-// Runs the group over a tile, and adds the hits that end in it.
-pub simd fn Group.scan(edit self, tile: Tile, settings: Settings, edit hits: List<Hit>) {
-  simd512.enable()
-
-  flip = flip_for(settings)
-  if tile.time == 0 {
-    for lane in 0..width { @baseline[lane] = level_of(tile.samples[lane], flip) }
-  }
-
-  if @scan_if_quiet(tile, settings) { return }
-
-  var dead: Row = [0; width]
-  for frame in 0..Int(tile.frames) {
-    samples = tile.samples[frame * tile.stride..][..width]
-    tile.samples.prefetch((frame + tile_frames) * tile.stride)
-    var ended = @step(samples, settings, edit dead)
-    while ended != 0 {
-      lane = Lane32(masks.first_set_bit(ended))
-      hits.push(@hit(lane, tile.time + frame + 1))
-      @leave_hit(lane, level_of(samples[lane], flip), settings)
-      ended = masks.clear_first_set_bit(ended)
+// Takes every other one of `thresholds`, starting with the first or the second. Any lanes that are
+// left over never trigger, whatever they read.
+pub fn Group.new(
+  first_channel: Size,
+  thresholds: [Threshold],
+  is_odd: Bool,
+  settings: Settings,
+) -> Group {
+  var threshold: Row = [out_of_reach; width]
+  for lane in 0..width {
+    if thresholds.get(2 * lane + Int(is_odd)) is some(counts) {
+      threshold[lane] = i32(counts) << fraction_bits
     }
   }
 
-  for lane in 0..width { @dead[lane] +%= Int(dead[lane]) }
+  Group {
+    first_channel: first_channel + Int(is_odd),
+    weights: filters.weights_for(is_odd, settings.polarity),
+    threshold,
+    lanes: Lanes { length: [-settings.settling; width], bar: threshold },
+  }
 }
 
-// Nearly always, every lane is live and stays so for a whole tile. Then only the filters have to
-// run, and they fit in registers. Otherwise this changes nothing, and returns false.
-inline fn Group.scan_if_quiet(edit self, tile: Tile, settings: Settings) -> Bool {
-  if masks.bitmask_x32(k => @state[k] != armed) != 0 { return false }
+// Takes the run's first frame as the first guess at the baseline.
+pub fn Group.start(edit self, first: Frames) {
+  @lanes.filters.baseline = levels_of(first.read(0), @weights)
+}
 
-  Settings { baseline_shift, shaping_shift, .. } = settings
-  flip = flip_for(settings)
-  var baseline = @baseline, smoothed = @smoothed, shaped = @shaped, farthest: Row = [0; width]
-  var at: Size = 0
-  for _ in 0..Int(tile.frames) {
-    samples = tile.samples[at..at + width]
-    tile.samples.prefetch(at + tile_frames * tile.stride)
+// Runs the group over a tile, which is a few frames, and adds the hits that end in it.
+pub inline fn Group.scan(edit self, tile: Frames, settings: Settings, edit hits: List<Hit>) {
+  if not (@is_all_armed and @filter_if_quiet(tile, settings)) {
+    @trigger(tile, settings, edit hits)
+  }
+}
+
+// If every lane stays live, only the filters have to run. Otherwise this changes nothing, and
+// returns false.
+inline fn Group.filter_if_quiet(edit self, tile: Frames, settings: Settings) -> Bool {
+  weights = @weights
+  var filtered = copy @lanes.filters, farthest: Row = [0; width], at = 0
+  for _ in 0..tile.count {
+    filtered.step(levels_of(tile.read(at), weights), settings)
     for k in 0..width {
-      level = level_of(samples[k], flip)
-      smoothed[k] = follow(smoothed[k], level -% baseline[k], shaping_shift)
-      shaped[k] = follow(shaped[k], smoothed[k], shaping_shift)
-      baseline[k] = follow(baseline[k], level, baseline_shift)
-      farthest[k] = max(farthest[k], magnitude(shaped[k]))
+      farthest[k] = max(farthest[k], magnitude(filtered.shaped[k]))
     }
 
     at += tile.stride
   }
 
-  if masks.bitmask_x32(k => farthest[k] >= @threshold[k]) != 0 { return false }
-  (@baseline, @smoothed, @shaped) = (baseline, smoothed, shaped)
+  if masks.bitmask_x16(k => farthest[k] >= @threshold[k]) != 0 { return false }
+  @lanes.filters = filtered.row_by_row()
+
   true
+}
+
+simd fn Group.trigger(edit self, tile: Frames, settings: Settings, edit hits: List<Hit>) {
+  require tile.count <= 256
+
+  hint.no_inline()
+  simd512.enable()
+  (weights, threshold) = (copy @weights, copy @threshold)
+  var dead: Row = [0; width], frame = 0
+  while frame < tile.count {
+    var lanes = copy @lanes, ended: u64 = 0, at = frame * tile.stride
+    while frame < tile.count {
+      ended = lanes.step(levels_of(tile.read(at), weights), threshold, settings, edit dead)
+      frame += 1
+      at += tile.stride
+      if ended != 0 { break }
+    }
+
+    @lanes = Lanes {
+      filters: lanes.filters.row_by_row(),
+      length: lanes.length,
+      bar: lanes.bar,
+      since_high: lanes.since_high,
+      peak: lanes.peak,
+      rebound: lanes.rebound,
+      has_overlap: lanes.has_overlap,
+    }
+
+    while ended != 0 {
+      lane = Lane16(masks.first_set_bit(ended))
+      hit = @hit(lane, tile.time + frame, settings)
+      @leave_hit(lane)
+      if hit.is_cut_short { @settle(lane, tile.between(frame - 1, frame), settings) }
+      hits.push(hit)
+      ended = masks.clear_first_set_bit(ended)
+    }
+  }
+
+  for k in 0..width { @dead[k] +%= Int(dead[k]) }
+  @is_all_armed = masks.bitmask_x16(k => @lanes.length[k] != 0) == 0
 }
 
 // Takes every lane through one sample, and returns a bit for each lane whose hit has ended. Every
 // `if` chooses between values, so that the loop has no branches.
-inline fn Group.step(edit self, samples: [u16], settings: Settings, edit dead: Row) -> u64 {
-  require samples.size == width
-
+inline fn Lanes.step(
+  edit self,
+  levels: Row,
+  thresholds: Row,
+  settings: Settings,
+  edit dead: Row,
+) -> u64 {
   // No sample of a hit, from its first to its last, moves the baseline.
-  claim every k in 0..width { @state[k] < triggered or @baseline[k] == (old @baseline)[k] }
-
-  Settings { baseline_shift, shaping_shift, recovery, longest_hit, .. } = settings
-  flip = flip_for(settings)
-  for k in 0..width {
-    (was, threshold, baseline) = (@state[k], @threshold[k], @baseline[k])
-    level = level_of(samples[k], flip)
-    smoothed = follow(@smoothed[k], level -% baseline, shaping_shift)
-    shaped = follow(@shaped[k], smoothed, shaping_shift)
-    @smoothed[k] = smoothed
-    @shaped[k] = shaped
-
-    // Outside a hit these start afresh at each sample, in case it's the one that triggers.
-    was_in_hit = was >= triggered
-    is_over = shaped >= threshold
-    length = if was_in_hit { @length[k] +% 1 } else { 1 }
-    peak = if was_in_hit { max(@peak[k], shaped) } else { shaped }
-    earlier_rebound = if was_in_hit { @rebound[k] } else { no_rebound }
-    rebound = if peak -% shaped >= threshold { shaped +% threshold } else { no_rebound }
-    overlaps = (shaped >= earlier_rebound) | ((was == recovering) & is_over)
-    @length[k] = length
-    @peak[k] = peak
-    @rebound[k] = min(earlier_rebound, rebound)
-    @has_overlap[k] = if overlaps { 1 } else if was_in_hit { @has_overlap[k] } else { 0 }
-
-    countdown = if (was == armed) | (was == triggered) { recovery } else { @countdown[k] -% 1 }
-    var state = was
-    state = if (was == triggered) & (shaped < threshold >> 1) { recovering } else { state }
-    state = if (was == recovering) & (countdown == 0) { recovered } else { state }
-    state = if (was != settling) & is_over { triggered } else { state }
-
-    // An armed lane is deaf, and so dead, while its signal is a threshold below its baseline.
-    dead[k] +%= if (state == armed) & (magnitude(shaped) < threshold) { 0 } else { 1 }
-    state = if (was == settling) & (countdown == 0) { armed } else { state }
-
-    // The new state decides this, since the sample that triggers is already part of the hit.
-    followed = follow(baseline, level, baseline_shift)
-    @baseline[k] = if state < triggered { followed } else { baseline }
-
-    is_in_hit = (state == triggered) | (state == recovering)
-    @state[k] = if is_in_hit & (length == longest_hit) { cut_short } else { state }
-    @countdown[k] = countdown
+  tested claim every k in 0..width {
+    @length[k] <= 0 or @filters.baseline[k] == (old @filters.baseline)[k]
   }
 
-  masks.bitmask_x32(k => @state[k] >= recovered)
+  @filters.shape(levels, settings)
+  for k in 0..width {
+    (threshold, baseline, shaped) = (thresholds[k], @filters.baseline[k], @filters.shaped[k])
+    was_in_hit = @length[k] > 0
+    is_high = (@length[k] >= 0) & (shaped >= @bar[k])
+    @bar[k] = if is_high { threshold >> 1 } else { threshold }
+
+    // The sample that triggers is already part of the hit.
+    followed = if was_in_hit {
+      baseline
+    } else {
+      follow(baseline, levels[k], settings.baseline_shift)
+    }
+
+    @filters.baseline[k] = if is_high { baseline } else { followed }
+
+    // Only a hit has a peak, so only a hit can fall from it.
+    @peak[k] = if is_high { max(@peak[k], shaped) } else { @peak[k] }
+    overlaps = (shaped >= @rebound[k]) | (is_high & (@since_high[k] > 0))
+    @has_overlap[k] = if overlaps { 1 } else { @has_overlap[k] }
+    rebound = shaped +% threshold
+    @rebound[k] = if rebound <= @peak[k] { min(@rebound[k], rebound) } else { @rebound[k] }
+    @since_high[k] = if was_in_hit & (not is_high) { @since_high[k] +% 1 } else { 0 }
+
+    // An armed lane is deaf, and so dead, while its signal is a threshold below its baseline.
+    is_counting = is_high | (@length[k] != 0)
+    dead[k] = if is_counting | (rebound <= 0) { dead[k] +% 1 } else { dead[k] }
+    @length[k] = if is_counting { @length[k] +% 1 } else { @length[k] }
+  }
+
+  masks.bitmask_x16(
+    k => (@since_high[k] > settings.recovery) | (@length[k] == settings.longest_hit)
+  )
 }
 
 // Describes a lane's hit, as it stands just before the sample `end`.
-fn Group.hit(self, lane: Lane32, end: Size) -> Hit {
+inline fn Group.hit(self, lane: Lane16, end: Size, settings: Settings) -> Hit {
   Hit {
-    time: end - @length[lane],
-    channel: @first_channel + lane,
-    height: (Int(@peak[lane]) + (1 << (fraction_bits - 1))) >> fraction_bits,
-    length: @length[lane],
-    has_overlap: @has_overlap[lane] != 0,
-    is_cut_short: @state[lane] != recovered,
+    time: end - @lanes.length[lane],
+    channel: @first_channel + 2 * lane,
+    height: (Int(@lanes.peak[lane]) + (1 << (fraction_bits - 1))) >> fraction_bits,
+    length: @lanes.length[lane],
+    has_overlap: @lanes.has_overlap[lane] != 0,
+    is_cut_short: @lanes.since_high[lane] <= settings.recovery,
   }
 }
 
-// A hit that never fell has probably lost its baseline, so that lane starts again from `level`.
-fn Group.leave_hit(edit self, lane: Lane32, level: i32, settings: Settings) {
-  if @state[lane] == recovered {
-    @state[lane] = armed
-    return
-  }
+inline fn Group.leave_hit(edit self, lane: Lane16) {
+  @lanes.length[lane] = 0
+  @lanes.bar[lane] = @threshold[lane]
+  @lanes.since_high[lane] = 0
+  @lanes.peak[lane] = no_peak
+  @lanes.rebound[lane] = no_rebound
+  @lanes.has_overlap[lane] = 0
+}
 
-  @state[lane] = settling
-  @countdown[lane] = settings.settling
-  @baseline[lane] = level
-  @smoothed[lane] = 0
-  @shaped[lane] = 0
+// A hit that never fell has probably lost its baseline, so that lane starts again from its `last`
+// frame.
+inline fn Group.settle(edit self, lane: Lane16, last: Frames, settings: Settings) {
+  @lanes.length[lane] = -settings.settling
+  @lanes.filters.baseline[lane] = levels_of(last.read(0), @weights)[lane]
+  @lanes.filters.smoothed[lane] = 0
+  @lanes.filters.shaped[lane] = 0
 }
 
 // Adds the hits that are still going on just before the sample `end`, as cut short.
-pub fn Group.add_open_hits(self, end: Size, edit hits: List<Hit>) {
+pub fn Group.add_open_hits(self, end: Size, settings: Settings, edit hits: List<Hit>) {
   for lane in 0..width {
-    if @state[lane] >= triggered { hits.push(@hit(lane, end)) }
+    if @lanes.length[lane] > 0 { hits.push(@hit(lane, end, settings)) }
   }
 }

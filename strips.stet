@@ -1,18 +1,22 @@
 // Runs the triggers of some neighboring channels over a block. This is one core's share of the
 // work.
+import cpu/simd512
+import ./filters { Frames, read_width }
 import ./hits { Hit }
-import ./lanes { Group, Tile, tile_frames, width }
+import ./lanes { Group }
 import ./settings { Settings, Threshold }
 
 // A strip reads only part of each frame. Any narrower, and most cache lines would be fetched by two
 // cores, which makes the read a third slower.
 pub const strip_width = 128
 
-// Whole frames, each with a sample for every channel. The first is the run's frame `time`.
-pub data Block { samples: [u16], channels: Size, frames: Size, time: Size }
+// All groups take this many frames before any takes more, so a block is read nearly in order.
+const tile_frames = 16
 
 pub type Strip {
   first_channel: Size,
+
+  // Each read is shared by two groups in a row.
   groups: List<Group>,
 
   // The hits that have ended, and are waiting to be collected.
@@ -20,34 +24,47 @@ pub type Strip {
 }
 
 pub fn Strip.new(first_channel: Size, thresholds: [Threshold], settings: Settings) -> Strip {
-  groups = List.filled_by(thresholds.size.ceil_div(width), index => {
-    first = index * width
-    Group(first_channel + first, thresholds[first..].first_items(width), settings)
+  groups = List.filled_by(2 * thresholds.size.ceil_div(read_width), index => {
+    first = index / 2 * read_width
+    Group(first_channel + first, thresholds[first..], index % 2 == 1, settings)
   })
 
   Strip { first_channel, groups }
 }
 
-pub fn Strip.scan(edit self, block: Block, settings: Settings) {
-  channels = block.channels
-  var padded = [u16(0); width * tile_frames]
-  for start in 0..block.frames by tile_frames {
-    (frames, time) = (u8(min(tile_frames, block.frames - start)), block.time + start)
+// Takes a block of whole frames, which have every strip's channels.
+pub fn Strip.scan(edit self, block: Frames, settings: Settings) {
+  if block.count == 0 { return }
+
+  // Spare lanes read on into the next frame. The last frames have nothing after them, so they're
+  // read from a copy that has room.
+  own = block.skipping(@first_channel)
+  spare = @groups.size / 2 * read_width - (block.stride - @first_channel)
+  in_place = if spare <= 0 {
+    block.count
+  } else {
+    max(block.count - spare.ceil_div(block.stride), 0)
+  }
+
+  if in_place > 0 { @scan_tiles(own.between(0, in_place), settings) }
+  if in_place == block.count { return }
+
+  last = own.between(in_place, block.count)
+  var padded = [u16(0); strip_width + read_width]
+  padded[..last.samples.size].copy_from(last.samples)
+  @scan_tiles(Frames { ..last, samples: padded }, settings)
+}
+
+simd fn Strip.scan_tiles(edit self, frames: Frames, settings: Settings) {
+  simd512.enable()
+  if frames.time == 0 {
+    for index, edit group in @groups { group.start(frames.skipping(index / 2 * read_width)) }
+  }
+
+  for start in 0..frames.count by tile_frames {
+    tile = frames.between(start, min(start + tile_frames, frames.count))
     for index, edit group in @groups {
-      first = @first_channel + index * width
-      samples = block.samples[start * channels + first..]
-      used = channels - first
-      if used >= width {
-        group.scan(Tile { samples, stride: channels, frames, time }, settings, edit @ended)
-        continue
-      }
-
-      // The last group has spare lanes, which read the zeros in `padded`.
-      for frame in 0..Int(frames) {
-        padded[frame * width..][..used].copy_from(samples[frame * channels..][..used])
-      }
-
-      group.scan(Tile { samples: padded, stride: width, frames, time }, settings, edit @ended)
+      group.scan(tile.skipping(index / 2 * read_width), settings, edit @ended)
     }
   }
 }
@@ -59,9 +76,11 @@ pub fn Strip.collect(edit self, edit hits: List<Hit>) {
 }
 
 // Adds the hits that are still going on just before the sample `end`, as cut short.
-pub fn Strip.add_open_hits(self, end: Size, edit hits: List<Hit>) {
-  for group in @groups { group.add_open_hits(end, edit hits) }
+pub fn Strip.add_open_hits(self, end: Size, settings: Settings, edit hits: List<Hit>) {
+  for group in @groups { group.add_open_hits(end, settings, edit hits) }
 }
 
 // The dead samples of the channel that's `offset` from the strip's first.
-pub fn Strip.dead(self, offset: Size) -> Int { @groups[offset / width].dead[offset % width] }
+pub fn Strip.dead(self, offset: Size) -> Int {
+  @groups[offset / read_width * 2 + offset % 2].dead[offset % read_width / 2]
+}

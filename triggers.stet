@@ -1,7 +1,8 @@
 // Runs every channel's trigger over a stream of blocks, by dealing the channels out in strips.
+import ./filters { Frames }
 import ./hits { Hit }
 import ./settings { Settings, Threshold }
-import ./strips { Block, Strip, strip_width }
+import ./strips { Strip, strip_width }
 
 // A block with fewer samples than this takes less time than sharing it among the cores would.
 const least_to_share = 32_768
@@ -31,7 +32,7 @@ pub fn Triggers.new(thresholds: [Threshold], settings: Settings) -> Triggers {
 pub fn Triggers.scan(edit self, samples: [u16], edit hits: List<Hit>) {
   require samples.size % @channels == 0
 
-  block = Block { samples, channels: @channels, frames: samples.size / @channels, time: @time }
+  block = Frames { samples, stride: @channels, count: samples.size / @channels, time: @time }
   settings = @settings
   if samples.size >= least_to_share {
     @strips.parallel_each((_, edit strip) => strip.scan(block, settings))
@@ -40,13 +41,13 @@ pub fn Triggers.scan(edit self, samples: [u16], edit hits: List<Hit>) {
   }
 
   for edit strip in @strips { strip.collect(edit hits) }
-  @time += block.frames
+  @time += block.count
 }
 
 // The hits that are still going on, as they would be if the run ended now.
 pub fn Triggers.open_hits(self) -> List<Hit> {
   var hits = List<Hit>()
-  for strip in @strips { strip.add_open_hits(@time, edit hits) }
+  for strip in @strips { strip.add_open_hits(@time, @settings, edit hits) }
   hits
 }
 

@@ -1,0 +1,100 @@
+// The filters of a group of channels, with one channel in each SIMD lane. plain.tests says the same
+// thing for one channel, and is the place to start reading.
+import masks { Lane32 }
+import ./settings { Polarity, Settings }
+
+pub const width = 16
+
+pub type Row = [i32; width]
+
+// Levels are in fractions of a count, and span less than 2^30. A filter only ever moves toward its
+// input, so each is within 2^30 of 0 and their differences fit a lane. No `+%` or `-%` on them
+// wraps.
+pub const fraction_bits = 14
+
+// One read takes this many samples of a frame. One group gets the even ones, and another the odd.
+pub const read_width = 2 * width
+
+pub type Samples = [i16; read_width]
+
+// Frame i starts at `samples[i * stride]`, and is the run's frame `time + i`.
+pub data Frames { samples: [u16], stride: Size, count: Size, time: Size }
+
+pub inline fn Frames.between(self, start: Size, end: Size) -> Frames {
+  Frames { ..self, samples: @samples[start * @stride..], count: end - start, time: @time + start }
+}
+
+// The same frames, without their first `channels`.
+pub inline fn Frames.skipping(self, channels: Size) -> Frames {
+  Frames { ..self, samples: @samples[channels..] }
+}
+
+// How many frames ahead of a read the cache is filled.
+const frames_ahead = 32
+
+// Reads the samples from `at` on, measured from the middle of the digitizer's range. The baseline
+// is too, so that changes nothing after it.
+pub inline fn Frames.read(self, at: Int) -> Samples {
+  raw = @samples[at..at + read_width]
+  @samples.prefetch(at +% frames_ahead *% @stride)
+
+  var samples: Samples = [0; read_width]
+  for k in 0..read_width { samples[k] = i16.wrap(raw[k] ^ 0x8000) }
+  samples
+}
+
+// A lane's level is a weighted sum of two neighboring samples, where one weight is 0. So a single
+// instruction picks the group's samples, widens them, scales them and turns negative pulses over.
+pub type Weights = [i16; read_width]
+
+pub fn weights_for(is_odd: Bool, polarity: Polarity) -> Weights {
+  weight: i16 = if polarity == :negative { -(1 << fraction_bits) } else { 1 << fraction_bits }
+  var weights: Weights = [0; read_width]
+  for k in 0..width { weights[2 * k + Int(is_odd)] = weight }
+  weights
+}
+
+pub inline fn levels_of(samples: Samples, weights: Weights) -> Row {
+  var levels: Row = [0; width]
+  for k in 0..width {
+    levels[k] =
+      i32(samples[2 * k]) * i32(weights[2 * k]) +% i32(samples[2 * k + 1]) * i32(weights[2 * k + 1])
+  }
+
+  levels
+}
+
+pub inline fn magnitude(value: i32) -> i32 { max(value, 0 -% value) }
+
+// One step of a recursive low-pass filter.
+pub inline fn follow(value: i32, target: i32, shift: Lane32) -> i32 {
+  value +% ((target -% value) >> shift)
+}
+
+pub data Filters {
+  baseline: Row = [0; width],
+  smoothed: Row = [0; width],
+  shaped: Row = [0; width],
+}
+
+// Takes the shaper's two stages through one sample.
+pub inline fn Filters.shape(edit self, levels: Row, settings: Settings) {
+  for k in 0..width {
+    @smoothed[k] = follow(@smoothed[k], levels[k] -% @baseline[k], settings.shaping_shift)
+    @shaped[k] = follow(@shaped[k], @smoothed[k], settings.shaping_shift)
+  }
+}
+
+// Takes all of the filters through one sample that's in no hit.
+pub inline fn Filters.step(edit self, levels: Row, settings: Settings) {
+  @shape(levels, settings)
+  for k in 0..width {
+    @baseline[k] = follow(@baseline[k], levels[k], settings.baseline_shift)
+  }
+}
+
+// A record that's ever copied whole is kept in memory, and stored on every pass of a loop. Copying
+// it this way lets its rows stay in registers.
+pub inline fn Filters.row_by_row(self) -> Filters {
+  Filters { baseline: @baseline, smoothed: @smoothed, shaped: @shaped }
+}
