@@ -8,11 +8,29 @@ pub type Event { pub readonly time: Size, pub readonly hits: List<Hit> }
 
 Event is Equal
 
+const least_part = 64
+
 // `waiting` has the hits that a later one could still share an event with, in order.
 pub type Builder { channels: Size, waiting: List<Hit> = [] }
   claim every hit in @waiting { not hit.is_masked }
 
 pub fn Builder.new(channels: Size) -> Builder { Builder { channels } }
+
+// Takes the next hits and returns the events that are final, as `add` and then `take_events` would.
+// It goes a part at a time, so that it never holds a copy of all the hits.
+pub fn Builder.build(edit self, hits: [Hit], next_hit: Size?, settings: Settings) -> List<Event> {
+  var events = List<Event>(), start: Size = 0
+  loop {
+    decreases hits.size - start
+
+    // `take_events` goes over the waiting hits and the channels, so a part is no fewer than those.
+    end = min(start + least_part + @waiting.size + @channels, hits.size)
+    @add(hits[start..end])
+    events.append(@take_events(if end < hits.size { hits[end].time } else { next_hit }, settings))
+    if end == hits.size { return events }
+    start = end
+  }
+}
 
 // Takes the next hits, in order. Masked ones stop here, so they count toward nothing.
 pub fn Builder.add(edit self, hits: [Hit]) {

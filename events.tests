@@ -62,3 +62,23 @@ test "events match the plain version, however the hits are handed over" (seed: u
   expect events.map(event => event.hits) == plain.group(hits, settings)
   expect events.all(event => event.time == event.hits[0].time)
 }
+
+test "events match the plain version when many hits are built at once" (seed: u64) {
+  var rng = random.new(seed)
+  settings = Settings {
+    coincidence: rng.between(1, 4),
+    window: [1, 3, 9, 100][rng.below(4)],
+    event_tail: rng.below(9),
+  }
+
+  hits = List
+    .filled_by(1000, index => hit_at(index / 5, index % 5, rng.chance(0.2)))
+    .filter(_ => rng.chance(0.3))
+
+  var builder = Builder(5)
+  cut = rng.below(hits.size)
+  events = builder.build(hits[..cut], hits[cut].time, settings)
+    + builder.build(hits[cut..], none, settings)
+
+  expect events.map(event => event.hits) == plain.group(hits, settings)
+}

@@ -5,6 +5,7 @@
 
 pub module
 
+import ./backlog { Backlog }
 import ./events
 import ./health
 import ./hits
@@ -64,7 +65,7 @@ pub type Detector {
   triggers: Triggers,
 
   // Hits wait here until their review period has been judged.
-  unjudged: List<Hit> = [],
+  unjudged: Backlog,
   monitor: health.Monitor,
   builder: events.Builder,
   is_finished: Bool = false,
@@ -78,6 +79,7 @@ pub fn Detector.new(thresholds: [Threshold], settings: Settings = Settings {}) -
   Detector {
     settings,
     triggers: Triggers(thresholds, settings),
+    unjudged: Backlog(thresholds.size),
     monitor: health.Monitor(thresholds.size),
     builder: events.Builder(thresholds.size),
   }
@@ -111,7 +113,7 @@ pub fn Detector.finish(edit self) -> Findings fails Problem {
   if @is_finished { fail Problem.finished }
 
   @is_finished = true
-  @unjudged.append(@triggers.open_hits())
+  @unjudged.add(@triggers.open_hits())
   @release(@samples())
 }
 
@@ -120,24 +122,18 @@ pub fn Detector.finish(edit self) -> Findings fails Problem {
 fn Detector.release(edit self, until: Size) -> Findings {
   claim logs_changes(old @monitor, @monitor, result)
 
-  var found = Findings {}
-  @unjudged.sort_by_int(hit => hit.time * @triggers.channels + hit.channel)
-
-  var judged: Size = 0
+  var found = Findings { hits: @unjudged.take_before(until) }, judged: Size = 0
   while @monitor.reviewed < until {
     invariant logs_changes(old @monitor, @monitor, found)
     decreases until - @monitor.reviewed
 
     end = min(@monitor.reviewed + @settings.review_period, until)
-    next = judged + @unjudged[judged..].partition_point(hit => hit.time < end)
-    found.mask_log.append(@monitor.review(edit @unjudged[judged..next], end, @settings))
+    next = judged + found.hits[judged..].partition_point(hit => hit.time < end)
+    found.mask_log.append(@monitor.review(edit found.hits[judged..next], end, @settings))
     judged = next
   }
 
-  later = @unjudged.split_off(judged)
-  found.hits = replace(edit @unjudged, later)
-  @builder.add(found.hits)
-  found.events = @builder.take_events(if @is_finished { none } else { until }, @settings)
+  found.events = @builder.build(found.hits, if @is_finished { none } else { until }, @settings)
   found
 }
 

@@ -1,6 +1,7 @@
 // Runs the triggers of some neighboring channels over a block. This is one core's share of the
 // work.
 import cpu/simd512
+import ./backlog { Backlog }
 import ./filters { Frames, read_width }
 import ./hits { Hit }
 import ./lanes { Group }
@@ -70,8 +71,8 @@ simd fn Strip.scan_tiles(edit self, frames: Frames, settings: Settings) {
 }
 
 // Hands over the hits that have ended since the last call.
-pub fn Strip.collect(edit self, edit hits: List<Hit>) {
-  hits.extend(@ended)
+pub fn Strip.collect(edit self, edit hits: Backlog) {
+  hits.add(@ended)
   @ended.clear()
 }
 

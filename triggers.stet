@@ -1,4 +1,5 @@
 // Runs every channel's trigger over a stream of blocks, by dealing the channels out in strips.
+import ./backlog { Backlog }
 import ./filters { Frames }
 import ./hits { Hit }
 import ./settings { Settings, Threshold }
@@ -27,9 +28,8 @@ pub fn Triggers.new(thresholds: [Threshold], settings: Settings) -> Triggers {
   Triggers { settings, strips, channels: thresholds.size }
 }
 
-// Takes whole frames, each with a sample for every channel. Adds the hits that end in them, in no
-// particular order.
-pub fn Triggers.scan(edit self, samples: [u16], edit hits: List<Hit>) {
+// Takes whole frames, each with a sample for every channel. Adds the hits that end in them.
+pub fn Triggers.scan(edit self, samples: [u16], edit hits: Backlog) {
   require samples.size % @channels == 0
 
   block = Frames { samples, stride: @channels, count: samples.size / @channels, time: @time }

@@ -5,9 +5,10 @@ import ./runs { Run }
 import ./settings { Polarity }
 
 fn expect_plain_answers(run: Run, blocks: [List<u16>]) {
-  var triggers = Triggers(run.thresholds, run.settings), hits = List<Hit>()
-  for block in blocks { triggers.scan(block, edit hits) }
-  hits.append(triggers.open_hits())
+  var triggers = Triggers(run.thresholds, run.settings), found = Backlog(run.streams.size)
+  for block in blocks { triggers.scan(block, edit found) }
+  found.add(triggers.open_hits())
+  hits = found.take_before(1 << 56)
 
   expect triggers.time == run.frames()
   expect hits.all(hit => hit.channel < run.streams.size)

@@ -1,0 +1,44 @@
+// Holds hits until their review period has been judged, and puts them in order meanwhile.
+import ./hits { Hit }
+
+// Hits are sorted about this many at a time. A batch stays in the cache, and its sort needs far
+// less memory than a whole period's would.
+const batch_size = 1024
+
+pub type Backlog { channels: Size, sorted: List<Hit> = [], batch: List<Hit> = [] }
+
+pub fn Backlog.new(channels: Size) -> Backlog { Backlog { channels } }
+
+// Takes hits in any order, though it's quickest if few are earlier than those that it has.
+pub fn Backlog.add(edit self, hits: [Hit]) {
+  @batch.extend(hits)
+  if @batch.size >= batch_size { @merge_batch() }
+}
+
+// Removes the hits that triggered before `end`, and returns them by time and then by channel.
+pub fn Backlog.take_before(edit self, end: Size) -> List<Hit> {
+  @merge_batch()
+  later = @sorted.split_off(@sorted.partition_point(hit => hit.time < end))
+  replace(edit @sorted, later)
+}
+
+fn rank(hit: Hit, channels: Size) -> Int { hit.time * channels + hit.channel }
+
+fn Backlog.merge_batch(edit self) {
+  channels = @channels
+  @batch.sort_by_int(hit => rank(hit, channels))
+
+  // Merging from the back leaves the earlier hits where they are.
+  var kept = @sorted.size
+  @sorted.extend(@batch)
+  for index, hit in reverse @batch {
+    while kept > 0 and rank(@sorted[kept - 1], channels) > rank(hit, channels) {
+      kept -= 1
+      @sorted[kept + index + 1] = @sorted[kept]
+    }
+
+    @sorted[kept + index] = hit
+  }
+
+  @batch.clear()
+}
