@@ -17,6 +17,9 @@ pub const read_width = 2 * width
 
 pub type Samples = [i16; read_width]
 
+// All groups take this many frames before any takes more, so a block is read nearly in order.
+pub const tile_frames = 16
+
 // Frame i starts at `samples[i * stride]`, and is the run's frame `time + i`.
 pub data Frames { samples: [u16], stride: Size, count: Size, time: Size }
 
@@ -29,28 +32,40 @@ pub inline fn Frames.skipping(self, channels: Size) -> Frames {
   Frames { ..self, samples: @samples[channels..] }
 }
 
-// How many frames ahead of a read the cache is filled.
-const frames_ahead = 32
-
 // Reads the samples from `at` on, measured from the middle of the digitizer's range. The baseline
 // is too, so that changes nothing after it.
 pub inline fn Frames.read(self, at: Int) -> Samples {
   raw = @samples[at..at + read_width]
-  @samples.prefetch(at +% frames_ahead *% @stride)
+  @samples.prefetch(at +% tile_frames *% @stride)
 
   var samples: Samples = [0; read_width]
   for k in 0..read_width { samples[k] = i16.wrap(raw[k] ^ 0x8000) }
   samples
 }
 
+// Reads the frames from `start` up to `end`, which are whole tiles. Taking four in each pass saves
+// about a twentieth of a run's time.
+pub inline fn Frames.visit_tiles(self, start: Size, end: Size, visit: fn(Samples)) {
+  var at = start * @stride
+  stop = end * @stride
+  while at < stop {
+    visit(@read(at))
+    visit(@read(at +% @stride))
+    visit(@read(at +% 2 * @stride))
+    visit(@read(at +% 3 * @stride))
+    at +%= 4 * @stride
+  }
+}
+
 // A lane's level is a weighted sum of two neighboring samples, where one weight is 0. So a single
 // instruction picks the group's samples, widens them, scales them and turns negative pulses over.
 pub type Weights = [i16; read_width]
 
-pub fn weights_for(is_odd: Bool, polarity: Polarity) -> Weights {
+// Lanes beyond the first `lanes` are spare, and get a level of 0 whatever they read.
+pub fn weights_for(is_odd: Bool, lanes: Size, polarity: Polarity) -> Weights {
   weight: i16 = if polarity == :negative { -(1 << fraction_bits) } else { 1 << fraction_bits }
   var weights: Weights = [0; read_width]
-  for k in 0..width { weights[2 * k + Int(is_odd)] = weight }
+  for k in 0..lanes { weights[2 * k + Int(is_odd)] = weight }
   weights
 }
 

@@ -2,14 +2,16 @@
 import hint
 import masks { Lane16 }
 import cpu/simd512
+import ./coasting { Coast }
 import ./filters {
-  Filters, Frames, Row, Weights, follow, fraction_bits, levels_of, magnitude, width,
+  Filters, Frames, Row, Weights, follow, fraction_bits, levels_of, magnitude, tile_frames, width,
 }
 import ./hits { Hit }
 import ./settings { Settings, Threshold }
 
-// No signal gets this far from its baseline.
-const out_of_reach: i32 = 1 << 30
+// Noise that passes a threshold until it's shaped would end one coast after another. So when a
+// coast ends and no hit follows, the group goes this many frames without coasting.
+const coast_pause = 256
 
 const no_peak: i32 = -0x8000_0000
 const no_rebound: i32 = 0x7fff_ffff
@@ -43,29 +45,32 @@ pub type Group {
   threshold: Row,
   lanes: Lanes,
   is_all_armed: Bool = false,
+  no_coast_until: Size = 0,
+  coast: Coast,
   pub readonly dead: [Int; width] = [0; width],
 }
 
-// Takes every other one of `thresholds`, starting with the first or the second. Any lanes that are
-// left over never trigger, whatever they read.
+// Takes every other one of `thresholds`, starting with the first or the second.
 pub fn Group.new(
   first_channel: Size,
   thresholds: [Threshold],
   is_odd: Bool,
   settings: Settings,
 ) -> Group {
-  var threshold: Row = [out_of_reach; width]
-  for lane in 0..width {
-    if thresholds.get(2 * lane + Int(is_odd)) is some(counts) {
-      threshold[lane] = i32(counts) << fraction_bits
-    }
+  require thresholds.size <= 2 * width
+
+  used = (thresholds.size + 1 - Int(is_odd)) / 2
+  var threshold: Row = [1 << fraction_bits; width]
+  for lane in 0..used {
+    threshold[lane] = i32(thresholds[2 * lane + Int(is_odd)]) << fraction_bits
   }
 
   Group {
     first_channel: first_channel + Int(is_odd),
-    weights: filters.weights_for(is_odd, settings.polarity),
+    weights: filters.weights_for(is_odd, used, settings.polarity),
     threshold,
     lanes: Lanes { length: [-settings.settling; width], bar: threshold },
+    coast: Coast(),
   }
 }
 
@@ -74,10 +79,71 @@ pub fn Group.start(edit self, first: Frames) {
   @lanes.filters.baseline = levels_of(first.read(0), @weights)
 }
 
-// Runs the group over a tile, which is a few frames, and adds the hits that end in it.
+// Runs two groups that share their reads over the tile of `block` that begins at `start`, coasting
+// where they can, and adds the hits that end in it.
+pub inline fn scan_pair(
+  edit even: Group,
+  edit odd: Group,
+  block: Frames,
+  start: Size,
+  settings: Settings,
+  edit hits: List<Hit>,
+) {
+  var has_even_coasted = false, has_odd_coasted = false
+  if even.coast.is_on or odd.coast.is_on {
+    (even_weights, odd_weights) = (even.weights, odd.weights)
+    var even_drift = even.coast.drift.row_by_row(), odd_drift = odd.coast.drift.row_by_row()
+    block.visit_tiles(start, start + tile_frames, samples => {
+      even_drift.step(levels_of(samples, even_weights), settings)
+      odd_drift.step(levels_of(samples, odd_weights), settings)
+    })
+
+    has_even_coasted = even.coast.is_on and even.coast.accept(even_drift, even.threshold, settings)
+    has_odd_coasted = odd.coast.is_on and odd.coast.accept(odd_drift, odd.threshold, settings)
+  }
+
+  if not has_even_coasted { even.scan_awake(block, start, settings, edit hits) }
+  if not has_odd_coasted { odd.scan_awake(block, start, settings, edit hits) }
+}
+
+// Takes a tile that the group couldn't coast through, and then starts a new coast if it can.
+inline fn Group.scan_awake(
+  edit self,
+  block: Frames,
+  start: Size,
+  settings: Settings,
+  edit hits: List<Hit>,
+) {
+  end = start + tile_frames
+  tile = block.between(start, end)
+  if @coast.is_on {
+    @stop_coasting(block, start, settings)
+    @trigger(tile, settings, edit hits)
+    if @is_all_armed { @no_coast_until = tile.time + coast_pause }
+  } else {
+    @scan(tile, settings, edit hits)
+  }
+
+  @coast_if_calm(block, end, settings)
+}
+
+// Runs the group over a tile, and adds the hits that end in it.
 pub inline fn Group.scan(edit self, tile: Frames, settings: Settings, edit hits: List<Hit>) {
   if not (@is_all_armed and @filter_if_quiet(tile, settings)) {
     @trigger(tile, settings, edit hits)
+  }
+}
+
+pub inline fn Group.coast_if_calm(edit self, block: Frames, start: Size, settings: Settings) {
+  is_paused = block.time + start < @no_coast_until
+  if @is_all_armed and not is_paused and coasting.can_pay(block.count - start, settings) {
+    @coast.begin(@lanes.filters, @threshold, start)
+  }
+}
+
+pub inline fn Group.stop_coasting(edit self, block: Frames, end: Size, settings: Settings) {
+  if @coast.is_on {
+    @coast.end(edit @lanes.filters, block, end, @weights, settings)
   }
 }
 
@@ -97,26 +163,27 @@ inline fn Group.filter_if_quiet(edit self, tile: Frames, settings: Settings) -> 
 
   if masks.bitmask_x16(k => farthest[k] >= @threshold[k]) != 0 { return false }
   @lanes.filters = filtered.row_by_row()
-
   true
 }
 
+// Runs the filters and the trigger. The limit on frames keeps `dead` within its lanes.
 simd fn Group.trigger(edit self, tile: Frames, settings: Settings, edit hits: List<Hit>) {
   require tile.count <= 256
 
   hint.no_inline()
   simd512.enable()
-  (weights, threshold) = (copy @weights, copy @threshold)
+  (weights, threshold) = (@weights, @threshold)
   var dead: Row = [0; width], frame = 0
   while frame < tile.count {
-    var lanes = copy @lanes, ended: u64 = 0, at = frame * tile.stride
+    var lanes = copy @lanes, going: u16 = 0xffff, at = frame * tile.stride
     while frame < tile.count {
-      ended = lanes.step(levels_of(tile.read(at), weights), threshold, settings, edit dead)
+      going = lanes.step(levels_of(tile.read(at), weights), threshold, settings, edit dead)
       frame += 1
       at += tile.stride
-      if ended != 0 { break }
+      if going != 0xffff { break }
     }
 
+    // This is spelled out for the same reason as `row_by_row`.
     @lanes = Lanes {
       filters: lanes.filters.row_by_row(),
       length: lanes.length,
@@ -127,6 +194,7 @@ simd fn Group.trigger(edit self, tile: Frames, settings: Settings, edit hits: Li
       has_overlap: lanes.has_overlap,
     }
 
+    var ended = u64(~going)
     while ended != 0 {
       lane = Lane16(masks.first_set_bit(ended))
       hit = @hit(lane, tile.time + frame, settings)
@@ -141,15 +209,15 @@ simd fn Group.trigger(edit self, tile: Frames, settings: Settings, edit hits: Li
   @is_all_armed = masks.bitmask_x16(k => @lanes.length[k] != 0) == 0
 }
 
-// Takes every lane through one sample, and returns a bit for each lane whose hit has ended. Every
-// `if` chooses between values, so that the loop has no branches.
+// Takes every lane through one sample, and returns a bit for each lane but those whose hit has
+// ended. Every `if` chooses between values, so that the loop has no branches.
 inline fn Lanes.step(
   edit self,
   levels: Row,
   thresholds: Row,
   settings: Settings,
   edit dead: Row,
-) -> u64 {
+) -> u16 {
   // No sample of a hit, from its first to its last, moves the baseline.
   tested claim every k in 0..width {
     @length[k] <= 0 or @filters.baseline[k] == (old @filters.baseline)[k]
@@ -177,7 +245,13 @@ inline fn Lanes.step(
     @has_overlap[k] = if overlaps { 1 } else { @has_overlap[k] }
     rebound = shaped +% threshold
     @rebound[k] = if rebound <= @peak[k] { min(@rebound[k], rebound) } else { @rebound[k] }
-    @since_high[k] = if was_in_hit & (not is_high) { @since_high[k] +% 1 } else { 0 }
+    @since_high[k] = if is_high {
+      0
+    } else if was_in_hit {
+      @since_high[k] +% 1
+    } else {
+      @since_high[k]
+    }
 
     // An armed lane is deaf, and so dead, while its signal is a threshold below its baseline.
     is_counting = is_high | (@length[k] != 0)
@@ -186,7 +260,7 @@ inline fn Lanes.step(
   }
 
   masks.bitmask_x16(
-    k => (@since_high[k] > settings.recovery) | (@length[k] == settings.longest_hit)
+    k => (@since_high[k] <= settings.recovery) & (@length[k] != settings.longest_hit)
   )
 }
 

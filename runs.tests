@@ -51,6 +51,36 @@ pub fn any_run(edit rng: Rng) -> Run {
   Run { thresholds, settings: any_settings(edit rng), streams }
 }
 
+// A channel that's nearly always within its threshold. It may be stuck, fall still partway, creep,
+// or have noise that just reaches the threshold. Now and then it has a pulse, a dip or a step.
+pub fn calm_stream(edit rng: Rng, frames: Size, threshold: Int) -> List<u16> {
+  var baseline = pick(edit rng, [0, 1000, 32_768, 65_535]), pulse = 0
+  noise = pick(edit rng, [0, 1, 1, threshold / 5, threshold / 5, threshold / 2, threshold])
+  still_from = pick(edit rng, [frames, frames, rng.below(frames + 1)])
+  creep = pick(edit rng, [0, 0, 0, 1, -1])
+  List.filled_by(frames, time => {
+    pulse = pulse * 3 / 4
+    if rng.chance(0.001) { pulse += threshold * pick(edit rng, [1, -1, 2, 8, -8]) }
+    if time % 100 == 0 { baseline += creep }
+    if rng.chance(0.000_2) { baseline += rng.between(-2 * threshold, 2 * threshold) }
+    jitter = if time < still_from { rng.between(-noise, noise) } else { 0 }
+    u16((baseline + pulse + jitter).clamp(0, 65_535))
+  })
+}
+
+// Settings with any shaper that can coast, and one that can't.
+pub fn calm_settings(edit rng: Rng) -> Settings {
+  Settings { ..any_settings(edit rng), shaping_shift: pick(edit rng, [0, 1, 1, 2, 2, 2, 3, 4, 5]) }
+}
+
+// A run that's long and calm enough for its groups to coast.
+pub fn calm_run(edit rng: Rng) -> Run {
+  (channels, frames) = (pick(edit rng, [1, 2, 3, 5, 34]), rng.between(300, 1500))
+  thresholds = List.filled_by(channels, _ => Threshold(pick(edit rng, [3, 20, 20, 500, 65_535])))
+  streams = thresholds.map(threshold => calm_stream(edit rng, frames, threshold))
+  Run { thresholds, settings: calm_settings(edit rng), streams }
+}
+
 pub fn Run.frames(self) -> Size { @streams[0].size }
 
 // The frames from `start` up to `end`, as a digitizer would deliver them.

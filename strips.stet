@@ -1,18 +1,17 @@
 // Runs the triggers of some neighboring channels over a block. This is one core's share of the
 // work.
+import hint
 import cpu/simd512
 import ./backlog { Backlog }
-import ./filters { Frames, read_width }
+import ./filters { Frames, read_width, tile_frames }
 import ./hits { Hit }
 import ./lanes { Group }
 import ./settings { Settings, Threshold }
+import ./coasting
 
 // A strip reads only part of each frame. Any narrower, and most cache lines would be fetched by two
 // cores, which makes the read a third slower.
 pub const strip_width = 128
-
-// All groups take this many frames before any takes more, so a block is read nearly in order.
-const tile_frames = 16
 
 pub type Strip {
   first_channel: Size,
@@ -27,7 +26,12 @@ pub type Strip {
 pub fn Strip.new(first_channel: Size, thresholds: [Threshold], settings: Settings) -> Strip {
   groups = List.filled_by(2 * thresholds.size.ceil_div(read_width), index => {
     first = index / 2 * read_width
-    Group(first_channel + first, thresholds[first..], index % 2 == 1, settings)
+    Group(
+      first_channel + first,
+      thresholds[first..].first_items(read_width),
+      index % 2 == 1,
+      settings,
+    )
   })
 
   Strip { first_channel, groups }
@@ -62,11 +66,41 @@ simd fn Strip.scan_tiles(edit self, frames: Frames, settings: Settings) {
     for index, edit group in @groups { group.start(frames.skipping(index / 2 * read_width)) }
   }
 
-  for start in 0..frames.count by tile_frames {
+  var coasted = 0
+  if coasting.can_pay(frames.count, settings) {
+    coasted = frames.count - frames.count % tile_frames
+    @coast_through(frames.between(0, coasted), settings)
+  }
+
+  for start in coasted..frames.count by tile_frames {
     tile = frames.between(start, min(start + tile_frames, frames.count))
     for index, edit group in @groups {
       group.scan(tile.skipping(index / 2 * read_width), settings, edit @ended)
     }
+  }
+}
+
+// Takes whole tiles, and leaves every shaper up to date, since the block is gone after this.
+simd fn Strip.coast_through(edit self, frames: Frames, settings: Settings) {
+  hint.no_inline()
+  simd512.enable()
+  for edit group in @groups { group.coast_if_calm(frames, 0, settings) }
+  for start in 0..frames.count by tile_frames {
+    for index in 0..@groups.size / 2 {
+      edit pair = @groups[2 * index..][..2]
+      lanes.scan_pair(
+        edit pair[0],
+        edit pair[1],
+        frames.skipping(index * read_width),
+        start,
+        settings,
+        edit @ended,
+      )
+    }
+  }
+
+  for index, edit group in @groups {
+    group.stop_coasting(frames.skipping(index / 2 * read_width), frames.count, settings)
   }
 }
 

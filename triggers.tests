@@ -25,6 +25,22 @@ test "hits and dead time match the plain version, however the stream is cut" (se
   expect_plain_answers(run, run.any_blocks(edit rng))
 }
 
+test "calm runs in long blocks, which coast, match the plain version" (seed: u64) {
+  var rng = random.new(seed)
+  run = runs.calm_run(edit rng)
+  cut = rng.below(run.frames())
+  expect_plain_answers(run, [run.block(0, cut), run.block(cut, run.frames())])
+}
+
+test "a pulse or a dip that just reaches the threshold ends a coast, at any sample of a tile" {
+  (at, top) = (each(112..128), u16(each(80, 120)))
+  stream = List.filled_by(250, time => if time == at { top } else { 100 })
+  settings = Settings { polarity: each(Polarity.all), shaping_shift: 0, settling: 1 }
+  expect plain.trace_channel(stream, 0, 20, settings).dead > 1
+
+  expect_plain_answers(Run { thresholds: [20], settings, streams: [stream] }, [stream])
+}
+
 test "overlapping pulses can straddle two blocks at any sample" {
   pulses: List<u16> = [190, 260, 220, 150, 120, 110, 200, 240, 170, 130, 110]
   stream = List.filled(28, u16(100)) + pulses + List.filled(21, u16(100))
