@@ -6,7 +6,7 @@ import ./settings { Settings, Threshold }
 import ./strips { Strip, strip_width }
 
 // A block with fewer samples than this takes less time than sharing it among the cores would.
-const least_to_share = 32_768
+const least_to_share = 16_000
 
 pub type Triggers {
   settings: Settings,
