@@ -219,7 +219,7 @@ inline fn Lanes.step(
   edit dead: Row,
 ) -> u16 {
   // No sample of a hit, from its first to its last, moves the baseline.
-  tested claim every k in 0..width {
+  claim every k in 0..width {
     @length[k] <= 0 or @filters.baseline[k] == (old @filters.baseline)[k]
   }
 
