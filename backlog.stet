@@ -9,9 +9,12 @@ pub type Backlog { channels: Size, sorted: List<Hit> = [], batch: List<Hit> = []
 
 pub fn Backlog.new(channels: Size) -> Backlog { Backlog { channels } }
 
-// Takes hits in any order, though it's quickest if few are earlier than those that it has.
-pub fn Backlog.add(edit self, hits: [Hit]) {
-  @batch.extend(hits)
+// Takes hits in any order.
+pub fn Backlog.add(edit self, hits: [Hit]) { @batch.extend(hits) }
+
+// Sorts the new hits in, if there are enough. That moves every hit that's later than one of them,
+// so call it once for a block and not for each strip.
+pub fn Backlog.tidy(edit self) {
   if @batch.size >= batch_size { @merge_batch() }
 }
 

@@ -14,7 +14,10 @@ test "hits come out in order, over several batches, however late each is added" 
   }
 
   var backlog = Backlog(channels)
-  for hits in arrivals.chunks(rng.between(1, 1500)) { backlog.add(hits) }
+  for hits in arrivals.chunks(rng.between(1, 1500)) {
+    backlog.add(hits)
+    backlog.tidy()
+  }
 
   cut = rng.below(in_order.size + 1)
   expect backlog.take_before(cut) == in_order.filter(hit => hit.time < cut)

@@ -41,6 +41,7 @@ pub fn Triggers.scan(edit self, samples: [u16], edit hits: Backlog) {
   }
 
   for edit strip in @strips { strip.collect(edit hits) }
+  hits.tidy()
   @time += block.count
 }
 
