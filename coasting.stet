@@ -7,7 +7,6 @@
 // Afterward the shapers need their exact values again. A step of a filter never swaps the order of
 // two values, so if the lowest and the highest that one could have had a short while ago lead to
 // the same value now, that's the value. If they don't, the whole stretch is filtered after all.
-import hint
 import masks
 import cpu/simd512
 import ./filters { Filters, Frames, Row, Weights, follow, levels_of, magnitude, tile_frames, width }
@@ -93,7 +92,6 @@ pub simd fn Coast.end(
   weights: Weights,
   settings: Settings,
 ) {
-  hint.no_inline()
   simd512.enable()
   @is_on = false
 

@@ -1,5 +1,4 @@
 // The trigger for a group of channels, with one channel in each SIMD lane.
-import hint
 import masks { Lane16 }
 import cpu/simd512
 import ./coasting { Coast }
@@ -170,7 +169,6 @@ inline fn Group.filter_if_quiet(edit self, tile: Frames, settings: Settings) -> 
 simd fn Group.trigger(edit self, tile: Frames, settings: Settings, edit hits: List<Hit>) {
   require tile.count <= 256
 
-  hint.no_inline()
   simd512.enable()
   (weights, threshold) = (@weights, @threshold)
   var dead: Row = [0; width], frame = 0

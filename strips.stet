@@ -1,6 +1,5 @@
 // Runs the triggers of some neighboring channels over a block. This is one core's share of the
 // work.
-import hint
 import cpu/simd512
 import ./backlog { Backlog }
 import ./filters { Frames, read_width, tile_frames }
@@ -82,7 +81,6 @@ simd fn Strip.scan_tiles(edit self, frames: Frames, settings: Settings) {
 
 // Takes whole tiles, and leaves every shaper up to date, since the block is gone after this.
 simd fn Strip.coast_through(edit self, frames: Frames, settings: Settings) {
-  hint.no_inline()
   simd512.enable()
   for edit group in @groups { group.coast_if_calm(frames, 0, settings) }
   for start in 0..frames.count by tile_frames {
