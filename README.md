@@ -64,15 +64,27 @@ sooner.
 4. **Events.** Unmasked hits on `coincidence` different channels within a `window` make an event,
    which also takes the hits of the next `event_tail` samples.
 
-Steps 1 and 2 run 32 channels at a time, one in each SIMD lane (lanes.stet). bench/main.stet, which
-is built like the demo, times 500 channels on one core. On a shared Xeon it gave roughly:
+Steps 1 and 2 run on groups of 16 channels, one in each SIMD lane. A group takes 16 frames at a
+time, in the cheapest of three ways, which all give exactly the same answers:
+- While every sample is within a threshold of its baseline, it follows just the baselines, and
+  works out the shapers' values afterward (coasting.stet). That takes a `shaping_shift` of at most
+  4, and blocks of at least 240 frames at the default one.
+- While every lane stays live, it runs just the filters (filters.stet).
+- Otherwise it runs the trigger too (lanes.stet).
 
-| Pulses on each channel | Billion samples a second, AVX-512 | AVX2 |
-|-|-:|-:|
-| None | 3.5 | 2.4 |
-| One in 50,000 samples | 3.3 | 2.3 |
-| One in 5,000 | 1.9 | 1.1 |
-| One in 100 | 0.6 | 0.3 |
+A `push` of 16,000 samples or more is shared among the cores, in strips of 128 channels
+(strips.stet). `STET_CORES` limits how many it uses. Blocks of a few thousand frames are quickest.
+
+bench/main.stet is built like the demo. Its main load is 20 million frames of 500 channels, with
+dark pulses, flashes and a few faults, which takes about a second and 4 MB besides the samples. On a
+shared Xeon it gave roughly this many billion samples a second:
+
+| Load | 4 cores, AVX-512 | 1 core, AVX-512 | 4 cores, AVX2 |
+|-|-:|-:|-:|
+| The main one, in blocks of 4,096 frames | 9 | 3 | 3.7 |
+| With noise that passes the threshold until it's shaped | 7 | 2.3 | 3.3 |
+| In blocks of 16 frames | 3 | 3 | 1.8 |
+| With a pulse in every 100 samples | 1 | 0.7 | 0.7 |
 
 ## What's proved
 - The trigger's step leaves a channel's baseline alone for each sample of a hit, including the one
@@ -93,14 +105,19 @@ plain.tests has a plain version, which takes a whole run one channel and one sam
 Generated runs, cut into blocks of any size, have to match it exactly in their hits, live and dead
 samples, mask log, conditions and events. That's the main check on:
 - the SIMD filter and trigger, including pulses that straddle blocks, and that no lane wraps
+- putting the hits in order
 - handing each hit to the right review, and on to the event builder
 - when a channel is unmasked or called silent
 - which hits make up an event, and that no hit is in two
 
-Two generated tests don't use the plain version. In one, a small pulse has to read the same, to
-within a count, after a hit of any height that isn't cut short, with the default filters. In the
-other, a large pulse comes at any time, and a pulse of just over twice the threshold has to be heard
-wherever the channel is reported as live.
+Longer, calmer runs check coasting against the plain version's hits and dead samples, and
+coasting.tests checks that a coast leaves every bit of the filters as stepping them would.
 
-test/full_size.stet runs 1.25 billion samples at the default settings. Indexes and sums that aren't
-proved safe are checked at run time, apart from the lanes' arithmetic.
+Two generated tests of the trigger don't use the plain version. In one, a small pulse has to read
+the same, to within a count, after a hit of any height that isn't cut short, with the default
+filters. In the other, a large pulse comes at any time, and a pulse of just over twice the threshold
+has to be heard wherever the channel is reported as live.
+
+test/full_size.stet runs 1.25 billion samples at the default settings, and test/block_sizes.stet
+checks that long blocks on several cores give the same answers as short ones. Indexes and sums that
+aren't proved safe are checked at run time, apart from the lanes' arithmetic.

@@ -1,4 +1,5 @@
-// The trigger for a group of channels, with one channel in each SIMD lane.
+// The trigger for a group of channels, with one channel in each SIMD lane. It only runs on the
+// tiles that need it: the others are coasted through, or just filtered.
 import masks { Lane16 }
 import cpu/simd512
 import ./coasting { Coast }
