@@ -36,7 +36,7 @@ pub inline fn Frames.skipping(self, channels: Size) -> Frames {
 // is too, so that changes nothing after it.
 pub inline fn Frames.read(self, at: Int) -> Samples {
   raw = @samples[at..at + read_width]
-  @samples.prefetch(at +% tile_frames *% @stride)
+  @samples.prefetch(at + tile_frames * @stride)
 
   var samples: Samples = [0; read_width]
   for k in 0..read_width { samples[k] = i16.wrap(raw[k] ^ 0x8000) }
@@ -50,10 +50,10 @@ pub inline fn Frames.visit_tiles(self, start: Size, end: Size, visit: fn(Samples
   stop = end * @stride
   while at < stop {
     visit(@read(at))
-    visit(@read(at +% @stride))
-    visit(@read(at +% 2 * @stride))
-    visit(@read(at +% 3 * @stride))
-    at +%= 4 * @stride
+    visit(@read(at + @stride))
+    visit(@read(at + 2 * @stride))
+    visit(@read(at + 3 * @stride))
+    at += 4 * @stride
   }
 }
 
