@@ -124,6 +124,7 @@ fn Detector.release(edit self, until: Size) -> Findings {
 
   var found = Findings { hits: @unjudged.take_before(until) }, judged: Size = 0
   while @monitor.reviewed < until {
+    // Each review logs its own changes, so the log so far covers all of them.
     invariant logs_changes(old @monitor, @monitor, found)
     decreases until - @monitor.reviewed
 
