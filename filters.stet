@@ -1,15 +1,17 @@
 // The filters of a group of channels, with one channel in each SIMD lane. plain.tests says the same
 // thing for one channel, and is the place to start reading.
-import masks { Lane32 }
-import ./settings { Polarity, Settings }
+import ./model
+import ./settings { Polarity, Settings, Shift }
+
+part proofs/filters
 
 pub const width = 16
 
 pub type Row = [i32; width]
 
 // Levels are in fractions of a count, and span less than 2^30. A filter only ever moves toward its
-// input, so each is within 2^30 of 0 and their differences fit a lane. No `+%` or `-%` on them
-// wraps.
+// input, so each is within 2^30 of 0 and their differences fit a lane. The claims say that the
+// lanes give model.stet's exact numbers, so no `+%` or `-%` on them can have wrapped.
 pub const fraction_bits = 14
 
 // One read takes this many samples of a frame. One group gets the even ones, and another the odd.
@@ -24,17 +26,27 @@ pub const tile_frames = 16
 pub data Frames { samples: [u16], stride: Size, count: Size, time: Size }
 
 pub inline fn Frames.between(self, start: Size, end: Size) -> Frames {
+  claim result.is_part_of(self, start, 0)
+  claim result.count == end - start and result.time == @time + start
+
   Frames { ..self, samples: @samples[start * @stride..], count: end - start, time: @time + start }
 }
 
 // The same frames, without their first `channels`.
 pub inline fn Frames.skipping(self, channels: Size) -> Frames {
+  claim result.is_part_of(self, 0, channels)
+  claim result.count == @count and result.time == @time
+
   Frames { ..self, samples: @samples[channels..] }
 }
 
 // Reads the samples from `at` on, measured from the middle of the digitizer's range. The baseline
 // is too, so that changes nothing after it.
 pub inline fn Frames.read(self, at: Int) -> Samples {
+  claim every frame: Int {
+    if at == frame * @stride { @has_read(frame, result) }
+  }
+
   raw = @samples[at..at + read_width]
   @samples.prefetch(at + tile_frames * @stride)
 
@@ -63,6 +75,12 @@ pub type Weights = [i16; read_width]
 
 // Lanes beyond the first `lanes` are spare, and get a level of 0 whatever they read.
 pub fn weights_for(is_odd: Bool, lanes: Size, polarity: Polarity) -> Weights {
+  claim are_weights(result, polarity)
+  claim every k in 0..width {
+    result[2 * k + Int(is_odd)] == if k < lanes { weight_for(polarity) } else { 0 }
+      and result[2 * k + 1 - Int(is_odd)] == 0
+  }
+
   weight: i16 = if polarity == :negative { -(1 << fraction_bits) } else { 1 << fraction_bits }
   var weights: Weights = [0; read_width]
   for k in 0..lanes { weights[2 * k + Int(is_odd)] = weight }
@@ -70,6 +88,13 @@ pub fn weights_for(is_odd: Bool, lanes: Size, polarity: Polarity) -> Weights {
 }
 
 pub inline fn levels_of(samples: Samples, weights: Weights) -> Row {
+  claim if are_weights(weights, :positive) or are_weights(weights, :negative) {
+    every k in 0..width {
+      result[k]
+        == weigh(samples[2 * k], weights[2 * k]) + weigh(samples[2 * k + 1], weights[2 * k + 1])
+    }
+  }
+
   var levels: Row = [0; width]
   for k in 0..width {
     levels[k] =
@@ -82,7 +107,11 @@ pub inline fn levels_of(samples: Samples, weights: Weights) -> Row {
 pub inline fn magnitude(value: i32) -> i32 { max(value, 0 -% value) }
 
 // One step of a recursive low-pass filter.
-pub inline fn follow(value: i32, target: i32, shift: Lane32) -> i32 {
+pub inline fn follow(value: i32, target: i32, shift: Shift) -> i32 {
+  claim if -0x8000_0000 <= target - value <= 0x7fff_ffff {
+    result == model.follow(value, target, shift)
+  }
+
   value +% ((target -% value) >> shift)
 }
 
@@ -94,6 +123,10 @@ pub data Filters {
 
 // Takes the shaper's two stages through one sample.
 pub inline fn Filters.shape(edit self, levels: Row, settings: Settings) {
+  proved require @fit(settings.polarity), are_levels(levels, settings.polarity)
+  claim @fit(settings.polarity)
+  claim every k in 0..width { @lane(k) == (old self).lane(k).shape(levels[k], settings) }
+
   for k in 0..width {
     @smoothed[k] = follow(@smoothed[k], levels[k] -% @baseline[k], settings.shaping_shift)
     @shaped[k] = follow(@shaped[k], @smoothed[k], settings.shaping_shift)
@@ -102,6 +135,10 @@ pub inline fn Filters.shape(edit self, levels: Row, settings: Settings) {
 
 // Takes all of the filters through one sample that's in no hit.
 pub inline fn Filters.step(edit self, levels: Row, settings: Settings) {
+  proved require @fit(settings.polarity), are_levels(levels, settings.polarity)
+  claim @fit(settings.polarity)
+  claim every k in 0..width { @lane(k) == (old self).lane(k).step(levels[k], settings) }
+
   @shape(levels, settings)
   for k in 0..width {
     @baseline[k] = follow(@baseline[k], levels[k], settings.baseline_shift)
