@@ -9,8 +9,15 @@
 // the same value now, that's the value. If they don't, the whole stretch is filtered after all.
 import masks
 import cpu/simd512
-import ./filters { Filters, Frames, Row, Weights, follow, levels_of, magnitude, tile_frames, width }
-import ./settings { Settings }
+import ./filters {
+  Filters, Frames, Row, Weights, are_levels, are_weights, filters_take_a_frame,
+  part_has_same_levels, read_gives_levels, follow, full_scale, is_level, levels_of, magnitude,
+  tile_frames, width,
+}
+import ./model
+import ./settings { Polarity, Settings, Shift }
+
+part proofs/coasting
 
 // How many tiles it nearly always takes a shaper to forget where it started, which is 20 of its
 // time constants. Too few would only cost time.
@@ -23,6 +30,8 @@ const longest_memory = 20
 
 // Whether coasting through this many frames would save any time.
 pub inline fn can_pay(frames: Size, settings: Settings) -> Bool {
+  claim if result { can_coast(settings) }
+
   memory = memory_tiles(settings)
   memory <= longest_memory and frames >= 3 * memory * tile_frames
 }
@@ -35,6 +44,10 @@ pub data Drift {
 }
 
 pub inline fn Drift.step(edit self, levels: Row, settings: Settings) {
+  proved require @fits(settings.polarity), are_levels(levels, settings.polarity)
+  claim @fits(settings.polarity)
+  claim every k in 0..width { @lane(k) == (old self).lane(k).step(levels[k], settings) }
+
   for k in 0..width {
     signal = levels[k] -% @baseline[k]
     @lowest[k] = min(@lowest[k], signal)
@@ -50,7 +63,7 @@ pub inline fn Drift.row_by_row(self) -> Drift {
 // A coast is whole tiles of one block, and its frames are counted from the start of that block.
 pub type Coast {
   pub readonly is_on: Bool = false,
-  start: Size = 0,
+  pub readonly start: Size = 0,
   pub readonly drift: Drift = Drift {},
 
   // The baselines before each of the last `memory_tiles` tiles, in a ring.
@@ -58,10 +71,20 @@ pub type Coast {
   earlier: [Row; longest_memory] = [[0; width]; longest_memory],
 }
 
-pub fn Coast.new() -> Coast { Coast {} }
+pub fn Coast.new() -> Coast {
+  claim not result.is_on and every settings: Settings { result.is_sound(settings) }
+
+  Coast {}
+}
 
 // Starts to coast from the frame `start`, unless a shaper could still reach its threshold.
 pub inline fn Coast.begin(edit self, filters: Filters, thresholds: Row, start: Size) {
+  claim every settings: Settings {
+    if (old self).is_sound(settings) and filters.fit(settings.polarity) {
+      @is_sound(settings) and (not @is_on or @has_begun(filters, thresholds, start))
+    }
+  }
+
   stirring = masks.bitmask_x16(
     k => max(magnitude(filters.smoothed[k]), magnitude(filters.shaped[k])) >= thresholds[k]
   )
@@ -73,6 +96,10 @@ pub inline fn Coast.begin(edit self, filters: Filters, thresholds: Row, start: S
 
 // Takes the drift over one more tile, unless a sample got as far as its threshold.
 pub inline fn Coast.accept(edit self, drift: Drift, thresholds: Row, settings: Settings) -> Bool {
+  proved require @is_sound(settings), drift.fits(settings.polarity)
+  claim @is_sound(settings) and @is_on == old @is_on
+  claim if result { @extends(old self, drift, thresholds, settings) } else { self == old self }
+
   if masks.bitmask_x16(k => max(drift.highest[k], 0 -% drift.lowest[k]) >= thresholds[k]) != 0 {
     return false
   }
@@ -92,17 +119,57 @@ pub simd fn Coast.end(
   weights: Weights,
   settings: Settings,
 ) {
+  proved require @is_sound(settings),
+    filters.fit(settings.polarity),
+    are_weights(weights, settings.polarity)
+  proved require any thresholds: Row { @is_at(filters, thresholds, block, weights, end, settings) }
+  claim not @is_on and @is_sound(settings) and filters.fit(settings.polarity)
+
+  // The filters are just what stepping them would have given.
+  claim filters.have_run(old filters, block, weights, old @start, end, settings)
+
   simd512.enable()
   @is_on = false
 
   // Filtering from both extremes takes half as long again as filtering once.
   memory = memory_tiles(settings) * tile_frames
   if end - @start > memory + memory / 2 {
-    if @skip_ahead(edit filters, block.between(end - memory, end), weights, settings) { return }
+    recent = block.between(end - memory, end)
+    prove @drift.has_moved()
+    if @skip_ahead(edit filters, recent, weights, settings) {
+      prove every k in 0..width {
+        filters.lane(k)
+          == (old filters).lane(k).after(block.levels(weights, k, @start, end), settings)
+      } by {
+        part_has_same_levels(recent, block, end - memory, end, weights, k)
+        extremes_meet((old filters).lane(k), block, weights, k, @start, end - memory, end, settings)
+      }
+
+      return
+    }
   }
 
   var filtered = filters.row_by_row()
-  block.visit_tiles(@start, end, samples => filtered.step(levels_of(samples, weights), settings))
+  block.visit_tiles(@start, end, (frame, samples) => {
+    invariant filtered.fit(settings.polarity)
+      and filtered.have_run(filters, block, weights, @start, frame, settings)
+
+    proof read_gives_levels(block, frame, samples, weights, settings.polarity)
+    spec before = filtered
+    filtered.step(levels_of(samples, weights), settings)
+    proof filters_take_a_frame(
+      filters,
+      before,
+      filtered,
+      block,
+      weights,
+      @start,
+      frame,
+      levels_of(samples, weights),
+      settings,
+    )
+  })
+
   filters = filtered.row_by_row()
 }
 
@@ -115,6 +182,19 @@ inline fn Coast.skip_ahead(
   weights: Weights,
   settings: Settings,
 ) -> Bool {
+  spec polarity = settings.polarity
+  proved require @is_sound(settings), filters.fit(polarity), are_weights(weights, polarity)
+  proved require recent.count % tile_frames == 0, @drift.has_moved()
+  claim filters.fit(polarity)
+  claim if not result { filters == old filters }
+  claim if result {
+    every k in 0..width {
+      levels = recent.levels(weights, k, 0, recent.count)
+      filters.lane(k) == @low_lane(old filters, k).after(levels, settings)
+        and filters.lane(k) == @high_lane(old filters, k, settings).after(levels, settings)
+    }
+  }
+
   baseline = @earlier[@oldest]
 
   // A rising filter stops this far short of its input, since its steps are rounded down. Without
@@ -128,11 +208,39 @@ inline fn Coast.skip_ahead(
     high.shaped[k] = max(filters.shaped[k], high.smoothed[k] -% shortfall)
   }
 
-  recent.visit_tiles(0, recent.count, samples => {
+  spec (lowest, highest) = (low, high)
+  prove every k in 0..width { lowest.lane(k) == @low_lane(filters, k) }
+  prove every k in 0..width { highest.lane(k) == @high_lane(filters, k, settings) }
+  recent.visit_tiles(0, recent.count, (frame, samples) => {
+    invariant low.fit(polarity) and high.fit(polarity)
+    invariant low.have_run(lowest, recent, weights, 0, frame, settings)
+    invariant Filters { ..high, baseline: low.baseline }.have_run(
+      highest,
+      recent,
+      weights,
+      0,
+      frame,
+      settings,
+    )
+
+    proof read_gives_levels(recent, frame, samples, weights, polarity)
     levels = levels_of(samples, weights)
     high.baseline = low.baseline
+    spec (low_before, high_before) = (low, high)
     high.shape(levels, settings)
     low.step(levels, settings)
+    proof filters_take_a_frame(lowest, low_before, low, recent, weights, 0, frame, levels, settings)
+    proof filters_take_a_frame(
+      highest,
+      high_before,
+      Filters { ..high, baseline: low.baseline },
+      recent,
+      weights,
+      0,
+      frame,
+      levels,
+      settings,
+    )
   })
 
   if masks.bitmask_x16(

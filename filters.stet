@@ -57,15 +57,17 @@ pub inline fn Frames.read(self, at: Int) -> Samples {
 
 // Reads the frames from `start` up to `end`, which are whole tiles. Taking four in each pass saves
 // about a twentieth of a run's time.
-pub inline fn Frames.visit_tiles(self, start: Size, end: Size, visit: fn(Samples)) {
-  var at = start * @stride
-  stop = end * @stride
-  while at < stop {
-    visit(@read(at))
-    visit(@read(at + @stride))
-    visit(@read(at + 2 * @stride))
-    visit(@read(at + 3 * @stride))
+pub inline fn Frames.visit_tiles(self, start: Size, end: Size, visit: fn(Int, Samples)) {
+  var at = start * @stride, frame: Int = start
+  while frame < end {
+    invariant at == frame * @stride and (frame - start) % 4 == 0
+
+    visit(frame, @read(at))
+    visit(frame + 1, @read(at + @stride))
+    visit(frame + 2, @read(at + 2 * @stride))
+    visit(frame + 3, @read(at + 3 * @stride))
     at += 4 * @stride
+    frame += 4
   }
 }
 

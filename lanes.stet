@@ -93,7 +93,7 @@ pub inline fn scan_pair(
   if even.coast.is_on or odd.coast.is_on {
     (even_weights, odd_weights) = (even.weights, odd.weights)
     var even_drift = even.coast.drift.row_by_row(), odd_drift = odd.coast.drift.row_by_row()
-    block.visit_tiles(start, start + tile_frames, samples => {
+    block.visit_tiles(start, start + tile_frames, (_, samples) => {
       even_drift.step(levels_of(samples, even_weights), settings)
       odd_drift.step(levels_of(samples, odd_weights), settings)
     })

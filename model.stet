@@ -36,3 +36,10 @@ pub spec fn Filters.after(self, levels: [Int], settings: Settings) -> Filters {
   last = levels.last() else return self
   @after(levels[..levels.size - 1], settings).step(last, settings)
 }
+
+// The shaped signal never gets as far as `threshold` from the baseline, in either direction.
+pub spec fn Filters.stay_within(self, threshold: Int, levels: [Int], settings: Settings) -> Bool {
+  levels.is_empty()
+    or (@stay_within(threshold, levels[..levels.size - 1], settings)
+      and -threshold < @after(levels, settings).shaped < threshold)
+}

@@ -181,3 +181,20 @@ pub proof fn one_more_frame(
     == from.after(frames.levels(weights, k, start, frame), settings)
       .step(frames.level(weights, k, frame), settings)
 }
+
+pub proof fn filters_take_a_frame(
+  from: Filters,
+  before: Filters,
+  after: Filters,
+  frames: Frames,
+  weights: Weights,
+  start: Int,
+  frame: Int,
+  levels: Row,
+  settings: Settings,
+) {
+  require start <= frame, before.have_run(from, frames, weights, start, frame, settings)
+  require frames.has_levels(weights, frame, levels)
+  require every k in 0..width { after.lane(k) == before.lane(k).step(levels[k], settings) }
+  claim after.have_run(from, frames, weights, start, frame + 1, settings)
+}
