@@ -4,10 +4,14 @@ import masks { Lane16 }
 import cpu/simd512
 import ./coasting { Coast }
 import ./filters {
-  Filters, Frames, Row, Weights, follow, fraction_bits, levels_of, magnitude, tile_frames, width,
+  Filters, Frames, Row, Weights, are_levels, are_weights, fits, full_scale, follow, fraction_bits,
+  levels_of, magnitude, tile_frames, width,
 }
 import ./hits { Hit }
+import ./model { Channel, Found, found_on }
 import ./settings { Settings, Threshold }
+
+part proofs/lanes
 
 // Noise that passes a threshold until it's shaped would end one coast after another. So when a
 // coast ends and no hit follows, the group goes this many frames without coasting.
@@ -72,6 +76,15 @@ pub fn Group.new(
     lanes: Lanes { length: [-settings.settling; width], bar: threshold },
     coast: Coast(),
   }
+}
+
+inline fn Group.first_levels(self, frames: Frames, settings: Settings) -> Row {
+  proved require are_weights(@weights, settings.polarity)
+  claim frames.has_levels(@weights, 0, result) and are_levels(result, settings.polarity)
+
+  samples = frames.read(0)
+  proof filters.read_gives_levels(frames, 0, samples, @weights, settings.polarity)
+  levels_of(samples, @weights)
 }
 
 // Takes the run's first frame as the first guess at the baseline.
@@ -169,14 +182,31 @@ inline fn Group.filter_if_quiet(edit self, tile: Frames, settings: Settings) -> 
 // Runs the filters and the trigger. The limit on frames keeps `dead` within its lanes.
 simd fn Group.trigger(edit self, tile: Frames, settings: Settings, edit hits: List<Hit>) {
   require tile.count <= 256
+  proved require @is_sound(tile.time, settings)
+  claim @has_run(hits, old self, old hits, tile, tile.count, settings)
+  claim @adds_only_its_own(old hits, hits) and @coast == old @coast
 
   simd512.enable()
   (weights, threshold) = (@weights, @threshold)
   var dead: Row = [0; width], frame = 0
+  spec course = Course { from: self, hits, tile, settings }
+  proof course_begins(course)
   while frame < tile.count {
+    invariant 0 <= frame <= tile.count and self == Group { ..old self, lanes: @lanes }
+    invariant course.is_at(Progress { frame, lanes: @lanes, dead, hits })
+
     var lanes = copy @lanes, going: u16 = 0xffff, at = frame * tile.stride
     while frame < tile.count {
-      going = lanes.step(levels_of(tile.read(at), weights), threshold, settings, edit dead)
+      invariant going == 0xffff and at == frame * tile.stride and 0 <= frame <= tile.count
+      invariant course.is_at(Progress { frame, lanes, dead, hits })
+
+      spec before = Progress { frame, lanes, dead, hits }
+      proof lanes_are_sound(course, before)
+      samples = tile.read(at)
+      proof filters.read_gives_levels(tile, frame, samples, weights, settings.polarity)
+      levels = levels_of(samples, weights)
+      going = lanes.step(levels, threshold, settings, edit dead)
+      proof course_takes_a_frame(course, before, lanes, dead, going, levels)
       frame += 1
       at += tile.stride
       if going != 0xffff { break }
@@ -194,18 +224,26 @@ simd fn Group.trigger(edit self, tile: Frames, settings: Settings, edit hits: Li
     }
 
     var ended = u64(~going)
+    prove @lanes == lanes and ended == 0xffff - going
     while ended != 0 {
+      invariant self == Group { ..old self, lanes: @lanes }
+      invariant course.is_at(Progress { frame, lanes: @lanes, dead, hits, ended })
+
+      spec before = Progress { frame, lanes: @lanes, dead, hits, ended }
+      proof lanes_are_sound(course, before)
       lane = Lane16(masks.first_set_bit(ended))
-      hit = @hit(lane, tile.time + frame, settings)
-      @leave_hit(lane)
-      if hit.is_cut_short { @settle(lane, tile.between(frame - 1, frame), settings) }
+      hit = @end_hit(lane, tile, frame, settings)
       hits.push(hit)
       ended = masks.clear_first_set_bit(ended)
+      proof course_takes_a_hit(course, before, lane, self, hit, ended)
     }
   }
 
+  proof lanes_are_sound(course, Progress { frame, lanes: @lanes, dead, hits })
+  prove every k in 0..width { 0 <= @dead[k] <= tile.time }
   for k in 0..width { @dead[k] +%= Int(dead[k]) }
   @is_all_armed = masks.bitmask_x16(k => @lanes.length[k] != 0) == 0
+  proof course_ends(course, self, dead, hits)
 }
 
 // Takes every lane through one sample, and returns a bit for each lane but those whose hit has
@@ -217,13 +255,32 @@ inline fn Lanes.step(
   settings: Settings,
   edit dead: Row,
 ) -> u16 {
+  proved require are_levels(levels, settings.polarity)
+  proved require every k in 0..width {
+    @lane(k).is_sound(thresholds[k], settings) and @lane(k).is_going(settings) and dead[k] < 1 << 30
+  }
+
+  // One step of a lane is one step of the plain version, and is counted as dead just when that is.
+  claim @has_stepped(old self, dead, old dead, result, levels, thresholds, settings)
+
   // No sample of a hit, from its first to its last, moves the baseline.
   claim every k in 0..width {
     @length[k] <= 0 or @filters.baseline[k] == (old @filters.baseline)[k]
   }
 
   @filters.shape(levels, settings)
+  spec start = self
   for k in 0..width {
+    invariant every j in k..width { @lane(j) == start.lane(j) and dead[j] == (old dead)[j] }
+    invariant every j in 0..k {
+      @lane(j).has_sensed((old self).lane(j), levels[j], thresholds[j], settings)
+    }
+
+    invariant every j in 0..k {
+      is_live = (old self).lane(j).plain(thresholds[j], settings).listens(levels[j], settings)
+      dead[j] == (old dead)[j] + Int(not is_live)
+    }
+
     (threshold, baseline, shaped) = (thresholds[k], @filters.baseline[k], @filters.shaped[k])
     was_in_hit = @length[k] > 0
     is_high = (@length[k] >= 0) & (shaped >= @bar[k])
@@ -275,6 +332,32 @@ inline fn Group.hit(self, lane: Lane16, end: Size, settings: Settings) -> Hit {
   }
 }
 
+// Takes a lane's hit, which has ended just before the frame `end` of the tile.
+inline fn Group.end_hit(
+  edit self,
+  lane: Lane16,
+  tile: Frames,
+  end: Int,
+  settings: Settings,
+) -> Hit {
+  proved require are_weights(@weights, settings.polarity)
+  proved require @lanes.lane(lane).is_sound(@threshold[lane], settings),
+    not @lanes.lane(lane).is_going(settings)
+  claim self == Group { ..old self, lanes: @lanes }
+  claim @has_taken(result, old @lanes, lane, tile, end, settings)
+
+  hit = @hit(lane, tile.time + end, settings)
+  @leave_hit(lane)
+  if hit.is_cut_short {
+    last = tile.between(end - 1, end)
+    proof filters.part_has_same_levels(last, tile, end - 1, end, @weights, lane)
+    prove last.levels(@weights, lane, 0, 1)[0] == tile.levels(@weights, lane, end - 1, end)[0]
+    @settle(lane, last, settings)
+  }
+
+  hit
+}
+
 inline fn Group.leave_hit(edit self, lane: Lane16) {
   @lanes.length[lane] = 0
   @lanes.bar[lane] = @threshold[lane]
@@ -288,7 +371,7 @@ inline fn Group.leave_hit(edit self, lane: Lane16) {
 // frame.
 inline fn Group.settle(edit self, lane: Lane16, last: Frames, settings: Settings) {
   @lanes.length[lane] = -settings.settling
-  @lanes.filters.baseline[lane] = levels_of(last.read(0), @weights)[lane]
+  @lanes.filters.baseline[lane] = @first_levels(last, settings)[lane]
   @lanes.filters.smoothed[lane] = 0
   @lanes.filters.shaped[lane] = 0
 }

@@ -1,6 +1,9 @@
 // The plain version as the proofs see it: one channel, one sample at a time, in exact numbers. It
 // calls none of the package's code, and is never built. plain.tests has one that the tests can run.
+import ./hits { Hit }
 import ./settings { Polarity, Settings, Shift }
+
+part proofs/model
 
 // The filters work in fractions of a count.
 pub const count = 16_384
@@ -42,4 +45,128 @@ pub spec fn Filters.stay_within(self, threshold: Int, levels: [Int], settings: S
   levels.is_empty()
     or (@stay_within(threshold, levels[..levels.size - 1], settings)
       and -threshold < @after(levels, settings).shaped < threshold)
+}
+
+// A hit that's going on. `valley` is the lowest point since it fell a threshold below its peak.
+pub spec data Pulse { length: Int, peak: Int, valley: Int? = none, has_overlap: Bool = false }
+
+spec fn Pulse.observe(self, shaped: Int, threshold: Int) -> Pulse {
+  peak = max(@peak, shaped)
+  valley: Int? = if peak - shaped >= threshold { min(@valley else shaped, shaped) } else { @valley }
+  has_rebounded = valley is some(lowest) and shaped - lowest >= threshold
+  Pulse { length: @length + 1, peak, valley, has_overlap: @has_overlap or has_rebounded }
+}
+
+// The numbers are the samples that are left.
+pub spec type State = settling(Int) | armed | triggered(Pulse) | recovering(Pulse, Int)
+
+pub spec fn State.pulse(self) -> Pulse? {
+  match self {
+    :triggered(pulse) | :recovering(pulse, _) => pulse
+    :settling(_) | :armed => none
+  }
+}
+
+spec fn State.next(self, shaped: Int, threshold: Int, settings: Settings) -> State {
+  match self {
+    :settling(left) => if left == 1 { :armed } else { :settling(left - 1) }
+    :armed => if shaped >= threshold {
+      :triggered(Pulse { length: 1, peak: shaped })
+    } else {
+      :armed
+    }
+    :triggered(pulse) => if shaped < threshold / 2 {
+      :recovering(pulse.observe(shaped, threshold), settings.recovery)
+    } else {
+      :triggered(pulse.observe(shaped, threshold))
+    }
+    :recovering(pulse, left) => if shaped >= threshold {
+      :triggered(Pulse { ..pulse.observe(shaped, threshold), has_overlap: true })
+    } else {
+      :recovering(pulse.observe(shaped, threshold), left - 1)
+    }
+  }
+}
+
+pub spec data Trigger { threshold: Int, filters: Filters, state: State }
+
+// Whether the channel is live for this sample.
+pub spec fn Trigger.listens(self, level: Int, settings: Settings) -> Bool {
+  @state is :armed and -@threshold < @filters.shape(level, settings).shaped < @threshold
+}
+
+// Takes the filters and the state through a sample. The baseline only follows one that's in no hit.
+pub spec fn Trigger.sense(self, level: Int, settings: Settings) -> Trigger {
+  shaped = @filters.shape(level, settings)
+  state = @state.next(shaped.shaped, @threshold, settings)
+  filters = if state.pulse() is none { @filters.step(level, settings) } else { shaped }
+  Trigger { ..self, filters, state }
+}
+
+// What the trigger says about a hit.
+pub spec data Found { time: Int, height: Int, length: Int, has_overlap: Bool, is_cut_short: Bool }
+
+pub spec fn Found.of(hit: Hit) -> Found {
+  Found {
+    time: hit.time,
+    height: hit.height,
+    length: hit.length,
+    has_overlap: hit.has_overlap,
+    is_cut_short: hit.is_cut_short,
+  }
+}
+
+// The hits of one channel, to compare with the plain version's.
+pub spec fn found_on(hits: [Hit], channel: Int) -> List<Found> {
+  opaque
+  hits.filter(hit => hit.channel == channel).map(hit => Found.of(hit))
+}
+
+pub spec fn Pulse.found(self, end: Int, is_cut_short: Bool) -> Found {
+  height = (@peak + count / 2) / count
+  Found { time: end - @length, height, length: @length, has_overlap: @has_overlap, is_cut_short }
+}
+
+// A channel after `time` samples, with the hits that have ended by then.
+pub spec data Channel { trigger: Trigger, time: Int, live: Int, dead: Int, hits: List<Found> }
+
+pub spec fn Channel.sense(self, level: Int, settings: Settings) -> Channel {
+  is_live = @trigger.listens(level, settings)
+  Channel {
+    trigger: @trigger.sense(level, settings),
+    time: @time + 1,
+    live: @live + Int(is_live),
+    dead: @dead + Int(not is_live),
+    hits: @hits,
+  }
+}
+
+// Ends the hit if it has recovered. If it has gone on too long, the channel starts afresh.
+pub spec fn Channel.end_hit(self, level: Int, settings: Settings) -> Channel {
+  pulse = @trigger.state.pulse() else return self
+  if @trigger.state is :recovering(_, 0) {
+    trigger = Trigger { ..@trigger, state: :armed }
+    Channel { ..self, trigger, hits: @hits + [pulse.found(@time, false)] }
+  } else if pulse.length == settings.longest_hit {
+    filters = Filters { baseline: level, smoothed: 0, shaped: 0 }
+    trigger = Trigger { ..@trigger, filters, state: :settling(settings.settling) }
+    Channel { ..self, trigger, hits: @hits + [pulse.found(@time, true)] }
+  } else {
+    self
+  }
+}
+
+pub spec fn Channel.step(self, level: Int, settings: Settings) -> Channel {
+  opaque
+  @sense(level, settings).end_hit(level, settings)
+}
+
+pub spec fn Channel.after(self, levels: [Int], settings: Settings) -> Channel {
+  last = levels.last() else return self
+  @after(levels[..levels.size - 1], settings).step(last, settings)
+}
+
+// The hit that's going on, if there's one, as it would be if the run ended now.
+pub spec fn Channel.open_hits(self) -> List<Found> {
+  if @trigger.state.pulse() is some(pulse) { [pulse.found(@time, true)] } else { [] }
 }
