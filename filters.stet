@@ -34,8 +34,7 @@ pub inline fn Frames.between(self, start: Size, end: Size) -> Frames {
 
 // The same frames, without their first `channels`.
 pub inline fn Frames.skipping(self, channels: Size) -> Frames {
-  claim result.is_part_of(self, 0, channels)
-  claim result.count == @count and result.time == @time
+  claim result == @without(channels) and channels <= @samples.size
 
   Frames { ..self, samples: @samples[channels..] }
 }

@@ -2,7 +2,7 @@
 // tiles that need it: the others are coasted through, or just filtered.
 import masks { Lane16 }
 import cpu/simd512
-import ./coasting { Coast }
+import ./coasting { Coast, Drift }
 import ./filters {
   Filters, Frames, Row, Weights, are_levels, are_weights, fits, full_scale, follow, fraction_bits,
   levels_of, magnitude, tile_frames, width,
@@ -11,7 +11,7 @@ import ./hits { Hit }
 import ./model { Channel, Found, found_on }
 import ./settings { Settings, Threshold }
 
-part proofs/lanes
+part proofs/groups, proofs/lanes
 
 // Noise that passes a threshold until it's shaped would end one coast after another. So when a
 // coast ends and no hit follows, the group goes this many frames without coasting.
@@ -44,13 +44,13 @@ type Lanes {
 
 // Lane k has the channel `first_channel + 2 * k`.
 pub type Group {
-  first_channel: Size,
-  weights: Weights,
+  pub readonly first_channel: Size,
+  pub readonly weights: Weights,
   threshold: Row,
   lanes: Lanes,
   is_all_armed: Bool = false,
   no_coast_until: Size = 0,
-  coast: Coast,
+  pub readonly coast: Coast,
   pub readonly dead: [Int; width] = [0; width],
 }
 
@@ -62,6 +62,12 @@ pub fn Group.new(
   settings: Settings,
 ) -> Group {
   require thresholds.size <= 2 * width
+  claim result.first_channel == first_channel + Int(is_odd) and result.is_at_rest(0, settings)
+  claim filters.picks(result.weights, Int(is_odd), thresholds.size, settings.polarity)
+  claim every k in 0..width {
+    threshold = thresholds.get(2 * k + Int(is_odd)) else 1
+    result.channel(k, 0, [], settings) == Channel.new(threshold, settings)
+  }
 
   used = (thresholds.size + 1 - Int(is_odd)) / 2
   var threshold: Row = [1 << fraction_bits; width]
@@ -88,8 +94,12 @@ inline fn Group.first_levels(self, frames: Frames, settings: Settings) -> Row {
 }
 
 // Takes the run's first frame as the first guess at the baseline.
-pub fn Group.start(edit self, first: Frames) {
-  @lanes.filters.baseline = levels_of(first.read(0), @weights)
+pub fn Group.start(edit self, first: Frames, settings: Settings) {
+  proved require @is_at_rest(0, settings)
+  claim @is_at_rest(0, settings) and @is_set_up_as(old self)
+  claim every hits: List<Hit> { @has_started(old self, hits, first, settings) }
+
+  @lanes.filters.baseline = @first_levels(first, settings)
 }
 
 // Runs two groups that share their reads over the tile of `block` that begins at `start`, coasting
@@ -102,21 +112,104 @@ pub inline fn scan_pair(
   settings: Settings,
   edit hits: List<Hit>,
 ) {
+  spec end = start + tile_frames
+  proved require even.is_ready(block, start, settings), odd.is_ready(block, start, settings)
+  proved require odd.first_channel == even.first_channel + 1
+  claim even.has_advanced(hits, old even, old hits, block, start, end, settings)
+  claim odd.has_advanced(hits, old odd, old hits, block, start, end, settings)
+  claim model.differ_only_on(old hits, hits, even.first_channel, even.first_channel + 2 * width)
+
   var has_even_coasted = false, has_odd_coasted = false
   if even.coast.is_on or odd.coast.is_on {
     (even_weights, odd_weights) = (even.weights, odd.weights)
     var even_drift = even.coast.drift.row_by_row(), odd_drift = odd.coast.drift.row_by_row()
-    block.visit_tiles(start, start + tile_frames, (_, samples) => {
+    block.visit_tiles(start, start + tile_frames, (frame, samples) => {
+      invariant even_drift.fits(settings.polarity) and odd_drift.fits(settings.polarity)
+      invariant even_drift.has_run(even.coast.drift, block, even_weights, start, frame, settings)
+      invariant odd_drift.has_run(odd.coast.drift, block, odd_weights, start, frame, settings)
+
+      proof filters.read_gives_levels(block, frame, samples, even_weights, settings.polarity)
+      proof filters.read_gives_levels(block, frame, samples, odd_weights, settings.polarity)
+      spec (even_before, odd_before) = (even_drift, odd_drift)
       even_drift.step(levels_of(samples, even_weights), settings)
       odd_drift.step(levels_of(samples, odd_weights), settings)
+      proof coasting.drift_takes_a_frame(
+        even.coast.drift,
+        even_before,
+        even_drift,
+        block,
+        even_weights,
+        start,
+        frame,
+        levels_of(samples, even_weights),
+        settings,
+      )
+      proof coasting.drift_takes_a_frame(
+        odd.coast.drift,
+        odd_before,
+        odd_drift,
+        block,
+        odd_weights,
+        start,
+        frame,
+        levels_of(samples, odd_weights),
+        settings,
+      )
     })
 
     has_even_coasted = even.coast.is_on and even.coast.accept(even_drift, even.threshold, settings)
     has_odd_coasted = odd.coast.is_on and odd.coast.accept(odd_drift, odd.threshold, settings)
+    proof if has_even_coasted {
+      coast_advances(old even, even, even_drift, hits, block, start, settings)
+    }
+
+    proof if has_odd_coasted {
+      coast_advances(old odd, odd, odd_drift, hits, block, start, settings)
+    }
   }
 
   if not has_even_coasted { even.scan_awake(block, start, settings, edit hits) }
+  spec between = hits
   if not has_odd_coasted { odd.scan_awake(block, start, settings, edit hits) }
+  proof other_hits_change_nothing(
+    even,
+    between,
+    hits,
+    old even,
+    old hits,
+    old hits,
+    block,
+    start,
+    end,
+    settings,
+  )
+  proof if has_odd_coasted {
+    other_hits_change_nothing(
+      odd,
+      old hits,
+      hits,
+      old odd,
+      old hits,
+      old hits,
+      block,
+      start,
+      end,
+      settings,
+    )
+  } else {
+    other_hits_change_nothing(
+      odd,
+      hits,
+      hits,
+      old odd,
+      between,
+      old hits,
+      block,
+      start,
+      end,
+      settings,
+    )
+  }
 }
 
 // Takes a tile that the group couldn't coast through, and then starts a new coast if it can.
@@ -127,46 +220,125 @@ inline fn Group.scan_awake(
   settings: Settings,
   edit hits: List<Hit>,
 ) {
+  proved require @is_ready(block, start, settings)
+  claim @has_advanced(hits, old self, old hits, block, start, start + tile_frames, settings)
+  claim @adds_only_its_own(old hits, hits) and @is_set_up_as(old self)
+
   end = start + tile_frames
   tile = block.between(start, end)
   if @coast.is_on {
     @stop_coasting(block, start, settings)
+    spec awake = self
     @trigger(tile, settings, edit hits)
     if @is_all_armed { @no_coast_until = tile.time + coast_pause }
+    proof tile_advances(self, hits, awake, old hits, tile, block, start, settings)
+    proof advances_join(
+      old self,
+      old hits,
+      awake,
+      old hits,
+      self,
+      hits,
+      block,
+      start,
+      start,
+      end,
+      settings,
+    )
   } else {
     @scan(tile, settings, edit hits)
+    proof tile_advances(self, hits, old self, old hits, tile, block, start, settings)
   }
 
+  spec scanned = self
   @coast_if_calm(block, end, settings)
+  proof advances_join(
+    old self,
+    old hits,
+    scanned,
+    hits,
+    self,
+    hits,
+    block,
+    start,
+    end,
+    end,
+    settings,
+  )
 }
 
 // Runs the group over a tile, and adds the hits that end in it.
 pub inline fn Group.scan(edit self, tile: Frames, settings: Settings, edit hits: List<Hit>) {
+  proved require @is_sound(tile.time, settings)
+  claim @has_run(hits, old self, old hits, tile, tile.count, settings)
+  claim @adds_only_its_own(old hits, hits) and @coast == old @coast
+
   if not (@is_all_armed and @filter_if_quiet(tile, settings)) {
     @trigger(tile, settings, edit hits)
   }
 }
 
 pub inline fn Group.coast_if_calm(edit self, block: Frames, start: Size, settings: Settings) {
+  proved require not @coast.is_on, @is_ready(block, start, settings)
+  claim @has_stayed(old self, block, start, settings)
+
   is_paused = block.time + start < @no_coast_until
   if @is_all_armed and not is_paused and coasting.can_pay(block.count - start, settings) {
     @coast.begin(@lanes.filters, @threshold, start)
+    proof if @coast.is_on {
+      coasting.coast_begins(@coast, @lanes.filters, @threshold, block, @weights, start, settings)
+    }
   }
 }
 
 pub inline fn Group.stop_coasting(edit self, block: Frames, end: Size, settings: Settings) {
+  proved require @is_ready(block, end, settings)
+  claim not @coast.is_on and @has_stayed(old self, block, end, settings)
+
   if @coast.is_on {
+    proof coasting.coast_was_quiet(
+      @coast, @lanes.filters, @threshold, block, @weights, end, settings,
+    )
     @coast.end(edit @lanes.filters, block, end, @weights, settings)
+    proof filters_are_enough(old self, self, block, old @coast.start, end, settings)
   }
 }
 
 // If every lane stays live, only the filters have to run. Otherwise this changes nothing, and
 // returns false.
 inline fn Group.filter_if_quiet(edit self, tile: Frames, settings: Settings) -> Bool {
+  proved require @is_all_armed, @is_sound(tile.time, settings)
+  claim @coast == old @coast and (result or self == old self)
+  claim if result {
+    every hits: List<Hit> { @has_run(hits, old self, hits, tile, tile.count, settings) }
+  }
+
   weights = @weights
   var filtered = copy @lanes.filters, farthest: Row = [0; width], at = 0
-  for _ in 0..tile.count {
-    filtered.step(levels_of(tile.read(at), weights), settings)
+  for _frame in 0..tile.count {
+    invariant at == _frame * tile.stride and filtered.fit(settings.polarity)
+    invariant filtered.have_run(@lanes.filters, tile, weights, 0, _frame, settings)
+    invariant every k in 0..width {
+      farthest[k] >= @threshold[k]
+        or @lanes.filters.lane(k)
+          .stay_within(@threshold[k], tile.levels(weights, k, 0, _frame), settings)
+    }
+
+    samples = tile.read(at)
+    proof filters.read_gives_levels(tile, _frame, samples, weights, settings.polarity)
+    spec before = filtered
+    filtered.step(levels_of(samples, weights), settings)
+    proof filters.filters_take_a_frame(
+      @lanes.filters,
+      before,
+      filtered,
+      tile,
+      weights,
+      0,
+      _frame,
+      levels_of(samples, weights),
+      settings,
+    )
     for k in 0..width {
       farthest[k] = max(farthest[k], magnitude(filtered.shaped[k]))
     }
@@ -176,6 +348,7 @@ inline fn Group.filter_if_quiet(edit self, tile: Frames, settings: Settings) -> 
 
   if masks.bitmask_x16(k => farthest[k] >= @threshold[k]) != 0 { return false }
   @lanes.filters = filtered.row_by_row()
+  proof filters_are_enough(old self, self, tile, 0, tile.count, settings)
   true
 }
 
@@ -378,7 +551,25 @@ inline fn Group.settle(edit self, lane: Lane16, last: Frames, settings: Settings
 
 // Adds the hits that are still going on just before the sample `end`, as cut short.
 pub fn Group.add_open_hits(self, end: Size, settings: Settings, edit hits: List<Hit>) {
+  proved require @is_sound(end, settings)
+  claim @adds_only_its_own(old hits, hits)
+  claim every k in 0..width {
+    found_on(hits, @first_channel + 2 * k)
+      == found_on(old hits, @first_channel + 2 * k) + @channel(k, end, [], settings).open_hits()
+  }
+
   for lane in 0..width {
-    if @lanes.length[lane] > 0 { hits.push(@hit(lane, end, settings)) }
+    invariant @adds_only_its_own(old hits, hits)
+    invariant every k in 0..width {
+      open = if k < lane { @channel(k, end, [], settings).open_hits() } else { [] }
+      found_on(hits, @first_channel + 2 * k) == found_on(old hits, @first_channel + 2 * k) + open
+    }
+
+    if @lanes.length[lane] > 0 {
+      hit = @hit(lane, end, settings)
+      prove @channel(lane, end, [], settings).open_hits() == [Found.of(hit)]
+      proof model.found_pushed(hits, hit)
+      hits.push(hit)
+    }
   }
 }

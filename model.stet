@@ -162,6 +162,8 @@ pub spec fn Channel.step(self, level: Int, settings: Settings) -> Channel {
 }
 
 pub spec fn Channel.after(self, levels: [Int], settings: Settings) -> Channel {
+  claim result.time == @time + levels.size
+
   last = levels.last() else return self
   @after(levels[..levels.size - 1], settings).step(last, settings)
 }
@@ -169,4 +171,24 @@ pub spec fn Channel.after(self, levels: [Int], settings: Settings) -> Channel {
 // The hit that's going on, if there's one, as it would be if the run ended now.
 pub spec fn Channel.open_hits(self) -> List<Found> {
   if @trigger.state.pulse() is some(pulse) { [pulse.found(@time, true)] } else { [] }
+}
+
+pub spec fn Channel.new(threshold: Int, settings: Settings) -> Channel {
+  filters = Filters { baseline: 0, smoothed: 0, shaped: 0 }
+  trigger = Trigger { threshold: threshold * count, filters, state: :settling(settings.settling) }
+  Channel { trigger, time: 0, live: 0, dead: 0, hits: [] }
+}
+
+pub spec fn Channel.with_baseline(self, baseline: Int) -> Channel {
+  Channel {
+    ..self,
+    trigger: Trigger { ..@trigger, filters: Filters { ..@trigger.filters, baseline } },
+  }
+}
+
+// Takes the next levels. A run's first is also the first guess at the baseline.
+pub spec fn Channel.hear(self, levels: [Int], settings: Settings) -> Channel {
+  opaque
+  start = if @time == 0 and levels.first() is some(level) { @with_baseline(level) } else { self }
+  start.after(levels, settings)
 }

@@ -2,18 +2,22 @@
 // work.
 import cpu/simd512
 import ./backlog { Backlog }
-import ./filters { Frames, read_width, tile_frames }
+import ./filters { Frames, read_width, tile_frames, width }
 import ./hits { Hit }
 import ./lanes { Group }
 import ./settings { Settings, Threshold }
 import ./coasting
+import ./model { Channel, found_on }
+
+part proofs/strips
 
 // A strip reads only part of each frame. Any narrower, and most cache lines would be fetched by two
 // cores, which makes the read a third slower.
 pub const strip_width = 128
 
 pub type Strip {
-  first_channel: Size,
+  pub readonly first_channel: Size,
+  pub readonly channels: ProofOnly<Size>,
 
   // Each read is shared by two groups in a row.
   groups: List<Group>,
@@ -33,7 +37,7 @@ pub fn Strip.new(first_channel: Size, thresholds: [Threshold], settings: Setting
     )
   })
 
-  Strip { first_channel, groups }
+  Strip { first_channel, channels: proof_only(thresholds.size), groups }
 }
 
 // Takes a block of whole frames, which have every strip's channels.
@@ -60,31 +64,106 @@ pub fn Strip.scan(edit self, block: Frames, settings: Settings) {
 }
 
 simd fn Strip.scan_tiles(edit self, frames: Frames, settings: Settings) {
+  proved require frames.count > 0, @is_at_rest(frames.time, settings)
+  proved require read_of(@groups.size - 1) <= frames.samples.size
+  claim @has_heard(old self, frames, settings)
+
   simd512.enable()
   if frames.time == 0 {
-    for index, edit group in @groups { group.start(frames.skipping(index / 2 * read_width)) }
+    for index, edit group in @groups {
+      invariant @is_set_up_as(old self) and @ended == old @ended
+      invariant every g, each in @groups {
+        was = (old @groups)[g]
+        if g < index {
+          each.is_set_up_as(was)
+            and each.is_at_rest(0, settings)
+            and each.has_started(was, @ended, frames.without(read_of(g)), settings)
+        } else {
+          each == was
+        }
+      }
+
+      group.start(frames.skipping(index / 2 * read_width), settings)
+    }
   }
+
+  spec pass = Pass { from: self, frames, settings }
+  prove @has_started(old self, frames, settings)
+  proof start_is_at_rest(old self, self, frames, settings)
+  proof pass_begins(pass)
 
   var coasted = 0
   if coasting.can_pay(frames.count, settings) {
     coasted = frames.count - frames.count % tile_frames
-    @coast_through(frames.between(0, coasted), settings)
+    tiles = frames.between(0, coasted)
+    @coast_through(tiles, settings)
+    proof pass_widens(pass, tiles, self)
   }
 
   for start in coasted..frames.count by tile_frames {
-    tile = frames.between(start, min(start + tile_frames, frames.count))
+    invariant @is_awake()
+      and pass.is_at(self, 0, min(start, frames.count), min(start, frames.count))
+
+    end = min(start + tile_frames, frames.count)
+    tile = frames.between(start, end)
+    prove pass.is_at(self, 0, start, end)
     for index, edit group in @groups {
-      group.scan(tile.skipping(index / 2 * read_width), settings, edit @ended)
+      invariant @is_awake() and pass.is_at(self, index, start, end)
+
+      spec before = self
+      proof group_is_ready(pass, self, index, start, end, index)
+      own = tile.skipping(index / 2 * read_width)
+      group.scan(own, settings, edit @ended)
+      proof filters.parts_commute(tile, frames, start, read_of(index))
+      proof lanes.tile_advances(
+        group,
+        @ended,
+        before.groups[index],
+        before.ended,
+        own,
+        frames.without(read_of(index)),
+        start,
+        settings,
+      )
+      proof groups_move(pass, before, self, index, index + 1, start, end)
     }
+
+    proof pass_goes_round(pass, self, start, end, end)
   }
+
+  proof pass_ends(old self, pass, self)
 }
 
 // Takes whole tiles, and leaves every shaper up to date, since the block is gone after this.
 simd fn Strip.coast_through(edit self, frames: Frames, settings: Settings) {
+  spec pass = Pass { from: old self, frames, settings }
+  proved require @is_at_rest(frames.time, settings), frames.count % tile_frames == 0
+  claim @is_awake() and pass.is_at(self, 0, frames.count, frames.count)
+
   simd512.enable()
-  for edit group in @groups { group.coast_if_calm(frames, 0, settings) }
+  proof pass_begins(pass)
+  for index, edit group in @groups {
+    invariant pass.is_at(self, index, 0, 0)
+    invariant every g in index..@groups.size { not @groups[g].coast.is_on }
+
+    spec before = self
+    proof group_is_ready(pass, self, index, 0, 0, index)
+    group.coast_if_calm(frames.skipping(index / 2 * read_width), 0, settings)
+    proof groups_move(pass, before, self, index, index + 1, 0, 0)
+  }
+
+  proof pass_goes_round(pass, self, 0, 0, 0)
   for start in 0..frames.count by tile_frames {
+    invariant start % tile_frames == 0 and pass.is_at(self, 0, start, start)
+
+    spec end = start + tile_frames
+    prove pass.is_at(self, 0, start, end) and @groups.size % 2 == 0
     for index in 0..@groups.size / 2 {
+      invariant pass.is_at(self, 2 * index, start, end)
+
+      spec before = self
+      proof group_is_ready(pass, self, 2 * index, start, end, 2 * index)
+      proof group_is_ready(pass, self, 2 * index, start, end, 2 * index + 1)
       edit pair = @groups[2 * index..][..2]
       lanes.scan_pair(
         edit pair[0],
@@ -94,12 +173,24 @@ simd fn Strip.coast_through(edit self, frames: Frames, settings: Settings) {
         settings,
         edit @ended,
       )
+
+      proof groups_move(pass, before, self, 2 * index, 2 * index + 2, start, end)
     }
+
+    proof pass_goes_round(pass, self, start, end, end)
   }
 
   for index, edit group in @groups {
+    invariant pass.is_at(self, index, frames.count, frames.count)
+    invariant every g in 0..index { not @groups[g].coast.is_on }
+
+    spec before = self
+    proof group_is_ready(pass, self, index, frames.count, frames.count, index)
     group.stop_coasting(frames.skipping(index / 2 * read_width), frames.count, settings)
+    proof groups_move(pass, before, self, index, index + 1, frames.count, frames.count)
   }
+
+  proof pass_goes_round(pass, self, frames.count, frames.count, frames.count)
 }
 
 // Hands over the hits that have ended since the last call.

@@ -367,20 +367,22 @@ pub proof fn coast_was_quiet(
   block: Frames,
   weights: Weights,
   end: Int,
-  k: Int,
   settings: Settings,
 ) {
-  require coast.is_at(from, thresholds, block, weights, end, settings), 0 <= k < width
+  require coast.is_at(from, thresholds, block, weights, end, settings)
   claim coast.start <= end
-  claim from.lane(k)
-    .stay_within(thresholds[k], block.levels(weights, k, coast.start, end), settings)
+  claim from.stay_within(thresholds, block, weights, coast.start, end, settings)
 
-  calm_stays_quiet(
-    from.lane(k),
-    block.levels(weights, k, coast.start, end),
-    thresholds[k],
-    settings,
-  )
+  prove every k in 0..width {
+    from.lane(k).stay_within(thresholds[k], block.levels(weights, k, coast.start, end), settings)
+  } by {
+    calm_stays_quiet(
+      from.lane(k),
+      block.levels(weights, k, coast.start, end),
+      thresholds[k],
+      settings,
+    )
+  }
 }
 
 // If the extremes have met after the coast's last frames, that's where the true filters are.

@@ -198,3 +198,62 @@ pub proof fn filters_take_a_frame(
   require every k in 0..width { after.lane(k) == before.lane(k).step(levels[k], settings) }
   claim after.have_run(from, frames, weights, start, frame + 1, settings)
 }
+
+// No lane's shaped signal gets as far as its threshold in those frames.
+pub spec fn Filters.stay_within(
+  self,
+  thresholds: Row,
+  frames: Frames,
+  weights: Weights,
+  start: Int,
+  end: Int,
+  settings: Settings,
+) -> Bool {
+  every k in 0..width {
+    @lane(k).stay_within(thresholds[k], frames.levels(weights, k, start, end), settings)
+  }
+}
+
+// What `skipping` returns.
+pub spec fn Frames.without(self, channels: Int) -> Frames {
+  opaque
+
+  claim result.count == @count and result.time == @time and result.stride == @stride
+  claim if 0 <= channels <= @samples.size { result.is_part_of(self, 0, channels) }
+
+  Frames { ..self, samples: @samples[channels.clamp(0, @samples.size)..] }
+}
+
+// Taking some frames and taking some channels can be done in either order.
+pub proof fn parts_commute(part: Frames, whole: Frames, start: Int, channels: Int) {
+  require part.is_part_of(whole, start, 0), 0 <= channels <= part.samples.size
+  claim part.without(channels).is_part_of(whole.without(channels), start, 0)
+}
+
+// Lane k picks the sample `2 * k + first` if that's one of the first `channels`, and otherwise
+// none.
+pub spec fn picks(weights: Weights, first: Int, channels: Int, polarity: Polarity) -> Bool {
+  opaque
+  0 <= first <= 1 and every k in 0..width {
+    weights[2 * k + first] == (if 2 * k + first < channels { weight_for(polarity) } else { 0 })
+      and weights[2 * k + 1 - first] == 0
+  }
+}
+
+pub proof fn picked_level(
+  frames: Frames,
+  weights: Weights,
+  first: Int,
+  channels: Int,
+  k: Int,
+  frame: Int,
+  polarity: Polarity,
+) {
+  require picks(weights, first, channels, polarity), 0 <= k < width
+  claim frames.level(weights, k, frame)
+    == if 2 * k + first < channels {
+      model.level_of(frames.sample(frame, 2 * k + first), polarity)
+    } else {
+      0
+    }
+}

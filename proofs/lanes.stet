@@ -89,75 +89,6 @@ spec fn Lane.channel(
   Channel { trigger: @plain(threshold, settings), time, live: time - dead, dead, hits }
 }
 
-// Lane k as the plain version would hold it after `time` samples, given the hits that have ended.
-pub spec fn Group.channel(self, k: Int, time: Int, hits: [Hit], settings: Settings) -> Channel {
-  require 0 <= k < width
-
-  found = found_on(hits, @first_channel + 2 * k)
-  @lanes.lane(k).channel(@threshold[k], time, @dead[k], found, settings)
-}
-
-pub spec fn Group.has_channel(self, channel: Int) -> Bool {
-  0 <= channel - @first_channel < 2 * width and (channel - @first_channel) % 2 == 0
-}
-
-// The two lists differ only in the hits of the group's own channels.
-pub spec fn Group.adds_only_its_own(self, before: [Hit], after: [Hit]) -> Bool {
-  every channel: Int {
-    @has_channel(channel) or found_on(after, channel) == found_on(before, channel)
-  }
-}
-
-pub spec fn Group.is_sound(self, time: Int, settings: Settings) -> Bool {
-  opaque
-  are_weights(@weights, settings.polarity)
-    and @lanes.filters.fit(settings.polarity)
-    and every k in 0..width {
-      lane = @lanes.lane(k)
-      lane.is_sound(@threshold[k], settings)
-        and lane.is_going(settings)
-        and 0 <= @dead[k] <= time
-        and (lane.length == 0 or not @is_all_armed)
-    }
-}
-
-// Nothing has changed but the lanes and what's noted about them.
-pub spec fn Group.is_set_up_as(self, other: Group) -> Bool {
-  @first_channel == other.first_channel
-    and @weights == other.weights
-    and @threshold == other.threshold
-}
-
-// Where the plain version gets to from lane k, by the frame `end` of `frames`.
-pub spec fn Group.goal(
-  self,
-  k: Int,
-  hits: [Hit],
-  frames: Frames,
-  end: Int,
-  settings: Settings,
-) -> Channel {
-  require 0 <= k < width
-
-  @channel(k, frames.time, hits, settings).after(frames.levels(@weights, k, 0, end), settings)
-}
-
-// The group and its hits are where the plain version gets to from `from`, by the frame `end`.
-pub spec fn Group.has_run(
-  self,
-  hits: [Hit],
-  from: Group,
-  from_hits: [Hit],
-  frames: Frames,
-  end: Int,
-  settings: Settings,
-) -> Bool {
-  opaque
-  @is_set_up_as(from) and @is_sound(frames.time + end, settings) and every k in 0..width {
-    @channel(k, frames.time + end, hits, settings) == from.goal(k, from_hits, frames, end, settings)
-  }
-}
-
 // Partway through `trigger`, a lane is at its goal, or will be once its ended hit has been taken.
 spec fn Lane.is_due(
   self,

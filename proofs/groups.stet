@@ -1,0 +1,351 @@
+// Reads a group as 16 of the plain version's channels, whichever way it takes through a tile.
+part of lanes
+
+// Lane k as the plain version would hold it after `time` samples, given the hits that have ended.
+pub spec fn Group.channel(self, k: Int, time: Int, hits: [Hit], settings: Settings) -> Channel {
+  require 0 <= k < width
+
+  found = found_on(hits, @first_channel + 2 * k)
+  @lanes.lane(k).channel(@threshold[k], time, @dead[k], found, settings)
+}
+
+pub spec fn Group.has_channel(self, channel: Int) -> Bool {
+  0 <= channel - @first_channel < 2 * width and (channel - @first_channel) % 2 == 0
+}
+
+// The two lists differ only in the hits of the group's own channels.
+pub spec fn Group.adds_only_its_own(self, before: [Hit], after: [Hit]) -> Bool {
+  every channel: Int {
+    @has_channel(channel) or found_on(after, channel) == found_on(before, channel)
+  }
+}
+
+pub spec fn Group.is_sound(self, time: Int, settings: Settings) -> Bool {
+  opaque
+  are_weights(@weights, settings.polarity)
+    and @lanes.filters.fit(settings.polarity)
+    and every k in 0..width {
+      lane = @lanes.lane(k)
+      lane.is_sound(@threshold[k], settings)
+        and lane.is_going(settings)
+        and 0 <= @dead[k] <= time
+        and (lane.length == 0 or not @is_all_armed)
+    }
+}
+
+// Nothing has changed but the lanes and what's noted about them.
+pub spec fn Group.is_set_up_as(self, other: Group) -> Bool {
+  @first_channel == other.first_channel
+    and @weights == other.weights
+    and @threshold == other.threshold
+}
+
+// The group isn't coasting, and has taken `time` samples.
+pub spec fn Group.is_at_rest(self, time: Int, settings: Settings) -> Bool {
+  not @coast.is_on and @coast.is_sound(settings) and @is_sound(time, settings)
+}
+
+// Where the plain version gets to from lane k, by the frame `end` of `frames`.
+pub spec fn Group.goal(
+  self,
+  k: Int,
+  hits: [Hit],
+  frames: Frames,
+  end: Int,
+  settings: Settings,
+) -> Channel {
+  require 0 <= k < width
+
+  @channel(k, frames.time, hits, settings).after(frames.levels(@weights, k, 0, end), settings)
+}
+
+// The group and its hits are where the plain version gets to from `from`, by the frame `end`.
+pub spec fn Group.has_run(
+  self,
+  hits: [Hit],
+  from: Group,
+  from_hits: [Hit],
+  frames: Frames,
+  end: Int,
+  settings: Settings,
+) -> Bool {
+  opaque
+  @is_set_up_as(from) and @is_sound(frames.time + end, settings) and every k in 0..width {
+    @channel(k, frames.time + end, hits, settings) == from.goal(k, from_hits, frames, end, settings)
+  }
+}
+
+// The group can take the block's frames from `frame` on. It only coasts while every lane is armed.
+pub spec fn Group.is_ready(self, block: Frames, frame: Int, settings: Settings) -> Bool {
+  opaque
+  @coast.is_sound(settings)
+    and if @coast.is_on {
+      @is_all_armed
+        and @is_sound(block.time + @coast.start, settings)
+        and @coast.is_at(@lanes.filters, @threshold, block, @weights, frame, settings)
+    } else {
+      @is_sound(block.time + frame, settings)
+    }
+}
+
+// Lane k at the frame `frame`. A lane that's coasting has yet to catch up with that.
+pub spec fn Group.current(
+  self,
+  k: Int,
+  hits: [Hit],
+  block: Frames,
+  frame: Int,
+  settings: Settings,
+) -> Channel {
+  require 0 <= k < width
+
+  start = if @coast.is_on { @coast.start } else { frame }
+  @channel(k, block.time + start, hits, settings)
+    .after(block.levels(@weights, k, start, frame), settings)
+}
+
+// Each lane and its hits have gone just where the plain version goes, from `start` up to `end`.
+pub spec fn Group.has_advanced(
+  self,
+  hits: [Hit],
+  from: Group,
+  from_hits: [Hit],
+  block: Frames,
+  start: Int,
+  end: Int,
+  settings: Settings,
+) -> Bool {
+  opaque
+  start <= end and @is_set_up_as(from) and @is_ready(block, end, settings) and every k in 0..width {
+    @current(k, hits, block, end, settings)
+      == from.current(k, from_hits, block, start, settings)
+        .after(block.levels(@weights, k, start, end), settings)
+  }
+}
+
+pub proof fn advances_join(
+  first: Group,
+  first_hits: [Hit],
+  second: Group,
+  second_hits: [Hit],
+  third: Group,
+  third_hits: [Hit],
+  block: Frames,
+  start: Int,
+  middle: Int,
+  end: Int,
+  settings: Settings,
+) {
+  require second.has_advanced(second_hits, first, first_hits, block, start, middle, settings)
+  require third.has_advanced(third_hits, second, second_hits, block, middle, end, settings)
+  claim third.has_advanced(third_hits, first, first_hits, block, start, end, settings)
+
+  prove every k in 0..width {
+    third.current(k, third_hits, block, end, settings)
+      == first.current(k, first_hits, block, start, settings)
+        .after(block.levels(first.weights, k, start, end), settings)
+  } by {
+    filters.levels_join(block, first.weights, k, start, middle, end)
+    model.channel_joins(
+      first.current(k, first_hits, block, start, settings),
+      block.levels(first.weights, k, start, middle),
+      block.levels(first.weights, k, middle, end),
+      settings,
+    )
+  }
+}
+
+// The two lists have the same hits on the group's channels.
+pub spec fn Group.sees_the_same(self, hits: [Hit], others: [Hit]) -> Bool {
+  every k in 0..width {
+    found_on(hits, @first_channel + 2 * k) == found_on(others, @first_channel + 2 * k)
+  }
+}
+
+pub proof fn other_hits_change_nothing(
+  group: Group,
+  hits: [Hit],
+  later: [Hit],
+  from: Group,
+  from_hits: [Hit],
+  earlier: [Hit],
+  block: Frames,
+  start: Int,
+  end: Int,
+  settings: Settings,
+) {
+  require group.has_advanced(hits, from, from_hits, block, start, end, settings)
+  require group.sees_the_same(hits, later), group.sees_the_same(from_hits, earlier)
+  claim group.has_advanced(later, from, earlier, block, start, end, settings)
+}
+
+pub proof fn tile_advances(
+  group: Group,
+  hits: [Hit],
+  from: Group,
+  from_hits: [Hit],
+  tile: Frames,
+  block: Frames,
+  start: Int,
+  settings: Settings,
+) {
+  require group.has_run(hits, from, from_hits, tile, tile.count, settings)
+  require tile.is_part_of(block, start, 0)
+  require not from.coast.is_on, not group.coast.is_on, group.coast.is_sound(settings)
+  claim group.has_advanced(hits, from, from_hits, block, start, start + tile.count, settings)
+
+  prove every k in 0..width {
+    tile.levels(from.weights, k, 0, tile.count)
+      == block.levels(from.weights, k, start, start + tile.count)
+  } by {
+    filters.part_has_same_levels(tile, block, start, start + tile.count, from.weights, k)
+  }
+}
+
+// With every lane armed and within its threshold, the filters are all that the plain version
+// changes.
+proof fn filters_are_enough(
+  from: Group,
+  group: Group,
+  frames: Frames,
+  start: Int,
+  end: Int,
+  settings: Settings,
+) {
+  require start <= end, from.is_all_armed, from.is_sound(frames.time + start, settings)
+  require group == Group {
+    ..from,
+    lanes: Lanes { ..from.lanes, filters: group.lanes.filters },
+    coast: group.coast,
+  }
+
+  require group.lanes.filters.fit(settings.polarity)
+  require group.lanes.filters.have_run(
+    from.lanes.filters, frames, from.weights, start, end, settings,
+  )
+  require from.lanes.filters.stay_within(from.threshold, frames, from.weights, start, end, settings)
+  claim group.is_sound(frames.time + end, settings)
+  claim every hits: List<Hit> {
+    every k in 0..width {
+      group.channel(k, frames.time + end, hits, settings)
+        == from.channel(k, frames.time + start, hits, settings)
+          .after(frames.levels(from.weights, k, start, end), settings)
+    }
+  } by {
+    model.quiet_changes_only_filters(
+      from.channel(k, frames.time + start, hits, settings),
+      frames.levels(from.weights, k, start, end),
+      settings,
+    )
+  }
+}
+
+// The group is as it was, and has coasted through one more tile.
+proof fn coast_advances(
+  from: Group,
+  group: Group,
+  drift: Drift,
+  hits: [Hit],
+  block: Frames,
+  start: Int,
+  settings: Settings,
+) {
+  spec end = start + tile_frames
+
+  require from.coast.is_on, from.is_ready(block, start, settings)
+  require group == Group { ..from, coast: group.coast },
+    group.coast.is_on,
+    group.coast.is_sound(settings)
+  require group.coast.extends(from.coast, drift, from.threshold, settings)
+  require drift.has_run(from.coast.drift, block, from.weights, start, end, settings)
+
+  claim group.has_advanced(hits, from, hits, block, start, end, settings)
+
+  coasting.coast_goes_on(
+    from.coast, group.coast, drift, from.lanes.filters, from.threshold, block, from.weights, start,
+    settings,
+  )
+  began = from.coast.start
+  prove began <= start
+  prove every k in 0..width {
+    group.current(k, hits, block, end, settings)
+      == from.current(k, hits, block, start, settings)
+        .after(block.levels(from.weights, k, start, end), settings)
+  } by {
+    filters.levels_join(block, from.weights, k, began, start, end)
+    model.channel_joins(
+      from.channel(k, block.time + began, hits, settings),
+      block.levels(from.weights, k, began, start),
+      block.levels(from.weights, k, start, end),
+      settings,
+    )
+  }
+}
+
+// The group is where it was, though it may have begun or ended a coast.
+pub spec fn Group.has_stayed(
+  self,
+  from: Group,
+  block: Frames,
+  frame: Int,
+  settings: Settings,
+) -> Bool {
+  every hits: List<Hit> {
+    @has_advanced(hits, from, hits, block, frame, frame, settings)
+  }
+}
+
+// Each lane has taken its level in the first frame as its baseline.
+pub spec fn Group.has_started(
+  self,
+  from: Group,
+  hits: [Hit],
+  first: Frames,
+  settings: Settings,
+) -> Bool {
+  every k in 0..width {
+    @channel(k, 0, hits, settings)
+      == from.channel(k, 0, hits, settings).with_baseline(first.level(@weights, k, 0))
+  }
+}
+
+pub proof fn rest_is_ready(
+  group: Group,
+  hits: [Hit],
+  block: Frames,
+  frame: Int,
+  settings: Settings,
+) {
+  require group.is_at_rest(block.time + frame, settings)
+  claim group.has_advanced(hits, group, hits, block, frame, frame, settings)
+}
+
+pub proof fn advance_is_ready(
+  group: Group,
+  hits: [Hit],
+  from: Group,
+  from_hits: [Hit],
+  block: Frames,
+  start: Int,
+  end: Int,
+  settings: Settings,
+) {
+  require group.has_advanced(hits, from, from_hits, block, start, end, settings)
+  claim group.is_set_up_as(from) and group.is_ready(block, end, settings)
+  claim group.coast.is_on or group.is_at_rest(block.time + end, settings)
+  claim group.has_advanced(hits, group, hits, block, end, end, settings)
+}
+
+pub proof fn advance_is_run(
+  group: Group,
+  hits: [Hit],
+  from: Group,
+  from_hits: [Hit],
+  block: Frames,
+  end: Int,
+  settings: Settings,
+) {
+  require group.has_advanced(hits, from, from_hits, block, 0, end, settings)
+  require not group.coast.is_on, not from.coast.is_on
+  claim group.has_run(hits, from, from_hits, block, end, settings)
+}

@@ -1,0 +1,409 @@
+// Reads a strip as the plain version's channels, and follows it one group at a time.
+part of strips
+
+// Where group g's reads begin in a frame.
+spec fn read_of(g: Int) -> Int { g / 2 * read_width }
+
+// How many lanes there are, of which all but the first `channels` are spare.
+spec fn Strip.lanes(self) -> Int { @groups.size * width }
+
+spec fn Strip.is_laid_out(self, settings: Settings) -> Bool {
+  opaque
+  1 <= @channels <= strip_width
+    and @groups.size == 2 * ((@channels + read_width - 1) / read_width)
+    and every g, group in @groups {
+      group.first_channel == @first_channel + read_of(g) + g % 2
+        and filters.picks(
+          group.weights,
+          g % 2,
+          min(@channels - read_of(g), read_width),
+          settings.polarity,
+        )
+    }
+}
+
+spec fn Strip.is_at_rest(self, time: Int, settings: Settings) -> Bool {
+  @is_laid_out(settings) and every group in @groups { group.is_at_rest(time, settings) }
+}
+
+// The channel that's `offset` from the strip's first, with the hits that are still to be collected.
+pub spec fn Strip.channel(self, offset: Int, time: Int, settings: Settings) -> Channel {
+  opaque
+  group = @groups.get(offset / read_width * 2 + offset % 2) else return Channel.new(1, settings)
+  group.channel(max(offset % read_width / 2, 0), time, @ended, settings)
+}
+
+// The strip has taken `time` samples, and its spare lanes have found nothing.
+pub spec fn Strip.is_sound(self, time: Int, settings: Settings) -> Bool {
+  opaque
+  @is_at_rest(time, settings)
+    and model.differ_only_on([], @ended, @first_channel, @first_channel + @lanes())
+    and every offset in @channels..@lanes() { @channel(offset, time, settings).is_idle() }
+}
+
+pub spec fn Strip.is_set_up_as(self, other: Strip) -> Bool {
+  @first_channel == other.first_channel
+    and @channels == other.channels
+    and @groups.size == other.groups.size
+}
+
+// What a lane is given in `frames`, which begin with the strip's first channel.
+spec fn Strip.levels(self, offset: Int, frames: Frames, settings: Settings) -> List<Int> {
+  opaque
+
+  claim result.size == frames.count
+  claim every i in 0..frames.count {
+    result[i]
+      == if offset < @channels {
+        model.level_of(frames.sample(i, offset), settings.polarity)
+      } else {
+        0
+      }
+  }
+
+  range_list(0, frames.count).map(i => {
+    if offset < @channels { model.level_of(frames.sample(i, offset), settings.polarity) } else { 0 }
+  })
+}
+
+// Every lane has gone just where the plain version goes over `frames`.
+spec fn Strip.has_heard(self, from: Strip, frames: Frames, settings: Settings) -> Bool {
+  opaque
+  @is_set_up_as(from)
+    and @is_at_rest(frames.time + frames.count, settings)
+    and model.differ_only_on(from.ended, @ended, @first_channel, @first_channel + @lanes())
+    and every offset in 0..@lanes() {
+      @channel(offset, frames.time + frames.count, settings)
+        == from.channel(offset, frames.time, settings)
+          .hear(from.levels(offset, frames, settings), settings)
+    }
+}
+
+// A pass over some frames, with the strip as it was at their start.
+spec data Pass { from: Strip, frames: Frames, settings: Settings }
+
+spec fn Pass.has_taken(self, strip: Strip, g: Int, end: Int) -> Bool {
+  require 0 <= g < strip.groups.size, g < @from.groups.size
+
+  strip.groups[g].has_advanced(
+    strip.ended,
+    @from.groups[g],
+    @from.ended,
+    @frames.without(read_of(g)),
+    0,
+    end,
+    @settings,
+  )
+}
+
+// The first `done` groups have got to the frame `end`, and the others to `start`.
+spec fn Pass.is_at(self, strip: Strip, done: Int, start: Int, end: Int) -> Bool {
+  opaque
+  strip.is_set_up_as(@from)
+    and @from.is_at_rest(@frames.time, @settings)
+    and model.differ_only_on(
+      @from.ended,
+      strip.ended,
+      strip.first_channel,
+      strip.first_channel + strip.lanes(),
+    )
+    and every g in 0..strip.groups.size {
+      @has_taken(strip, g, if g < done { end } else { start })
+    }
+}
+
+spec fn Strip.is_awake(self) -> Bool {
+  every group in @groups { not group.coast.is_on }
+}
+
+proof fn pass_begins(pass: Pass) {
+  require pass.from.is_at_rest(pass.frames.time, pass.settings)
+  claim pass.is_at(pass.from, 0, 0, 0)
+
+  prove every g in 0..pass.from.groups.size { pass.has_taken(pass.from, g, 0) } by {
+    lanes.rest_is_ready(
+      pass.from.groups[g],
+      pass.from.ended,
+      pass.frames.without(read_of(g)),
+      0,
+      pass.settings,
+    )
+  }
+}
+
+proof fn pass_goes_round(pass: Pass, strip: Strip, start: Int, end: Int, next: Int) {
+  require pass.is_at(strip, strip.groups.size, start, end)
+  claim pass.is_at(strip, 0, end, next)
+}
+
+proof fn group_is_ready(pass: Pass, strip: Strip, done: Int, start: Int, end: Int, g: Int) {
+  require pass.is_at(strip, done, start, end), 0 <= done <= g < strip.groups.size
+
+  spec group = strip.groups[g]
+  claim group.first_channel == strip.first_channel + read_of(g) + g % 2
+  claim group.is_ready(pass.frames.without(read_of(g)), start, pass.settings)
+  claim group.coast.is_on or group.is_at_rest(pass.frames.time + start, pass.settings)
+
+  lanes.advance_is_ready(
+    group,
+    strip.ended,
+    pass.from.groups[g],
+    pass.from.ended,
+    pass.frames.without(read_of(g)),
+    0,
+    start,
+    pass.settings,
+  )
+}
+
+// The groups from `first` up to `last` have gone on from `start` to `end`, and nothing else has
+// changed.
+spec fn Pass.has_moved(
+  self,
+  before: Strip,
+  after: Strip,
+  first: Int,
+  last: Int,
+  start: Int,
+  end: Int,
+) -> Bool {
+  after.is_set_up_as(before) and every g in 0..before.groups.size {
+    if first <= g < last {
+      after.groups[g].has_advanced(
+        after.ended,
+        before.groups[g],
+        before.ended,
+        @frames.without(read_of(g)),
+        start,
+        end,
+        @settings,
+      )
+    } else {
+      after.groups[g] == before.groups[g]
+    }
+  }
+}
+
+// Only the channels of those groups have new hits.
+spec fn adds_only(before: Strip, after: Strip, first: Int, last: Int) -> Bool {
+  every channel: Int {
+    offset = channel - before.first_channel
+    (offset >= 0 and first <= offset / read_width * 2 + offset % 2 < last)
+      or found_on(after.ended, channel) == found_on(before.ended, channel)
+  }
+}
+
+proof fn groups_move(
+  pass: Pass,
+  before: Strip,
+  after: Strip,
+  first: Int,
+  last: Int,
+  start: Int,
+  end: Int,
+) {
+  require 0 <= first <= last <= before.groups.size, pass.is_at(before, first, start, end)
+  require pass.has_moved(before, after, first, last, start, end),
+    adds_only(before, after, first, last)
+  claim pass.is_at(after, last, start, end)
+
+  prove every g in 0..after.groups.size {
+    pass.has_taken(after, g, if g < last { end } else { start })
+  } by {
+    (from, frames) = (pass.from, pass.frames.without(read_of(g)))
+    reached = if g < first { end } else { start }
+    prove pass.has_taken(before, g, reached)
+    if first <= g < last {
+      lanes.advances_join(
+        from.groups[g],
+        from.ended,
+        before.groups[g],
+        before.ended,
+        after.groups[g],
+        after.ended,
+        frames,
+        0,
+        start,
+        end,
+        pass.settings,
+      )
+    } else {
+      lanes.advance_is_ready(
+        before.groups[g],
+        before.ended,
+        from.groups[g],
+        from.ended,
+        frames,
+        0,
+        reached,
+        pass.settings,
+      )
+      prove before.groups[g].first_channel == before.first_channel + read_of(g) + g % 2
+      prove before.groups[g].sees_the_same(before.ended, after.ended)
+      lanes.other_hits_change_nothing(
+        before.groups[g],
+        before.ended,
+        after.ended,
+        from.groups[g],
+        from.ended,
+        from.ended,
+        frames,
+        0,
+        reached,
+        pass.settings,
+      )
+    }
+  }
+}
+
+// A pass over the first of some frames is the start of a pass over them all.
+proof fn pass_widens(pass: Pass, part: Frames, strip: Strip) {
+  require part.is_part_of(pass.frames, 0, 0), strip.is_awake()
+  require Pass { ..pass, frames: part }.is_at(strip, 0, part.count, part.count)
+  require read_of(strip.groups.size - 1) <= part.samples.size
+  claim pass.is_at(strip, 0, part.count, part.count)
+
+  prove every g in 0..strip.groups.size { pass.has_taken(strip, g, part.count) } by {
+    (from, tile) = (pass.from, part.without(read_of(g)))
+    prove Pass { ..pass, frames: part }.has_taken(strip, g, part.count)
+    filters.parts_commute(part, pass.frames, 0, read_of(g))
+    lanes.advance_is_ready(
+      strip.groups[g],
+      strip.ended,
+      from.groups[g],
+      from.ended,
+      tile,
+      0,
+      part.count,
+      pass.settings,
+    )
+    lanes.advance_is_run(
+      strip.groups[g],
+      strip.ended,
+      from.groups[g],
+      from.ended,
+      tile,
+      part.count,
+      pass.settings,
+    )
+    lanes.tile_advances(
+      strip.groups[g],
+      strip.ended,
+      from.groups[g],
+      from.ended,
+      tile,
+      pass.frames.without(read_of(g)),
+      0,
+      pass.settings,
+    )
+  }
+}
+
+proof fn lane_gets_its_channel(strip: Strip, frames: Frames, offset: Int, settings: Settings) {
+  require strip.is_laid_out(settings), 0 <= offset < strip.lanes()
+
+  spec (g, k) = (offset / read_width * 2 + offset % 2, offset % read_width / 2)
+
+  require read_of(g) <= frames.samples.size
+
+  claim frames.without(read_of(g)).levels(strip.groups[g].weights, k, 0, frames.count)
+    == strip.levels(offset, frames, settings)
+
+  own = frames.without(read_of(g))
+  prove offset == read_of(g) + 2 * k + g % 2
+  prove every i in 0..frames.count {
+    own.level(strip.groups[g].weights, k, i) == strip.levels(offset, frames, settings)[i]
+  } by {
+    filters.picked_level(
+      own,
+      strip.groups[g].weights,
+      g % 2,
+      min(strip.channels - read_of(g), read_width),
+      k,
+      i,
+      settings.polarity,
+    )
+    filters.part_has_same_samples(own, frames, 0, read_of(g), i, 2 * k + g % 2)
+  }
+}
+
+// The strip is `from`, with the first frame as its baselines if that's the run's first.
+spec fn Strip.has_started(self, from: Strip, frames: Frames, settings: Settings) -> Bool {
+  opaque
+  if frames.time > 0 { return self == from }
+  @is_set_up_as(from) and @ended == from.ended and every g, group in @groups {
+    group.is_set_up_as(from.groups[g])
+      and group.is_at_rest(0, settings)
+      and group.has_started(from.groups[g], @ended, frames.without(read_of(g)), settings)
+  }
+}
+
+proof fn start_is_at_rest(from: Strip, strip: Strip, frames: Frames, settings: Settings) {
+  require from.is_at_rest(frames.time, settings), strip.has_started(from, frames, settings)
+  claim strip.is_at_rest(frames.time, settings)
+    and strip.is_set_up_as(from)
+    and strip.ended == from.ended
+}
+
+proof fn pass_ends(from: Strip, pass: Pass, strip: Strip) {
+  spec (frames, settings) = (pass.frames, pass.settings)
+
+  require from.is_at_rest(frames.time, settings), pass.from.has_started(from, frames, settings)
+  require pass.is_at(strip, 0, frames.count, frames.count), strip.is_awake()
+  require frames.count > 0, read_of(from.groups.size - 1) <= frames.samples.size
+
+  claim strip.has_heard(from, frames, settings)
+
+  start_is_at_rest(from, pass.from, frames, settings)
+  end = frames.time + frames.count
+  prove every g, group in strip.groups {
+    group.is_at_rest(end, settings)
+      and group.is_set_up_as(pass.from.groups[g])
+      and group.has_run(
+        strip.ended,
+        pass.from.groups[g],
+        from.ended,
+        frames.without(read_of(g)),
+        frames.count,
+        settings,
+      )
+  } by {
+    prove pass.has_taken(strip, g, frames.count)
+    lanes.advance_is_ready(
+      group,
+      strip.ended,
+      pass.from.groups[g],
+      from.ended,
+      frames.without(read_of(g)),
+      0,
+      frames.count,
+      settings,
+    )
+    lanes.advance_is_run(
+      group,
+      strip.ended,
+      pass.from.groups[g],
+      from.ended,
+      frames.without(read_of(g)),
+      frames.count,
+      settings,
+    )
+  }
+
+  prove strip.is_laid_out(settings)
+  prove every offset in 0..strip.lanes() {
+    strip.channel(offset, end, settings) == from.channel(offset, frames.time, settings)
+      .hear(from.levels(offset, frames, settings), settings)
+  } by {
+    (g, k) = (offset / read_width * 2 + offset % 2, offset % read_width / 2)
+    (own, levels) = (frames.without(read_of(g)), from.levels(offset, frames, settings))
+    prove 0 <= g < strip.groups.size and 0 <= k < width
+    lane_gets_its_channel(from, frames, offset, settings)
+    before = from.groups[g].channel(k, frames.time, from.ended, settings)
+    started = pass.from.groups[g].channel(k, frames.time, from.ended, settings)
+    prove pass.from.groups[g].weights == from.groups[g].weights
+    prove started == if frames.time == 0 { before.with_baseline(levels[0]) } else { before }
+    prove strip.groups[g].channel(k, end, strip.ended, settings) == started.after(levels, settings)
+    prove from.channel(offset, frames.time, settings) == before
+  }
+}
