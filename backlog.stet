@@ -5,16 +5,37 @@ import ./hits { Hit }
 // less memory than a whole period's would.
 const batch_size = 1024
 
-pub type Backlog { channels: Size, sorted: List<Hit> = [], batch: List<Hit> = [] }
+pub type Backlog {
+  pub readonly channels: Size,
+  sorted: List<Hit> = [],
+  batch: List<Hit> = [],
+
+  // Every hit that has come in, and every one that has gone out.
+  pub readonly added: ProofOnly<List<Hit>> = proof_only([]),
+  pub readonly taken: ProofOnly<List<Hit>> = proof_only([]),
+}
+
+pub spec fn Backlog.held(self) -> List<Hit> { @sorted + @batch }
+
+pub spec fn Backlog.has_added(self, before: Backlog, hits: [Hit]) -> Bool {
+  @added == before.added + hits and @taken == before.taken and @channels == before.channels
+}
 
 pub fn Backlog.new(channels: Size) -> Backlog { Backlog { channels } }
 
 // Takes hits in any order.
-pub fn Backlog.add(edit self, hits: [Hit]) { @batch.extend(hits) }
+pub fn Backlog.add(edit self, hits: [Hit]) {
+  claim @has_added(old self, hits)
+
+  @batch.extend(hits)
+  @added = proof_only(@added + hits)
+}
 
 // Sorts the new hits in, if there are enough. That moves every hit that's later than one of them,
 // so call it once for a block and not for each strip.
 pub fn Backlog.tidy(edit self) {
+  claim @has_added(old self, [])
+
   if @batch.size >= batch_size { @merge_batch() }
 }
 

@@ -1,7 +1,7 @@
 // The plain version as the proofs see it: one channel, one sample at a time, in exact numbers. It
 // calls none of the package's code, and is never built. plain.tests has one that the tests can run.
 import ./hits { Hit }
-import ./settings { Polarity, Settings, Shift }
+import ./settings { Polarity, Settings, Shift, Threshold }
 
 part proofs/model
 
@@ -191,4 +191,36 @@ pub spec fn Channel.hear(self, levels: [Int], settings: Settings) -> Channel {
   opaque
   start = if @time == 0 and levels.first() is some(level) { @with_baseline(level) } else { self }
   start.after(levels, settings)
+}
+
+// One channel's levels, out of whole frames that have a sample for every channel.
+pub spec fn levels_in(
+  samples: [u16],
+  channels: Int,
+  channel: Int,
+  polarity: Polarity,
+) -> List<Int> {
+  opaque
+
+  require channels >= 1
+  claim result.size == samples.size / channels
+  claim every frame in 0..result.size {
+    result[frame] == level_of(samples.get(frame * channels + channel) else 0, polarity)
+  }
+
+  range_list(0, samples.size / channels)
+    .map(frame => level_of(samples.get(frame * channels + channel) else 0, polarity))
+}
+
+// What the plain version makes of one channel, given all of a run's samples at once.
+pub spec fn run(
+  samples: [u16],
+  thresholds: [Threshold],
+  channel: Int,
+  settings: Settings,
+) -> Channel {
+  opaque
+  threshold = thresholds.get(channel) else return Channel.new(1, settings)
+  Channel.new(threshold, settings)
+    .hear(levels_in(samples, thresholds.size, channel, settings.polarity), settings)
 }

@@ -9,6 +9,7 @@ import ./backlog { Backlog }
 import ./events
 import ./health
 import ./hits
+import ./model { found_on }
 import ./settings
 import ./triggers { Triggers }
 
@@ -70,6 +71,16 @@ pub type Detector {
   builder: events.Builder,
   is_finished: Bool = false,
 }
+  claim @triggers.settings == @settings
+  // The hits that have been found are just those that the plain version finds.
+  claim @is_finished or @triggers.has_ended(@unjudged.added)
+  claim every channel: Int { found_on(@unjudged.added, channel) == @plain_hits(channel) }
+
+// What the plain version finds on a channel, in all of the samples that have been pushed.
+spec fn Detector.plain_hits(self, channel: Int) -> List<model.Found> {
+  plain = @triggers.plain(channel)
+  if @is_finished { plain.hits + plain.open_hits() } else { plain.hits }
+}
 
 // Starts a run, with a channel for each threshold.
 pub fn Detector.new(thresholds: [Threshold], settings: Settings = Settings {}) -> Detector
@@ -112,8 +123,16 @@ pub fn Detector.finish(edit self) -> Findings fails Problem {
 
   if @is_finished { fail Problem.finished }
 
+  open = @triggers.open_hits()
+  prove every channel: Int {
+    found_on(@unjudged.added + open, channel)
+      == found_on(@unjudged.added, channel) + found_on(open, channel)
+  } by {
+    model.found_joins(@unjudged.added, open, channel)
+  }
+
   @is_finished = true
-  @unjudged.add(@triggers.open_hits())
+  @unjudged.add(open)
   @release(@samples())
 }
 
@@ -152,6 +171,20 @@ spec fn logs_changes(before: health.Monitor, after: health.Monitor, found: Findi
 pub fn Detector.channels(self) -> List<ChannelReport> {
   claim result.size == @triggers.channels
   claim every report in result { report.live + report.dead == @samples() }
+  claim every report in result { report.live >= 0 and report.dead >= 0 }
+
+  // The plain version counts each of them for itself.
+  claim every channel, report in result {
+    plain = @triggers.plain(channel)
+    report.channel == channel and report.live == plain.live and report.dead == plain.dead
+  }
+
+  prove every channel in 0..@triggers.channels {
+    plain = @triggers.plain(channel)
+    plain.live >= 0 and plain.dead >= 0 and plain.live + plain.dead == @samples()
+  } by {
+    model.run_is_sound(@triggers.heard, @triggers.thresholds, channel, @settings)
+  }
 
   List.filled_by(@triggers.channels, channel => {
     dead = @triggers.dead(channel)

@@ -23,10 +23,17 @@ pub type Strip {
   groups: List<Group>,
 
   // The hits that have ended, and are waiting to be collected.
-  ended: List<Hit> = [],
+  pub readonly ended: List<Hit> = [],
 }
 
 pub fn Strip.new(first_channel: Size, thresholds: [Threshold], settings: Settings) -> Strip {
+  proved require 1 <= thresholds.size <= strip_width
+  claim result.first_channel == first_channel and result.channels == thresholds.size
+  claim result.is_sound(0, settings) and result.ended.is_empty()
+  claim every offset, threshold in thresholds {
+    result.channel(offset, 0, settings) == Channel.new(threshold, settings)
+  }
+
   groups = List.filled_by(2 * thresholds.size.ceil_div(read_width), index => {
     first = index / 2 * read_width
     Group(
@@ -37,12 +44,30 @@ pub fn Strip.new(first_channel: Size, thresholds: [Threshold], settings: Setting
     )
   })
 
-  Strip { first_channel, channels: proof_only(thresholds.size), groups }
+  strip = Strip { first_channel, channels: proof_only(thresholds.size), groups }
+  prove strip.is_laid_out(settings)
+  prove every offset in 0..strip.lanes() {
+    strip.channel(offset, 0, settings) == Channel.new(thresholds.get(offset) else 1, settings)
+  } by {
+    (g, k) = (offset / read_width * 2 + offset % 2, offset % read_width / 2)
+    prove 0 <= g < strip.groups.size and 0 <= k < width and offset == read_of(g) + 2 * k + g % 2
+    prove strip.groups[g].channel(k, 0, [], settings)
+      == Channel.new(thresholds.get(offset) else 1, settings)
+  }
+
+  strip
 }
 
 // Takes a block of whole frames, which have every strip's channels.
 pub fn Strip.scan(edit self, block: Frames, settings: Settings) {
-  if block.count == 0 { return }
+  proved require @is_sound(block.time, settings), @is_within(block)
+  claim @has_scanned(old self, block, settings)
+
+  proof scan_begins(self, block, settings)
+  if block.count == 0 {
+    proof scan_ends(self, self, block, settings)
+    return
+  }
 
   // Spare lanes read on into the next frame. The last frames have nothing after them, so they're
   // read from a copy that has room.
@@ -54,13 +79,26 @@ pub fn Strip.scan(edit self, block: Frames, settings: Settings) {
     max(block.count - spare.ceil_div(block.stride), 0)
   }
 
-  if in_place > 0 { @scan_tiles(own.between(0, in_place), settings) }
-  if in_place == block.count { return }
+  if in_place > 0 {
+    first = own.between(0, in_place)
+    proof part_is_read(self, first, block, 0, settings)
+    @scan_tiles(first, settings)
+    proof scan_goes_on(old self, old self, self, first, block, 0, settings)
+  }
 
-  last = own.between(in_place, block.count)
-  var padded = [u16(0); strip_width + read_width]
-  padded[..last.samples.size].copy_from(last.samples)
-  @scan_tiles(Frames { ..last, samples: padded }, settings)
+  if in_place < block.count {
+    last = own.between(in_place, block.count)
+    var padded = [u16(0); strip_width + read_width]
+    padded[..last.samples.size].copy_from(last.samples)
+    copied = Frames { ..last, samples: padded }
+    spec before = self
+    proof part_is_read(old self, last, block, in_place, settings)
+    proof copy_is_read(old self, last, copied, block, in_place)
+    @scan_tiles(copied, settings)
+    proof scan_goes_on(old self, before, self, copied, block, in_place, settings)
+  }
+
+  proof scan_ends(old self, self, block, settings)
 }
 
 simd fn Strip.scan_tiles(edit self, frames: Frames, settings: Settings) {
@@ -195,16 +233,56 @@ simd fn Strip.coast_through(edit self, frames: Frames, settings: Settings) {
 
 // Hands over the hits that have ended since the last call.
 pub fn Strip.collect(edit self, edit hits: Backlog) {
+  claim @is_collected(old self) and hits.has_added(old hits, old @ended)
+
   hits.add(@ended)
   @ended.clear()
 }
 
 // Adds the hits that are still going on just before the sample `end`, as cut short.
 pub fn Strip.add_open_hits(self, end: Size, settings: Settings, edit hits: List<Hit>) {
-  for group in @groups { group.add_open_hits(end, settings, edit hits) }
+  proved require @is_sound(end, settings)
+  claim model.differ_only_on(old hits, hits, @first_channel, @first_channel + @channels)
+  claim every offset in 0..@channels {
+    found_on(hits, @first_channel + offset)
+      == found_on(old hits, @first_channel + offset) + @channel(offset, end, settings).open_hits()
+  }
+
+  prove @is_at_rest(end, settings) and @channels <= @lanes()
+  for _index, group in @groups {
+    invariant model.differ_only_on(old hits, hits, @first_channel, @first_channel + @lanes())
+    invariant every offset in 0..@lanes() {
+      is_done = offset / read_width * 2 + offset % 2 < _index
+      open = if is_done { @channel(offset, end, settings).open_hits() } else { [] }
+      found_on(hits, @first_channel + offset) == found_on(old hits, @first_channel + offset) + open
+    }
+
+    spec before = hits
+    prove group.first_channel == @first_channel + read_of(_index) + _index % 2
+    group.add_open_hits(end, settings, edit hits)
+    prove every offset in 0..@lanes() {
+      is_own = offset / read_width * 2 + offset % 2 == _index
+      open = if is_own { @channel(offset, end, settings).open_hits() } else { [] }
+      found_on(hits, @first_channel + offset) == found_on(before, @first_channel + offset) + open
+    } by {
+      k = offset % read_width / 2
+      prove offset / read_width * 2 + offset % 2 != _index
+        or @first_channel + offset == group.first_channel + 2 * k
+    }
+  }
+
+  prove every channel in @first_channel + @channels..@first_channel + @lanes() {
+    found_on(hits, channel) == found_on(old hits, channel)
+  } by {
+    prove @channel(channel - @first_channel, end, settings).is_idle()
+  }
 }
 
 // The dead samples of the channel that's `offset` from the strip's first.
 pub fn Strip.dead(self, offset: Size) -> Int {
+  claim every time: Size {
+    every settings: Settings { @channel(offset, time, settings).dead == result }
+  }
+
   @groups[offset / read_width * 2 + offset % 2].dead[offset % read_width / 2]
 }

@@ -81,3 +81,134 @@ pub proof fn idle_stays_idle(channel: Channel, levels: [Int], settings: Settings
   idle_after(channel, levels, settings)
   idle_after(channel.with_baseline(0), levels, settings)
 }
+
+proof fn levels_join(first: [u16], second: [u16], channels: Int, channel: Int, polarity: Polarity) {
+  require 0 <= channel < channels, first.size % channels == 0
+
+  spec (all, before, after) = (
+    levels_in(first + second, channels, channel, polarity),
+    levels_in(first, channels, channel, polarity),
+    levels_in(second, channels, channel, polarity),
+  )
+  claim all == before + after
+
+  prove first.size == before.size * channels
+  prove all.size == before.size + after.size
+  prove every frame in 0..before.size { all[frame] == before[frame] } by {
+    prove frame * channels + channel < first.size
+  }
+
+  prove every frame in 0..after.size { all[before.size + frame] == after[frame] } by {
+    prove (before.size + frame) * channels + channel == first.size + frame * channels + channel
+  }
+
+  prove every frame in before.size..all.size { all[frame] == after[frame - before.size] }
+}
+
+proof fn earlier_hits_stay_after(channel: Channel, levels: [Int], settings: Settings) {
+  spec later = Channel { ..channel, hits: [] }.after(levels, settings)
+  claim channel.after(levels, settings) == Channel { ..later, hits: channel.hits + later.hits }
+
+  if levels.size > 0 {
+    earlier_hits_stay_after(channel, levels[..levels.size - 1], settings)
+  }
+}
+
+// No hit that's still to end can have triggered before this time.
+pub spec fn Channel.earliest(self) -> Int {
+  if @trigger.state.pulse() is some(pulse) { @time - pulse.length } else { @time }
+}
+
+// The channel is somewhere that it could have got to from `from`.
+pub spec fn Channel.follows(self, from: Channel) -> Bool {
+  from.earliest() <= @earliest()
+    and (@trigger.state.pulse()?.length else 1) >= 1
+    and @live >= from.live
+    and @dead >= from.dead
+    and @live + @dead - @time == from.live + from.dead - from.time
+    and from.hits.is_prefix_of(@hits)
+    and every i in from.hits.size..@hits.size { from.earliest() <= @hits[i].time < @earliest() }
+}
+
+proof fn after_follows(channel: Channel, levels: [Int], settings: Settings) {
+  require channel.follows(channel)
+  claim channel.after(levels, settings).follows(channel)
+
+  if levels.last() is some(level) {
+    before = channel.after(levels[..levels.size - 1], settings)
+    after_follows(channel, levels[..levels.size - 1], settings)
+    prove before.step(level, settings).follows(before)
+  }
+}
+
+pub proof fn hearing_follows(channel: Channel, levels: [Int], settings: Settings) {
+  require channel.follows(channel)
+  claim channel.hear(levels, settings).follows(channel)
+  claim channel.hear(levels, settings).time == channel.time + levels.size
+
+  after_follows(channel, levels, settings)
+  after_follows(channel.with_baseline(levels.first() else 0), levels, settings)
+}
+
+pub proof fn run_is_sound(
+  samples: [u16],
+  thresholds: [Threshold],
+  channel: Int,
+  settings: Settings,
+) {
+  require 0 <= channel < thresholds.size
+
+  spec found = run(samples, thresholds, channel, settings)
+  claim found.time == samples.size / thresholds.size and found.follows(found)
+  claim found.live >= 0 and found.dead >= 0 and found.live + found.dead == found.time
+  claim 0 <= found.earliest() <= found.time
+    and every hit in found.hits { 0 <= hit.time < found.earliest() }
+
+  hearing_follows(
+    Channel.new(thresholds[channel], settings),
+    levels_in(samples, thresholds.size, channel, settings.polarity),
+    settings,
+  )
+}
+
+// A block takes a run on from where it was, and the earlier hits play no part in that.
+pub proof fn run_goes_on(
+  samples: [u16],
+  block: [u16],
+  thresholds: [Threshold],
+  channel: Int,
+  settings: Settings,
+) {
+  require 0 <= channel < thresholds.size, samples.size % thresholds.size == 0
+
+  spec before = run(samples, thresholds, channel, settings)
+  spec levels = levels_in(block, thresholds.size, channel, settings.polarity)
+  spec later = Channel { ..before, hits: [] }.hear(levels, settings)
+  claim run(samples + block, thresholds, channel, settings)
+    == Channel { ..later, hits: before.hits + later.hits }
+  claim every hit in later.hits { before.earliest() <= hit.time }
+  claim before.earliest() <= later.earliest()
+
+  levels_join(samples, block, thresholds.size, channel, settings.polarity)
+  hearing_joins(
+    Channel.new(thresholds[channel], settings),
+    levels_in(samples, thresholds.size, channel, settings.polarity),
+    levels,
+    settings,
+  )
+  prove run(samples + block, thresholds, channel, settings) == before.hear(levels, settings)
+  earlier_hits_stay_after(before, levels, settings)
+  earlier_hits_stay_after(before.with_baseline(levels.first() else 0), levels, settings)
+  run_is_sound(samples, thresholds, channel, settings)
+  hearing_follows(Channel { ..before, hits: [] }, levels, settings)
+}
+
+pub proof fn hit_is_found(hits: [Hit], hit: Hit) {
+  require hits.has(hit)
+  claim found_on(hits, hit.channel).has(Found.of(hit))
+}
+
+pub proof fn found_is_a_hit(hits: [Hit], channel: Int, found: Found) {
+  require found_on(hits, channel).has(found)
+  claim any hit in hits { hit.channel == channel and Found.of(hit) == found }
+}

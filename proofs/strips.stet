@@ -407,3 +407,215 @@ proof fn pass_ends(from: Strip, pass: Pass, strip: Strip) {
     prove from.channel(offset, frames.time, settings) == before
   }
 }
+
+// The strip's channels are among those of a block of whole frames.
+pub spec fn Strip.is_within(self, block: Frames) -> Bool {
+  @first_channel + @channels <= block.stride and block.samples.size == block.count * block.stride
+}
+
+// Each of the strip's channels has gone just where the plain version goes over the block.
+pub spec fn Strip.has_scanned(self, from: Strip, block: Frames, settings: Settings) -> Bool {
+  opaque
+  @is_set_up_as(from)
+    and block.stride >= 1
+    and @is_sound(block.time + block.count, settings)
+    and every offset in 0..@channels {
+      levels =
+        model.levels_in(block.samples, block.stride, @first_channel + offset, settings.polarity)
+      @channel(offset, block.time + block.count, settings)
+        == from.channel(offset, block.time, settings).hear(levels, settings)
+    }
+}
+
+// In each of the strip's channels, `frames` has the samples that `block` has from the frame
+// `start`.
+spec fn Strip.reads(self, frames: Frames, block: Frames, start: Int) -> Bool {
+  opaque
+  frames.time == block.time + start and every i in 0..frames.count {
+    every offset in 0..@channels {
+      frames.sample(i, offset) == block.sample(start + i, @first_channel + offset)
+    }
+  }
+}
+
+proof fn part_is_read(strip: Strip, part: Frames, block: Frames, start: Int, settings: Settings) {
+  require strip.is_laid_out(settings),
+    strip.is_within(block),
+    start + part.count <= block.count,
+    part.count > 0
+  require part.is_part_of(block.without(strip.first_channel), start, 0)
+  claim strip.reads(part, block, start)
+  claim part.stride == block.stride
+    and part.samples.size >= (part.count - 1) * part.stride + strip.channels
+  claim read_of(strip.groups.size - 1) <= min(part.samples.size, strip_width)
+
+  prove block.samples.size >= block.stride
+  prove part.is_part_of(block, start, strip.first_channel)
+  prove every i in 0..part.count {
+    every offset in 0..strip.channels {
+      part.sample(i, offset) == block.sample(start + i, strip.first_channel + offset)
+    }
+  } by {
+    filters.part_has_same_samples(part, block, start, strip.first_channel, i, offset)
+  }
+}
+
+proof fn copy_is_read(strip: Strip, part: Frames, padded: Frames, block: Frames, start: Int) {
+  require strip.reads(part, block, start),
+    part.samples.size >= (part.count - 1) * part.stride + strip.channels
+  require padded == Frames { ..part, samples: padded.samples },
+    part.samples.is_prefix_of(padded.samples)
+  claim strip.reads(padded, block, start)
+
+  prove every i in 0..part.count {
+    every offset in 0..strip.channels { padded.sample(i, offset) == part.sample(i, offset) }
+  } by {
+    prove 0 <= i * part.stride <= (part.count - 1) * part.stride
+  }
+}
+
+// The strip has taken the block's frames before `end`.
+spec fn Strip.has_reached(self, from: Strip, block: Frames, end: Int, settings: Settings) -> Bool {
+  opaque
+  @is_set_up_as(from)
+    and 0 <= end <= block.count
+    and @is_sound(block.time + end, settings)
+    and every offset in 0..@channels {
+      levels = from.levels(offset, block.without(@first_channel), settings)
+      end <= levels.size
+        and @channel(offset, block.time + end, settings)
+          == from.channel(offset, block.time, settings).hear(levels[..end], settings)
+    }
+}
+
+proof fn scan_begins(strip: Strip, block: Frames, settings: Settings) {
+  require strip.is_sound(block.time, settings)
+  claim strip.has_reached(strip, block, 0, settings) and strip.is_at_rest(block.time, settings)
+}
+
+proof fn channel_has_its_time(strip: Strip, offset: Int, time: Int, settings: Settings) {
+  require strip.is_laid_out(settings), 0 <= offset < strip.lanes()
+  claim strip.channel(offset, time, settings).time == time
+  claim strip.channel(offset, time, settings).hits
+    == found_on(strip.ended, strip.first_channel + offset)
+}
+
+proof fn scan_goes_on(
+  from: Strip,
+  before: Strip,
+  after: Strip,
+  frames: Frames,
+  block: Frames,
+  start: Int,
+  settings: Settings,
+) {
+  spec end = start + frames.count
+
+  require from.is_laid_out(settings), from.is_within(block), end <= block.count, frames.count > 0
+  require before.has_reached(from, block, start, settings), from.reads(frames, block, start)
+  require after.has_heard(before, frames, settings)
+
+  claim after.has_reached(from, block, end, settings)
+    and after.is_at_rest(block.time + end, settings)
+
+  prove before.is_sound(frames.time, settings)
+    and before.is_set_up_as(from)
+    and after.is_set_up_as(from)
+  prove every offset in after.channels..after.lanes() {
+    after.channel(offset, block.time + end, settings).is_idle()
+  } by {
+    model.idle_stays_idle(
+      before.channel(offset, frames.time, settings),
+      before.levels(offset, frames, settings),
+      settings,
+    )
+  }
+
+  prove after.is_sound(block.time + end, settings)
+  own = block.without(from.first_channel)
+  prove block.samples.size >= block.stride
+  prove every offset in 0..from.channels {
+    after.channel(offset, block.time + end, settings)
+      == from.channel(offset, block.time, settings)
+        .hear(from.levels(offset, own, settings)[..end], settings)
+  } by {
+    (levels, next) = (from.levels(offset, own, settings), before.levels(offset, frames, settings))
+    prove every i in 0..frames.count { next[i] == levels[start + i] } by {
+      filters.part_has_same_samples(own, block, 0, from.first_channel, start + i, offset)
+    }
+
+    prove next == levels[start..end]
+    prove levels[..end] == levels[..start] + next
+    channel_has_its_time(from, offset, block.time, settings)
+    model.hearing_joins(from.channel(offset, block.time, settings), levels[..start], next, settings)
+  }
+}
+
+proof fn scan_ends(from: Strip, strip: Strip, block: Frames, settings: Settings) {
+  require from.is_laid_out(settings),
+    from.is_within(block),
+    strip.has_reached(from, block, block.count, settings)
+  claim strip.has_scanned(from, block, settings)
+
+  own = block.without(from.first_channel)
+  prove block.stride >= 1 and block.samples.size / block.stride == block.count
+  prove every offset in 0..from.channels {
+    from.levels(offset, own, settings) == model.levels_in(
+      block.samples,
+      block.stride,
+      from.first_channel + offset,
+      settings.polarity,
+    )
+  } by {
+    prove every i in 0..block.count {
+      own.sample(i, offset)
+        == (block.samples.get(i * block.stride + from.first_channel + offset) else 0)
+    } by {
+      prove block.samples.size >= block.stride
+      filters.part_has_same_samples(own, block, 0, from.first_channel, i, offset)
+    }
+  }
+}
+
+// The strip's hits are those of its own channels.
+pub proof fn ended_hits_are_its_own(strip: Strip, time: Int, settings: Settings) {
+  require strip.is_sound(time, settings)
+  claim model.differ_only_on(
+    [],
+    strip.ended,
+    strip.first_channel,
+    strip.first_channel + strip.channels,
+  )
+  claim every offset in 0..strip.channels {
+    strip.channel(offset, time, settings).hits
+      == found_on(strip.ended, strip.first_channel + offset)
+  }
+
+  prove strip.channels <= strip.lanes()
+  prove every offset in 0..strip.lanes() {
+    strip.channel(offset, time, settings).hits
+      == found_on(strip.ended, strip.first_channel + offset)
+  } by {
+    channel_has_its_time(strip, offset, time, settings)
+  }
+
+  prove every channel in strip.first_channel + strip.channels..strip.first_channel + strip.lanes() {
+    found_on(strip.ended, channel).is_empty()
+  } by {
+    prove strip.channel(channel - strip.first_channel, time, settings).is_idle()
+  }
+}
+
+// The strip is `from`, once its hits have been collected.
+pub spec fn Strip.is_collected(self, from: Strip) -> Bool { self == Strip { ..from, ended: [] } }
+
+pub proof fn collecting_keeps_the_rest(from: Strip, strip: Strip, time: Int, settings: Settings) {
+  require from.is_sound(time, settings), strip.is_collected(from)
+  claim strip.is_sound(time, settings) and strip.is_set_up_as(from)
+  claim every offset in 0..strip.lanes() {
+    strip.channel(offset, time, settings)
+      == Channel { ..from.channel(offset, time, settings), hits: [] }
+  }
+
+  claim strip.channels <= strip.lanes()
+}
