@@ -19,3 +19,12 @@ pub data Hit {
   // The channel was masked as noisy at `time`, so the hit is in no event.
   is_masked: Bool = false,
 }
+
+// By time, and then by channel.
+pub spec fn are_in_order(hits: [Hit]) -> Bool {
+  every j in 0..hits.size {
+    every i in 0..j {
+      (hits[i].time, hits[i].channel) <= (hits[j].time, hits[j].channel)
+    }
+  }
+}

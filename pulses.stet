@@ -71,7 +71,7 @@ pub type Detector {
   builder: events.Builder,
   is_finished: Bool = false,
 }
-  claim @triggers.settings == @settings
+  claim @triggers.settings == @settings and @unjudged.channels == @triggers.channels
   // The hits that have been found are just those that the plain version finds.
   claim @is_finished or @triggers.has_ended(@unjudged.added)
   claim every channel: Int { found_on(@unjudged.added, channel) == @plain_hits(channel) }
@@ -140,6 +140,10 @@ pub fn Detector.finish(edit self) -> Findings fails Problem {
 // that gets a channel masked is kept out of them too.
 fn Detector.release(edit self, until: Size) -> Findings {
   claim logs_changes(old @monitor, @monitor, result)
+
+  prove every hit in @unjudged.added { hit.channel < @triggers.channels } by {
+    model.hit_is_found(@unjudged.added, hit)
+  }
 
   var found = Findings { hits: @unjudged.take_before(until) }, judged: Size = 0
   while @monitor.reviewed < until {
