@@ -1,6 +1,8 @@
 // Judges each channel by its hits, one review period at a time, and masks the noisy ones.
-import ./hits { Hit }
+import ./hits { Hit, are_in_order }
 import ./settings { Settings }
+
+part proofs/health
 
 // A noisy channel is masked. A silent one isn't, since it can't do any harm to an event.
 pub type Condition = healthy | noisy | silent
@@ -28,9 +30,35 @@ pub type Monitor {
 
   // Every sample before this one has been judged.
   pub readonly reviewed: Size = 0,
+
+  // Every hit that has been judged, with its mark, and the whole log.
+  pub readonly judged: ProofOnly<List<Hit>> = proof_only([]),
+  pub readonly log: ProofOnly<List<MaskChange>> = proof_only([]),
+}
+
+// Whether a channel was masked at some time, going by the log alone.
+pub spec fn is_masked_at(log: [MaskChange], channel: Int, time: Int) -> Bool {
+  entry = log.last() else return false
+  if entry.channel == channel and entry.time <= time { return entry.is_masked }
+  is_masked_at(log[..log.size - 1], channel, time)
+}
+
+pub spec fn hits_between(hits: [Hit], channel: Int, start: Int, end: Int) -> Int {
+  hits.count(hit => hit.channel == channel and start <= hit.time < end)
+}
+
+// Whether a channel has to be masked for a period in which it had this many hits.
+pub spec fn is_noisy(was_masked: Bool, hits: Int, is_whole: Bool, settings: Settings) -> Bool {
+  if was_masked { not is_whole or 2 * hits > settings.most_hits } else { hits > settings.most_hits }
 }
 
 pub fn Monitor.new(channels: Size) -> Monitor {
+  claim result.channels.size == channels
+    and result.reviewed == 0
+    and result.judged.is_empty()
+    and result.log.is_empty()
+  claim every settings: Settings { result.is_sound(settings) }
+
   Monitor { channels: List.filled(channels, History {}) }
 }
 
@@ -80,10 +108,22 @@ pub fn Monitor.review(
       and hit == Hit { ..(old hits)[index], is_masked: @channels[hit.channel].is_masked }
   }
 
+  // Given the next period's hits, it keeps all that `is_sound` says about the whole run.
+  claim @judged == old @judged + hits and @log == old @log + result
+  claim if (old self).is_sound(settings) and (old self).is_next(old hits, end, settings) {
+    @is_sound(settings)
+  }
+
   var counts = List.filled(@channels.size, Size(0))
   for at, hit in hits {
     invariant every channel, count in counts {
       count == hits[..at].count(each => each.channel == channel)
+    }
+
+    invariant @channels.size == old @channels.size and every channel, history in @channels {
+      was = (old @channels)[channel]
+      history == History { ..was, last_hit: history.last_hit }
+        and history.last_hit == last_on(hits[..at], channel, was.last_hit)
     }
 
     counts[hit.channel] += 1
@@ -92,7 +132,14 @@ pub fn Monitor.review(
 
   (start, samples) = (@reviewed, end - @reviewed)
   var log = List<MaskChange>()
+  spec (counted, review) = (@channels, Review { before: old self, hits: old hits, end, settings })
   for channel, edit history in @channels {
+    invariant @channels.size == counted.size
+      and every c in channel..counted.size { @channels[c] == counted[c] }
+    invariant every c in 0..channel { review.leaves(c, @channels[c]) }
+    invariant review.logs(log, channel)
+
+    spec before = log
     is_masked = should_mask(history.is_masked, counts[channel], samples, settings)
     if is_masked != history.is_masked {
       log.push(MaskChange { time: start, channel, is_masked, hits: counts[channel] })
@@ -101,15 +148,36 @@ pub fn Monitor.review(
     history.is_masked = is_masked
     history.hits += counts[channel]
     if is_masked { history.masked += samples }
+    proof log_grows(review, before, log, channel)
   }
 
   for edit hit in hits { hit.is_masked = @channels[hit.channel].is_masked }
   @reviewed = end
+  (@judged, @log) = (proof_only(@judged + hits), proof_only(@log + log))
+  proof if (old self).is_sound(settings) and (old self).is_next(old hits, end, settings) {
+    review_keeps_sound(review, self, hits, log)
+  }
+
   log
 }
 
 // A channel's condition at the end of the last period that was judged.
 pub fn Monitor.condition(self, channel: Size, settings: Settings) -> Condition {
+  spec lately = @reviewed - settings.silent_after
+  claim if @is_sound(settings) {
+    if is_masked_at(@log, channel, @reviewed) {
+      result == :noisy
+    } else if lately >= 0 and hits_between(@judged, channel, lately, @reviewed) == 0 {
+      result == :silent
+    } else {
+      result == :healthy
+    }
+  }
+
+  proof if @is_sound(settings) and channel < @channels.size {
+    history_is_right(self, channel, lately, settings)
+  }
+
   history = @channels[channel]
   quiet_since = if history.last_hit is some(time) { time + 1 } else { 0 }
   if history.is_masked { return :noisy }

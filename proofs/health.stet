@@ -1,0 +1,397 @@
+// What holds of the log, the marks and the histories after any number of reviews.
+part of health
+
+pub spec fn is_period_start(time: Int, settings: Settings) -> Bool {
+  opaque
+  time % settings.review_period == 0
+}
+
+pub proof fn periods_are_apart(first: Int, second: Int, settings: Settings) {
+  require 0 <= first < second, is_period_start(first, settings), is_period_start(second, settings)
+  claim first + settings.review_period <= second
+}
+
+pub proof fn next_period_starts(start: Int, settings: Settings) {
+  require start >= 0, is_period_start(start, settings)
+  claim is_period_start(start + settings.review_period, settings)
+}
+
+// The time of a channel's last hit, which is `earlier` if it has none of these.
+spec fn last_on(hits: [Hit], channel: Int, earlier: Size?) -> Size? {
+  hit = hits.last() else return earlier
+  if hit.channel == channel { hit.time } else { last_on(hits[..hits.size - 1], channel, earlier) }
+}
+
+// How many of the samples before `end` a channel was masked for.
+pub spec fn masked_samples(log: [MaskChange], channel: Int, end: Int) -> Int {
+  if end <= 0 {
+    0
+  } else {
+    masked_samples(log, channel, end - 1) + Int(is_masked_at(log, channel, end - 1))
+  }
+}
+
+// By time, and then by channel.
+pub spec fn is_in_order(log: [MaskChange]) -> Bool {
+  every j in 0..log.size {
+    every i in 0..j {
+      (log[i].time, log[i].channel) < (log[j].time, log[j].channel)
+    }
+  }
+}
+
+// Each hit's mark is what the log says of its channel at its time.
+pub spec fn Monitor.has_right_marks(self) -> Bool {
+  every hit in @judged {
+    hit.time < @reviewed and hit.is_masked == is_masked_at(@log, hit.channel, hit.time)
+  }
+}
+
+// Each entry is a real change, at the start of a period, and gives that period's hits.
+pub spec fn Monitor.has_right_entries(self, settings: Settings) -> Bool {
+  is_in_order(@log) and every entry in @log {
+    entry.channel < @channels.size
+      and entry.time < @reviewed
+      and is_period_start(entry.time, settings)
+      and entry.is_masked != is_masked_at(@log, entry.channel, entry.time - 1)
+      and entry.hits
+        == hits_between(@judged, entry.channel, entry.time, entry.time + settings.review_period)
+  }
+}
+
+// The log has the channel masked for all of the period from `start` if it was noisy, and else for
+// none.
+pub spec fn Monitor.has_right_mask(self, channel: Int, start: Int, settings: Settings) -> Bool {
+  end = start + settings.review_period
+  was_masked = is_masked_at(@log, channel, start - 1)
+  should_be =
+    is_noisy(was_masked, hits_between(@judged, channel, start, end), end <= @reviewed, settings)
+  every time in start..end { is_masked_at(@log, channel, time) == should_be }
+}
+
+spec fn Monitor.has_right_history(self, channel: Int, history: History) -> Bool {
+  history.is_masked == is_masked_at(@log, channel, @reviewed)
+    and history.hits == @judged.count(hit => hit.channel == channel)
+    and history.last_hit == last_on(@judged, channel, none)
+    and history.masked == masked_samples(@log, channel, @reviewed)
+}
+
+pub spec fn Monitor.is_sound(self, settings: Settings) -> Bool {
+  opaque
+  are_in_order(@judged)
+    and @has_right_marks()
+    and @has_right_entries(settings)
+    and (every channel, history in @channels { @has_right_history(channel, history) })
+    and every channel in 0..@channels.size {
+      every start in 0..@reviewed {
+        not is_period_start(start, settings) or @has_right_mask(channel, start, settings)
+      }
+    }
+}
+
+// These are the hits of the next period, which ends at `end` or is cut short there.
+pub spec fn Monitor.is_next(self, hits: [Hit], end: Int, settings: Settings) -> Bool {
+  is_period_start(@reviewed, settings)
+    and @reviewed < end <= @reviewed + settings.review_period
+    and are_in_order(hits)
+    and every hit in hits { @reviewed <= hit.time < end }
+}
+
+// A call of `review`.
+spec data Review { before: Monitor, hits: List<Hit>, end: Int, settings: Settings }
+
+spec fn Review.count(self, channel: Int) -> Int { @hits.count(hit => hit.channel == channel) }
+
+spec fn Review.was_masked(self, channel: Int) -> Bool {
+  @before.channels.get(channel)?.is_masked else false
+}
+
+spec fn Review.masks(self, channel: Int) -> Bool {
+  is_whole = @end - @before.reviewed >= @settings.review_period
+  is_noisy(@was_masked(channel), @count(channel), is_whole, @settings)
+}
+
+spec fn Review.leaves(self, channel: Int, history: History) -> Bool {
+  was = @before.channels.get(channel) else return false
+  history.is_masked == @masks(channel)
+    and history.hits == was.hits + @count(channel)
+    and history.last_hit == last_on(@hits, channel, was.last_hit)
+    and history.masked == was.masked + if history.is_masked { @end - @before.reviewed } else { 0 }
+}
+
+spec fn Review.has_entry(self, entry: MaskChange) -> Bool {
+  entry.time == @before.reviewed
+    and entry.hits == @count(entry.channel)
+    and entry.is_masked == @masks(entry.channel)
+    and entry.is_masked != @was_masked(entry.channel)
+}
+
+// The log has the changes to the channels before `done`.
+spec fn Review.logs(self, log: [MaskChange], done: Int) -> Bool {
+  is_in_order(log)
+    and (every entry in log { entry.channel < done and @has_entry(entry) })
+    and every channel in 0..done {
+      @masks(channel) == @was_masked(channel) or log.any(entry => entry.channel == channel)
+    }
+}
+
+proof fn log_grows(review: Review, before: [MaskChange], log: [MaskChange], channel: Int) {
+  require channel >= 0, review.logs(before, channel)
+  require if review.masks(channel) == review.was_masked(channel) {
+    log == before
+  } else {
+    log.last() is some(entry)
+      and log == before + [entry]
+      and entry.channel == channel
+      and review.has_entry(entry)
+  }
+
+  claim review.logs(log, channel + 1)
+}
+
+proof fn later_entries_change_nothing(
+  log: [MaskChange],
+  more: [MaskChange],
+  channel: Int,
+  time: Int,
+) {
+  require every entry in more { entry.channel != channel or entry.time > time }
+  claim is_masked_at(log + more, channel, time) == is_masked_at(log, channel, time)
+
+  if more.size > 0 {
+    later_entries_change_nothing(log, more[..more.size - 1], channel, time)
+    prove (log + more)[..log.size + more.size - 1] == log + more[..more.size - 1]
+  }
+}
+
+proof fn new_entries_decide(
+  log: [MaskChange],
+  more: [MaskChange],
+  channel: Int,
+  time: Int,
+  is_masked: Bool,
+) {
+  require every entry in more {
+    entry.time <= time and (entry.channel != channel or entry.is_masked == is_masked)
+  }
+
+  require more.any(entry => entry.channel == channel)
+  claim is_masked_at(log + more, channel, time) == is_masked
+
+  if more[more.size - 1].channel != channel {
+    new_entries_decide(log, more[..more.size - 1], channel, time, is_masked)
+    prove (log + more)[..log.size + more.size - 1] == log + more[..more.size - 1]
+  }
+}
+
+// A mask stays as it is between one entry and the next.
+pub proof fn mask_stays(log: [MaskChange], channel: Int, start: Int, end: Int) {
+  require start <= end,
+    every entry in log {
+      entry.channel != channel or entry.time <= start or entry.time > end
+    }
+
+  claim is_masked_at(log, channel, end) == is_masked_at(log, channel, start)
+}
+
+// What the whole log says once a review's entries are in it.
+spec fn Review.is_told_by(self, log: [MaskChange], channel: Int, time: Int) -> Bool {
+  is_masked_at(log, channel, time)
+    == if time < @before.reviewed {
+      is_masked_at(@before.log, channel, time)
+    } else {
+      @masks(channel)
+    }
+}
+
+proof fn log_tells(review: Review, more: [MaskChange], channel: Int, time: Int) {
+  spec before = review.before
+
+  require before.is_sound(review.settings),
+    review.logs(more, before.channels.size),
+    0 <= channel < before.channels.size
+
+  claim review.is_told_by(before.log + more, channel, time)
+  claim review.was_masked(channel) == is_masked_at(before.log, channel, before.reviewed - 1)
+
+  prove before.has_right_history(channel, before.channels[channel])
+  mask_stays(before.log, channel, before.reviewed - 1, before.reviewed)
+  if time < before.reviewed {
+    later_entries_change_nothing(before.log, more, channel, time)
+  } else if more.any(entry => entry.channel == channel) {
+    new_entries_decide(before.log, more, channel, time, review.masks(channel))
+  } else {
+    later_entries_change_nothing(before.log, more, channel, time)
+    mask_stays(before.log, channel, before.reviewed, time)
+  }
+}
+
+proof fn masked_samples_grow(review: Review, more: [MaskChange], channel: Int, end: Int) {
+  spec before = review.before
+
+  require before.is_sound(review.settings),
+    review.logs(more, before.channels.size),
+    0 <= channel < before.channels.size
+  decreases end
+
+  claim masked_samples(before.log + more, channel, end)
+    == masked_samples(before.log, channel, min(end, before.reviewed))
+      + if review.masks(channel) { max(end - before.reviewed, 0) } else { 0 }
+
+  if end > 0 {
+    masked_samples_grow(review, more, channel, end - 1)
+    log_tells(review, more, channel, end - 1)
+  }
+}
+
+// The two lists differ at most in their marks.
+pub spec fn are_same_but_for_marks(hits: [Hit], marked: [Hit]) -> Bool {
+  marked.size == hits.size
+    and every i, hit in marked { hit == Hit { ..hits[i], is_masked: hit.is_masked } }
+}
+
+proof fn marks_change_no_count(judged: [Hit], hits: [Hit], marked: [Hit], channel: Int) {
+  require are_same_but_for_marks(hits, marked)
+  claim marked.count(hit => hit.channel == channel) == hits.count(hit => hit.channel == channel)
+  claim last_on(judged + marked, channel, none)
+    == last_on(hits, channel, last_on(judged, channel, none))
+
+  if hits.size > 0 {
+    marks_change_no_count(judged, hits[..hits.size - 1], marked[..hits.size - 1], channel)
+    prove (judged + marked)[..judged.size + hits.size - 1] == judged + marked[..hits.size - 1]
+  }
+}
+
+// A period's hits are all from before the review, or else they're the review's.
+proof fn period_has_its_hits(review: Review, marked: [Hit], channel: Int, start: Int) {
+  spec (before, settings) = (review.before, review.settings)
+  spec end = start + settings.review_period
+
+  require before.is_sound(settings),
+    before.is_next(review.hits, review.end, settings),
+    are_same_but_for_marks(review.hits, marked)
+  require 0 <= start < review.end, is_period_start(start, settings)
+
+  claim start == before.reviewed or end <= before.reviewed
+  claim hits_between(before.judged + marked, channel, start, end)
+    == if start == before.reviewed {
+      review.count(channel)
+    } else {
+      hits_between(before.judged, channel, start, end)
+    }
+
+  if start < before.reviewed { periods_are_apart(start, before.reviewed, settings) }
+  if start > before.reviewed { periods_are_apart(before.reviewed, start, settings) }
+  marks_change_no_count([], review.hits, marked, channel)
+  prove every hit in marked { before.reviewed <= hit.time < review.end }
+  if start == before.reviewed {
+    prove hits_between(before.judged, channel, start, end) == 0
+    count_same(
+      marked,
+      hit => hit.channel == channel and start <= hit.time < end,
+      hit => hit.channel == channel,
+    )
+  } else {
+    prove hits_between(marked, channel, start, end) == 0
+  }
+}
+
+proof fn review_keeps_sound(review: Review, after: Monitor, marked: [Hit], more: [MaskChange]) {
+  spec (before, settings) = (review.before, review.settings)
+
+  require before.is_sound(settings), before.is_next(review.hits, review.end, settings)
+  require after.reviewed == review.end,
+    after.judged == before.judged + marked,
+    after.log == before.log + more
+  require after.channels.size == before.channels.size, review.logs(more, before.channels.size)
+  require every channel, history in after.channels { review.leaves(channel, history) }
+  require are_same_but_for_marks(review.hits, marked)
+  require every hit in marked {
+    hit.channel < before.channels.size and hit.is_masked == review.masks(hit.channel)
+  }
+
+  claim after.is_sound(settings)
+
+  prove before.has_right_marks()
+    and before.has_right_entries(settings)
+    and are_in_order(before.judged)
+  prove every hit in marked { before.reviewed <= hit.time < review.end }
+  prove are_in_order(marked)
+  prove are_in_order(after.judged)
+  prove every hit in before.judged {
+    hit.is_masked == is_masked_at(after.log, hit.channel, hit.time)
+  } by {
+    later_entries_change_nothing(before.log, more, hit.channel, hit.time)
+  }
+
+  prove every hit in marked {
+    hit.is_masked == is_masked_at(after.log, hit.channel, hit.time)
+  } by {
+    log_tells(review, more, hit.channel, hit.time)
+  }
+
+  prove after.has_right_marks()
+
+  prove is_in_order(after.log)
+  prove every entry in after.log {
+    entry.channel < after.channels.size
+      and entry.time < after.reviewed
+      and is_period_start(entry.time, settings)
+      and entry.is_masked != is_masked_at(after.log, entry.channel, entry.time - 1)
+      and entry.hits == hits_between(
+        after.judged,
+        entry.channel,
+        entry.time,
+        entry.time + settings.review_period,
+      )
+  } by {
+    prove before.log.has(entry) or more.has(entry)
+    log_tells(review, more, entry.channel, entry.time - 1)
+    period_has_its_hits(review, marked, entry.channel, entry.time)
+  }
+
+  prove every channel, history in after.channels { after.has_right_history(channel, history) } by {
+    prove before.has_right_history(channel, before.channels[channel])
+    log_tells(review, more, channel, after.reviewed)
+    masked_samples_grow(review, more, channel, after.reviewed)
+    marks_change_no_count(before.judged, review.hits, marked, channel)
+  }
+
+  prove every channel in 0..after.channels.size {
+    every start in 0..after.reviewed {
+      not is_period_start(start, settings) or after.has_right_mask(channel, start, settings)
+    }
+  } by {
+    period_has_its_hits(review, marked, channel, start)
+    log_tells(review, more, channel, start - 1)
+    prove every time in start..start + settings.review_period {
+      review.is_told_by(after.log, channel, time)
+    } by {
+      log_tells(review, more, channel, time)
+    }
+
+    prove start == before.reviewed or before.has_right_mask(channel, start, settings)
+  }
+}
+
+proof fn last_is_latest(hits: [Hit], channel: Int, since: Int) {
+  require are_in_order(hits)
+  claim (last_on(hits, channel, none) is some(time) and time >= since)
+    == hits.any(hit => hit.channel == channel and hit.time >= since)
+
+  if hits.size > 0 { last_is_latest(hits[..hits.size - 1], channel, since) }
+}
+
+pub proof fn history_is_right(monitor: Monitor, channel: Int, since: Int, settings: Settings) {
+  require monitor.is_sound(settings), 0 <= channel < monitor.channels.size
+
+  spec history = monitor.channels[channel]
+  claim history.is_masked == is_masked_at(monitor.log, channel, monitor.reviewed)
+  claim history.hits == monitor.judged.count(hit => hit.channel == channel)
+  claim history.masked == masked_samples(monitor.log, channel, monitor.reviewed)
+  claim (history.last_hit is some(time) and time >= since)
+    == (hits_between(monitor.judged, channel, since, monitor.reviewed) > 0)
+
+  last_is_latest(monitor.judged, channel, since)
+  prove monitor.has_right_history(channel, history) and monitor.has_right_marks()
+}
