@@ -2,6 +2,8 @@
 import ./hits { Hit }
 import ./settings { Settings }
 
+part proofs/events
+
 // A flash that several channels saw. Its hits are in order, and `time` is that of the first.
 pub type Event { pub readonly time: Size, pub readonly hits: List<Hit> }
   claim every hit in @hits { not hit.is_masked }
@@ -11,22 +13,74 @@ Event is Equal
 const least_part = 64
 
 // `waiting` has the hits that a later one could still share an event with, in order.
-pub type Builder { channels: Size, waiting: List<Hit> = [] }
+pub type Builder {
+  pub readonly channels: Size,
+  waiting: List<Hit> = [],
+
+  // Every unmasked hit and every event so far, and the time that no hit to come is earlier than.
+  pub readonly usable: ProofOnly<List<Hit>> = proof_only([]),
+  pub readonly built: ProofOnly<List<Event>> = proof_only([]),
+  pub readonly horizon: ProofOnly<Int> = proof_only(0),
+}
   claim every hit in @waiting { not hit.is_masked }
 
-pub fn Builder.new(channels: Size) -> Builder { Builder { channels } }
+// How many of the first `channels` have a hit from `start` up to `end`.
+pub spec fn channels_hit(hits: [Hit], channels: Int, start: Int, end: Int) -> Int {
+  if channels <= 0 { return 0 }
+  is_hit = hits.any(hit => hit.channel == channels - 1 and start <= hit.time < end)
+  channels_hit(hits, channels - 1, start, end) + Int(is_hit)
+}
+
+// Enough different channels are hit within the window that starts at `time`.
+pub spec fn is_flash(hits: [Hit], channels: Int, time: Int, settings: Settings) -> Bool {
+  channels_hit(hits, channels, time, time + settings.window) >= settings.coincidence
+}
+
+pub spec fn Event.end(self, settings: Settings) -> Int {
+  @time + settings.window + settings.event_tail
+}
+
+// The event begins with a flash, and has just the hits from then to the end of its tail.
+pub spec fn Event.is_right(self, hits: [Hit], channels: Int, settings: Settings) -> Bool {
+  opaque
+  @hits == hits.filter(hit => @time <= hit.time < @end(settings))
+    and @hits.size > 0
+    and @hits[0].time == @time
+    and is_flash(hits, channels, @time, settings)
+}
+
+pub fn Builder.new(channels: Size) -> Builder {
+  claim result.channels == channels
+    and result.usable.is_empty()
+    and result.built.is_empty()
+    and result.horizon == 0
+  claim every settings: Settings { result.is_settled(settings) }
+
+  Builder { channels }
+}
 
 // Takes the next hits and returns the events that are final, as `add` and then `take_events` would.
 // It goes a part at a time, so that it never holds a copy of all the hits.
 pub fn Builder.build(edit self, hits: [Hit], next_hit: Size?, settings: Settings) -> List<Event> {
+  proved require @is_settled(settings), @can_take(hits, horizon_of(next_hit))
+  claim @is_settled(settings) and @horizon == horizon_of(next_hit) and @channels == old @channels
+  claim @usable == old @usable + unmasked(hits) and @built == old @built + result
+
   var events = List<Event>(), start: Size = 0
   loop {
+    invariant start <= hits.size and @channels == old @channels
+    invariant @is_settled(settings) and @can_take(hits[start..], horizon_of(next_hit))
+    invariant @usable == old @usable + unmasked(hits[..start]) and @built == old @built + events
     decreases hits.size - start
 
     // `take_events` goes over the waiting hits and the channels, so a part is no fewer than those.
     end = min(start + least_part + @waiting.size + @channels, hits.size)
+    next: Size? = if end < hits.size { hits[end].time } else { next_hit }
+    spec before = self
     @add(hits[start..end])
-    events.append(@take_events(if end < hits.size { hits[end].time } else { next_hit }, settings))
+    proof adding_keeps_sound(before, self, hits[start..end], horizon_of(next), settings)
+    events.append(@take_events(next, settings))
+    prove hits[..end] == hits[..start] + hits[start..end]
     if end == hits.size { return events }
     start = end
   }
@@ -35,20 +89,37 @@ pub fn Builder.build(edit self, hits: [Hit], next_hit: Size?, settings: Settings
 // Takes the next hits, in order. Masked ones stop here, so they count toward nothing.
 pub fn Builder.add(edit self, hits: [Hit]) {
   claim @waiting == old @waiting + hits.filter(hit => not hit.is_masked)
+  claim self == Builder { ..old self, waiting: @waiting, usable: @usable }
+    and @usable == old @usable + unmasked(hits)
 
   for hit in hits {
     if not hit.is_masked { @waiting.push(hit) }
   }
+
+  @usable = proof_only(@usable + unmasked(hits))
 }
 
 // Returns the events that no later hit can change. No hit that's still to be added is earlier than
 // `next_hit`, which is none if the run is over.
 pub fn Builder.take_events(edit self, next_hit: Size?, settings: Settings) -> List<Event> {
+  proved require @is_sound(settings), @horizon <= horizon_of(next_hit)
+  proved require every hit in @usable { hit.time <= horizon_of(next_hit) }
+  claim @is_settled(settings) and @horizon == horizon_of(next_hit) and @built == old @built + result
+
   var events = List<Event>()
+  spec sweep = Sweep { hits: @usable, channels: @channels, horizon: horizon_of(next_hit), settings }
+  spec skipped = @usable.size - @waiting.size
+  proof sweep_begins(self, sweep)
 
   // The window slides over `@waiting[first..next]`, and `tally` has those hits' channels.
   var first: Size = 0, next: Size = 0, tally = Tally { hits: List.filled(@channels, Size(0)) }
   while first < @waiting.size {
+    invariant first <= next <= @waiting.size and sweep.is_at(skipped + first, @built + events)
+    invariant tally.hits.size == @channels and tally.counts(@waiting[first..next])
+    invariant every hit in @waiting[first..next] {
+      hit.time < @waiting[first].time + settings.window
+    }
+
     decreases @waiting.size - first
 
     time = @waiting[first].time
@@ -57,28 +128,52 @@ pub fn Builder.take_events(edit self, next_hit: Size?, settings: Settings) -> Li
     if next_hit is some(earliest) and earliest < event_end { break }
 
     while next < @waiting.size and @waiting[next].time < window_end {
+      invariant first <= next <= @waiting.size
+      invariant tally.hits.size == @channels and tally.counts(@waiting[first..next])
+      invariant every hit in @waiting[first..next] { hit.time < window_end }
+
       tally.add(@waiting[next].channel)
       next += 1
     }
 
+    prove @waiting[first..next] == @usable[skipped + first..skipped + next]
+    proof tally_finds_flashes(sweep, @built + events, skipped + first, skipped + next, tally)
     if tally.channels < settings.coincidence {
+      proof sweep_passes_a_hit(sweep, @built + events, skipped + first)
+      prove @waiting[first..next] == [@waiting[first]] + @waiting[first + 1..next]
       tally.remove(@waiting[first].channel)
       first += 1
       continue
     }
 
-    for hit in @waiting[first..next] { tally.remove(hit.channel) }
-    while next < @waiting.size and @waiting[next].time < event_end { next += 1 }
-    events.push(Event { time, hits: copy @waiting[first..next] })
+    for _at, hit in @waiting[first..next] {
+      invariant tally.hits.size == @channels and tally.counts(@waiting[first + _at..next])
+
+      prove @waiting[first + _at..next] == [hit] + @waiting[first + _at + 1..next]
+      tally.remove(hit.channel)
+    }
+
+    while next < @waiting.size and @waiting[next].time < event_end {
+      invariant first < next <= @waiting.size and @waiting[next - 1].time < event_end
+
+      next += 1
+    }
+
+    event = Event { time, hits: copy @waiting[first..next] }
+    prove event.hits == @usable[skipped + first..skipped + next]
+    proof sweep_takes_an_event(sweep, @built + events, skipped + first, skipped + next, event)
+    events.push(event)
     first = next
   }
 
   @waiting.remove_range(0, first)
+  (@built, @horizon) = (proof_only(@built + events), proof_only(horizon_of(next_hit)))
   events
 }
 
 // Counts each channel's hits, and how many channels have any.
 type Tally { hits: List<Size>, channels: Size = 0 }
+  claim @channels == @hits.count(count => count > 0)
 
 fn Tally.add(edit self, channel: Size) {
   if @hits[channel] == 0 { @channels += 1 }
