@@ -13,6 +13,8 @@ import ./model { found_on }
 import ./settings
 import ./triggers { Triggers }
 
+part rules, proofs/pulses
+
 pub type Settings = settings.Settings
 pub type Polarity = settings.Polarity
 pub type Threshold = settings.Threshold
@@ -71,20 +73,19 @@ pub type Detector {
   builder: events.Builder,
   is_finished: Bool = false,
 }
-  claim @triggers.settings == @settings and @unjudged.channels == @triggers.channels
-  // The hits that have been found are just those that the plain version finds.
-  claim @is_finished or @triggers.has_ended(@unjudged.added)
-  claim every channel: Int { found_on(@unjudged.added, channel) == @plain_hits(channel) }
-
-// What the plain version finds on a channel, in all of the samples that have been pushed.
-spec fn Detector.plain_hits(self, channel: Int) -> List<model.Found> {
-  plain = @triggers.plain(channel)
-  if @is_finished { plain.hits + plain.open_hits() } else { plain.hits }
-}
+  // rules.stet says what follows from these, for the whole of any run.
+  claim @has_matching_parts() and @has_plain_hits() and @has_judged_in_turn()
 
 // Starts a run, with a channel for each threshold.
 pub fn Detector.new(thresholds: [Threshold], settings: Settings = Settings {}) -> Detector
     fails Problem {
+  claim fails == thresholds.is_empty()
+  claim if succeeds {
+    result.given() == Given { thresholds, settings, samples: [] }
+      and result.returned() == Returned {}
+      and not result.is_finished
+  }
+
   if thresholds.is_empty() { fail Problem.no_channels }
 
   Detector {
@@ -104,15 +105,23 @@ pub fn Detector.samples(self) -> Size { @triggers.time }
 pub fn Detector.push(edit self, block: [u16]) -> Findings fails Problem {
   claim fails == (old @is_finished or block.size % old @triggers.channels != 0)
   claim if fails { identical(self, old self) } else { logs_changes(old @monitor, @monitor, result) }
+  claim if succeeds { @has_taken(old self, block, result) and not @is_finished }
+
+  // A period is only held back while one of its hits may still be going on.
+  claim if succeeds { @is_waiting() }
 
   if @is_finished { fail Problem.finished }
   if block.size % @triggers.channels != 0 { fail Problem.partial_frame }
 
   @triggers.scan(block, edit @unjudged)
+  proof new_hits_are_unjudged(old self, @triggers, @unjudged, block)
   if @samples() - @monitor.reviewed < @settings.review_period { return Findings {} }
 
-  complete = @triggers.open_hits().map(hit => hit.time).min() else @samples()
+  open = @triggers.open_hits()
+  complete = open.map(hit => hit.time).min() else @samples()
   until = complete - complete % @settings.review_period
+  proof earliest_is_complete(@triggers, open, complete)
+  proof health.period_starts_before(complete, @monitor.reviewed, @settings)
   if until > @monitor.reviewed { @release(until) } else { Findings {} }
 }
 
@@ -120,43 +129,47 @@ pub fn Detector.push(edit self, block: [u16]) -> Findings fails Problem {
 pub fn Detector.finish(edit self) -> Findings fails Problem {
   claim fails == old @is_finished
   claim if fails { identical(self, old self) } else { logs_changes(old @monitor, @monitor, result) }
+  claim if succeeds { @has_taken(old self, [], result) and @is_over() }
 
   if @is_finished { fail Problem.finished }
 
   open = @triggers.open_hits()
-  prove every channel: Int {
-    found_on(@unjudged.added + open, channel)
-      == found_on(@unjudged.added, channel) + found_on(open, channel)
-  } by {
-    model.found_joins(@unjudged.added, open, channel)
-  }
-
   @is_finished = true
   @unjudged.add(open)
+  proof open_hits_are_unjudged(old self, @unjudged, open)
   @release(@samples())
 }
 
 // Judges the periods up to `until`. Only then do their hits go on to form events, so that the burst
 // that gets a channel masked is kept out of them too.
 fn Detector.release(edit self, until: Size) -> Findings {
+  proved require @can_release(until)
   claim logs_changes(old @monitor, @monitor, result)
+  claim @has_taken(old self, [], result) and @monitor.reviewed == until
+  claim @is_finished == old @is_finished and @is_over() == @is_finished
 
-  prove every hit in @unjudged.added { hit.channel < @triggers.channels } by {
-    model.hit_is_found(@unjudged.added, hit)
-  }
-
+  proof hits_are_on_its_channels(self)
   var found = Findings { hits: @unjudged.take_before(until) }, judged: Size = 0
+  spec release = Release { monitor: @monitor, hits: found.hits, until, settings: @settings }
+  prove every hit in found.hits { (old @unjudged).held().has(hit) }
   while @monitor.reviewed < until {
     // Each review logs its own changes, so the log so far covers all of them.
     invariant logs_changes(old @monitor, @monitor, found)
+    invariant release.is_at(@monitor, found, judged)
     decreases until - @monitor.reviewed
 
     end = min(@monitor.reviewed + @settings.review_period, until)
     next = judged + found.hits[judged..].partition_point(hit => hit.time < end)
-    found.mask_log.append(@monitor.review(edit found.hits[judged..next], end, @settings))
+    spec (monitor, before) = (@monitor, found)
+    proof period_is_next(release, @monitor, found, judged, next)
+    log = @monitor.review(edit found.hits[judged..next], end, @settings)
+    spec entries = log
+    found.mask_log.append(log)
+    proof release_goes_on(release, monitor, before, judged, @monitor, found, next, entries)
     judged = next
   }
 
+  proof release_ends(release, @monitor, found, judged)
   found.events = @builder.build(found.hits, if @is_finished { none } else { until }, @settings)
   found
 }
@@ -179,16 +192,14 @@ pub fn Detector.channels(self) -> List<ChannelReport> {
 
   // The plain version counts each of them for itself.
   claim every channel, report in result {
-    plain = @triggers.plain(channel)
+    plain = @given().plain(channel)
     report.channel == channel and report.live == plain.live and report.dead == plain.dead
   }
 
-  prove every channel in 0..@triggers.channels {
-    plain = @triggers.plain(channel)
-    plain.live >= 0 and plain.dead >= 0 and plain.live + plain.dead == @samples()
-  } by {
-    model.run_is_sound(@triggers.heard, @triggers.thresholds, channel, @settings)
-  }
+  // The rest agrees with the hits and the log that have been returned.
+  claim every report in result { @is_borne_out(report) }
+
+  proof reports_are_right(self)
 
   List.filled_by(@triggers.channels, channel => {
     dead = @triggers.dead(channel)
@@ -206,5 +217,7 @@ pub fn Detector.channels(self) -> List<ChannelReport> {
 
 // The reports on just the channels that are noisy or silent.
 pub fn Detector.misbehaving(self) -> List<ChannelReport> {
+  claim result == @channels().filter(report => report.condition is :noisy | :silent)
+
   @channels().filter(report => report.condition != :healthy)
 }

@@ -395,3 +395,14 @@ pub proof fn history_is_right(monitor: Monitor, channel: Int, since: Int, settin
   last_is_latest(monitor.judged, channel, since)
   prove monitor.has_right_history(channel, history) and monitor.has_right_marks()
 }
+
+// The last period to start by `time` is the one from `start`, or a later one.
+pub proof fn period_starts_before(time: Int, start: Int, settings: Settings) {
+  require 0 <= start <= time, is_period_start(start, settings)
+
+  spec last = time - time % settings.review_period
+  claim is_period_start(last, settings) and start <= last <= time < last + settings.review_period
+
+  prove is_period_start(last, settings)
+  if last < start { periods_are_apart(last, start, settings) }
+}

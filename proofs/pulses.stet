@@ -1,0 +1,270 @@
+// Follows each hit from the triggers through the backlog and its review to the event builder.
+part of pulses
+
+spec fn Detector.has_matching_parts(self) -> Bool {
+  channels = @triggers.channels
+  @triggers.settings == @settings
+    and @unjudged.channels == channels
+    and @monitor.channels.size == channels
+    and @builder.channels == channels
+    and @monitor.is_sound(@settings)
+    and @builder.is_settled(@settings)
+}
+
+// What the plain version finds on a channel, in all of the samples that have been pushed.
+spec fn plain_hits(triggers: Triggers, is_finished: Bool, channel: Int) -> List<model.Found> {
+  plain = triggers.plain(channel)
+  if is_finished { plain.hits + plain.open_hits() } else { plain.hits }
+}
+
+spec fn Detector.has_plain_hits(self) -> Bool {
+  every channel: Int {
+    found_on(@unjudged.added, channel) == plain_hits(@triggers, @is_finished, channel)
+  }
+}
+
+// No hit that's still to end can have triggered before `time`.
+spec fn is_complete(triggers: Triggers, time: Int) -> Bool {
+  every channel in 0..triggers.channels { time <= triggers.plain(channel).earliest() }
+}
+
+// Just the hits from before `reviewed` have been judged, and the builder has had the unmasked ones.
+spec fn Detector.has_judged_in_turn(self) -> Bool {
+  reviewed = @monitor.reviewed
+  health.are_same_but_for_marks(@unjudged.taken, @monitor.judged)
+    and @builder.usable == events.unmasked(@monitor.judged)
+    and (every hit in @unjudged.held() { hit.time >= reviewed })
+    and if @is_over() {
+      reviewed == @triggers.time
+    } else {
+      @builder.horizon == reviewed
+        and reviewed <= @triggers.time
+        and health.is_period_start(reviewed, @settings)
+        and is_complete(@triggers, reviewed)
+    }
+}
+
+spec fn Detector.can_release(self, until: Int) -> Bool {
+  not @is_over()
+    and @monitor.reviewed <= until <= @triggers.time
+    and if @is_finished {
+      until == @triggers.time
+    } else {
+      health.is_period_start(until, @settings) and is_complete(@triggers, until)
+    }
+}
+
+proof fn plain_is_sound(triggers: Triggers) {
+  claim every channel in 0..triggers.channels {
+    plain = triggers.plain(channel)
+    plain.time == triggers.time
+      and plain.earliest() <= plain.time
+      and plain.live >= 0
+      and plain.dead >= 0
+      and plain.live + plain.dead == plain.time
+  } by {
+    model.run_is_sound(triggers.heard, triggers.thresholds, channel, triggers.settings)
+  }
+}
+
+proof fn hits_are_on_its_channels(detector: Detector) {
+  claim every hit in detector.unjudged.added { hit.channel < detector.triggers.channels } by {
+    model.hit_is_found(detector.unjudged.added, hit)
+  }
+
+  claim every hit in detector.unjudged.held() { detector.unjudged.added.has(hit) } by {
+    backlog.keeps_every_hit(detector.unjudged)
+  }
+}
+
+// A hit that has just ended can't belong to a period that has been judged.
+proof fn new_hits_are_unjudged(
+  before: Detector,
+  triggers: Triggers,
+  unjudged: Backlog,
+  block: [u16],
+) {
+  spec (was, new) = (before.triggers, unjudged.added[before.unjudged.added.size..])
+
+  require not before.is_finished, triggers.has_ended(unjudged.added)
+  require triggers.heard == was.heard + block,
+    triggers.thresholds == was.thresholds,
+    triggers.settings == was.settings
+  require before.unjudged.added.size <= unjudged.added.size,
+    unjudged.has_added(before.unjudged, new)
+
+  claim every hit in unjudged.held() { hit.time >= before.monitor.reviewed }
+  claim is_complete(triggers, before.monitor.reviewed) and before.monitor.reviewed <= triggers.time
+  claim triggers.plain(0).earliest() <= triggers.time
+
+  prove was.heard.size % was.thresholds.size == 0
+  prove is_complete(was, before.monitor.reviewed)
+  prove every channel in 0..triggers.channels {
+    before.monitor.reviewed <= triggers.plain(channel).earliest()
+  } by {
+    model.run_goes_on(was.heard, block, was.thresholds, channel, was.settings)
+  }
+
+  prove every hit in new { hit.time >= before.monitor.reviewed } by {
+    model.hit_is_found(new, hit)
+    model.found_joins(before.unjudged.added, new, hit.channel)
+    prove triggers.plain(hit.channel).hits
+      == was.plain(hit.channel).hits + found_on(new, hit.channel)
+    prove hit.channel < was.channels
+    model.run_goes_on(was.heard, block, was.thresholds, hit.channel, was.settings)
+  }
+
+  backlog.holds_what_was_added(before.unjudged, unjudged, new)
+  plain_is_sound(triggers)
+}
+
+proof fn open_hits_are_earliest(triggers: Triggers, open: [Hit]) {
+  require triggers.has_open(open)
+  claim every hit in open {
+    hit.channel < triggers.channels and hit.time == triggers.plain(hit.channel).earliest()
+  } by {
+    model.hit_is_found(open, hit)
+  }
+}
+
+proof fn earliest_is_complete(triggers: Triggers, open: [Hit], complete: Int) {
+  require triggers.has_open(open), every hit in open { complete <= hit.time }
+  require if open.is_empty() {
+    complete == triggers.time
+  } else {
+    open.any(hit => hit.time == complete)
+  }
+
+  claim is_complete(triggers, complete) and complete <= triggers.time
+  claim any channel in 0..triggers.channels { triggers.plain(channel).earliest() == complete }
+
+  open_hits_are_earliest(triggers, open)
+  plain_is_sound(triggers)
+  prove complete <= triggers.time
+  prove every channel in 0..triggers.channels {
+    earliest = triggers.plain(channel).earliest()
+    complete <= earliest and (earliest == triggers.time or not open.is_empty())
+  } by {
+    if triggers.plain(channel).open_hits().first() is some(found) {
+      model.found_is_a_hit(open, channel, found)
+    }
+  }
+
+  prove not open.is_empty() or triggers.plain(0).earliest() == complete
+}
+
+proof fn open_hits_are_unjudged(before: Detector, unjudged: Backlog, open: [Hit]) {
+  require not before.is_finished,
+    before.triggers.has_open(open),
+    unjudged.has_added(before.unjudged, open)
+  claim every hit in unjudged.held() { hit.time >= before.monitor.reviewed }
+  claim every channel: Int {
+    found_on(unjudged.added, channel) == plain_hits(before.triggers, true, channel)
+  } by {
+    model.found_joins(before.unjudged.added, open, channel)
+  }
+
+  open_hits_are_earliest(before.triggers, open)
+  backlog.holds_what_was_added(before.unjudged, unjudged, open)
+}
+
+// A call of `release`, with the monitor as it found it and the hits that it took from the backlog.
+spec data Release { monitor: health.Monitor, hits: List<Hit>, until: Int, settings: Settings }
+
+// The first `judged` hits are those of the periods that have been reviewed.
+spec fn Release.is_at(self, monitor: health.Monitor, found: Findings, judged: Int) -> Bool {
+  reviewed = monitor.reviewed
+  hits.are_in_order(@hits)
+    and health.are_same_but_for_marks(@hits, found.hits)
+    and 0 <= judged <= @hits.size
+    and (every i, hit in @hits { hit.time < @until and (i < judged) == (hit.time < reviewed) })
+    and reviewed <= @until
+    and (health.is_period_start(reviewed, @settings) or reviewed == @until)
+    and monitor.is_sound(@settings)
+    and monitor.channels.size == @monitor.channels.size
+    and monitor.judged == @monitor.judged + found.hits[..judged]
+    and monitor.log == @monitor.log + found.mask_log
+}
+
+spec fn Release.next_end(self, monitor: health.Monitor) -> Int {
+  min(monitor.reviewed + @settings.review_period, @until)
+}
+
+proof fn period_is_next(
+  release: Release,
+  monitor: health.Monitor,
+  found: Findings,
+  judged: Int,
+  next: Int,
+) {
+  spec end = release.next_end(monitor)
+
+  require release.is_at(monitor, found, judged),
+    monitor.reviewed < release.until,
+    judged <= next <= found.hits.size
+  require next == judged or found.hits[next - 1].time < end,
+    next == found.hits.size or found.hits[next].time >= end
+
+  claim monitor.is_next(found.hits[judged..next], end, release.settings)
+  claim every i, hit in release.hits { (i < next) == (hit.time < end) }
+  claim health.is_period_start(end, release.settings) or end == release.until
+
+  health.next_period_starts(monitor.reviewed, release.settings)
+}
+
+proof fn release_goes_on(
+  release: Release,
+  before: health.Monitor,
+  was: Findings,
+  judged: Int,
+  monitor: health.Monitor,
+  found: Findings,
+  next: Int,
+  log: [MaskChange],
+) {
+  spec end = release.next_end(before)
+
+  require release.is_at(before, was, judged), judged <= next <= was.hits.size
+  require (every i, hit in release.hits { (i < next) == (hit.time < end) }),
+    health.is_period_start(end, release.settings) or end == release.until
+  require health.are_same_but_for_marks(was.hits, found.hits),
+    found.hits[..judged] == was.hits[..judged],
+    found.mask_log == was.mask_log + log
+  require monitor.reviewed == end,
+    monitor.is_sound(release.settings),
+    monitor.channels.size == before.channels.size
+  require monitor.judged == before.judged + found.hits[judged..next],
+    monitor.log == before.log + log
+
+  claim release.is_at(monitor, found, next)
+
+  prove found.hits[..next] == found.hits[..judged] + found.hits[judged..next]
+}
+
+proof fn release_ends(release: Release, monitor: health.Monitor, found: Findings, judged: Int) {
+  require release.is_at(monitor, found, judged), monitor.reviewed >= release.until
+  claim monitor.judged == release.monitor.judged + found.hits and events.are_by_time(found.hits)
+  claim events.unmasked(monitor.judged)
+    == events.unmasked(release.monitor.judged) + events.unmasked(found.hits)
+
+  prove judged == found.hits.size by {
+    if judged < release.hits.size { prove release.hits[judged].time < release.until }
+  }
+}
+
+proof fn reports_are_right(detector: Detector) {
+  spec (triggers, monitor) = (detector.triggers, detector.monitor)
+  claim every channel in 0..triggers.channels {
+    plain = triggers.plain(channel)
+    plain.live >= 0 and plain.dead >= 0 and plain.live + plain.dead == triggers.time
+  } by {
+    plain_is_sound(triggers)
+  }
+
+  claim every channel, history in monitor.channels {
+    history.hits == monitor.judged.count(hit => hit.channel == channel)
+      and history.masked == health.masked_samples(monitor.log, channel, monitor.reviewed)
+  } by {
+    health.history_is_right(monitor, channel, 0, detector.settings)
+  }
+}
