@@ -224,3 +224,35 @@ pub spec fn run(
   Channel.new(threshold, settings)
     .hear(levels_in(samples, thresholds.size, channel, settings.polarity), settings)
 }
+
+// Rule 7. No sample of a hit moves the baseline, except the last of one that's cut short.
+pub proof fn no_hit_moves_the_baseline(channel: Channel, level: Int, settings: Settings) {
+  spec next = channel.step(level, settings)
+  spec has_ended = next.hits != channel.hits
+  claim if has_ended and next.hits.last() is some(hit) and hit.is_cut_short {
+    next.trigger.filters.baseline == level
+  } else if has_ended or next.trigger.state.pulse() is not none {
+    next.trigger.filters.baseline == channel.trigger.filters.baseline
+  } else {
+    channel.trigger.state.pulse() is none
+  }
+}
+
+// Rule 8. Wherever a sample is counted as live, the channel would have triggered on it if it had
+// been higher by what the shaper turns into two thresholds.
+pub proof fn a_live_channel_can_hear(channel: Channel, level: Int, pulse: Int, settings: Settings) {
+  spec gain = 1 << settings.shaping_shift
+
+  require channel.step(level, settings).live > channel.live,
+    pulse >= 2 * channel.trigger.threshold * gain * gain
+
+  claim channel.sense(level + pulse, settings).trigger.state is :triggered(_)
+
+  pulse_raises_the_signal(
+    channel.trigger.filters,
+    level,
+    pulse,
+    2 * channel.trigger.threshold,
+    settings,
+  )
+}

@@ -1,5 +1,7 @@
 // The rules that hold for the whole of any run, in terms of what a caller has given a detector and
 // what it has returned. The claims on `new`, `push` and `finish` tie those two to the real calls.
+// The rules are numbered as in NOTES.md. Rule 3 is claimed by `channels`, and 7 and 8 in
+// model.stet.
 part of pulses
 
 // What a detector was started with, and all of its blocks joined together.
@@ -56,4 +58,122 @@ spec fn Detector.is_borne_out(self, report: ChannelReport) -> Bool {
   report.hits == returned.hits.count(hit => hit.channel == channel)
     and report.masked == health.masked_samples(returned.mask_log, channel, now)
     and report.condition == if is_masked { :noisy } else if is_silent { :silent } else { :healthy }
+}
+
+// Rule 1. A channel's hits are the plain version's, up to the end of the last period that has been
+// judged. After `finish` that's all of them, with any that was still going on as cut short.
+pub proof fn hits_are_the_plain_versions(detector: Detector, channel: Int) {
+  spec (returned, plain) = (detector.returned(), detector.given().plain(channel))
+  claim hits.are_in_order(returned.hits)
+  claim found_on(returned.hits, channel)
+    == if detector.is_over() {
+      plain.hits + plain.open_hits()
+    } else {
+      plain.hits.filter(hit => hit.time < detector.monitor.reviewed)
+    }
+
+  judged_hits_are_plain(detector, channel)
+}
+
+// Rule 2. Where the blocks were cut changes no hit. Nor does it change the live and dead samples,
+// by the claim on `channels`.
+pub proof fn cuts_change_no_hit(first: Detector, second: Detector, channel: Int) {
+  require first.is_over(), second.is_over(), first.given() == second.given()
+  claim found_on(first.returned().hits, channel) == found_on(second.returned().hits, channel)
+
+  hits_are_the_plain_versions(first, channel)
+  hits_are_the_plain_versions(second, channel)
+}
+
+// Rule 4. Each hit of an event was returned, and the log doesn't have its channel masked at its
+// time. The event's own hits are on enough different channels within its window.
+pub proof fn no_masked_channel_forms_an_event(detector: Detector, event: Event) {
+  spec (given, returned) = (detector.given(), detector.returned())
+
+  require returned.events.has(event)
+
+  claim every hit in event.hits {
+    returned.hits.has(hit) and not health.is_masked_at(returned.mask_log, hit.channel, hit.time)
+  }
+
+  claim events.is_flash(event.hits, given.thresholds.size, event.time, given.settings)
+
+  event_has_its_hits(detector, event)
+  events.event_is_its_own_flash(
+    event, detector.builder.usable, detector.builder.channels, given.settings,
+  )
+}
+
+// The same without the log or the marks: no event has a hit from a period in which that hit's
+// channel had too many.
+pub proof fn no_burst_forms_an_event(detector: Detector, event: Event, hit: Hit) {
+  spec (settings, returned) = (detector.settings, detector.returned())
+  spec start = hit.time - hit.time % settings.review_period
+
+  require returned.events.has(event), event.hits.has(hit)
+
+  claim health.hits_between(returned.hits, hit.channel, start, start + settings.review_period)
+    <= settings.most_hits
+
+  no_masked_channel_forms_an_event(detector, event)
+  health.period_starts_before(hit.time, 0, settings)
+  returned_hits_are_on_its_channels(detector)
+  prove detector.monitor.has_right_marks()
+  prove detector.monitor.has_right_mask(hit.channel, start, settings)
+}
+
+// Rule 5. The log alone says which hits are masked, and it has each channel masked for just the
+// periods in which it was noisy. It has no other entries.
+pub proof fn the_log_is_complete(detector: Detector) {
+  spec (monitor, settings) = (detector.monitor, detector.settings)
+  claim monitor.has_right_marks() and monitor.has_right_entries(settings)
+  claim every channel in 0..detector.given().thresholds.size {
+    every start in 0..monitor.reviewed {
+      start % settings.review_period != 0 or monitor.has_right_mask(channel, start, settings)
+    }
+  }
+}
+
+// Rule 6. If enough unmasked channels are hit within any window, an event overlaps that window. It
+// has been returned once the periods are judged up to where it could end.
+pub proof fn no_flash_goes_unseen(detector: Detector, start: Int) {
+  spec (given, returned) = (detector.given(), detector.returned())
+  spec (settings, end) = (given.settings, start + given.settings.window)
+
+  require events.is_flash(events.unmasked(returned.hits), given.thresholds.size, start, settings)
+  require detector.is_over()
+    or end + settings.window + settings.event_tail <= detector.monitor.reviewed
+
+  claim any event in returned.events { event.time < end and start < event.end(settings) }
+
+  events.flash_is_in_an_event(detector.builder, start, settings)
+}
+
+// An event has every unmasked hit from its first to the end of its tail, and no other.
+pub proof fn event_has_its_hits(detector: Detector, event: Event) {
+  spec returned = detector.returned()
+
+  require returned.events.has(event)
+
+  claim event.is_right(
+    events.unmasked(returned.hits),
+    detector.given().thresholds.size,
+    detector.settings,
+  )
+
+  events.events_are_right(detector.builder, detector.settings)
+}
+
+// Events come in order, and no hit is in two.
+pub proof fn no_hit_is_in_two_events(detector: Detector, first: Int, second: Int) {
+  spec all = detector.returned().events
+
+  require 0 <= first < second < all.size
+
+  claim all[first].time < all[second].time
+  claim every hit in all[first].hits { not all[second].hits.has(hit) }
+
+  events.events_are_right(detector.builder, detector.settings)
+  event_has_its_hits(detector, all[first])
+  event_has_its_hits(detector, all[second])
 }

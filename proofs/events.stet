@@ -300,3 +300,37 @@ pub proof fn events_are_right(builder: Builder, settings: Settings) {
     }
   }
 }
+
+pub proof fn event_is_its_own_flash(event: Event, hits: [Hit], channels: Int, settings: Settings) {
+  require event.is_right(hits, channels, settings)
+  claim is_flash(event.hits, channels, event.time, settings)
+    and every hit in event.hits { hits.has(hit) }
+
+  end = event.time + settings.window
+  more_channels_are_hit(hits, event.time, end, event.hits, event.time, end, channels)
+}
+
+proof fn no_hit_hits_no_channel(hits: [Hit], channels: Int, start: Int, end: Int) {
+  require every hit in hits { not (start <= hit.time < end) }
+  claim channels_hit(hits, channels, start, end) == 0
+}
+
+// The window from a flash's first hit has all that the flash has.
+pub proof fn flash_is_in_an_event(builder: Builder, start: Int, settings: Settings) {
+  spec (hits, end) = (builder.usable, start + settings.window)
+
+  require builder.is_settled(settings), is_flash(hits, builder.channels, start, settings)
+  require builder.horizon == horizon_of(none)
+    or end + settings.window + settings.event_tail <= builder.horizon
+
+  claim any event in builder.built { event.time < end and start < event.end(settings) }
+
+  events_are_right(builder, settings)
+  if hits.find_where(hit => start <= hit.time < end) is some(first) {
+    time = hits[first].time
+    more_channels_are_hit(hits, start, end, hits, time, time + settings.window, builder.channels)
+    prove is_in_event(builder.built, time, settings)
+  } else {
+    no_hit_hits_no_channel(hits, builder.channels, start, end)
+  }
+}

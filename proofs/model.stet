@@ -212,3 +212,136 @@ pub proof fn found_is_a_hit(hits: [Hit], channel: Int, found: Found) {
   require found_on(hits, channel).has(found)
   claim any hit in hits { hit.channel == channel and Found.of(hit) == found }
 }
+
+proof fn follow_passes_on(value: Int, target: Int, more: Int, rise: Int, shift: Shift) {
+  require more >= rise * (1 << shift)
+  claim follow(value, target + more, shift) >= follow(value, target, shift) + rise by {
+    unfold follow(value, target + more, shift)
+    unfold follow(value, target, shift)
+    cases shift
+  }
+}
+
+pub proof fn pulse_raises_the_signal(
+  filters: Filters,
+  level: Int,
+  pulse: Int,
+  rise: Int,
+  settings: Settings,
+) {
+  spec shift = settings.shaping_shift
+
+  require pulse >= rise * (1 << shift) * (1 << shift)
+
+  claim filters.shape(level + pulse, settings).shaped
+    >= filters.shape(level, settings).shaped + rise
+
+  (low, high) =
+    (filters.shape(level, settings).smoothed, filters.shape(level + pulse, settings).smoothed)
+  follow_passes_on(filters.smoothed, level - filters.baseline, pulse, rise * (1 << shift), shift)
+  follow_passes_on(filters.shaped, low, high - low, rise, shift)
+}
+
+pub spec fn are_rising(hits: [Found]) -> Bool {
+  every j in 0..hits.size {
+    every i in 0..j { hits[i].time < hits[j].time }
+  }
+}
+
+proof fn hits_rise_after(channel: Channel, levels: [Int], settings: Settings) {
+  require channel.follows(channel), channel.hits.is_empty()
+  claim are_rising(channel.after(levels, settings).hits)
+
+  if levels.last() is some(level) {
+    before = channel.after(levels[..levels.size - 1], settings)
+    hits_rise_after(channel, levels[..levels.size - 1], settings)
+    after_follows(channel, levels[..levels.size - 1], settings)
+    prove before.step(level, settings).follows(before)
+      and before.step(level, settings).hits.size <= before.hits.size + 1
+  }
+}
+
+// No two of a channel's hits have the same time.
+pub proof fn run_has_rising_hits(
+  samples: [u16],
+  thresholds: [Threshold],
+  channel: Int,
+  settings: Settings,
+) {
+  spec found = run(samples, thresholds, channel, settings)
+  claim are_rising(found.hits + found.open_hits())
+  claim every hit in found.hits + found.open_hits() {
+    hit.time < samples.size / max(thresholds.size, 1)
+  }
+
+  if 0 <= channel < thresholds.size {
+    (start, levels) = (
+      Channel.new(thresholds[channel], settings),
+      levels_in(samples, thresholds.size, channel, settings.polarity),
+    )
+    hits_rise_after(start, levels, settings)
+    hits_rise_after(start.with_baseline(levels.first() else 0), levels, settings)
+    run_is_sound(samples, thresholds, channel, settings)
+    prove are_rising(found.hits)
+  }
+}
+
+spec fn are_by_time(hits: [Found]) -> Bool {
+  every j in 0..hits.size {
+    every i in 0..j { hits[i].time <= hits[j].time }
+  }
+}
+
+proof fn only_one_order(hits: [Found], rising: [Found]) {
+  require is_permutation(hits, rising), are_by_time(hits), are_rising(rising)
+  claim hits == rising
+
+  permutation_size(hits, rising)
+  if hits.size > 0 {
+    last = hits.size - 1
+    prove rising.has(hits[last]) and hits.has(rising[last])
+    prove hits[last] == rising[last]
+    prove hits == hits[..last] + [hits[last]] and rising == rising[..last] + [rising[last]]
+    only_one_order(hits[..last], rising[..last])
+  }
+}
+
+proof fn found_keeps_order(all: [Hit], channel: Int) {
+  require hits.are_in_order(all)
+  claim are_by_time(found_on(all, channel))
+
+  if all.last() is some(last) {
+    rest = all[..all.size - 1]
+    found_keeps_order(rest, channel)
+    found_pushed(rest, last)
+    prove all == rest + [last]
+    prove every found in found_on(rest, channel) { found.time <= last.time } by {
+      found_is_a_hit(rest, channel, found)
+    }
+  }
+}
+
+// If `taken` is the hits from before `end` in order, then it has each channel's as they were found.
+pub proof fn sorting_keeps_channels(all: [Hit], taken: [Hit], held: [Hit], channel: Int, end: Int) {
+  require is_permutation(taken + held, all),
+    hits.are_in_order(taken),
+    are_rising(found_on(all, channel))
+  require (every hit in taken { hit.time < end }), every hit in held { hit.time >= end }
+  claim found_on(taken, channel) == found_on(all, channel).filter(found => found.time < end)
+
+  permutation_filter(taken + held, all, hit => hit.channel == channel)
+  permutation_map(
+    (taken + held).filter(hit => hit.channel == channel),
+    all.filter(hit => hit.channel == channel),
+    hit => Found.of(hit),
+  )
+  found_joins(taken, held, channel)
+  (early, late) = (found_on(taken, channel), found_on(held, channel))
+  prove is_permutation(early + late, found_on(all, channel))
+  prove every found in early { found.time < end } by { found_is_a_hit(taken, channel, found) }
+  prove every found in late { found.time >= end } by { found_is_a_hit(held, channel, found) }
+  permutation_filter(early + late, found_on(all, channel), found => found.time < end)
+  prove (early + late).filter(found => found.time < end) == early
+  found_keeps_order(taken, channel)
+  only_one_order(early, found_on(all, channel).filter(found => found.time < end))
+}

@@ -268,3 +268,55 @@ proof fn reports_are_right(detector: Detector) {
     health.history_is_right(monitor, channel, 0, detector.settings)
   }
 }
+
+proof fn marks_change_nothing_found(taken: [Hit], marked: [Hit], channel: Int) {
+  require health.are_same_but_for_marks(taken, marked)
+  claim found_on(marked, channel) == found_on(taken, channel)
+
+  if taken.size > 0 {
+    last = taken.size - 1
+    marks_change_nothing_found(taken[..last], marked[..last], channel)
+    prove taken == taken[..last] + [taken[last]] and marked == marked[..last] + [marked[last]]
+    model.found_pushed(taken[..last], taken[last])
+    model.found_pushed(marked[..last], marked[last])
+  }
+}
+
+proof fn returned_hits_are_on_its_channels(detector: Detector) {
+  claim every hit in detector.monitor.judged { hit.channel < detector.triggers.channels }
+
+  hits_are_on_its_channels(detector)
+  backlog.keeps_every_hit(detector.unjudged)
+  prove every hit in detector.unjudged.taken { detector.unjudged.added.has(hit) }
+}
+
+proof fn judged_hits_are_plain(detector: Detector, channel: Int) {
+  spec (triggers, monitor, unjudged) = (detector.triggers, detector.monitor, detector.unjudged)
+  spec plain = triggers.plain(channel)
+  claim found_on(monitor.judged, channel)
+    == if detector.is_over() {
+      plain.hits + plain.open_hits()
+    } else {
+      plain.hits.filter(hit => hit.time < monitor.reviewed)
+    }
+
+  all = plain_hits(triggers, detector.is_finished, channel)
+  model.run_has_rising_hits(triggers.heard, triggers.thresholds, channel, triggers.settings)
+  backlog.keeps_every_hit(unjudged)
+  prove hits.are_in_order(monitor.judged) and monitor.has_right_marks()
+  prove found_on(unjudged.added, channel) == all and model.are_rising(all)
+  model.sorting_keeps_channels(
+    unjudged.added,
+    unjudged.taken,
+    unjudged.held(),
+    channel,
+    monitor.reviewed,
+  )
+  marks_change_nothing_found(unjudged.taken, monitor.judged, channel)
+  if detector.is_over() {
+    prove triggers.heard.size / triggers.channels == triggers.time
+    filter_all(all, hit => hit.time < monitor.reviewed)
+  } else {
+    filter_none(plain.open_hits(), hit => hit.time < monitor.reviewed)
+  }
+}
