@@ -151,23 +151,13 @@ pub simd fn Coast.end(
 
   var filtered = filters.row_by_row()
   block.visit_tiles(@start, end, (frame, samples) => {
+    // The filters are the plain version's at each frame.
     invariant filtered.fit(settings.polarity)
       and filtered.have_run(filters, block, weights, @start, frame, settings)
 
     proof read_gives_levels(block, frame, samples, weights, settings.polarity)
-    spec before = filtered
+    proof filters_take_a_frame(filters, block, weights, @start, frame, settings)
     filtered.step(levels_of(samples, weights), settings)
-    proof filters_take_a_frame(
-      filters,
-      before,
-      filtered,
-      block,
-      weights,
-      @start,
-      frame,
-      levels_of(samples, weights),
-      settings,
-    )
   })
 
   filters = filtered.row_by_row()
@@ -212,35 +202,19 @@ inline fn Coast.skip_ahead(
   prove every k in 0..width { lowest.lane(k) == @low_lane(filters, k) }
   prove every k in 0..width { highest.lane(k) == @high_lane(filters, k, settings) }
   recent.visit_tiles(0, recent.count, (frame, samples) => {
+    spec upper = Filters { ..high, baseline: low.baseline }
+
     invariant low.fit(polarity) and high.fit(polarity)
     invariant low.have_run(lowest, recent, weights, 0, frame, settings)
-    invariant Filters { ..high, baseline: low.baseline }.have_run(
-      highest,
-      recent,
-      weights,
-      0,
-      frame,
-      settings,
-    )
+    invariant upper.have_run(highest, recent, weights, 0, frame, settings)
 
     proof read_gives_levels(recent, frame, samples, weights, polarity)
+    proof filters_take_a_frame(lowest, recent, weights, 0, frame, settings)
+    proof filters_take_a_frame(highest, recent, weights, 0, frame, settings)
     levels = levels_of(samples, weights)
     high.baseline = low.baseline
-    spec (low_before, high_before) = (low, high)
     high.shape(levels, settings)
     low.step(levels, settings)
-    proof filters_take_a_frame(lowest, low_before, low, recent, weights, 0, frame, levels, settings)
-    proof filters_take_a_frame(
-      highest,
-      high_before,
-      Filters { ..high, baseline: low.baseline },
-      recent,
-      weights,
-      0,
-      frame,
-      levels,
-      settings,
-    )
   })
 
   if masks.bitmask_x16(

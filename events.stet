@@ -24,31 +24,6 @@ pub type Builder {
 }
   claim every hit in @waiting { not hit.is_masked }
 
-// How many of the first `channels` have a hit from `start` up to `end`.
-pub spec fn channels_hit(hits: [Hit], channels: Int, start: Int, end: Int) -> Int {
-  if channels <= 0 { return 0 }
-  is_hit = hits.any(hit => hit.channel == channels - 1 and start <= hit.time < end)
-  channels_hit(hits, channels - 1, start, end) + Int(is_hit)
-}
-
-// Enough different channels are hit within the window that starts at `time`.
-pub spec fn is_flash(hits: [Hit], channels: Int, time: Int, settings: Settings) -> Bool {
-  channels_hit(hits, channels, time, time + settings.window) >= settings.coincidence
-}
-
-pub spec fn Event.end(self, settings: Settings) -> Int {
-  @time + settings.window + settings.event_tail
-}
-
-// The event begins with a flash, and has just the hits from then to the end of its tail.
-pub spec fn Event.is_right(self, hits: [Hit], channels: Int, settings: Settings) -> Bool {
-  opaque
-  @hits == hits.filter(hit => @time <= hit.time < @end(settings))
-    and @hits.size > 0
-    and @hits[0].time == @time
-    and is_flash(hits, channels, @time, settings)
-}
-
 pub fn Builder.new(channels: Size) -> Builder {
   claim result.channels == channels
     and result.usable.is_empty()
@@ -183,4 +158,33 @@ fn Tally.add(edit self, channel: Size) {
 fn Tally.remove(edit self, channel: Size) {
   @hits[channel] -= 1
   if @hits[channel] == 0 { @channels -= 1 }
+}
+
+// The rest are the terms that rules.stet uses.
+
+pub spec fn unmasked(hits: [Hit]) -> List<Hit> { hits.filter(hit => not hit.is_masked) }
+
+// How many of the first `channels` have a hit from `start` up to `end`.
+pub spec fn channels_hit(hits: [Hit], channels: Int, start: Int, end: Int) -> Int {
+  if channels <= 0 { return 0 }
+  is_hit = hits.any(hit => hit.channel == channels - 1 and start <= hit.time < end)
+  channels_hit(hits, channels - 1, start, end) + Int(is_hit)
+}
+
+// Enough different channels are hit within the window that starts at `time`.
+pub spec fn is_flash(hits: [Hit], channels: Int, time: Int, settings: Settings) -> Bool {
+  channels_hit(hits, channels, time, time + settings.window) >= settings.coincidence
+}
+
+pub spec fn Event.end(self, settings: Settings) -> Int {
+  @time + settings.window + settings.event_tail
+}
+
+// The event begins with a flash, and has just the hits from then to the end of its tail.
+pub spec fn Event.is_right(self, hits: [Hit], channels: Int, settings: Settings) -> Bool {
+  opaque
+  @hits == hits.filter(hit => @time <= hit.time < @end(settings))
+    and @hits.size > 0
+    and @hits[0].time == @time
+    and is_flash(hits, channels, @time, settings)
 }

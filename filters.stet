@@ -129,6 +129,9 @@ pub inline fn Filters.shape(edit self, levels: Row, settings: Settings) {
   claim every k in 0..width { @lane(k) == (old self).lane(k).shape(levels[k], settings) }
 
   for k in 0..width {
+    // Each lane stays in range, so the next step can't wrap either.
+    invariant @fit(settings.polarity)
+
     @smoothed[k] = follow(@smoothed[k], levels[k] -% @baseline[k], settings.shaping_shift)
     @shaped[k] = follow(@shaped[k], @smoothed[k], settings.shaping_shift)
   }

@@ -36,22 +36,6 @@ pub type Monitor {
   pub readonly log: ProofOnly<List<MaskChange>> = proof_only([]),
 }
 
-// Whether a channel was masked at some time, going by the log alone.
-pub spec fn is_masked_at(log: [MaskChange], channel: Int, time: Int) -> Bool {
-  entry = log.last() else return false
-  if entry.channel == channel and entry.time <= time { return entry.is_masked }
-  is_masked_at(log[..log.size - 1], channel, time)
-}
-
-pub spec fn hits_between(hits: [Hit], channel: Int, start: Int, end: Int) -> Int {
-  hits.count(hit => hit.channel == channel and start <= hit.time < end)
-}
-
-// Whether a channel has to be masked for a period in which it had this many hits.
-pub spec fn is_noisy(was_masked: Bool, hits: Int, is_whole: Bool, settings: Settings) -> Bool {
-  if was_masked { not is_whole or 2 * hits > settings.most_hits } else { hits > settings.most_hits }
-}
-
 pub fn Monitor.new(channels: Size) -> Monitor {
   claim result.channels.size == channels
     and result.reviewed == 0
@@ -182,4 +166,74 @@ pub fn Monitor.condition(self, channel: Size, settings: Settings) -> Condition {
   quiet_since = if history.last_hit is some(time) { time + 1 } else { 0 }
   if history.is_masked { return :noisy }
   if @reviewed - quiet_since >= settings.silent_after { :silent } else { :healthy }
+}
+
+// The rest are the terms that rules.stet uses.
+
+// Whether a channel was masked at some time, going by the log alone.
+pub spec fn is_masked_at(log: [MaskChange], channel: Int, time: Int) -> Bool {
+  entry = log.last() else return false
+  if entry.channel == channel and entry.time <= time { return entry.is_masked }
+  is_masked_at(log[..log.size - 1], channel, time)
+}
+
+pub spec fn hits_between(hits: [Hit], channel: Int, start: Int, end: Int) -> Int {
+  hits.count(hit => hit.channel == channel and start <= hit.time < end)
+}
+
+// Whether a channel has to be masked for a period in which it had this many hits.
+pub spec fn is_noisy(was_masked: Bool, hits: Int, is_whole: Bool, settings: Settings) -> Bool {
+  if was_masked { not is_whole or 2 * hits > settings.most_hits } else { hits > settings.most_hits }
+}
+
+pub spec fn is_period_start(time: Int, settings: Settings) -> Bool {
+  opaque
+  time % settings.review_period == 0
+}
+
+// How many of the samples before `end` a channel was masked for.
+pub spec fn masked_samples(log: [MaskChange], channel: Int, end: Int) -> Int {
+  if end <= 0 {
+    0
+  } else {
+    masked_samples(log, channel, end - 1) + Int(is_masked_at(log, channel, end - 1))
+  }
+}
+
+// By time, and then by channel.
+pub spec fn is_in_order(log: [MaskChange]) -> Bool {
+  every j in 0..log.size {
+    every i in 0..j {
+      (log[i].time, log[i].channel) < (log[j].time, log[j].channel)
+    }
+  }
+}
+
+// Each hit's mark is what the log says of its channel at its time.
+pub spec fn Monitor.has_right_marks(self) -> Bool {
+  every hit in @judged {
+    hit.time < @reviewed and hit.is_masked == is_masked_at(@log, hit.channel, hit.time)
+  }
+}
+
+// Each entry is a real change, at the start of a period, and gives that period's hits.
+pub spec fn Monitor.has_right_entries(self, settings: Settings) -> Bool {
+  is_in_order(@log) and every entry in @log {
+    entry.channel < @channels.size
+      and entry.time < @reviewed
+      and is_period_start(entry.time, settings)
+      and entry.is_masked != is_masked_at(@log, entry.channel, entry.time - 1)
+      and entry.hits
+        == hits_between(@judged, entry.channel, entry.time, entry.time + settings.review_period)
+  }
+}
+
+// The log has the channel masked for all of the period from `start` if it was noisy, and else for
+// none.
+pub spec fn Monitor.has_right_mask(self, channel: Int, start: Int, settings: Settings) -> Bool {
+  end = start + settings.review_period
+  was_masked = is_masked_at(@log, channel, start - 1)
+  should_be =
+    is_noisy(was_masked, hits_between(@judged, channel, start, end), end <= @reviewed, settings)
+  every time in start..end { is_masked_at(@log, channel, time) == should_be }
 }

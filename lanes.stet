@@ -2,7 +2,7 @@
 // tiles that need it: the others are coasted through, or just filtered.
 import masks { Lane16 }
 import cpu/simd512
-import ./coasting { Coast, Drift }
+import ./coasting { Coast, Drift, drift_takes_a_frame }
 import ./filters {
   Filters, Frames, Row, Weights, are_levels, are_weights, fits, full_scale, follow, fraction_bits,
   levels_of, magnitude, tile_frames, width,
@@ -88,9 +88,7 @@ inline fn Group.first_levels(self, frames: Frames, settings: Settings) -> Row {
   proved require are_weights(@weights, settings.polarity)
   claim frames.has_levels(@weights, 0, result) and are_levels(result, settings.polarity)
 
-  samples = frames.read(0)
-  proof filters.read_gives_levels(frames, 0, samples, @weights, settings.polarity)
-  levels_of(samples, @weights)
+  levels_of(frames.read(0), @weights)
 }
 
 // Takes the run's first frame as the first guess at the baseline.
@@ -125,36 +123,17 @@ pub inline fn scan_pair(
     var even_drift = even.coast.drift.row_by_row(), odd_drift = odd.coast.drift.row_by_row()
     block.visit_tiles(start, start + tile_frames, (frame, samples) => {
       invariant even_drift.fits(settings.polarity) and odd_drift.fits(settings.polarity)
+
+      // Each drift has taken the tile's frames so far, whether or not its group is coasting.
       invariant even_drift.has_run(even.coast.drift, block, even_weights, start, frame, settings)
       invariant odd_drift.has_run(odd.coast.drift, block, odd_weights, start, frame, settings)
 
       proof filters.read_gives_levels(block, frame, samples, even_weights, settings.polarity)
       proof filters.read_gives_levels(block, frame, samples, odd_weights, settings.polarity)
-      spec (even_before, odd_before) = (even_drift, odd_drift)
+      proof drift_takes_a_frame(even.coast.drift, block, even_weights, start, frame, settings)
+      proof drift_takes_a_frame(odd.coast.drift, block, odd_weights, start, frame, settings)
       even_drift.step(levels_of(samples, even_weights), settings)
       odd_drift.step(levels_of(samples, odd_weights), settings)
-      proof coasting.drift_takes_a_frame(
-        even.coast.drift,
-        even_before,
-        even_drift,
-        block,
-        even_weights,
-        start,
-        frame,
-        levels_of(samples, even_weights),
-        settings,
-      )
-      proof coasting.drift_takes_a_frame(
-        odd.coast.drift,
-        odd_before,
-        odd_drift,
-        block,
-        odd_weights,
-        start,
-        frame,
-        levels_of(samples, odd_weights),
-        settings,
-      )
     })
 
     has_even_coasted = even.coast.is_on and even.coast.accept(even_drift, even.threshold, settings)
@@ -169,46 +148,14 @@ pub inline fn scan_pair(
   }
 
   if not has_even_coasted { even.scan_awake(block, start, settings, edit hits) }
-  spec between = hits
+  spec (even_after, odd_before) = (even.at(end, hits), (old odd).at(start, hits))
   if not has_odd_coasted { odd.scan_awake(block, start, settings, edit hits) }
-  proof other_hits_change_nothing(
-    even,
-    between,
-    hits,
-    old even,
-    old hits,
-    old hits,
-    block,
-    start,
-    end,
-    settings,
-  )
-  proof if has_odd_coasted {
-    other_hits_change_nothing(
-      odd,
-      old hits,
-      hits,
-      old odd,
-      old hits,
-      old hits,
-      block,
-      start,
-      end,
-      settings,
-    )
-  } else {
-    other_hits_change_nothing(
-      odd,
-      hits,
-      hits,
-      old odd,
-      between,
-      old hits,
-      block,
-      start,
-      end,
-      settings,
-    )
+
+  // Neither group's hits are any concern of the other's.
+  proof {
+    later_hits_change_nothing((old even).at(start, old hits), even_after, hits, block, settings)
+    prove odd.has_advanced(hits, old odd, odd_before.hits, block, start, end, settings)
+    earlier_hits_change_nothing(odd_before, odd.at(end, hits), old hits, block, settings)
   }
 }
 
@@ -224,47 +171,24 @@ inline fn Group.scan_awake(
   claim @has_advanced(hits, old self, old hits, block, start, start + tile_frames, settings)
   claim @adds_only_its_own(old hits, hits) and @is_set_up_as(old self)
 
+  spec before = @at(start, hits)
   end = start + tile_frames
   tile = block.between(start, end)
   if @coast.is_on {
     @stop_coasting(block, start, settings)
-    spec awake = self
+    spec awake = @at(start, hits)
     @trigger(tile, settings, edit hits)
     if @is_all_armed { @no_coast_until = tile.time + coast_pause }
-    proof tile_advances(self, hits, awake, old hits, tile, block, start, settings)
-    proof advances_join(
-      old self,
-      old hits,
-      awake,
-      old hits,
-      self,
-      hits,
-      block,
-      start,
-      start,
-      end,
-      settings,
-    )
+    proof tile_advances(awake, @at(end, hits), tile, block, settings)
+    proof advances_join(before, awake, @at(end, hits), block, settings)
   } else {
     @scan(tile, settings, edit hits)
-    proof tile_advances(self, hits, old self, old hits, tile, block, start, settings)
+    proof tile_advances(before, @at(end, hits), tile, block, settings)
   }
 
-  spec scanned = self
+  spec scanned = @at(end, hits)
   @coast_if_calm(block, end, settings)
-  proof advances_join(
-    old self,
-    old hits,
-    scanned,
-    hits,
-    self,
-    hits,
-    block,
-    start,
-    end,
-    end,
-    settings,
-  )
+  proof advances_join(before, scanned, @at(end, hits), block, settings)
 }
 
 // Runs the group over a tile, and adds the hits that end in it.
@@ -326,19 +250,9 @@ inline fn Group.filter_if_quiet(edit self, tile: Frames, settings: Settings) -> 
 
     samples = tile.read(at)
     proof filters.read_gives_levels(tile, _frame, samples, weights, settings.polarity)
-    spec before = filtered
+    proof filters.filters_take_a_frame(@lanes.filters, tile, weights, 0, _frame, settings)
     filtered.step(levels_of(samples, weights), settings)
-    proof filters.filters_take_a_frame(
-      @lanes.filters,
-      before,
-      filtered,
-      tile,
-      weights,
-      0,
-      _frame,
-      levels_of(samples, weights),
-      settings,
-    )
+
     for k in 0..width {
       farthest[k] = max(farthest[k], magnitude(filtered.shaped[k]))
     }

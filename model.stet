@@ -1,5 +1,6 @@
 // The plain version as the proofs see it: one channel, one sample at a time, in exact numbers. It
-// calls none of the package's code, and is never built. plain.tests has one that the tests can run.
+// calls none of the package's code, and is never built. plain.tests has one that the tests can run,
+// and a change to what a channel does has to be made in both.
 import ./hits { Hit }
 import ./settings { Polarity, Settings, Shift, Threshold }
 

@@ -98,7 +98,11 @@ pub fn Detector.new(thresholds: [Threshold], settings: Settings = Settings {}) -
 }
 
 // How many samples each channel has been given.
-pub fn Detector.samples(self) -> Size { @triggers.time }
+pub fn Detector.samples(self) -> Size {
+  claim result * @given().thresholds.size == @given().samples.size
+
+  @triggers.time
+}
 
 // Takes the next block, which is any number of frames. A frame has one sample from each channel, in
 // the channels' order. A review period's findings are returned as soon as its last hit has ended.

@@ -109,17 +109,7 @@ simd fn Strip.scan_tiles(edit self, frames: Frames, settings: Settings) {
   simd512.enable()
   if frames.time == 0 {
     for index, edit group in @groups {
-      invariant @is_set_up_as(old self) and @ended == old @ended
-      invariant every g, each in @groups {
-        was = (old @groups)[g]
-        if g < index {
-          each.is_set_up_as(was)
-            and each.is_at_rest(0, settings)
-            and each.has_started(was, @ended, frames.without(read_of(g)), settings)
-        } else {
-          each == was
-        }
-      }
+      invariant @is_starting(old self, index, frames, settings)
 
       group.start(frames.skipping(index / 2 * read_width), settings)
     }
@@ -150,20 +140,8 @@ simd fn Strip.scan_tiles(edit self, frames: Frames, settings: Settings) {
 
       spec before = self
       proof group_is_ready(pass, self, index, start, end, index)
-      own = tile.skipping(index / 2 * read_width)
-      group.scan(own, settings, edit @ended)
-      proof filters.parts_commute(tile, frames, start, read_of(index))
-      proof lanes.tile_advances(
-        group,
-        @ended,
-        before.groups[index],
-        before.ended,
-        own,
-        frames.without(read_of(index)),
-        start,
-        settings,
-      )
-      proof groups_move(pass, before, self, index, index + 1, start, end)
+      group.scan(tile.skipping(index / 2 * read_width), settings, edit @ended)
+      proof group_scans(pass, before, self, index, tile, start)
     }
 
     proof pass_goes_round(pass, self, start, end, end)

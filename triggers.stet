@@ -24,8 +24,8 @@ pub type Triggers {
   pub readonly heard: ProofOnly<List<u16>> = proof_only([]),
 } where channels >= 1
   claim @thresholds.size == @channels and @heard.size == @time * @channels
-  // Every lane is just where the plain version is, however the samples were cut into blocks.
   claim @strips.size == (@channels + strip_width - 1) / strip_width
+  // Every lane is just where the plain version is, however the samples were cut into blocks.
   claim every index, strip in @strips {
     is_up_to_date(strip, index, @heard, @thresholds, @settings)
   }

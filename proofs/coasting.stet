@@ -48,19 +48,18 @@ pub spec fn Drift.has_run(
 
 pub proof fn drift_takes_a_frame(
   from: Drift,
-  before: Drift,
-  after: Drift,
   frames: Frames,
   weights: Weights,
   start: Int,
   frame: Int,
-  levels: Row,
   settings: Settings,
 ) {
-  require start <= frame, before.has_run(from, frames, weights, start, frame, settings)
-  require frames.has_levels(weights, frame, levels)
-  require every k in 0..width { after.lane(k) == before.lane(k).step(levels[k], settings) }
-  claim after.has_run(from, frames, weights, start, frame + 1, settings)
+  require start <= frame
+  claim every k in 0..width {
+    before = from.lane(k).after(frames.levels(weights, k, start, frame), settings)
+    from.lane(k).after(frames.levels(weights, k, start, frame + 1), settings)
+      == before.step(frames.level(weights, k, frame), settings)
+  }
 }
 
 proof fn range_joins(range: Range, first: [Int], second: [Int], settings: Settings) {

@@ -6,8 +6,6 @@ pub spec fn horizon_of(next_hit: Size?) -> Int {
   if next_hit is some(time) { time } else { 1 << 60 }
 }
 
-pub spec fn unmasked(hits: [Hit]) -> List<Hit> { hits.filter(hit => not hit.is_masked) }
-
 pub spec fn are_by_time(hits: [Hit]) -> Bool {
   every j in 0..hits.size {
     every i in 0..j { hits[i].time <= hits[j].time }

@@ -167,36 +167,20 @@ pub spec fn Filters.have_run(
   }
 }
 
-pub proof fn one_more_frame(
-  from: model.Filters,
-  frames: Frames,
-  weights: Weights,
-  k: Int,
-  start: Int,
-  frame: Int,
-  settings: Settings,
-) {
-  require 0 <= k < width, start <= frame
-  claim from.after(frames.levels(weights, k, start, frame + 1), settings)
-    == from.after(frames.levels(weights, k, start, frame), settings)
-      .step(frames.level(weights, k, frame), settings)
-}
-
 pub proof fn filters_take_a_frame(
   from: Filters,
-  before: Filters,
-  after: Filters,
   frames: Frames,
   weights: Weights,
   start: Int,
   frame: Int,
-  levels: Row,
   settings: Settings,
 ) {
-  require start <= frame, before.have_run(from, frames, weights, start, frame, settings)
-  require frames.has_levels(weights, frame, levels)
-  require every k in 0..width { after.lane(k) == before.lane(k).step(levels[k], settings) }
-  claim after.have_run(from, frames, weights, start, frame + 1, settings)
+  require start <= frame
+  claim every k in 0..width {
+    before = from.lane(k).after(frames.levels(weights, k, start, frame), settings)
+    from.lane(k).after(frames.levels(weights, k, start, frame + 1), settings)
+      == before.step(frames.level(weights, k, frame), settings)
+  }
 }
 
 // No lane's shaped signal gets as far as its threshold in those frames.

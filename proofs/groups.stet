@@ -123,33 +123,37 @@ pub spec fn Group.has_advanced(
   }
 }
 
+// A group and the list of hits, when the group has got to some frame of a block.
+pub spec data Point { group: Group, hits: List<Hit>, frame: Int }
+
+pub spec fn Group.at(self, frame: Int, hits: [Hit]) -> Point { Point { group: self, hits, frame } }
+
+pub spec fn Point.leads_to(self, next: Point, block: Frames, settings: Settings) -> Bool {
+  next.group.has_advanced(next.hits, @group, @hits, block, @frame, next.frame, settings)
+}
+
 pub proof fn advances_join(
-  first: Group,
-  first_hits: [Hit],
-  second: Group,
-  second_hits: [Hit],
-  third: Group,
-  third_hits: [Hit],
+  first: Point,
+  second: Point,
+  third: Point,
   block: Frames,
-  start: Int,
-  middle: Int,
-  end: Int,
   settings: Settings,
 ) {
-  require second.has_advanced(second_hits, first, first_hits, block, start, middle, settings)
-  require third.has_advanced(third_hits, second, second_hits, block, middle, end, settings)
-  claim third.has_advanced(third_hits, first, first_hits, block, start, end, settings)
+  require first.leads_to(second, block, settings), second.leads_to(third, block, settings)
+  claim first.leads_to(third, block, settings)
 
+  (start, middle, end, weights) = (first.frame, second.frame, third.frame, first.group.weights)
   prove every k in 0..width {
-    third.current(k, third_hits, block, end, settings)
-      == first.current(k, first_hits, block, start, settings)
-        .after(block.levels(first.weights, k, start, end), settings)
+    third.group.current(k, third.hits, block, end, settings)
+      == first.group.current(k, first.hits, block, start, settings)
+        .after(block.levels(weights, k, start, end), settings)
   } by {
-    filters.levels_join(block, first.weights, k, start, middle, end)
+    (early, late) = (block.levels(weights, k, start, middle), block.levels(weights, k, middle, end))
+    filters.levels_join(block, weights, k, start, middle, end)
     model.channel_joins(
-      first.current(k, first_hits, block, start, settings),
-      block.levels(first.weights, k, start, middle),
-      block.levels(first.weights, k, middle, end),
+      first.group.current(k, first.hits, block, start, settings),
+      early,
+      late,
       settings,
     )
   }
@@ -162,43 +166,46 @@ pub spec fn Group.sees_the_same(self, hits: [Hit], others: [Hit]) -> Bool {
   }
 }
 
-pub proof fn other_hits_change_nothing(
-  group: Group,
+pub proof fn later_hits_change_nothing(
+  from: Point,
+  to: Point,
   hits: [Hit],
-  later: [Hit],
-  from: Group,
-  from_hits: [Hit],
-  earlier: [Hit],
   block: Frames,
-  start: Int,
-  end: Int,
   settings: Settings,
 ) {
-  require group.has_advanced(hits, from, from_hits, block, start, end, settings)
-  require group.sees_the_same(hits, later), group.sees_the_same(from_hits, earlier)
-  claim group.has_advanced(later, from, earlier, block, start, end, settings)
+  require from.leads_to(to, block, settings), to.group.sees_the_same(to.hits, hits)
+  claim from.leads_to(Point { ..to, hits }, block, settings)
 }
 
-pub proof fn tile_advances(
-  group: Group,
+proof fn earlier_hits_change_nothing(
+  from: Point,
+  to: Point,
   hits: [Hit],
-  from: Group,
-  from_hits: [Hit],
-  tile: Frames,
   block: Frames,
-  start: Int,
   settings: Settings,
 ) {
-  require group.has_run(hits, from, from_hits, tile, tile.count, settings)
-  require tile.is_part_of(block, start, 0)
-  require not from.coast.is_on, not group.coast.is_on, group.coast.is_sound(settings)
-  claim group.has_advanced(hits, from, from_hits, block, start, start + tile.count, settings)
+  require from.leads_to(to, block, settings), from.group.sees_the_same(from.hits, hits)
+  claim Point { ..from, hits }.leads_to(to, block, settings)
+}
 
+// Running over a tile is advancing through its part of the block.
+pub proof fn tile_advances(
+  from: Point,
+  to: Point,
+  tile: Frames,
+  block: Frames,
+  settings: Settings,
+) {
+  require to.group.has_run(to.hits, from.group, from.hits, tile, tile.count, settings)
+  require tile.is_part_of(block, from.frame, 0), to.frame == from.frame + tile.count
+  require not from.group.coast.is_on, not to.group.coast.is_on, to.group.coast.is_sound(settings)
+  claim from.leads_to(to, block, settings)
+
+  weights = from.group.weights
   prove every k in 0..width {
-    tile.levels(from.weights, k, 0, tile.count)
-      == block.levels(from.weights, k, start, start + tile.count)
+    tile.levels(weights, k, 0, tile.count) == block.levels(weights, k, from.frame, to.frame)
   } by {
-    filters.part_has_same_levels(tile, block, start, start + tile.count, from.weights, k)
+    filters.part_has_same_levels(tile, block, from.frame, to.frame, weights, k)
   }
 }
 

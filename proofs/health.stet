@@ -1,11 +1,6 @@
 // What holds of the log, the marks and the histories after any number of reviews.
 part of health
 
-pub spec fn is_period_start(time: Int, settings: Settings) -> Bool {
-  opaque
-  time % settings.review_period == 0
-}
-
 pub proof fn periods_are_apart(first: Int, second: Int, settings: Settings) {
   require 0 <= first < second, is_period_start(first, settings), is_period_start(second, settings)
   claim first + settings.review_period <= second
@@ -20,53 +15,6 @@ pub proof fn next_period_starts(start: Int, settings: Settings) {
 spec fn last_on(hits: [Hit], channel: Int, earlier: Size?) -> Size? {
   hit = hits.last() else return earlier
   if hit.channel == channel { hit.time } else { last_on(hits[..hits.size - 1], channel, earlier) }
-}
-
-// How many of the samples before `end` a channel was masked for.
-pub spec fn masked_samples(log: [MaskChange], channel: Int, end: Int) -> Int {
-  if end <= 0 {
-    0
-  } else {
-    masked_samples(log, channel, end - 1) + Int(is_masked_at(log, channel, end - 1))
-  }
-}
-
-// By time, and then by channel.
-pub spec fn is_in_order(log: [MaskChange]) -> Bool {
-  every j in 0..log.size {
-    every i in 0..j {
-      (log[i].time, log[i].channel) < (log[j].time, log[j].channel)
-    }
-  }
-}
-
-// Each hit's mark is what the log says of its channel at its time.
-pub spec fn Monitor.has_right_marks(self) -> Bool {
-  every hit in @judged {
-    hit.time < @reviewed and hit.is_masked == is_masked_at(@log, hit.channel, hit.time)
-  }
-}
-
-// Each entry is a real change, at the start of a period, and gives that period's hits.
-pub spec fn Monitor.has_right_entries(self, settings: Settings) -> Bool {
-  is_in_order(@log) and every entry in @log {
-    entry.channel < @channels.size
-      and entry.time < @reviewed
-      and is_period_start(entry.time, settings)
-      and entry.is_masked != is_masked_at(@log, entry.channel, entry.time - 1)
-      and entry.hits
-        == hits_between(@judged, entry.channel, entry.time, entry.time + settings.review_period)
-  }
-}
-
-// The log has the channel masked for all of the period from `start` if it was noisy, and else for
-// none.
-pub spec fn Monitor.has_right_mask(self, channel: Int, start: Int, settings: Settings) -> Bool {
-  end = start + settings.review_period
-  was_masked = is_masked_at(@log, channel, start - 1)
-  should_be =
-    is_noisy(was_masked, hits_between(@judged, channel, start, end), end <= @reviewed, settings)
-  every time in start..end { is_masked_at(@log, channel, time) == should_be }
 }
 
 spec fn Monitor.has_right_history(self, channel: Int, history: History) -> Bool {

@@ -79,6 +79,12 @@ spec fn Strip.has_heard(self, from: Strip, frames: Frames, settings: Settings) -
     }
 }
 
+spec fn Strip.at(self, g: Int, frame: Int) -> lanes.Point {
+  require 0 <= g < @groups.size
+
+  @groups[g].at(frame, @ended)
+}
+
 // A pass over some frames, with the strip as it was at their start.
 spec data Pass { from: Strip, frames: Frames, settings: Settings }
 
@@ -215,16 +221,10 @@ proof fn groups_move(
     prove pass.has_taken(before, g, reached)
     if first <= g < last {
       lanes.advances_join(
-        from.groups[g],
-        from.ended,
-        before.groups[g],
-        before.ended,
-        after.groups[g],
-        after.ended,
+        pass.from.at(g, 0),
+        before.at(g, start),
+        after.at(g, end),
         frames,
-        0,
-        start,
-        end,
         pass.settings,
       )
     } else {
@@ -240,20 +240,44 @@ proof fn groups_move(
       )
       prove before.groups[g].first_channel == before.first_channel + read_of(g) + g % 2
       prove before.groups[g].sees_the_same(before.ended, after.ended)
-      lanes.other_hits_change_nothing(
-        before.groups[g],
-        before.ended,
+      lanes.later_hits_change_nothing(
+        pass.from.at(g, 0),
+        before.at(g, reached),
         after.ended,
-        from.groups[g],
-        from.ended,
-        from.ended,
         frames,
-        0,
-        reached,
         pass.settings,
       )
     }
   }
+}
+
+// Group g has run over a tile, without coasting.
+proof fn group_scans(pass: Pass, before: Strip, after: Strip, g: Int, tile: Frames, start: Int) {
+  spec (end, own) = (start + tile.count, tile.without(read_of(g)))
+
+  require 0 <= g < before.groups.size, pass.is_at(before, g, start, end), before.is_awake()
+  require tile.is_part_of(pass.frames, start, 0), read_of(g) <= tile.samples.size
+  require after.is_set_up_as(before),
+    every h in 0..after.groups.size { h == g or after.groups[h] == before.groups[h] }
+
+  spec (was, group) = (before.groups[g], after.groups[g])
+
+  require group.has_run(after.ended, was, before.ended, own, own.count, pass.settings)
+  require group.adds_only_its_own(before.ended, after.ended), group.coast == was.coast
+
+  claim pass.is_at(after, g + 1, start, end)
+
+  group_is_ready(pass, before, g, start, end, g)
+  filters.parts_commute(tile, pass.frames, start, read_of(g))
+  lanes.tile_advances(
+    before.at(g, start),
+    after.at(g, end),
+    own,
+    pass.frames.without(read_of(g)),
+    pass.settings,
+  )
+  prove group.is_set_up_as(was)
+  groups_move(pass, before, after, g, g + 1, start, end)
 }
 
 // A pass over the first of some frames is the start of a pass over them all.
@@ -287,13 +311,10 @@ proof fn pass_widens(pass: Pass, part: Frames, strip: Strip) {
       pass.settings,
     )
     lanes.tile_advances(
-      strip.groups[g],
-      strip.ended,
-      from.groups[g],
-      from.ended,
+      from.at(g, 0),
+      strip.at(g, part.count),
       tile,
       pass.frames.without(read_of(g)),
-      0,
       pass.settings,
     )
   }
@@ -327,15 +348,29 @@ proof fn lane_gets_its_channel(strip: Strip, frames: Frames, offset: Int, settin
   }
 }
 
+// The first `done` groups have taken the first frame as their baselines.
+spec fn Strip.is_starting(
+  self,
+  from: Strip,
+  done: Int,
+  frames: Frames,
+  settings: Settings,
+) -> Bool {
+  @is_set_up_as(from) and @ended == from.ended and every g, group in @groups {
+    if g < done {
+      group.is_set_up_as(from.groups[g])
+        and group.is_at_rest(0, settings)
+        and group.has_started(from.groups[g], @ended, frames.without(read_of(g)), settings)
+    } else {
+      group == from.groups[g]
+    }
+  }
+}
+
 // The strip is `from`, with the first frame as its baselines if that's the run's first.
 spec fn Strip.has_started(self, from: Strip, frames: Frames, settings: Settings) -> Bool {
   opaque
-  if frames.time > 0 { return self == from }
-  @is_set_up_as(from) and @ended == from.ended and every g, group in @groups {
-    group.is_set_up_as(from.groups[g])
-      and group.is_at_rest(0, settings)
-      and group.has_started(from.groups[g], @ended, frames.without(read_of(g)), settings)
-  }
+  if frames.time > 0 { self == from } else { @is_starting(from, @groups.size, frames, settings) }
 }
 
 proof fn start_is_at_rest(from: Strip, strip: Strip, frames: Frames, settings: Settings) {
