@@ -1,0 +1,219 @@
+// What the crew needs, through the public calls alone. Nothing here uses a plain version, so a
+// mistake that one shares with the code would still show.
+import random { Rng }
+import ./pulses { ChannelReport, Detector, Event, Hit, MaskChange, Settings, Threshold }
+import ./runs { Run }
+
+// All that a run returned.
+data Outcome {
+  hits: List<Hit>,
+  events: List<Event>,
+  mask_log: List<MaskChange>,
+  reports: List<ChannelReport>,
+}
+
+fn play(run: Run, blocks: [List<u16>]) -> Outcome {
+  var detector = Detector(run.thresholds, run.settings), parts = List<pulses.Findings>()
+  for block in blocks { parts.push(detector.push(block)) }
+  parts.push(detector.finish())
+
+  Outcome {
+    hits: parts.flat_map(part => part.hits),
+    events: parts.flat_map(part => part.events),
+    mask_log: parts.flat_map(part => part.mask_log),
+    reports: detector.channels(),
+  }
+}
+
+fn play_whole(run: Run) -> Outcome { play(run, [run.block(0, run.frames())]) }
+
+// A level of about 1,000, with noise of a fifth of a threshold of 20.
+fn quiet_stream(edit rng: Rng, frames: Size) -> List<u16> {
+  List.filled_by(frames, _ => u16(rng.between(996, 1004)))
+}
+
+// Adds a pulse of eight samples. The default shaper passes 70% of its height.
+fn add_pulse(edit stream: [u16], time: Size, height: Int) {
+  for edit sample in stream[time..][..8] { sample = u16(sample + height) }
+}
+
+const watch = Settings { settling: 100, review_period: 1000, most_hits: 6, silent_after: 3000 }
+
+// Every 250 samples, light reaches some of the channels. One more chatters all the time, and has a
+// pulse with each flash. Another is unplugged.
+test "each flash is one event of just the healthy channels that saw it" (seed: u64) {
+  var rng = random.new(seed)
+  var channels = List.filled_by(rng.between(8, 36), channel => channel)
+  var streams = channels.map(_ => quiet_stream(edit rng, 3000))
+  rng.shuffle(edit channels)
+  (chattering, unplugged) = (channels[0], channels[1])
+  for time in 125..2990 by 125 { add_pulse(edit streams[chattering], time, 200) }
+
+  var healthy = copy channels[2..], flashes = List<(Int, List<Int>)>(), lit_ever = Set<Int>()
+  for time in 250..3000 by 250 {
+    rng.shuffle(edit healthy)
+    lit = healthy[..rng.between(0, healthy.size)].sorted()
+    for channel in lit {
+      add_pulse(edit streams[channel], time + rng.below(3), rng.between(100, 60_000))
+    }
+
+    lit_ever.extend(lit)
+    if lit.size >= watch.coincidence { flashes.push((time, lit)) }
+  }
+
+  run = Run { thresholds: List.filled(streams.size, Threshold(20)), settings: watch, streams }
+  outcome = play(run, run.any_blocks(edit rng))
+  expect outcome.events.size == flashes.size
+  for index, (time, lit) in flashes {
+    expect time <= outcome.events[index].time <= time + 4
+    expect outcome.events[index].hits.map(hit => Int(hit.channel)).sorted() == lit
+  }
+
+  expect outcome.mask_log.map(entry => (entry.time, entry.channel)) == [(0, chattering)]
+  expect outcome.reports[unplugged].condition == :silent
+  for report in outcome.reports {
+    expect (report.condition == :noisy) == (report.channel == chattering)
+    expect (report.condition == :healthy) == lit_ever.has(report.channel)
+  }
+}
+
+test "a mask that comes and goes within one block is logged both times" {
+  var streams = List.filled(4, List.filled(5000, u16(1000)))
+  for time in 1100..1900 by 100 { add_pulse(edit streams[2], time, 200) }
+  for edit stream in streams {
+    for time in [1050, 2050] { add_pulse(edit stream, time, 200) }
+  }
+
+  var detector = Detector([20, 20, 20, 20], watch)
+  found = detector.push(Run { thresholds: [], settings: watch, streams }.block(0, 5000))
+  expect found.mask_log == [
+    MaskChange { time: 1000, channel: 2, is_masked: true, hits: 9 },
+    MaskChange { time: 2000, channel: 2, is_masked: false, hits: 1 },
+  ]
+
+  expect found.events.map(event => event.time) == [2051]
+  expect detector.misbehaving().is_empty() and detector.channels()[2].masked == 1000
+}
+
+test "a height is in proportion to its pulse, over the digitizer's whole range" {
+  var stream = List.filled(400, u16(1000))
+  height = each(100, 101, 999, 10_000, 33_333, 64_535)
+  add_pulse(edit stream, 200, height)
+
+  // Two stages that each close a quarter of the gap take eight samples of 1 to a peak of 0.6997.
+  [hit] = play_whole(Run { thresholds: [20], settings: watch, streams: [stream] }).hits
+    else panic("not one hit")
+  expect (10_000 * hit.height - 6997 * height).abs() <= 10_000 + height
+  expect not hit.has_overlap and not hit.is_cut_short
+}
+
+test "noise that spans less than a threshold makes no hit, and costs no live time" (seed: u64) {
+  var rng = random.new(seed)
+  run = runs.calm_run(edit rng)
+  streams = run.thresholds.map(threshold => {
+    lowest = rng.below(65_537 - threshold)
+    List.filled_by(
+      run.frames(),
+      _ => u16(lowest + [0, rng.below(threshold), threshold - 1][rng.below(3)]),
+    )
+  })
+
+  outcome = play_whole(Run { ..run, streams })
+  expect outcome.hits.is_empty()
+  expect outcome.reports.all(report => report.dead == run.settings.settling)
+}
+
+test "where the stream is cut changes nothing that's returned" (seed: u64) {
+  var rng = random.new(seed)
+  run = runs.any_run(edit rng)
+  expect play(run, run.any_blocks(edit rng)) == play_whole(run)
+}
+
+test "a channel reads the same by itself as beside any others" (seed: u64) {
+  var rng = random.new(seed)
+  run = if rng.chance(0.5) { runs.any_run(edit rng) } else { runs.calm_run(edit rng) }
+  channel = rng.below(run.streams.size)
+  together = play_whole(run)
+  alone = play_whole(Run {
+    ..run,
+    thresholds: [run.thresholds[channel]],
+    streams: [run.streams[channel]],
+  })
+
+  expect together.hits.filter(hit => hit.channel == channel)
+    == alone.hits.map(hit => Hit { ..hit, channel })
+  expect together.reports[channel] == ChannelReport { ..alone.reports[0], channel }
+}
+
+test "neither a digitizer's offset nor its polarity changes what's found" (seed: u64) {
+  var rng = random.new(seed)
+  drawn = runs.any_run(edit rng)
+  run = Run { ..drawn, streams: drawn.streams.map(stream => stream.map(sample => sample / 2)) }
+  top = u16(rng.between(32_767, 65_535))
+  mirrored = Run {
+    ..run,
+    settings: Settings {
+      ..run.settings,
+      polarity: if run.settings.polarity == :positive { :negative } else { :positive },
+    },
+    streams: run.streams.map(stream => stream.map(sample => top - sample)),
+  }
+
+  expect play_whole(mirrored) == play_whole(run)
+}
+
+test "a channel's hits don't overlap, and it's dead for all of them and for settling" (seed: u64) {
+  var rng = random.new(seed)
+  run = runs.any_run(edit rng)
+  outcome = play(run, run.any_blocks(edit rng))
+  for report in outcome.reports {
+    var armed_from = Int(run.settings.settling), least_dead = min(armed_from, run.frames())
+    for hit in outcome.hits.filter(hit => hit.channel == report.channel) {
+      expect armed_from <= hit.time and hit.time + hit.length <= run.frames()
+      expect hit.height >= run.thresholds[hit.channel]
+      settling = if hit.is_cut_short { Int(run.settings.settling) } else { 0 }
+      armed_from = hit.time + hit.length + settling
+      least_dead += min(armed_from, run.frames()) - hit.time
+    }
+
+    expect least_dead <= report.dead <= run.frames()
+    expect report.live == run.frames() - report.dead
+  }
+}
+
+// The claims say nothing about a call that panics, so the last two look for one.
+
+// How far the spare lanes read past a block's end depends on both of its sides.
+test "any number of channels hears a pulse in a block's last frame" {
+  channels = each(1..=260)
+  settings = Settings { shaping_shift: 0, settling: 1, coincidence: channels }
+  for frames in [2, 17, 33] {
+    streams = List.filled(channels, List.filled(frames - 1, u16(1000)) + [1100])
+    outcome =
+      play_whole(Run { thresholds: List.filled(channels, Threshold(20)), settings, streams })
+    expect outcome.events.map(event => (event.time, event.hits.size)) == [(frames - 1, channels)]
+  }
+}
+
+test "the settings can be at either end of their ranges" {
+  (longest, widest) = (i32.max_value(), 1 << 56)
+  settings = Settings {
+    baseline_shift: 12,
+    shaping_shift: 0,
+    recovery: each(1, longest),
+    longest_hit: each(1, longest),
+    settling: 1,
+    review_period: each(1, widest),
+    most_hits: each(0, widest),
+    silent_after: each(1, widest),
+    coincidence: each(1, widest),
+    window: each(1, widest),
+    event_tail: each(0, widest),
+  }
+
+  stream = List.filled_by(40, time => if time == 20 { u16(65_535) } else { 0 })
+  run = Run { thresholds: [65_535], settings, streams: [stream] }
+  outcome = play(run, [run.block(0, 21), run.block(21, 40)])
+  expect outcome.hits.map(hit => (hit.time, hit.height)) == [(20, 65_535)]
+  expect outcome.events.size == Int(settings.most_hits > 0 and settings.coincidence == 1)
+}
