@@ -52,7 +52,6 @@ pub fn Backlog.take_before(edit self, end: Size) -> List<Hit> {
   claim (every hit in result { hit.time < end }) and every hit in @held() { hit.time >= end }
 
   @merge_batch()
-  prove every hit in @sorted { @added.has(hit) }
   proof ranked_is_in_order(@sorted, @channels)
   later = @sorted.split_off(@sorted.partition_point(hit => hit.time < end))
   @taken = proof_only(@taken + @sorted)
@@ -74,13 +73,11 @@ fn Backlog.merge_batch(edit self) {
   @sorted.extend(@batch)
   spec merge = Merge { earlier: old @sorted, batch: @batch, channels }
   for index, hit in reverse @batch {
+    // The back of the list has the hits that are placed, in order, and the front is untouched.
     invariant merge.is_at(@sorted, kept, index)
-    invariant every i in index..@batch.size { exact_rank(@batch[i], channels) <= Int.max_value() }
 
     own_rank = rank(hit, channels)
     while kept > 0 and rank(@sorted[kept - 1], channels) > own_rank {
-      invariant merge.is_at(@sorted, kept, index + 1)
-
       proof moves_an_earlier_hit(merge, @sorted, kept, index + 1)
       kept -= 1
       @sorted[kept + index + 1] = @sorted[kept]

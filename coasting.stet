@@ -135,7 +135,6 @@ pub simd fn Coast.end(
   memory = memory_tiles(settings) * tile_frames
   if end - @start > memory + memory / 2 {
     recent = block.between(end - memory, end)
-    prove @drift.has_moved()
     if @skip_ahead(edit filters, recent, weights, settings) {
       prove every k in 0..width {
         filters.lane(k)

@@ -43,7 +43,7 @@ pub fn Builder.build(edit self, hits: [Hit], next_hit: Size?, settings: Settings
 
   var events = List<Event>(), start: Size = 0
   loop {
-    invariant start <= hits.size and @channels == old @channels
+    // Each part leaves the builder as a call of its own would.
     invariant @is_settled(settings) and @can_take(hits[start..], horizon_of(next_hit))
     invariant @usable == old @usable + unmasked(hits[..start]) and @built == old @built + events
     decreases hits.size - start
@@ -55,7 +55,6 @@ pub fn Builder.build(edit self, hits: [Hit], next_hit: Size?, settings: Settings
     @add(hits[start..end])
     proof adding_keeps_sound(before, self, hits[start..end], horizon_of(next), settings)
     events.append(@take_events(next, settings))
-    prove hits[..end] == hits[..start] + hits[start..end]
     if end == hits.size { return events }
     start = end
   }

@@ -145,6 +145,9 @@ pub inline fn Filters.step(edit self, levels: Row, settings: Settings) {
 
   @shape(levels, settings)
   for k in 0..width {
+    // A baseline stays among the levels that it follows.
+    invariant @fit(settings.polarity)
+
     @baseline[k] = follow(@baseline[k], levels[k], settings.baseline_shift)
   }
 }

@@ -116,14 +116,12 @@ pub fn Monitor.review(
 
   (start, samples) = (@reviewed, end - @reviewed)
   var log = List<MaskChange>()
-  spec (counted, review) = (@channels, Review { before: old self, hits: old hits, end, settings })
+  spec review = Review { before: old self, hits: old hits, end, settings }
   for channel, edit history in @channels {
-    invariant @channels.size == counted.size
-      and every c in channel..counted.size { @channels[c] == counted[c] }
-    invariant every c in 0..channel { review.leaves(c, @channels[c]) }
-    invariant review.logs(log, channel)
+    // The channels so far have been judged, and their changes logged.
+    invariant (every c in 0..channel { review.leaves(c, @channels[c]) })
+      and review.logs(log, channel)
 
-    spec before = log
     is_masked = should_mask(history.is_masked, counts[channel], samples, settings)
     if is_masked != history.is_masked {
       log.push(MaskChange { time: start, channel, is_masked, hits: counts[channel] })
@@ -132,7 +130,6 @@ pub fn Monitor.review(
     history.is_masked = is_masked
     history.hits += counts[channel]
     if is_masked { history.masked += samples }
-    proof log_grows(review, before, log, channel)
   }
 
   for edit hit in hits { hit.is_masked = @channels[hit.channel].is_masked }

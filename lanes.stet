@@ -122,8 +122,6 @@ pub inline fn scan_pair(
     (even_weights, odd_weights) = (even.weights, odd.weights)
     var even_drift = even.coast.drift.row_by_row(), odd_drift = odd.coast.drift.row_by_row()
     block.visit_tiles(start, start + tile_frames, (frame, samples) => {
-      invariant even_drift.fits(settings.polarity) and odd_drift.fits(settings.polarity)
-
       // Each drift has taken the tile's frames so far, whether or not its group is coasting.
       invariant even_drift.has_run(even.coast.drift, block, even_weights, start, frame, settings)
       invariant odd_drift.has_run(odd.coast.drift, block, odd_weights, start, frame, settings)
@@ -180,7 +178,6 @@ inline fn Group.scan_awake(
     @trigger(tile, settings, edit hits)
     if @is_all_armed { @no_coast_until = tile.time + coast_pause }
     proof tile_advances(awake, @at(end, hits), tile, block, settings)
-    proof advances_join(before, awake, @at(end, hits), block, settings)
   } else {
     @scan(tile, settings, edit hits)
     proof tile_advances(before, @at(end, hits), tile, block, settings)
@@ -209,9 +206,6 @@ pub inline fn Group.coast_if_calm(edit self, block: Frames, start: Size, setting
   is_paused = block.time + start < @no_coast_until
   if @is_all_armed and not is_paused and coasting.can_pay(block.count - start, settings) {
     @coast.begin(@lanes.filters, @threshold, start)
-    proof if @coast.is_on {
-      coasting.coast_begins(@coast, @lanes.filters, @threshold, block, @weights, start, settings)
-    }
   }
 }
 
@@ -250,9 +244,7 @@ inline fn Group.filter_if_quiet(edit self, tile: Frames, settings: Settings) -> 
 
     samples = tile.read(at)
     proof filters.read_gives_levels(tile, _frame, samples, weights, settings.polarity)
-    proof filters.filters_take_a_frame(@lanes.filters, tile, weights, 0, _frame, settings)
     filtered.step(levels_of(samples, weights), settings)
-
     for k in 0..width {
       farthest[k] = max(farthest[k], magnitude(filtered.shaped[k]))
     }
@@ -279,7 +271,6 @@ simd fn Group.trigger(edit self, tile: Frames, settings: Settings, edit hits: Li
   spec course = Course { from: self, hits, tile, settings }
   proof course_begins(course)
   while frame < tile.count {
-    invariant 0 <= frame <= tile.count and self == Group { ..old self, lanes: @lanes }
     invariant course.is_at(Progress { frame, lanes: @lanes, dead, hits })
 
     var lanes = copy @lanes, going: u16 = 0xffff, at = frame * tile.stride
@@ -288,7 +279,6 @@ simd fn Group.trigger(edit self, tile: Frames, settings: Settings, edit hits: Li
       invariant course.is_at(Progress { frame, lanes, dead, hits })
 
       spec before = Progress { frame, lanes, dead, hits }
-      proof lanes_are_sound(course, before)
       samples = tile.read(at)
       proof filters.read_gives_levels(tile, frame, samples, weights, settings.polarity)
       levels = levels_of(samples, weights)
@@ -311,13 +301,10 @@ simd fn Group.trigger(edit self, tile: Frames, settings: Settings, edit hits: Li
     }
 
     var ended = u64(~going)
-    prove @lanes == lanes and ended == 0xffff - going
     while ended != 0 {
-      invariant self == Group { ..old self, lanes: @lanes }
       invariant course.is_at(Progress { frame, lanes: @lanes, dead, hits, ended })
 
       spec before = Progress { frame, lanes: @lanes, dead, hits, ended }
-      proof lanes_are_sound(course, before)
       lane = Lane16(masks.first_set_bit(ended))
       hit = @end_hit(lane, tile, frame, settings)
       hits.push(hit)
@@ -326,8 +313,6 @@ simd fn Group.trigger(edit self, tile: Frames, settings: Settings, edit hits: Li
     }
   }
 
-  proof lanes_are_sound(course, Progress { frame, lanes: @lanes, dead, hits })
-  prove every k in 0..width { 0 <= @dead[k] <= tile.time }
   for k in 0..width { @dead[k] +%= Int(dead[k]) }
   @is_all_armed = masks.bitmask_x16(k => @lanes.length[k] != 0) == 0
   proof course_ends(course, self, dead, hits)

@@ -125,7 +125,6 @@ pub fn Detector.push(edit self, block: [u16]) -> Findings fails Problem {
   complete = open.map(hit => hit.time).min() else @samples()
   until = complete - complete % @settings.review_period
   proof earliest_is_complete(@triggers, open, complete)
-  proof health.period_starts_before(complete, @monitor.reviewed, @settings)
   if until > @monitor.reviewed { @release(until) } else { Findings {} }
 }
 
@@ -155,21 +154,17 @@ fn Detector.release(edit self, until: Size) -> Findings {
   proof hits_are_on_its_channels(self)
   var found = Findings { hits: @unjudged.take_before(until) }, judged: Size = 0
   spec release = Release { monitor: @monitor, hits: found.hits, until, settings: @settings }
-  prove every hit in found.hits { (old @unjudged).held().has(hit) }
   while @monitor.reviewed < until {
     // Each review logs its own changes, so the log so far covers all of them.
     invariant logs_changes(old @monitor, @monitor, found)
+
+    // The reviews so far have had just the hits of their own periods.
     invariant release.is_at(@monitor, found, judged)
     decreases until - @monitor.reviewed
 
     end = min(@monitor.reviewed + @settings.review_period, until)
     next = judged + found.hits[judged..].partition_point(hit => hit.time < end)
-    spec (monitor, before) = (@monitor, found)
-    proof period_is_next(release, @monitor, found, judged, next)
-    log = @monitor.review(edit found.hits[judged..next], end, @settings)
-    spec entries = log
-    found.mask_log.append(log)
-    proof release_goes_on(release, monitor, before, judged, @monitor, found, next, entries)
+    found.mask_log.append(@monitor.review(edit found.hits[judged..next], end, @settings))
     judged = next
   }
 

@@ -98,7 +98,6 @@ pub proof fn no_masked_channel_forms_an_event(detector: Detector, event: Event) 
 
   claim events.is_flash(event.hits, given.thresholds.size, event.time, given.settings)
 
-  event_has_its_hits(detector, event)
   events.event_is_its_own_flash(
     event, detector.builder.usable, detector.builder.channels, given.settings,
   )
@@ -116,9 +115,7 @@ pub proof fn no_burst_forms_an_event(detector: Detector, event: Event, hit: Hit)
     <= settings.most_hits
 
   no_masked_channel_forms_an_event(detector, event)
-  health.period_starts_before(hit.time, 0, settings)
   returned_hits_are_on_its_channels(detector)
-  prove detector.monitor.has_right_marks()
   prove detector.monitor.has_right_mask(hit.channel, start, settings)
 }
 
@@ -160,8 +157,6 @@ pub proof fn event_has_its_hits(detector: Detector, event: Event) {
     detector.given().thresholds.size,
     detector.settings,
   )
-
-  events.events_are_right(detector.builder, detector.settings)
 }
 
 // Events come in order, and no hit is in two.
@@ -174,6 +169,4 @@ pub proof fn no_hit_is_in_two_events(detector: Detector, first: Int, second: Int
   claim every hit in all[first].hits { not all[second].hits.has(hit) }
 
   events.events_are_right(detector.builder, detector.settings)
-  event_has_its_hits(detector, all[first])
-  event_has_its_hits(detector, all[second])
 }

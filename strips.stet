@@ -44,18 +44,7 @@ pub fn Strip.new(first_channel: Size, thresholds: [Threshold], settings: Setting
     )
   })
 
-  strip = Strip { first_channel, channels: proof_only(thresholds.size), groups }
-  prove strip.is_laid_out(settings)
-  prove every offset in 0..strip.lanes() {
-    strip.channel(offset, 0, settings) == Channel.new(thresholds.get(offset) else 1, settings)
-  } by {
-    (g, k) = (offset / read_width * 2 + offset % 2, offset % read_width / 2)
-    prove 0 <= g < strip.groups.size and 0 <= k < width and offset == read_of(g) + 2 * k + g % 2
-    prove strip.groups[g].channel(k, 0, [], settings)
-      == Channel.new(thresholds.get(offset) else 1, settings)
-  }
-
-  strip
+  Strip { first_channel, channels: proof_only(thresholds.size), groups }
 }
 
 // Takes a block of whole frames, which have every strip's channels.
@@ -81,7 +70,6 @@ pub fn Strip.scan(edit self, block: Frames, settings: Settings) {
 
   if in_place > 0 {
     first = own.between(0, in_place)
-    proof part_is_read(self, first, block, 0, settings)
     @scan_tiles(first, settings)
     proof scan_goes_on(old self, old self, self, first, block, 0, settings)
   }
@@ -92,13 +80,10 @@ pub fn Strip.scan(edit self, block: Frames, settings: Settings) {
     padded[..last.samples.size].copy_from(last.samples)
     copied = Frames { ..last, samples: padded }
     spec before = self
-    proof part_is_read(old self, last, block, in_place, settings)
     proof copy_is_read(old self, last, copied, block, in_place)
     @scan_tiles(copied, settings)
     proof scan_goes_on(old self, before, self, copied, block, in_place, settings)
   }
-
-  proof scan_ends(old self, self, block, settings)
 }
 
 simd fn Strip.scan_tiles(edit self, frames: Frames, settings: Settings) {
@@ -116,9 +101,6 @@ simd fn Strip.scan_tiles(edit self, frames: Frames, settings: Settings) {
   }
 
   spec pass = Pass { from: self, frames, settings }
-  prove @has_started(old self, frames, settings)
-  proof start_is_at_rest(old self, self, frames, settings)
-  proof pass_begins(pass)
 
   var coasted = 0
   if coasting.can_pay(frames.count, settings) {
@@ -134,7 +116,6 @@ simd fn Strip.scan_tiles(edit self, frames: Frames, settings: Settings) {
 
     end = min(start + tile_frames, frames.count)
     tile = frames.between(start, end)
-    prove pass.is_at(self, 0, start, end)
     for index, edit group in @groups {
       invariant @is_awake() and pass.is_at(self, index, start, end)
 
@@ -143,8 +124,6 @@ simd fn Strip.scan_tiles(edit self, frames: Frames, settings: Settings) {
       group.scan(tile.skipping(index / 2 * read_width), settings, edit @ended)
       proof group_scans(pass, before, self, index, tile, start)
     }
-
-    proof pass_goes_round(pass, self, start, end, end)
   }
 
   proof pass_ends(old self, pass, self)
@@ -157,23 +136,14 @@ simd fn Strip.coast_through(edit self, frames: Frames, settings: Settings) {
   claim @is_awake() and pass.is_at(self, 0, frames.count, frames.count)
 
   simd512.enable()
-  proof pass_begins(pass)
   for index, edit group in @groups {
-    invariant pass.is_at(self, index, 0, 0)
-    invariant every g in index..@groups.size { not @groups[g].coast.is_on }
-
-    spec before = self
-    proof group_is_ready(pass, self, index, 0, 0, index)
     group.coast_if_calm(frames.skipping(index / 2 * read_width), 0, settings)
-    proof groups_move(pass, before, self, index, index + 1, 0, 0)
   }
 
-  proof pass_goes_round(pass, self, 0, 0, 0)
   for start in 0..frames.count by tile_frames {
     invariant start % tile_frames == 0 and pass.is_at(self, 0, start, start)
 
     spec end = start + tile_frames
-    prove pass.is_at(self, 0, start, end) and @groups.size % 2 == 0
     for index in 0..@groups.size / 2 {
       invariant pass.is_at(self, 2 * index, start, end)
 
@@ -192,21 +162,16 @@ simd fn Strip.coast_through(edit self, frames: Frames, settings: Settings) {
 
       proof groups_move(pass, before, self, 2 * index, 2 * index + 2, start, end)
     }
-
-    proof pass_goes_round(pass, self, start, end, end)
   }
 
   for index, edit group in @groups {
+    // Catching up moves no lane on.
     invariant pass.is_at(self, index, frames.count, frames.count)
-    invariant every g in 0..index { not @groups[g].coast.is_on }
 
     spec before = self
-    proof group_is_ready(pass, self, index, frames.count, frames.count, index)
     group.stop_coasting(frames.skipping(index / 2 * read_width), frames.count, settings)
     proof groups_move(pass, before, self, index, index + 1, frames.count, frames.count)
   }
-
-  proof pass_goes_round(pass, self, frames.count, frames.count, frames.count)
 }
 
 // Hands over the hits that have ended since the last call.
@@ -235,18 +200,7 @@ pub fn Strip.add_open_hits(self, end: Size, settings: Settings, edit hits: List<
       found_on(hits, @first_channel + offset) == found_on(old hits, @first_channel + offset) + open
     }
 
-    spec before = hits
-    prove group.first_channel == @first_channel + read_of(_index) + _index % 2
     group.add_open_hits(end, settings, edit hits)
-    prove every offset in 0..@lanes() {
-      is_own = offset / read_width * 2 + offset % 2 == _index
-      open = if is_own { @channel(offset, end, settings).open_hits() } else { [] }
-      found_on(hits, @first_channel + offset) == found_on(before, @first_channel + offset) + open
-    } by {
-      k = offset % read_width / 2
-      prove offset / read_width * 2 + offset % 2 != _index
-        or @first_channel + offset == group.first_channel + 2 * k
-    }
   }
 
   prove every channel in @first_channel + @channels..@first_channel + @lanes() {

@@ -78,11 +78,6 @@ pub fn Triggers.scan(edit self, samples: [u16], edit hits: Backlog) {
 
   block = Frames { samples, stride: @channels, count: samples.size / @channels, time: @time }
   settings = @settings
-  prove samples.size == block.count * block.stride and @heard.size / @channels == @time
-  prove every strip in @strips {
-    strip.is_sound(block.time, settings) and strip.is_within(block)
-  }
-
   if samples.size >= least_to_share {
     @strips.parallel_each((_index, edit strip) => {
       invariant have_scanned(@strips, _index, old @strips, block, settings)
@@ -105,8 +100,6 @@ pub fn Triggers.scan(edit self, samples: [u16], edit hits: Backlog) {
       is_up_to_date(@strips[i], i, @heard + samples, @thresholds, settings)
     }
 
-    invariant (old hits).added.size <= hits.added.size
-      and hits.has_added(old hits, hits.added[(old hits).added.size..])
     invariant (old self).has_collected(hits.added, samples, _index)
 
     spec before = hits.added
@@ -134,12 +127,6 @@ pub fn Triggers.open_hits(self) -> List<Hit> {
     spec before = hits
     prove is_up_to_date(strip, _index, @heard, @thresholds, @settings)
     strip.add_open_hits(@time, @settings, edit hits)
-    prove every channel in strip.first_channel..strip.first_channel + strip.channels {
-      found_on(hits, channel) == @plain(channel).open_hits()
-    } by {
-      prove strip.channel(channel - strip.first_channel, @time, @settings)
-        == Channel { ..@plain(channel), hits: [] }
-    }
   }
 
   hits
@@ -150,13 +137,5 @@ pub fn Triggers.dead(self, channel: Size) -> Int {
   require channel < @channels
   claim result == @plain(channel).dead
 
-  prove @heard.size / @channels == @time
-  prove is_up_to_date(
-    @strips[channel / strip_width],
-    channel / strip_width,
-    @heard,
-    @thresholds,
-    @settings,
-  )
   @strips[channel / strip_width].dead(channel % strip_width)
 }

@@ -11,20 +11,12 @@ spec fn is_ranked(hits: [Hit], channels: Int) -> Bool {
   }
 }
 
-proof fn rank_gives_order(first: Hit, second: Hit, channels: Int) {
-  require first.channel < channels, second.channel < channels
-  require exact_rank(first, channels) <= exact_rank(second, channels)
-  claim (first.time, first.channel) <= (second.time, second.channel)
-}
-
 proof fn ranked_is_in_order(hits: [Hit], channels: Int) {
   require is_ranked(hits, channels), every hit in hits { hit.channel < channels }
   claim every j in 0..hits.size {
     every i in 0..j {
       (hits[i].time, hits[i].channel) <= (hits[j].time, hits[j].channel)
     }
-  } by {
-    rank_gives_order(hits[i], hits[j], channels)
   }
 }
 
@@ -66,7 +58,6 @@ proof fn moves_an_earlier_hit(merge: Merge, hits: [Hit], kept: Int, left: Int) {
   claim merge.is_at(after, kept - 1, left)
 
   prove after[kept + left - 1..] == [merge.earlier[kept - 1]] + hits[kept + left..]
-  prove merge.earlier[kept - 1..] == [merge.earlier[kept - 1]] + merge.earlier[kept..]
 }
 
 proof fn places_a_new_hit(merge: Merge, hits: [Hit], kept: Int, left: Int) {
@@ -77,18 +68,12 @@ proof fn places_a_new_hit(merge: Merge, hits: [Hit], kept: Int, left: Int) {
 
   spec after = hits.with_item_at(kept + left - 1, merge.batch[left - 1])
   claim merge.is_at(after, kept, left - 1)
-
-  prove after[kept + left - 1..] == [merge.batch[left - 1]] + hits[kept + left..]
-  prove merge.batch[left - 1..] == [merge.batch[left - 1]] + merge.batch[left..]
 }
 
 proof fn merge_ends(merge: Merge, hits: [Hit], kept: Int) {
   require is_ranked(merge.earlier, merge.channels), merge.is_at(hits, kept, 0)
   require is_ranked(merge.batch, merge.channels)
   claim is_ranked(hits, merge.channels) and is_permutation(hits, merge.earlier + merge.batch)
-
-  prove hits == merge.earlier[..kept] + hits[kept..]
-  prove merge.earlier == merge.earlier[..kept] + merge.earlier[kept..]
 }
 
 pub proof fn holds_what_was_added(before: Backlog, after: Backlog, hits: [Hit]) {

@@ -80,11 +80,7 @@ proof fn follow_keeps_order(
   shift: Shift,
 ) {
   require value <= higher, target <= higher_target
-  claim model.follow(value, target, shift) <= model.follow(higher, higher_target, shift) by {
-    unfold model.follow(value, target, shift)
-    unfold model.follow(higher, higher_target, shift)
-    cases shift
-  }
+  claim model.follow(value, target, shift) <= model.follow(higher, higher_target, shift)
 }
 
 spec fn shortfall_of(shift: Shift) -> Int {
@@ -97,11 +93,7 @@ spec fn shortfall_of(shift: Shift) -> Int {
 
 // A rising filter never gets closer to its input than its shortfall.
 proof fn follow_falls_short(value: Int, target: Int, shift: Shift) {
-  claim model.follow(value, target, shift) <= max(value, target - shortfall_of(shift)) by {
-    unfold model.follow(value, target, shift)
-    unfold shortfall_of(shift)
-    cases shift
-  }
+  claim model.follow(value, target, shift) <= max(value, target - shortfall_of(shift))
 }
 
 // The extremes of a shaper that started as `from`, while its input kept within `range`.
@@ -148,17 +140,7 @@ proof fn extremes_enclose(from: model.Filters, levels: [Int], settings: Settings
     extremes_enclose(from, levels[..levels.size - 1], settings)
     before = from.after(levels[..levels.size - 1], settings)
     follow_falls_short(before.smoothed, level - before.baseline, settings.shaping_shift)
-    follow_falls_short(
-      before.shaped,
-      before.shape(level, settings).smoothed,
-      settings.shaping_shift,
-    )
   }
-}
-
-proof fn range_only_widens(range: Range, levels: [Int], settings: Settings) {
-  claim range.after(levels, settings).lowest <= range.lowest
-  claim range.after(levels, settings).highest >= range.highest
 }
 
 // It was also between them at every moment on the way.
@@ -172,9 +154,6 @@ proof fn extremes_enclosed(from: model.Filters, levels: [Int], taken: Int, setti
   )
 
   extremes_enclose(from, levels[..taken], settings)
-  prove levels == levels[..taken] + levels[taken..]
-  range_joins(Range { baseline: from.baseline }, levels[..taken], levels[taken..], settings)
-  range_only_widens(range_of(from, levels[..taken], settings), levels[taken..], settings)
 }
 
 proof fn filters_keep_order(
@@ -195,13 +174,6 @@ proof fn filters_keep_order(
       level - a.baseline,
       b.smoothed,
       level - b.baseline,
-      settings.shaping_shift,
-    )
-    follow_keeps_order(
-      a.shaped,
-      a.shape(level, settings).smoothed,
-      b.shaped,
-      b.shape(level, settings).smoothed,
       settings.shaping_shift,
     )
   }
@@ -409,7 +381,6 @@ proof fn extremes_meet(
   earlier = block.levels(weights, k, start, middle)
   then = from.after(earlier, settings)
   filters.levels_join(block, weights, k, start, middle, end)
-  prove block.levels(weights, k, start, end)[..middle - start] == earlier
   extremes_enclose(from, earlier, settings)
   extremes_enclosed(from, block.levels(weights, k, start, end), middle - start, settings)
   filters_keep_order(lowest_of(from, range, baseline), then, recent, settings)

@@ -95,43 +95,6 @@ pub proof fn more_channels_are_hit(
   }
 }
 
-proof fn later_hits_change_no_flash(
-  hits: [Hit],
-  later: [Hit],
-  channels: Int,
-  time: Int,
-  settings: Settings,
-) {
-  spec end = time + settings.window
-
-  require every hit in later { hit.time >= end }
-
-  claim is_flash(hits + later, channels, time, settings) == is_flash(hits, channels, time, settings)
-
-  more_channels_are_hit(hits, time, end, hits + later, time, end, channels)
-  more_channels_are_hit(hits + later, time, end, hits, time, end, channels)
-}
-
-proof fn later_hits_change_no_event(
-  event: Event,
-  hits: [Hit],
-  later: [Hit],
-  channels: Int,
-  settings: Settings,
-) {
-  require event.is_right(hits, channels, settings),
-    every hit in later { hit.time >= event.end(settings) }
-  claim event.is_right(hits + later, channels, settings)
-
-  later_hits_change_no_flash(hits, later, channels, event.time, settings)
-  filter_none(later, hit => event.time <= hit.time < event.end(settings))
-}
-
-proof fn unmasked_are_by_time(hits: [Hit]) {
-  require are_by_time(hits)
-  claim are_by_time(unmasked(hits))
-}
-
 proof fn adding_keeps_sound(
   before: Builder,
   after: Builder,
@@ -151,7 +114,6 @@ proof fn adding_keeps_sound(
 
   (was, now, done) =
     (before.sweep(settings), after.sweep(settings), before.usable.size - before.waiting.size)
-  unmasked_are_by_time(hits)
   prove every hit in later {
     hit.channel < before.channels and before.horizon <= hit.time <= next
   }
@@ -160,16 +122,7 @@ proof fn adding_keeps_sound(
   prove every i in 0..done { now.has_decided(now.hits[i].time, after.built) } by {
     time = was.hits[i].time
     prove was.has_decided(time, before.built)
-    if time + settings.window <= before.horizon {
-      later_hits_change_no_flash(was.hits, later, was.channels, time, settings)
-    }
   }
-
-  prove every event in after.built { event.is_right(now.hits, now.channels, settings) } by {
-    later_hits_change_no_event(event, was.hits, later, was.channels, settings)
-  }
-
-  prove now.is_at(done, after.built)
 }
 
 proof fn sweep_begins(builder: Builder, sweep: Sweep) {
@@ -211,8 +164,6 @@ proof fn tally_has_the_channels(
 
   if channels > 0 {
     tally_has_the_channels(tally, hits, first, next, start, end, channels - 1)
-    prove tally.hits[..channels] == tally.hits[..channels - 1] + [tally.hits[channels - 1]]
-    prove (tally.hits[channels - 1] > 0) == any i in first..next { hits[i].channel == channels - 1 }
   }
 }
 
@@ -230,14 +181,7 @@ proof fn tally_finds_flashes(sweep: Sweep, events: [Event], first: Int, next: In
   claim sweep.has_flash(time) == (tally.channels >= sweep.settings.coincidence)
   claim not sweep.has_flash(time) or first == 0 or hits[first - 1].time < time
 
-  prove are_by_time(hits)
   tally_has_the_channels(tally, hits, first, next, time, end, sweep.channels)
-  prove not is_in_event(events, time, sweep.settings)
-  if first > 0 and hits[first - 1].time == time {
-    prove sweep.has_decided(hits[first - 1].time, events)
-  } else {
-    prove every i, hit in hits { first <= i < next or not (time <= hit.time < end) }
-  }
 }
 
 proof fn sweep_passes_a_hit(sweep: Sweep, events: [Event], first: Int) {
@@ -252,11 +196,8 @@ proof fn span_is_a_slice(hits: [Hit], first: Int, next: Int, start: Int, end: In
     every i, hit in hits { (first <= i < next) == (start <= hit.time < end) }
   claim hits.filter(hit => start <= hit.time < end) == hits[first..next]
 
-  prove hits == hits[..first] + hits[first..next] + hits[next..]
-
   filter_none(hits[..first], hit => start <= hit.time < end)
   filter_all(hits[first..next], hit => start <= hit.time < end)
-  filter_none(hits[next..], hit => start <= hit.time < end)
 }
 
 proof fn sweep_takes_an_event(sweep: Sweep, events: [Event], first: Int, next: Int, event: Event) {
@@ -269,17 +210,7 @@ proof fn sweep_takes_an_event(sweep: Sweep, events: [Event], first: Int, next: I
 
   claim sweep.is_at(next, events + [event])
 
-  prove are_by_time(hits)
   span_is_a_slice(hits, first, next, event.time, end)
-  prove event.is_right(hits, sweep.channels, sweep.settings)
-  prove are_apart(events + [event], sweep.settings)
-  prove every i in 0..next { sweep.has_decided(hits[i].time, events + [event]) } by {
-    if i < first {
-      prove sweep.has_decided(hits[i].time, events)
-    } else {
-      prove (events + [event])[events.size] == event
-    }
-  }
 }
 
 // What a caller can rely on between one `build` and the next.
@@ -303,9 +234,6 @@ pub proof fn event_is_its_own_flash(event: Event, hits: [Hit], channels: Int, se
   require event.is_right(hits, channels, settings)
   claim is_flash(event.hits, channels, event.time, settings)
     and every hit in event.hits { hits.has(hit) }
-
-  end = event.time + settings.window
-  more_channels_are_hit(hits, event.time, end, event.hits, event.time, end, channels)
 }
 
 proof fn no_hit_hits_no_channel(hits: [Hit], channels: Int, start: Int, end: Int) {

@@ -143,13 +143,6 @@ pub proof fn part_has_same_levels(
 ) {
   require part.is_part_of(whole, start, 0), 0 <= k < width
   claim part.levels(weights, k, 0, end - start) == whole.levels(weights, k, start, end)
-
-  prove every i in 0..end - start {
-    part.level(weights, k, i) == whole.level(weights, k, start + i)
-  } by {
-    part_has_same_samples(part, whole, start, 0, i, 2 * k)
-    part_has_same_samples(part, whole, start, 0, i, 2 * k + 1)
-  }
 }
 
 // The filters are those that the plain version gets to from `from`, with no hit on the way.

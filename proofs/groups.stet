@@ -149,7 +149,6 @@ pub proof fn advances_join(
         .after(block.levels(weights, k, start, end), settings)
   } by {
     (early, late) = (block.levels(weights, k, start, middle), block.levels(weights, k, middle, end))
-    filters.levels_join(block, weights, k, start, middle, end)
     model.channel_joins(
       first.group.current(k, first.hits, block, start, settings),
       early,
@@ -204,8 +203,6 @@ pub proof fn tile_advances(
   weights = from.group.weights
   prove every k in 0..width {
     tile.levels(weights, k, 0, tile.count) == block.levels(weights, k, from.frame, to.frame)
-  } by {
-    filters.part_has_same_levels(tile, block, from.frame, to.frame, weights, k)
   }
 }
 
@@ -273,7 +270,6 @@ proof fn coast_advances(
     settings,
   )
   began = from.coast.start
-  prove began <= start
   prove every k in 0..width {
     group.current(k, hits, block, end, settings)
       == from.current(k, hits, block, start, settings)

@@ -83,20 +83,6 @@ spec fn Review.logs(self, log: [MaskChange], done: Int) -> Bool {
     }
 }
 
-proof fn log_grows(review: Review, before: [MaskChange], log: [MaskChange], channel: Int) {
-  require channel >= 0, review.logs(before, channel)
-  require if review.masks(channel) == review.was_masked(channel) {
-    log == before
-  } else {
-    log.last() is some(entry)
-      and log == before + [entry]
-      and entry.channel == channel
-      and review.has_entry(entry)
-  }
-
-  claim review.logs(log, channel + 1)
-}
-
 proof fn later_entries_change_nothing(
   log: [MaskChange],
   more: [MaskChange],
@@ -108,7 +94,6 @@ proof fn later_entries_change_nothing(
 
   if more.size > 0 {
     later_entries_change_nothing(log, more[..more.size - 1], channel, time)
-    prove (log + more)[..log.size + more.size - 1] == log + more[..more.size - 1]
   }
 }
 
@@ -128,7 +113,6 @@ proof fn new_entries_decide(
 
   if more[more.size - 1].channel != channel {
     new_entries_decide(log, more[..more.size - 1], channel, time, is_masked)
-    prove (log + more)[..log.size + more.size - 1] == log + more[..more.size - 1]
   }
 }
 
@@ -162,15 +146,11 @@ proof fn log_tells(review: Review, more: [MaskChange], channel: Int, time: Int) 
   claim review.is_told_by(before.log + more, channel, time)
   claim review.was_masked(channel) == is_masked_at(before.log, channel, before.reviewed - 1)
 
-  prove before.has_right_history(channel, before.channels[channel])
   mask_stays(before.log, channel, before.reviewed - 1, before.reviewed)
   if time < before.reviewed {
     later_entries_change_nothing(before.log, more, channel, time)
   } else if more.any(entry => entry.channel == channel) {
     new_entries_decide(before.log, more, channel, time, review.masks(channel))
-  } else {
-    later_entries_change_nothing(before.log, more, channel, time)
-    mask_stays(before.log, channel, before.reviewed, time)
   }
 }
 
@@ -206,7 +186,6 @@ proof fn marks_change_no_count(judged: [Hit], hits: [Hit], marked: [Hit], channe
 
   if hits.size > 0 {
     marks_change_no_count(judged, hits[..hits.size - 1], marked[..hits.size - 1], channel)
-    prove (judged + marked)[..judged.size + hits.size - 1] == judged + marked[..hits.size - 1]
   }
 }
 
@@ -228,20 +207,8 @@ proof fn period_has_its_hits(review: Review, marked: [Hit], channel: Int, start:
       hits_between(before.judged, channel, start, end)
     }
 
-  if start < before.reviewed { periods_are_apart(start, before.reviewed, settings) }
-  if start > before.reviewed { periods_are_apart(before.reviewed, start, settings) }
   marks_change_no_count([], review.hits, marked, channel)
   prove every hit in marked { before.reviewed <= hit.time < review.end }
-  if start == before.reviewed {
-    prove hits_between(before.judged, channel, start, end) == 0
-    count_same(
-      marked,
-      hit => hit.channel == channel and start <= hit.time < end,
-      hit => hit.channel == channel,
-    )
-  } else {
-    prove hits_between(marked, channel, start, end) == 0
-  }
 }
 
 proof fn review_keeps_sound(review: Review, after: Monitor, marked: [Hit], more: [MaskChange]) {
@@ -260,12 +227,6 @@ proof fn review_keeps_sound(review: Review, after: Monitor, marked: [Hit], more:
 
   claim after.is_sound(settings)
 
-  prove before.has_right_marks()
-    and before.has_right_entries(settings)
-    and are_in_order(before.judged)
-  prove every hit in marked { before.reviewed <= hit.time < review.end }
-  prove are_in_order(marked)
-  prove are_in_order(after.judged)
   prove every hit in before.judged {
     hit.is_masked == is_masked_at(after.log, hit.channel, hit.time)
   } by {
@@ -278,9 +239,6 @@ proof fn review_keeps_sound(review: Review, after: Monitor, marked: [Hit], more:
     log_tells(review, more, hit.channel, hit.time)
   }
 
-  prove after.has_right_marks()
-
-  prove is_in_order(after.log)
   prove every entry in after.log {
     entry.channel < after.channels.size
       and entry.time < after.reviewed
@@ -293,13 +251,11 @@ proof fn review_keeps_sound(review: Review, after: Monitor, marked: [Hit], more:
         entry.time + settings.review_period,
       )
   } by {
-    prove before.log.has(entry) or more.has(entry)
     log_tells(review, more, entry.channel, entry.time - 1)
     period_has_its_hits(review, marked, entry.channel, entry.time)
   }
 
   prove every channel, history in after.channels { after.has_right_history(channel, history) } by {
-    prove before.has_right_history(channel, before.channels[channel])
     log_tells(review, more, channel, after.reviewed)
     masked_samples_grow(review, more, channel, after.reviewed)
     marks_change_no_count(before.judged, review.hits, marked, channel)
@@ -317,8 +273,6 @@ proof fn review_keeps_sound(review: Review, after: Monitor, marked: [Hit], more:
     } by {
       log_tells(review, more, channel, time)
     }
-
-    prove start == before.reviewed or before.has_right_mask(channel, start, settings)
   }
 }
 
@@ -341,7 +295,6 @@ pub proof fn history_is_right(monitor: Monitor, channel: Int, since: Int, settin
     == (hits_between(monitor.judged, channel, since, monitor.reviewed) > 0)
 
   last_is_latest(monitor.judged, channel, since)
-  prove monitor.has_right_history(channel, history) and monitor.has_right_marks()
 }
 
 // The last period to start by `time` is the one from `start`, or a later one.
@@ -350,7 +303,4 @@ pub proof fn period_starts_before(time: Int, start: Int, settings: Settings) {
 
   spec last = time - time % settings.review_period
   claim is_period_start(last, settings) and start <= last <= time < last + settings.review_period
-
-  prove is_period_start(last, settings)
-  if last < start { periods_are_apart(last, start, settings) }
 }

@@ -135,22 +135,6 @@ spec fn Course.is_at(self, now: Progress) -> Bool {
     and every k in 0..width { 0 <= now.dead[k] <= now.frame and @lane_is_at(k, now) }
 }
 
-proof fn going_ends_no_hit(
-  lane: Lane,
-  threshold: Int,
-  time: Int,
-  dead: Int,
-  hits: List<Found>,
-  level: Int,
-  settings: Settings,
-) {
-  spec channel = lane.channel(threshold, time, dead, hits, settings)
-
-  require lane.is_sound(threshold, settings), lane.is_going(settings)
-
-  claim channel.end_hit(level, settings) == channel
-}
-
 proof fn course_begins(course: Course) {
   require course.from.is_sound(course.tile.time, course.settings)
   claim are_weights(course.from.weights, course.settings.polarity)
@@ -160,16 +144,6 @@ proof fn course_begins(course: Course) {
     dead: [0; width],
     hits: course.hits,
   })
-}
-
-proof fn lanes_are_sound(course: Course, now: Progress) {
-  require course.is_at(now)
-  claim course.from.adds_only_its_own(course.hits, now.hits)
-  claim every k in 0..width {
-    now.lanes.lane(k).is_sound(course.from.threshold[k], course.settings)
-      and now.lanes.lane(k).is_going(course.settings) != has_bit(now.ended, k)
-      and 0 <= now.dead[k] <= now.frame
-  }
 }
 
 // What `Lanes.step` does.
@@ -214,17 +188,12 @@ proof fn course_takes_a_frame(
 
   claim course.is_at(now)
 
-  prove every k in 0..width { has_bit(u64(0xffff - going), k) != has_bit(going, k) } by bits
   prove every k in 0..width { course.lane_is_at(k, now) } by {
     (threshold, found) = (from.threshold[k], found_on(was.hits, from.first_channel + 2 * k))
     (time, total) = (tile.time + now.frame, from.dead[k] + dead[k])
     before = from.goal(k, course.hits, tile, was.frame, settings)
-    prove from.goal(k, course.hits, tile, now.frame, settings) == before.step(levels[k], settings)
     prove lanes.lane(k).channel(threshold, time, total, found, settings)
       == before.sense(levels[k], settings)
-    if lanes.lane(k).is_going(settings) {
-      going_ends_no_hit(lanes.lane(k), threshold, time, total, found, levels[k], settings)
-    }
   }
 }
 

@@ -51,12 +51,7 @@ pub proof fn hearing_joins(channel: Channel, first: [Int], second: [Int], settin
   claim channel.hear(first + second, settings)
     == channel.hear(first, settings).hear(second, settings)
 
-  if first.size > 0 {
-    channel_joins(channel, first, second, settings)
-    channel_joins(channel.with_baseline(first[0]), first, second, settings)
-  } else {
-    prove first + second == second
-  }
+  if first.size > 0 { channel_joins(channel, first, second, settings) }
 }
 
 // The channel has only ever been given levels of 0, as a spare lane is.
@@ -67,19 +62,9 @@ pub spec fn Channel.is_idle(self) -> Bool {
     and @hits.is_empty()
 }
 
-proof fn idle_after(channel: Channel, levels: [Int], settings: Settings) {
-  require channel.is_idle(), every level in levels { level == 0 }
-  claim channel.after(levels, settings).is_idle()
-
-  if levels.size > 0 { idle_after(channel, levels[..levels.size - 1], settings) }
-}
-
 pub proof fn idle_stays_idle(channel: Channel, levels: [Int], settings: Settings) {
   require channel.is_idle(), every level in levels { level == 0 }
   claim channel.hear(levels, settings).is_idle()
-
-  idle_after(channel, levels, settings)
-  idle_after(channel.with_baseline(0), levels, settings)
 }
 
 proof fn levels_join(first: [u16], second: [u16], channels: Int, channel: Int, polarity: Polarity) {
@@ -91,18 +76,6 @@ proof fn levels_join(first: [u16], second: [u16], channels: Int, channel: Int, p
     levels_in(second, channels, channel, polarity),
   )
   claim all == before + after
-
-  prove first.size == before.size * channels
-  prove all.size == before.size + after.size
-  prove every frame in 0..before.size { all[frame] == before[frame] } by {
-    prove frame * channels + channel < first.size
-  }
-
-  prove every frame in 0..after.size { all[before.size + frame] == after[frame] } by {
-    prove (before.size + frame) * channels + channel == first.size + frame * channels + channel
-  }
-
-  prove every frame in before.size..all.size { all[frame] == after[frame - before.size] }
 }
 
 proof fn earlier_hits_stay_after(channel: Channel, levels: [Int], settings: Settings) {
@@ -134,11 +107,7 @@ proof fn after_follows(channel: Channel, levels: [Int], settings: Settings) {
   require channel.follows(channel)
   claim channel.after(levels, settings).follows(channel)
 
-  if levels.last() is some(level) {
-    before = channel.after(levels[..levels.size - 1], settings)
-    after_follows(channel, levels[..levels.size - 1], settings)
-    prove before.step(level, settings).follows(before)
-  }
+  if levels.last() is some(level) { after_follows(channel, levels[..levels.size - 1], settings) }
 }
 
 pub proof fn hearing_follows(channel: Channel, levels: [Int], settings: Settings) {
@@ -146,7 +115,6 @@ pub proof fn hearing_follows(channel: Channel, levels: [Int], settings: Settings
   claim channel.hear(levels, settings).follows(channel)
   claim channel.hear(levels, settings).time == channel.time + levels.size
 
-  after_follows(channel, levels, settings)
   after_follows(channel.with_baseline(levels.first() else 0), levels, settings)
 }
 
@@ -198,7 +166,6 @@ pub proof fn run_goes_on(
   )
   prove run(samples + block, thresholds, channel, settings) == before.hear(levels, settings)
   earlier_hits_stay_after(before, levels, settings)
-  earlier_hits_stay_after(before.with_baseline(levels.first() else 0), levels, settings)
   run_is_sound(samples, thresholds, channel, settings)
   hearing_follows(Channel { ..before, hits: [] }, levels, settings)
 }
@@ -211,15 +178,6 @@ pub proof fn hit_is_found(hits: [Hit], hit: Hit) {
 pub proof fn found_is_a_hit(hits: [Hit], channel: Int, found: Found) {
   require found_on(hits, channel).has(found)
   claim any hit in hits { hit.channel == channel and Found.of(hit) == found }
-}
-
-proof fn follow_passes_on(value: Int, target: Int, more: Int, rise: Int, shift: Shift) {
-  require more >= rise * (1 << shift)
-  claim follow(value, target + more, shift) >= follow(value, target, shift) + rise by {
-    unfold follow(value, target + more, shift)
-    unfold follow(value, target, shift)
-    cases shift
-  }
 }
 
 pub proof fn pulse_raises_the_signal(
@@ -235,11 +193,6 @@ pub proof fn pulse_raises_the_signal(
 
   claim filters.shape(level + pulse, settings).shaped
     >= filters.shape(level, settings).shaped + rise
-
-  (low, high) =
-    (filters.shape(level, settings).smoothed, filters.shape(level + pulse, settings).smoothed)
-  follow_passes_on(filters.smoothed, level - filters.baseline, pulse, rise * (1 << shift), shift)
-  follow_passes_on(filters.shaped, low, high - low, rise, shift)
 }
 
 pub spec fn are_rising(hits: [Found]) -> Bool {
@@ -253,11 +206,8 @@ proof fn hits_rise_after(channel: Channel, levels: [Int], settings: Settings) {
   claim are_rising(channel.after(levels, settings).hits)
 
   if levels.last() is some(level) {
-    before = channel.after(levels[..levels.size - 1], settings)
     hits_rise_after(channel, levels[..levels.size - 1], settings)
     after_follows(channel, levels[..levels.size - 1], settings)
-    prove before.step(level, settings).follows(before)
-      and before.step(level, settings).hits.size <= before.hits.size + 1
   }
 }
 
@@ -280,9 +230,7 @@ pub proof fn run_has_rising_hits(
       levels_in(samples, thresholds.size, channel, settings.polarity),
     )
     hits_rise_after(start, levels, settings)
-    hits_rise_after(start.with_baseline(levels.first() else 0), levels, settings)
     run_is_sound(samples, thresholds, channel, settings)
-    prove are_rising(found.hits)
   }
 }
 
@@ -296,12 +244,9 @@ proof fn only_one_order(hits: [Found], rising: [Found]) {
   require is_permutation(hits, rising), are_by_time(hits), are_rising(rising)
   claim hits == rising
 
-  permutation_size(hits, rising)
   if hits.size > 0 {
     last = hits.size - 1
     prove rising.has(hits[last]) and hits.has(rising[last])
-    prove hits[last] == rising[last]
-    prove hits == hits[..last] + [hits[last]] and rising == rising[..last] + [rising[last]]
     only_one_order(hits[..last], rising[..last])
   }
 }
@@ -313,11 +258,6 @@ proof fn found_keeps_order(all: [Hit], channel: Int) {
   if all.last() is some(last) {
     rest = all[..all.size - 1]
     found_keeps_order(rest, channel)
-    found_pushed(rest, last)
-    prove all == rest + [last]
-    prove every found in found_on(rest, channel) { found.time <= last.time } by {
-      found_is_a_hit(rest, channel, found)
-    }
   }
 }
 

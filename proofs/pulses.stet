@@ -97,7 +97,6 @@ proof fn new_hits_are_unjudged(
   claim is_complete(triggers, before.monitor.reviewed) and before.monitor.reviewed <= triggers.time
   claim triggers.plain(0).earliest() <= triggers.time
 
-  prove was.heard.size % was.thresholds.size == 0
   prove is_complete(was, before.monitor.reviewed)
   prove every channel in 0..triggers.channels {
     before.monitor.reviewed <= triggers.plain(channel).earliest()
@@ -140,17 +139,6 @@ proof fn earliest_is_complete(triggers: Triggers, open: [Hit], complete: Int) {
 
   open_hits_are_earliest(triggers, open)
   plain_is_sound(triggers)
-  prove complete <= triggers.time
-  prove every channel in 0..triggers.channels {
-    earliest = triggers.plain(channel).earliest()
-    complete <= earliest and (earliest == triggers.time or not open.is_empty())
-  } by {
-    if triggers.plain(channel).open_hits().first() is some(found) {
-      model.found_is_a_hit(open, channel, found)
-    }
-  }
-
-  prove not open.is_empty() or triggers.plain(0).earliest() == complete
 }
 
 proof fn open_hits_are_unjudged(before: Detector, unjudged: Backlog, open: [Hit]) {
@@ -160,8 +148,6 @@ proof fn open_hits_are_unjudged(before: Detector, unjudged: Backlog, open: [Hit]
   claim every hit in unjudged.held() { hit.time >= before.monitor.reviewed }
   claim every channel: Int {
     found_on(unjudged.added, channel) == plain_hits(before.triggers, true, channel)
-  } by {
-    model.found_joins(before.unjudged.added, open, channel)
   }
 
   open_hits_are_earliest(before.triggers, open)
@@ -186,70 +172,11 @@ spec fn Release.is_at(self, monitor: health.Monitor, found: Findings, judged: In
     and monitor.log == @monitor.log + found.mask_log
 }
 
-spec fn Release.next_end(self, monitor: health.Monitor) -> Int {
-  min(monitor.reviewed + @settings.review_period, @until)
-}
-
-proof fn period_is_next(
-  release: Release,
-  monitor: health.Monitor,
-  found: Findings,
-  judged: Int,
-  next: Int,
-) {
-  spec end = release.next_end(monitor)
-
-  require release.is_at(monitor, found, judged),
-    monitor.reviewed < release.until,
-    judged <= next <= found.hits.size
-  require next == judged or found.hits[next - 1].time < end,
-    next == found.hits.size or found.hits[next].time >= end
-
-  claim monitor.is_next(found.hits[judged..next], end, release.settings)
-  claim every i, hit in release.hits { (i < next) == (hit.time < end) }
-  claim health.is_period_start(end, release.settings) or end == release.until
-
-  health.next_period_starts(monitor.reviewed, release.settings)
-}
-
-proof fn release_goes_on(
-  release: Release,
-  before: health.Monitor,
-  was: Findings,
-  judged: Int,
-  monitor: health.Monitor,
-  found: Findings,
-  next: Int,
-  log: [MaskChange],
-) {
-  spec end = release.next_end(before)
-
-  require release.is_at(before, was, judged), judged <= next <= was.hits.size
-  require (every i, hit in release.hits { (i < next) == (hit.time < end) }),
-    health.is_period_start(end, release.settings) or end == release.until
-  require health.are_same_but_for_marks(was.hits, found.hits),
-    found.hits[..judged] == was.hits[..judged],
-    found.mask_log == was.mask_log + log
-  require monitor.reviewed == end,
-    monitor.is_sound(release.settings),
-    monitor.channels.size == before.channels.size
-  require monitor.judged == before.judged + found.hits[judged..next],
-    monitor.log == before.log + log
-
-  claim release.is_at(monitor, found, next)
-
-  prove found.hits[..next] == found.hits[..judged] + found.hits[judged..next]
-}
-
 proof fn release_ends(release: Release, monitor: health.Monitor, found: Findings, judged: Int) {
   require release.is_at(monitor, found, judged), monitor.reviewed >= release.until
   claim monitor.judged == release.monitor.judged + found.hits and events.are_by_time(found.hits)
   claim events.unmasked(monitor.judged)
     == events.unmasked(release.monitor.judged) + events.unmasked(found.hits)
-
-  prove judged == found.hits.size by {
-    if judged < release.hits.size { prove release.hits[judged].time < release.until }
-  }
 }
 
 proof fn reports_are_right(detector: Detector) {
@@ -264,8 +191,6 @@ proof fn reports_are_right(detector: Detector) {
   claim every channel, history in monitor.channels {
     history.hits == monitor.judged.count(hit => hit.channel == channel)
       and history.masked == health.masked_samples(monitor.log, channel, monitor.reviewed)
-  } by {
-    health.history_is_right(monitor, channel, 0, detector.settings)
   }
 }
 
@@ -276,9 +201,6 @@ proof fn marks_change_nothing_found(taken: [Hit], marked: [Hit], channel: Int) {
   if taken.size > 0 {
     last = taken.size - 1
     marks_change_nothing_found(taken[..last], marked[..last], channel)
-    prove taken == taken[..last] + [taken[last]] and marked == marked[..last] + [marked[last]]
-    model.found_pushed(taken[..last], taken[last])
-    model.found_pushed(marked[..last], marked[last])
   }
 }
 
@@ -286,8 +208,6 @@ proof fn returned_hits_are_on_its_channels(detector: Detector) {
   claim every hit in detector.monitor.judged { hit.channel < detector.triggers.channels }
 
   hits_are_on_its_channels(detector)
-  backlog.keeps_every_hit(detector.unjudged)
-  prove every hit in detector.unjudged.taken { detector.unjudged.added.has(hit) }
 }
 
 proof fn judged_hits_are_plain(detector: Detector, channel: Int) {

@@ -122,26 +122,6 @@ spec fn Strip.is_awake(self) -> Bool {
   every group in @groups { not group.coast.is_on }
 }
 
-proof fn pass_begins(pass: Pass) {
-  require pass.from.is_at_rest(pass.frames.time, pass.settings)
-  claim pass.is_at(pass.from, 0, 0, 0)
-
-  prove every g in 0..pass.from.groups.size { pass.has_taken(pass.from, g, 0) } by {
-    lanes.rest_is_ready(
-      pass.from.groups[g],
-      pass.from.ended,
-      pass.frames.without(read_of(g)),
-      0,
-      pass.settings,
-    )
-  }
-}
-
-proof fn pass_goes_round(pass: Pass, strip: Strip, start: Int, end: Int, next: Int) {
-  require pass.is_at(strip, strip.groups.size, start, end)
-  claim pass.is_at(strip, 0, end, next)
-}
-
 proof fn group_is_ready(pass: Pass, strip: Strip, done: Int, start: Int, end: Int, g: Int) {
   require pass.is_at(strip, done, start, end), 0 <= done <= g < strip.groups.size
 
@@ -149,17 +129,6 @@ proof fn group_is_ready(pass: Pass, strip: Strip, done: Int, start: Int, end: In
   claim group.first_channel == strip.first_channel + read_of(g) + g % 2
   claim group.is_ready(pass.frames.without(read_of(g)), start, pass.settings)
   claim group.coast.is_on or group.is_at_rest(pass.frames.time + start, pass.settings)
-
-  lanes.advance_is_ready(
-    group,
-    strip.ended,
-    pass.from.groups[g],
-    pass.from.ended,
-    pass.frames.without(read_of(g)),
-    0,
-    start,
-    pass.settings,
-  )
 }
 
 // The groups from `first` up to `last` have gone on from `start` to `end`, and nothing else has
@@ -217,33 +186,11 @@ proof fn groups_move(
     pass.has_taken(after, g, if g < last { end } else { start })
   } by {
     (from, frames) = (pass.from, pass.frames.without(read_of(g)))
-    reached = if g < first { end } else { start }
-    prove pass.has_taken(before, g, reached)
     if first <= g < last {
       lanes.advances_join(
         pass.from.at(g, 0),
         before.at(g, start),
         after.at(g, end),
-        frames,
-        pass.settings,
-      )
-    } else {
-      lanes.advance_is_ready(
-        before.groups[g],
-        before.ended,
-        from.groups[g],
-        from.ended,
-        frames,
-        0,
-        reached,
-        pass.settings,
-      )
-      prove before.groups[g].first_channel == before.first_channel + read_of(g) + g % 2
-      prove before.groups[g].sees_the_same(before.ended, after.ended)
-      lanes.later_hits_change_nothing(
-        pass.from.at(g, 0),
-        before.at(g, reached),
-        after.ended,
         frames,
         pass.settings,
       )
@@ -267,8 +214,6 @@ proof fn group_scans(pass: Pass, before: Strip, after: Strip, g: Int, tile: Fram
 
   claim pass.is_at(after, g + 1, start, end)
 
-  group_is_ready(pass, before, g, start, end, g)
-  filters.parts_commute(tile, pass.frames, start, read_of(g))
   lanes.tile_advances(
     before.at(g, start),
     after.at(g, end),
@@ -276,7 +221,6 @@ proof fn group_scans(pass: Pass, before: Strip, after: Strip, g: Int, tile: Fram
     pass.frames.without(read_of(g)),
     pass.settings,
   )
-  prove group.is_set_up_as(was)
   groups_move(pass, before, after, g, g + 1, start, end)
 }
 
@@ -286,38 +230,6 @@ proof fn pass_widens(pass: Pass, part: Frames, strip: Strip) {
   require Pass { ..pass, frames: part }.is_at(strip, 0, part.count, part.count)
   require read_of(strip.groups.size - 1) <= part.samples.size
   claim pass.is_at(strip, 0, part.count, part.count)
-
-  prove every g in 0..strip.groups.size { pass.has_taken(strip, g, part.count) } by {
-    (from, tile) = (pass.from, part.without(read_of(g)))
-    prove Pass { ..pass, frames: part }.has_taken(strip, g, part.count)
-    filters.parts_commute(part, pass.frames, 0, read_of(g))
-    lanes.advance_is_ready(
-      strip.groups[g],
-      strip.ended,
-      from.groups[g],
-      from.ended,
-      tile,
-      0,
-      part.count,
-      pass.settings,
-    )
-    lanes.advance_is_run(
-      strip.groups[g],
-      strip.ended,
-      from.groups[g],
-      from.ended,
-      tile,
-      part.count,
-      pass.settings,
-    )
-    lanes.tile_advances(
-      from.at(g, 0),
-      strip.at(g, part.count),
-      tile,
-      pass.frames.without(read_of(g)),
-      pass.settings,
-    )
-  }
 }
 
 proof fn lane_gets_its_channel(strip: Strip, frames: Frames, offset: Int, settings: Settings) {
@@ -330,22 +242,7 @@ proof fn lane_gets_its_channel(strip: Strip, frames: Frames, offset: Int, settin
   claim frames.without(read_of(g)).levels(strip.groups[g].weights, k, 0, frames.count)
     == strip.levels(offset, frames, settings)
 
-  own = frames.without(read_of(g))
   prove offset == read_of(g) + 2 * k + g % 2
-  prove every i in 0..frames.count {
-    own.level(strip.groups[g].weights, k, i) == strip.levels(offset, frames, settings)[i]
-  } by {
-    filters.picked_level(
-      own,
-      strip.groups[g].weights,
-      g % 2,
-      min(strip.channels - read_of(g), read_width),
-      k,
-      i,
-      settings.polarity,
-    )
-    filters.part_has_same_samples(own, frames, 0, read_of(g), i, 2 * k + g % 2)
-  }
 }
 
 // The first `done` groups have taken the first frame as their baselines.
@@ -403,17 +300,6 @@ proof fn pass_ends(from: Strip, pass: Pass, strip: Strip) {
         settings,
       )
   } by {
-    prove pass.has_taken(strip, g, frames.count)
-    lanes.advance_is_ready(
-      group,
-      strip.ended,
-      pass.from.groups[g],
-      from.ended,
-      frames.without(read_of(g)),
-      0,
-      frames.count,
-      settings,
-    )
     lanes.advance_is_run(
       group,
       strip.ended,
@@ -425,21 +311,18 @@ proof fn pass_ends(from: Strip, pass: Pass, strip: Strip) {
     )
   }
 
-  prove strip.is_laid_out(settings)
   prove every offset in 0..strip.lanes() {
     strip.channel(offset, end, settings) == from.channel(offset, frames.time, settings)
       .hear(from.levels(offset, frames, settings), settings)
   } by {
     (g, k) = (offset / read_width * 2 + offset % 2, offset % read_width / 2)
     (own, levels) = (frames.without(read_of(g)), from.levels(offset, frames, settings))
-    prove 0 <= g < strip.groups.size and 0 <= k < width
     lane_gets_its_channel(from, frames, offset, settings)
     before = from.groups[g].channel(k, frames.time, from.ended, settings)
     started = pass.from.groups[g].channel(k, frames.time, from.ended, settings)
     prove pass.from.groups[g].weights == from.groups[g].weights
     prove started == if frames.time == 0 { before.with_baseline(levels[0]) } else { before }
     prove strip.groups[g].channel(k, end, strip.ended, settings) == started.after(levels, settings)
-    prove from.channel(offset, frames.time, settings) == before
   }
 }
 
@@ -473,40 +356,12 @@ spec fn Strip.reads(self, frames: Frames, block: Frames, start: Int) -> Bool {
   }
 }
 
-proof fn part_is_read(strip: Strip, part: Frames, block: Frames, start: Int, settings: Settings) {
-  require strip.is_laid_out(settings),
-    strip.is_within(block),
-    start + part.count <= block.count,
-    part.count > 0
-  require part.is_part_of(block.without(strip.first_channel), start, 0)
-  claim strip.reads(part, block, start)
-  claim part.stride == block.stride
-    and part.samples.size >= (part.count - 1) * part.stride + strip.channels
-  claim read_of(strip.groups.size - 1) <= min(part.samples.size, strip_width)
-
-  prove block.samples.size >= block.stride
-  prove part.is_part_of(block, start, strip.first_channel)
-  prove every i in 0..part.count {
-    every offset in 0..strip.channels {
-      part.sample(i, offset) == block.sample(start + i, strip.first_channel + offset)
-    }
-  } by {
-    filters.part_has_same_samples(part, block, start, strip.first_channel, i, offset)
-  }
-}
-
 proof fn copy_is_read(strip: Strip, part: Frames, padded: Frames, block: Frames, start: Int) {
   require strip.reads(part, block, start),
     part.samples.size >= (part.count - 1) * part.stride + strip.channels
   require padded == Frames { ..part, samples: padded.samples },
     part.samples.is_prefix_of(padded.samples)
   claim strip.reads(padded, block, start)
-
-  prove every i in 0..part.count {
-    every offset in 0..strip.channels { padded.sample(i, offset) == part.sample(i, offset) }
-  } by {
-    prove 0 <= i * part.stride <= (part.count - 1) * part.stride
-  }
 }
 
 // The strip has taken the block's frames before `end`.
@@ -528,13 +383,6 @@ proof fn scan_begins(strip: Strip, block: Frames, settings: Settings) {
   claim strip.has_reached(strip, block, 0, settings) and strip.is_at_rest(block.time, settings)
 }
 
-proof fn channel_has_its_time(strip: Strip, offset: Int, time: Int, settings: Settings) {
-  require strip.is_laid_out(settings), 0 <= offset < strip.lanes()
-  claim strip.channel(offset, time, settings).time == time
-  claim strip.channel(offset, time, settings).hits
-    == found_on(strip.ended, strip.first_channel + offset)
-}
-
 proof fn scan_goes_on(
   from: Strip,
   before: Strip,
@@ -553,9 +401,6 @@ proof fn scan_goes_on(
   claim after.has_reached(from, block, end, settings)
     and after.is_at_rest(block.time + end, settings)
 
-  prove before.is_sound(frames.time, settings)
-    and before.is_set_up_as(from)
-    and after.is_set_up_as(from)
   prove every offset in after.channels..after.lanes() {
     after.channel(offset, block.time + end, settings).is_idle()
   } by {
@@ -566,9 +411,7 @@ proof fn scan_goes_on(
     )
   }
 
-  prove after.is_sound(block.time + end, settings)
   own = block.without(from.first_channel)
-  prove block.samples.size >= block.stride
   prove every offset in 0..from.channels {
     after.channel(offset, block.time + end, settings)
       == from.channel(offset, block.time, settings)
@@ -579,9 +422,6 @@ proof fn scan_goes_on(
       filters.part_has_same_samples(own, block, 0, from.first_channel, start + i, offset)
     }
 
-    prove next == levels[start..end]
-    prove levels[..end] == levels[..start] + next
-    channel_has_its_time(from, offset, block.time, settings)
     model.hearing_joins(from.channel(offset, block.time, settings), levels[..start], next, settings)
   }
 }
@@ -593,7 +433,6 @@ proof fn scan_ends(from: Strip, strip: Strip, block: Frames, settings: Settings)
   claim strip.has_scanned(from, block, settings)
 
   own = block.without(from.first_channel)
-  prove block.stride >= 1 and block.samples.size / block.stride == block.count
   prove every offset in 0..from.channels {
     from.levels(offset, own, settings) == model.levels_in(
       block.samples,
@@ -601,14 +440,6 @@ proof fn scan_ends(from: Strip, strip: Strip, block: Frames, settings: Settings)
       from.first_channel + offset,
       settings.polarity,
     )
-  } by {
-    prove every i in 0..block.count {
-      own.sample(i, offset)
-        == (block.samples.get(i * block.stride + from.first_channel + offset) else 0)
-    } by {
-      prove block.samples.size >= block.stride
-      filters.part_has_same_samples(own, block, 0, from.first_channel, i, offset)
-    }
   }
 }
 
@@ -626,18 +457,9 @@ pub proof fn ended_hits_are_its_own(strip: Strip, time: Int, settings: Settings)
       == found_on(strip.ended, strip.first_channel + offset)
   }
 
-  prove strip.channels <= strip.lanes()
   prove every offset in 0..strip.lanes() {
     strip.channel(offset, time, settings).hits
       == found_on(strip.ended, strip.first_channel + offset)
-  } by {
-    channel_has_its_time(strip, offset, time, settings)
-  }
-
-  prove every channel in strip.first_channel + strip.channels..strip.first_channel + strip.lanes() {
-    found_on(strip.ended, channel).is_empty()
-  } by {
-    prove strip.channel(channel - strip.first_channel, time, settings).is_idle()
   }
 }
 
