@@ -87,37 +87,74 @@ shared Xeon it gave roughly this many billion samples a second:
 | With a pulse in every 100 samples | 1 | 0.7 | 0.7 |
 
 ## What's proved
-- The trigger's step leaves a channel's baseline alone for each sample of a hit, including the one
-  that triggers it. That the code around the step does too, unless the hit is cut short, is only
-  tested.
-- A review masks every channel that has too many hits among those that it's given, adds no other
-  mask, and marks each of those hits exactly if its channel is masked.
-- No hit that's marked as masked is in an event, or among the hits that events are built from.
-- A review logs every change of mask, and nothing else. If a `push` or a `finish` leaves a channel's
-  mask changed, the log that it returns says so.
-- Each channel's reported live and dead samples add up to the total. That's because live is worked
-  out as the total less the dead. That each is the right number is only tested.
-- A `push` or a `finish` is refused just when the run is over or the block has part of a frame, and
-  then it changes nothing.
+These hold for any samples, thresholds and settings, wherever the stream is cut into blocks.
+rules.stet states them in terms of all that a detector was given and all that it has returned, and
+model.stet is the plain version that they refer to. The lemmas are in proofs/.
+
+**Hits**
+- Each channel's hits are exactly the plain version's, in time, height, length, overlap and being
+  cut short. None is lost, repeated or made up, and they come in order. That covers all three ways
+  through a tile, the spare lanes and the sharing among cores. The plain version's numbers are
+  exact, so no lane's arithmetic can wrap and change an answer.
+- `push` returns a period's hits as soon as the period is over, and no hit from then or earlier is
+  still going on. `finish` returns the rest.
+- No sample of a hit moves the baseline, except that a hit that's cut short leaves its last sample
+  as the new one.
+
+**Listening time**
+- A channel's live and dead samples are the ones that the plain version counts, each for itself.
+  Neither is negative, and they add up to the total.
+- Wherever a sample counts as live, the channel would have triggered on it if it had been higher by
+  enough to raise the shaped signal two thresholds at once. That's 32 thresholds with the default
+  shaper, and 2 with none. That a lower, wider pulse is heard too is only tested.
+
+**Masks**
+- By the log alone, a channel is masked for the whole of each period in which it has more than
+  `most_hits` hits, and until a whole period has at most half as many, and at no other time.
+- Each entry of the log is a real change, gives its period's count of hits, and comes in order. A
+  hit is marked as masked just if the log has its channel masked at its time.
+- A report's hits and masked samples agree with the hits and the log that have been returned. A
+  channel is noisy just while it's masked, and otherwise silent just if it had no hit in the last
+  `silent_after` samples that were judged. `misbehaving` lists just those.
+
+**Events**
+- No event has a hit from a channel that the log has masked at that time, or from a period in which
+  that channel had too many hits.
+- An event's own hits are on at least `coincidence` different channels within the `window` from its
+  first. It has every unmasked hit from then to the end of its tail, and no other.
+- Wherever enough unmasked channels are hit within a window, an event overlaps that window. It has
+  been returned once the periods are judged up to where it could end.
+- Events come in order, and no hit is in two.
+
+**Refusals**
+- A detector is refused just if it has no channels. A `push` or a `finish` is refused just when the
+  run is over or the block has part of a frame, and then it changes nothing.
+
+## Where the proofs stop
+- They're about calls that return. Indexes and sums that aren't proved safe are checked at run time,
+  and that those checks never fail is only tested. The tests try 1 to 260 channels, and most
+  settings at both ends of their ranges.
+- They take the compiler on trust, with its vector code and its parallel loops.
+  test/block_sizes.stet checks in a real build that long blocks on several cores give the same
+  answers as short ones, and test/full_size.stet runs 1.25 billion samples at the default settings.
+- They say nothing about time or memory. That a calm group does coast is only tested.
+- They show that the code follows model.stet, and not that its filter and trigger suit a detector.
 
 ## What's only tested
-plain.tests has a plain version, which takes a whole run one channel and one sample at a time.
-Generated runs, cut into blocks of any size, have to match it exactly in their hits, live and dead
-samples, mask log, conditions and events. That's the main check on:
-- the SIMD filter and trigger, including pulses that straddle blocks, and that no lane wraps
-- putting the hits in order
-- handing each hit to the right review, and on to the event builder
-- when a channel is unmasked or called silent
-- which hits make up an event, and that no hit is in two
+crew.tests checks what the crew needs through the public calls, with no plain version:
+- Flashes that are planted among noise and faults each give one event, of just the healthy channels
+  that saw them, and the faulty channels are named.
+- Heights are in proportion to their pulses, and noise that spans less than a threshold makes no
+  hit and costs no live time.
+- A channel reads the same beside any neighbors, and at any offset or polarity.
+- Two ways of cutting a stream give the very same log and events. The proofs give the rules above
+  for each way, but only compare the two in their hits and their live and dead samples.
 
-Longer, calmer runs check coasting against the plain version's hits and dead samples, and
-coasting.tests checks that a coast leaves every bit of the filters as stepping them would.
+pulses.tests has two more such tests. In one, a small pulse has to read the same, to within a count,
+after a hit of any height that isn't cut short, with the default filters. In the other, a large
+pulse comes at any time, and a pulse of just over twice the threshold has to be heard wherever the
+channel is reported as live.
 
-Two generated tests of the trigger don't use the plain version. In one, a small pulse has to read
-the same, to within a count, after a hit of any height that isn't cut short, with the default
-filters. In the other, a large pulse comes at any time, and a pulse of just over twice the threshold
-has to be heard wherever the channel is reported as live.
-
-test/full_size.stet runs 1.25 billion samples at the default settings, and test/block_sizes.stet
-checks that long blocks on several cores give the same answers as short ones. Indexes and sums that
-aren't proved safe are checked at run time, apart from the lanes' arithmetic.
+plain.tests has a second plain version, which the tests can run, and which has examples that were
+worked out by hand. Generated runs, cut into blocks of any size, have to match it exactly in their
+hits, live and dead samples, mask log, conditions and events. That's all that ties it to model.stet.
