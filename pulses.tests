@@ -261,3 +261,16 @@ test "wherever a channel is reported as live, it would have heard a pulse" (seed
   // It isn't enough to call the channel dead for good.
   expect is_live
 }
+
+// The pulse is cut short, and the channel settles on it. There's then no room for another on top.
+test "a channel isn't live while a pulse holds its digitizer at or near the end of its range" {
+  (settings, height) = (Settings { polarity: each(Polarity.all) }, each(64_535, 64_520))
+  var signal = List.filled(14_000, 0)
+  signal[3000..10_000].fill(height)
+  signal[8000..8100].fill(64_535)
+  signal[13_500..][..8].fill(100)
+  stream = digitize(signal, settings.polarity)
+
+  expect hear(stream, settings).hits.map(hit => hit.time) == [3000, 13_502]
+  expect hear(stream[..10_000], settings).live == 3000 - settings.settling
+}
