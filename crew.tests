@@ -181,6 +181,44 @@ test "a channel's hits don't overlap, and it's dead for all of them and for sett
   }
 }
 
+// The samples for a signal that's measured from the end of the range that pulses move away from.
+fn digitize(signal: [Int], settings: Settings) -> List<u16> {
+  signal.map(level => {
+    u16((if settings.polarity == :positive { level } else { 65_535 - level }).clamp(0, 65_535))
+  })
+}
+
+// A channel rests anywhere, and then light takes it to near the end of its range or past it, at
+// once or too slowly to trigger. At every eighth sample, a copy of the detector is given the
+// largest pulse that the digitizer can show.
+test "wherever a channel is reported as live, its digitizer has room for a pulse" (seed: u64) {
+  var rng = random.new(seed)
+  settings = Settings {
+    polarity: if rng.chance(0.5) { :positive } else { :negative },
+    baseline_shift: rng.between(6, 8),
+    shaping_shift: rng.below(3),
+    longest_hit: i32(rng.between(1, 200)),
+    settling: i32(rng.between(1, 200)),
+  }
+
+  (top, threshold) = (65_535, rng.between(1, 200))
+  rest = top - [rng.below(4 * threshold), rng.below(top)][rng.below(2)]
+  (start, rise) = (rng.below(250), [1, rng.between(1, 1000)][rng.below(2)])
+  height = top - rest + rng.between(-3 * threshold, threshold)
+  signal = List.filled_by(1600, time => rest + height * (time - start).clamp(0, rise) / rise)
+
+  var detector = Detector([Threshold(threshold)], settings)
+  for chunk in signal.chunks(8) {
+    var probed = copy detector
+    (time, live) = (detector.samples(), detector.channels()[0].live)
+    _ = detector.push(digitize(chunk, settings))
+    if detector.channels()[0].live - live == chunk.size {
+      _ = probed.push(digitize(List.filled(32, top), settings))
+      expect probed.finish().hits.any(hit => hit.time >= time)
+    }
+  }
+}
+
 // The claims say nothing about a call that panics, so the last two look for one.
 
 // How far the spare lanes read past a block's end depends on both of its sides.

@@ -257,3 +257,22 @@ pub proof fn a_live_channel_can_hear(channel: Channel, level: Int, pulse: Int, s
     settings,
   )
 }
+
+// The rest of rule 8. A digitizer can't give a sample beyond its range, so wherever one is counted
+// as live, that range has room for two thresholds on top of the baseline.
+pub proof fn a_live_channel_has_room(
+  samples: [u16],
+  thresholds: [Threshold],
+  index: Int,
+  level: Int,
+  settings: Settings,
+) {
+  require 0 <= index < thresholds.size
+
+  spec channel = run(samples, thresholds, index, settings)
+  spec needed = channel.trigger.filters.baseline + 2 * thresholds[index] * count
+
+  require channel.step(level, settings).live > channel.live
+
+  claim level_of(0, settings.polarity) >= needed or level_of(65_535, settings.polarity) >= needed
+}
