@@ -1,8 +1,8 @@
 // Lets a group's shapers rest while there's nothing to shape, which is nearly always.
 //
 // A shaper only moves toward its input. So while every sample is within a threshold of its
-// baseline, no lane can trigger or go deaf, and only the baselines have to be followed. That's
-// coasting.
+// baseline, and every baseline leaves room for a pulse, no lane can trigger or go deaf. Only the
+// baselines then have to be followed, and that's coasting.
 //
 // Afterward the shapers need their exact values again. A step of a filter never swaps the order of
 // two values, so if the lowest and the highest that one could have had a short while ago lead to

@@ -38,8 +38,10 @@ test "a coast passes over no trigger, and ends with just the filters that steppi
   var rng = random.new(seed)
   settings = Settings { ..runs.calm_settings(edit rng), shaping_shift: rng.below(5) }
   (counts, count) = ([3, 20, 500, 65_535][rng.below(4)], tile_frames * rng.between(1, 60))
-  samples =
-    frames_of(List.filled_by(rng.between(1, 3), _ => runs.calm_stream(edit rng, count, counts)))
+  rests = [0, 1000, 32_768, 65_535]
+  samples = frames_of(
+    List.filled_by(rng.between(1, 3), _ => runs.calm_stream(edit rng, count, counts, rests))
+  )
   block = Frames { samples, stride: read_width, count, time: 0 }
   thresholds: Row = [i32(counts) << fraction_bits; width]
 

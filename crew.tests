@@ -107,7 +107,7 @@ test "a height is in proportion to its pulse, over the digitizer's whole range" 
   expect not hit.has_overlap and not hit.is_cut_short
 }
 
-test "noise that spans less than a threshold makes no hit, and costs no live time" (seed: u64) {
+test "noise that spans less than a threshold makes no hit, and is live if it has room" (seed: u64) {
   var rng = random.new(seed)
   run = runs.calm_run(edit rng)
   streams = run.thresholds.map(threshold => {
@@ -120,7 +120,15 @@ test "noise that spans less than a threshold makes no hit, and costs no live tim
 
   outcome = play_whole(Run { ..run, streams })
   expect outcome.hits.is_empty()
-  expect outcome.reports.all(report => report.dead == run.settings.settling)
+
+  top = runs.below_top(0, run.settings)
+  sign = if run.settings.polarity == :positive { 1 } else { -1 }
+  for channel, stream in streams {
+    rooms = stream.map(sample => sign * (top - sample))
+    (needed, report) = (2 * Int(run.thresholds[channel]), outcome.reports[channel])
+    if rooms.all(room => room >= needed) { expect report.dead == run.settings.settling }
+    if rooms.all(room => room < needed) { expect report.live == 0 }
+  }
 }
 
 test "where the stream is cut changes nothing that's returned" (seed: u64) {
@@ -148,13 +156,21 @@ test "a channel reads the same by itself as beside any others" (seed: u64) {
 test "neither a digitizer's offset nor its polarity changes what's found" (seed: u64) {
   var rng = random.new(seed)
   drawn = runs.any_run(edit rng)
-  run = Run { ..drawn, streams: drawn.streams.map(stream => stream.map(sample => sample / 2)) }
+  (lowest, highest) = (drawn.settings.lowest_sample / 2, drawn.settings.highest_sample / 2)
+  run = Run {
+    ..drawn,
+    settings: Settings { ..drawn.settings, lowest_sample: lowest, highest_sample: highest },
+    streams: drawn.streams.map(stream => stream.map(sample => sample / 2)),
+  }
+
   top = u16(rng.between(32_767, 65_535))
   mirrored = Run {
     ..run,
     settings: Settings {
       ..run.settings,
       polarity: if run.settings.polarity == :positive { :negative } else { :positive },
+      lowest_sample: top - highest,
+      highest_sample: top - lowest,
     },
     streams: run.streams.map(stream => stream.map(sample => top - sample)),
   }
@@ -183,8 +199,10 @@ test "a channel's hits don't overlap, and it's dead for all of them and for sett
 
 // The samples for a signal that's measured from the end of the range that pulses move away from.
 fn digitize(signal: [Int], settings: Settings) -> List<u16> {
+  (lowest, highest) = (Int(settings.lowest_sample), Int(settings.highest_sample))
   signal.map(level => {
-    u16((if settings.polarity == :positive { level } else { 65_535 - level }).clamp(0, 65_535))
+    sample = if settings.polarity == :positive { lowest + level } else { highest - level }
+    u16(sample.clamp(lowest, highest))
   })
 }
 
@@ -195,13 +213,15 @@ test "wherever a channel is reported as live, its digitizer has room for a pulse
   var rng = random.new(seed)
   settings = Settings {
     polarity: if rng.chance(0.5) { :positive } else { :negative },
+    lowest_sample: if rng.chance(0.5) { 0 } else { 1000 },
+    highest_sample: if rng.chance(0.5) { 65_535 } else { 16_383 },
     baseline_shift: rng.between(6, 8),
     shaping_shift: rng.below(3),
     longest_hit: i32(rng.between(1, 200)),
     settling: i32(rng.between(1, 200)),
   }
 
-  (top, threshold) = (65_535, rng.between(1, 200))
+  (top, threshold) = (Int(settings.highest_sample - settings.lowest_sample), rng.between(1, 200))
   rest = top - [rng.below(4 * threshold), rng.below(top)][rng.below(2)]
   (start, rise) = (rng.below(250), [1, rng.between(1, 1000)][rng.below(2)])
   height = top - rest + rng.between(-3 * threshold, threshold)

@@ -105,6 +105,19 @@ pub inline fn levels_of(samples: Samples, weights: Weights) -> Row {
   levels
 }
 
+// The level at which the digitizer clips a pulse.
+pub fn top_level(settings: Settings) -> i32 {
+  claim result == model.top_of(settings)
+
+  counts = if settings.polarity == :negative {
+    32_768 - i32(settings.lowest_sample)
+  } else {
+    i32(settings.highest_sample) - 32_768
+  }
+
+  counts * (1 << fraction_bits)
+}
+
 pub inline fn magnitude(value: i32) -> i32 { max(value, 0 -% value) }
 
 // One step of a recursive low-pass filter.

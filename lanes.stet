@@ -29,6 +29,9 @@ const no_rebound: i32 = 0x7fff_ffff
 type Lanes {
   filters: Filters = Filters {},
 
+  // The level at which the digitizer clips a pulse.
+  top: Row,
+
   // The samples in the current hit, or minus those that are left of settling.
   length: Row,
 
@@ -70,16 +73,19 @@ pub fn Group.new(
   }
 
   used = (thresholds.size + 1 - Int(is_odd)) / 2
-  var threshold: Row = [1 << fraction_bits; width]
+
+  // A spare lane stays at a level of 0. It needs room there, or its group could never coast.
+  var threshold: Row = [1 << fraction_bits; width], top: Row = [32 << fraction_bits; width]
   for lane in 0..used {
     threshold[lane] = i32(thresholds[2 * lane + Int(is_odd)]) << fraction_bits
+    top[lane] = filters.top_level(settings)
   }
 
   Group {
     first_channel: first_channel + Int(is_odd),
     weights: filters.weights_for(is_odd, used, settings.polarity),
     threshold,
-    lanes: Lanes { length: [-settings.settling; width], bar: threshold },
+    lanes: Lanes { top, length: [-settings.settling; width], bar: threshold },
     coast: Coast(),
   }
 }
@@ -89,6 +95,22 @@ inline fn Group.first_levels(self, frames: Frames, settings: Settings) -> Row {
   claim frames.has_levels(@weights, 0, result) and are_levels(result, settings.polarity)
 
   levels_of(frames.read(0), @weights)
+}
+
+// A live channel may need two thresholds, so the digitizer has to have that many above its
+// baseline.
+inline fn lacks_room(baseline: i32, top: i32, threshold: i32) -> Bool {
+  (top -% baseline) >> 1 < threshold
+}
+
+inline fn Group.has_room(self, baselines: Row) -> Bool {
+  masks.bitmask_x16(k => lacks_room(baselines[k], @lanes.top[k], @threshold[k])) == 0
+}
+
+// A coasting baseline rises by less than a threshold in a frame, so 32 of those leave room for a
+// pulse all through a tile. Checking each frame would make a run a sixth slower.
+inline fn Group.has_room_to_coast(self, baselines: Row) -> Bool {
+  masks.bitmask_x16(k => (@lanes.top[k] -% baselines[k]) >> 5 < @threshold[k]) == 0
 }
 
 // Takes the run's first frame as the first guess at the baseline.
@@ -134,8 +156,12 @@ pub inline fn scan_pair(
       odd_drift.step(levels_of(samples, odd_weights), settings)
     })
 
-    has_even_coasted = even.coast.is_on and even.coast.accept(even_drift, even.threshold, settings)
-    has_odd_coasted = odd.coast.is_on and odd.coast.accept(odd_drift, odd.threshold, settings)
+    has_even_coasted = even.coast.is_on
+      and even.has_room_to_coast(even.coast.drift.baseline)
+      and even.coast.accept(even_drift, even.threshold, settings)
+    has_odd_coasted = odd.coast.is_on
+      and odd.has_room_to_coast(odd.coast.drift.baseline)
+      and odd.coast.accept(odd_drift, odd.threshold, settings)
     proof if has_even_coasted {
       coast_advances(old even, even, even_drift, hits, block, start, settings)
     }
@@ -204,7 +230,8 @@ pub inline fn Group.coast_if_calm(edit self, block: Frames, start: Size, setting
   claim @has_stayed(old self, block, start, settings)
 
   is_paused = block.time + start < @no_coast_until
-  if @is_all_armed and not is_paused and coasting.can_pay(block.count - start, settings) {
+  is_worth_it = not is_paused and coasting.can_pay(block.count - start, settings)
+  if @is_all_armed and is_worth_it and @has_room_to_coast(@lanes.filters.baseline) {
     @coast.begin(@lanes.filters, @threshold, start)
   }
 }
@@ -233,6 +260,7 @@ inline fn Group.filter_if_quiet(edit self, tile: Frames, settings: Settings) -> 
 
   weights = @weights
   var filtered = copy @lanes.filters, farthest: Row = [0; width], at = 0
+  var highest_baseline = copy filtered.baseline
   for _frame in 0..tile.count {
     invariant at == _frame * tile.stride and filtered.fit(settings.polarity)
     invariant filtered.have_run(@lanes.filters, tile, weights, 0, _frame, settings)
@@ -244,6 +272,10 @@ inline fn Group.filter_if_quiet(edit self, tile: Frames, settings: Settings) -> 
 
     samples = tile.read(at)
     proof filters.read_gives_levels(tile, _frame, samples, weights, settings.polarity)
+    for k in 0..width {
+      highest_baseline[k] = max(highest_baseline[k], filtered.baseline[k])
+    }
+
     filtered.step(levels_of(samples, weights), settings)
     for k in 0..width {
       farthest[k] = max(farthest[k], magnitude(filtered.shaped[k]))
@@ -253,6 +285,7 @@ inline fn Group.filter_if_quiet(edit self, tile: Frames, settings: Settings) -> 
   }
 
   if masks.bitmask_x16(k => farthest[k] >= @threshold[k]) != 0 { return false }
+  if not @has_room(highest_baseline) { return false }
   @lanes.filters = filtered.row_by_row()
   proof filters_are_enough(old self, self, tile, 0, tile.count, settings)
   true
@@ -292,6 +325,7 @@ simd fn Group.trigger(edit self, tile: Frames, settings: Settings, edit hits: Li
     // This is spelled out for the same reason as `row_by_row`.
     @lanes = Lanes {
       filters: lanes.filters.row_by_row(),
+      top: lanes.top,
       length: lanes.length,
       bar: lanes.bar,
       since_high: lanes.since_high,
@@ -381,9 +415,11 @@ inline fn Lanes.step(
       @since_high[k]
     }
 
-    // An armed lane is deaf, and so dead, while its signal is a threshold below its baseline.
+    // An armed lane is deaf, and so dead, while its signal is a threshold below its baseline, or
+    // there's no room for a pulse.
+    is_deaf = (rebound <= 0) | lacks_room(baseline, @top[k], threshold)
     is_counting = is_high | (@length[k] != 0)
-    dead[k] = if is_counting | (rebound <= 0) { dead[k] +% 1 } else { dead[k] }
+    dead[k] = if is_counting | is_deaf { dead[k] +% 1 } else { dead[k] }
     @length[k] = if is_counting { @length[k] +% 1 } else { @length[k] }
   }
 

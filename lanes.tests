@@ -3,7 +3,8 @@ test "a calm group coasts, and wakes for a pulse without waking its neighbor" {
   var samples = List.filled(400 * 2 * width, u16(1000))
   samples[70 * 2 * width] = 2000
   block = Frames { samples, stride: 2 * width, count: 400, time: 0 }
-  (settings, thresholds) = (Settings { settling: 1 }, List.filled(2 * width, Threshold(20)))
+  settings = Settings { highest_sample: each(16_383, 65_535), settling: 1 }
+  thresholds = List.filled(each(2, 2 * width), Threshold(20))
   var even = Group(0, thresholds, false, settings), odd = Group(0, thresholds, true, settings)
   even.start(block, settings)
   odd.start(block, settings)

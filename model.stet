@@ -14,6 +14,17 @@ pub spec fn level_of(sample: Int, polarity: Polarity) -> Int {
   count * if polarity == :negative { 32_768 - sample } else { sample - 32_768 }
 }
 
+// The level at which the digitizer clips a pulse.
+pub spec fn top_of(settings: Settings) -> Int {
+  end = if settings.polarity == :negative {
+    settings.lowest_sample
+  } else {
+    settings.highest_sample
+  }
+
+  level_of(end, settings.polarity)
+}
+
 // One step of a recursive low-pass filter.
 pub spec fn follow(value: Int, target: Int, shift: Shift) -> Int {
   opaque
@@ -89,11 +100,15 @@ spec fn State.next(self, shaped: Int, threshold: Int, settings: Settings) -> Sta
   }
 }
 
-pub spec data Trigger { threshold: Int, filters: Filters, state: State }
+pub spec data Trigger { threshold: Int, top: Int, filters: Filters, state: State }
+
+pub spec fn Trigger.has_room(self, baseline: Int) -> Bool { baseline + 2 * @threshold <= @top }
 
 // Whether the channel is live for this sample.
 pub spec fn Trigger.listens(self, level: Int, settings: Settings) -> Bool {
-  @state is :armed and -@threshold < @filters.shape(level, settings).shaped < @threshold
+  @state is :armed
+    and @has_room(@filters.baseline)
+    and -@threshold < @filters.shape(level, settings).shaped < @threshold
 }
 
 // Takes the filters and the state through a sample. The baseline only follows one that's in no hit.
@@ -176,7 +191,14 @@ pub spec fn Channel.open_hits(self) -> List<Found> {
 
 pub spec fn Channel.new(threshold: Int, settings: Settings) -> Channel {
   filters = Filters { baseline: 0, smoothed: 0, shaped: 0 }
-  trigger = Trigger { threshold: threshold * count, filters, state: :settling(settings.settling) }
+  top = top_of(settings)
+  trigger = Trigger {
+    threshold: threshold * count,
+    top,
+    filters,
+    state: :settling(settings.settling),
+  }
+
   Channel { trigger, time: 0, live: 0, dead: 0, hits: [] }
 }
 
@@ -274,5 +296,6 @@ pub proof fn a_live_channel_has_room(
 
   require channel.step(level, settings).live > channel.live
 
-  claim level_of(0, settings.polarity) >= needed or level_of(65_535, settings.polarity) >= needed
+  claim level_of(settings.lowest_sample, settings.polarity) >= needed
+    or level_of(settings.highest_sample, settings.polarity) >= needed
 }

@@ -33,6 +33,13 @@ fn Pulse.to_hit(self, channel: Size, end: Int, is_cut_short: Bool) -> Hit {
 // Runs the filter and the trigger over all of one channel's samples.
 pub fn trace_channel(samples: [u16], channel: Size, counts: u16, settings: Settings) -> Trace {
   threshold = Int(counts) * count
+  top = count
+    * if settings.polarity == :negative {
+      65_535 - Int(settings.lowest_sample)
+    } else {
+      Int(settings.highest_sample)
+    }
+
   var found = Trace {}, state = State.settling(settings.settling)
   var baseline = 0, smoothed = 0, shaped = 0, pulse = Pulse { time: 0, peak: 0 }
   for time, sample in samples {
@@ -40,10 +47,11 @@ pub fn trace_channel(samples: [u16], channel: Size, counts: u16, settings: Setti
     if time == 0 { baseline = level }
     smoothed = follow(smoothed, level - baseline, settings.shaping_shift)
     shaped = follow(shaped, smoothed, settings.shaping_shift)
+    has_room = baseline + 2 * threshold <= top
     is_in_hit = state is :triggered | :recovering(_) or (state is :armed and shaped >= threshold)
     if not is_in_hit { baseline = follow(baseline, level, settings.baseline_shift) }
 
-    is_live = state is :armed and -threshold < shaped < threshold
+    is_live = state is :armed and has_room and -threshold < shaped < threshold
     if is_live { found.live += 1 } else { found.dead += 1 }
     match state {
       :settling(left) => state = if left == 1 { :armed } else { :settling(left - 1) }

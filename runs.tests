@@ -9,6 +9,8 @@ fn pick(edit rng: Rng, choices: [Int]) -> Int { choices[rng.below(choices.size)]
 fn any_settings(edit rng: Rng) -> Settings {
   Settings {
     polarity: if rng.chance(0.5) { :positive } else { :negative },
+    lowest_sample: u16(pick(edit rng, [0, 0, 0, 980])),
+    highest_sample: u16(pick(edit rng, [65_535, 65_535, 65_535, 30_040, 16_383])),
     baseline_shift: pick(edit rng, [0, 2, 4, 6, 8, 12, 12]),
     shaping_shift: pick(edit rng, [0, 0, 0, 1, 1, 2, 3, 12]),
     recovery: i32(pick(edit rng, [1, 2, 5, 17])),
@@ -53,8 +55,8 @@ pub fn any_run(edit rng: Rng) -> Run {
 
 // A channel that's nearly always within its threshold. It may be stuck, fall still partway, creep,
 // or have noise that just reaches the threshold. Now and then it has a pulse, a dip or a step.
-pub fn calm_stream(edit rng: Rng, frames: Size, threshold: Int) -> List<u16> {
-  var baseline = pick(edit rng, [0, 1000, 32_768, 65_535]), pulse = 0
+pub fn calm_stream(edit rng: Rng, frames: Size, threshold: Int, rests: [Int]) -> List<u16> {
+  var baseline = pick(edit rng, rests), pulse = 0
   noise = pick(edit rng, [0, 1, 1, threshold / 5, threshold / 5, threshold / 2, threshold])
   still_from = pick(edit rng, [frames, frames, rng.below(frames + 1)])
   creep = pick(edit rng, [0, 0, 0, 1, -1])
@@ -73,12 +75,35 @@ pub fn calm_settings(edit rng: Rng) -> Settings {
   Settings { ..any_settings(edit rng), shaping_shift: pick(edit rng, [0, 1, 1, 2, 2, 2, 3, 4, 5]) }
 }
 
-// A run that's long and calm enough for its groups to coast.
+// A run that's long and calm enough for its groups to coast. A channel near the end of its range
+// keeps its whole group from coasting, so most of these runs have none.
 pub fn calm_run(edit rng: Rng) -> Run {
   (channels, frames) = (pick(edit rng, [1, 2, 3, 5, 34]), rng.between(300, 1500))
-  thresholds = List.filled_by(channels, _ => Threshold(pick(edit rng, [3, 20, 20, 500, 65_535])))
-  streams = thresholds.map(threshold => calm_stream(edit rng, frames, threshold))
-  Run { thresholds, settings: calm_settings(edit rng), streams }
+  (settings, is_cramped) = (calm_settings(edit rng), rng.chance(0.3))
+  counts = if is_cramped { [3, 20, 20, 500, 65_535] } else { [3, 20, 20, 400] }
+  thresholds = List.filled_by(channels, _ => Threshold(pick(edit rng, counts)))
+  streams = thresholds.map(threshold => {
+    rests = if is_cramped {
+      [0, 1000, 32_768, 65_535] + [2, 32].map(room => below_top(room * threshold, settings))
+    } else if settings.polarity == :positive {
+      [0, 1000]
+    } else {
+      [32_768, 65_535]
+    }
+
+    calm_stream(edit rng, frames, threshold, rests)
+  })
+
+  Run { thresholds, settings, streams }
+}
+
+// The sample that leaves this much room for a pulse.
+pub fn below_top(room: Int, settings: Settings) -> Int {
+  if settings.polarity == :positive {
+    settings.highest_sample - room
+  } else {
+    settings.lowest_sample + room
+  }
 }
 
 pub fn Run.frames(self) -> Size { @streams[0].size }

@@ -20,6 +20,11 @@ pub data Settings {
   // Which way a pulse moves the samples.
   polarity: Polarity = :positive,
 
+  // The digitizer's range, such as 0 to 16_383 for one of 14 bits. A channel is dead while its
+  // baseline is less than two thresholds from the end that pulses move toward.
+  lowest_sample: u16 = 0,
+  highest_sample: u16 = 65_535,
+
   // How slowly the baseline follows the samples between pulses.
   baseline_shift: Shift = 8,
 

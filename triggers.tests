@@ -33,12 +33,35 @@ test "calm runs in long blocks, which coast, match the plain version" (seed: u64
 }
 
 test "a pulse or a dip that just reaches the threshold ends a coast, at any sample of a tile" {
-  (at, top) = (each(112..128), u16(each(80, 120)))
-  stream = List.filled_by(250, time => if time == at { top } else { 100 })
+  (at, top) = (each(112..128), u16(each(980, 1020)))
+  stream = List.filled_by(250, time => if time == at { top } else { 1000 })
   settings = Settings { polarity: each(Polarity.all), shaping_shift: 0, settling: 1 }
   expect plain.trace_channel(stream, 0, 20, settings).dead > 1
 
   expect_plain_answers(Run { thresholds: [20], settings, streams: [stream] }, [stream])
+}
+
+// The baseline keeps up with the samples, so they climb as fast as any can without ending a coast.
+// The shorter blocks are only filtered.
+test "a baseline can run out of room, and get it back, at any sample of a tile" {
+  settings = Settings {
+    polarity: each(Polarity.all),
+    lowest_sample: 100,
+    highest_sample: 16_383,
+    baseline_shift: 0,
+    shaping_shift: 0,
+    settling: 1,
+  }
+
+  (at, least_room, block_frames) = (each(112..128), each(39, 40), each(16, 256))
+  stream = List.filled_by(256, time => {
+    u16(runs.below_top(least_room + 19 * (time - at).abs(), settings))
+  })
+
+  expect plain.trace_channel(stream, 0, 20, settings).dead == if least_room < 40 { 2 } else { 1 }
+
+  run = Run { thresholds: [20, 20], settings, streams: [stream, stream] }
+  expect_plain_answers(run, run.block(0, 256).chunks(2 * block_frames).map(block => copy block))
 }
 
 test "overlapping pulses can straddle two blocks at any sample" {

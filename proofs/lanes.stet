@@ -3,6 +3,7 @@ part of lanes
 
 spec data Lane {
   filters: model.Filters,
+  top: Int,
   length: Int,
   bar: Int,
   since_high: Int,
@@ -16,6 +17,7 @@ spec fn Lanes.lane(self, k: Int) -> Lane {
 
   Lane {
     filters: @filters.lane(k),
+    top: @top[k],
     length: @length[k],
     bar: @bar[k],
     since_high: @since_high[k],
@@ -44,7 +46,7 @@ spec fn Lane.plain(self, threshold: Int, settings: Settings) -> model.Trigger {
     :recovering(pulse, settings.recovery + 1 - @since_high)
   }
 
-  model.Trigger { threshold, filters: @filters, state }
+  model.Trigger { threshold, top: @top, filters: @filters, state }
 }
 
 spec fn Lane.is_sound(self, threshold: Int, settings: Settings) -> Bool {
