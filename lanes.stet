@@ -68,8 +68,12 @@ pub fn Group.new(
   claim result.first_channel == first_channel + Int(is_odd) and result.is_at_rest(0, settings)
   claim filters.picks(result.weights, Int(is_odd), thresholds.size, settings.polarity)
   claim every k in 0..width {
-    threshold = thresholds.get(2 * k + Int(is_odd)) else 1
-    result.channel(k, 0, [], settings) == Channel.new(threshold, settings)
+    channel = result.channel(k, 0, [], settings)
+    if thresholds.get(2 * k + Int(is_odd)) is some(threshold) {
+      channel == Channel.new(threshold, settings)
+    } else {
+      channel.is_idle()
+    }
   }
 
   used = (thresholds.size + 1 - Int(is_odd)) / 2
@@ -268,6 +272,12 @@ inline fn Group.filter_if_quiet(edit self, tile: Frames, settings: Settings) -> 
       farthest[k] >= @threshold[k]
         or @lanes.filters.lane(k)
           .stay_within(@threshold[k], tile.levels(weights, k, 0, _frame), settings)
+    }
+
+    invariant are_levels(highest_baseline, settings.polarity) and every k in 0..width {
+      highest_baseline[k] > @ceiling(k)
+        or @lanes.filters.lane(k)
+          .stay_below(@ceiling(k), tile.levels(weights, k, 0, _frame), settings)
     }
 
     samples = tile.read(at)

@@ -59,6 +59,13 @@ pub spec fn Filters.stay_within(self, threshold: Int, levels: [Int], settings: S
       and -threshold < @after(levels, settings).shaped < threshold)
 }
 
+// No level is measured from a baseline that's above `ceiling`.
+pub spec fn Filters.stay_below(self, ceiling: Int, levels: [Int], settings: Settings) -> Bool {
+  if levels.is_empty() { return true }
+  earlier = levels[..levels.size - 1]
+  @stay_below(ceiling, earlier, settings) and @after(earlier, settings).baseline <= ceiling
+}
+
 // A hit that's going on. `valley` is the lowest point since it fell a threshold below its peak.
 pub spec data Pulse { length: Int, peak: Int, valley: Int? = none, has_overlap: Bool = false }
 
@@ -102,12 +109,13 @@ spec fn State.next(self, shaped: Int, threshold: Int, settings: Settings) -> Sta
 
 pub spec data Trigger { threshold: Int, top: Int, filters: Filters, state: State }
 
-pub spec fn Trigger.has_room(self, baseline: Int) -> Bool { baseline + 2 * @threshold <= @top }
+// The highest baseline that leaves the digitizer room for a pulse.
+pub spec fn Trigger.ceiling(self) -> Int { @top - 2 * @threshold }
 
 // Whether the channel is live for this sample.
 pub spec fn Trigger.listens(self, level: Int, settings: Settings) -> Bool {
   @state is :armed
-    and @has_room(@filters.baseline)
+    and @filters.baseline <= @ceiling()
     and -@threshold < @filters.shape(level, settings).shaped < @threshold
 }
 
@@ -298,4 +306,6 @@ pub proof fn a_live_channel_has_room(
 
   claim level_of(settings.lowest_sample, settings.polarity) >= needed
     or level_of(settings.highest_sample, settings.polarity) >= needed
+
+  run_keeps_its_limits(samples, thresholds, index, settings)
 }

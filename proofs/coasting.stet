@@ -198,6 +198,33 @@ proof fn calm_stays_quiet(from: model.Filters, levels: [Int], threshold: Int, se
   extremes_enclose(from, levels, settings)
 }
 
+// A baseline rises by less than a threshold in a frame, while its samples are within that of it.
+proof fn calm_rises_slowly(
+  from: model.Filters,
+  levels: [Int],
+  taken: Int,
+  threshold: Int,
+  ceiling: Int,
+  settings: Settings,
+) {
+  require 0 <= taken <= levels.size, threshold > 0
+
+  spec limit = from.after(levels[..taken], settings).baseline + (levels.size - taken) * threshold
+
+  require range_of(from, levels, settings).highest < threshold, limit <= ceiling
+  require from.stay_below(ceiling, levels[..taken], settings)
+
+  claim from.stay_below(ceiling, levels, settings)
+    and from.after(levels, settings).baseline <= limit
+
+  if levels.size > taken {
+    earlier = levels[..levels.size - 1]
+    prove earlier[..taken] == levels[..taken]
+    calm_rises_slowly(from, earlier, taken, threshold, ceiling, settings)
+    extremes_enclose(from, earlier, settings)
+  }
+}
+
 // How many tiles ago a slot of the ring was written.
 spec fn Coast.age(self, slot: Int, settings: Settings) -> Int {
   if slot >= @oldest { memory_tiles(settings) - (slot - @oldest) } else { @oldest - slot }
@@ -328,6 +355,38 @@ pub proof fn coast_goes_on(
       settings,
     )
   }
+}
+
+// A baseline that starts a tile far enough below `ceiling` stays below it.
+pub proof fn coast_stays_below(
+  before: Coast,
+  after: Coast,
+  from: Filters,
+  thresholds: Row,
+  block: Frames,
+  weights: Weights,
+  k: Int,
+  start: Int,
+  ceiling: Int,
+  settings: Settings,
+) {
+  spec end = start + tile_frames
+
+  require 0 <= k < width, after.start == before.start
+  require before.is_at(from, thresholds, block, weights, start, settings)
+  require after.is_at(from, thresholds, block, weights, end, settings)
+  require before.drift.baseline[k] + tile_frames * thresholds[k] <= ceiling
+  require from.lane(k).stay_below(ceiling, block.levels(weights, k, before.start, start), settings)
+
+  claim from.lane(k).stay_below(ceiling, block.levels(weights, k, before.start, end), settings)
+
+  (earlier, levels) =
+    (block.levels(weights, k, before.start, start), block.levels(weights, k, before.start, end))
+  prove before.lane_is_at(k, from.lane(k), thresholds[k], block, weights, start, settings)
+  prove after.lane_is_at(k, from.lane(k), thresholds[k], block, weights, end, settings)
+  prove levels[..earlier.size] == earlier
+  extremes_enclose(from.lane(k), earlier, settings)
+  calm_rises_slowly(from.lane(k), levels, earlier.size, thresholds[k], ceiling, settings)
 }
 
 // No lane has reached its threshold, in either direction, since the coast began.

@@ -75,7 +75,27 @@ pub spec fn Group.has_run(
   }
 }
 
-// The group can take the block's frames from `frame` on. It only coasts while every lane is armed.
+pub spec fn Group.ceiling(self, k: Int) -> Int {
+  require 0 <= k < width
+
+  @lanes.top[k] - 2 * @threshold[k]
+}
+
+// Just filtering the frames from `start` up to `end` leaves every lane room for a pulse.
+pub spec fn Group.keeps_room(
+  self,
+  frames: Frames,
+  start: Int,
+  end: Int,
+  settings: Settings,
+) -> Bool {
+  every k in 0..width {
+    @lanes.filters.lane(k).stay_below(@ceiling(k), frames.levels(@weights, k, start, end), settings)
+  }
+}
+
+// The group can take the block's frames from `frame` on. It only coasts while every lane is armed
+// and has room.
 pub spec fn Group.is_ready(self, block: Frames, frame: Int, settings: Settings) -> Bool {
   opaque
   @coast.is_sound(settings)
@@ -83,6 +103,7 @@ pub spec fn Group.is_ready(self, block: Frames, frame: Int, settings: Settings) 
       @is_all_armed
         and @is_sound(block.time + @coast.start, settings)
         and @coast.is_at(@lanes.filters, @threshold, block, @weights, frame, settings)
+        and @keeps_room(block, @coast.start, frame, settings)
     } else {
       @is_sound(block.time + frame, settings)
     }
@@ -206,8 +227,8 @@ pub proof fn tile_advances(
   }
 }
 
-// With every lane armed and within its threshold, the filters are all that the plain version
-// changes.
+// With every lane armed, within its threshold and with room, the filters are all that the plain
+// version changes.
 proof fn filters_are_enough(
   from: Group,
   group: Group,
@@ -228,6 +249,7 @@ proof fn filters_are_enough(
     from.lanes.filters, frames, from.weights, start, end, settings,
   )
   require from.lanes.filters.stay_within(from.threshold, frames, from.weights, start, end, settings)
+  require from.keeps_room(frames, start, end, settings)
   claim group.is_sound(frames.time + end, settings)
   claim every hits: List<Hit> {
     every k in 0..width {
@@ -257,6 +279,7 @@ proof fn coast_advances(
   spec end = start + tile_frames
 
   require from.coast.is_on, from.is_ready(block, start, settings)
+  require from.has_room_to_coast(from.coast.drift.baseline)
   require group == Group { ..from, coast: group.coast },
     group.coast.is_on,
     group.coast.is_sound(settings)
@@ -270,6 +293,25 @@ proof fn coast_advances(
     settings,
   )
   began = from.coast.start
+  prove every k in 0..width {
+    from.lanes.filters.lane(k)
+      .stay_below(from.ceiling(k), block.levels(from.weights, k, began, end), settings)
+  } by {
+    prove from.coast.drift.baseline[k] + 32 * from.threshold[k] <= from.lanes.top[k]
+    coasting.coast_stays_below(
+      from.coast,
+      group.coast,
+      from.lanes.filters,
+      from.threshold,
+      block,
+      from.weights,
+      k,
+      start,
+      from.ceiling(k),
+      settings,
+    )
+  }
+
   prove every k in 0..width {
     group.current(k, hits, block, end, settings)
       == from.current(k, hits, block, start, settings)

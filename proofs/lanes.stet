@@ -52,6 +52,7 @@ spec fn Lane.plain(self, threshold: Int, settings: Settings) -> model.Trigger {
 spec fn Lane.is_sound(self, threshold: Int, settings: Settings) -> Bool {
   opaque
   fits(@filters, settings.polarity)
+    and filters.is_level(@top, settings.polarity)
     and 0 < threshold <= full_scale
     and -settings.settling <= @length <= settings.longest_hit
     and @bar == (if @length > 0 and @since_high == 0 { threshold / 2 } else { threshold })

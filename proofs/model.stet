@@ -21,11 +21,13 @@ pub proof fn channel_joins(channel: Channel, first: [Int], second: [Int], settin
     == channel.after(first, settings).after(second, settings)
 }
 
-// An armed channel whose signal stays within its threshold is live, and only its filters change.
+// An armed channel that keeps its room, and whose signal stays within its threshold, is live. Only
+// its filters change.
 pub proof fn quiet_changes_only_filters(channel: Channel, levels: [Int], settings: Settings) {
   spec trigger = channel.trigger
 
   require trigger.state is :armed, trigger.filters.stay_within(trigger.threshold, levels, settings)
+  require trigger.filters.stay_below(trigger.ceiling(), levels, settings)
 
   claim channel.after(levels, settings) == Channel {
     ..channel,
@@ -137,6 +139,31 @@ pub proof fn run_is_sound(
     levels_in(samples, thresholds.size, channel, settings.polarity),
     settings,
   )
+}
+
+proof fn after_keeps_its_limits(channel: Channel, levels: [Int], settings: Settings) {
+  spec later = channel.after(levels, settings).trigger
+  claim later.threshold == channel.trigger.threshold and later.top == channel.trigger.top
+
+  if levels.size > 0 {
+    after_keeps_its_limits(channel, levels[..levels.size - 1], settings)
+  }
+}
+
+proof fn run_keeps_its_limits(
+  samples: [u16],
+  thresholds: [Threshold],
+  channel: Int,
+  settings: Settings,
+) {
+  require 0 <= channel < thresholds.size
+
+  spec trigger = run(samples, thresholds, channel, settings).trigger
+  claim trigger.threshold == thresholds[channel] * count and trigger.top == top_of(settings)
+
+  start = Channel.new(thresholds[channel], settings)
+  levels = levels_in(samples, thresholds.size, channel, settings.polarity)
+  after_keeps_its_limits(start.with_baseline(levels.first() else 0), levels, settings)
 }
 
 // A block takes a run on from where it was, and the earlier hits play no part in that.
