@@ -219,7 +219,6 @@ proof fn calm_rises_slowly(
 
   if levels.size > taken {
     earlier = levels[..levels.size - 1]
-    prove earlier[..taken] == levels[..taken]
     calm_rises_slowly(from, earlier, taken, threshold, ceiling, settings)
     extremes_enclose(from, earlier, settings)
   }
@@ -383,8 +382,6 @@ pub proof fn coast_stays_below(
   (earlier, levels) =
     (block.levels(weights, k, before.start, start), block.levels(weights, k, before.start, end))
   prove before.lane_is_at(k, from.lane(k), thresholds[k], block, weights, start, settings)
-  prove after.lane_is_at(k, from.lane(k), thresholds[k], block, weights, end, settings)
-  prove levels[..earlier.size] == earlier
   extremes_enclose(from.lane(k), earlier, settings)
   calm_rises_slowly(from.lane(k), levels, earlier.size, thresholds[k], ceiling, settings)
 }
