@@ -19,9 +19,9 @@ SPEC.md is a brief, so these were decided here.
   wears off. With a slow shaper, so can the samples before a pulse triggers. Rule 8 is kept by
   counting that time as dead. Hearing those pulses would take a change to how the baseline follows
   the signal outside hits.
-- **Is a channel live while its digitizer is stuck at the top of its range?** It is once it has
-  settled there, as after any step, since the package isn't told where that range ends. It has no
-  hits, so it's soon reported as silent.
+- **How near to the end of its digitizer's range is a channel deaf?** Within two thresholds, since a
+  live channel may need that much. So one whose threshold is over half of its room is always dead,
+  though it can still have hits. A limit of one threshold would count some deaf time as live.
 
 ## Rules that must always hold
 1. The hits are exactly those that a plain version finds, one channel and one sample at a time.
@@ -42,6 +42,7 @@ SPEC.md is a brief, so these were decided here.
 - A channel is deaf, and counts as dead, while its shaped signal is a threshold or more below its
   baseline, whether a pulse, a dip or a step down put it there. A large enough pulse still triggers
   it. So a live channel may need up to twice its threshold.
+- A channel with no room for a pulse is dead, but isn't listed as misbehaving until it's silent.
 - A hit that lasts for `longest_hit` samples is cut short. Its channel then takes the latest sample
   as its baseline and settles again, so a step in the baseline can't leave it triggered for good.
 - An overlap is a fall of a threshold from the peak and then a rise of a threshold, or a new trigger

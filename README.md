@@ -49,7 +49,8 @@ Times are in samples from the start of the run, and heights are in the digitizer
 A hit has a time, a channel, a height and a length, and says if it had an overlap, was cut short or
 was masked (hits.stet). Findings come out one `review_period` at a time, a million samples by
 default, so most pushes return nothing. Shorten the period, and `most_hits` with it, to get them
-sooner.
+sooner. If a digitizer's samples don't span 0 to 65,535, set `lowest_sample` and `highest_sample`, or
+a channel that's held at the end of its range will count as live.
 
 ## How it works
 1. **Filter.** Each channel tracks its baseline between pulses, subtracts it, and shapes what's left
@@ -58,7 +59,8 @@ sooner.
    *recovering* once that falls below half the threshold, and armed again `recovery` samples later.
    A second pulse in that time is part of the same hit, which gets an overlap warning.
    A channel is *live* while it's armed and its shaped signal is within a threshold of the baseline.
-   Further below than that it would miss pulses, so it counts as dead.
+   Further below than that it would miss pulses, so it counts as dead. It does too while its
+   baseline is less than two thresholds from where the digitizer clips.
 3. **Review.** A channel with more than `most_hits` hits in a period is masked for that whole
    period, and until it calms down. One with no hit for `silent_after` samples is silent.
 4. **Events.** Unmasked hits on `coincidence` different channels within a `window` make an event,
@@ -68,7 +70,8 @@ Steps 1 and 2 run on groups of 16 channels, one in each SIMD lane. A group takes
 time, in the cheapest of three ways, which all give exactly the same answers:
 - While every sample is within a threshold of its baseline, it follows just the baselines, and
   works out the shapers' values afterward (coasting.stet). That takes a `shaping_shift` of at most
-  4, and blocks of at least 240 frames at the default one.
+  4, blocks of at least 240 frames at the default one, and baselines that are 32 thresholds or more
+  from where the digitizer clips.
 - While every lane stays live, it runs just the filters (filters.stet).
 - Otherwise it runs the trigger too (lanes.stet).
 
@@ -106,7 +109,10 @@ model.stet is the plain version that they refer to. The lemmas are in proofs/.
   Neither is negative, and they add up to the total.
 - Wherever a sample counts as live, the channel would have triggered on it if it had been higher by
   enough to raise the shaped signal two thresholds at once. That's 32 thresholds with the default
-  shaper, and 2 with none. That a lower, wider pulse is heard too is only tested.
+  shaper, and 2 with none. It's four times as much for each step of `shaping_shift`, so with a slow
+  shaper it's more than a digitizer can give, and this says nothing.
+- Wherever a sample counts as live, the digitizer's range, as the settings give it, has room for two
+  thresholds on top of the baseline. That a wide pulse which fits there is heard is only tested.
 
 **Masks**
 - By the log alone, a channel is masked for the whole of each period in which it has more than
@@ -145,8 +151,10 @@ crew.tests checks what the crew needs through the public calls, with no plain ve
 - Flashes that are planted among noise and faults each give one event, of just the healthy channels
   that saw them, and the faulty channels are named.
 - Heights are in proportion to their pulses, and noise that spans less than a threshold makes no
-  hit and costs no live time.
-- A channel reads the same beside any neighbors, and at any offset or polarity.
+  hit. It costs no live time where there's room for a pulse.
+- A channel that's taken to near the end of its range hears the largest pulse that its digitizer can
+  give, wherever it's reported as live. That's tried with a `shaping_shift` of up to 2.
+- A channel reads the same beside any neighbors, and at either polarity or any offset of its range.
 - Two ways of cutting a stream give the very same log and events. The proofs give the rules above
   for each way, but only compare the two in their hits and their live and dead samples.
 
