@@ -4,8 +4,19 @@
 SPEC.md is a brief, so these were decided here.
 
 - **From when is a noisy channel masked?** From the start of the review period in which it was
-  noisy, so that the burst that gets it masked can't form events either. The price is that hits and
-  events come out a period late.
+  noisy, so that none of that period's hits can form events. The price is that hits and events come
+  out a period late. Each period is judged alone, so up to `most_hits` of a burst that begins late
+  in one can still form events, and a burst that's split evenly between two can have twice that many
+  and never be masked. A sliding count would catch both, and hold findings back for longer.
+- **Is a channel that's triggered all the time noisy?** Only by its count of hits, and it has one in
+  every `longest_hit + settling` samples. That's 325 in a period by default, which is over the limit
+  of 200. With `settling` or `longest_hit` at 4,096 it's under, so the channel is called healthy,
+  with next to no live time, and helps form events. Judging its share of dead time would catch it.
+- **Should the end of a dip be a hit?** It can be, since the baseline follows the signal down, and
+  the way back up then looks like a pulse. If four channels at 1,000 read 0 for eight samples, they
+  make an event, of hits that are cut short. An undershoot after a large pulse, or a low first
+  frame, can do the same. Holding the baseline while a channel is deaf would stop most of that, but
+  it changes how the baseline follows the signal outside hits, and needs a limit for a real step.
 - **What if real light makes every channel look noisy?** A long burst that passes the limit on hits
   masks the channels like any other noise. Their hits are still returned, marked as masked, so the
   crew can look at them afterward.
@@ -18,7 +29,8 @@ SPEC.md is a brief, so these were decided here.
   its hit is cut short, does raise the baseline, and small pulses are missed or read low until that
   wears off. With a slow shaper, so can the samples before a pulse triggers. Rule 8 is kept by
   counting that time as dead. Hearing those pulses would take a change to how the baseline follows
-  the signal outside hits.
+  the signal outside hits. A slow shaper is late to show it, so a channel can stay live for a while
+  as it goes deaf: 14 samples were seen at a `shaping_shift` of 6, and 163 at 8.
 - **How near to the end of its digitizer's range is a channel deaf?** Within two thresholds, since a
   live channel may need that much. So one whose threshold is over half of its room is always dead,
   though it can still have hits. A limit of one threshold would count some deaf time as live.

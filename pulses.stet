@@ -144,8 +144,8 @@ pub fn Detector.finish(edit self) -> Findings fails Problem {
   @release(@samples())
 }
 
-// Judges the periods up to `until`. Only then do their hits go on to form events, so that the burst
-// that gets a channel masked is kept out of them too.
+// Judges the periods up to `until`. Only then do their hits go on to form events, so that a mask
+// covers all of the period that caused it.
 fn Detector.release(edit self, until: Size) -> Findings {
   proved require @can_release(until)
   claim logs_changes(old @monitor, @monitor, result)

@@ -44,7 +44,8 @@ pub data Settings {
   review_period: Period = 1_000_000,
 
   // A channel with more hits than this in a period is noisy, and is masked from that period's
-  // start. It's unmasked from the start of a whole period with at most half as many.
+  // start. It's unmasked from the start of a whole period with at most half as many. Keep it below
+  // `review_period / (longest_hit + settling)`, or a channel that never stops triggering will pass.
   most_hits: Size = 200,
 
   // A channel that has had no hit for this long is silent.
