@@ -49,8 +49,8 @@ Times are in samples from the start of the run, and heights are in the digitizer
 A hit has a time, a channel, a height and a length, and says if it had an overlap, was cut short or
 was masked (hits.stet). Findings come out one `review_period` at a time, a million samples by
 default, so most pushes return nothing. Shorten the period, and `most_hits` with it, to get them
-sooner. If a digitizer's samples don't span 0 to 65,535, set `lowest_sample` and `highest_sample`, or
-a channel that's held at the end of its range will count as live.
+sooner. If a digitizer's samples don't span 0 to 65,535, set `lowest_sample` and `highest_sample`,
+or a channel that's held at the end of its range will count as live.
 
 ## How it works
 1. **Filter.** Each channel tracks its baseline between pulses, subtracts it, and shapes what's left
