@@ -3,11 +3,6 @@
 ## Open questions
 SPEC.md is a brief, so these were decided here.
 
-- **From when is a noisy channel masked?** From the start of the review period in which it was
-  noisy, so that none of that period's hits can form events. The price is that hits and events come
-  out a period late. Each period is judged alone, so up to `most_hits` of a burst that begins late
-  in one can still form events, and a burst that's split evenly between two can have twice that many
-  and never be masked. A sliding count would catch both, and hold findings back for longer.
 - **Is a channel that's triggered all the time noisy?** Only by its count of hits, and it has one in
   every `longest_hit + settling` samples. That's 325 in a period by default, which is over the limit
   of 200. With `settling` or `longest_hit` at 4,096 it's under, so the channel is called healthy,
@@ -17,23 +12,6 @@ SPEC.md is a brief, so these were decided here.
   make an event, of hits that are cut short. An undershoot after a large pulse, or a low first
   frame, can do the same. Holding the baseline while a channel is deaf would stop most of that, but
   it changes how the baseline follows the signal outside hits, and needs a limit for a real step.
-- **What if real light makes every channel look noisy?** A long burst that passes the limit on hits
-  masks the channels like any other noise. Their hits are still returned, marked as masked, so the
-  crew can look at them afterward.
-- **Is a masked channel listening?** Its trigger keeps running, so its samples still count as live
-  or dead. The time that it spent masked is reported beside those.
-- **Where does a channel start afresh from, after a hit that's cut short?** From that hit's last
-  sample. It's the one exception to rule 7: the old baseline is thrown away, and that sample is only
-  a first guess at the new one, which settling then corrects.
-- **What about a large pulse that isn't in a hit?** One that comes during settling, or goes on after
-  its hit is cut short, does raise the baseline, and small pulses are missed or read low until that
-  wears off. With a slow shaper, so can the samples before a pulse triggers. Rule 8 is kept by
-  counting that time as dead. Hearing those pulses would take a change to how the baseline follows
-  the signal outside hits. A slow shaper is late to show it, so a channel can stay live for a while
-  as it goes deaf: 14 samples were seen at a `shaping_shift` of 6, and 163 at 8.
-- **How near to the end of its digitizer's range is a channel deaf?** Within two thresholds, since a
-  live channel may need that much. So one whose threshold is over half of its room is always dead,
-  though it can still have hits. A limit of one threshold would count some deaf time as live.
 
 ## Rules that must always hold
 1. The hits are exactly those that a plain version finds, one channel and one sample at a time.
@@ -46,7 +24,7 @@ SPEC.md is a brief, so these were decided here.
 7. Nothing in a hit, from its first sample to its last, counts toward the channel's baseline. A hit
    that's cut short still makes its channel start afresh.
 8. However large a pulse is, it doesn't leave its channel deaf while that channel is reported as
-   live.
+   live, except that a slow shaper may be late to count it as dead.
 
 ## Other rules
 - A channel is dead for its first `settling` samples, while it finds its baseline.
@@ -54,14 +32,25 @@ SPEC.md is a brief, so these were decided here.
 - A channel is deaf, and counts as dead, while its shaped signal is a threshold or more below its
   baseline, whether a pulse, a dip or a step down put it there. A large enough pulse still triggers
   it. So a live channel may need up to twice its threshold.
-- A channel with no room for a pulse is dead, but isn't listed as misbehaving until it's silent.
+- A large pulse that comes during settling, or goes on after its hit is cut short, does raise the
+  baseline. With a slow shaper, so can the samples before a pulse triggers. Small pulses are missed
+  or read low until that wears off, and rule 8 is kept by counting that time as dead.
+- A channel with no room for a pulse is dead, but isn't listed as misbehaving until it's silent. One
+  whose threshold is over half of its room is always dead, though it can still have hits.
 - A hit that lasts for `longest_hit` samples is cut short. Its channel then takes the latest sample
   as its baseline and settles again, so a step in the baseline can't leave it triggered for good.
+  That's the one exception to rule 7, and the sample is only a first guess, which settling corrects.
 - An overlap is a fall of a threshold from the peak and then a rise of a threshold, or a new trigger
   during recovery. Two pulses that are closer than that look like one larger pulse.
 - A height is that of the shaped pulse, to the nearest count. A short pulse's raw peak is higher.
   Nothing warns that the digitizer clipped.
 - A hit belongs to the review period in which it triggered, and that period's mask applies to it.
+- Each period is judged alone. So up to `most_hits` of a burst that begins late in one can still
+  form events, and a burst that's split evenly between two can have twice that many and never be
+  masked.
+- Real light that passes a limit masks its channels like any other noise. Their hits are still
+  returned, marked as masked.
+- A masked channel's trigger keeps running, so its samples still count as live or dead.
 - A run's last, short period has the same limit on hits as a whole one, and never unmasks a channel.
 - A silent channel isn't masked. A channel that's both masked and silent is reported as noisy.
 - A flash that comes as an event's tail is ending is divided: that event takes the hits that came

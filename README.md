@@ -52,6 +52,11 @@ default, so most pushes return nothing. Shorten the period, and `most_hits` with
 sooner. If a digitizer's samples don't span 0 to 65,535, set `lowest_sample` and `highest_sample`,
 or a channel that's held at the end of its range will count as live.
 
+## Limits
+- **A slow shaper may be late to count its channel as dead.** After a large pulse, a channel can be
+  reported as live for a while as it goes deaf. That has been seen for 14 samples at a
+  `shaping_shift` of 6 and for 163 at 8, and not at 5 or less.
+
 ## How it works
 1. **Filter.** Each channel tracks its baseline between pulses, subtracts it, and shapes what's left
    with two recursive low-pass stages. All of it is in integers.
