@@ -115,8 +115,8 @@ test "a refused call changes nothing" {
 }
 
 // A flat signal, except that each `(level, time)` sets the eight samples from `time` to `level`.
-fn flat_with(pulses: [(u16, Int)], flat: u16 = 1000) -> List<u16> {
-  var stream = List.filled(4500, flat)
+fn flat_with(pulses: [(u16, Int)], flat: u16 = 1000, frames: Size = 4500) -> List<u16> {
+  var stream = List.filled(frames, flat)
   for (level, time) in pulses { stream[time..][..8].fill(level) }
   stream
 }
@@ -273,4 +273,61 @@ test "a channel isn't live while a pulse holds its digitizer at or near the end 
 
   expect hear(stream, settings).hits.map(hit => hit.time) == [3000, 13_502]
   expect hear(stream[..10_000], settings).live == 3000 - settings.settling
+}
+
+// Plays the same stream on four channels with thresholds of 20, in blocks that begin at `starts`.
+fn play_four(stream: [u16], settings: Settings, starts: [Int] = [0]) -> (Detector, Findings) {
+  thresholds = List.filled(4, Threshold(20))
+  run = Run { thresholds, settings, streams: List.filled(4, copy stream) }
+  var detector = Detector(thresholds, settings), found = Findings {}
+  for index, start in starts {
+    found.add(detector.push(run.block(start, starts.get(index + 1) else stream.size)))
+  }
+
+  found.add(detector.finish())
+  (detector, found)
+}
+
+test "a dip on four channels is no event, and the flash after it is one, in either polarity" {
+  (polarity, flat, dip, flash) =
+    each((Polarity.positive, 1000, 0, 1100), (Polarity.negative, 60_000, 61_000, 59_900))
+  stream = flat_with([(u16(dip), 3000), (u16(flash), 3200)], u16(flat), 8000)
+  (detector, found) = play_four(stream, Settings { polarity }, [0, 3000, 3004, 3020])
+
+  expect found.events.map(event => event.time) == [3202]
+  expect found.hits == List.filled_by(4, channel => Hit { ..faint, channel })
+  expect found.events[0].hits == found.hits
+  expect detector.channels().all(report => (report.live, report.dead) == (5890, 2110))
+}
+
+test "the undershoot after a large pulse gives no second hit" {
+  var stream = flat_with([(17_000, 3000)], frames: 8000)
+  for n in 0..1024 { stream[3008 + n] = u16(744 + n / 4) }
+
+  hit = Hit { time: 3000, channel: 0, height: 11_195, length: 45 }
+  expect hear(stream) == plain.Trace { hits: [hit], live: 4992, dead: 3008 }
+}
+
+test "a dip that nearly uses up the allowance makes no hit" {
+  var stream = flat_with([(1100, 6500)], frames: 8000)
+  stream[3000..4000].fill(0)
+  expect hear(stream) == plain.Trace { hits: [Hit { ..faint, time: 6502 }], live: 4898, dead: 3102 }
+}
+
+test "a dip that outlasts the allowance still ends in a hit" {
+  var stream = flat_with([], frames: 8000)
+  stream[3000..4100].fill(0)
+  expect hear(stream).hits
+    == [Hit { time: 4109, channel: 0, height: 248, length: 1024, is_cut_short: true }]
+}
+
+test "a step down is taken up, though there are pulses on it" {
+  var stream = flat_with([], frames: 8000)
+  stream[3000..].fill(940)
+  for time in 3200..8000 by 200 { stream[time..][..8].fill(1140) }
+
+  plain.Trace { hits, live, dead } = hear(stream)
+  expect hits.size == 24 and not hits.any(hit => hit.is_cut_short)
+  expect [hits[0], hits[23]].map(hit => (hit.time, hit.height)) == [(3204, 80), (7801, 139)]
+  expect (live, dead) == (3753, 4247)
 }
