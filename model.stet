@@ -309,3 +309,35 @@ pub proof fn a_live_channel_has_room(
 
   run_keeps_its_limits(samples, thresholds, index, settings)
 }
+
+// A steady signal at `rest` has one dip, from `start` up to `end`. That comes after settling, lasts
+// no longer than a hit may, and is deep enough for the shaper to show a threshold of it at once.
+spec fn is_brief_dip(
+  levels: [Int],
+  rest: Int,
+  start: Int,
+  end: Int,
+  threshold: Threshold,
+  settings: Settings,
+) -> Bool {
+  gain = 1 << settings.shaping_shift
+  settings.settling <= start <= end <= start + settings.longest_hit and every time, level in levels {
+    if start <= time < end { rest - level >= threshold * count * gain * gain } else { level == rest }
+  }
+}
+
+// No light came, so there's no hit, in the dip or at any time after it. Nor has the baseline moved.
+pub proof fn a_brief_dip_makes_no_hit(
+  levels: [Int],
+  rest: Int,
+  start: Int,
+  end: Int,
+  threshold: Threshold,
+  settings: Settings,
+) {
+  require not levels.is_empty(), is_brief_dip(levels, rest, start, end, threshold, settings)
+
+  spec channel = Channel.new(threshold, settings).hear(levels, settings)
+  claim channel.hits.is_empty() and channel.open_hits().is_empty()
+  claim channel.trigger.filters.baseline == rest
+}
