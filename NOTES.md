@@ -7,11 +7,6 @@ SPEC.md is a brief, so these were decided here.
   every `longest_hit + settling` samples. That's 325 in a period by default, which is over the limit
   of 200. With `settling` or `longest_hit` at 4,096 it's under, so the channel is called healthy,
   with next to no live time, and helps form events. Judging its share of dead time would catch it.
-- **Should the end of a dip be a hit?** It can be, since the baseline follows the signal down, and
-  the way back up then looks like a pulse. If four channels at 1,000 read 0 for eight samples, they
-  make an event, of hits that are cut short. An undershoot after a large pulse, or a low first
-  frame, can do the same. Holding the baseline while a channel is deaf would stop most of that, but
-  it changes how the baseline follows the signal outside hits, and needs a limit for a real step.
 
 ## Rules that must always hold
 1. The hits are exactly those that a plain version finds, one channel and one sample at a time.
@@ -25,13 +20,20 @@ SPEC.md is a brief, so these were decided here.
    that's cut short still makes its channel start afresh.
 8. However large a pulse is, it doesn't leave its channel deaf while that channel is reported as
    live, except that a slow shaper may be late to count it as dead.
+9. No low sample that the allowance covers counts toward the baseline, and a lasting step down is
+   still taken up.
 
 ## Other rules
 - A channel is dead for its first `settling` samples, while it finds its baseline.
 - The sample that triggers a channel counts as dead, as does the rest of the hit.
-- A channel is deaf, and counts as dead, while its shaped signal is a threshold or more below its
-  baseline, whether a pulse, a dip or a step down put it there. A large enough pulse still triggers
-  it. So a live channel may need up to twice its threshold.
+- A sample is low if its channel is armed and its shaped signal is a threshold or more below the
+  baseline, whether a pulse, a dip or a step down put it there. It counts as dead. So a live channel
+  may need up to twice its threshold.
+- A channel's allowance of `longest_hit` low samples is full whenever settling ends. Each low sample
+  uses up one, while any is left. Each other sample on which the channel stays armed gives one back,
+  up to the full allowance, even if it has no room for a pulse. A hit neither uses nor gives any.
+- A large enough pulse still triggers during a dip. It's measured from the baseline that was held,
+  so it reads lower.
 - A large pulse that comes during settling, or goes on after its hit is cut short, does raise the
   baseline. With a slow shaper, so can the samples before a pulse triggers. Small pulses are missed
   or read low until that wears off, and rule 8 is kept by counting that time as dead.

@@ -53,6 +53,10 @@ sooner. If a digitizer's samples don't span 0 to 65,535, set `lowest_sample` and
 or a channel that's held at the end of its range will count as live.
 
 ## Limits
+- **Some dips can still end in a hit.** A dip, such as pickup or an undershoot, is ignored for up to
+  `longest_hit` low samples. One that outlasts that allowance, comes during settling, or sinks too
+  slowly to be low takes the baseline down with it, and its end can then look like a pulse. The
+  allowance comes back a sample at a time, so dips that are close together share it.
 - **A slow shaper may be late to count its channel as dead.** After a large pulse, a channel can be
   reported as live for a while as it goes deaf. That has been seen for 14 samples at a
   `shaping_shift` of 6 and for 163 at 8, and not at 5 or less.
@@ -64,8 +68,10 @@ or a channel that's held at the end of its range will count as live.
    *recovering* once that falls below half the threshold, and armed again `recovery` samples later.
    A second pulse in that time is part of the same hit, which gets an overlap warning.
    A channel is *live* while it's armed and its shaped signal is within a threshold of the baseline.
-   Further below than that it would miss pulses, so it counts as dead. It does too while its
-   baseline is less than two thresholds from where the digitizer clips.
+   Further below than that the sample is *low*. It would miss pulses, so it counts as dead. It does
+   too while its baseline is less than two thresholds from where the digitizer clips.
+   The baseline is held during a hit, and for an allowance of `longest_hit` low samples, so that the
+   end of a dip isn't a hit. After that it follows the signal, to take up a real step down.
 3. **Review.** A channel with more than `most_hits` hits in a period is masked for that whole
    period, and until it calms down. One with no hit for `silent_after` samples is silent.
 4. **Events.** Unmasked hits on `coincidence` different channels within a `window` make an event,

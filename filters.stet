@@ -150,7 +150,7 @@ pub inline fn Filters.shape(edit self, levels: Row, settings: Settings) {
   }
 }
 
-// Takes all of the filters through one sample that's in no hit.
+// Takes all of the filters through one sample that the baseline follows.
 pub inline fn Filters.step(edit self, levels: Row, settings: Settings) {
   proved require @fit(settings.polarity), are_levels(levels, settings.polarity)
   claim @fit(settings.polarity)

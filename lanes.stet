@@ -39,6 +39,9 @@ type Lanes {
   bar: Row,
   since_high: Row = [0; width],
 
+  // How much is used up of the allowance of low samples, for which the baseline is held.
+  spent: Row = [0; width],
+
   // These describe the current hit. Rising to `rebound` means that a second pulse has come.
   peak: Row = [no_peak; width],
   rebound: Row = [no_rebound; width],
@@ -248,12 +251,13 @@ pub inline fn Group.stop_coasting(edit self, block: Frames, end: Size, settings:
     proof coasting.coast_was_quiet(
       @coast, @lanes.filters, @threshold, block, @weights, end, settings,
     )
+    @lanes.give_back(end - @coast.start, settings)
     @coast.end(edit @lanes.filters, block, end, @weights, settings)
     proof filters_are_enough(old self, self, block, old @coast.start, end, settings)
   }
 }
 
-// If every lane stays live, only the filters have to run. Otherwise this changes nothing, and
+// If every lane stays live, the trigger doesn't have to run. Otherwise this changes nothing, and
 // returns false.
 inline fn Group.filter_if_quiet(edit self, tile: Frames, settings: Settings) -> Bool {
   proved require @is_all_armed, @is_sound(tile.time, settings)
@@ -297,8 +301,15 @@ inline fn Group.filter_if_quiet(edit self, tile: Frames, settings: Settings) -> 
   if masks.bitmask_x16(k => farthest[k] >= @threshold[k]) != 0 { return false }
   if not @has_room(highest_baseline) { return false }
   @lanes.filters = filtered.row_by_row()
+  @lanes.give_back(tile.count, settings)
   proof filters_are_enough(old self, self, tile, 0, tile.count, settings)
   true
+}
+
+// Each frame in which a lane was live gives back one of its allowance.
+inline fn Lanes.give_back(edit self, frames: Size, settings: Settings) {
+  given = i32(min(frames, settings.longest_hit))
+  for k in 0..width { @spent[k] = max(@spent[k] -% given, 0) }
 }
 
 // Runs the filters and the trigger. The limit on frames keeps `dead` within its lanes.
@@ -339,6 +350,7 @@ simd fn Group.trigger(edit self, tile: Frames, settings: Settings, edit hits: Li
       length: lanes.length,
       bar: lanes.bar,
       since_high: lanes.since_high,
+      spent: lanes.spent,
       peak: lanes.peak,
       rebound: lanes.rebound,
       has_overlap: lanes.has_overlap,
@@ -402,14 +414,23 @@ inline fn Lanes.step(
     is_high = (@length[k] >= 0) & (shaped >= @bar[k])
     @bar[k] = if is_high { threshold >> 1 } else { threshold }
 
-    // The sample that triggers is already part of the hit.
+    // The allowance covers a low sample while any is left, and a quiet sample gives one back.
+    is_counting = is_high | (@length[k] != 0)
+    is_quiet = (not is_counting) & (shaped > 0 -% threshold)
+    is_covered = (@length[k] == 0) & (@spent[k] < settings.longest_hit) & (shaped <= 0 -% threshold)
+    refilled = if is_quiet { max(@spent[k] -% 1, 0) } else { @spent[k] }
+    @spent[k] = if is_covered { @spent[k] +% 1 } else { refilled }
+
+    // The sample that triggers is already part of the hit. The next sample waits for this baseline,
+    // and making these three choices as one would take a tenth longer.
     followed = if was_in_hit {
       baseline
     } else {
       follow(baseline, levels[k], settings.baseline_shift)
     }
 
-    @filters.baseline[k] = if is_high { baseline } else { followed }
+    held = if is_covered { baseline } else { followed }
+    @filters.baseline[k] = if is_high { baseline } else { held }
 
     // Only a hit has a peak, so only a hit can fall from it.
     @peak[k] = if is_high { max(@peak[k], shaped) } else { @peak[k] }
@@ -425,11 +446,9 @@ inline fn Lanes.step(
       @since_high[k]
     }
 
-    // An armed lane is deaf, and so dead, while its signal is a threshold below its baseline, or
-    // there's no room for a pulse.
-    is_deaf = (rebound <= 0) | lacks_room(baseline, @top[k], threshold)
-    is_counting = is_high | (@length[k] != 0)
-    dead[k] = if is_counting | is_deaf { dead[k] +% 1 } else { dead[k] }
+    // An armed lane is deaf, and so dead, while its signal is low or there's no room for a pulse.
+    is_live = is_quiet & (not lacks_room(baseline, @top[k], threshold))
+    dead[k] = if is_live { dead[k] } else { dead[k] +% 1 }
     @length[k] = if is_counting { @length[k] +% 1 } else { @length[k] }
   }
 
@@ -489,6 +508,7 @@ inline fn Group.leave_hit(edit self, lane: Lane16) {
 // frame.
 inline fn Group.settle(edit self, lane: Lane16, last: Frames, settings: Settings) {
   @lanes.length[lane] = -settings.settling
+  @lanes.spent[lane] = 0
   @lanes.filters.baseline[lane] = @first_levels(last, settings)[lane]
   @lanes.filters.smoothed[lane] = 0
   @lanes.filters.shaped[lane] = 0

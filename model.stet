@@ -42,7 +42,7 @@ pub spec fn Filters.shape(self, level: Int, settings: Settings) -> Filters {
   Filters { ..self, smoothed, shaped: follow(@shaped, smoothed, settings.shaping_shift) }
 }
 
-// Takes all of the filters through a sample that's in no hit.
+// Takes all of the filters through a sample that the baseline follows.
 pub spec fn Filters.step(self, level: Int, settings: Settings) -> Filters {
   Filters { ..@shape(level, settings), baseline: follow(@baseline, level, settings.baseline_shift) }
 }
@@ -107,7 +107,8 @@ spec fn State.next(self, shaped: Int, threshold: Int, settings: Settings) -> Sta
   }
 }
 
-pub spec data Trigger { threshold: Int, top: Int, filters: Filters, state: State }
+// `allowance` is how many more low samples the baseline will be held for.
+pub spec data Trigger { threshold: Int, top: Int, filters: Filters, state: State, allowance: Int }
 
 // The highest baseline that leaves the digitizer room for a pulse.
 pub spec fn Trigger.ceiling(self) -> Int { @top - 2 * @threshold }
@@ -119,12 +120,27 @@ pub spec fn Trigger.listens(self, level: Int, settings: Settings) -> Bool {
     and -@threshold < @filters.shape(level, settings).shaped < @threshold
 }
 
-// Takes the filters and the state through a sample. The baseline only follows one that's in no hit.
+pub spec fn Trigger.is_low(self, level: Int, settings: Settings) -> Bool {
+  @state is :armed and @filters.shape(level, settings).shaped <= -@threshold
+}
+
+// Takes the filters and the state through a sample. The baseline follows it unless it's in a hit,
+// or is low and the allowance covers it.
 pub spec fn Trigger.sense(self, level: Int, settings: Settings) -> Trigger {
   shaped = @filters.shape(level, settings)
   state = @state.next(shaped.shaped, @threshold, settings)
-  filters = if state.pulse() is none { @filters.step(level, settings) } else { shaped }
-  Trigger { ..self, filters, state }
+  is_low = @is_low(level, settings)
+  is_held = state.pulse() is not none or (is_low and @allowance > 0)
+  allowance = if is_low {
+    max(@allowance - 1, 0)
+  } else if @state is :armed and state is :armed {
+    min(@allowance + 1, settings.longest_hit)
+  } else {
+    @allowance
+  }
+
+  filters = if is_held { shaped } else { @filters.step(level, settings) }
+  Trigger { ..self, filters, state, allowance }
 }
 
 // What the trigger says about a hit.
@@ -173,7 +189,8 @@ pub spec fn Channel.end_hit(self, level: Int, settings: Settings) -> Channel {
     Channel { ..self, trigger, hits: @hits + [pulse.found(@time, false)] }
   } else if pulse.length == settings.longest_hit {
     filters = Filters { baseline: level, smoothed: 0, shaped: 0 }
-    trigger = Trigger { ..@trigger, filters, state: :settling(settings.settling) }
+    state = State.settling(settings.settling)
+    trigger = Trigger { ..@trigger, filters, state, allowance: settings.longest_hit }
     Channel { ..self, trigger, hits: @hits + [pulse.found(@time, true)] }
   } else {
     self
@@ -205,6 +222,7 @@ pub spec fn Channel.new(threshold: Int, settings: Settings) -> Channel {
     top,
     filters,
     state: :settling(settings.settling),
+    allowance: settings.longest_hit,
   }
 
   Channel { trigger, time: 0, live: 0, dead: 0, hits: [] }
@@ -321,9 +339,14 @@ spec fn is_brief_dip(
   settings: Settings,
 ) -> Bool {
   gain = 1 << settings.shaping_shift
-  settings.settling <= start <= end <= start + settings.longest_hit and every time, level in levels {
-    if start <= time < end { rest - level >= threshold * count * gain * gain } else { level == rest }
-  }
+  settings.settling <= start <= end <= start + settings.longest_hit
+    and every time, level in levels {
+      if start <= time < end {
+        rest - level >= threshold * count * gain * gain
+      } else {
+        level == rest
+      }
+    }
 }
 
 // No light came, so there's no hit, in the dip or at any time after it. Nor has the baseline moved.

@@ -41,7 +41,7 @@ pub fn trace_channel(samples: [u16], channel: Size, counts: u16, settings: Setti
     }
 
   var found = Trace {}, state = State.settling(settings.settling)
-  var baseline = 0, smoothed = 0, shaped = 0, pulse = Pulse { time: 0, peak: 0 }
+  var baseline = 0, smoothed = 0, shaped = 0, allowance = 0, pulse = Pulse { time: 0, peak: 0 }
   for time, sample in samples {
     level = count * if settings.polarity == :negative { 65_535 - Int(sample) } else { Int(sample) }
     if time == 0 { baseline = level }
@@ -49,15 +49,23 @@ pub fn trace_channel(samples: [u16], channel: Size, counts: u16, settings: Setti
     shaped = follow(shaped, smoothed, settings.shaping_shift)
     has_room = baseline + 2 * threshold <= top
     is_in_hit = state is :triggered | :recovering(_) or (state is :armed and shaped >= threshold)
-    if not is_in_hit { baseline = follow(baseline, level, settings.baseline_shift) }
+    is_low = state is :armed and shaped <= -threshold
+    if is_low and allowance > 0 {
+      allowance -= 1
+    } else if not is_in_hit {
+      baseline = follow(baseline, level, settings.baseline_shift)
+    }
 
     is_live = state is :armed and has_room and -threshold < shaped < threshold
     if is_live { found.live += 1 } else { found.dead += 1 }
     match state {
-      :settling(left) => state = if left == 1 { :armed } else { :settling(left - 1) }
+      :settling(1) => (state, allowance) = (:armed, settings.longest_hit)
+      :settling(left) => state = :settling(left - 1)
       :armed => if shaped >= threshold {
         pulse = Pulse { time, peak: shaped }
         state = :triggered
+      } else if not is_low and allowance < settings.longest_hit {
+        allowance += 1
       }
       :triggered => {
         pulse.observe(shaped, threshold)
@@ -190,4 +198,23 @@ test "after a step in the baseline, a channel hears pulses again" {
     Hit { time: 2, channel: 0, height: 500, length: 8, is_cut_short: true },
     Hit { time: 14, channel: 0, height: 30, length: 4 },
   ]
+}
+
+// The baseline takes each sample that it follows whole, so the first that isn't covered shows.
+const eager = Settings { ..bare, baseline_shift: 0, recovery: 1, longest_hit: 4 }
+
+fn hit_times(samples: [u16]) -> List<Size> { hits_in(samples, eager).map(hit => hit.time) }
+
+test "the baseline is held for `longest_hit` low samples, and each other one gives one back" {
+  expect hit_times([50, 40, 40, 40, 40, 50]) == []
+  expect hit_times([50, 40, 40, 40, 40, 40, 50]) == [6]
+  expect hit_times([50, 40, 40, 40, 50, 40, 40, 50]) == []
+  expect hit_times([50, 40, 40, 40, 50, 40, 40, 40, 50]) == [8]
+  expect hit_times([50, 50, 50, 40, 40, 40, 40, 40, 50]) == [8]
+}
+
+test "a hit neither uses the allowance nor gives any back, but settling fills it" {
+  expect hit_times([50, 40, 40, 70, 40, 40, 40, 40, 50]) == [3]
+  expect hit_times([50, 40, 40, 70, 50, 50, 40, 40, 40, 50]) == [3, 9]
+  expect hit_times([50, 40, 40, 70, 70, 70, 70, 70, 60, 60, 60, 60, 70]) == [3]
 }

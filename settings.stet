@@ -34,7 +34,8 @@ pub data Settings {
   // How long a channel waits after a pulse has fallen, before it's armed again.
   recovery: Span = 16,
 
-  // How long a hit may last before it's cut short, and its channel looks for a new baseline.
+  // How long a hit may last before it's cut short, and its channel looks for a new baseline. It's
+  // also how long the baseline is held through a dip, before it follows that as a step down.
   longest_hit: Span = 1024,
 
   // How long a channel looks for its baseline, both then and at the start of a run.

@@ -64,6 +64,20 @@ test "a baseline can run out of room, and get it back, at any sample of a tile" 
   expect_plain_answers(run, run.block(0, 256).chunks(2 * block_frames).map(block => copy block))
 }
 
+// The first dip uses up the allowance, and the second ends in a hit just if it's longer than the
+// rest between them. That's coasted through in the long block, and only filtered in the others.
+test "a quiet stretch gives back just its own length of the allowance" {
+  settings = Settings { baseline_shift: 0, shaping_shift: 0, longest_hit: 500, settling: 1 }
+  (rest, extra, block_frames) = (each(40, 100, 400, 499), each(0, 1), each(7, 16, 2000))
+  var stream = List.filled(1700, u16(1000))
+  stream[10..][..500].fill(900)
+  stream[510 + rest..][..rest + extra].fill(900)
+  expect plain.trace_channel(stream, 0, 20, settings).hits.size == extra
+
+  run = Run { thresholds: [20], settings, streams: [stream] }
+  expect_plain_answers(run, stream.chunks(block_frames).map(block => copy block))
+}
+
 test "overlapping pulses can straddle two blocks at any sample" {
   pulses: List<u16> = [190, 260, 220, 150, 120, 110, 200, 240, 170, 130, 110]
   stream = List.filled(28, u16(100)) + pulses + List.filled(21, u16(100))

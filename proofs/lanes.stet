@@ -7,6 +7,7 @@ spec data Lane {
   length: Int,
   bar: Int,
   since_high: Int,
+  spent: Int,
   peak: Int,
   rebound: Int,
   has_overlap: Int,
@@ -21,6 +22,7 @@ spec fn Lanes.lane(self, k: Int) -> Lane {
     length: @length[k],
     bar: @bar[k],
     since_high: @since_high[k],
+    spent: @spent[k],
     peak: @peak[k],
     rebound: @rebound[k],
     has_overlap: @has_overlap[k],
@@ -46,7 +48,8 @@ spec fn Lane.plain(self, threshold: Int, settings: Settings) -> model.Trigger {
     :recovering(pulse, settings.recovery + 1 - @since_high)
   }
 
-  model.Trigger { threshold, top: @top, filters: @filters, state }
+  allowance = settings.longest_hit - @spent
+  model.Trigger { threshold, top: @top, filters: @filters, state, allowance }
 }
 
 spec fn Lane.is_sound(self, threshold: Int, settings: Settings) -> Bool {
@@ -55,6 +58,7 @@ spec fn Lane.is_sound(self, threshold: Int, settings: Settings) -> Bool {
     and filters.is_level(@top, settings.polarity)
     and 0 < threshold <= full_scale
     and -settings.settling <= @length <= settings.longest_hit
+    and 0 <= @spent <= settings.longest_hit
     and @bar == (if @length > 0 and @since_high == 0 { threshold / 2 } else { threshold })
     and if @length > 0 {
       0 <= @since_high < @length and @since_high <= settings.recovery + 1 and threshold <= @peak
