@@ -363,4 +363,6 @@ pub proof fn a_brief_dip_makes_no_hit(
   spec channel = Channel.new(threshold, settings).hear(levels, settings)
   claim channel.hits.is_empty() and channel.open_hits().is_empty()
   claim channel.trigger.filters.baseline == rest
+
+  dip_is_covered(levels, rest, start, end, threshold, settings)
 }

@@ -227,8 +227,8 @@ pub proof fn tile_advances(
   }
 }
 
-// With every lane armed, within its threshold and with room, the filters are all that the plain
-// version changes.
+// With every lane armed, within its threshold and with room, the filters and the allowance are all
+// that the plain version changes.
 proof fn filters_are_enough(
   from: Group,
   group: Group,
@@ -240,8 +240,12 @@ proof fn filters_are_enough(
   require start <= end, from.is_all_armed, from.is_sound(frames.time + start, settings)
   require group == Group {
     ..from,
-    lanes: Lanes { ..from.lanes, filters: group.lanes.filters },
+    lanes: Lanes { ..from.lanes, filters: group.lanes.filters, spent: group.lanes.spent },
     coast: group.coast,
+  }
+
+  require every k in 0..width {
+    group.lanes.spent[k] == max(from.lanes.spent[k] - (end - start), 0)
   }
 
   require group.lanes.filters.fit(settings.polarity)
@@ -258,7 +262,7 @@ proof fn filters_are_enough(
           .after(frames.levels(from.weights, k, start, end), settings)
     }
   } by {
-    model.quiet_changes_only_filters(
+    model.quiet_needs_no_trigger(
       from.channel(k, frames.time + start, hits, settings),
       frames.levels(from.weights, k, start, end),
       settings,

@@ -22,22 +22,27 @@ pub proof fn channel_joins(channel: Channel, first: [Int], second: [Int], settin
 }
 
 // An armed channel that keeps its room, and whose signal stays within its threshold, is live. Only
-// its filters change.
-pub proof fn quiet_changes_only_filters(channel: Channel, levels: [Int], settings: Settings) {
+// its filters change, and its allowance comes back.
+pub proof fn quiet_needs_no_trigger(channel: Channel, levels: [Int], settings: Settings) {
   spec trigger = channel.trigger
 
   require trigger.state is :armed, trigger.filters.stay_within(trigger.threshold, levels, settings)
   require trigger.filters.stay_below(trigger.ceiling(), levels, settings)
+  require trigger.allowance <= settings.longest_hit
 
   claim channel.after(levels, settings) == Channel {
     ..channel,
-    trigger: Trigger { ..trigger, filters: trigger.filters.after(levels, settings) },
+    trigger: Trigger {
+      ..trigger,
+      filters: trigger.filters.after(levels, settings),
+      allowance: min(trigger.allowance + levels.size, settings.longest_hit),
+    },
     time: channel.time + levels.size,
     live: channel.live + levels.size,
   }
 
   if levels.size > 0 {
-    quiet_changes_only_filters(channel, levels[..levels.size - 1], settings)
+    quiet_needs_no_trigger(channel, levels[..levels.size - 1], settings)
   }
 }
 
@@ -220,6 +225,47 @@ pub proof fn pulse_raises_the_signal(
 
   claim filters.shape(level + pulse, settings).shaped
     >= filters.shape(level, settings).shaped + rise
+}
+
+// A filter that isn't above 0 takes at least its share of a fall in one step.
+proof fn follow_falls(value: Int, target: Int, fall: Int, shift: Shift) {
+  require value <= 0, target <= -fall * (1 << shift)
+  claim follow(value, target, shift) <= -fall
+}
+
+// Each sample of the dip is low, and the allowance covers it.
+proof fn dip_is_covered(
+  levels: [Int],
+  rest: Int,
+  start: Int,
+  end: Int,
+  threshold: Threshold,
+  settings: Settings,
+) {
+  require is_brief_dip(levels, rest, start, end, threshold, settings)
+
+  spec first = Channel.new(threshold, settings).with_baseline(rest)
+  spec channel = first.after(levels, settings)
+  spec (trigger, left) = (channel.trigger, settings.settling - levels.size)
+  claim channel.hits.is_empty() and trigger.threshold == threshold * count
+  claim if left > 0 { trigger.state == :settling(left) } else { trigger.state is :armed }
+  claim trigger.filters.baseline == rest
+    and trigger.filters.smoothed <= 0
+    and trigger.filters.shaped <= 0
+  claim levels.size > start or (trigger.filters.smoothed == 0 and trigger.filters.shaped == 0)
+  claim trigger.allowance >= settings.longest_hit - max(levels.size - start, 0)
+
+  if levels.last() is some(level) {
+    earlier = levels[..levels.size - 1]
+    dip_is_covered(earlier, rest, start, end, threshold, settings)
+    if start <= earlier.size < end {
+      (before, shift) = (first.after(earlier, settings).trigger, settings.shaping_shift)
+      smoothed = before.filters.shape(level, settings).smoothed
+      follow_falls(before.filters.smoothed, level - rest, before.threshold * (1 << shift), shift)
+      follow_falls(before.filters.shaped, smoothed, before.threshold, shift)
+      prove before.is_low(level, settings)
+    }
+  }
 }
 
 pub spec fn are_rising(hits: [Found]) -> Bool {
