@@ -114,6 +114,14 @@ model.stet is the plain version that they refer to. The lemmas are in proofs/.
   still going on. `finish` returns the rest.
 - No sample of a hit moves the baseline, except that a hit that's cut short leaves its last sample
   as the new one.
+- The allowance is full when settling ends, and no low sample that it covers moves the baseline.
+- A steady signal that has one dip after settling makes no hit, if the dip lasts at most
+  `longest_hit` samples and is deep enough all through to be low at once. That's 16 thresholds with
+  the default shaper, and four times as much for each step of `shaping_shift`. Shallower dips, and
+  those among pulses, are only tested.
+- If an armed channel's signal steps down and stays level, with no pulse on its way, there's no hit
+  and the baseline gets all the way there. After `longest_hit` samples, it follows at least half as
+  fast as if it were never held. A step with noise or pulses on it is only tested.
 
 **Listening time**
 - A channel's live and dead samples are the ones that the plain version counts, each for itself.
@@ -163,6 +171,9 @@ crew.tests checks what the crew needs through the public calls, with no plain ve
   that saw them, and the faulty channels are named.
 - Heights are in proportion to their pulses, and noise that spans less than a threshold makes no
   hit. It costs no live time where there's room for a pulse.
+- Dips and undershoots that start at least three thresholds deep make no hit, and hide no flash
+  just before or after them. That's tried with a `shaping_shift` of up to 2 and a `baseline_shift`
+  of 8 or more. After a noisy step down of any size, a channel is live again and reads true.
 - A channel that's taken to near the end of its range hears the largest pulse that its digitizer can
   give, wherever it's reported as live. That's tried with a `shaping_shift` of up to 2.
 - A channel reads the same beside any neighbors, and at either polarity or any offset of its range.

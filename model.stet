@@ -328,6 +328,86 @@ pub proof fn a_live_channel_has_room(
   run_keeps_its_limits(samples, thresholds, index, settings)
 }
 
+// Rule 9. The allowance is full all through settling, and a low sample that it covers uses up one
+// and leaves the baseline alone.
+pub proof fn no_covered_sample_moves_the_baseline(
+  samples: [u16],
+  thresholds: [Threshold],
+  index: Int,
+  level: Int,
+  settings: Settings,
+) {
+  require 0 <= index < thresholds.size
+
+  spec channel = run(samples, thresholds, index, settings)
+  spec (now, next) = (channel.trigger, channel.step(level, settings).trigger)
+  spec is_low = now.state is :armed and next.filters.shaped <= -thresholds[index] * count
+  claim if now.state is :settling(_) { next.allowance == settings.longest_hit }
+  claim if is_low and now.allowance > 0 {
+    next.filters.baseline == now.filters.baseline and next.allowance == now.allowance - 1
+  }
+
+  run_keeps_its_limits(samples, thresholds, index, settings)
+}
+
+// Where a filter that's never held gets to, with this many steps toward a steady input.
+spec fn followed(value: Int, target: Int, steps: Int, shift: Shift) -> Int {
+  decreases steps
+
+  // It gets all the way down in the end.
+  claim if target <= value { target <= result <= max(target, value - max(steps, 0)) }
+
+  if steps <= 0 {
+    value
+  } else {
+    follow(followed(value, target, steps - 1, shift), target, shift)
+  }
+}
+
+// The rest of rule 9. At any point of a run, an armed channel's signal drops to `level` and stays
+// there. After `longest_hit` samples, its baseline comes down at least half as fast as one that was
+// never held, and there's no hit.
+pub proof fn a_step_down_is_taken_up(
+  samples: [u16],
+  thresholds: [Threshold],
+  index: Int,
+  level: Int,
+  levels: [Int],
+  settings: Settings,
+) {
+  require 0 <= index < thresholds.size, every each in levels { each == level }
+
+  spec channel = run(samples, thresholds, index, settings)
+
+  require channel.trigger.is_quiet_above(level)
+
+  spec (baseline, later) = (channel.trigger.filters.baseline, channel.after(levels, settings))
+  spec steps = (levels.size - settings.longest_hit) / 2
+  claim level
+    <= later.trigger.filters.baseline
+    <= followed(baseline, level, steps, settings.baseline_shift)
+  claim later.hits == channel.hits and later.open_hits().is_empty()
+
+  run_keeps_its_limits(samples, thresholds, index, settings)
+  step_is_followed(channel, level, levels, settings)
+  more_steps_go_lower(
+    baseline,
+    level,
+    steps,
+    steps_followed(channel, levels, settings),
+    settings.baseline_shift,
+  )
+}
+
+// The channel is armed, with no pulse on its way through the shaper, and its baseline isn't below
+// `level`.
+spec fn Trigger.is_quiet_above(self, level: Int) -> Bool {
+  @state is :armed
+    and @filters.smoothed < @threshold
+    and @filters.shaped < @threshold
+    and level <= @filters.baseline
+}
+
 // A steady signal at `rest` has one dip, from `start` up to `end`. That comes after settling, lasts
 // no longer than a hit may, and is deep enough for the shaper to show a threshold of it at once.
 spec fn is_brief_dip(

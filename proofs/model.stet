@@ -146,8 +146,16 @@ pub proof fn run_is_sound(
   )
 }
 
+spec fn Trigger.has_sound_allowance(self, settings: Settings) -> Bool {
+  0 <= @allowance <= settings.longest_hit
+    and (@state is not :settling(_) or @allowance == settings.longest_hit)
+}
+
 proof fn after_keeps_its_limits(channel: Channel, levels: [Int], settings: Settings) {
+  require channel.trigger.has_sound_allowance(settings)
+
   spec later = channel.after(levels, settings).trigger
+  claim later.has_sound_allowance(settings)
   claim later.threshold == channel.trigger.threshold and later.top == channel.trigger.top
 
   if levels.size > 0 {
@@ -165,6 +173,7 @@ proof fn run_keeps_its_limits(
 
   spec trigger = run(samples, thresholds, channel, settings).trigger
   claim trigger.threshold == thresholds[channel] * count and trigger.top == top_of(settings)
+  claim trigger.has_sound_allowance(settings)
 
   start = Channel.new(thresholds[channel], settings)
   levels = levels_in(samples, thresholds.size, channel, settings.polarity)
@@ -266,6 +275,44 @@ proof fn dip_is_covered(
       prove before.is_low(level, settings)
     }
   }
+}
+
+// How many of the levels an armed channel's baseline follows, if there's no hit.
+spec fn steps_followed(channel: Channel, levels: [Int], settings: Settings) -> Int {
+  claim result >= 0
+
+  last = levels.last() else return 0
+  earlier = levels[..levels.size - 1]
+  trigger = channel.after(earlier, settings).trigger
+  is_covered = trigger.is_low(last, settings) and trigger.allowance > 0
+  steps_followed(channel, earlier, settings) + Int(not is_covered)
+}
+
+// Only a sample that's followed gives any allowance back, so about half of them have to be.
+proof fn step_is_followed(channel: Channel, level: Int, levels: [Int], settings: Settings) {
+  spec (first, later) = (channel.trigger, channel.after(levels, settings))
+
+  require first.is_quiet_above(level), first.threshold > 0, first.allowance >= 0
+  require every each in levels { each == level }
+
+  spec steps = steps_followed(channel, levels, settings)
+  claim later.hits == channel.hits and later.trigger.threshold == first.threshold
+  claim later.trigger.is_quiet_above(level) and later.trigger.allowance >= 0
+  claim later.trigger.filters.baseline
+    == followed(first.filters.baseline, level, steps, settings.baseline_shift)
+  claim 2 * steps >= levels.size - first.allowance + later.trigger.allowance
+
+  if levels.size > 0 {
+    step_is_followed(channel, level, levels[..levels.size - 1], settings)
+  }
+}
+
+proof fn more_steps_go_lower(value: Int, target: Int, fewer: Int, more: Int, shift: Shift) {
+  require target <= value, fewer <= more
+  decreases more - fewer
+  claim followed(value, target, more, shift) <= followed(value, target, fewer, shift)
+
+  if fewer < more { more_steps_go_lower(value, target, fewer, more - 1, shift) }
 }
 
 pub spec fn are_rising(hits: [Found]) -> Bool {
