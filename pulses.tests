@@ -331,3 +331,61 @@ test "a step down is taken up, though there are pulses on it" {
   expect [hits[0], hits[23]].map(hit => (hit.time, hit.height)) == [(3204, 80), (7801, 139)]
   expect (live, dead) == (3753, 4247)
 }
+
+// These allow 3 hits that are cut short in a period.
+const demo_limits = Settings { review_period: 20_000, most_hits: 12 }
+
+test "four oscillating channels are masked, and make no event" {
+  var stream = flat_with([], frames: 60_000)
+  for time in 3000..40_000 {
+    stream[time] = if (time - 3000) % 16 < 8 { 1200 } else { 800 }
+  }
+
+  (detector, found) = play_four(stream, demo_limits)
+  expect found.events.size == 0
+  expect found.hits.all(hit => hit.is_masked)
+  expect found.mask_log
+    == List.filled_by(4, channel => MaskChange { time: 0, channel, is_masked: true, hits: 6 })
+      + List.filled_by(4, channel => MaskChange {
+        time: 40_000,
+        channel,
+        is_masked: false,
+        hits: 0,
+      })
+
+  for report in detector.channels() {
+    expect (report.hits, report.masked, report.condition) == (13, 40_000, :healthy)
+  }
+}
+
+// A flat signal, except that the 1,100 samples from each of `starts` are 1,500.
+fn long_pulses(starts: [Int], frames: Size) -> List<u16> {
+  var stream = flat_with([], frames: frames)
+  for start in starts { stream[start..][..1100].fill(1500) }
+  stream
+}
+
+test "one cut-short hit too many masks a channel, until a period has at most half the limit" {
+  starts = [3000, 7000, 11_000, 23_000, 27_000, 43_000] + each([15_000], [])
+  var detector = Detector([20], demo_limits), found = detector.push(long_pulses(starts, 60_000))
+  found.add(detector.finish())
+
+  expect found.hits.map(hit => Int(hit.time)) == starts.sorted()
+  expect found.hits.all(hit => hit.is_cut_short)
+  if starts.has(15_000) {
+    expect found.mask_log == [
+      MaskChange { time: 0, channel: 0, is_masked: true, hits: 4 },
+      MaskChange { time: 40_000, channel: 0, is_masked: false, hits: 1 },
+    ]
+  } else {
+    expect found.mask_log == []
+  }
+}
+
+test "a single long flash is an event, however short the period is" {
+  (_, found) = play_four(long_pulses([3000], 8000), Settings { review_period: 1000 })
+  expect found.hits.map(hit => (Int(hit.channel), hit.is_cut_short))
+    == List.filled_by(4, channel => (channel, true))
+  expect found.events.map(event => (event.time, event.hits.size)) == [(3000, 4)]
+  expect found.mask_log == []
+}
