@@ -77,6 +77,34 @@ test "each flash is one event of just the healthy channels that saw it" (seed: u
   }
 }
 
+// Each hit takes up so much time that no limit on their number is any use here. The period is as
+// short as README.md allows, or longer.
+test "channels that never stop triggering are masked, and make no event" (seed: u64) {
+  var rng = random.new(seed)
+  (longest_hit, settling) = (rng.between(1, 300), rng.between(100, 300))
+  cycle = longest_hit + settling
+  settings = Settings {
+    polarity: if rng.chance(0.5) { :positive } else { :negative },
+    baseline_shift: 5,
+    shaping_shift: rng.below(2),
+    longest_hit: i32(longest_hit),
+    settling: i32(settling),
+    review_period: [3 * cycle, 4 * cycle, rng.between(3 * cycle, 9 * cycle)][rng.below(3)],
+    coincidence: 2,
+  }
+
+  (half_wave, swing) = (rng.between(2, 8), rng.between(200, 30_000))
+  stream = List.filled_by(rng.between(1, 3) * settings.review_period + rng.below(cycle), time => {
+    u16(if time / half_wave % 2 == 0 { 32_768 + swing } else { 32_768 - swing })
+  })
+
+  run = Run { thresholds: [20, 20], settings, streams: [stream, stream] }
+  outcome = play(run, run.any_blocks(edit rng))
+  expect outcome.events.size == 0
+  expect outcome.mask_log.map(entry => (entry.time, entry.channel)) == [(0, 0), (0, 1)]
+  expect outcome.reports.all(report => report.condition == :noisy)
+}
+
 test "a mask that comes and goes within one block is logged both times" {
   var streams = List.filled(4, List.filled(5000, u16(1000)))
   for time in 1100..1900 by 100 { add_pulse(edit streams[2], time, 200) }

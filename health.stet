@@ -178,6 +178,10 @@ pub spec fn hits_between(hits: [Hit], channel: Int, start: Int, end: Int) -> Int
   hits.count(hit => hit.channel == channel and start <= hit.time < end)
 }
 
+pub spec fn cut_short_between(hits: [Hit], channel: Int, start: Int, end: Int) -> Int {
+  hits.count(hit => hit.channel == channel and hit.is_cut_short and start <= hit.time < end)
+}
+
 // Whether a channel has to be masked for a period in which it had this many hits.
 pub spec fn is_noisy(was_masked: Bool, hits: Int, is_whole: Bool, settings: Settings) -> Bool {
   if was_masked { not is_whole or 2 * hits > settings.most_hits } else { hits > settings.most_hits }

@@ -119,6 +119,24 @@ pub proof fn no_burst_forms_an_event(detector: Detector, event: Event, hit: Hit)
   prove detector.monitor.has_right_mask(hit.channel, start, settings)
 }
 
+// Nor does one have a hit from a period in which its channel kept being cut short, if those hits
+// and the settling after them would take up more than half of the period.
+pub proof fn no_stuck_trigger_forms_an_event(detector: Detector, event: Event, hit: Hit) {
+  spec (settings, returned) = (detector.settings, detector.returned())
+  spec start = hit.time - hit.time % settings.review_period
+
+  require returned.events.has(event), event.hits.has(hit)
+
+  spec times =
+    health.cut_short_between(returned.hits, hit.channel, start, start + settings.review_period)
+  claim times <= 1
+    or 2 * times * (settings.longest_hit + settings.settling) <= settings.review_period
+
+  no_masked_channel_forms_an_event(detector, event)
+  returned_hits_are_on_its_channels(detector)
+  prove detector.monitor.has_right_mask(hit.channel, start, settings)
+}
+
 // Rule 5. The log alone says which hits are masked, and it has each channel masked for just the
 // periods in which it was noisy. It has no other entries.
 pub proof fn the_log_is_complete(detector: Detector) {
