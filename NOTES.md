@@ -1,12 +1,7 @@
 # Notes
 
 ## Open questions
-SPEC.md is a brief, so these were decided here.
-
-- **Is a channel that's triggered all the time noisy?** Only by its count of hits, and it has one in
-  every `longest_hit + settling` samples. That's 325 in a period by default, which is over the limit
-  of 200. With `settling` or `longest_hit` at 4,096 it's under, so the channel is called healthy,
-  with next to no live time, and helps form events. Judging its share of dead time would catch it.
+None.
 
 ## Rules that must always hold
 1. The hits are exactly those that a plain version finds, one channel and one sample at a time.
@@ -22,6 +17,8 @@ SPEC.md is a brief, so these were decided here.
    live, except that a slow shaper may be late to count it as dead.
 9. No low sample that the allowance covers counts toward the baseline, and a lasting step down is
    still taken up.
+10. A channel that passes either limit in a period, on its hits or on those that are cut short,
+    helps form no event with that period's hits, and its masking is logged.
 
 ## Other rules
 - A channel is dead for its first `settling` samples, while it finds its baseline.
@@ -53,7 +50,8 @@ SPEC.md is a brief, so these were decided here.
 - Real light that passes a limit masks its channels like any other noise. Their hits are still
   returned, marked as masked.
 - A masked channel's trigger keeps running, so its samples still count as live or dead.
-- A run's last, short period has the same limit on hits as a whole one, and never unmasks a channel.
+- Every hit that's marked as cut short counts toward that limit, even one that the run's end cuts.
+- A run's last, short period has the same limits as a whole one, and never unmasks a channel.
 - A silent channel isn't masked. A channel that's both masked and silent is reported as noisy.
 - A flash that comes as an event's tail is ending is divided: that event takes the hits that came
   in time, and the rest need a coincidence of their own.

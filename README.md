@@ -47,16 +47,23 @@ Times are in samples from the start of the run, and heights are in the digitizer
 | `misbehaving()` | The same, for just the channels that are noisy or silent. |
 
 A hit has a time, a channel, a height and a length, and says if it had an overlap, was cut short or
-was masked (hits.stet). Findings come out one `review_period` at a time, a million samples by
-default, so most pushes return nothing. Shorten the period, and `most_hits` with it, to get them
-sooner. If a digitizer's samples don't span 0 to 65,535, set `lowest_sample` and `highest_sample`,
-or a channel that's held at the end of its range will count as live.
+was masked (hits.stet). An entry of the mask log gives its period's count of `hits`, and how many
+were `cut_short`. Findings come out one `review_period` at a time, a million samples by default, so
+most pushes return nothing. Shorten the period, and `most_hits` with it, to get them sooner. If a
+digitizer's samples don't span 0 to 65,535, set `lowest_sample` and `highest_sample`, or a channel
+that's held at the end of its range will count as live.
 
 ## Limits
 - **Some dips can still end in a hit.** A dip, such as pickup or an undershoot, is ignored for up to
   `longest_hit` low samples. One that outlasts that allowance, comes during settling, or sinks too
   slowly to be low takes the baseline down with it, and its end can then look like a pulse. The
   allowance comes back a sample at a time, so dips that are close together share it.
+- **A short period can miss a channel that never stops triggering.** Such a channel has a hit cut
+  short in every `longest_hit + settling` samples, and it takes two in one period to mask it. A
+  period of twice that is just enough if it triggers the moment that it's armed. Keep
+  `review_period` at three times that or more, which is 9,216 by default, to allow it a third as
+  long again to trigger. Each period is judged alone, so a channel that starts this late in one can
+  still help form events until the next.
 - **A slow shaper may be late to count its channel as dead.** After a large pulse, a channel can be
   reported as live for a while as it goes deaf. That has been seen for 14 samples at a
   `shaping_shift` of 6 and for 163 at 8, and not at 5 or less.
@@ -72,8 +79,11 @@ or a channel that's held at the end of its range will count as live.
    too while its baseline is less than two thresholds from where the digitizer clips.
    The baseline is held during a hit, and for an allowance of `longest_hit` low samples, so that the
    end of a dip isn't a hit. After that it follows the signal, to take up a real step down.
-3. **Review.** A channel with more than `most_hits` hits in a period is masked for that whole
-   period, and until it calms down. One with no hit for `silent_after` samples is silent.
+3. **Review.** A channel is noisy in a period if it has more than `most_hits` hits there, or if more
+   of them are cut short than a second limit allows. That's
+   `review_period / (2 * (longest_hit + settling))`, rounded down but at least 1, and is 162 by
+   default. It's masked for that whole period, and until a whole one is at or under half of both
+   limits, each rounded down. One with no hit for `silent_after` samples is silent.
 4. **Events.** Unmasked hits on `coincidence` different channels within a `window` make an event,
    which also takes the hits of the next `event_tail` samples.
 

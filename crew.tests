@@ -115,8 +115,8 @@ test "a mask that comes and goes within one block is logged both times" {
   var detector = Detector([20, 20, 20, 20], watch)
   found = detector.push(Run { thresholds: [], settings: watch, streams }.block(0, 5000))
   expect found.mask_log == [
-    MaskChange { time: 1000, channel: 2, is_masked: true, hits: 9 },
-    MaskChange { time: 2000, channel: 2, is_masked: false, hits: 1 },
+    MaskChange { time: 1000, channel: 2, is_masked: true, hits: 9, cut_short: 0 },
+    MaskChange { time: 2000, channel: 2, is_masked: false, hits: 1, cut_short: 0 },
   ]
 
   expect found.events.map(event => event.time) == [2051]

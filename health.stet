@@ -14,8 +14,10 @@ pub data MaskChange {
   channel: Size,
   is_masked: Bool,
 
-  // The channel's hits in that period, which are the reason for the change.
+  // The channel's hits in that period, and how many of them were cut short. These are the reason
+  // for the change.
   hits: Size,
+  cut_short: Size,
 }
 
 pub data History {
@@ -46,11 +48,24 @@ pub fn Monitor.new(channels: Size) -> Monitor {
   Monitor { channels: List.filled(channels, History {}) }
 }
 
-// The gap between the two limits keeps a channel near one of them from flapping. A run's last
+// One channel's hits in one period.
+data Tally { hits: Size = 0, cut_short: Size = 0 }
+
+// This is half of what a channel that never stops triggering has. It's at least 1, so that a single
+// long flash never passes it.
+fn most_cut_short(settings: Settings) -> Int {
+  cycle = Int(settings.longest_hit) + Int(settings.settling)
+  max(settings.review_period / (2 * cycle), 1)
+}
+
+// The gap between a limit and its half keeps a channel near one of them from flapping. A run's last
 // period may be short, and then having few hits doesn't show that a channel has calmed down.
-fn should_mask(was_masked: Bool, hits: Size, samples: Size, settings: Settings) -> Bool {
-  has_calmed = samples >= settings.review_period and hits <= settings.most_hits / 2
-  hits > settings.most_hits or (was_masked and not has_calmed)
+fn should_mask(was_masked: Bool, tally: Tally, samples: Size, settings: Settings) -> Bool {
+  has_calmed = samples >= settings.review_period
+    and tally.hits <= settings.most_hits / 2
+    and tally.cut_short <= most_cut_short(settings) / 2
+  has_too_many = tally.hits > settings.most_hits or tally.cut_short > most_cut_short(settings)
+  has_too_many or (was_masked and not has_calmed)
 }
 
 // Judges the period that runs up to `end`, given all of its hits in order. Marks those that are on
@@ -64,9 +79,10 @@ pub fn Monitor.review(
   require end >= @reviewed
   claim @reviewed == end and @channels.size == old @channels.size
 
-  // A channel with too many hits is masked, and no other channel gains a mask.
+  // A channel that passes either limit is masked, and no other channel gains a mask.
   claim every channel, history in @channels {
-    if (old hits).count(hit => hit.channel == channel) > settings.most_hits {
+    count = (old hits).count(hit => hit.channel == channel)
+    if count > settings.most_hits or cut_short_on(old hits, channel) > cut_short_limit(settings) {
       history.is_masked
     } else {
       not history.is_masked or (old @channels)[channel].is_masked
@@ -98,10 +114,11 @@ pub fn Monitor.review(
     @is_sound(settings)
   }
 
-  var counts = List.filled(@channels.size, Size(0))
+  var tallies = List.filled(@channels.size, Tally {})
   for at, hit in hits {
-    invariant every channel, count in counts {
-      count == hits[..at].count(each => each.channel == channel)
+    invariant every channel, tally in tallies {
+      tally.hits == hits[..at].count(each => each.channel == channel)
+        and tally.cut_short == cut_short_on(hits[..at], channel)
     }
 
     invariant @channels.size == old @channels.size and every channel, history in @channels {
@@ -110,7 +127,8 @@ pub fn Monitor.review(
         and history.last_hit == last_on(hits[..at], channel, was.last_hit)
     }
 
-    counts[hit.channel] += 1
+    tallies[hit.channel].hits += 1
+    if hit.is_cut_short { tallies[hit.channel].cut_short += 1 }
     @channels[hit.channel].last_hit = hit.time
   }
 
@@ -122,13 +140,20 @@ pub fn Monitor.review(
     invariant (every c in 0..channel { review.leaves(c, @channels[c]) })
       and review.logs(log, channel)
 
-    is_masked = should_mask(history.is_masked, counts[channel], samples, settings)
+    tally = tallies[channel]
+    is_masked = should_mask(history.is_masked, tally, samples, settings)
     if is_masked != history.is_masked {
-      log.push(MaskChange { time: start, channel, is_masked, hits: counts[channel] })
+      log.push(MaskChange {
+        time: start,
+        channel,
+        is_masked,
+        hits: tally.hits,
+        cut_short: tally.cut_short,
+      })
     }
 
     history.is_masked = is_masked
-    history.hits += counts[channel]
+    history.hits += tally.hits
     if is_masked { history.masked += samples }
   }
 
@@ -182,9 +207,24 @@ pub spec fn cut_short_between(hits: [Hit], channel: Int, start: Int, end: Int) -
   hits.count(hit => hit.channel == channel and hit.is_cut_short and start <= hit.time < end)
 }
 
-// Whether a channel has to be masked for a period in which it had this many hits.
-pub spec fn is_noisy(was_masked: Bool, hits: Int, is_whole: Bool, settings: Settings) -> Bool {
-  if was_masked { not is_whole or 2 * hits > settings.most_hits } else { hits > settings.most_hits }
+pub spec fn cut_short_limit(settings: Settings) -> Int {
+  max(1, settings.review_period / (2 * (settings.longest_hit + settings.settling)))
+}
+
+// Whether a channel has to be masked for a period in which it had this many hits, and this many of
+// them were cut short.
+pub spec fn is_noisy(
+  was_masked: Bool,
+  hits: Int,
+  cut_short: Int,
+  is_whole: Bool,
+  settings: Settings,
+) -> Bool {
+  if was_masked {
+    not is_whole or 2 * hits > settings.most_hits or 2 * cut_short > cut_short_limit(settings)
+  } else {
+    hits > settings.most_hits or cut_short > cut_short_limit(settings)
+  }
 }
 
 pub spec fn is_period_start(time: Int, settings: Settings) -> Bool {
@@ -217,15 +257,16 @@ pub spec fn Monitor.has_right_marks(self) -> Bool {
   }
 }
 
-// Each entry is a real change, at the start of a period, and gives that period's hits.
+// Each entry is a real change, at the start of a period, and gives that period's counts.
 pub spec fn Monitor.has_right_entries(self, settings: Settings) -> Bool {
   is_in_order(@log) and every entry in @log {
+    end = entry.time + settings.review_period
     entry.channel < @channels.size
       and entry.time < @reviewed
       and is_period_start(entry.time, settings)
       and entry.is_masked != is_masked_at(@log, entry.channel, entry.time - 1)
-      and entry.hits
-        == hits_between(@judged, entry.channel, entry.time, entry.time + settings.review_period)
+      and entry.hits == hits_between(@judged, entry.channel, entry.time, end)
+      and entry.cut_short == cut_short_between(@judged, entry.channel, entry.time, end)
   }
 }
 
@@ -234,7 +275,8 @@ pub spec fn Monitor.has_right_entries(self, settings: Settings) -> Bool {
 pub spec fn Monitor.has_right_mask(self, channel: Int, start: Int, settings: Settings) -> Bool {
   end = start + settings.review_period
   was_masked = is_masked_at(@log, channel, start - 1)
-  should_be =
-    is_noisy(was_masked, hits_between(@judged, channel, start, end), end <= @reviewed, settings)
+  hits = hits_between(@judged, channel, start, end)
+  cut_short = cut_short_between(@judged, channel, start, end)
+  should_be = is_noisy(was_masked, hits, cut_short, end <= @reviewed, settings)
   every time in start..end { is_masked_at(@log, channel, time) == should_be }
 }

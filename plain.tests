@@ -104,19 +104,21 @@ pub data Verdict { hits: List<Hit>, log: List<MaskChange>, masked: Int, conditio
 // Judges a channel by all of its hits in a run of `total` samples.
 pub fn judge(hits: [Hit], channel: Size, total: Size, settings: Settings) -> Verdict {
   var verdict = Verdict { hits: [], log: [], masked: 0, condition: :healthy }, is_masked = false
+  limit = max(settings.review_period / 2 / (Int(settings.longest_hit) + settings.settling), 1)
   for index in 0..total.ceil_div(settings.review_period) {
     start = index * settings.review_period
     end = start + settings.review_period
     inside = hits.filter(hit => start <= hit.time < end)
+    cut_short = inside.count(hit => hit.is_cut_short)
     changes = if is_masked {
-      end <= total and 2 * inside.size <= settings.most_hits
+      end <= total and 2 * inside.size <= settings.most_hits and 2 * cut_short <= limit
     } else {
-      inside.size > settings.most_hits
+      inside.size > settings.most_hits or cut_short > limit
     }
 
     if changes {
       is_masked = not is_masked
-      verdict.log.push(MaskChange { time: start, channel, is_masked, hits: inside.size })
+      verdict.log.push(MaskChange { time: start, channel, is_masked, hits: inside.size, cut_short })
     }
 
     for hit in inside { verdict.hits.push(Hit { ..hit, is_masked }) }

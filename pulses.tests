@@ -83,12 +83,14 @@ test "even the first hit of a noisy burst forms no event, and a calm channel is 
 
   first = detector.push(run.block(0, 50))
   expect first.hits.size == 5 and first.events.is_empty()
-  expect first.mask_log == [MaskChange { time: 0, channel: 1, is_masked: true, hits: 4 }]
+  expect first.mask_log
+    == [MaskChange { time: 0, channel: 1, is_masked: true, hits: 4, cut_short: 0 }]
   expect detector.misbehaving().map(report => (report.channel, report.condition)) == [(1, :noisy)]
 
   second = detector.push(run.block(50, 100))
   expect second.events.map(event => event.time) == [70]
-  expect second.mask_log == [MaskChange { time: 50, channel: 1, is_masked: false, hits: 1 }]
+  expect second.mask_log
+    == [MaskChange { time: 50, channel: 1, is_masked: false, hits: 1, cut_short: 0 }]
   expect detector.misbehaving().map(report => (report.channel, report.condition)) == [(2, :silent)]
 }
 
@@ -345,12 +347,19 @@ test "four oscillating channels are masked, and make no event" {
   expect found.events.size == 0
   expect found.hits.all(hit => hit.is_masked)
   expect found.mask_log
-    == List.filled_by(4, channel => MaskChange { time: 0, channel, is_masked: true, hits: 6 })
+    == List.filled_by(4, channel => MaskChange {
+      time: 0,
+      channel,
+      is_masked: true,
+      hits: 6,
+      cut_short: 6,
+    })
       + List.filled_by(4, channel => MaskChange {
         time: 40_000,
         channel,
         is_masked: false,
         hits: 0,
+        cut_short: 0,
       })
 
   for report in detector.channels() {
@@ -374,12 +383,22 @@ test "one cut-short hit too many masks a channel, until a period has at most hal
   expect found.hits.all(hit => hit.is_cut_short)
   if starts.has(15_000) {
     expect found.mask_log == [
-      MaskChange { time: 0, channel: 0, is_masked: true, hits: 4 },
-      MaskChange { time: 40_000, channel: 0, is_masked: false, hits: 1 },
+      MaskChange { time: 0, channel: 0, is_masked: true, hits: 4, cut_short: 4 },
+      MaskChange { time: 40_000, channel: 0, is_masked: false, hits: 1, cut_short: 1 },
     ]
   } else {
     expect found.mask_log == []
   }
+}
+
+test "a hit that the end of the run cuts counts too, against a whole period's limit" {
+  var stream = long_pulses([3000, 7000, 11_000], 15_008)
+  has_fourth = each(true, false)
+  if has_fourth { stream[15_000..].fill(1100) }
+
+  (_, found) = play_four(stream, demo_limits)
+  expect found.mask_log.map(entry => entry.cut_short) == if has_fourth { [4, 4, 4, 4] } else { [] }
+  expect found.events.size == if has_fourth { 0 } else { 3 }
 }
 
 test "a single long flash is an event, however short the period is" {

@@ -45,8 +45,9 @@ pub data Settings {
   review_period: Period = 1_000_000,
 
   // A channel with more hits than this in a period is noisy, and is masked from that period's
-  // start. It's unmasked from the start of a whole period with at most half as many. Keep it below
-  // `review_period / (longest_hit + settling)`, or a channel that never stops triggering will pass.
+  // start. So is one with more than `review_period / (2 * (longest_hit + settling))` that are cut
+  // short, and more than 1. It's unmasked from the start of a whole period that's at or under half
+  // of both limits.
   most_hits: Size = 200,
 
   // A channel that has had no hit for this long is silent.

@@ -79,7 +79,9 @@ fn Totals.add(edit self, found: Findings) {
   @events += found.events.size
   for hit in found.hits { @mix(fingerprint(hit)) }
   for event in found.events { @mix(event.hits.sum(hit => fingerprint(hit))) }
-  for entry in found.mask_log { @mix(entry.time + entry.channel + entry.hits) }
+  for entry in found.mask_log {
+    @mix(entry.time + entry.channel + entry.hits + entry.cut_short)
+  }
 }
 
 fn time_run(load: Load) {

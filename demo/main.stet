@@ -7,9 +7,8 @@ const channels = 300
 fn print_findings(found: Findings) {
   for entry in found.mask_log {
     change = if entry.is_masked { "masked" } else { "unmasked" }
-    Console.print(
-      "{entry.time}: channel {entry.channel} {change}, with {entry.hits.with_noun("hit", "hits")}"
-    )
+    reason = "{entry.hits.with_noun("hit", "hits")}, {entry.cut_short} cut short"
+    Console.print("{entry.time}: channel {entry.channel} {change}, with {reason}")
   }
 
   for event in found.events {

@@ -17,6 +17,10 @@ spec fn last_on(hits: [Hit], channel: Int, earlier: Size?) -> Size? {
   if hit.channel == channel { hit.time } else { last_on(hits[..hits.size - 1], channel, earlier) }
 }
 
+spec fn cut_short_on(hits: [Hit], channel: Int) -> Int {
+  hits.count(hit => hit.channel == channel and hit.is_cut_short)
+}
+
 spec fn Monitor.has_right_history(self, channel: Int, history: History) -> Bool {
   history.is_masked == is_masked_at(@log, channel, @reviewed)
     and history.hits == @judged.count(hit => hit.channel == channel)
@@ -56,7 +60,7 @@ spec fn Review.was_masked(self, channel: Int) -> Bool {
 
 spec fn Review.masks(self, channel: Int) -> Bool {
   is_whole = @end - @before.reviewed >= @settings.review_period
-  is_noisy(@was_masked(channel), @count(channel), is_whole, @settings)
+  is_noisy(@was_masked(channel), @count(channel), cut_short_on(@hits, channel), is_whole, @settings)
 }
 
 spec fn Review.leaves(self, channel: Int, history: History) -> Bool {
@@ -70,6 +74,7 @@ spec fn Review.leaves(self, channel: Int, history: History) -> Bool {
 spec fn Review.has_entry(self, entry: MaskChange) -> Bool {
   entry.time == @before.reviewed
     and entry.hits == @count(entry.channel)
+    and entry.cut_short == cut_short_on(@hits, entry.channel)
     and entry.is_masked == @masks(entry.channel)
     and entry.is_masked != @was_masked(entry.channel)
 }
