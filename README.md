@@ -144,9 +144,10 @@ model.stet is the plain version that they refer to. The lemmas are in proofs/.
   thresholds on top of the baseline. That a wide pulse which fits there is heard is only tested.
 
 **Masks**
-- By the log alone, a channel is masked for the whole of each period in which it has more than
-  `most_hits` hits, and until a whole period has at most half as many, and at no other time.
-- Each entry of the log is a real change, gives its period's count of hits, and comes in order. A
+- By the log alone, a channel is masked for the whole of each period in which it passes either
+  limit, on its hits or on those that are cut short, and until a whole period is at or under half of
+  both, and at no other time.
+- Each entry of the log is a real change, gives both of its period's counts, and comes in order. A
   hit is marked as masked just if the log has its channel masked at its time.
 - A report's hits and masked samples agree with the hits and the log that have been returned. A
   channel is noisy just while it's masked, and otherwise silent just if it had no hit in the last
@@ -154,7 +155,9 @@ model.stet is the plain version that they refer to. The lemmas are in proofs/.
 
 **Events**
 - No event has a hit from a channel that the log has masked at that time, or from a period in which
-  that channel had too many hits.
+  that channel passed either limit. Nor has it one from a period in which that channel had two or
+  more hits cut short, if that many times `longest_hit + settling` is over half of `review_period`.
+  That an oscillating channel does have so many is only tested.
 - An event's own hits are on at least `coincidence` different channels within the `window` from its
   first. It has every unmasked hit from then to the end of its tail, and no other.
 - Wherever enough unmasked channels are hit within a window, an event overlaps that window. It has
@@ -179,6 +182,8 @@ model.stet is the plain version that they refer to. The lemmas are in proofs/.
 crew.tests checks what the crew needs through the public calls, with no plain version:
 - Flashes that are planted among noise and faults each give one event, of just the healthy channels
   that saw them, and the faulty channels are named.
+- Oscillating channels are masked and make no event, in periods of three to nine times
+  `longest_hit + settling`.
 - Heights are in proportion to their pulses, and noise that spans less than a threshold makes no
   hit. It costs no live time where there's room for a pulse.
 - Dips and undershoots that start at least three thresholds deep make no hit, and hide no flash

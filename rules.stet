@@ -103,8 +103,8 @@ pub proof fn no_masked_channel_forms_an_event(detector: Detector, event: Event) 
   )
 }
 
-// The same without the log or the marks: no event has a hit from a period in which that hit's
-// channel had too many.
+// Rule 10. The same without the log or the marks: no event has a hit from a period in which that
+// hit's channel had too many, or too many that were cut short.
 pub proof fn no_burst_forms_an_event(detector: Detector, event: Event, hit: Hit) {
   spec (settings, returned) = (detector.settings, detector.returned())
   spec start = hit.time - hit.time % settings.review_period
@@ -113,6 +113,8 @@ pub proof fn no_burst_forms_an_event(detector: Detector, event: Event, hit: Hit)
 
   claim health.hits_between(returned.hits, hit.channel, start, start + settings.review_period)
     <= settings.most_hits
+  claim health.cut_short_between(returned.hits, hit.channel, start, start + settings.review_period)
+    <= health.cut_short_limit(settings)
 
   no_masked_channel_forms_an_event(detector, event)
   returned_hits_are_on_its_channels(detector)
@@ -132,13 +134,11 @@ pub proof fn no_stuck_trigger_forms_an_event(detector: Detector, event: Event, h
   claim times <= 1
     or 2 * times * (settings.longest_hit + settings.settling) <= settings.review_period
 
-  no_masked_channel_forms_an_event(detector, event)
-  returned_hits_are_on_its_channels(detector)
-  prove detector.monitor.has_right_mask(hit.channel, start, settings)
+  no_burst_forms_an_event(detector, event, hit)
 }
 
-// Rule 5. The log alone says which hits are masked, and it has each channel masked for just the
-// periods in which it was noisy. It has no other entries.
+// Rules 5 and 10. The log alone says which hits are masked, and it has each channel masked for just
+// the periods in which it was noisy. It has no other entries.
 pub proof fn the_log_is_complete(detector: Detector) {
   spec (monitor, settings) = (detector.monitor, detector.settings)
   claim monitor.has_right_marks() and monitor.has_right_entries(settings)

@@ -186,6 +186,7 @@ pub spec fn are_same_but_for_marks(hits: [Hit], marked: [Hit]) -> Bool {
 proof fn marks_change_no_count(judged: [Hit], hits: [Hit], marked: [Hit], channel: Int) {
   require are_same_but_for_marks(hits, marked)
   claim marked.count(hit => hit.channel == channel) == hits.count(hit => hit.channel == channel)
+  claim cut_short_on(marked, channel) == cut_short_on(hits, channel)
   claim last_on(judged + marked, channel, none)
     == last_on(hits, channel, last_on(judged, channel, none))
 
@@ -210,6 +211,13 @@ proof fn period_has_its_hits(review: Review, marked: [Hit], channel: Int, start:
       review.count(channel)
     } else {
       hits_between(before.judged, channel, start, end)
+    }
+
+  claim cut_short_between(before.judged + marked, channel, start, end)
+    == if start == before.reviewed {
+      cut_short_on(review.hits, channel)
+    } else {
+      cut_short_between(before.judged, channel, start, end)
     }
 
   marks_change_no_count([], review.hits, marked, channel)
@@ -245,16 +253,13 @@ proof fn review_keeps_sound(review: Review, after: Monitor, marked: [Hit], more:
   }
 
   prove every entry in after.log {
+    end = entry.time + settings.review_period
     entry.channel < after.channels.size
       and entry.time < after.reviewed
       and is_period_start(entry.time, settings)
       and entry.is_masked != is_masked_at(after.log, entry.channel, entry.time - 1)
-      and entry.hits == hits_between(
-        after.judged,
-        entry.channel,
-        entry.time,
-        entry.time + settings.review_period,
-      )
+      and entry.hits == hits_between(after.judged, entry.channel, entry.time, end)
+      and entry.cut_short == cut_short_between(after.judged, entry.channel, entry.time, end)
   } by {
     log_tells(review, more, entry.channel, entry.time - 1)
     period_has_its_hits(review, marked, entry.channel, entry.time)
