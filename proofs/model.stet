@@ -236,12 +236,6 @@ pub proof fn pulse_raises_the_signal(
     >= filters.shape(level, settings).shaped + rise
 }
 
-// A filter that isn't above 0 takes at least its share of a fall in one step.
-proof fn follow_falls(value: Int, target: Int, fall: Int, shift: Shift) {
-  require value <= 0, target <= -fall * (1 << shift)
-  claim follow(value, target, shift) <= -fall
-}
-
 // Each sample of the dip is low, and the allowance covers it.
 proof fn dip_is_covered(
   levels: [Int],
@@ -268,11 +262,7 @@ proof fn dip_is_covered(
     earlier = levels[..levels.size - 1]
     dip_is_covered(earlier, rest, start, end, threshold, settings)
     if start <= earlier.size < end {
-      (before, shift) = (first.after(earlier, settings).trigger, settings.shaping_shift)
-      smoothed = before.filters.shape(level, settings).smoothed
-      follow_falls(before.filters.smoothed, level - rest, before.threshold * (1 << shift), shift)
-      follow_falls(before.filters.shaped, smoothed, before.threshold, shift)
-      prove before.is_low(level, settings)
+      prove first.after(earlier, settings).trigger.is_low(level, settings)
     }
   }
 }
