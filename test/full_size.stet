@@ -1,6 +1,7 @@
 // Runs 500 channels at the default settings for 2.5 review periods, which is 1.25 billion samples.
 // One block is played again and again. It has a flash that straddles its two ends, which is put in
 // only now and then, and channels that are stuck, chatter or ring without ever falling quiet.
+// Pickup pulls all the others down once in every block.
 import pulses { Detector, Threshold }
 
 const channels = 500
@@ -16,6 +17,7 @@ fn sample(channel: Int, frame: Int, is_lit: Bool) -> u16 {
     full_size.stuck => false
     full_size.chattering => frame % 200 < 8
     full_size.ringing => frame % 24 < 12
+    _ if 3000 <= frame < 3500 => return 0
     else => is_lit
   }
 
@@ -59,4 +61,5 @@ fn main() {
   faults = detector.misbehaving().map(report => (report.channel, report.condition))
   check(faults == [(stuck, :silent), (chattering, :noisy), (ringing, :noisy)], "three faults")
   check(detector.channels()[stuck].live == blocks * frames - 2048, "no dead time but settling")
+  check(detector.channels()[0].hits == events.size, "no hit from a dip")
 }
