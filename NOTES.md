@@ -50,7 +50,8 @@ None.
 - Real light that passes a limit masks its channels like any other noise. Their hits are still
   returned, marked as masked.
 - A masked channel's trigger keeps running, so its samples still count as live or dead.
-- Every hit that's marked as cut short counts toward that limit, even one that the run's end cuts.
+- Every hit that's marked as cut short counts toward the limit on those, even one that the end of
+  the run cuts.
 - A run's last, short period has the same limits as a whole one, and never unmasks a channel.
 - A silent channel isn't masked. A channel that's both masked and silent is reported as noisy.
 - A flash that comes as an event's tail is ending is divided: that event takes the hits that came
