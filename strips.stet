@@ -24,6 +24,9 @@ pub type Strip {
 
   // The hits that have ended, and are waiting to be collected.
   pub readonly ended: List<Hit> = [],
+
+  // This keeps neighboring strips, which are on different cores, out of each other's cache lines.
+  _gap: [u8; 256] = [0; 256],
 }
 
 pub fn Strip.new(first_channel: Size, thresholds: [Threshold], settings: Settings) -> Strip {
@@ -34,7 +37,7 @@ pub fn Strip.new(first_channel: Size, thresholds: [Threshold], settings: Setting
     result.channel(offset, 0, settings) == Channel.new(threshold, settings)
   }
 
-  groups = List.filled_by(2 * thresholds.size.ceil_div(read_width), index => {
+  var groups = List.filled_by(2 * thresholds.size.ceil_div(read_width), index => {
     first = index / 2 * read_width
     Group(
       first_channel + first,
@@ -44,6 +47,9 @@ pub fn Strip.new(first_channel: Size, thresholds: [Threshold], settings: Setting
     )
   })
 
+  // The spare room is never used. It keeps a core that reads ahead out of the next strip's groups,
+  // which would make a run on several cores about a fifth slower.
+  groups.reserve(16)
   Strip { first_channel, channels: proof_only(thresholds.size), groups }
 }
 
