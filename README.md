@@ -62,7 +62,7 @@ that's held at the end of its range will count as live.
   short in every `longest_hit + settling` samples, and it takes two in one period to mask it. A
   period of twice that is just enough if it triggers the moment that it's armed. Keep
   `review_period` at three times that or more, which is 9,216 by default, to allow it a third as
-  long again to trigger. Each period is judged alone, so a channel that starts this late in one can
+  long again to trigger. Each period is judged alone, so a channel that goes wrong late in one can
   still help form events until the next.
 - **A slow shaper may be late to count its channel as dead.** After a large pulse, a channel can be
   reported as live for a while as it goes deaf. That has been seen for 14 samples at a
@@ -186,9 +186,10 @@ crew.tests checks what the crew needs through the public calls, with no plain ve
   `longest_hit + settling`.
 - Heights are in proportion to their pulses, and noise that spans less than a threshold makes no
   hit. It costs no live time where there's room for a pulse.
-- Dips and undershoots that start at least three thresholds deep make no hit, and hide no flash
-  just before or after them. That's tried with a `shaping_shift` of up to 2 and a `baseline_shift`
-  of 8 or more. After a noisy step down of any size, a channel is live again and reads true.
+- Dips of up to `longest_hit` samples make no hit, and hide no flash just before or after them, if
+  they start three thresholds deep and stay so, or climb back steadily. That's tried with a
+  `shaping_shift` of up to 2 and a `baseline_shift` of 8 or more. After a noisy step down of any
+  size, a channel is live again and reads true.
 - A channel that's taken to near the end of its range hears the largest pulse that its digitizer can
   give, wherever it's reported as live. That's tried with a `shaping_shift` of up to 2.
 - A channel reads the same beside any neighbors, and at either polarity or any offset of its range.
