@@ -9,8 +9,9 @@ None.
 3. Each channel's live and dead samples add up to the total.
 4. A channel that's masked as noisy never helps form an event.
 5. Every masking is logged, and so is every unmasking.
-6. No flash goes unseen: when enough unmasked channels are hit together, there's an event at that
-   time, and no hit is in two events.
+6. No flash goes unseen: wherever enough unmasked channels and enough light arrive within a window,
+   an event overlaps that window. It has every unmasked hit that arrives from its time to the end of
+   its tail, and no other, whichever periods and blocks they fall in. No hit is in two events.
 7. Nothing in a hit, from its first sample to its last, counts toward the channel's baseline. A hit
    that's cut short still makes its channel start afresh.
 8. However large a pulse is, it doesn't leave its channel deaf while that channel is reported as
@@ -19,6 +20,8 @@ None.
    still taken up.
 10. A channel that passes either limit in a period, on its hits or on those that are cut short,
     helps form no event with that period's hits, and its masking is logged.
+11. A calibration changes no hit's time, height, length or marks, no entry of the mask log, and no
+    channel's report.
 
 ## Other rules
 - A channel is dead for its first `settling` samples, while it finds its baseline.
@@ -55,5 +58,10 @@ None.
 - A run's last, short period has the same limits as a whole one, and never unmasks a channel.
 - A silent channel isn't masked. A channel that's both masked and silent is reported as noisy.
 - A flash that comes as an event's tail is ending is divided: that event takes the hits that came
-  in time, and the rest need a coincidence of their own.
+  in time, and the rest need enough channels and light of their own.
 - A detector with fewer channels than `coincidence` finds hits, but no events.
+- An empty calibration is refused like any other of the wrong size. It doesn't stand for none.
+- Each hit's light is rounded before it's added to a window's or an event's. A hit whose light
+  rounds to 0 still counts toward `coincidence`.
+- The run's largest delay holds back every event, even if its channel is masked or silent.
+- An event's light leaves out what a masked or dead channel missed, and isn't uncertain for that.
