@@ -13,7 +13,8 @@ data Outcome {
 }
 
 fn play(run: Run, blocks: [List<u16>]) -> Outcome {
-  var detector = Detector(run.thresholds, run.settings), parts = List<pulses.Findings>()
+  var detector = Detector(run.thresholds, run.settings, run.calibration)
+  var parts = List<pulses.Findings>()
   for block in blocks { parts.push(detector.push(block)) }
   parts.push(detector.finish())
 
@@ -163,6 +164,27 @@ test "where the stream is cut changes nothing that's returned" (seed: u64) {
   var rng = random.new(seed)
   run = runs.any_run(edit rng)
   expect play(run, run.any_blocks(edit rng)) == play_whole(run)
+}
+
+test "a calibration changes no hit, no entry of the log and no report" (seed: u64) {
+  var rng = random.new(seed)
+  run = runs.any_run(edit rng)
+  (calibration, blocks) =
+    (runs.any_calibration(edit rng, run.streams.size), run.any_blocks(edit rng))
+  var bare = Detector(run.thresholds, run.settings)
+  var calibrated = Detector(run.thresholds, run.settings, calibration)
+  for call in 0..=blocks.size {
+    (expected, found) = if blocks.get(call) is some(block) {
+      (bare.push(block), calibrated.push(block))
+    } else {
+      (bare.finish(), calibrated.finish())
+    }
+
+    expect found.hits
+      == expected.hits.map(hit => Hit { ..hit, calibration: calibration[hit.channel] })
+    expect found.mask_log == expected.mask_log
+    expect calibrated.channels() == bare.channels()
+  }
 }
 
 test "a channel reads the same by itself as beside any others" (seed: u64) {

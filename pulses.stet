@@ -22,13 +22,16 @@ pub type Shift = settings.Shift
 pub type Span = settings.Span
 pub type Period = settings.Period
 pub type ChannelCount = settings.ChannelCount
+pub type Calibration = settings.Calibration
+pub type Delay = settings.Delay
+pub type Gain = settings.Gain
 
 pub type Hit = hits.Hit
 pub type Event = events.Event
 pub type MaskChange = health.MaskChange
 pub type Condition = health.Condition
 
-pub type Problem = no_channels | partial_frame | finished
+pub type Problem = no_channels | partial_frame | finished | mismatched_calibration
 
 Problem is Shown {
   fn text(self) -> Text {
@@ -36,6 +39,7 @@ Problem is Shown {
       :no_channels => "a detector needs at least one channel"
       :partial_frame => "a block needs the same number of samples for every channel"
       :finished => "the run has already finished"
+      :mismatched_calibration => "a calibration needs exactly one entry for each channel"
     }
   }
 }
@@ -66,6 +70,7 @@ pub data ChannelReport {
 
 pub type Detector {
   settings: Settings,
+  calibration: List<Calibration>,
   triggers: Triggers,
 
   // Hits wait here until their review period has been judged.
@@ -77,10 +82,15 @@ pub type Detector {
   // rules.stet says what follows from these, for the whole of any run.
   claim @has_matching_parts() and @has_plain_hits() and @has_judged_in_turn()
 
-// Starts a run, with a channel for each threshold.
-pub fn Detector.new(thresholds: [Threshold], settings: Settings = Settings {}) -> Detector
-    fails Problem {
-  claim fails == thresholds.is_empty()
+// Starts a run, with a channel for each threshold. A calibration has an entry for each channel, in
+// the same order. Without one, every delay is 0 and every gain is 100.
+pub fn Detector.new(
+  thresholds: [Threshold],
+  settings: Settings = Settings {},
+  calibration: [Calibration]? = none,
+) -> Detector fails Problem {
+  claim fails
+    == (thresholds.is_empty() or (calibration is some(given) and given.size != thresholds.size))
   claim if succeeds {
     result.given() == Given { thresholds, settings, samples: [] }
       and result.returned() == Returned {}
@@ -88,9 +98,12 @@ pub fn Detector.new(thresholds: [Threshold], settings: Settings = Settings {}) -
   }
 
   if thresholds.is_empty() { fail Problem.no_channels }
+  entries: List<Calibration> = calibration else List.filled(thresholds.size, Calibration {})
+  if entries.size != thresholds.size { fail Problem.mismatched_calibration }
 
   Detector {
     settings,
+    calibration: entries,
     triggers: Triggers(thresholds, settings),
     unjudged: Backlog(thresholds.size),
     monitor: health.Monitor(thresholds.size),
@@ -154,6 +167,8 @@ fn Detector.release(edit self, until: Size) -> Findings {
 
   proof hits_are_on_its_channels(self)
   var found = Findings { hits: @unjudged.take_before(until) }, judged: Size = 0
+  for edit hit in found.hits { hit.calibration = @calibration[hit.channel] }
+
   spec release = Release { monitor: @monitor, hits: found.hits, until, settings: @settings }
   while @monitor.reviewed < until {
     // Each review logs its own changes, so the log so far covers all of them.

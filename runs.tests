@@ -1,8 +1,13 @@
 // Makes up runs for the tests. Times are short, so that every state and limit is reached often.
 import random { Rng }
-import ./settings { Settings, Threshold }
+import ./settings { Calibration, Delay, Gain, Settings, Threshold }
 
-pub data Run { thresholds: List<Threshold>, settings: Settings, streams: List<List<u16>> }
+pub data Run {
+  thresholds: List<Threshold>,
+  settings: Settings,
+  streams: List<List<u16>>,
+  calibration: List<Calibration>? = none,
+}
 
 fn pick(edit rng: Rng, choices: [Int]) -> Int { choices[rng.below(choices.size)] }
 
@@ -23,6 +28,16 @@ fn any_settings(edit rng: Rng) -> Settings {
     window: pick(edit rng, [1, 4, 12, 60]),
     event_tail: pick(edit rng, [0, 4, 30]),
   }
+}
+
+// The delays may differ by less than a window, or by more than a period or the whole run.
+pub fn any_calibration(edit rng: Rng, channels: Size) -> List<Calibration> {
+  spread = pick(edit rng, [0, 3, 40, 40, 150, 65_535])
+  least = pick(edit rng, [0, 0, 0, 65_535 - spread])
+  List.filled_by(channels, _ => Calibration {
+    delay: Delay(least + rng.between(0, spread)),
+    gain: Gain(pick(edit rng, [1, 100, rng.between(1, 400), 65_535])),
+  })
 }
 
 // Noise, pulses of any height and steps in the baseline. A digitizer clips at both ends.

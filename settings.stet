@@ -16,6 +16,18 @@ pub type Period = Size where it >= 1
 pub type ChannelCount = Size where it >= 1
 pub type Polarity = positive | negative
 
+pub type Delay = u16
+pub type Gain = u16 where it >= 1
+
+// One channel's entry in a run's calibration.
+pub data Calibration {
+  // How late the channel's pulses reach the digitizer.
+  delay: Delay = 0,
+
+  // The height of one photon's hit.
+  gain: Gain = 100,
+}
+
 pub data Settings {
   // Which way a pulse moves the samples.
   polarity: Polarity = :positive,

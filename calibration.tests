@@ -1,0 +1,92 @@
+// Calibrated runs, through the public calls alone.
+import random
+import ./pulses { Calibration, Delay, Detector, Findings, Gain, Hit, Settings, Threshold }
+import ./runs { Run }
+
+// A run at a level of 1,000, where each of a channel's `pulses` sets eight samples to 1,100. A
+// channel's first gives a hit two samples later, of height 70.
+data Setup {
+  pulses: List<List<Int>>,
+  calibration: List<Calibration>? = none,
+  settings: Settings = Settings {},
+  frames: Size = 8000,
+}
+
+fn one_each(times: [Int]) -> List<List<Int>> { times.map(time => List.filled(1, time)) }
+
+fn with_delays(delays: [Delay]) -> List<Calibration> { delays.map(delay => Calibration { delay }) }
+
+// What each block of 1,000 frames returns, and then what `finish` does.
+fn Setup.calls(self) -> List<Findings> {
+  streams = @pulses.map(times => {
+    var stream = List.filled(@frames, u16(1000))
+    for time in times { stream[time..][..8].fill(1100) }
+    stream
+  })
+
+  run = Run { thresholds: List.filled(streams.size, Threshold(20)), settings: @settings, streams }
+  var detector = Detector(run.thresholds, @settings, @calibration), calls = List<Findings>()
+  for start in 0..@frames by 1000 {
+    calls.push(detector.push(run.block(start, min(start + 1000, @frames))))
+  }
+
+  calls + [detector.finish()]
+}
+
+fn Setup.play(self) -> Findings {
+  calls = @calls()
+  Findings {
+    hits: calls.flat_map(call => call.hits),
+    events: calls.flat_map(call => call.events),
+    mask_log: calls.flat_map(call => call.mask_log),
+  }
+}
+
+// One flash, which reaches the digitizer through four different cables.
+const staggered = Setup {
+  pulses: one_each([3000, 3010, 3020, 3030]),
+  calibration: [
+    Calibration { delay: 0, gain: 70 },
+    Calibration { delay: 10, gain: 35 },
+    Calibration { delay: 20, gain: 400 },
+    Calibration { delay: 30, gain: 60 },
+  ],
+}
+
+// The longest delay, with the least gain and the greatest.
+const extreme = Setup {
+  pulses: one_each([3000, 3000, 3000, 3000]),
+  calibration: [1, 1, 65_535, 65_535].map(gain => Calibration { delay: 65_535, gain: Gain(gain) }),
+}
+
+test "a hit's arrival and light go by its channel's delay and gain" {
+  expect staggered.play().hits.map(hit => (hit.arrival(), hit.light()))
+    == [(3002, 100), (3002, 200), (3002, 18), (3002, 117)]
+  expect extreme.play().hits.map(hit => (hit.arrival(), hit.light()))
+    == [(-62_533, 7000), (-62_533, 7000), (-62_533, 0), (-62_533, 0)]
+}
+
+test "without a calibration, a hit's arrival is its time and its light is its height" {
+  expect Setup { ..staggered, calibration: none }.play().hits
+      .map(hit => (hit.arrival(), hit.light()))
+    == [(3002, 70), (3012, 70), (3022, 70), (3032, 70)]
+}
+
+test "a masked hit has an arrival and a light too" {
+  hits = Setup { ..staggered, settings: Settings { most_hits: 0 } }.play().hits
+  expect hits.all(hit => hit.is_masked and hit.arrival() == 3002)
+  expect hits.map(hit => hit.light()) == [100, 200, 18, 117]
+}
+
+test "light is rounded to the nearest hundredth, with halves going up" {
+  (height, gain, light) =
+    each((1, 201, 0), (1, 200, 1), (5, 200, 3), (1, 3, 33), (2, 3, 67), (65_535, 1, 6_553_500))
+  calibration = Calibration { gain: Gain(gain) }
+  expect Hit { time: 0, channel: 0, height, length: 1, calibration }.light() == light
+}
+
+test "a calibration needs an entry for each channel, but having no channels is refused first" {
+  calibration = List.filled(each(0, 3, 5), Calibration {})
+  expect Detector([20, 20, 20, 20], Settings {}, calibration) fails :mismatched_calibration
+  expect Detector([], Settings {}, calibration) fails :no_channels
+}
