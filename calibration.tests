@@ -42,6 +42,11 @@ fn Setup.play(self) -> Findings {
   }
 }
 
+// Each event's time and channels.
+fn outline(found: Findings) -> List<(Int, List<Size>)> {
+  found.events.map(event => (event.time, event.hits.map(hit => hit.channel)))
+}
+
 // One flash, which reaches the digitizer through four different cables.
 const staggered = Setup {
   pulses: one_each([3000, 3010, 3020, 3030]),
@@ -89,4 +94,57 @@ test "a calibration needs an entry for each channel, but having no channels is r
   calibration = List.filled(each(0, 3, 5), Calibration {})
   expect Detector([20, 20, 20, 20], Settings {}, calibration) fails :mismatched_calibration
   expect Detector([], Settings {}, calibration) fails :no_channels
+}
+
+test "a flash through different cables is an event, and pulses that only coincide aren't" {
+  expect outline(staggered.play()) == [(3002, [0, 1, 2, 3])]
+  expect outline(Setup { ..staggered, calibration: none }.play()) == []
+
+  together = Setup { ..staggered, pulses: one_each([3000, 3000, 3000, 3000]) }
+  expect outline(together.play()) == []
+  expect outline(Setup { ..together, calibration: none }.play()) == [(3002, [0, 1, 2, 3])]
+}
+
+test "the window and the tail go by arrival, while hits are returned by time" {
+  first = each(3007, 3008)
+  found = Setup {
+    pulses: one_each([first, 3100, 3043, 3003, 3031, 3032]),
+    calibration: with_delays([0, 100, 40, 0, 0, 0]),
+  }.play()
+
+  expect found.hits.map(hit => hit.channel) == [3, 0, 4, 5, 2, 1]
+  expect outline(found) == if first == 3007 { [(3002, [1, 2, 3, 0, 4])] } else { [] }
+}
+
+test "an event can be before the start of the run" {
+  expect outline(extreme.play()) == [(-62_533, [0, 1, 2, 3])]
+}
+
+test "an event waits just as long as the largest delay needs, and its hits don't wait" {
+  (largest, block) = each((2966, 5), (2967, 6))
+  calls = Setup {
+    pulses: [[3000], [3000], [3000], [5500], []],
+    calibration: with_delays([0, 0, 0, 2500, Delay(largest)]),
+    settings: Settings { review_period: 1000 },
+  }.calls()
+
+  expect calls.map(call => call.hits.size) == [0, 0, 0, 3, 0, 1, 0, 0, 0]
+  for index, call in calls {
+    expect outline(call) == if index == block { [(3002, [0, 1, 2, 3])] } else { [] }
+  }
+}
+
+test "a hit takes the mask of the period in which it triggered, and not of its arrival's" {
+  is_noisy_later = each(true, false)
+  others: List<Int> = if is_noisy_later { [4300, 4600] } else { [3200, 3400, 3600] }
+  found = Setup {
+    pulses: [[3980], [3980], [3980], others + [4010]],
+    calibration: with_delays([0, 0, 0, 30]),
+    settings: Settings { review_period: 1000, most_hits: 2 },
+  }.play()
+
+  masked_at = if is_noisy_later { 4000 } else { 3000 }
+  expect found.mask_log.map(entry => (entry.time, entry.channel, entry.is_masked))
+    == [(masked_at, 3, true), (masked_at + 1000, 3, false)]
+  expect outline(found) == if is_noisy_later { [] } else { [(3982, [0, 1, 2, 3])] }
 }

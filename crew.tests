@@ -162,7 +162,7 @@ test "noise that spans less than a threshold makes no hit, and is live if it has
 
 test "where the stream is cut changes nothing that's returned" (seed: u64) {
   var rng = random.new(seed)
-  run = runs.any_run(edit rng)
+  run = if rng.chance(0.5) { runs.any_run(edit rng) } else { runs.calibrated_run(edit rng) }
   expect play(run, run.any_blocks(edit rng)) == play_whole(run)
 }
 

@@ -1,11 +1,13 @@
-// Groups hits that are close in time into events.
+// Groups hits that arrive close together into events.
 import ./hits { Hit }
+import ./lineup { Lineup }
 import ./settings { Settings }
 
 part proofs/events
 
-// A flash that several channels saw. Its hits are in order, and `time` is that of the first.
-pub type Event { pub readonly time: Size, pub readonly hits: List<Hit> }
+// A flash that several channels saw. Its hits are in order of arrival and then of channel, and
+// `time` is the first one's arrival, which may be negative.
+pub type Event { pub readonly time: Int, pub readonly hits: List<Hit> }
   claim every hit in @hits { not hit.is_masked }
 
 Event is Equal
@@ -15,6 +17,7 @@ const least_part = 64
 // `waiting` has the hits that a later one could still share an event with, in order.
 pub type Builder {
   pub readonly channels: Size,
+  lineup: Lineup,
   waiting: List<Hit> = [],
 
   // Every unmasked hit and every event so far, and the time that no hit to come is earlier than.
@@ -24,18 +27,19 @@ pub type Builder {
 }
   claim every hit in @waiting { not hit.is_masked }
 
-pub fn Builder.new(channels: Size) -> Builder {
+pub fn Builder.new(channels: Size, largest_delay: Size) -> Builder {
   claim result.channels == channels
     and result.usable.is_empty()
     and result.built.is_empty()
     and result.horizon == 0
   claim every settings: Settings { result.is_settled(settings) }
 
-  Builder { channels }
+  Builder { channels, lineup: Lineup(largest_delay) }
 }
 
-// Takes the next hits and returns the events that are final, as `add` and then `take_events` would.
-// It goes a part at a time, so that it never holds a copy of all the hits.
+// Takes the next hits, in order of time, and returns the events that are final. No hit that's still
+// to come has a time before `next_hit`, which is none if the run is over. It goes a part at a time,
+// so that it never holds a copy of all the hits.
 pub fn Builder.build(edit self, hits: [Hit], next_hit: Size?, settings: Settings) -> List<Event> {
   proved require @is_settled(settings), @can_take(hits, horizon_of(next_hit))
   claim @is_settled(settings) and @horizon == horizon_of(next_hit) and @channels == old @channels
@@ -52,15 +56,15 @@ pub fn Builder.build(edit self, hits: [Hit], next_hit: Size?, settings: Settings
     end = min(start + least_part + @waiting.size + @channels, hits.size)
     next: Size? = if end < hits.size { hits[end].time } else { next_hit }
     spec before = self
-    @add(hits[start..end])
+    @add(@lineup.pass(hits[start..end], next))
     proof adding_keeps_sound(before, self, hits[start..end], horizon_of(next), settings)
-    events.append(@take_events(next, settings))
+    events.append(@take_events(@lineup.next_arrival(next), settings))
     if end == hits.size { return events }
     start = end
   }
 }
 
-// Takes the next hits, in order. Masked ones stop here, so they count toward nothing.
+// Takes the next hits, in order of arrival. Masked ones stop here, so they count toward nothing.
 pub fn Builder.add(edit self, hits: [Hit]) {
   claim @waiting == old @waiting + hits.filter(hit => not hit.is_masked)
   claim self == Builder { ..old self, waiting: @waiting, usable: @usable }
@@ -73,15 +77,23 @@ pub fn Builder.add(edit self, hits: [Hit]) {
   @usable = proof_only(@usable + unmasked(hits))
 }
 
-// Returns the events that no later hit can change. No hit that's still to be added is earlier than
-// `next_hit`, which is none if the run is over.
-pub fn Builder.take_events(edit self, next_hit: Size?, settings: Settings) -> List<Event> {
-  proved require @is_sound(settings), @horizon <= horizon_of(next_hit)
-  proved require every hit in @usable { hit.time <= horizon_of(next_hit) }
-  claim @is_settled(settings) and @horizon == horizon_of(next_hit) and @built == old @built + result
+// Returns the events that no later hit can change. No hit that's still to be added arrives before
+// `next_arrival`, which is none if the run is over.
+pub fn Builder.take_events(edit self, next_arrival: Int?, settings: Settings) -> List<Event> {
+  proved require @is_sound(settings), @horizon <= horizon_of(next_arrival)
+  proved require every hit in @usable { hit.arrival() <= horizon_of(next_arrival) }
+  claim @is_settled(settings)
+    and @horizon == horizon_of(next_arrival)
+    and @built == old @built + result
 
   var events = List<Event>()
-  spec sweep = Sweep { hits: @usable, channels: @channels, horizon: horizon_of(next_hit), settings }
+  spec sweep = Sweep {
+    hits: @usable,
+    channels: @channels,
+    horizon: horizon_of(next_arrival),
+    settings,
+  }
+
   spec skipped = @usable.size - @waiting.size
   proof sweep_begins(self, sweep)
 
@@ -91,20 +103,20 @@ pub fn Builder.take_events(edit self, next_hit: Size?, settings: Settings) -> Li
     invariant first <= next <= @waiting.size and sweep.is_at(skipped + first, @built + events)
     invariant tally.hits.size == @channels and tally.counts(@waiting[first..next])
     invariant every hit in @waiting[first..next] {
-      hit.time < @waiting[first].time + settings.window
+      hit.arrival() < @waiting[first].arrival() + settings.window
     }
 
     decreases @waiting.size - first
 
-    time = @waiting[first].time
+    time = @waiting[first].arrival()
     window_end = time + settings.window
     event_end = window_end + settings.event_tail
-    if next_hit is some(earliest) and earliest < event_end { break }
+    if next_arrival is some(earliest) and earliest < event_end { break }
 
-    while next < @waiting.size and @waiting[next].time < window_end {
+    while next < @waiting.size and @waiting[next].arrival() < window_end {
       invariant first <= next <= @waiting.size
       invariant tally.hits.size == @channels and tally.counts(@waiting[first..next])
-      invariant every hit in @waiting[first..next] { hit.time < window_end }
+      invariant every hit in @waiting[first..next] { hit.arrival() < window_end }
 
       tally.add(@waiting[next].channel)
       next += 1
@@ -127,8 +139,8 @@ pub fn Builder.take_events(edit self, next_hit: Size?, settings: Settings) -> Li
       tally.remove(hit.channel)
     }
 
-    while next < @waiting.size and @waiting[next].time < event_end {
-      invariant first < next <= @waiting.size and @waiting[next - 1].time < event_end
+    while next < @waiting.size and @waiting[next].arrival() < event_end {
+      invariant first < next <= @waiting.size and @waiting[next - 1].arrival() < event_end
 
       next += 1
     }
@@ -141,7 +153,7 @@ pub fn Builder.take_events(edit self, next_hit: Size?, settings: Settings) -> Li
   }
 
   @waiting.remove_range(0, first)
-  (@built, @horizon) = (proof_only(@built + events), proof_only(horizon_of(next_hit)))
+  (@built, @horizon) = (proof_only(@built + events), proof_only(horizon_of(next_arrival)))
   events
 }
 
@@ -166,7 +178,7 @@ pub spec fn unmasked(hits: [Hit]) -> List<Hit> { hits.filter(hit => not hit.is_m
 // How many of the first `channels` have a hit from `start` up to `end`.
 pub spec fn channels_hit(hits: [Hit], channels: Int, start: Int, end: Int) -> Int {
   if channels <= 0 { return 0 }
-  is_hit = hits.any(hit => hit.channel == channels - 1 and start <= hit.time < end)
+  is_hit = hits.any(hit => hit.channel == channels - 1 and start <= hit.arrival() < end)
   channels_hit(hits, channels - 1, start, end) + Int(is_hit)
 }
 
@@ -182,8 +194,8 @@ pub spec fn Event.end(self, settings: Settings) -> Int {
 // The event begins with a flash, and has just the hits from then to the end of its tail.
 pub spec fn Event.is_right(self, hits: [Hit], channels: Int, settings: Settings) -> Bool {
   opaque
-  @hits == hits.filter(hit => @time <= hit.time < @end(settings))
+  @hits == hits.filter(hit => @time <= hit.arrival() < @end(settings))
     and @hits.size > 0
-    and @hits[0].time == @time
+    and @hits[0].arrival() == @time
     and is_flash(hits, channels, @time, settings)
 }

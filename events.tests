@@ -1,5 +1,6 @@
 import random
 import ./plain
+import ./runs
 
 const triple = Settings { coincidence: 3, window: 4, event_tail: 4 }
 
@@ -9,7 +10,7 @@ fn hit_at(time: Size, channel: Size, is_masked: Bool = false) -> Hit {
 
 // The times of each event's hits.
 fn grouped(hits: [Hit]) -> List<List<Size>> {
-  var builder = Builder(8)
+  var builder = Builder(8, 0)
   builder.add(hits)
   builder.take_events(none, triple).map(event => event.hits.map(hit => hit.time))
 }
@@ -46,7 +47,7 @@ test "events match the plain version, however the hits are handed over" (seed: u
     event_tail: rng.below(9),
   }
 
-  var builder = Builder(5), hits = List<Hit>(), events = List<Event>()
+  var builder = Builder(5, 0), hits = List<Hit>(), events = List<Event>()
   for time in 0..120 {
     for channel in 0..5 {
       if rng.chance(0.1) {
@@ -71,11 +72,13 @@ test "events match the plain version when many hits are built at once" (seed: u6
     event_tail: rng.below(9),
   }
 
+  calibration = runs.any_calibration(edit rng, 5)
   hits = List
     .filled_by(1000, index => hit_at(index / 5, index % 5, rng.chance(0.2)))
     .filter(_ => rng.chance(0.3))
+    .map(hit => Hit { ..hit, calibration: calibration[hit.channel] })
 
-  var builder = Builder(5)
+  var builder = Builder(5, calibration.map(entry => entry.delay).max() else panic("no channels"))
   cut = rng.below(hits.size)
   events = builder.build(hits[..cut], hits[cut].time, settings)
     + builder.build(hits[cut..], none, settings)

@@ -131,15 +131,18 @@ pub fn judge(hits: [Hit], channel: Size, total: Size, settings: Settings) -> Ver
   verdict
 }
 
-// Returns the hits of each event, given all of a run's hits in order.
+pub fn arrival(hit: Hit) -> Int { hit.time - Int(hit.calibration.delay) }
+
+// Returns the hits of each event, given all of a run's hits.
 pub fn group(hits: [Hit], settings: Settings) -> List<List<Hit>> {
   var events = List<List<Hit>>(), left = hits.filter(hit => not hit.is_masked)
+  left.sort_by(hit => (arrival(hit), hit.channel))
   while not left.is_empty() {
-    window_end = left[0].time + settings.window
-    channels = Set.of(left.filter(hit => hit.time < window_end).map(hit => hit.channel))
+    window_end = arrival(left[0]) + settings.window
+    channels = Set.of(left.filter(hit => arrival(hit) < window_end).map(hit => hit.channel))
     if channels.size >= settings.coincidence {
-      events.push(left.filter(hit => hit.time < window_end + settings.event_tail))
-      left.retain(hit => hit.time >= window_end + settings.event_tail)
+      events.push(left.filter(hit => arrival(hit) < window_end + settings.event_tail))
+      left.retain(hit => arrival(hit) >= window_end + settings.event_tail)
     } else {
       _ = left.remove(0)
     }

@@ -45,7 +45,8 @@ Problem is Shown {
 }
 
 // What has become final since the last call. Each list is in order of time, and then of channel,
-// and carries on from the last call's. The detector keeps no copy.
+// and carries on from the last call's. An event waits for the run's largest delay, so it may come
+// in a later call than its hits. The detector keeps no copy.
 pub data Findings {
   hits: List<Hit> = [],
   events: List<Event> = [],
@@ -101,13 +102,14 @@ pub fn Detector.new(
   entries: List<Calibration> = calibration else List.filled(thresholds.size, Calibration {})
   if entries.size != thresholds.size { fail Problem.mismatched_calibration }
 
+  largest_delay = entries.map(entry => entry.delay).max() else panic("there's a channel")
   Detector {
     settings,
     calibration: entries,
     triggers: Triggers(thresholds, settings),
     unjudged: Backlog(thresholds.size),
     monitor: health.Monitor(thresholds.size),
-    builder: events.Builder(thresholds.size),
+    builder: events.Builder(thresholds.size, largest_delay),
   }
 }
 

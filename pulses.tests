@@ -8,11 +8,11 @@ fn Findings.add(edit self, take more: Findings) {
   @mask_log.append(more.mask_log)
 }
 
-// Makes up a run and plays it in blocks of any size.
+// Makes up a run, with a calibration or without, and plays it in blocks of any size.
 fn play_any(seed: u64) -> (Run, Detector, Findings) {
   var rng = random.new(seed)
-  run = runs.any_run(edit rng)
-  var detector = Detector(run.thresholds, run.settings), found = Findings {}
+  run = if rng.chance(0.5) { runs.any_run(edit rng) } else { runs.calibrated_run(edit rng) }
+  var detector = Detector(run.thresholds, run.settings, run.calibration), found = Findings {}
   for block in run.any_blocks(edit rng) { found.add(detector.push(block)) }
   found.add(detector.finish())
   (run, detector, found)
@@ -36,10 +36,15 @@ test "all that's returned matches the plain version, however the stream is cut" 
     })
   }
 
+  if run.calibration is some(calibration) {
+    for edit hit in expected.hits { hit.calibration = calibration[hit.channel] }
+  }
+
   expected.hits.sort_by(hit => (hit.time, hit.channel))
   expect found.hits == expected.hits
   expect found.mask_log == expected.mask_log.sorted_by(entry => (entry.time, entry.channel))
   expect found.events.map(event => event.hits) == plain.group(expected.hits, run.settings)
+  expect found.events.all(event => event.time == plain.arrival(event.hits[0]))
   expect detector.channels() == reports
   expect detector.misbehaving() == reports.filter(report => report.condition is :noisy | :silent)
 }

@@ -68,6 +68,11 @@ pub fn any_run(edit rng: Rng) -> Run {
   Run { thresholds, settings: any_settings(edit rng), streams }
 }
 
+pub fn calibrated_run(edit rng: Rng) -> Run {
+  run = any_run(edit rng)
+  Run { ..run, calibration: any_calibration(edit rng, run.streams.size) }
+}
+
 // A channel that's nearly always within its threshold. It may be stuck, fall still partway, creep,
 // or have noise that just reaches the threshold. Now and then it has a pulse, a dip or a step.
 pub fn calm_stream(edit rng: Rng, frames: Size, threshold: Int, rests: [Int]) -> List<u16> {

@@ -2,7 +2,7 @@
 part of events
 
 // Once the run is over, the next hit is later than any event can end.
-pub spec fn horizon_of(next_hit: Size?) -> Int {
+pub spec fn horizon_of(next_hit: Int?) -> Int {
   if next_hit is some(time) { time } else { 1 << 60 }
 }
 
