@@ -1,5 +1,4 @@
 // Calibrated runs, through the public calls alone.
-import random
 import ./pulses { Calibration, Delay, Detector, Findings, Gain, Hit, Settings, Threshold }
 import ./runs { Run }
 
@@ -45,6 +44,11 @@ fn Setup.play(self) -> Findings {
 // Each event's time and channels.
 fn outline(found: Findings) -> List<(Int, List<Size>)> {
   found.events.map(event => (event.time, event.hits.map(hit => hit.channel)))
+}
+
+// Each event's light, and whether that's uncertain.
+fn lights(found: Findings) -> List<(Int, Bool)> {
+  found.events.map(event => (event.light(), event.is_light_uncertain()))
 }
 
 // One flash, which reaches the digitizer through four different cables.
@@ -102,7 +106,9 @@ test "a flash through different cables is an event, and pulses that only coincid
 
   together = Setup { ..staggered, pulses: one_each([3000, 3000, 3000, 3000]) }
   expect outline(together.play()) == []
-  expect outline(Setup { ..together, calibration: none }.play()) == [(3002, [0, 1, 2, 3])]
+
+  bare = Setup { ..together, calibration: none }.play()
+  expect outline(bare) == [(3002, [0, 1, 2, 3])] and lights(bare) == [(280, false)]
 }
 
 test "the window and the tail go by arrival, while hits are returned by time" {
@@ -114,6 +120,7 @@ test "the window and the tail go by arrival, while hits are returned by time" {
 
   expect found.hits.map(hit => hit.channel) == [3, 0, 4, 5, 2, 1]
   expect outline(found) == if first == 3007 { [(3002, [1, 2, 3, 0, 4])] } else { [] }
+  expect lights(found) == if first == 3007 { [(350, false)] } else { [] }
 }
 
 test "an event can be before the start of the run" {
@@ -147,4 +154,52 @@ test "a hit takes the mask of the period in which it triggered, and not of its a
   expect found.mask_log.map(entry => (entry.time, entry.channel, entry.is_masked))
     == [(masked_at, 3, true), (masked_at + 1000, 3, false)]
   expect outline(found) == if is_noisy_later { [] } else { [(3982, [0, 1, 2, 3])] }
+}
+
+test "an event's light is the sum of its hits'" {
+  expect lights(staggered.play()) == [(435, false)]
+  expect lights(extreme.play()) == [(14_000, false)]
+}
+
+test "an overlap makes an event's light uncertain" {
+  found = Setup { ..staggered, pulses: [[3000, 3025], [3010], [3020], [3030]] }.play()
+  expect found.hits.map(hit => hit.has_overlap) == [true, false, false, false]
+  expect lights(found) == [(435, true)]
+}
+
+test "a hit that's cut short makes an event's light uncertain" {
+  found = Setup { ..staggered, frames: 3060 }.play()
+  expect found.hits.map(hit => hit.is_cut_short) == [false, false, false, true]
+  expect lights(found) == [(435, true)]
+}
+
+// Five channels with no delays. A hit has a light of 700 on the last, and of 70 on the others.
+fn play_with_least_light(least_light: Size, times: [Int]) -> Findings {
+  calibration = [100, 100, 100, 100, 10].map(gain => Calibration { gain: Gain(gain) })
+  Setup { pulses: one_each(times), calibration, settings: Settings { least_light } }.play()
+}
+
+test "the window's light has to reach `least_light`, and the tail's doesn't help" {
+  times = [3000, 3000, 3000, 3000, 3020]
+  found = play_with_least_light(280, times)
+  expect outline(found) == [(3002, [0, 1, 2, 3, 4])] and lights(found) == [(980, false)]
+  expect play_with_least_light(281, times).events.is_empty()
+}
+
+test "a hit with too little light in its window is passed over, and the next is tried" {
+  times = [3000, 3005, 3005, 3005, 3010]
+  whole = play_with_least_light(0, times)
+  expect outline(whole) == [(3002, [0, 1, 2, 3, 4])] and lights(whole) == [(980, false)]
+
+  later = play_with_least_light(281, times)
+  expect outline(later) == [(3007, [1, 2, 3, 4])] and lights(later) == [(910, false)]
+}
+
+// The baseline follows a pulse's first two samples, so the second hit reads a count lower.
+test "a channel's second hit in a window counts toward the light" {
+  least_light = each(209, 210)
+  settings = Settings { coincidence: 2, least_light, window: 300 }
+  found = Setup { pulses: [[3000, 3200], [3100]], settings }.play()
+  expect found.hits.map(hit => hit.height) == [70, 70, 69]
+  expect outline(found) == if least_light == 209 { [(3002, [0, 1, 0])] } else { [] }
 }

@@ -394,6 +394,7 @@ test "the settings can be at either end of their ranges" {
     most_hits: each(0, widest),
     silent_after: each(1, widest),
     coincidence: each(1, widest),
+    least_light: each(0, widest),
     window: each(1, widest),
     event_tail: each(0, widest),
   }
@@ -402,5 +403,6 @@ test "the settings can be at either end of their ranges" {
   run = Run { thresholds: [65_535], settings, streams: [stream] }
   outcome = play(run, [run.block(0, 21), run.block(21, 40)])
   expect outcome.hits.map(hit => (hit.time, hit.height)) == [(20, 65_535)]
-  expect outcome.events.size == Int(settings.most_hits > 0 and settings.coincidence == 1)
+  expect outcome.events.size
+    == Int(settings.most_hits > 0 and settings.coincidence == 1 and settings.least_light == 0)
 }

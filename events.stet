@@ -12,6 +12,14 @@ pub type Event { pub readonly time: Int, pub readonly hits: List<Hit> }
 
 Event is Equal
 
+// The light of all its hits, including the tail's, in hundredths of a photon.
+pub fn Event.light(self) -> Int { @hits.sum(hit => hit.light()) }
+
+// One of its hits has an overlap or was cut short.
+pub fn Event.is_light_uncertain(self) -> Bool {
+  @hits.any(hit => hit.has_overlap or hit.is_cut_short)
+}
+
 const least_part = 64
 
 // `waiting` has the hits that a later one could still share an event with, in order.
@@ -97,7 +105,7 @@ pub fn Builder.take_events(edit self, next_arrival: Int?, settings: Settings) ->
   spec skipped = @usable.size - @waiting.size
   proof sweep_begins(self, sweep)
 
-  // The window slides over `@waiting[first..next]`, and `tally` has those hits' channels.
+  // The window slides over `@waiting[first..next]`, and `tally` has those hits' channels and light.
   var first: Size = 0, next: Size = 0, tally = Tally { hits: List.filled(@channels, Size(0)) }
   while first < @waiting.size {
     invariant first <= next <= @waiting.size and sweep.is_at(skipped + first, @built + events)
@@ -118,16 +126,16 @@ pub fn Builder.take_events(edit self, next_arrival: Int?, settings: Settings) ->
       invariant tally.hits.size == @channels and tally.counts(@waiting[first..next])
       invariant every hit in @waiting[first..next] { hit.arrival() < window_end }
 
-      tally.add(@waiting[next].channel)
+      tally.add(@waiting[next])
       next += 1
     }
 
     prove @waiting[first..next] == @usable[skipped + first..skipped + next]
     proof tally_finds_flashes(sweep, @built + events, skipped + first, skipped + next, tally)
-    if tally.channels < settings.coincidence {
+    if tally.channels < settings.coincidence or tally.light < settings.least_light {
       proof sweep_passes_a_hit(sweep, @built + events, skipped + first)
       prove @waiting[first..next] == [@waiting[first]] + @waiting[first + 1..next]
-      tally.remove(@waiting[first].channel)
+      tally.remove(@waiting[first])
       first += 1
       continue
     }
@@ -136,7 +144,7 @@ pub fn Builder.take_events(edit self, next_arrival: Int?, settings: Settings) ->
       invariant tally.hits.size == @channels and tally.counts(@waiting[first + _at..next])
 
       prove @waiting[first + _at..next] == [hit] + @waiting[first + _at + 1..next]
-      tally.remove(hit.channel)
+      tally.remove(hit)
     }
 
     while next < @waiting.size and @waiting[next].arrival() < event_end {
@@ -157,18 +165,20 @@ pub fn Builder.take_events(edit self, next_arrival: Int?, settings: Settings) ->
   events
 }
 
-// Counts each channel's hits, and how many channels have any.
-type Tally { hits: List<Size>, channels: Size = 0 }
+// Counts each channel's hits and how many channels have any, and adds up their light.
+type Tally { hits: List<Size>, channels: Size = 0, light: Int = 0 }
   claim @channels == @hits.count(count => count > 0)
 
-fn Tally.add(edit self, channel: Size) {
-  if @hits[channel] == 0 { @channels += 1 }
-  @hits[channel] += 1
+fn Tally.add(edit self, hit: Hit) {
+  if @hits[hit.channel] == 0 { @channels += 1 }
+  @hits[hit.channel] += 1
+  @light += hit.light()
 }
 
-fn Tally.remove(edit self, channel: Size) {
-  @hits[channel] -= 1
-  if @hits[channel] == 0 { @channels -= 1 }
+fn Tally.remove(edit self, hit: Hit) {
+  @hits[hit.channel] -= 1
+  if @hits[hit.channel] == 0 { @channels -= 1 }
+  @light -= hit.light()
 }
 
 // The rest are the terms that rules.stet uses.

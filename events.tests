@@ -43,6 +43,7 @@ test "events match the plain version, however the hits are handed over" (seed: u
   var rng = random.new(seed)
   settings = Settings {
     coincidence: rng.between(1, 4),
+    least_light: [0, rng.below(60)][rng.below(2)],
     window: rng.between(1, 9),
     event_tail: rng.below(9),
   }
@@ -68,6 +69,7 @@ test "events match the plain version when many hits are built at once" (seed: u6
   var rng = random.new(seed)
   settings = Settings {
     coincidence: rng.between(1, 4),
+    least_light: [0, rng.below(60)][rng.below(2)],
     window: [1, 3, 9, 100][rng.below(4)],
     event_tail: rng.below(9),
   }

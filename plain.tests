@@ -133,14 +133,20 @@ pub fn judge(hits: [Hit], channel: Size, total: Size, settings: Settings) -> Ver
 
 pub fn arrival(hit: Hit) -> Int { hit.time - Int(hit.calibration.delay) }
 
+pub fn light(hit: Hit) -> Int {
+  (hundredths, gain) = (100 * hit.height, Int(hit.calibration.gain))
+  hundredths / gain + Int(2 * (hundredths % gain) >= gain)
+}
+
 // Returns the hits of each event, given all of a run's hits.
 pub fn group(hits: [Hit], settings: Settings) -> List<List<Hit>> {
   var events = List<List<Hit>>(), left = hits.filter(hit => not hit.is_masked)
   left.sort_by(hit => (arrival(hit), hit.channel))
   while not left.is_empty() {
     window_end = arrival(left[0]) + settings.window
-    channels = Set.of(left.filter(hit => arrival(hit) < window_end).map(hit => hit.channel))
-    if channels.size >= settings.coincidence {
+    inside = left.filter(hit => arrival(hit) < window_end)
+    channels = Set.of(inside.map(hit => hit.channel))
+    if channels.size >= settings.coincidence and inside.sum(light) >= settings.least_light {
       events.push(left.filter(hit => arrival(hit) < window_end + settings.event_tail))
       left.retain(hit => arrival(hit) >= window_end + settings.event_tail)
     } else {

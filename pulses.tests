@@ -44,7 +44,11 @@ test "all that's returned matches the plain version, however the stream is cut" 
   expect found.hits == expected.hits
   expect found.mask_log == expected.mask_log.sorted_by(entry => (entry.time, entry.channel))
   expect found.events.map(event => event.hits) == plain.group(expected.hits, run.settings)
-  expect found.events.all(event => event.time == plain.arrival(event.hits[0]))
+  for event in found.events {
+    expect event.time == plain.arrival(event.hits[0])
+    expect event.light() == event.hits.sum(plain.light)
+  }
+
   expect detector.channels() == reports
   expect detector.misbehaving() == reports.filter(report => report.condition is :noisy | :silent)
 }

@@ -25,6 +25,7 @@ fn any_settings(edit rng: Rng) -> Settings {
     most_hits: pick(edit rng, [0, 1, 1, 2, 4, 100]),
     silent_after: pick(edit rng, [1, 30, 100]),
     coincidence: rng.between(1, 3),
+    least_light: pick(edit rng, [0, 0, 0, 100, 3000, 100_000]),
     window: pick(edit rng, [1, 4, 12, 60]),
     event_tail: pick(edit rng, [0, 4, 30]),
   }

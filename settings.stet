@@ -65,9 +65,11 @@ pub data Settings {
   // A channel that has had no hit for this long is silent.
   silent_after: Period = 2_000_000,
 
-  // A hit opens an event if this many unmasked channels, counting its own, are hit within the
-  // window that starts with it.
+  // A hit opens an event if the unmasked hits that arrive within the window that starts with it,
+  // counting itself, are on this many channels and have this much light together, in hundredths of
+  // a photon.
   coincidence: ChannelCount = 4,
+  least_light: Size = 0,
   window: Period = 8,
 
   // How long an event goes on taking hits after its window. Keep it at least as long as the window,
