@@ -1,6 +1,6 @@
 // Times a detector on each of the loads below, or on those that are named as arguments. The digest
 // covers all that the detector returned, so two builds can be checked against each other.
-import pulses { Detector, Findings, Hit, Settings, Threshold }
+import pulses { Calibration, Detector, Findings, Hit, Settings, Threshold }
 import random
 import /demo/tank { Tank }
 
@@ -9,29 +9,33 @@ import /demo/tank { Tank }
 // has no signal at all.
 type Signal = usual | hissing | busy | flat
 
+// A load with a `longest_delay` has sensors that differ in delay and gain, and is calibrated.
 table Load | signal: Signal | channels: Size | block_frames: Size | frames: Size
-    | shaping: pulses.Shift {
-  usual        | :usual   | 500 | 4096 | 20_000_000 | 2
-  hissing      | :hissing | 500 | 4096 | 4_000_000  | 2
-  busy         | :busy    | 500 | 4096 | 1_000_000  | 2
-  flat         | :flat    | 500 | 4096 | 4_000_000  | 2
-  slow_shaper  | :usual   | 500 | 4096 | 4_000_000  | 6
-  short_blocks | :usual   | 500 | 16   | 4_000_000  | 2
-  one_frame    | :usual   | 500 | 1    | 1_000_000  | 2
-  few_channels | :usual   | 4   | 4096 | 40_000_000 | 2
-  tiny         | :usual   | 4   | 1    | 10_000_000 | 2
+    | shaping: pulses.Shift | longest_delay: pulses.Delay? {
+  usual        | :usual   | 500 | 4096 | 20_000_000 | 2 | none
+  calibrated   | :usual   | 500 | 4096 | 20_000_000 | 2 | 40
+  long_cables  | :usual   | 500 | 4096 | 20_000_000 | 2 | 65_535
+  hissing      | :hissing | 500 | 4096 | 4_000_000  | 2 | none
+  busy         | :busy    | 500 | 4096 | 1_000_000  | 2 | none
+  flat         | :flat    | 500 | 4096 | 4_000_000  | 2 | none
+  slow_shaper  | :usual   | 500 | 4096 | 4_000_000  | 6 | none
+  short_blocks | :usual   | 500 | 16   | 4_000_000  | 2 | none
+  one_frame    | :usual   | 500 | 1    | 1_000_000  | 2 | none
+  few_channels | :usual   | 4   | 4096 | 40_000_000 | 2 | none
+  tiny         | :usual   | 4   | 1    | 10_000_000 | 2 | none
 }
 
 // A recording is played over and over. With 500 channels it's 131 MB.
 const recorded_frames = 131_072
 const flash_every = 44_000
 
-fn record(load: Load) -> List<u16> {
+fn record(load: Load) -> (List<u16>, List<Calibration>?) {
   if load.signal == :flat {
-    return List.filled(recorded_frames * load.channels, u16(1000))
+    return (List.filled(recorded_frames * load.channels, u16(1000)), none)
   }
 
   var rng = random.new(2), sensors = Tank(load.channels, 0.01)
+  calibration = load.longest_delay.map(longest => sensors.vary(longest))
   if load.signal != :busy {
     for channel in 0..load.channels {
       sensors.set_dark_rate(channel, 1.0 / F64(rng.between(5000, 50_000)))
@@ -62,7 +66,7 @@ fn record(load: Load) -> List<u16> {
     recording.append(frame)
   }
 
-  recording
+  (recording, calibration)
 }
 
 type Totals { hits: Int = 0, events: Int = 0, digest: Int = 0 }
@@ -85,12 +89,12 @@ fn Totals.add(edit self, found: Findings) {
 }
 
 fn time_run(load: Load) {
-  recording = record(load)
+  (recording, calibration) = record(load)
   block_size = load.block_frames * load.channels
   settings = Settings { shaping_shift: load.shaping }
 
   start = Clock.monotonic()
-  var detector = Detector(List.filled(load.channels, Threshold(20)), settings)
+  var detector = Detector(List.filled(load.channels, Threshold(20)), settings, calibration)
   var totals = Totals {}, at: Size = 0
   while detector.samples() < load.frames {
     totals.add(detector.push(recording[at..at + block_size]))

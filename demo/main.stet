@@ -1,4 +1,5 @@
-// Watches 300 made-up sensors, through three flashes and three faults.
+// Watches 300 made-up sensors, which differ in delay and gain, through three flashes and three
+// faults.
 import pulses { Detector, Findings, Settings, Threshold }
 import ./tank { Tank }
 
@@ -12,10 +13,16 @@ fn print_findings(found: Findings) {
   }
 
   for event in found.events {
-    height = event.hits.sum(hit => hit.height)
+    photons = (F64(event.light()) / 100.0).to_fixed(2)
+    light = if event.is_light_uncertain() {
+      "{photons} photons (uncertain)"
+    } else {
+      "{photons} photons"
+    }
+
     overlaps = event.hits.count(hit => hit.has_overlap)
     Console.print(
-      "{event.time}: event of {event.hits.size} hits, height {height}, {overlaps} overlapping"
+      "{event.time}: event of {event.hits.size} hits, light {light}, {overlaps} overlapping"
     )
   }
 }
@@ -28,8 +35,9 @@ fn main() {
     coincidence: 10,
   }
 
-  var detector = Detector(List.filled(channels, Threshold(20)), settings)
   var sensors = Tank(channels, 0.000_12)
+  calibration = sensors.vary(longest_delay: 40)
+  var detector = Detector(List.filled(channels, Threshold(20)), settings, calibration)
   sensors.unplug(42)
 
   for block in 0..100 {
