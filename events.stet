@@ -1,6 +1,6 @@
 // Groups hits that arrive close together into events.
-import ./hits { Hit }
-import ./lineup { Lineup }
+import ./hits { Hit, are_by_arrival, light_of, unmasked }
+import ./lineup { Lineup, horizon_of }
 import ./settings { Settings }
 
 part proofs/events
@@ -13,7 +13,11 @@ pub type Event { pub readonly time: Int, pub readonly hits: List<Hit> }
 Event is Equal
 
 // The light of all its hits, including the tail's, in hundredths of a photon.
-pub fn Event.light(self) -> Int { @hits.sum(hit => hit.light()) }
+pub fn Event.light(self) -> Int {
+  claim result == @hits.sum(light_of)
+
+  @hits.sum(hit => hit.light())
+}
 
 // One of its hits has an overlap or was cut short.
 pub fn Event.is_light_uncertain(self) -> Bool {
@@ -25,84 +29,90 @@ const least_part = 64
 // `waiting` has the hits that a later one could still share an event with, in order.
 pub type Builder {
   pub readonly channels: Size,
-  lineup: Lineup,
+  pub readonly lineup: Lineup,
   waiting: List<Hit> = [],
 
-  // Every unmasked hit and every event so far, and the time that no hit to come is earlier than.
-  pub readonly usable: ProofOnly<List<Hit>> = proof_only([]),
+  // Every event so far, and the time that no hit to come arrives before.
   pub readonly built: ProofOnly<List<Event>> = proof_only([]),
-  pub readonly horizon: ProofOnly<Int> = proof_only(0),
+  pub readonly horizon: ProofOnly<Int>,
 }
   claim every hit in @waiting { not hit.is_masked }
+  claim every hit in @lineup.usable {
+    not hit.is_masked and hit.channel < @channels and hit.height >= 0
+  }
 
 pub fn Builder.new(channels: Size, largest_delay: Size) -> Builder {
   claim result.channels == channels
-    and result.usable.is_empty()
+    and result.lineup.usable.is_empty()
+    and result.lineup.largest_delay == largest_delay
     and result.built.is_empty()
-    and result.horizon == 0
+    and result.horizon == -largest_delay
   claim every settings: Settings { result.is_settled(settings) }
 
-  Builder { channels, lineup: Lineup(largest_delay) }
+  Builder { channels, lineup: Lineup(largest_delay), horizon: proof_only(-largest_delay) }
 }
 
 // Takes the next hits, in order of time, and returns the events that are final. No hit that's still
 // to come has a time before `next_hit`, which is none if the run is over. It goes a part at a time,
 // so that it never holds a copy of all the hits.
 pub fn Builder.build(edit self, hits: [Hit], next_hit: Size?, settings: Settings) -> List<Event> {
-  proved require @is_settled(settings), @can_take(hits, horizon_of(next_hit))
-  claim @is_settled(settings) and @horizon == horizon_of(next_hit) and @channels == old @channels
-  claim @usable == old @usable + unmasked(hits) and @built == old @built + result
+  proved require @is_settled(settings), @can_take(hits, next_hit)
+  claim @is_settled(settings) and @horizon == horizon_of(@lineup.next_arrival(next_hit))
+  claim @has_taken(old self, hits) and @built == old @built + result
 
   var events = List<Event>(), start: Size = 0
   loop {
     // Each part leaves the builder as a call of its own would.
-    invariant @is_settled(settings) and @can_take(hits[start..], horizon_of(next_hit))
-    invariant @usable == old @usable + unmasked(hits[..start]) and @built == old @built + events
+    invariant @is_settled(settings) and @can_take(hits[start..], next_hit)
+    invariant @has_taken(old self, hits[..start]) and @built == old @built + events
     decreases hits.size - start
 
     // `take_events` goes over the waiting hits and the channels, so a part is no fewer than those.
     end = min(start + least_part + @waiting.size + @channels, hits.size)
     next: Size? = if end < hits.size { hits[end].time } else { next_hit }
-    spec before = self
-    @add(@lineup.pass(hits[start..end], next))
-    proof adding_keeps_sound(before, self, hits[start..end], horizon_of(next), settings)
+    @add(hits[start..end], next)
     events.append(@take_events(@lineup.next_arrival(next), settings))
     if end == hits.size { return events }
     start = end
   }
 }
 
-// Takes the next hits, in order of arrival. Masked ones stop here, so they count toward nothing.
-pub fn Builder.add(edit self, hits: [Hit]) {
-  claim @waiting == old @waiting + hits.filter(hit => not hit.is_masked)
-  claim self == Builder { ..old self, waiting: @waiting, usable: @usable }
-    and @usable == old @usable + unmasked(hits)
-
-  for hit in hits {
-    if not hit.is_masked { @waiting.push(hit) }
+// Takes the next hits, and lets those wait that are now known to be next by arrival.
+fn Builder.add(edit self, hits: [Hit], next_hit: Size?) {
+  proved require @can_take(hits, next_hit)
+  claim @has_taken(old self, hits) and @built == old @built and @horizon == old @horizon
+  claim @lineup.horizon == horizon_of(@lineup.next_arrival(next_hit))
+  claim every settings: Settings {
+    if (old self).is_settled(settings) { @is_sound(settings) }
   }
 
-  @usable = proof_only(@usable + unmasked(hits))
+  ready = @lineup.pass(hits, next_hit)
+  @waiting.extend(ready)
+  prove every settings: Settings {
+    if (old self).is_settled(settings) { @is_sound(settings) }
+  } by {
+    adding_keeps_sound(old self, self, ready, settings)
+  }
 }
 
 // Returns the events that no later hit can change. No hit that's still to be added arrives before
 // `next_arrival`, which is none if the run is over.
-pub fn Builder.take_events(edit self, next_arrival: Int?, settings: Settings) -> List<Event> {
+fn Builder.take_events(edit self, next_arrival: Int?, settings: Settings) -> List<Event> {
   proved require @is_sound(settings), @horizon <= horizon_of(next_arrival)
-  proved require every hit in @usable { hit.arrival() <= horizon_of(next_arrival) }
+  proved require @lineup.horizon == horizon_of(next_arrival)
   claim @is_settled(settings)
     and @horizon == horizon_of(next_arrival)
     and @built == old @built + result
 
   var events = List<Event>()
   spec sweep = Sweep {
-    hits: @usable,
+    hits: @lineup.passed,
     channels: @channels,
     horizon: horizon_of(next_arrival),
     settings,
   }
 
-  spec skipped = @usable.size - @waiting.size
+  spec skipped = @lineup.passed.size - @waiting.size
   proof sweep_begins(self, sweep)
 
   // The window slides over `@waiting[first..next]`, and `tally` has those hits' channels and light.
@@ -130,7 +140,7 @@ pub fn Builder.take_events(edit self, next_arrival: Int?, settings: Settings) ->
       next += 1
     }
 
-    prove @waiting[first..next] == @usable[skipped + first..skipped + next]
+    prove @waiting[first..next] == @lineup.passed[skipped + first..skipped + next]
     proof tally_finds_flashes(sweep, @built + events, skipped + first, skipped + next, tally)
     if tally.channels < settings.coincidence or tally.light < settings.least_light {
       proof sweep_passes_a_hit(sweep, @built + events, skipped + first)
@@ -154,7 +164,7 @@ pub fn Builder.take_events(edit self, next_arrival: Int?, settings: Settings) ->
     }
 
     event = Event { time, hits: copy @waiting[first..next] }
-    prove event.hits == @usable[skipped + first..skipped + next]
+    prove event.hits == @lineup.passed[skipped + first..skipped + next]
     proof sweep_takes_an_event(sweep, @built + events, skipped + first, skipped + next, event)
     events.push(event)
     first = next
@@ -183,28 +193,33 @@ fn Tally.remove(edit self, hit: Hit) {
 
 // The rest are the terms that rules.stet uses.
 
-pub spec fn unmasked(hits: [Hit]) -> List<Hit> { hits.filter(hit => not hit.is_masked) }
+pub spec fn arriving(hits: [Hit], start: Int, end: Int) -> List<Hit> {
+  hits.filter(hit => start <= hit.arrival() < end)
+}
 
-// How many of the first `channels` have a hit from `start` up to `end`.
+// How many of the first `channels` have a hit that arrives from `start` up to `end`.
 pub spec fn channels_hit(hits: [Hit], channels: Int, start: Int, end: Int) -> Int {
   if channels <= 0 { return 0 }
   is_hit = hits.any(hit => hit.channel == channels - 1 and start <= hit.arrival() < end)
   channels_hit(hits, channels - 1, start, end) + Int(is_hit)
 }
 
-// Enough different channels are hit within the window that starts at `time`.
+// Enough different channels and enough light arrive within the window that starts at `time`.
 pub spec fn is_flash(hits: [Hit], channels: Int, time: Int, settings: Settings) -> Bool {
   channels_hit(hits, channels, time, time + settings.window) >= settings.coincidence
+    and arriving(hits, time, time + settings.window).sum(light_of) >= settings.least_light
 }
 
 pub spec fn Event.end(self, settings: Settings) -> Int {
   @time + settings.window + settings.event_tail
 }
 
-// The event begins with a flash, and has just the hits from then to the end of its tail.
+// The event begins with a flash, and has just the hits that arrive from then to the end of its
+// tail.
 pub spec fn Event.is_right(self, hits: [Hit], channels: Int, settings: Settings) -> Bool {
   opaque
-  @hits == hits.filter(hit => @time <= hit.arrival() < @end(settings))
+  is_permutation(@hits, arriving(hits, @time, @end(settings)))
+    and are_by_arrival(@hits)
     and @hits.size > 0
     and @hits[0].arrival() == @time
     and is_flash(hits, channels, @time, settings)

@@ -11,8 +11,7 @@ fn hit_at(time: Size, channel: Size, is_masked: Bool = false) -> Hit {
 // The times of each event's hits.
 fn grouped(hits: [Hit]) -> List<List<Size>> {
   var builder = Builder(8, 0)
-  builder.add(hits)
-  builder.take_events(none, triple).map(event => event.hits.map(hit => hit.time))
+  builder.build(hits, none, triple).map(event => event.hits.map(hit => hit.time))
 }
 
 test "an event needs enough different channels within the window" {
@@ -48,19 +47,19 @@ test "events match the plain version, however the hits are handed over" (seed: u
     event_tail: rng.below(9),
   }
 
-  var builder = Builder(5, 0), hits = List<Hit>(), events = List<Event>()
+  var builder = Builder(5, 0), hits = List<Hit>(), events = List<Event>(), handed = 0
   for time in 0..120 {
     for channel in 0..5 {
-      if rng.chance(0.1) {
-        hits.push(hit_at(time, channel, rng.chance(0.2)))
-        builder.add(hits.last_items(1))
-      }
+      if rng.chance(0.1) { hits.push(hit_at(time, channel, rng.chance(0.2))) }
     }
 
-    if rng.chance(0.3) { events.append(builder.take_events(time + 1, settings)) }
+    if rng.chance(0.3) {
+      events.append(builder.build(hits[handed..], time + 1, settings))
+      handed = hits.size
+    }
   }
 
-  events.append(builder.take_events(none, settings))
+  events.append(builder.build(hits[handed..], none, settings))
   expect events.map(event => event.hits) == plain.group(hits, settings)
   expect events.all(event => event.time == event.hits[0].time)
 }

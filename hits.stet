@@ -31,9 +31,41 @@ pub fn Hit.arrival(self) -> Int { @time - Int(@calibration.delay) }
 // The hit's light in hundredths of a photon, to the nearest one, with halves going up.
 pub fn Hit.light(self) -> Int {
   claim -@calibration.gain < 2 * (result * @calibration.gain - 100 * @height) <= @calibration.gain
+  claim result == light_of(self)
 
   gain = Int(@calibration.gain)
   (200 * @height + gain).floor_div(2 * gain)
+}
+
+// Gives each hit its channel's entry.
+pub fn calibrate(edit hits: [Hit], calibration: [Calibration]) {
+  proved require every hit in hits { hit.channel < calibration.size }
+  claim every i, hit in old hits {
+    hits[i] == Hit { ..hit, calibration: calibration[hit.channel] }
+  }
+
+  for edit hit in hits { hit.calibration = calibration[hit.channel] }
+}
+
+// The rest are terms for claims.
+
+pub spec fn light_of(hit: Hit) -> Int {
+  opaque
+
+  claim if hit.height >= 0 { result >= 0 }
+
+  (200 * hit.height + hit.calibration.gain).floor_div(2 * hit.calibration.gain)
+}
+
+pub spec fn unmasked(hits: [Hit]) -> List<Hit> { hits.filter(hit => not hit.is_masked) }
+
+// By arrival, and then by channel.
+pub spec fn are_by_arrival(hits: [Hit]) -> Bool {
+  every j in 0..hits.size {
+    every i in 0..j {
+      (hits[i].arrival(), hits[i].channel) <= (hits[j].arrival(), hits[j].channel)
+    }
+  }
 }
 
 // By time, and then by channel.

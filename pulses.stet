@@ -9,6 +9,7 @@ import ./backlog { Backlog }
 import ./events
 import ./health
 import ./hits
+import ./lineup
 import ./model { found_on }
 import ./settings
 import ./triggers { Triggers }
@@ -81,7 +82,7 @@ pub type Detector {
   is_finished: Bool = false,
 }
   // rules.stet says what follows from these, for the whole of any run.
-  claim @has_matching_parts() and @has_plain_hits() and @has_judged_in_turn()
+  claim @has_matching_parts() and @has_plain_hits() and @has_judged_in_turn() and @is_calibrated()
 
 // Starts a run, with a channel for each threshold. A calibration has an entry for each channel, in
 // the same order. Without one, every delay is 0 and every gain is 100.
@@ -94,6 +95,8 @@ pub fn Detector.new(
     == (thresholds.is_empty() or (calibration is some(given) and given.size != thresholds.size))
   claim if succeeds {
     result.given() == Given { thresholds, settings, samples: [] }
+      and result.calibration
+        == (calibration else List.filled(thresholds.size, Calibration { delay: 0, gain: 100 }))
       and result.returned() == Returned {}
       and not result.is_finished
   }
@@ -168,9 +171,9 @@ fn Detector.release(edit self, until: Size) -> Findings {
   claim @is_finished == old @is_finished and @is_over() == @is_finished
 
   proof hits_are_on_its_channels(self)
+  proof heights_are_sound(self)
   var found = Findings { hits: @unjudged.take_before(until) }, judged: Size = 0
-  for edit hit in found.hits { hit.calibration = @calibration[hit.channel] }
-
+  hits.calibrate(edit found.hits, @calibration)
   spec release = Release { monitor: @monitor, hits: found.hits, until, settings: @settings }
   while @monitor.reviewed < until {
     // Each review logs its own changes, so the log so far covers all of them.

@@ -4,7 +4,8 @@
 // model.stet.
 part of pulses
 
-// What a detector was started with, and all of its blocks joined together.
+// What a detector was started with, apart from its calibration, and all of its blocks joined
+// together.
 spec data Given { thresholds: List<Threshold>, settings: Settings, samples: List<u16> }
 
 // All of its findings joined together.
@@ -26,6 +27,7 @@ spec fn Detector.returned(self) -> Returned {
 spec fn Detector.has_taken(self, before: Detector, block: [u16], found: Findings) -> Bool {
   (given, returned) = (before.given(), before.returned())
   @given() == Given { ..given, samples: given.samples + block }
+    and @calibration == before.calibration
     and @returned() == Returned {
       hits: returned.hits + found.hits,
       events: returned.events + found.events,
@@ -33,9 +35,11 @@ spec fn Detector.has_taken(self, before: Detector, block: [u16], found: Findings
     }
 }
 
+spec fn Detector.largest_delay(self) -> Int { @builder.lineup.largest_delay }
+
 // `finish` has returned, so nothing is held back.
 spec fn Detector.is_over(self) -> Bool {
-  @is_finished and @builder.horizon == events.horizon_of(none)
+  @is_finished and @builder.horizon == lineup.horizon_of(none)
 }
 
 spec fn Given.plain(self, channel: Int) -> model.Channel {
@@ -86,7 +90,7 @@ pub proof fn cuts_change_no_hit(first: Detector, second: Detector, channel: Int)
 }
 
 // Rule 4. Each hit of an event was returned, and the log doesn't have its channel masked at its
-// time. The event's own hits are on enough different channels within its window.
+// time. The event's own hits have enough different channels and enough light within its window.
 pub proof fn no_masked_channel_forms_an_event(detector: Detector, event: Event) {
   spec (given, returned) = (detector.given(), detector.returned())
 
@@ -98,8 +102,9 @@ pub proof fn no_masked_channel_forms_an_event(detector: Detector, event: Event) 
 
   claim events.is_flash(event.hits, given.thresholds.size, event.time, given.settings)
 
+  events.events_are_right(detector.builder, given.settings)
   events.event_is_its_own_flash(
-    event, detector.builder.usable, detector.builder.channels, given.settings,
+    event, detector.builder.lineup.usable, detector.builder.channels, given.settings,
   )
 }
 
@@ -149,32 +154,37 @@ pub proof fn the_log_is_complete(detector: Detector) {
   }
 }
 
-// Rule 6. If enough unmasked channels are hit within any window, an event overlaps that window. It
-// has been returned once the periods are judged up to where it could end.
+// Rule 6. If enough unmasked channels and enough light arrive within any window, an event overlaps
+// that window. It has been returned once the periods are judged up to where it could end, plus the
+// largest delay.
 pub proof fn no_flash_goes_unseen(detector: Detector, start: Int) {
   spec (given, returned) = (detector.given(), detector.returned())
   spec (settings, end) = (given.settings, start + given.settings.window)
 
-  require events.is_flash(events.unmasked(returned.hits), given.thresholds.size, start, settings)
+  require events.is_flash(hits.unmasked(returned.hits), given.thresholds.size, start, settings)
   require detector.is_over()
-    or end + settings.window + settings.event_tail <= detector.monitor.reviewed
+    or end + settings.window + settings.event_tail + detector.largest_delay()
+      <= detector.monitor.reviewed
 
   claim any event in returned.events { event.time < end and start < event.end(settings) }
 
   events.flash_is_in_an_event(detector.builder, start, settings)
 }
 
-// An event has every unmasked hit from its first to the end of its tail, and no other.
+// An event has every unmasked hit that arrives from its time to the end of its tail, and no other.
+// They're in order of arrival and then of channel, and its time is the first one's arrival.
 pub proof fn event_has_its_hits(detector: Detector, event: Event) {
   spec returned = detector.returned()
 
   require returned.events.has(event)
 
   claim event.is_right(
-    events.unmasked(returned.hits),
+    hits.unmasked(returned.hits),
     detector.given().thresholds.size,
     detector.settings,
   )
+
+  events.events_are_right(detector.builder, detector.settings)
 }
 
 // Events come in order, and no hit is in two.

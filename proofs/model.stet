@@ -344,6 +344,39 @@ pub proof fn run_has_rising_hits(
   }
 }
 
+proof fn no_peak_is_negative(channel: Channel, levels: [Int], settings: Settings) {
+  require channel.trigger.threshold > 0,
+    channel.hits.is_empty(),
+    channel.trigger.state is :settling(_)
+
+  spec later = channel.after(levels, settings)
+  claim later.trigger.threshold > 0 and every hit in later.hits { hit.height >= 0 }
+  claim if later.trigger.state.pulse() is some(pulse) { pulse.peak >= 0 }
+
+  if levels.size > 0 {
+    no_peak_is_negative(channel, levels[..levels.size - 1], settings)
+  }
+}
+
+// So a hit never takes light away from a window.
+pub proof fn no_height_is_negative(
+  samples: [u16],
+  thresholds: [Threshold],
+  channel: Int,
+  settings: Settings,
+) {
+  spec found = run(samples, thresholds, channel, settings)
+  claim every hit in found.hits + found.open_hits() { hit.height >= 0 }
+
+  if 0 <= channel < thresholds.size {
+    start = Channel.new(thresholds[channel], settings)
+    levels = levels_in(samples, thresholds.size, channel, settings.polarity)
+    if levels.first() is some(level) {
+      no_peak_is_negative(start.with_baseline(level), levels, settings)
+    }
+  }
+}
+
 spec fn are_by_time(hits: [Found]) -> Bool {
   every j in 0..hits.size {
     every i in 0..j { hits[i].time <= hits[j].time }

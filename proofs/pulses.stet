@@ -28,16 +28,30 @@ spec fn is_complete(triggers: Triggers, time: Int) -> Bool {
   every channel in 0..triggers.channels { time <= triggers.plain(channel).earliest() }
 }
 
+// The two lists differ at most in their masks and calibrations.
+spec fn are_as_triggered(taken: [Hit], judged: [Hit]) -> Bool {
+  judged.size == taken.size and every i, hit in judged {
+    hit == Hit { ..taken[i], is_masked: hit.is_masked, calibration: hit.calibration }
+  }
+}
+
+spec fn Detector.is_calibrated(self) -> Bool {
+  @calibration.size == @triggers.channels
+    and (every entry in @calibration { entry.delay <= @largest_delay() })
+    and (any entry in @calibration { entry.delay == @largest_delay() })
+    and every hit in @monitor.judged { @calibration.get(hit.channel) == hit.calibration }
+}
+
 // Just the hits from before `reviewed` have been judged, and the builder has had the unmasked ones.
 spec fn Detector.has_judged_in_turn(self) -> Bool {
   reviewed = @monitor.reviewed
-  health.are_same_but_for_marks(@unjudged.taken, @monitor.judged)
-    and @builder.usable == events.unmasked(@monitor.judged)
+  are_as_triggered(@unjudged.taken, @monitor.judged)
+    and @builder.lineup.usable == hits.unmasked(@monitor.judged)
     and (every hit in @unjudged.held() { hit.time >= reviewed })
     and if @is_over() {
       reviewed == @triggers.time
     } else {
-      @builder.horizon == reviewed
+      @builder.horizon == reviewed - @largest_delay()
         and reviewed <= @triggers.time
         and health.is_period_start(reviewed, @settings)
         and is_complete(@triggers, reviewed)
@@ -74,6 +88,14 @@ proof fn hits_are_on_its_channels(detector: Detector) {
 
   claim every hit in detector.unjudged.held() { detector.unjudged.added.has(hit) } by {
     backlog.keeps_every_hit(detector.unjudged)
+  }
+}
+
+proof fn heights_are_sound(detector: Detector) {
+  spec triggers = detector.triggers
+  claim every hit in detector.unjudged.added { hit.height >= 0 } by {
+    model.hit_is_found(detector.unjudged.added, hit)
+    model.no_height_is_negative(triggers.heard, triggers.thresholds, hit.channel, triggers.settings)
   }
 }
 
@@ -174,9 +196,9 @@ spec fn Release.is_at(self, monitor: health.Monitor, found: Findings, judged: In
 
 proof fn release_ends(release: Release, monitor: health.Monitor, found: Findings, judged: Int) {
   require release.is_at(monitor, found, judged), monitor.reviewed >= release.until
-  claim monitor.judged == release.monitor.judged + found.hits and events.are_by_time(found.hits)
-  claim events.unmasked(monitor.judged)
-    == events.unmasked(release.monitor.judged) + events.unmasked(found.hits)
+  claim monitor.judged == release.monitor.judged + found.hits and hits.are_in_order(found.hits)
+  claim hits.unmasked(monitor.judged)
+    == hits.unmasked(release.monitor.judged) + hits.unmasked(found.hits)
 }
 
 proof fn reports_are_right(detector: Detector) {
@@ -195,7 +217,7 @@ proof fn reports_are_right(detector: Detector) {
 }
 
 proof fn marks_change_nothing_found(taken: [Hit], marked: [Hit], channel: Int) {
-  require health.are_same_but_for_marks(taken, marked)
+  require are_as_triggered(taken, marked)
   claim found_on(marked, channel) == found_on(taken, channel)
 
   if taken.size > 0 {
