@@ -91,8 +91,14 @@ pub fn Detector.new(
   settings: Settings = Settings {},
   calibration: [Calibration]? = none,
 ) -> Detector fails Problem {
-  claim fails
-    == (thresholds.is_empty() or (calibration is some(given) and given.size != thresholds.size))
+  claim if thresholds.is_empty() {
+    fails Problem.no_channels
+  } else if calibration is some(given) and given.size != thresholds.size {
+    fails Problem.mismatched_calibration
+  } else {
+    succeeds
+  }
+
   claim if succeeds {
     result.given() == Given { thresholds, settings, samples: [] }
       and result.calibration

@@ -198,3 +198,52 @@ pub proof fn no_hit_is_in_two_events(detector: Detector, first: Int, second: Int
 
   events.events_are_right(detector.builder, detector.settings)
 }
+
+// An event isn't returned until the periods are judged up to its end plus the largest delay. By
+// then, each hit that could open one is in an event that has been returned.
+pub proof fn events_come_on_time(detector: Detector) {
+  spec (given, returned) = (detector.given(), detector.returned())
+  spec (settings, usable) = (given.settings, hits.unmasked(returned.hits))
+  spec wait = settings.window + settings.event_tail + detector.largest_delay()
+
+  claim detector.is_over()
+    or every event in returned.events { event.time + wait <= detector.monitor.reviewed }
+  claim every hit in usable {
+    is_due = detector.is_over() or hit.arrival() + wait <= detector.monitor.reviewed
+    if is_due and events.is_flash(usable, given.thresholds.size, hit.arrival(), settings) {
+      any event in returned.events { event.time <= hit.arrival() < event.end(settings) }
+    }
+  }
+
+  claim (every entry in detector.calibration { entry.delay <= detector.largest_delay() })
+    and any entry in detector.calibration { entry.delay == detector.largest_delay() }
+
+  events.events_are_right(detector.builder, settings)
+}
+
+// A hit's arrival and light go by its own channel's entry, whether it's masked or not.
+pub proof fn hits_are_calibrated(detector: Detector, hit: Hit) {
+  require detector.returned().hits.has(hit)
+  claim detector.calibration.get(hit.channel) is some(entry)
+    and hit.arrival() + entry.delay == hit.time
+    and -entry.gain < 2 * (hit.light() * entry.gain - 100 * hit.height) <= entry.gain
+}
+
+// Rule 11. Two runs that differ only in their calibrations and in where their blocks were cut have
+// the same hits, log and reports. The log says which hits are masked, by `the_log_is_complete`.
+pub proof fn calibration_changes_only_events(first: Detector, second: Detector) {
+  spec (one, other) = (first.returned(), second.returned())
+
+  require first.is_over(), second.is_over(), first.given() == second.given()
+
+  claim every channel: Int { found_on(one.hits, channel) == found_on(other.hits, channel) }
+  claim one.mask_log == other.mask_log
+  claim first.channels() == second.channels()
+
+  prove every channel: Int { found_on(one.hits, channel) == found_on(other.hits, channel) } by {
+    cuts_change_no_hit(first, second, channel)
+  }
+
+  same_hits_have_same_counts(one.hits, other.hits)
+  health.counts_decide_the_log(first.monitor, second.monitor, first.settings)
+}

@@ -314,3 +314,96 @@ pub proof fn period_starts_before(time: Int, start: Int, settings: Settings) {
   spec last = time - time % settings.review_period
   claim is_period_start(last, settings) and start <= last <= time < last + settings.review_period
 }
+
+// Each channel has as many hits in one list as in the other, over any span.
+pub spec fn have_same_counts(first: [Hit], second: [Hit]) -> Bool {
+  every channel: Int, start: Int, end: Int {
+    hits_between(first, channel, start, end) == hits_between(second, channel, start, end)
+      and cut_short_between(first, channel, start, end)
+        == cut_short_between(second, channel, start, end)
+  }
+}
+
+pub spec fn Monitor.has_judged_like(self, other: Monitor, settings: Settings) -> Bool {
+  @is_sound(settings)
+    and other.is_sound(settings)
+    and @reviewed == other.reviewed
+    and @channels.size == other.channels.size
+    and have_same_counts(@judged, other.judged)
+}
+
+proof fn only_entries_change_masks(log: [MaskChange], channel: Int, time: Int) {
+  claim time >= 0 or not is_masked_at(log, channel, time)
+  claim is_masked_at(log, channel, time) == is_masked_at(log, channel, time - 1)
+    or any entry in log { entry.channel == channel and entry.time == time }
+
+  if log.size > 0 {
+    only_entries_change_masks(log[..log.size - 1], channel, time)
+  }
+}
+
+proof fn entry_sets_its_mask(log: [MaskChange], entry: MaskChange) {
+  require is_in_order(log), log.has(entry)
+  claim is_masked_at(log, entry.channel, entry.time) == entry.is_masked
+
+  if log[log.size - 1] != entry { entry_sets_its_mask(log[..log.size - 1], entry) }
+}
+
+// A period's mask follows from the one before it and from its own counts.
+proof fn counts_decide_masks(
+  first: Monitor,
+  second: Monitor,
+  channel: Int,
+  time: Int,
+  settings: Settings,
+) {
+  require first.has_judged_like(second, settings), 0 <= channel < first.channels.size
+  decreases time + 1
+  claim is_masked_at(first.log, channel, time) == is_masked_at(second.log, channel, time)
+
+  if 0 <= time < first.reviewed {
+    start = time - time % settings.review_period
+    prove is_period_start(start, settings)
+    prove first.has_right_mask(channel, start, settings)
+      and second.has_right_mask(channel, start, settings)
+    counts_decide_masks(first, second, channel, start - 1, settings)
+  } else {
+    only_entries_change_masks(first.log, channel, time)
+    only_entries_change_masks(second.log, channel, time)
+    if time >= 0 {
+      counts_decide_masks(first, second, channel, time - 1, settings)
+    }
+  }
+}
+
+proof fn counts_decide_entries(
+  first: Monitor,
+  second: Monitor,
+  entry: MaskChange,
+  settings: Settings,
+) {
+  require first.has_judged_like(second, settings), first.log.has(entry)
+  claim second.log.has(entry)
+
+  prove first.has_right_entries(settings) and second.has_right_entries(settings)
+
+  entry_sets_its_mask(first.log, entry)
+  counts_decide_masks(first, second, entry.channel, entry.time, settings)
+  counts_decide_masks(first, second, entry.channel, entry.time - 1, settings)
+  only_entries_change_masks(second.log, entry.channel, entry.time)
+}
+
+pub proof fn counts_decide_the_log(first: Monitor, second: Monitor, settings: Settings) {
+  require first.has_judged_like(second, settings)
+  claim first.log == second.log
+
+  prove every entry in first.log { second.log.has(entry) } by {
+    counts_decide_entries(first, second, entry, settings)
+  }
+
+  prove every entry in second.log { first.log.has(entry) } by {
+    counts_decide_entries(second, first, entry, settings)
+  }
+
+  same_members_sorted(first.log, second.log, (a, b) => (a.time, a.channel) < (b.time, b.channel))
+}

@@ -262,3 +262,36 @@ proof fn judged_hits_are_plain(detector: Detector, channel: Int) {
     filter_none(plain.open_hits(), hit => hit.time < monitor.reviewed)
   }
 }
+
+proof fn found_hits_give_the_counts(all: [Hit], channel: Int, start: Int, end: Int) {
+  spec found = found_on(all, channel)
+  claim all.count(hit => hit.channel == channel) == found.size
+  claim health.hits_between(all, channel, start, end) == found.count(hit => start <= hit.time < end)
+  claim health.cut_short_between(all, channel, start, end)
+    == found.count(hit => hit.is_cut_short and start <= hit.time < end)
+
+  if all.size > 0 {
+    found_hits_give_the_counts(all[..all.size - 1], channel, start, end)
+  }
+}
+
+proof fn same_hits_have_same_counts(first: [Hit], second: [Hit]) {
+  require every channel: Int { found_on(first, channel) == found_on(second, channel) }
+  claim health.have_same_counts(first, second)
+  claim every channel: Int {
+    first.count(hit => hit.channel == channel) == second.count(hit => hit.channel == channel)
+  } by {
+    found_hits_give_the_counts(first, channel, 0, 0)
+    found_hits_give_the_counts(second, channel, 0, 0)
+  }
+
+  prove every channel: Int, start: Int, end: Int {
+    health.hits_between(first, channel, start, end)
+        == health.hits_between(second, channel, start, end)
+      and health.cut_short_between(first, channel, start, end)
+        == health.cut_short_between(second, channel, start, end)
+  } by {
+    found_hits_give_the_counts(first, channel, start, end)
+    found_hits_give_the_counts(second, channel, start, end)
+  }
+}
