@@ -203,3 +203,9 @@ test "a channel's second hit in a window counts toward the light" {
   expect found.hits.map(hit => hit.height) == [70, 70, 69]
   expect outline(found) == if least_light == 209 { [(3002, [0, 1, 0])] } else { [] }
 }
+
+test "an overlap in the tail makes the light uncertain, and one just after it doesn't" {
+  last = each(3031, 3032)
+  found = Setup { pulses: [[3000], [3000], [3000], [3000], [last, last + 25]] }.play()
+  expect lights(found) == if last == 3031 { [(350, true)] } else { [(280, false)] }
+}

@@ -1,7 +1,9 @@
 // What the crew needs, through the public calls alone. Nothing here uses a plain version, so a
 // mistake that one shares with the code would still show.
 import random { Rng }
-import ./pulses { ChannelReport, Detector, Event, Hit, MaskChange, Settings, Threshold }
+import ./pulses {
+  Calibration, ChannelReport, Delay, Detector, Event, Gain, Hit, MaskChange, Settings, Threshold,
+}
 import ./runs { Run }
 
 // All that a run returned.
@@ -75,6 +77,40 @@ test "each flash is one event of just the healthy channels that saw it" (seed: u
   for report in outcome.reports {
     expect (report.condition == :noisy) == (report.channel == chattering)
     expect (report.condition == :healthy) == lit_ever.has(report.channel)
+  }
+}
+
+// Every 250 samples, some of the channels get one to three photons each. The delays may span
+// several periods. The filters and the noise leave each hit within a tenth of a photon.
+test "flashes through any cables are each one event, with the light that was sent" (seed: u64) {
+  var rng = random.new(seed)
+  longest_delay = [40, 2500][rng.below(2)]
+  calibration = List.filled_by(rng.between(4, 12), _ => Calibration {
+    delay: Delay(rng.between(0, longest_delay)),
+    gain: Gain(rng.between(70, 10_000)),
+  })
+
+  var streams = calibration.map(_ => quiet_stream(edit rng, 2000 + longest_delay))
+  var flashes = List<(Int, List<Int>)>()
+  for time in 248..1900 by 250 {
+    photons = calibration.map(_ => rng.below(4))
+    for channel, entry in calibration {
+      add_pulse(edit streams[channel], time + entry.delay, photons[channel] * entry.gain * 10 / 7)
+    }
+
+    if photons.count(count => count > 0) >= watch.coincidence { flashes.push((time, photons)) }
+  }
+
+  thresholds = List.filled(streams.size, Threshold(20))
+  run = Run { thresholds, settings: watch, streams, calibration }
+  outcome = play(run, run.any_blocks(edit rng))
+  expect outcome.events.size == flashes.size
+  for index, (time, photons) in flashes {
+    event = outcome.events[index]
+    expect time <= event.time <= time + 2
+    expect event.hits.size == photons.count(count => count > 0)
+    expect (event.light() - 100 * photons.sum()).abs() <= 10 * event.hits.size
+    expect not event.is_light_uncertain()
   }
 }
 
