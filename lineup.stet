@@ -71,16 +71,9 @@ fn Lineup.take_before(edit self, end: Int?, edit ready: List<Hit>) {
   claim every hit in @passed[(old @passed).size..] { hit.arrival() >= old @horizon }
 
   while @held.peek() is some(hit) {
-    invariant is_permutation(@passed + @held.items(), @usable)
     invariant are_by_arrival(@passed) and is_heap(@held.items(), arrives_before)
     invariant every early in @passed {
       early.arrival() < horizon_of(end) and is_minimum(early, @held.items(), arrives_before)
-    }
-
-    invariant (old @passed).size <= @passed.size and @passed[..(old @passed).size] == old @passed
-    invariant ready == old ready + @passed[(old @passed).size..]
-    invariant every each in @passed[(old @passed).size..] + @held.items() {
-      each.arrival() >= old @horizon
     }
 
     decreases @held.size
@@ -91,7 +84,6 @@ fn Lineup.take_before(edit self, end: Int?, edit ready: List<Hit>) {
     @held.pop(arrives_before)
   }
 
-  proof heap_root_is_minimum(@held.items(), arrives_before)
   @horizon = proof_only(horizon_of(end))
 }
 

@@ -122,7 +122,6 @@ pub proof fn no_burst_forms_an_event(detector: Detector, event: Event, hit: Hit)
     <= health.cut_short_limit(settings)
 
   no_masked_channel_forms_an_event(detector, event)
-  returned_hits_are_on_its_channels(detector)
   prove detector.monitor.has_right_mask(hit.channel, start, settings)
 }
 

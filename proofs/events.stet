@@ -115,9 +115,7 @@ proof fn later_hits_change_no_span(all: [Hit], hits: [Hit], later: [Hit], start:
   require has_only_later(all, hits, later, end)
   claim is_permutation(arriving(hits, start, end), arriving(all, start, end))
 
-  permutation_filter(hits + later, all, hit => start <= hit.arrival() < end)
   filter_none(later, hit => start <= hit.arrival() < end)
-  prove arriving(hits + later, start, end) == arriving(hits, start, end)
 }
 
 proof fn later_hits_change_no_flash(sweep: Sweep, all: [Hit], later: [Hit], time: Int) {
@@ -132,9 +130,6 @@ proof fn later_hits_change_no_flash(sweep: Sweep, all: [Hit], later: [Hit], time
   if end <= sweep.horizon {
     later_hits_change_no_span(all, sweep.hits, later, time, end)
     permutation_sum(arriving(sweep.hits, time, end), arriving(all, time, end), light_of)
-    permutation_has_same_items(sweep.hits + later, all)
-    more_channels_are_hit(sweep.hits, time, end, all, time, end, sweep.channels)
-    more_channels_are_hit(all, time, end, sweep.hits, time, end, sweep.channels)
   }
 }
 
@@ -166,7 +161,6 @@ proof fn adding_keeps_sound(before: Builder, after: Builder, later: [Hit], setti
 
   prove every i in 0..done { now.has_decided(now.hits[i].arrival(), after.built) } by {
     time = was.hits[i].arrival()
-    prove was.has_decided(time, before.built)
     later_hits_change_no_flash(was, now.hits, later, time)
   }
 }
@@ -287,7 +281,6 @@ pub proof fn events_are_right(builder: Builder, settings: Settings) {
     }
   } by {
     later_hits_change_no_flash(builder.sweep(settings), all, held, hit.arrival())
-    prove builder.lineup.passed.has(hit)
   }
 }
 
@@ -297,8 +290,6 @@ pub proof fn event_is_its_own_flash(event: Event, hits: [Hit], channels: Int, se
     and every hit in event.hits { hits.has(hit) }
 
   (time, end) = (event.time, event.time + settings.window)
-  own = arriving(hits, time, event.end(settings))
-  permutation_filter(event.hits, own, hit => time <= hit.arrival() < end)
   permutation_sum(arriving(event.hits, time, end), arriving(hits, time, end), light_of)
   more_channels_are_hit(hits, time, end, event.hits, time, end, channels)
 }

@@ -363,9 +363,6 @@ proof fn counts_decide_masks(
 
   if 0 <= time < first.reviewed {
     start = time - time % settings.review_period
-    prove is_period_start(start, settings)
-    prove first.has_right_mask(channel, start, settings)
-      and second.has_right_mask(channel, start, settings)
     counts_decide_masks(first, second, channel, start - 1, settings)
   } else {
     only_entries_change_masks(first.log, channel, time)
@@ -385,11 +382,8 @@ proof fn counts_decide_entries(
   require first.has_judged_like(second, settings), first.log.has(entry)
   claim second.log.has(entry)
 
-  prove first.has_right_entries(settings) and second.has_right_entries(settings)
-
   entry_sets_its_mask(first.log, entry)
   counts_decide_masks(first, second, entry.channel, entry.time, settings)
-  counts_decide_masks(first, second, entry.channel, entry.time - 1, settings)
   only_entries_change_masks(second.log, entry.channel, entry.time)
 }
 
@@ -397,6 +391,7 @@ pub proof fn counts_decide_the_log(first: Monitor, second: Monitor, settings: Se
   require first.has_judged_like(second, settings)
   claim first.log == second.log
 
+  // Each log has the other's entries, and both are in order.
   prove every entry in first.log { second.log.has(entry) } by {
     counts_decide_entries(first, second, entry, settings)
   }
@@ -404,6 +399,4 @@ pub proof fn counts_decide_the_log(first: Monitor, second: Monitor, settings: Se
   prove every entry in second.log { first.log.has(entry) } by {
     counts_decide_entries(second, first, entry, settings)
   }
-
-  same_members_sorted(first.log, second.log, (a, b) => (a.time, a.channel) < (b.time, b.channel))
 }

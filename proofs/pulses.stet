@@ -86,9 +86,7 @@ proof fn hits_are_on_its_channels(detector: Detector) {
     model.hit_is_found(detector.unjudged.added, hit)
   }
 
-  claim every hit in detector.unjudged.held() { detector.unjudged.added.has(hit) } by {
-    backlog.keeps_every_hit(detector.unjudged)
-  }
+  claim every hit in detector.unjudged.held() { detector.unjudged.added.has(hit) }
 }
 
 proof fn heights_are_sound(detector: Detector) {
@@ -226,12 +224,6 @@ proof fn marks_change_nothing_found(taken: [Hit], marked: [Hit], channel: Int) {
   }
 }
 
-proof fn returned_hits_are_on_its_channels(detector: Detector) {
-  claim every hit in detector.monitor.judged { hit.channel < detector.triggers.channels }
-
-  hits_are_on_its_channels(detector)
-}
-
 proof fn judged_hits_are_plain(detector: Detector, channel: Int) {
   spec (triggers, monitor, unjudged) = (detector.triggers, detector.monitor, detector.unjudged)
   spec plain = triggers.plain(channel)
@@ -280,9 +272,6 @@ proof fn same_hits_have_same_counts(first: [Hit], second: [Hit]) {
   claim health.have_same_counts(first, second)
   claim every channel: Int {
     first.count(hit => hit.channel == channel) == second.count(hit => hit.channel == channel)
-  } by {
-    found_hits_give_the_counts(first, channel, 0, 0)
-    found_hits_give_the_counts(second, channel, 0, 0)
   }
 
   prove every channel: Int, start: Int, end: Int {
