@@ -1,7 +1,10 @@
 # Notes
 
 ## Open questions
-None.
+- Is "an existing caller needs no change" meant to cover these? Its calls and findings are the same,
+  but three public types had to grow for a calibration. `Problem` has a fourth case, so a `match`
+  that lists them all needs another arm. `Event.time` is an `Int` and not a `Size`, since it may be
+  negative. `Hit` has a `calibration` field with a default, which shows if a whole hit is printed.
 
 ## Rules that must always hold
 1. The hits are exactly those that a plain version finds, one channel and one sample at a time.

@@ -31,7 +31,8 @@ fn print_findings(found: pulses.Findings) {
 }
 ```
 
-demo/main.stet watches 300 made-up sensors through flashes and faults. To run it:
+demo/main.stet watches 300 made-up sensors, which differ in delay and gain, through flashes and
+faults. To run it:
 
     stet build demo/main.stet -o tmp/demo && tmp/demo
 
@@ -41,6 +42,7 @@ Times are in samples from the start of the run, and heights are in the digitizer
 | Call | What it does |
 |-|-|
 | `Detector(thresholds, settings)` | Starts a run, with a channel for each threshold. settings.stet explains each setting and gives its default. |
+| `Detector(thresholds, settings, calibration)` | The same, with a delay and a gain for each channel. |
 | `push(block)` | Takes the next frames. Returns the `hits`, `events` and `mask_log` entries that have become final, and keeps no copy of them. |
 | `finish()` | Ends the run, and returns the rest. |
 | `channels()` | Each channel's live, dead and masked samples, its count of hits and its condition. |
@@ -53,7 +55,57 @@ most pushes return nothing. Shorten the period, and `most_hits` with it, to get 
 digitizer's samples don't span 0 to 65,535, set `lowest_sample` and `highest_sample`, or a channel
 that's held at the end of its range will count as live.
 
+## Calibrating a run
+A calibration has an entry for each channel, and holds for the whole run. One with more or fewer is
+refused with `:mismatched_calibration`. Without one, every delay is 0 and every gain is 100.
+- `delay` is how late the channel's pulses reach the digitizer, from 0 to 65,535 samples.
+- `gain` is the height of one photon's hit, from 1 to 65,535 counts. That's the shaped height, so
+  measure it with the run's own `shaping_shift`.
+
+```stet
+import lab/pulses { Calibration, Detector, Settings }
+
+fn main() {
+  calibration = [Calibration { delay: 0, gain: 70 }, Calibration { delay: 30, gain: 35 }]
+
+  // An event needs both channels, and two and a half photons.
+  var detector = Detector([20, 20], Settings { coincidence: 2, least_light: 250 }, calibration)
+
+  // One flash, which takes 30 samples longer to come down channel 1's cable.
+  var block = List.filled(2 * 4000, u16(1000))
+  for frame in 3000..3008 {
+    block[2 * frame] = 1100
+    block[2 * (frame + 30) + 1] = 1100
+  }
+
+  for found in [detector.push(block), detector.finish()] {
+    // Both arrive at 3002, with lights of 100 and 200.
+    for hit in found.hits { Console.print("hit at {hit.arrival()}, light {hit.light()}") }
+    for event in found.events {
+      Console.print("event of light {event.light()}, uncertain: {event.is_light_uncertain()}")
+    }
+  }
+}
+```
+
+| Call | What it gives |
+|-|-|
+| `hit.arrival()` | The hit's time less its channel's delay. It may be negative. |
+| `hit.light()` | 100 times its height over its channel's gain, which is hundredths of a photon. It's rounded to the nearest, with halves going up. |
+| `event.light()` | The sum of its hits' light, including the tail's. |
+| `event.is_light_uncertain()` | Whether one of its hits has an overlap or was cut short. |
+
+Only events go by arrival. An event's hits are in order of arrival and then of channel, and its
+`time` is the first one's arrival. It's returned once the periods are judged up to its time plus
+`window`, `event_tail` and the run's largest delay, so it may come in a later call than its hits. A
+hit's `time`, the order of the returned hits, the periods, the masks and the reports all go by the
+digitizer's time.
+
 ## Limits
+- **A large pulse triggers a few samples before a small one.** Arrival doesn't correct that, so
+  leave room for it in `window`.
+- **Light reads low where the digitizer clipped.** There's no warning, and it doesn't make an
+  event's light uncertain.
 - **Some dips can still end in a hit.** A dip, such as pickup or an undershoot, is ignored for up to
   `longest_hit` low samples. One that outlasts that allowance, comes during settling, or sinks too
   slowly to be low takes the baseline down with it, and its end can then look like a pulse. The
@@ -84,8 +136,10 @@ that's held at the end of its range will count as live.
    `review_period / (2 * (longest_hit + settling))`, rounded down but at least 1, and is 162 by
    default. It's masked for that whole period, and until a whole one is at or under half of both
    limits, each rounded down. One with no hit for `silent_after` samples is silent.
-4. **Events.** Unmasked hits on `coincidence` different channels within a `window` make an event,
-   which also takes the hits of the next `event_tail` samples.
+4. **Events.** The unmasked hits are put in order of arrival (lineup.stet). One opens an event if
+   those in the `window` from it are on `coincidence` different channels, and have `least_light`
+   together. Otherwise the next is tried. An event also takes the hits that arrive in the next
+   `event_tail` samples, though their light doesn't help to open it.
 
 Steps 1 and 2 run on groups of 16 channels, one in each SIMD lane. A group takes 16 frames at a
 time, in the cheapest of three ways, which all give exactly the same answers:
@@ -110,10 +164,13 @@ shared Xeon it gave roughly this many billion samples a second:
 | In blocks of 16 frames | 3 | 3 | 1.8 |
 | With a pulse in every 100 samples | 1 | 0.7 | 0.7 |
 
+The main load is about as fast with a calibration, and takes some 5% longer with delays of up to
+65,535. A calibrated run also holds the unmasked hits that came within its largest delay.
+
 ## What's proved
-These hold for any samples, thresholds and settings, wherever the stream is cut into blocks.
-rules.stet states them in terms of all that a detector was given and all that it has returned, and
-model.stet is the plain version that they refer to. The lemmas are in proofs/.
+These hold for any samples, thresholds, settings and calibration, wherever the stream is cut into
+blocks. rules.stet states them in terms of all that a detector was given and all that it has
+returned, and model.stet is the plain version that they refer to. The lemmas are in proofs/.
 
 **Hits**
 - Each channel's hits are exactly the plain version's, in time, height, length, overlap and being
@@ -158,15 +215,27 @@ model.stet is the plain version that they refer to. The lemmas are in proofs/.
   that channel passed either limit. Nor has it one from a period in which that channel had two or
   more hits cut short, if that many times `longest_hit + settling` is over half of `review_period`.
   That an oscillating channel does have so many is only tested.
-- An event's own hits are on at least `coincidence` different channels within the `window` from its
-  first. It has every unmasked hit from then to the end of its tail, and no other.
-- Wherever enough unmasked channels are hit within a window, an event overlaps that window. It has
-  been returned once the periods are judged up to where it could end.
+- Those of an event's own hits that arrive within the `window` from its first are on at least
+  `coincidence` different channels, and have at least `least_light`. It has every unmasked hit that
+  arrives from then to the end of its tail, and no other, in order of arrival and then of channel.
+- Wherever enough unmasked channels and enough light arrive within a window, an event overlaps that
+  window. Every hit that could open an event is in one.
+- An event is returned just when the periods are judged up to the end of its tail plus the largest
+  delay, or else when the run ends.
 - Events come in order, and no hit is in two.
+- An event's light is the sum of its hits'. When it's uncertain is only tested.
+
+**Calibration**
+- Every hit's arrival and light go by its own channel's delay and gain, and light is rounded as
+  above.
+- Two finished runs that differ only in their calibrations have the same mask log and reports, and
+  their hits have the same times, heights, lengths and marks. That they also agree call by call is
+  only tested.
 
 **Refusals**
-- A detector is refused just if it has no channels. A `push` or a `finish` is refused just when the
-  run is over or the block has part of a frame, and then it changes nothing.
+- A detector is refused just if it has no channels, or else if its calibration hasn't one entry for
+  each, and the problem says which. A `push` or a `finish` is refused just when the run is over or
+  the block has part of a frame, and then it changes nothing.
 
 ## Where the proofs stop
 - They're about calls that return. Indexes and sums that aren't proved safe are checked at run time,
@@ -175,6 +244,7 @@ model.stet is the plain version that they refer to. The lemmas are in proofs/.
 - They take the compiler on trust, with its vector code and its parallel loops.
   test/block_sizes.stet checks in a real build that long blocks on several cores give the same
   answers as short ones, and test/full_size.stet runs 1.25 billion samples at the default settings.
+  test/long_cables.stet runs 500 channels with delays of up to 65 periods.
 - They say nothing about time or memory. That a calm group does coast is only tested.
 - They show that the code follows model.stet, and not that its filter and trigger suit a detector.
 
@@ -182,6 +252,8 @@ model.stet is the plain version that they refer to. The lemmas are in proofs/.
 crew.tests checks what the crew needs through the public calls, with no plain version:
 - Flashes that are planted among noise and faults each give one event, of just the healthy channels
   that saw them, and the faulty channels are named.
+- Flashes through cables of up to two and a half periods each give one event, whose light is what
+  was sent, to within a tenth of a photon for each hit.
 - Oscillating channels are masked and make no event, in periods of three to nine times
   `longest_hit + settling`.
 - Heights are in proportion to their pulses, and noise that spans less than a threshold makes no
@@ -193,8 +265,8 @@ crew.tests checks what the crew needs through the public calls, with no plain ve
 - A channel that's taken to near the end of its range hears the largest pulse that its digitizer can
   give, wherever it's reported as live. That's tried with a `shaping_shift` of up to 2.
 - A channel reads the same beside any neighbors, and at either polarity or any offset of its range.
-- Two ways of cutting a stream give the very same log and events. The proofs give the rules above
-  for each way, but only compare the two in their hits and their live and dead samples.
+- Two ways of cutting a stream give the very same events. The proofs give the rules above for each
+  way, but only compare the two in their hits, their logs and their reports.
 
 pulses.tests has two more such tests. In one, a small pulse has to read the same, to within a count,
 after a hit of any height that isn't cut short, with the default filters. In the other, a large
@@ -202,5 +274,6 @@ pulse comes at any time, and a pulse of just over twice the threshold has to be 
 channel is reported as live.
 
 plain.tests has a second plain version, which the tests can run, and which has examples that were
-worked out by hand. Generated runs, cut into blocks of any size, have to match it exactly in their
-hits, live and dead samples, mask log, conditions and events. That's all that ties it to model.stet.
+worked out by hand. Generated runs, calibrated or not and cut into blocks of any size, have to match
+it exactly in their hits, live and dead samples, mask log, conditions and events. That's all that
+ties it to model.stet.

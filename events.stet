@@ -77,7 +77,7 @@ pub fn Builder.build(edit self, hits: [Hit], next_hit: Size?, settings: Settings
   }
 }
 
-// Takes the next hits, and lets those wait that are now known to be next by arrival.
+// Gives the lineup the next hits, and adds those that it passes on to the waiting ones.
 fn Builder.add(edit self, hits: [Hit], next_hit: Size?) {
   proved require @can_take(hits, next_hit)
   claim @has_taken(old self, hits) and @built == old @built and @horizon == old @horizon
