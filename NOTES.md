@@ -1,10 +1,10 @@
 # Notes
 
 ## Open questions
-- Is "an existing caller needs no change" meant to cover these? Its calls and findings are the same,
-  but three public types had to grow for a calibration. `Problem` has a fourth case, so a `match`
-  that lists them all needs another arm. `Event.time` is an `Int` and not a `Size`, since it may be
-  negative. `Hit` has a `calibration` field with a default, which shows if a whole hit is printed.
+- Should `unmask` work in a period in which the channel passes a limit again? The ticket says that
+  its hits help form events "from then on", but rule 10 says that those of such a period never do.
+  Rule 10 is kept: the channel stays masked, nothing is logged, and the crew has to call again in a
+  later period.
 
 ## Rules that must always hold
 1. The hits are exactly those that a plain version finds, one channel and one sample at a time.
@@ -25,6 +25,9 @@
     helps form no event with that period's hits, and its masking is logged.
 11. A calibration changes no hit's time, height, length or marks, no entry of the mask log, and no
     channel's report.
+12. Unmasking a channel by hand changes no hit's time, height or length, no channel's live or dead
+    samples, no other channel's mask and no earlier period. A run without the call is judged by its
+    hits alone.
 
 ## Other rules
 - A channel is dead for its first `settling` samples, while it finds its baseline.
@@ -58,7 +61,10 @@
 - A masked channel's trigger keeps running, so its samples still count as live or dead.
 - Every hit that's marked as cut short counts toward the limit on those, even one that the end of
   the run cuts.
-- A run's last, short period has the same limits as a whole one, and never unmasks a channel.
+- A run's last, short period has the same limits as a whole one, and only unmasks a channel by hand.
+- A channel that's unmasked by hand is then judged like any other, so it stays unmasked until it
+  passes a limit. The call doesn't keep an unmasked channel from being masked.
+- A call to `unmask` that does nothing leaves no trace, and a negative channel is no such channel.
 - A silent channel isn't masked. A channel that's both masked and silent is reported as noisy.
 - A flash that comes as an event's tail is ending is divided: that event takes the hits that came
   in time, and the rest need enough channels and light of their own.
