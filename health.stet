@@ -33,6 +33,10 @@ pub type Monitor {
   // Every sample before this one has been judged.
   pub readonly reviewed: Size = 0,
 
+  // The channels to unmask by hand, by the start of their period. A long hit can keep several
+  // periods waiting to be judged.
+  to_unmask: Map<Size, Set<Size>> = Map(),
+
   // Every hit that has been judged, with its mark, and the whole log.
   pub readonly judged: ProofOnly<List<Hit>> = proof_only([]),
   pub readonly log: ProofOnly<List<MaskChange>> = proof_only([]),
@@ -48,6 +52,11 @@ pub fn Monitor.new(channels: Size) -> Monitor {
   Monitor { channels: List.filled(channels, History {}) }
 }
 
+// Asks for a channel to be unmasked when the period that has the sample at `time` is judged.
+pub fn Monitor.unmask(edit self, channel: Size, time: Size, settings: Settings) {
+  @to_unmask.get_or_insert(time - time % settings.review_period, Set()).add(channel)
+}
+
 // One channel's hits in one period.
 data Tally { hits: Size = 0, cut_short: Size = 0 }
 
@@ -59,13 +68,20 @@ fn most_cut_short(settings: Settings) -> Int {
 }
 
 // The gap between a limit and its half keeps a channel near one of them from flapping. A run's last
-// period may be short, and then having few hits doesn't show that a channel has calmed down.
-fn should_mask(was_masked: Bool, tally: Tally, samples: Size, settings: Settings) -> Bool {
+// period may be short, and then having few hits doesn't show that a channel has calmed down. The
+// crew's word stands in for calming down, but never lets a period that passes a limit form events.
+fn should_mask(
+  was_masked: Bool,
+  is_asked: Bool,
+  tally: Tally,
+  samples: Size,
+  settings: Settings,
+) -> Bool {
   has_calmed = samples >= settings.review_period
     and tally.hits <= settings.most_hits / 2
     and tally.cut_short <= most_cut_short(settings) / 2
   has_too_many = tally.hits > settings.most_hits or tally.cut_short > most_cut_short(settings)
-  has_too_many or (was_masked and not has_calmed)
+  has_too_many or (was_masked and not has_calmed and not is_asked)
 }
 
 // Judges the period that runs up to `end`, given all of its hits in order. Marks those that are on
@@ -133,6 +149,7 @@ pub fn Monitor.review(
   }
 
   (start, samples) = (@reviewed, end - @reviewed)
+  asked = @to_unmask.swap_remove(start) else Set<Size>()
   var log = List<MaskChange>()
   spec review = Review { before: old self, hits: old hits, end, settings }
   for channel, edit history in @channels {
@@ -141,7 +158,7 @@ pub fn Monitor.review(
       and review.logs(log, channel)
 
     tally = tallies[channel]
-    is_masked = should_mask(history.is_masked, tally, samples, settings)
+    is_masked = should_mask(history.is_masked, asked.has(channel), tally, samples, settings)
     if is_masked != history.is_masked {
       log.push(MaskChange {
         time: start,

@@ -74,3 +74,13 @@ test "a channel is silent once it has had no hit for long enough, and until its 
   _ = monitor.hear(1)
   expect monitor.condition(1, limits) == :healthy
 }
+
+test "unmasking by hand takes a period that's at or under both limits, and isn't kept for later" {
+  (hits, cut_short, is_unmasked) = each((4, 1, true), (5, 0, false), (2, 2, false))
+  var monitor = Monitor(2)
+  _ = monitor.hear(5)
+  monitor.unmask(1, 100, limits)
+  entry = MaskChange { time: 100, channel: 1, is_masked: false, hits, cut_short }
+  expect monitor.hear(hits, each(100, 10), cut_short) == if is_unmasked { [entry] } else { [] }
+  expect monitor.to_unmask.is_empty()
+}

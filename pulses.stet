@@ -32,7 +32,7 @@ pub type Event = events.Event
 pub type MaskChange = health.MaskChange
 pub type Condition = health.Condition
 
-pub type Problem = no_channels | partial_frame | finished | mismatched_calibration
+pub type Problem = no_channels | partial_frame | finished | mismatched_calibration | no_such_channel
 
 Problem is Shown {
   fn text(self) -> Text {
@@ -41,6 +41,7 @@ Problem is Shown {
       :partial_frame => "a block needs the same number of samples for every channel"
       :finished => "the run has already finished"
       :mismatched_calibration => "a calibration needs exactly one entry for each channel"
+      :no_such_channel => "the detector has no such channel"
     }
   }
 }
@@ -151,6 +152,16 @@ pub fn Detector.push(edit self, block: [u16]) -> Findings fails Problem {
   until = complete - complete % @settings.review_period
   proof earliest_is_complete(@triggers, open, complete)
   if until > @monitor.reviewed { @release(until) } else { Findings {} }
+}
+
+// Unmasks a channel from the start of the review period in which the next sample falls, even if it
+// hasn't calmed down. The log and the reports show that once the period has been judged. It does
+// nothing if the channel passes a limit in that period, or wasn't masked in the one before.
+pub fn Detector.unmask(edit self, channel: Int) fails Problem {
+  if @is_finished { fail Problem.finished }
+  if not (0 <= channel < @triggers.channels) { fail Problem.no_such_channel }
+
+  @monitor.unmask(channel, @samples(), @settings)
 }
 
 // Ends the run, and returns all that was still held back. Hits that are going on are cut short.
