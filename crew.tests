@@ -17,7 +17,12 @@ data Outcome {
 fn play(run: Run, blocks: [List<u16>]) -> Outcome {
   var detector = Detector(run.thresholds, run.settings, run.calibration)
   var parts = List<pulses.Findings>()
-  for block in blocks { parts.push(detector.push(block)) }
+  for block in blocks {
+    for channel in run.calls_at(detector.samples()) { detector.unmask(channel) }
+    parts.push(detector.push(block))
+  }
+
+  for channel in run.calls_at(detector.samples()) { detector.unmask(channel) }
   parts.push(detector.finish())
 
   Outcome {
@@ -220,6 +225,46 @@ test "a calibration changes no hit, no entry of the log and no report" (seed: u6
       == expected.hits.map(hit => Hit { ..hit, calibration: calibration[hit.channel] })
     expect found.mask_log == expected.mask_log
     expect calibrated.channels() == bare.channels()
+  }
+}
+
+test "unmasking by hand changes only that channel's mask, and no earlier period's" (seed: u64) {
+  var rng = random.new(seed)
+  run = runs.run_with_calls(edit rng)
+  (chosen, period) = (rng.below(run.streams.size), run.settings.review_period)
+  since = rng.below(run.frames() / period + 1) * period
+  fewer = Run {
+    ..run,
+    calls: run.calls.filter(call => call.channel != chosen or call.time < since),
+  }
+
+  (found, expected) = (play(run, run.any_blocks(edit rng)), play(fewer, fewer.any_blocks(edit rng)))
+
+  expect found.mask_log.filter(entry => entry.channel != chosen or entry.time < since)
+    == expected.mask_log.filter(entry => entry.channel != chosen or entry.time < since)
+
+  expect found.hits.size == expected.hits.size
+  for index, hit in found.hits {
+    is_let_in = hit.channel == chosen and hit.time >= since and not hit.is_masked
+    other = expected.hits[index]
+    expect hit == if is_let_in { Hit { ..other, is_masked: false } } else { other }
+  }
+
+  for report in found.reports {
+    other = expected.reports[report.channel]
+    expect (report.live, report.dead, report.hits) == (other.live, other.dead, other.hits)
+    expect report.channel == chosen or report == other
+  }
+}
+
+test "however often the crew unmasks a channel, none of its bursts forms an event" (seed: u64) {
+  var rng = random.new(seed)
+  run = runs.run_with_calls(edit rng)
+  (outcome, period) = (play(run, run.any_blocks(edit rng)), run.settings.review_period)
+  var counts = Map<(Size, Int), Int>()
+  for hit in outcome.hits { counts.increment((hit.channel, hit.time / period)) }
+  for hit in outcome.events.flat_map(event => event.hits) {
+    expect counts[(hit.channel, hit.time / period)] <= run.settings.most_hits
   }
 }
 

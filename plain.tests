@@ -101,8 +101,15 @@ pub fn trace_channel(samples: [u16], channel: Size, counts: u16, settings: Setti
 
 pub data Verdict { hits: List<Hit>, log: List<MaskChange>, masked: Int, condition: Condition }
 
-// Judges a channel by all of its hits in a run of `total` samples.
-pub fn judge(hits: [Hit], channel: Size, total: Size, settings: Settings) -> Verdict {
+// Judges a channel by all of its hits in a run of `total` samples. The crew unmasked it after each
+// number of samples in `calls`.
+pub fn judge(
+  hits: [Hit],
+  calls: [Size],
+  channel: Size,
+  total: Size,
+  settings: Settings,
+) -> Verdict {
   var verdict = Verdict { hits: [], log: [], masked: 0, condition: :healthy }, is_masked = false
   limit = max(settings.review_period / 2 / (Int(settings.longest_hit) + settings.settling), 1)
   for index in 0..total.ceil_div(settings.review_period) {
@@ -110,7 +117,9 @@ pub fn judge(hits: [Hit], channel: Size, total: Size, settings: Settings) -> Ver
     end = start + settings.review_period
     inside = hits.filter(hit => start <= hit.time < end)
     cut_short = inside.count(hit => hit.is_cut_short)
-    changes = if is_masked {
+    changes = if is_masked and calls.any(time => start <= time < end) {
+      inside.size <= settings.most_hits and cut_short <= limit
+    } else if is_masked {
       end <= total and 2 * inside.size <= settings.most_hits and 2 * cut_short <= limit
     } else {
       inside.size > settings.most_hits or cut_short > limit

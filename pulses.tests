@@ -9,21 +9,34 @@ fn Findings.add(edit self, take more: Findings) {
 }
 
 // Makes up a run, with a calibration or without, and plays it in blocks of any size.
-fn play_any(seed: u64) -> (Run, Detector, Findings) {
+fn play_any(seed: u64, has_calls: Bool) -> (Run, Detector, Findings) {
   var rng = random.new(seed)
-  run = if rng.chance(0.5) { runs.any_run(edit rng) } else { runs.calibrated_run(edit rng) }
+  run = if has_calls {
+    runs.run_with_calls(edit rng)
+  } else if rng.chance(0.5) {
+    runs.any_run(edit rng)
+  } else {
+    runs.calibrated_run(edit rng)
+  }
+
   var detector = Detector(run.thresholds, run.settings, run.calibration), found = Findings {}
-  for block in run.any_blocks(edit rng) { found.add(detector.push(block)) }
+  for block in run.any_blocks(edit rng) {
+    for channel in run.calls_at(detector.samples()) { detector.unmask(channel) }
+    found.add(detector.push(block))
+  }
+
+  for channel in run.calls_at(detector.samples()) { detector.unmask(channel) }
   found.add(detector.finish())
   (run, detector, found)
 }
 
 test "all that's returned matches the plain version, however the stream is cut" (seed: u64) {
-  (run, detector, found) = play_any(seed)
+  (run, detector, found) = play_any(seed, has_calls: each(false, true))
   var expected = Findings {}, reports = List<ChannelReport>()
   for channel, stream in run.streams {
     trace = plain.trace_channel(stream, channel, run.thresholds[channel], run.settings)
-    verdict = plain.judge(trace.hits, channel, stream.size, run.settings)
+    calls = run.calls.filter(call => call.channel == channel).map(call => call.time)
+    verdict = plain.judge(trace.hits, calls, channel, stream.size, run.settings)
     expect trace.live + trace.dead == detector.samples()
     expected.add(Findings { hits: verdict.hits, mask_log: verdict.log })
     reports.push(ChannelReport {
@@ -54,7 +67,7 @@ test "all that's returned matches the plain version, however the stream is cut" 
 }
 
 test "by the log alone, no event has a masked channel, and no hit is in two" (seed: u64) {
-  (_, _, found) = play_any(seed)
+  (_, _, found) = play_any(seed, has_calls: each(false, true))
   var seen = Set<(Size, Size)>()
   for event in found.events {
     for hit in event.hits {

@@ -7,7 +7,11 @@ pub data Run {
   settings: Settings,
   streams: List<List<u16>>,
   calibration: List<Calibration>? = none,
+  calls: List<Call> = [],
 }
+
+// The crew unmasks `channel` after `time` frames.
+pub data Call { time: Size, channel: Size }
 
 fn pick(edit rng: Rng, choices: [Int]) -> Int { choices[rng.below(choices.size)] }
 
@@ -74,6 +78,36 @@ pub fn calibrated_run(edit rng: Rng) -> Run {
   Run { ..run, calibration: any_calibration(edit rng, run.streams.size) }
 }
 
+// A busy run, whose masked channels seldom calm down by themselves. The crew calls at a few times,
+// which are often at the edge of a period or of the run, each time for some of the channels.
+pub fn run_with_calls(edit rng: Rng) -> Run {
+  (channels, frames) = (pick(edit rng, [1, 3, 5, 18]), rng.below(400))
+  settings = Settings {
+    ..any_settings(edit rng),
+    shaping_shift: rng.below(2),
+    review_period: pick(edit rng, [1, 10, 10, 32, 32, 50]),
+    most_hits: pick(edit rng, [0, 1, 1, 1, 2, 3]),
+  }
+
+  var calls = List<Call>()
+  for _ in 0..rng.between(1, 20) {
+    any_time = rng.between(0, frames)
+    start = any_time - any_time % settings.review_period
+    time = pick(edit rng, [any_time, any_time, start, max(start - 1, 0), frames])
+    for channel in 0..channels {
+      if rng.chance(0.5) { calls.push(Call { time, channel }) }
+    }
+  }
+
+  Run {
+    thresholds: List.filled(channels, Threshold(20)),
+    settings,
+    streams: List.filled_by(channels, _ => any_stream(edit rng, frames, 20, 0.2)),
+    calibration: if rng.chance(0.5) { any_calibration(edit rng, channels) } else { none },
+    calls,
+  }
+}
+
 // A channel that's nearly always within its threshold. It may be stuck, fall still partway, creep,
 // or have noise that just reaches the threshold. Now and then it has a pulse, a dip or a step.
 pub fn calm_stream(edit rng: Rng, frames: Size, threshold: Int, rests: [Int]) -> List<u16> {
@@ -135,12 +169,18 @@ pub fn Run.block(self, start: Size, end: Size) -> List<u16> {
   List.filled_by((end - start) * channels, i => @streams[i % channels][start + i / channels])
 }
 
-// The whole run, cut into blocks of any size, including empty ones.
+// The channels that the crew unmasks after this many frames.
+pub fn Run.calls_at(self, time: Size) -> List<Size> {
+  @calls.filter(call => call.time == time).map(call => call.channel)
+}
+
+// The whole run, cut into blocks of any size, including empty ones. No call falls inside a block.
 pub fn Run.any_blocks(self, edit rng: Rng) -> List<List<u16>> {
   largest = pick(edit rng, [1, 7, 50, 400])
   var blocks = List<List<u16>>(), start = 0
   while start < @frames() {
-    end = min(start + rng.between(0, largest), @frames())
+    stop = @calls.map(call => call.time).filter(time => time > start).min() else @frames()
+    end = min(start + rng.between(0, largest), stop)
     blocks.push(@block(start, end))
     start = end
   }
