@@ -37,9 +37,10 @@ pub type Monitor {
   // periods waiting to be judged.
   to_unmask: Map<Size, Set<Size>> = Map(),
 
-  // Every hit that has been judged, with its mark, and the whole log.
+  // Every hit that has been judged, with its mark, the whole log, and every call of `unmask`.
   pub readonly judged: ProofOnly<List<Hit>> = proof_only([]),
   pub readonly log: ProofOnly<List<MaskChange>> = proof_only([]),
+  pub readonly calls: ProofOnly<List<Call>> = proof_only([]),
 }
 
 pub fn Monitor.new(channels: Size) -> Monitor {
@@ -47,6 +48,7 @@ pub fn Monitor.new(channels: Size) -> Monitor {
     and result.reviewed == 0
     and result.judged.is_empty()
     and result.log.is_empty()
+    and result.calls.is_empty()
   claim every settings: Settings { result.is_sound(settings) }
 
   Monitor { channels: List.filled(channels, History {}) }
@@ -54,7 +56,14 @@ pub fn Monitor.new(channels: Size) -> Monitor {
 
 // Asks for a channel to be unmasked when the period that has the sample at `time` is judged.
 pub fn Monitor.unmask(edit self, channel: Size, time: Size, settings: Settings) {
+  claim @has_noted(old self, Call { time, channel })
+  claim if (old self).is_sound(settings) and @is_unjudged(time, settings) { @is_sound(settings) }
+
   @to_unmask.get_or_insert(time - time % settings.review_period, Set()).add(channel)
+  @calls = proof_only(@calls + [Call { time, channel }])
+  proof if (old self).is_sound(settings) and @is_unjudged(time, settings) {
+    call_keeps_sound(old self, self, Call { time, channel }, settings)
+  }
 }
 
 // One channel's hits in one period.
@@ -125,7 +134,7 @@ pub fn Monitor.review(
   }
 
   // Given the next period's hits, it keeps all that `is_sound` says about the whole run.
-  claim @judged == old @judged + hits and @log == old @log + result
+  claim @judged == old @judged + hits and @log == old @log + result and @calls == old @calls
   claim if (old self).is_sound(settings) and (old self).is_next(old hits, end, settings) {
     @is_sound(settings)
   }
@@ -209,6 +218,14 @@ pub fn Monitor.condition(self, channel: Size, settings: Settings) -> Condition {
 
 // The rest are the terms that rules.stet uses.
 
+// The crew unmasked `channel` when the next sample was the one at `time`.
+pub spec data Call { time: Int, channel: Int }
+
+// Whether the crew unmasked a channel in the period from `start`.
+pub spec fn has_call(calls: [Call], channel: Int, start: Int, settings: Settings) -> Bool {
+  calls.any(call => call.channel == channel and start <= call.time < start + settings.review_period)
+}
+
 // Whether a channel was masked at some time, going by the log alone.
 pub spec fn is_masked_at(log: [MaskChange], channel: Int, time: Int) -> Bool {
   entry = log.last() else return false
@@ -232,12 +249,13 @@ pub spec fn cut_short_limit(settings: Settings) -> Int {
 // them were cut short.
 pub spec fn is_noisy(
   was_masked: Bool,
+  is_asked: Bool,
   hits: Int,
   cut_short: Int,
   is_whole: Bool,
   settings: Settings,
 ) -> Bool {
-  if was_masked {
+  if was_masked and not is_asked {
     not is_whole or 2 * hits > settings.most_hits or 2 * cut_short > cut_short_limit(settings)
   } else {
     hits > settings.most_hits or cut_short > cut_short_limit(settings)
@@ -292,8 +310,9 @@ pub spec fn Monitor.has_right_entries(self, settings: Settings) -> Bool {
 pub spec fn Monitor.has_right_mask(self, channel: Int, start: Int, settings: Settings) -> Bool {
   end = start + settings.review_period
   was_masked = is_masked_at(@log, channel, start - 1)
+  is_asked = has_call(@calls, channel, start, settings)
   hits = hits_between(@judged, channel, start, end)
   cut_short = cut_short_between(@judged, channel, start, end)
-  should_be = is_noisy(was_masked, hits, cut_short, end <= @reviewed, settings)
+  should_be = is_noisy(was_masked, is_asked, hits, cut_short, end <= @reviewed, settings)
   every time in start..end { is_masked_at(@log, channel, time) == should_be }
 }

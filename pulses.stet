@@ -104,6 +104,7 @@ pub fn Detector.new(
     result.given() == Given { thresholds, settings, samples: [] }
       and result.calibration
         == (calibration else List.filled(thresholds.size, Calibration { delay: 0, gain: 100 }))
+      and result.calls().is_empty()
       and result.returned() == Returned {}
       and not result.is_finished
   }
@@ -158,6 +159,25 @@ pub fn Detector.push(edit self, block: [u16]) -> Findings fails Problem {
 // hasn't calmed down. The log and the reports show that once the period has been judged. It does
 // nothing if the channel passes a limit in that period, or wasn't masked in the one before.
 pub fn Detector.unmask(edit self, channel: Int) fails Problem {
+  claim if old @is_finished {
+    fails Problem.finished
+  } else if 0 <= channel < old @given().thresholds.size {
+    succeeds
+  } else {
+    fails Problem.no_such_channel
+  }
+
+  claim if fails { identical(self, old self) }
+
+  // The call is only noted. rules.stet says what comes of it.
+  claim if succeeds {
+    @calls() == (old self).calls() + [health.Call { time: @samples(), channel }]
+  }
+
+  claim identical(self, Detector { ..old self, monitor: @monitor })
+  claim @returned() == (old self).returned() and @channels() == (old self).channels()
+  claim @monitor.reviewed == old @monitor.reviewed
+
   if @is_finished { fail Problem.finished }
   if not (0 <= channel < @triggers.channels) { fail Problem.no_such_channel }
 

@@ -1,6 +1,6 @@
 // The rules that hold for the whole of any run, in terms of what a caller has given a detector and
-// what it has returned. The claims on `new`, `push` and `finish` tie those two to the real calls.
-// The rules are numbered as in NOTES.md. Rule 3 is claimed by `channels`, and 7 to 9 in
+// what it has returned. The claims on `new`, `push`, `unmask` and `finish` tie those two to the
+// real calls. The rules are numbered as in NOTES.md. Rule 3 is claimed by `channels`, and 7 to 9 in
 // model.stet.
 part of pulses
 
@@ -19,6 +19,9 @@ spec fn Detector.given(self) -> Given {
   Given { thresholds: @triggers.thresholds, settings: @settings, samples: @triggers.heard }
 }
 
+// Each call of `unmask` that wasn't refused.
+spec fn Detector.calls(self) -> List<health.Call> { @monitor.calls }
+
 spec fn Detector.returned(self) -> Returned {
   Returned { hits: @monitor.judged, events: @builder.built, mask_log: @monitor.log }
 }
@@ -28,6 +31,7 @@ spec fn Detector.has_taken(self, before: Detector, block: [u16], found: Findings
   (given, returned) = (before.given(), before.returned())
   @given() == Given { ..given, samples: given.samples + block }
     and @calibration == before.calibration
+    and @calls() == before.calls()
     and @returned() == Returned {
       hits: returned.hits + found.hits,
       events: returned.events + found.events,
@@ -142,7 +146,8 @@ pub proof fn no_stuck_trigger_forms_an_event(detector: Detector, event: Event, h
 }
 
 // Rules 5 and 10. The log alone says which hits are masked, and it has each channel masked for just
-// the periods in which it was noisy. It has no other entries.
+// the periods in which it was noisy, going by its hits and the crew's calls. It has no other
+// entries.
 pub proof fn the_log_is_complete(detector: Detector) {
   spec (monitor, settings) = (detector.monitor, detector.settings)
   claim monitor.has_right_marks() and monitor.has_right_entries(settings)
@@ -229,11 +234,21 @@ pub proof fn hits_are_calibrated(detector: Detector, hit: Hit) {
 }
 
 // Rule 11. Two runs that differ only in their calibrations and in where their blocks were cut have
-// the same hits, log and reports. The log says which hits are masked, by `the_log_is_complete`.
+// the same hits, log and reports. The log says which hits are masked, by `the_log_is_complete`. Nor
+// does it matter how often a channel is unmasked within a period, or when.
 pub proof fn calibration_changes_only_events(first: Detector, second: Detector) {
   spec (one, other) = (first.returned(), second.returned())
 
   require first.is_over(), second.is_over(), first.given() == second.given()
+  require every channel in 0..first.given().thresholds.size {
+    health.have_same_calls(
+      first.calls(),
+      second.calls(),
+      channel,
+      first.samples() - 1,
+      first.settings,
+    )
+  }
 
   claim every channel: Int { found_on(one.hits, channel) == found_on(other.hits, channel) }
   claim one.mask_log == other.mask_log
@@ -245,4 +260,61 @@ pub proof fn calibration_changes_only_events(first: Detector, second: Detector) 
 
   same_hits_have_same_counts(one.hits, other.hits)
   health.counts_decide_the_log(first.monitor, second.monitor, first.settings)
+}
+
+// Once a call's period has been judged, whole or short, its channel is unmasked for all of it,
+// unless rule 10 forbids that.
+pub proof fn a_call_unmasks_its_channel(
+  detector: Detector,
+  channel: Size,
+  called_at: Size,
+  time: Int,
+) {
+  spec (settings, returned) = (detector.settings, detector.returned())
+  spec start = called_at - called_at % settings.review_period
+  spec end = start + settings.review_period
+
+  require detector.calls().has(health.Call { time: called_at, channel })
+  require channel < detector.given().thresholds.size,
+    start < detector.monitor.reviewed,
+    start <= time < end
+
+  claim health.is_masked_at(returned.mask_log, channel, time)
+    == (health.hits_between(returned.hits, channel, start, end) > settings.most_hits
+      or health.cut_short_between(returned.hits, channel, start, end)
+        > health.cut_short_limit(settings))
+
+  prove detector.monitor.has_right_mask(channel, start, settings)
+}
+
+// Rule 12. Whatever calls two runs of the same samples had, they have the same hits and the same
+// live and dead samples. A channel's mask can only differ from the first period in which its own
+// calls do.
+pub proof fn calls_change_only_their_own_masks(
+  first: Detector,
+  second: Detector,
+  channel: Int,
+  time: Int,
+) {
+  spec (one, other) = (first.returned(), second.returned())
+
+  require first.is_over(), second.is_over(), first.given() == second.given()
+  require 0 <= channel < first.given().thresholds.size
+
+  claim found_on(one.hits, channel) == found_on(other.hits, channel)
+  claim first.channels()[channel].live == second.channels()[channel].live
+    and first.channels()[channel].dead == second.channels()[channel].dead
+  claim if health.have_same_calls(first.calls(), second.calls(), channel, time, first.settings) {
+    health.is_masked_at(one.mask_log, channel, time)
+      == health.is_masked_at(other.mask_log, channel, time)
+  }
+
+  prove every index: Int { found_on(one.hits, index) == found_on(other.hits, index) } by {
+    cuts_change_no_hit(first, second, index)
+  }
+
+  same_hits_have_same_counts(one.hits, other.hits)
+  if health.have_same_calls(first.calls(), second.calls(), channel, time, first.settings) {
+    health.counts_decide_masks(first.monitor, second.monitor, channel, time, first.settings)
+  }
 }

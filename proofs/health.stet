@@ -28,17 +28,90 @@ spec fn Monitor.has_right_history(self, channel: Int, history: History) -> Bool 
     and history.masked == masked_samples(@log, channel, @reviewed)
 }
 
+spec fn Monitor.will_unmask(self, channel: Size, start: Size) -> Bool {
+  @to_unmask.get(start) is some(asked) and asked.has(channel)
+}
+
+// Each period that's still to be judged has just the channels that were asked for in it.
+spec fn Monitor.keeps_its_calls(self, settings: Settings) -> Bool {
+  every channel: Size, start: Size {
+    if start >= @reviewed and is_period_start(start, settings) {
+      @will_unmask(channel, start) == has_call(@calls, channel, start, settings)
+    }
+  }
+}
+
 pub spec fn Monitor.is_sound(self, settings: Settings) -> Bool {
   opaque
   are_in_order(@judged)
     and @has_right_marks()
     and @has_right_entries(settings)
+    and @keeps_its_calls(settings)
     and (every channel, history in @channels { @has_right_history(channel, history) })
     and every channel in 0..@channels.size {
       every start in 0..@reviewed {
         not is_period_start(start, settings) or @has_right_mask(channel, start, settings)
       }
     }
+}
+
+pub spec fn Monitor.is_unjudged(self, time: Int, settings: Settings) -> Bool {
+  is_period_start(@reviewed, settings) and @reviewed <= time
+}
+
+// It has had one more call, and has judged nothing more.
+pub spec fn Monitor.has_noted(self, before: Monitor, call: Call) -> Bool {
+  @calls == before.calls + [call]
+    and @channels == before.channels
+    and @reviewed == before.reviewed
+    and @judged == before.judged
+    and @log == before.log
+}
+
+// A call counts in the period that has its time, and in no other.
+proof fn call_has_one_period(
+  calls: [Call],
+  call: Call,
+  channel: Int,
+  start: Int,
+  settings: Settings,
+) {
+  require call.time >= 0, start >= 0, is_period_start(start, settings)
+
+  spec own = call.time - call.time % settings.review_period
+  claim has_call(calls + [call], channel, start, settings)
+    == (has_call(calls, channel, start, settings) or (channel == call.channel and start == own))
+
+  period_starts_before(call.time, 0, settings)
+  if start < own { periods_are_apart(start, own, settings) }
+  if own < start { periods_are_apart(own, start, settings) }
+}
+
+proof fn call_keeps_sound(before: Monitor, after: Monitor, call: Call, settings: Settings) {
+  spec own = call.time - call.time % settings.review_period
+
+  require before.is_sound(settings),
+    before.is_unjudged(call.time, settings),
+    after.has_noted(before, call)
+  require every channel: Size, start: Size {
+    after.will_unmask(channel, start)
+      == (before.will_unmask(channel, start) or (channel == call.channel and start == own))
+  }
+
+  claim after.is_sound(settings)
+
+  period_starts_before(call.time, before.reviewed, settings)
+  prove every channel: Int, start: Size {
+    if is_period_start(start, settings) {
+      has_call(after.calls, channel, start, settings)
+        == (has_call(before.calls, channel, start, settings)
+          or (channel == call.channel and start == own))
+    }
+  } by {
+    if is_period_start(start, settings) {
+      call_has_one_period(before.calls, call, channel, start, settings)
+    }
+  }
 }
 
 // These are the hits of the next period, which ends at `end` or is cut short there.
@@ -60,7 +133,9 @@ spec fn Review.was_masked(self, channel: Int) -> Bool {
 
 spec fn Review.masks(self, channel: Int) -> Bool {
   is_whole = @end - @before.reviewed >= @settings.review_period
-  is_noisy(@was_masked(channel), @count(channel), cut_short_on(@hits, channel), is_whole, @settings)
+  is_asked = Size.of(channel) is some(index) and @before.will_unmask(index, @before.reviewed)
+  cut_short = cut_short_on(@hits, channel)
+  is_noisy(@was_masked(channel), is_asked, @count(channel), cut_short, is_whole, @settings)
 }
 
 spec fn Review.leaves(self, channel: Int, history: History) -> Bool {
@@ -230,7 +305,13 @@ proof fn review_keeps_sound(review: Review, after: Monitor, marked: [Hit], more:
   require before.is_sound(settings), before.is_next(review.hits, review.end, settings)
   require after.reviewed == review.end,
     after.judged == before.judged + marked,
-    after.log == before.log + more
+    after.log == before.log + more,
+    after.calls == before.calls
+  require every channel: Size, start: Size {
+    start == before.reviewed
+      or after.will_unmask(channel, start) == before.will_unmask(channel, start)
+  }
+
   require after.channels.size == before.channels.size, review.logs(more, before.channels.size)
   require every channel, history in after.channels { review.leaves(channel, history) }
   require are_same_but_for_marks(review.hits, marked)
@@ -324,6 +405,26 @@ pub spec fn have_same_counts(first: [Hit], second: [Hit]) -> Bool {
   }
 }
 
+// In each period that starts by `time`, both lists have a call for the channel, or neither has.
+pub spec fn have_same_calls(
+  first: [Call],
+  second: [Call],
+  channel: Int,
+  time: Int,
+  settings: Settings,
+) -> Bool {
+  every start in 0..=time {
+    not is_period_start(start, settings)
+      or has_call(first, channel, start, settings) == has_call(second, channel, start, settings)
+  }
+}
+
+pub spec fn Monitor.has_calls_like(self, other: Monitor, settings: Settings) -> Bool {
+  every channel in 0..@channels.size {
+    have_same_calls(@calls, other.calls, channel, @reviewed - 1, settings)
+  }
+}
+
 pub spec fn Monitor.has_judged_like(self, other: Monitor, settings: Settings) -> Bool {
   @is_sound(settings)
     and other.is_sound(settings)
@@ -349,8 +450,8 @@ proof fn entry_sets_its_mask(log: [MaskChange], entry: MaskChange) {
   if log[log.size - 1] != entry { entry_sets_its_mask(log[..log.size - 1], entry) }
 }
 
-// A period's mask follows from the one before it and from its own counts.
-proof fn counts_decide_masks(
+// A period's mask follows from the one before it, from its own counts and from its own calls.
+pub proof fn counts_decide_masks(
   first: Monitor,
   second: Monitor,
   channel: Int,
@@ -358,6 +459,13 @@ proof fn counts_decide_masks(
   settings: Settings,
 ) {
   require first.has_judged_like(second, settings), 0 <= channel < first.channels.size
+  require have_same_calls(
+    first.calls,
+    second.calls,
+    channel,
+    min(time, first.reviewed - 1),
+    settings,
+  )
   decreases time + 1
   claim is_masked_at(first.log, channel, time) == is_masked_at(second.log, channel, time)
 
@@ -379,7 +487,8 @@ proof fn counts_decide_entries(
   entry: MaskChange,
   settings: Settings,
 ) {
-  require first.has_judged_like(second, settings), first.log.has(entry)
+  require first.has_judged_like(second, settings), first.has_calls_like(second, settings)
+  require first.log.has(entry)
   claim second.log.has(entry)
 
   entry_sets_its_mask(first.log, entry)
@@ -388,7 +497,7 @@ proof fn counts_decide_entries(
 }
 
 pub proof fn counts_decide_the_log(first: Monitor, second: Monitor, settings: Settings) {
-  require first.has_judged_like(second, settings)
+  require first.has_judged_like(second, settings), first.has_calls_like(second, settings)
   claim first.log == second.log
 
   // Each log has the other's entries, and both are in order.

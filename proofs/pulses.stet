@@ -190,6 +190,7 @@ spec fn Release.is_at(self, monitor: health.Monitor, found: Findings, judged: In
     and monitor.channels.size == @monitor.channels.size
     and monitor.judged == @monitor.judged + found.hits[..judged]
     and monitor.log == @monitor.log + found.mask_log
+    and monitor.calls == @monitor.calls
 }
 
 proof fn release_ends(release: Release, monitor: health.Monitor, found: Findings, judged: Int) {
