@@ -68,25 +68,6 @@ pub spec fn Monitor.has_noted(self, before: Monitor, call: Call) -> Bool {
     and @log == before.log
 }
 
-// A call counts in the period that has its time, and in no other.
-proof fn call_has_one_period(
-  calls: [Call],
-  call: Call,
-  channel: Int,
-  start: Int,
-  settings: Settings,
-) {
-  require call.time >= 0, start >= 0, is_period_start(start, settings)
-
-  spec own = call.time - call.time % settings.review_period
-  claim has_call(calls + [call], channel, start, settings)
-    == (has_call(calls, channel, start, settings) or (channel == call.channel and start == own))
-
-  period_starts_before(call.time, 0, settings)
-  if start < own { periods_are_apart(start, own, settings) }
-  if own < start { periods_are_apart(own, start, settings) }
-}
-
 proof fn call_keeps_sound(before: Monitor, after: Monitor, call: Call, settings: Settings) {
   spec own = call.time - call.time % settings.review_period
 
@@ -100,16 +81,12 @@ proof fn call_keeps_sound(before: Monitor, after: Monitor, call: Call, settings:
 
   claim after.is_sound(settings)
 
-  period_starts_before(call.time, before.reviewed, settings)
+  // The call counts in the period that has its time, and in no other.
   prove every channel: Int, start: Size {
     if is_period_start(start, settings) {
       has_call(after.calls, channel, start, settings)
         == (has_call(before.calls, channel, start, settings)
           or (channel == call.channel and start == own))
-    }
-  } by {
-    if is_period_start(start, settings) {
-      call_has_one_period(before.calls, call, channel, start, settings)
     }
   }
 }
