@@ -44,6 +44,7 @@ Times are in samples from the start of the run, and heights are in the digitizer
 | `Detector(thresholds, settings)` | Starts a run, with a channel for each threshold. settings.stet explains each setting and gives its default. |
 | `Detector(thresholds, settings, calibration)` | The same, with a delay and a gain for each channel. |
 | `push(block)` | Takes the next frames. Returns the `hits`, `events` and `mask_log` entries that have become final, and keeps no copy of them. |
+| `unmask(channel)` | Unmasks a channel by hand, from the start of the period in which the next sample falls. |
 | `finish()` | Ends the run, and returns the rest. |
 | `channels()` | Each channel's live, dead and masked samples, its count of hits and its condition. |
 | `misbehaving()` | The same, for just the channels that are noisy or silent. |
@@ -54,6 +55,20 @@ were `cut_short`. Findings come out one `review_period` at a time, a million sam
 most pushes return nothing. Shorten the period, and `most_hits` with it, to get them sooner. If a
 digitizer's samples don't span 0 to 65,535, set `lowest_sample` and `highest_sample`, or a channel
 that's held at the end of its range will count as live.
+
+## Unmasking a channel by hand
+A masked channel comes back by itself only after a whole period at or under half of both limits. If
+the crew knows that it's fine, `detector.unmask(channel)` brings it back without that.
+- It applies to all of the review period in which the next sample falls, even a run's last, short
+  one, and to no earlier period.
+- It returns nothing. The log's entry is an ordinary unmasking, which comes with that period's hits,
+  and the channel's report changes then.
+- **A channel that passes either limit in that period stays masked,** so that a fresh burst can't
+  form events. Nothing is logged then, so look for the entry, and call again in a later period.
+- It also does nothing if the channel wasn't masked in the period before, or if the run ends before
+  the period has a sample. A call is never kept for later, and two in a period are the same as one.
+- It's refused with `:finished` once the run is over, or else with `:no_such_channel` if there's no
+  such channel.
 
 ## Calibrating a run
 A calibration has an entry for each channel, and holds for the whole run. One with more or fewer is
@@ -135,7 +150,8 @@ digitizer's time.
    of them are cut short than a second limit allows. That's
    `review_period / (2 * (longest_hit + settling))`, rounded down but at least 1, and is 162 by
    default. It's masked for that whole period, and until a whole one is at or under half of both
-   limits, each rounded down. One with no hit for `silent_after` samples is silent.
+   limits, each rounded down, or the crew unmasks it. One with no hit for `silent_after` samples is
+   silent.
 4. **Events.** The unmasked hits are put in order of arrival (lineup.stet). One opens an event if
    those in the `window` from it are on `coincidence` different channels, and have `least_light`
    together. Otherwise the next is tried. An event also takes the hits that arrive in the next
@@ -168,9 +184,10 @@ The main load is about as fast with a calibration, and takes some 5% longer with
 65,535. A calibrated run also holds the unmasked hits that came within its largest delay.
 
 ## What's proved
-These hold for any samples, thresholds, settings and calibration, wherever the stream is cut into
-blocks. rules.stet states them in terms of all that a detector was given and all that it has
-returned, and model.stet is the plain version that they refer to. The lemmas are in proofs/.
+These hold for any samples, thresholds, settings, calibration and calls of `unmask`, wherever the
+stream is cut into blocks. rules.stet states them in terms of all that a detector was given and all
+that it has returned, and model.stet is the plain version that they refer to. The lemmas are in
+proofs/.
 
 **Hits**
 - Each channel's hits are exactly the plain version's, in time, height, length, overlap and being
@@ -202,13 +219,23 @@ returned, and model.stet is the plain version that they refer to. The lemmas are
 
 **Masks**
 - By the log alone, a channel is masked for the whole of each period in which it passes either
-  limit, on its hits or on those that are cut short, and until a whole period is at or under half of
-  both, and at no other time.
+  limit, on its hits or on those that are cut short. It stays masked until a whole period is at or
+  under half of both, or a period that passes neither has a call to unmask it. It's masked at no
+  other time.
 - Each entry of the log is a real change, gives both of its period's counts, and comes in order. A
   hit is marked as masked just if the log has its channel masked at its time.
 - A report's hits and masked samples agree with the hits and the log that have been returned. A
   channel is noisy just while it's masked, and otherwise silent just if it had no hit in the last
   `silent_after` samples that were judged. `misbehaving` lists just those.
+
+**Unmasking by hand**
+- The call itself returns no findings and changes no report. Once its period has been judged, the
+  channel is unmasked for all of that period, unless it passed a limit there.
+- Two finished runs that differ only in their calls have the same live and dead samples, and their
+  hits have the same times, heights and lengths. A channel's mask is the same in both up to the
+  first period in which just one of them has a call for that channel.
+- It makes no difference to a finished run's log or reports when in a period a call comes, or how
+  often. Nor does a call for a period that gets no sample.
 
 **Events**
 - No event has a hit from a channel that the log has masked at that time, or from a period in which
@@ -236,6 +263,8 @@ returned, and model.stet is the plain version that they refer to. The lemmas are
 - A detector is refused just if it has no channels, or else if its calibration hasn't one entry for
   each, and the problem says which. A `push` or a `finish` is refused just when the run is over or
   the block has part of a frame, and then it changes nothing.
+- An `unmask` is refused just if the run is over, or else if there's no such channel. The problem
+  says which, and it changes nothing.
 
 ## Where the proofs stop
 - They're about calls that return. Indexes and sums that aren't proved safe are checked at run time,
@@ -244,7 +273,8 @@ returned, and model.stet is the plain version that they refer to. The lemmas are
 - They take the compiler on trust, with its vector code and its parallel loops.
   test/block_sizes.stet checks in a real build that long blocks on several cores give the same
   answers as short ones, and test/full_size.stet runs 1.25 billion samples at the default settings.
-  test/long_cables.stet runs 500 channels with delays of up to 65 periods.
+  test/long_cables.stet runs 500 channels with delays of up to 65 periods, and
+  test/many_calls.stet makes a million calls of `unmask` whose periods all wait to be judged.
 - They say nothing about time or memory. That a calm group does coast is only tested.
 - They show that the code follows model.stet, and not that its filter and trigger suit a detector.
 
@@ -274,6 +304,6 @@ pulse comes at any time, and a pulse of just over twice the threshold has to be 
 channel is reported as live.
 
 plain.tests has a second plain version, which the tests can run, and which has examples that were
-worked out by hand. Generated runs, calibrated or not and cut into blocks of any size, have to match
-it exactly in their hits, live and dead samples, mask log, conditions and events. That's all that
-ties it to model.stet.
+worked out by hand. Generated runs, with or without a calibration and calls of `unmask`, and cut
+into blocks of any size, have to match it exactly in their hits, live and dead samples, mask log,
+conditions and events. That's all that ties it to model.stet.
