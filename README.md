@@ -54,7 +54,8 @@ was masked (hits.stet). An entry of the mask log gives its period's count of `hi
 were `cut_short`. Findings come out one `review_period` at a time, a million samples by default, so
 most pushes return nothing. Shorten the period, and `most_hits` with it, to get them sooner. If a
 digitizer's samples don't span 0 to 65,535, set `lowest_sample` and `highest_sample`, or a channel
-that's held at the end of its range will count as live.
+that's held at the end that pulses move toward will count as live. One that's held at the other end
+counts as live either way.
 
 ## Unmasking a channel by hand
 A masked channel comes back by itself only after a whole period at or under half of both limits. If
@@ -124,16 +125,21 @@ digitizer's time.
 - **Some dips can still end in a hit.** A dip, such as pickup or an undershoot, is ignored for up to
   `longest_hit` low samples. One that outlasts that allowance, comes during settling, or sinks too
   slowly to be low takes the baseline down with it, and its end can then look like a pulse. The
-  allowance comes back a sample at a time, so dips that are close together share it.
+  allowance comes back a sample at a time, so dips that are close together share it. A noisy dip of
+  about one threshold can end in a hit too. With a `shaping_shift` of 5 or more, or a quick
+  baseline, so can a short, deep one, since the baseline follows it until the shaper shows it.
+- **A slow baseline needs a longer `settling`.** The default is eight times 2^`baseline_shift`. With
+  much less, a first sample that reads low can give a false hit as settling ends.
 - **A short period can miss a channel that never stops triggering.** Such a channel has a hit cut
   short in every `longest_hit + settling` samples, and it takes two in one period to mask it. A
   period of twice that is just enough if it triggers the moment that it's armed. Keep
   `review_period` at three times that or more, which is 9,216 by default, to allow it a third as
   long again to trigger. Each period is judged alone, so a channel that goes wrong late in one can
-  still help form events until the next.
+  still help form events until the next. A run's last, short period has the limits of a whole one,
+  so it can miss such a channel too, even one that was masked until the crew unmasked it.
 - **A slow shaper may be late to count its channel as dead.** After a large pulse, a channel can be
-  reported as live for a while as it goes deaf. That has been seen for 14 samples at a
-  `shaping_shift` of 6 and for 163 at 8, and not at 5 or less.
+  reported as live for a while as it goes deaf. A pulse of three thresholds has been missed for 4
+  live samples at a `shaping_shift` of 4, for 30 at 5, and for over 100 at 6.
 
 ## How it works
 1. **Filter.** Each channel tracks its baseline between pulses, subtracts it, and shapes what's left
@@ -194,15 +200,16 @@ proofs/.
   cut short. None is lost, repeated or made up, and they come in order. That covers all three ways
   through a tile, the spare lanes and the sharing among cores. The plain version's numbers are
   exact, so no lane's arithmetic can wrap and change an answer.
-- `push` returns a period's hits as soon as the period is over, and no hit from then or earlier is
-  still going on. `finish` returns the rest.
+- `push` returns a period's hits as soon as the period is over and every hit that began by then has
+  ended. `finish` returns the rest.
 - No sample of a hit moves the baseline, except that a hit that's cut short leaves its last sample
   as the new one.
 - The allowance is full when settling ends, and no low sample that it covers moves the baseline.
-- A steady signal that has one dip after settling makes no hit, if the dip lasts at most
-  `longest_hit` samples and is deep enough all through to be low at once. That's 16 thresholds with
-  the default shaper, and four times as much for each step of `shaping_shift`. Shallower dips, and
-  those among pulses, are only tested.
+  The first samples of a pulse or a dip do move it, until the shaped signal reaches a threshold.
+- One deep dip in a flat signal makes no hit, if it comes after settling and lasts at most
+  `longest_hit` samples. All of it has to be at least 16 thresholds deep with the default shaper,
+  and four times as deep for each step up in `shaping_shift`. Nothing is proved of other dips. Some
+  are tested, and some do make a hit (see Limits).
 - If an armed channel's signal steps down and stays level, with no pulse on its way, there's no hit
   and the baseline gets all the way there. After `longest_hit` samples, it follows at least half as
   fast as if it were never held. A step with noise or pulses on it is only tested.
@@ -210,18 +217,17 @@ proofs/.
 **Listening time**
 - A channel's live and dead samples are the ones that the plain version counts, each for itself.
   Neither is negative, and they add up to the total.
-- Wherever a sample counts as live, the channel would have triggered on it if it had been higher by
-  enough to raise the shaped signal two thresholds at once. That's 32 thresholds with the default
-  shaper, and 2 with none. It's four times as much for each step of `shaping_shift`, so with a slow
-  shaper it's more than a digitizer can give, and this says nothing.
-- Wherever a sample counts as live, the digitizer's range, as the settings give it, has room for two
-  thresholds on top of the baseline. That a wide pulse which fits there is heard is only tested.
+- A live channel triggers at once on a large enough jump: 2 thresholds with no shaper, 32 with the
+  default one, and four times as much for each step up in `shaping_shift`. That may be more than the
+  digitizer can give. That it hears smaller pulses is only tested, and a slow shaper can miss them
+  (see Limits).
+- A live channel has room for two thresholds on top of its baseline, in the range that the settings
+  give for the digitizer.
 
 **Masks**
-- By the log alone, a channel is masked for the whole of each period in which it passes either
-  limit, on its hits or on those that are cut short. It stays masked until a whole period is at or
-  under half of both, or a period that passes neither has a call to unmask it. It's masked at no
-  other time.
+- The log has a channel masked for the whole of each period in which it passes either limit, on its
+  hits or on those that are cut short. It stays masked until a whole period is at or under half of
+  both, or the crew unmasks it in a period that passes neither. It's masked at no other time.
 - Each entry of the log is a real change, gives both of its period's counts, and comes in order. A
   hit is marked as masked just if the log has its channel masked at its time.
 - A report's hits and masked samples agree with the hits and the log that have been returned. A
@@ -239,18 +245,20 @@ proofs/.
 
 **Events**
 - No event has a hit from a channel that the log has masked at that time, or from a period in which
-  that channel passed either limit. Nor has it one from a period in which that channel had two or
-  more hits cut short, if that many times `longest_hit + settling` is over half of `review_period`.
-  That an oscillating channel does have so many is only tested.
+  that channel passed either limit.
+- A channel helps form no event in a period if it has two or more hits cut short there, and they add
+  up to over half of `review_period`, at `longest_hit + settling` samples each. That an oscillating
+  channel has so many is only tested, and in a short period it may not (see Limits).
 - Those of an event's own hits that arrive within the `window` from its first are on at least
   `coincidence` different channels, and have at least `least_light`. It has every unmasked hit that
   arrives from then to the end of its tail, and no other, in order of arrival and then of channel.
-- Wherever enough unmasked channels and enough light arrive within a window, an event overlaps that
-  window. Every hit that could open an event is in one.
+- Wherever unmasked hits arrive within a window on enough channels and with enough light, an event
+  overlaps that window. Every hit that could open an event is in one.
 - An event is returned just when the periods are judged up to the end of its tail plus the largest
   delay, or else when the run ends.
 - Events come in order, and no hit is in two.
-- An event's light is the sum of its hits'. When it's uncertain is only tested.
+- An event's light is the sum of its hits'. So it leaves out what a masked or dead channel missed,
+  and what was still in a cable when the run ended. When it's called uncertain is only tested.
 
 **Calibration**
 - Every hit's arrival and light go by its own channel's delay and gain, and light is rounded as
