@@ -63,3 +63,81 @@ samples.
    ticket's case 2, with the call after 5,000 frames and more pulses on channel 3 at 5,700 and
    5,900. The log has only the first masking, and none of the three flashes is an event, though the
    channel is within its limits from 6,000 on.
+
+## 2027-01-09, at 7da0ba1
+A second review of the same code, which looked where the first didn't. Unless a case says otherwise,
+there are four like channels at 1,000 with thresholds of 20, the settings are the defaults, and a
+run has 8,000 samples. "V at T" adds V to the eight samples from T.
+
+### What was tried
+- Signals with a known answer: pulses with long tails under noise and ripple, pulses on drifts and
+  on other pulses' tails, slow oscillations over whole periods, flashes as settling ends, sensors
+  that go quiet and come back, and heights from 40 to 60,000 at a `shaping_shift` of 0 to 8.
+- 60 calibrated runs of 1 to 515 channels gave the same findings and reports in a development build,
+  a plain one and a release. They did too when run side by side on several threads, and when the
+  detector was copied before each block and the copies went their own ways. `stet release` passes,
+  for the package and for a program that adds it.
+- Each setting that's a time or a count, at its largest value, gave no panic.
+- Five billion samples took under 5 s each time: with eight such programs on four cores, with
+  `misbehaving` called after every 16 frames, and with very long windows or hits in short periods.
+- Nothing was run on another processor, or as Wasm or JavaScript.
+
+### Bugs
+In both, the program follows its written rules, so no claim is false.
+
+**1. Channels that oscillate slowly are called healthy and keep making false events, even if they're
+never live.**
+- Input: 3,000,000 samples, where sample n is 3,000 - (n % 7,000) / 5, rounded down. That's a
+  sawtooth, which jumps up and then sinks, with no light.
+- Right answer: the channels are listed as misbehaving, and form no event. SPEC.md has the package
+  tell the crew which channels are misbehaving, and the owner's ticket on false events ruled this
+  out for channels that were dead for 98% of a run. README.md's Limits say that a period of 9,216 or
+  more catches a channel that never stops triggering, and these are three whole periods of a million.
+- What it did: 428 events, one every 7,000 samples, each with a light of 5,372 (uncertain). Each
+  channel has 0 live and 3,000,000 dead samples, and 428 hits that are cut short. All four end as
+  healthy, and the mask log is empty.
+- It's the same with Gaussian noise of 4 on top, and at the demo's limits. A cycle of 6,100 is
+  masked, but none of six from 6,200 to 100,000 was. Hum does it too: a sine of amplitude 500 and
+  period 20,000 gives 450 events, from healthy channels that are dead for 80% of the run.
+
+**2. The tail of one flash makes a second, false event, under noise that makes no hit by itself.**
+- Input: sample 3,032 + n has 1,000 * e^(-n / 100) added, to the nearest count. All through the run
+  there's a ripple, 9 up for 32 samples and then 9 down for 32.
+- Right answer: one event, at 3,032, as there is without the ripple. The pulse only falls after its
+  first sample. The ripple spans less than a threshold, and README.md says that such noise makes no
+  hit. By itself it makes none.
+- What it did: that event, and another at 3,469, of four hits of height 20. None has an overlap, and
+  its light of 80 isn't uncertain. So it looks like a bright flash and then a faint one, which the
+  owner's ticket on small pulses gives as the sign of a muon and its decay.
+- 17 of the 64 starts from 3,000 did this, and 53 with a decay time of 200. White noise does too. On
+  500 channels with Gaussian noise of 12 and a decay time of 200, ten runs of ten had one or two
+  false events, though the same noise made no hit without the flash. On 300 channels, noise of 10 or
+  less made no false event.
+
+### Gaps, for the owner to decide
+1. **A small flash can cost 3,072 dead samples, and the next flash, if the baseline is half a
+   threshold behind.** From 2,500 on, the signal rises by one count every 25 samples, which makes no
+   hit. With 100 at 4,000 and at 5,000, there's one hit on each channel, of height 120, cut short and
+   with an overlap. The second flash gets no event. At one count in 30, such flashes are both found.
+   It's also lost after a shallow dip: 12 lower from 3,000 up to 3,800, with 100 at 3,820 and 5,000.
+2. **A flash that comes as settling ends reads late and low, with no warning.** 16,000 at 2,030 gives
+   an event at 2,048 with light 6,804, which isn't uncertain. At 3,000 its light is 44,780. The same
+   happens as a channel settles after a hit that was cut short, so it can come at any time in a run.
+3. **A pulse on a larger one's tail can leave no trace.** Sample 3,000 + n has 16,000 * e^(-n / 50)
+   added, and there's 300 at 3,100, which by itself is a hit of height 209. The findings are just
+   those without it: no overlap, and light that isn't uncertain. NOTES.md says that two close pulses
+   look like one larger pulse, but this one is no larger.
+4. **A sensor that goes quiet and comes back leaves no record.** One channel has 100 at every
+   10,000th sample of 8,000,000, except from 1,000,000 to 7,000,000. It ends as healthy and 99.9%
+   live, and nothing is logged, so the crew only knows if it asks for a report at the time.
+5. **With a slow shaper, light isn't in proportion, and one flash can be two events.** With a
+   `shaping_shift` of 6, pulses of 100 and 10,000 that last 128 samples have heights of 53 and 6,281,
+   so 100 photons read as 119. With 5, take eight channels with pulses of 64 samples from 3,000, four
+   of 10,000 and four of 40. There are events at 3,001 and 3,057, where README.md says that a large
+   pulse triggers "a few samples" before a small one.
+6. **The default `settling` can be too short as well.** With thresholds of 5, channels at 16,000 whose
+   first sample is 0 make an event at 2,048, and are then dead until 5,120. So do channels at 60,000
+   with thresholds of 20. README.md warns only of a `settling` that's much shorter.
+7. **Settings that can't work are taken without a word.** With a `recovery` of 1,024, which is
+   `longest_hit`, a hit of 35 samples becomes one that's cut short. With `lowest_sample` at 16,383
+   and `highest_sample` at 0, no sample is live, though the channels still form events.
