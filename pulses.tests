@@ -1,3 +1,4 @@
+import math { tau }
 import random
 import ./plain
 import ./runs { Run }
@@ -429,4 +430,50 @@ test "a single long flash is an event, however short the period is" {
     == List.filled_by(4, channel => (channel, true))
   expect found.events.map(event => (event.time, event.hits.size)) == [(3000, 4)]
   expect found.mask_log == []
+}
+
+// An entry of the log for each of four channels, whose hits in that period were all cut short.
+fn four_entries(time: Size, is_masked: Bool, hits: Size) -> List<MaskChange> {
+  List.filled_by(4, channel => MaskChange { time, channel, is_masked, hits, cut_short: hits })
+}
+
+test "four channels with a slow sawtooth are masked, and make no event" {
+  set_time_limit(120s)
+
+  (settings, frames, hits, first_hits) =
+    each((Settings {}, 3_000_000, 428, 142), (demo_limits, 60_000, 8, 2))
+  (detector, found) =
+    play_four(List.filled_by(Size(frames), n => u16(3000 - n % 7000 / 5)), settings)
+
+  expect found.events.size == 0
+  expect found.hits.all(hit => hit.is_cut_short and hit.is_masked)
+  expect found.mask_log == four_entries(0, true, Size(first_hits))
+  expect detector.channels().all(report => report.hits == hits and report.condition == :noisy)
+}
+
+test "hum is masked, and so is a fast oscillation in a short last period" {
+  stream = if each(true, false) {
+    List.filled_by(1_000_000, n => {
+      u16((1000.0 + 500.0 * (tau * F64(n) / 20_000.0).sin()).round().to_int_clamped(0, 65_535))
+    })
+  } else {
+    flat_with([], frames: 3000) + List.filled_by(397_000, n => u16(800 + n / 8 % 2 * 400))
+  }
+
+  (detector, found) = play_four(stream, Settings {})
+  expect found.events.size == 0
+  expect found.mask_log.map(entry => (entry.time, entry.is_masked)) == List.filled(4, (0, true))
+  expect detector.channels().all(report => report.condition == :noisy)
+}
+
+test "by default 20 long flashes in a period are events, and a 21st masks their channels" {
+  flashes = each(20, 21)
+  stream = long_pulses(List.filled_by(flashes, i => 3000 + 4000 * i), 100_000)
+  (detector, found) = play_four(stream, Settings {})
+  if flashes == 20 {
+    expect found.events.size == 20 and found.mask_log == []
+  } else {
+    expect found.events.size == 0 and found.mask_log == four_entries(0, true, 21)
+    expect detector.channels().all(report => report.condition == :noisy)
+  }
 }
