@@ -147,6 +147,42 @@ test "channels that never stop triggering are masked, and make no event" (seed: 
   expect outcome.reports.all(report => report.condition == :noisy)
 }
 
+// These wait between their hits, for up to 11 times as long as a hit and its settling take. The
+// wave is a sawtooth, a square or a triangle, which rises too fast for the baseline to follow.
+test "channels that oscillate slowly are masked, and make no event" (seed: u64) {
+  var rng = random.new(seed)
+  (longest_hit, settling) = (rng.between(1, 40), rng.between(20, 60))
+  cycle = longest_hit + settling
+  settings = Settings {
+    polarity: if rng.chance(0.5) { :positive } else { :negative },
+    baseline_shift: 3,
+    shaping_shift: rng.below(3),
+    longest_hit: i32(longest_hit),
+    settling: i32(settling),
+    review_period: rng.between(100 * cycle, 130 * cycle),
+    most_hits: 1000,
+    coincidence: 2,
+  }
+
+  (wave, swing, shape) =
+    (rng.between(4 * cycle, 12 * cycle), rng.between(20_000, 60_000), rng.below(3))
+  phase = rng.below(wave)
+  signal = List.filled_by(settings.review_period + rng.below(2 * wave), time => {
+    at = (time + phase) % wave
+    1000 + rng.between(-4, 4) + match shape {
+      0 => swing * (wave - at) / wave
+      1 => if 2 * at < wave { swing } else { 0 }
+      else => swing * (wave - 2 * at).abs() / wave
+    }
+  })
+
+  stream = digitize(signal, settings)
+  outcome = play_whole(Run { thresholds: [20, 20], settings, streams: [stream, stream] })
+  expect outcome.events.size == 0
+  expect outcome.mask_log.map(entry => (entry.time, entry.channel)) == [(0, 0), (0, 1)]
+  expect outcome.reports.all(report => report.condition == :noisy)
+}
+
 test "a mask that comes and goes within one block is logged both times" {
   var streams = List.filled(4, List.filled(5000, u16(1000)))
   for time in 1100..1900 by 100 { add_pulse(edit streams[2], time, 200) }

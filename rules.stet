@@ -130,7 +130,7 @@ pub proof fn no_burst_forms_an_event(detector: Detector, event: Event, hit: Hit)
 }
 
 // Nor does one have a hit from a period in which its channel kept being cut short, if those hits
-// and the settling after them would take up more than half of the period.
+// and the settling after them would take up more than a sixteenth of the period.
 pub proof fn no_stuck_trigger_forms_an_event(detector: Detector, event: Event, hit: Hit) {
   spec (settings, returned) = (detector.settings, detector.returned())
   spec start = hit.time - hit.time % settings.review_period
@@ -140,7 +140,7 @@ pub proof fn no_stuck_trigger_forms_an_event(detector: Detector, event: Event, h
   spec times =
     health.cut_short_between(returned.hits, hit.channel, start, start + settings.review_period)
   claim times <= 1
-    or 2 * times * (settings.longest_hit + settings.settling) <= settings.review_period
+    or 16 * times * (settings.longest_hit + settings.settling) <= settings.review_period
 
   no_burst_forms_an_event(detector, event, hit)
 }
