@@ -1,10 +1,7 @@
 # Notes
 
 ## Open questions
-- Should `unmask` work in a period in which the channel passes a limit again? The ticket says that
-  its hits help form events "from then on", but rule 10 says that those of such a period never do.
-  Rule 10 is kept: the channel stays masked, nothing is logged, and the crew has to call again in a
-  later period.
+None.
 
 ## Rules that must always hold
 1. The hits are exactly those that a plain version finds, one channel and one sample at a time.
@@ -22,12 +19,15 @@
 9. No low sample that the allowance covers counts toward the baseline, and a lasting step down is
    still taken up.
 10. A channel that passes either limit in a period, on its hits or on those that are cut short,
-    helps form no event with that period's hits, and its masking is logged.
+    helps form no event with that period's hits, and its masking is logged. That holds even in the
+    period of a call to `unmask`.
 11. A calibration changes no hit's time, height, length or marks, no entry of the mask log, and no
     channel's report.
 12. Unmasking a channel by hand changes no hit's time, height or length, no channel's live or dead
     samples, no other channel's mask and no earlier period. A run without the call is judged by its
     hits alone.
+13. A channel helps form no event with a period's hits if two or more of them are cut short, and
+    those add up to over a sixteenth of `review_period`, at `longest_hit + settling` samples each.
 
 ## Other rules
 - A channel is dead for its first `settling` samples, while it finds its baseline.

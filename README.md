@@ -130,13 +130,18 @@ digitizer's time.
   baseline, so can a short, deep one, since the baseline follows it until the shaper shows it.
 - **A slow baseline needs a longer `settling`.** The default is eight times 2^`baseline_shift`. With
   much less, a first sample that reads low can give a false hit as settling ends.
-- **A short period can miss a channel that never stops triggering.** Such a channel has a hit cut
-  short in every `longest_hit + settling` samples, and it takes two in one period to mask it. A
-  period of twice that is just enough if it triggers the moment that it's armed. Keep
-  `review_period` at three times that or more, which is 9,216 by default, to allow it a third as
-  long again to trigger. Each period is judged alone, so a channel that goes wrong late in one can
-  still help form events until the next. A run's last, short period has the limits of a whole one,
-  so it can miss such a channel too, even one that was masked until the crew unmasked it.
+- **A still slower oscillation isn't caught.** A channel is masked if it has a hit cut short more
+  often than once in 16 times `longest_hit + settling`, which is over 20 in a period by default. So a
+  sawtooth with a cycle of 7,000 is masked, but one of 50,000 is called healthy and makes events.
+- **Frequent long flashes need a larger `longest_hit`.** Real light that's cut short counts toward
+  the same limit, so by default a 21st such flash in a period masks its channels for all of it.
+- **A short period can miss a channel that oscillates.** It takes two hits that are cut short in one
+  period to mask it, so keep `review_period` well over twice the slowest cycle that you need to
+  catch. For a channel that triggers almost as soon as it's armed, three times
+  `longest_hit + settling` will do, which is 9,216 by default. Each period is judged alone, so a
+  channel that goes wrong late in one can still help form events until the next. A run's last, short
+  period has the limits of a whole one, so it misses a channel that hasn't had time to pass them,
+  even one that was masked until the crew unmasked it.
 - **A slow shaper may be late to count its channel as dead.** After a large pulse, a channel can be
   reported as live for a while as it goes deaf. A pulse of three thresholds has been missed for 4
   live samples at a `shaping_shift` of 4, for 30 at 5, and for over 100 at 6.
@@ -154,7 +159,7 @@ digitizer's time.
    end of a dip isn't a hit. After that it follows the signal, to take up a real step down.
 3. **Review.** A channel is noisy in a period if it has more than `most_hits` hits there, or if more
    of them are cut short than a second limit allows. That's
-   `review_period / (2 * (longest_hit + settling))`, rounded down but at least 1, and is 162 by
+   `review_period / (16 * (longest_hit + settling))`, rounded down but at least 1, and is 20 by
    default. It's masked for that whole period, and until a whole one is at or under half of both
    limits, each rounded down, or the crew unmasks it. One with no hit for `silent_after` samples is
    silent.
@@ -247,8 +252,8 @@ proofs/.
 - No event has a hit from a channel that the log has masked at that time, or from a period in which
   that channel passed either limit.
 - A channel helps form no event in a period if it has two or more hits cut short there, and they add
-  up to over half of `review_period`, at `longest_hit + settling` samples each. That an oscillating
-  channel has so many is only tested, and in a short period it may not (see Limits).
+  up to over a sixteenth of `review_period`, at `longest_hit + settling` samples each. That an
+  oscillating channel has so many is only tested, and it may not (see Limits).
 - Those of an event's own hits that arrive within the `window` from its first are on at least
   `coincidence` different channels, and have at least `least_light`. It has every unmasked hit that
   arrives from then to the end of its tail, and no other, in order of arrival and then of channel.
@@ -293,7 +298,7 @@ crew.tests checks what the crew needs through the public calls, with no plain ve
 - Flashes through cables of up to two and a half periods each give one event, whose light is what
   was sent, to within a tenth of a photon for each hit.
 - Oscillating channels are masked and make no event, in periods of three to nine times
-  `longest_hit + settling`.
+  `longest_hit + settling`. So are slow ones, with a cycle of up to 12 times that, in long periods.
 - Heights are in proportion to their pulses, and noise that spans less than a threshold makes no
   hit. It costs no live time where there's room for a pulse.
 - Dips of up to `longest_hit` samples make no hit, and hide no flash just before or after them, if

@@ -69,11 +69,11 @@ pub fn Monitor.unmask(edit self, channel: Size, time: Size, settings: Settings) 
 // One channel's hits in one period.
 data Tally { hits: Size = 0, cut_short: Size = 0 }
 
-// This is half of what a channel that never stops triggering has. It's at least 1, so that a single
-// long flash never passes it.
+// This is a sixteenth of what a channel that never stops triggering has, since one that oscillates
+// slowly waits between its hits. It's at least 1, so that a single long flash never passes it.
 fn most_cut_short(settings: Settings) -> Int {
   cycle = Int(settings.longest_hit) + Int(settings.settling)
-  max(settings.review_period / (2 * cycle), 1)
+  max(settings.review_period / (16 * cycle), 1)
 }
 
 // The gap between a limit and its half keeps a channel near one of them from flapping. A run's last
@@ -242,7 +242,7 @@ pub spec fn cut_short_between(hits: [Hit], channel: Int, start: Int, end: Int) -
 }
 
 pub spec fn cut_short_limit(settings: Settings) -> Int {
-  max(1, settings.review_period / (2 * (settings.longest_hit + settings.settling)))
+  max(1, settings.review_period / (16 * (settings.longest_hit + settings.settling)))
 }
 
 // Whether a channel has to be masked for a period in which it had this many hits, and this many of

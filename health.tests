@@ -37,16 +37,16 @@ test "a channel stays masked until a whole period has at most half the limit" {
   expect monitor.condition(1, limits) == :healthy
 }
 
-test "by default 162 hits may be cut short, and unmasking takes half of both limits" {
+test "by default 20 hits may be cut short, and unmasking takes half of both limits" {
   (settings, period) = (Settings {}, 1_000_000)
   var monitor = Monitor(2)
-  expect monitor.hear(200, period, 162, settings) == []
-  expect monitor.hear(170, period, 163, settings)
-    == [MaskChange { time: period, channel: 1, is_masked: true, hits: 170, cut_short: 163 }]
-  expect monitor.hear(100, period, 82, settings) == []
-  expect monitor.hear(101, period, 81, settings) == []
-  expect monitor.hear(100, period, 81, settings)
-    == [MaskChange { time: 4 * period, channel: 1, is_masked: false, hits: 100, cut_short: 81 }]
+  expect monitor.hear(200, period, 20, settings) == []
+  expect monitor.hear(170, period, 21, settings)
+    == [MaskChange { time: period, channel: 1, is_masked: true, hits: 170, cut_short: 21 }]
+  expect monitor.hear(100, period, 11, settings) == []
+  expect monitor.hear(101, period, 10, settings) == []
+  expect monitor.hear(100, period, 10, settings)
+    == [MaskChange { time: 4 * period, channel: 1, is_masked: false, hits: 100, cut_short: 10 }]
 }
 
 test "one hit may always be cut short, but then unmasking takes a period with none" {

@@ -111,7 +111,7 @@ pub fn judge(
   settings: Settings,
 ) -> Verdict {
   var verdict = Verdict { hits: [], log: [], masked: 0, condition: :healthy }, is_masked = false
-  limit = max(settings.review_period / 2 / (Int(settings.longest_hit) + settings.settling), 1)
+  limit = max(settings.review_period / 16 / (Int(settings.longest_hit) + settings.settling), 1)
   for index in 0..total.ceil_div(settings.review_period) {
     start = index * settings.review_period
     end = start + settings.review_period

@@ -357,7 +357,7 @@ test "a step down is taken up, though there are pulses on it" {
   expect (live, dead) == (3753, 4247)
 }
 
-// These allow 3 hits that are cut short in a period.
+// These allow 1 hit that's cut short in a period.
 const demo_limits = Settings { review_period: 20_000, most_hits: 12 }
 
 test "four oscillating channels are masked, and make no event" {
@@ -397,21 +397,22 @@ fn long_pulses(starts: [Int], frames: Size) -> List<u16> {
   stream
 }
 
-test "one cut-short hit too many masks a channel, until a period has at most half the limit" {
-  starts = [3000, 7000, 11_000, 23_000, 27_000, 43_000] + each([15_000], [])
-  var detector = Detector([20], demo_limits), found = detector.push(long_pulses(starts, 60_000))
-  found.add(detector.finish())
+// An entry of the log for each of four channels, whose hits in that period were all cut short.
+fn four_entries(time: Size, is_masked: Bool, hits: Size) -> List<MaskChange> {
+  List.filled_by(4, channel => MaskChange { time, channel, is_masked, hits, cut_short: hits })
+}
 
-  expect found.hits.map(hit => Int(hit.time)) == starts.sorted()
+test "one cut-short hit too many masks a channel, until a period has at most half the limit" {
+  (starts, log): (List<Int>, List<MaskChange>) = each(
+    ([3000, 7000, 23_000], four_entries(0, true, 2) + four_entries(40_000, false, 0)),
+    ([3000, 23_000, 43_000], []),
+    ([3000, 7000, 11_000, 15_000, 23_000, 27_000, 43_000], four_entries(0, true, 4)),
+  )
+  (_, found) = play_four(long_pulses(starts, 60_000), demo_limits)
+
+  expect found.hits.map(hit => Int(hit.time)) == starts.flat_map(start => List.filled(4, start))
   expect found.hits.all(hit => hit.is_cut_short)
-  if starts.has(15_000) {
-    expect found.mask_log == [
-      MaskChange { time: 0, channel: 0, is_masked: true, hits: 4, cut_short: 4 },
-      MaskChange { time: 40_000, channel: 0, is_masked: false, hits: 1, cut_short: 1 },
-    ]
-  } else {
-    expect found.mask_log == []
-  }
+  expect found.mask_log == log
 }
 
 test "a hit that the end of the run cuts counts too, against a whole period's limit" {
@@ -419,7 +420,8 @@ test "a hit that the end of the run cuts counts too, against a whole period's li
   has_fourth = each(true, false)
   if has_fourth { stream[15_000..].fill(1100) }
 
-  (_, found) = play_four(stream, demo_limits)
+  // A period of this length allows 3.
+  (_, found) = play_four(stream, Settings { review_period: 160_000 })
   expect found.mask_log.map(entry => entry.cut_short) == if has_fourth { [4, 4, 4, 4] } else { [] }
   expect found.events.size == if has_fourth { 0 } else { 3 }
 }
@@ -430,11 +432,6 @@ test "a single long flash is an event, however short the period is" {
     == List.filled_by(4, channel => (channel, true))
   expect found.events.map(event => (event.time, event.hits.size)) == [(3000, 4)]
   expect found.mask_log == []
-}
-
-// An entry of the log for each of four channels, whose hits in that period were all cut short.
-fn four_entries(time: Size, is_masked: Bool, hits: Size) -> List<MaskChange> {
-  List.filled_by(4, channel => MaskChange { time, channel, is_masked, hits, cut_short: hits })
 }
 
 test "four channels with a slow sawtooth are masked, and make no event" {

@@ -129,8 +129,8 @@ pub proof fn no_burst_forms_an_event(detector: Detector, event: Event, hit: Hit)
   prove detector.monitor.has_right_mask(hit.channel, start, settings)
 }
 
-// Nor does one have a hit from a period in which its channel kept being cut short, if those hits
-// and the settling after them would take up more than a sixteenth of the period.
+// Rule 13. No event has a hit from a period in which its channel kept being cut short, if those
+// hits and the settling after them would take up more than a sixteenth of the period.
 pub proof fn no_stuck_trigger_forms_an_event(detector: Detector, event: Event, hit: Hit) {
   spec (settings, returned) = (detector.settings, detector.returned())
   spec start = hit.time - hit.time % settings.review_period

@@ -57,7 +57,7 @@ pub data Settings {
   review_period: Period = 1_000_000,
 
   // A channel with more hits than this in a period is noisy, and is masked from that period's
-  // start. So is one with more than `review_period / (2 * (longest_hit + settling))` that are cut
+  // start. So is one with more than `review_period / (16 * (longest_hit + settling))` that are cut
   // short, and more than 1. It's unmasked from the start of a whole period that's at or under half
   // of both limits, or by hand with `unmask`.
   most_hits: Size = 200,
