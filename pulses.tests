@@ -474,3 +474,39 @@ test "by default 20 long flashes in a period are events, and a 21st masks their 
     expect detector.channels().all(report => report.condition == :noisy)
   }
 }
+
+// Whether each of the four channels had just these hits.
+fn Findings.has_on_each(self, expected: [Hit]) -> Bool {
+  @hits == expected.flat_map(hit => List.filled_by(4, channel => Hit { ..hit, channel }))
+}
+
+// A flash at 3,032 with a long tail, under a ripple that makes no hit by itself.
+fn rippling_tail() -> List<u16> {
+  List.filled_by(8000, time => {
+    tail = if time < 3032 { 0.0 } else { 1000.0 * (F64(3032 - time) / 100.0).exp() }
+    u16(tail.round().to_int_clamped(0, 1000) + if time / 32 % 2 == 0 { 1009 } else { 991 })
+  })
+}
+
+const tailed = Hit { time: 3032, channel: 0, height: 860, length: 424 }
+
+test "a flash with a long tail under a ripple is one event, in any blocks and either polarity" {
+  polarity = each(Polarity.all)
+  starts: List<Int> = each([0], [0, 3455, 3456, 3457, 3469])
+  stream = rippling_tail().map(x => if polarity == :positive { x } else { 61_000 - x })
+  (detector, found) = play_four(stream, Settings { polarity }, starts)
+
+  expect found.events.map(event => event.time) == [3032]
+  expect found.has_on_each([tailed])
+  expect detector.channels().all(report => (report.live, report.dead) == (5528, 2472))
+}
+
+test "a small flash on that tail, or after it, is a second event" {
+  (start, time, height, length) = each((3470, 3470, 90, 41), (4000, 4001, 65, 33))
+  var stream = rippling_tail()
+  for edit sample in stream[start..][..8] { sample += 100 }
+  (_, found) = play_four(stream, Settings {})
+
+  expect found.events.map(event => event.time) == [3032, time]
+  expect found.has_on_each([tailed, Hit { time: Size(time), channel: 0, height, length }])
+}
