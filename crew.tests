@@ -406,6 +406,36 @@ test "wherever a channel is reported as live, its digitizer has room for a pulse
   }
 }
 
+// The noise is as wide as it can be without making a hit by itself. It jumps between its two ends,
+// at random or as a ripple. The hit may be cut short.
+test "a flash is one hit, whatever its tail, under noise that spans less than a threshold" (
+  seed: u64,
+) {
+  var rng = random.new(seed)
+  settings = Settings {
+    polarity: if rng.chance(0.5) { :positive } else { :negative },
+    baseline_shift: rng.between(6, 12),
+    shaping_shift: rng.below(4),
+    recovery: i32(rng.between(1, 32)),
+    longest_hit: i32(rng.between(300, 1500)),
+    settling: i32(rng.between(1, 100)),
+  }
+
+  (threshold, decay) = (rng.between(2, 200), F64(rng.between(30, 200)))
+  (start, height) = (settings.settling + rng.between(1, 200), F64(threshold * rng.between(8, 100)))
+  (is_ripple, half_wave) = (rng.chance(0.5), rng.between(1, 64))
+  signal = List.filled_by(start + 2000, time => {
+    tail = if time < start { 0.0 } else { height * (F64(start - time) / decay).exp() }
+    noise = if is_ripple { time / half_wave % 2 } else { rng.below(2) }
+    1000 + tail.to_int_clamped(0, 65_535) + noise * (threshold - 1)
+  })
+
+  run = Run { thresholds: [Threshold(threshold)], settings, streams: [digitize(signal, settings)] }
+  hits = play(run, run.any_blocks(edit rng)).hits
+  expect hits.size == 1
+  expect start <= hits[0].time <= start + 8
+}
+
 // A dip that's at least three thresholds deep at once. It's jagged, or climbs back steadily as an
 // undershoot does.
 fn any_dip(edit rng: Rng, length: Size, threshold: Int) -> List<Int> {

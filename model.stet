@@ -446,3 +446,36 @@ pub proof fn a_brief_dip_makes_no_hit(
 
   dip_is_covered(levels, rest, start, end, threshold, settings)
 }
+
+// `levels` is a `tail` that never rises, under noise that spans less than a threshold.
+spec fn is_noisy_tail(levels: [Int], tail: [Int], threshold: Threshold) -> Bool {
+  levels.size == tail.size and every time in 0..tail.size {
+    0 <= levels[time] - tail[time] <= (threshold - 1) * count
+      and every earlier in 0..time { tail[earlier] >= tail[time] }
+  }
+}
+
+// A pulse has both of the shaper's stages at half a threshold or more, and hasn't ended a hit yet.
+spec fn Trigger.is_lit(self) -> Bool {
+  @state is not :recovering(_, _) and min(@filters.smoothed, @filters.shaped) >= @threshold / 2
+}
+
+// Rule 14. At any point of a run, a pulse has lit a channel, and from then on it only falls. That's
+// at most one hit, counting the one that may be going on.
+pub proof fn a_tail_makes_no_second_hit(
+  samples: [u16],
+  thresholds: [Threshold],
+  index: Int,
+  levels: [Int],
+  tail: [Int],
+  settings: Settings,
+) {
+  require 0 <= index < thresholds.size, is_noisy_tail(levels, tail, thresholds[index])
+
+  spec channel = run(samples, thresholds, index, settings)
+
+  require channel.trigger.is_lit()
+
+  spec later = channel.after(levels, settings)
+  claim later.hits.size + later.open_hits().size <= channel.hits.size + 1
+}
