@@ -28,12 +28,16 @@ None.
     hits alone.
 13. A channel helps form no event with a period's hits if two or more of them are cut short, and
     those add up to over a sixteenth of `review_period`, at `longest_hit + settling` samples each.
+14. Once a hit has ended without being cut short, its falling tail makes no second one under noise
+    that spans less than a threshold.
 
 ## Other rules
 - A channel is dead for its first `settling` samples, while it finds its baseline.
 - The sample that triggers a channel counts as dead, as does the rest of the hit.
+- A floor is in whole counts above the baseline, rounded down and never below 0. A sample is judged
+  by the floor from before it, and only then lowers it.
 - A sample is low if its channel is armed and its shaped signal is a threshold or more below the
-  baseline, whether a pulse, a dip or a step down put it there. It counts as dead. So a live channel
+  floor, whether a pulse, a dip or a step down put it there. It counts as dead. So a live channel
   may need up to twice its threshold.
 - A channel's allowance of `longest_hit` low samples is full whenever settling ends. Each low sample
   uses up one, while any is left. Each other sample on which the channel stays armed gives one back,

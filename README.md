@@ -149,10 +149,14 @@ digitizer's time.
 ## How it works
 1. **Filter.** Each channel tracks its baseline between pulses, subtracts it, and shapes what's left
    with two recursive low-pass stages. All of it is in integers.
-2. **Trigger.** An *armed* channel is *triggered* when the shaped signal reaches its threshold. It's
-   *recovering* once that falls below half the threshold, and armed again `recovery` samples later.
-   A second pulse in that time is part of the same hit, which gets an overlap warning.
-   A channel is *live* while it's armed and its shaped signal is within a threshold of the baseline.
+2. **Trigger.** An *armed* channel is *triggered* when the shaped signal is a threshold above its
+   *floor*. That's 0 when settling ends. After a hit it's what's left of the tail, which is the
+   lowest that the shaped signal has been since the hit's last sample, down to 0. So noise on a tail
+   isn't a second hit. Heights still count from the baseline.
+   A channel is *recovering* once the signal falls below half the threshold, and armed again
+   `recovery` samples later. A second pulse in that time is part of the same hit, which gets an
+   overlap warning.
+   A channel is *live* while it's armed and its shaped signal is within a threshold of the floor.
    Further below than that the sample is *low*. It would miss pulses, so it counts as dead. It does
    too while its baseline is less than two thresholds from where the digitizer clips.
    The baseline is held during a hit, and for an allowance of `longest_hit` low samples, so that the
@@ -169,7 +173,8 @@ digitizer's time.
    `event_tail` samples, though their light doesn't help to open it.
 
 Steps 1 and 2 run on groups of 16 channels, one in each SIMD lane. A group takes 16 frames at a
-time, in the cheapest of three ways, which all give exactly the same answers:
+time, in the cheapest of three ways, which all give exactly the same answers. The first two need
+every lane to be armed, with a floor of 0:
 - While every sample is within a threshold of its baseline, it follows just the baselines, and
   works out the shapers' values afterward (coasting.stet). That takes a `shaping_shift` of at most
   4, blocks of at least 240 frames at the default one, and baselines that are 32 thresholds or more

@@ -35,7 +35,12 @@ type Lanes {
   // The samples in the current hit, or minus those that are left of settling.
   length: Row,
 
-  // A signal is high if it reaches `bar`, which is the threshold, or half of it while triggered.
+  // What's left of the last hit's tail, which an armed lane judges its signal from. It's 0 in any
+  // other state.
+  floor: Row = [0; width],
+
+  // A signal is high if it's `bar` above that, which is the threshold, or half of it while
+  // triggered.
   bar: Row,
   since_high: Row = [0; width],
 
@@ -54,7 +59,9 @@ pub type Group {
   pub readonly weights: Weights,
   threshold: Row,
   lanes: Lanes,
-  is_all_armed: Bool = false,
+
+  // Every lane is armed and has a floor of 0, so the next tile may not need the trigger.
+  is_all_calm: Bool = false,
   no_coast_until: Size = 0,
   pub readonly coast: Coast,
   pub readonly dead: [Int; width] = [0; width],
@@ -109,6 +116,9 @@ inline fn Group.first_levels(self, frames: Frames, settings: Settings) -> Row {
 inline fn lacks_room(baseline: i32, top: i32, threshold: i32) -> Bool {
   (top -% baseline) >> 1 < threshold
 }
+
+// A floor is in whole counts, so that it gets to 0 though the filters never quite do.
+inline fn floor_at(shaped: i32) -> i32 { (max(shaped, 0) >> fraction_bits) << fraction_bits }
 
 inline fn Group.has_room(self, baselines: Row) -> Bool {
   masks.bitmask_x16(k => lacks_room(baselines[k], @lanes.top[k], @threshold[k])) == 0
@@ -209,7 +219,7 @@ inline fn Group.scan_awake(
     @stop_coasting(block, start, settings)
     spec awake = @at(start, hits)
     @trigger(tile, settings, edit hits)
-    if @is_all_armed { @no_coast_until = tile.time + coast_pause }
+    if @is_all_calm { @no_coast_until = tile.time + coast_pause }
     proof tile_advances(awake, @at(end, hits), tile, block, settings)
   } else {
     @scan(tile, settings, edit hits)
@@ -227,9 +237,7 @@ pub inline fn Group.scan(edit self, tile: Frames, settings: Settings, edit hits:
   claim @has_run(hits, old self, old hits, tile, tile.count, settings)
   claim @adds_only_its_own(old hits, hits) and @coast == old @coast
 
-  if not (@is_all_armed and @filter_if_quiet(tile, settings)) {
-    @trigger(tile, settings, edit hits)
-  }
+  if not (@is_all_calm and @filter_if_quiet(tile, settings)) { @trigger(tile, settings, edit hits) }
 }
 
 pub inline fn Group.coast_if_calm(edit self, block: Frames, start: Size, settings: Settings) {
@@ -238,7 +246,7 @@ pub inline fn Group.coast_if_calm(edit self, block: Frames, start: Size, setting
 
   is_paused = block.time + start < @no_coast_until
   is_worth_it = not is_paused and coasting.can_pay(block.count - start, settings)
-  if @is_all_armed and is_worth_it and @has_room_to_coast(@lanes.filters.baseline) {
+  if @is_all_calm and is_worth_it and @has_room_to_coast(@lanes.filters.baseline) {
     @coast.begin(@lanes.filters, @threshold, start)
   }
 }
@@ -260,7 +268,7 @@ pub inline fn Group.stop_coasting(edit self, block: Frames, end: Size, settings:
 // If every lane stays live, the trigger doesn't have to run. Otherwise this changes nothing, and
 // returns false.
 inline fn Group.filter_if_quiet(edit self, tile: Frames, settings: Settings) -> Bool {
-  proved require @is_all_armed, @is_sound(tile.time, settings)
+  proved require @is_all_calm, @is_sound(tile.time, settings)
   claim @coast == old @coast and (result or self == old self)
   claim if result {
     every hits: List<Hit> { @has_run(hits, old self, hits, tile, tile.count, settings) }
@@ -348,6 +356,7 @@ simd fn Group.trigger(edit self, tile: Frames, settings: Settings, edit hits: Li
       filters: lanes.filters.row_by_row(),
       top: lanes.top,
       length: lanes.length,
+      floor: lanes.floor,
       bar: lanes.bar,
       since_high: lanes.since_high,
       spent: lanes.spent,
@@ -370,7 +379,7 @@ simd fn Group.trigger(edit self, tile: Frames, settings: Settings, edit hits: Li
   }
 
   for k in 0..width { @dead[k] +%= Int(dead[k]) }
-  @is_all_armed = masks.bitmask_x16(k => @lanes.length[k] != 0) == 0
+  @is_all_calm = masks.bitmask_x16(k => (@lanes.length[k] | @lanes.floor[k]) != 0) == 0
   proof course_ends(course, self, dead, hits)
 }
 
@@ -411,13 +420,15 @@ inline fn Lanes.step(
 
     (threshold, baseline, shaped) = (thresholds[k], @filters.baseline[k], @filters.shaped[k])
     was_in_hit = @length[k] > 0
-    is_high = (@length[k] >= 0) & (shaped >= @bar[k])
+    rise = shaped -% @floor[k]
+    is_high = (@length[k] >= 0) & (rise >= @bar[k])
     @bar[k] = if is_high { threshold >> 1 } else { threshold }
+    @floor[k] = if is_high { 0 } else { min(@floor[k], floor_at(shaped)) }
 
     // The allowance covers a low sample while any is left, and a quiet sample gives one back.
     is_counting = is_high | (@length[k] != 0)
-    is_quiet = (not is_counting) & (shaped > 0 -% threshold)
-    is_covered = (@length[k] == 0) & (@spent[k] < settings.longest_hit) & (shaped <= 0 -% threshold)
+    is_quiet = (not is_counting) & (rise > 0 -% threshold)
+    is_covered = (@length[k] == 0) & (@spent[k] < settings.longest_hit) & (rise <= 0 -% threshold)
     refilled = if is_quiet { max(@spent[k] -% 1, 0) } else { @spent[k] }
     @spent[k] = if is_covered { @spent[k] +% 1 } else { refilled }
 
@@ -497,6 +508,7 @@ inline fn Group.end_hit(
 
 inline fn Group.leave_hit(edit self, lane: Lane16) {
   @lanes.length[lane] = 0
+  @lanes.floor[lane] = floor_at(@lanes.filters.shaped[lane])
   @lanes.bar[lane] = @threshold[lane]
   @lanes.since_high[lane] = 0
   @lanes.peak[lane] = no_peak
@@ -508,6 +520,7 @@ inline fn Group.leave_hit(edit self, lane: Lane16) {
 // frame.
 inline fn Group.settle(edit self, lane: Lane16, last: Frames, settings: Settings) {
   @lanes.length[lane] = -settings.settling
+  @lanes.floor[lane] = 0
   @lanes.spent[lane] = 0
   @lanes.filters.baseline[lane] = @first_levels(last, settings)[lane]
   @lanes.filters.smoothed[lane] = 0

@@ -86,10 +86,10 @@ pub spec fn State.pulse(self) -> Pulse? {
   }
 }
 
-spec fn State.next(self, shaped: Int, threshold: Int, settings: Settings) -> State {
+spec fn State.next(self, shaped: Int, floor: Int, threshold: Int, settings: Settings) -> State {
   match self {
     :settling(left) => if left == 1 { :armed } else { :settling(left - 1) }
-    :armed => if shaped >= threshold {
+    :armed => if shaped >= floor + threshold {
       :triggered(Pulse { length: 1, peak: shaped })
     } else {
       :armed
@@ -107,8 +107,19 @@ spec fn State.next(self, shaped: Int, threshold: Int, settings: Settings) -> Sta
   }
 }
 
-// `allowance` is how many more low samples the baseline will be held for.
-pub spec data Trigger { threshold: Int, top: Int, filters: Filters, state: State, allowance: Int }
+// `allowance` is how many more low samples the baseline will be held for. Only an armed channel has
+// a `floor`, which is what's left of its last hit's tail.
+pub spec data Trigger {
+  threshold: Int,
+  top: Int,
+  filters: Filters,
+  state: State,
+  allowance: Int,
+  floor: Int = 0,
+}
+
+// A floor is in whole counts, rounded down, and is never below 0.
+pub spec fn floor_at(shaped: Int) -> Int { max(shaped, 0) / count * count }
 
 // The highest baseline that leaves the digitizer room for a pulse.
 pub spec fn Trigger.ceiling(self) -> Int { @top - 2 * @threshold }
@@ -117,30 +128,33 @@ pub spec fn Trigger.ceiling(self) -> Int { @top - 2 * @threshold }
 pub spec fn Trigger.listens(self, level: Int, settings: Settings) -> Bool {
   @state is :armed
     and @filters.baseline <= @ceiling()
-    and -@threshold < @filters.shape(level, settings).shaped < @threshold
+    and @filters.shape(level, settings).shaped < @floor + @threshold
+    and not @is_low(level, settings)
 }
 
 pub spec fn Trigger.is_low(self, level: Int, settings: Settings) -> Bool {
-  @state is :armed and @filters.shape(level, settings).shaped <= -@threshold
+  @state is :armed and @filters.shape(level, settings).shaped <= @floor - @threshold
 }
 
 // Takes the filters and the state through a sample. The baseline follows it unless it's in a hit,
 // or is low and the allowance covers it.
 pub spec fn Trigger.sense(self, level: Int, settings: Settings) -> Trigger {
   shaped = @filters.shape(level, settings)
-  state = @state.next(shaped.shaped, @threshold, settings)
+  state = @state.next(shaped.shaped, @floor, @threshold, settings)
   is_low = @is_low(level, settings)
   is_held = state.pulse() is not none or (is_low and @allowance > 0)
+  stays_armed = @state is :armed and state is :armed
   allowance = if is_low {
     max(@allowance - 1, 0)
-  } else if @state is :armed and state is :armed {
+  } else if stays_armed {
     min(@allowance + 1, settings.longest_hit)
   } else {
     @allowance
   }
 
   filters = if is_held { shaped } else { @filters.step(level, settings) }
-  Trigger { ..self, filters, state, allowance }
+  floor = if stays_armed { min(@floor, floor_at(shaped.shaped)) } else { 0 }
+  Trigger { ..self, filters, state, allowance, floor }
 }
 
 // What the trigger says about a hit.
@@ -185,7 +199,7 @@ pub spec fn Channel.sense(self, level: Int, settings: Settings) -> Channel {
 pub spec fn Channel.end_hit(self, level: Int, settings: Settings) -> Channel {
   pulse = @trigger.state.pulse() else return self
   if @trigger.state is :recovering(_, 0) {
-    trigger = Trigger { ..@trigger, state: :armed }
+    trigger = Trigger { ..@trigger, state: :armed, floor: floor_at(@trigger.filters.shaped) }
     Channel { ..self, trigger, hits: @hits + [pulse.found(@time, false)] }
   } else if pulse.length == settings.longest_hit {
     filters = Filters { baseline: level, smoothed: 0, shaped: 0 }
@@ -341,7 +355,7 @@ pub proof fn no_covered_sample_moves_the_baseline(
 
   spec channel = run(samples, thresholds, index, settings)
   spec (now, next) = (channel.trigger, channel.step(level, settings).trigger)
-  spec is_low = now.state is :armed and next.filters.shaped <= -thresholds[index] * count
+  spec is_low = now.state is :armed and next.filters.shaped <= now.floor - thresholds[index] * count
   claim if now.state is :settling(_) { next.allowance == settings.longest_hit }
   claim if is_low and now.allowance > 0 {
     next.filters.baseline == now.filters.baseline and next.allowance == now.allowance - 1

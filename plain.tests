@@ -19,6 +19,8 @@ fn follow(value: Int, target: Int, shift: Int) -> Int {
   value + (target - value).floor_div(1 << shift)
 }
 
+fn whole_counts(shaped: Int) -> Int { max(shaped.floor_div(count), 0) }
+
 fn Pulse.observe(edit self, shaped: Int, threshold: Int) {
   @peak = max(@peak, shaped)
   if @peak - shaped >= threshold { @valley = min(@valley else shaped, shaped) }
@@ -41,31 +43,34 @@ pub fn trace_channel(samples: [u16], channel: Size, counts: u16, settings: Setti
     }
 
   var found = Trace {}, state = State.settling(settings.settling)
-  var baseline = 0, smoothed = 0, shaped = 0, allowance = 0, pulse = Pulse { time: 0, peak: 0 }
+  var baseline = 0, smoothed = 0, shaped = 0, allowance = 0, floor = 0
+  var pulse = Pulse { time: 0, peak: 0 }
   for time, sample in samples {
     level = count * if settings.polarity == :negative { 65_535 - Int(sample) } else { Int(sample) }
     if time == 0 { baseline = level }
     smoothed = follow(smoothed, level - baseline, settings.shaping_shift)
     shaped = follow(shaped, smoothed, settings.shaping_shift)
     has_room = baseline + 2 * threshold <= top
-    is_in_hit = state is :triggered | :recovering(_) or (state is :armed and shaped >= threshold)
-    is_low = state is :armed and shaped <= -threshold
+    triggers = state is :armed and shaped - floor * count >= threshold
+    is_in_hit = triggers or state is :triggered | :recovering(_)
+    is_low = state is :armed and floor * count - shaped >= threshold
     if is_low and allowance > 0 {
       allowance -= 1
     } else if not is_in_hit {
       baseline = follow(baseline, level, settings.baseline_shift)
     }
 
-    is_live = state is :armed and has_room and -threshold < shaped < threshold
+    is_live = state is :armed and has_room and not triggers and not is_low
     if is_live { found.live += 1 } else { found.dead += 1 }
     match state {
-      :settling(1) => (state, allowance) = (:armed, settings.longest_hit)
+      :settling(1) => (state, allowance, floor) = (:armed, settings.longest_hit, 0)
       :settling(left) => state = :settling(left - 1)
-      :armed => if shaped >= threshold {
+      :armed => if triggers {
         pulse = Pulse { time, peak: shaped }
         state = :triggered
-      } else if not is_low and allowance < settings.longest_hit {
-        allowance += 1
+      } else {
+        if not is_low and allowance < settings.longest_hit { allowance += 1 }
+        floor = min(floor, whole_counts(shaped))
       }
       :triggered => {
         pulse.observe(shaped, threshold)
@@ -78,7 +83,7 @@ pub fn trace_channel(samples: [u16], channel: Size, counts: u16, settings: Setti
           state = :triggered
         } else if left == 1 {
           found.hits.push(pulse.to_hit(channel, time + 1, false))
-          state = :armed
+          (state, floor) = (:armed, whole_counts(shaped))
         } else {
           state = :recovering(left - 1)
         }
@@ -218,6 +223,24 @@ test "after a step in the baseline, a channel hears pulses again" {
     Hit { time: 2, channel: 0, height: 500, length: 8, is_cut_short: true },
     Hit { time: 14, channel: 0, height: 30, length: 4 },
   ]
+}
+
+// The first hit ends at sample 5, with its signal 8 above the baseline.
+fn after_a_hit(samples: [u16]) -> Trace {
+  trace_channel([100, 100, 150, 104, 108, 108] + samples, 0, 10, bare)
+}
+
+test "after a hit, a channel triggers a threshold above the lowest that its signal has been" {
+  expect after_a_hit([117]).hits.size == 1
+  expect after_a_hit([118]).hits.map(hit => hit.height) == [50, 18]
+  expect after_a_hit([104, 108, 113]).hits.size == 1
+  expect after_a_hit([104, 108, 115]).hits.size == 2
+  expect after_a_hit([99, 109]).hits.size == 1
+}
+
+test "after a hit, a sample is low a threshold below that" {
+  expect after_a_hit([99, 98]).live == 3
+  expect after_a_hit([98, 98]).live == 2
 }
 
 // The baseline takes each sample that it follows whole, so the first that isn't covered shows.

@@ -59,8 +59,7 @@ pub data ChannelReport {
   channel: Size,
 
   // The samples that the channel listened to, and those it spent settling, in a hit, or deaf
-  // because its signal was a threshold or more below its baseline, or because its digitizer had no
-  // room for a pulse.
+  // because its signal was low, as in a dip, or because its digitizer had no room for a pulse.
   live: Int,
   dead: Int,
 

@@ -1,6 +1,7 @@
 // What a run can be tuned by. Times are in samples, and heights are in the digitizer's counts.
 
-// How far the shaped signal has to rise above the baseline to trigger a channel.
+// How far the shaped signal has to rise to trigger a channel. That's from the baseline, or from
+// what's left of the last hit's tail.
 pub type Threshold = u16 where it >= 1
 
 // A filter's time constant is 2^shift samples. The filters keep 14 bits below a count, so at 12

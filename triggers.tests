@@ -78,6 +78,20 @@ test "a quiet stretch gives back just its own length of the allowance" {
   expect_plain_answers(run, stream.chunks(block_frames).map(block => copy block))
 }
 
+// The hit leaves a floor of 9, which wears off as the baseline catches up. Until then a dip of 15
+// from the baseline is low, and a pulse of 25 isn't a hit.
+test "a floor is kept through tiles that are otherwise quiet" {
+  settings = Settings { baseline_shift: 12, shaping_shift: 0, settling: 1 }
+  (at, probe, block_frames) = (each(112..128), u16(each(985, 1025)), each(16, 400))
+  var stream = List.filled(10, u16(1000)) + [1100] + List.filled(389, u16(1009))
+  stream[at] = probe
+  trace = plain.trace_channel(stream, 0, 20, settings)
+  expect trace.hits.size == 1 and trace.dead == 19 + Int(probe < 1000)
+
+  run = Run { thresholds: [20], settings, streams: [stream] }
+  expect_plain_answers(run, stream.chunks(block_frames).map(block => copy block))
+}
+
 test "overlapping pulses can straddle two blocks at any sample" {
   pulses: List<u16> = [190, 260, 220, 150, 120, 110, 200, 240, 170, 130, 110]
   stream = List.filled(28, u16(100)) + pulses + List.filled(21, u16(100))

@@ -15,6 +15,6 @@ test "the demo finds the three flashes and the three faults, and nothing else" {
     91000: event of 88 hits, light 225.07 photons (uncertain), 1 overlapping
     the channels were live for 97.3% of 100000 samples
     channel 42 is silent: 0 hits, 97952 live, 2048 dead
-    channel 211 is noisy: 115 hits, 92471 live, 7529 dead
+    channel 211 is noisy: 115 hits, 92472 live, 7528 dead
     """
 }

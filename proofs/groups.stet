@@ -29,7 +29,7 @@ pub spec fn Group.is_sound(self, time: Int, settings: Settings) -> Bool {
       lane.is_sound(@threshold[k], settings)
         and lane.is_going(settings)
         and 0 <= @dead[k] <= time
-        and (lane.length == 0 or not @is_all_armed)
+        and (lane.length == 0 or not @is_all_calm)
     }
 }
 
@@ -100,7 +100,7 @@ pub spec fn Group.is_ready(self, block: Frames, frame: Int, settings: Settings) 
   opaque
   @coast.is_sound(settings)
     and if @coast.is_on {
-      @is_all_armed
+      @is_all_calm
         and @is_sound(block.time + @coast.start, settings)
         and @coast.is_at(@lanes.filters, @threshold, block, @weights, frame, settings)
         and @keeps_room(block, @coast.start, frame, settings)
@@ -237,7 +237,7 @@ proof fn filters_are_enough(
   end: Int,
   settings: Settings,
 ) {
-  require start <= end, from.is_all_armed, from.is_sound(frames.time + start, settings)
+  require start <= end, from.is_all_calm, from.is_sound(frames.time + start, settings)
   require group == Group {
     ..from,
     lanes: Lanes { ..from.lanes, filters: group.lanes.filters, spent: group.lanes.spent },

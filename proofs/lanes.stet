@@ -273,7 +273,7 @@ proof fn course_ends(course: Course, group: Group, dead: Row, hits: [Hit]) {
   require from.is_sound(tile.time, settings), group.is_set_up_as(from)
   require course.is_at(Progress { frame: tile.count, lanes: group.lanes, dead, hits })
   require every k in 0..width { group.dead[k] == from.dead[k] + dead[k] }
-  require every k in 0..width { group.lanes.length[k] == 0 or not group.is_all_armed }
+  require every k in 0..width { group.lanes.length[k] == 0 or not group.is_all_calm }
 
   claim group.has_run(hits, from, course.hits, tile, tile.count, settings)
 }
