@@ -510,3 +510,24 @@ test "a small flash on that tail, or after it, is a second event" {
   expect found.events.map(event => event.time) == [3032, time]
   expect found.has_on_each([tailed, Hit { time: Size(time), channel: 0, height, length }])
 }
+
+const slow_shaper = Settings { shaping_shift: 5 }
+
+test "with a slow shaper, a sharp dip is no event, and the flash after it is one" {
+  var stream = flat_with([(5000, 3000)], 10_000, 8000)
+  stream[5000..][..100].fill(10_100)
+  (detector, found) = play_four(stream, slow_shaper)
+
+  expect found.events.map(event => event.time) == [5026]
+  expect found.has_on_each([Hit { time: 5026, channel: 0, height: 76, length: 182 }])
+  expect detector.channels().all(report => (report.live, report.dead) == (5580, 2420))
+}
+
+test "one sample that's 16 thresholds down is dead, though a slow shaper doesn't show it" {
+  (sample, dead) = each((680, 2049), (681, 2048))
+  var stream = flat_with([], frames: 8000)
+  stream[3000] = u16(sample)
+  (detector, found) = play_four(stream, slow_shaper)
+
+  expect found.hits.is_empty() and detector.channels().all(report => report.dead == dead)
+}
