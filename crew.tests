@@ -490,6 +490,30 @@ test "dips make no hit, and hide no flash" (seed: u64) {
   for index, time in flashes { expect time <= outcome.events[index].time <= time + 4 }
 }
 
+// The dip is jagged, and may be only just deep enough. The slowest shapers hardly show it.
+test "a dip of 16 thresholds makes no hit and is dead, whatever the filters" (seed: u64) {
+  var rng = random.new(seed)
+  settings = Settings {
+    polarity: if rng.chance(0.5) { :positive } else { :negative },
+    baseline_shift: rng.below(13),
+    shaping_shift: rng.below(13),
+    longest_hit: i32(rng.between(1, 500)),
+    settling: i32(rng.between(1, 100)),
+  }
+
+  threshold = rng.between(1, 3500 >> rng.below(10))
+  deepest = max(58_000 >> rng.below(10), 16 * threshold)
+  length = [Int(settings.longest_hit), rng.between(1, settings.longest_hit)][rng.below(2)]
+  signal = List.filled(settings.settling + rng.below(40), 58_000)
+    + List.filled_by(length, _ => 58_000 - rng.between(16 * threshold, deepest))
+    + List.filled(1500, 58_000)
+
+  run = Run { thresholds: [Threshold(threshold)], settings, streams: [digitize(signal, settings)] }
+  outcome = play(run, run.any_blocks(edit rng))
+  expect outcome.hits.is_empty()
+  expect outcome.reports[0].dead >= settings.settling + length
+}
+
 // A baseline that was held for good would pass the last test. This one is given `longest_hit`
 // samples, and then 30 of its time constants.
 test "after a step down of any size, a channel is live again and reads true" (seed: u64) {

@@ -423,7 +423,8 @@ spec fn Trigger.is_quiet_above(self, level: Int) -> Bool {
 }
 
 // A steady signal at `rest` has one dip, from `start` up to `end`. That comes after settling, lasts
-// no longer than a hit may, and is deep enough for the shaper to show a threshold of it at once.
+// no longer than a hit may, and is 16 thresholds deep, or else deep enough for the shaper to show
+// a threshold of it at once.
 spec fn is_brief_dip(
   levels: [Int],
   rest: Int,
@@ -436,14 +437,15 @@ spec fn is_brief_dip(
   settings.settling <= start <= end <= start + settings.longest_hit
     and every time, level in levels {
       if start <= time < end {
-        rest - level >= threshold * count * gain * gain
+        rest - level >= threshold * count * min(gain * gain, 16)
       } else {
         level == rest
       }
     }
 }
 
-// No light came, so there's no hit, in the dip or at any time after it. Nor has the baseline moved.
+// Rule 15. No light came, so there's no hit, in the dip or at any time after it. Nor has the
+// baseline moved.
 pub proof fn a_brief_dip_makes_no_hit(
   levels: [Int],
   rest: Int,
