@@ -30,6 +30,8 @@ None.
     those add up to over a sixteenth of `review_period`, at `longest_hit + settling` samples each.
 14. Once a hit has ended without being cut short, its falling tail makes no second one under noise
     that spans less than a threshold.
+15. Whatever the shaper, one dip in a flat signal makes no hit if it comes after settling, lasts at
+    most `longest_hit` samples, and is 16 thresholds deep throughout.
 
 ## Other rules
 - A channel is dead for its first `settling` samples, while it finds its baseline.
@@ -39,6 +41,8 @@ None.
 - A sample is low if its channel is armed and its shaped signal is a threshold or more below the
   floor, whether a pulse, a dip or a step down put it there. It counts as dead. So a live channel
   may need up to twice its threshold.
+- A sample that's 16 thresholds or more below the baseline from before it is low too, unless it
+  triggers. Then it's part of the hit, and uses no allowance.
 - A channel's allowance of `longest_hit` low samples is full whenever settling ends. Each low sample
   uses up one, while any is left. Each other sample on which the channel stays armed gives one back,
   up to the full allowance, even if it has no room for a pulse. A hit neither uses nor gives any.

@@ -126,8 +126,11 @@ digitizer's time.
   `longest_hit` low samples. One that outlasts that allowance, comes during settling, or sinks too
   slowly to be low takes the baseline down with it, and its end can then look like a pulse. The
   allowance comes back a sample at a time, so dips that are close together share it. A noisy dip of
-  about one threshold can end in a hit too. With a `shaping_shift` of 5 or more, or a quick
-  baseline, so can a short, deep one, since the baseline follows it until the shaper shows it.
+  about one threshold can end in a hit too. With a slow shaper or a quick baseline, so can one
+  that's less than 16 thresholds deep, or takes a while to get there, since the baseline follows it
+  until it's low.
+- **Noise that reaches 16 thresholds below the baseline costs live time,** even if a slow shaper
+  smooths it away. Each such sample is low, so it's dead and uses the allowance.
 - **A slow baseline needs a longer `settling`.** The default is eight times 2^`baseline_shift`. With
   much less, a first sample that reads low can give a false hit as settling ends.
 - **A still slower oscillation isn't caught.** A channel is masked if it has a hit cut short more
@@ -157,8 +160,9 @@ digitizer's time.
    `recovery` samples later. A second pulse in that time is part of the same hit, which gets an
    overlap warning.
    A channel is *live* while it's armed and its shaped signal is within a threshold of the floor.
-   Further below than that the sample is *low*. It would miss pulses, so it counts as dead. It does
-   too while its baseline is less than two thresholds from where the digitizer clips.
+   Further below than that the sample is *low*, and so is one that's 16 thresholds below the baseline
+   before it's shaped. The channel would miss pulses, so a low sample counts as dead. So does any
+   while the baseline is less than two thresholds from where the digitizer clips.
    The baseline is held during a hit, and for an allowance of `longest_hit` low samples, so that the
    end of a dip isn't a hit. After that it follows the signal, to take up a real step down.
 3. **Review.** A channel is noisy in a period if it has more than `most_hits` hits there, or if more
@@ -215,11 +219,11 @@ proofs/.
 - No sample of a hit moves the baseline, except that a hit that's cut short leaves its last sample
   as the new one.
 - The allowance is full when settling ends, and no low sample that it covers moves the baseline.
-  The first samples of a pulse or a dip do move it, until the shaped signal reaches a threshold.
+  The first samples of a pulse or a dip do move it, until one triggers or is low.
 - One deep dip in a flat signal makes no hit, if it comes after settling and lasts at most
-  `longest_hit` samples. All of it has to be at least 16 thresholds deep with the default shaper,
-  and four times as deep for each step up in `shaping_shift`. Nothing is proved of other dips. Some
-  are tested, and some do make a hit (see Limits).
+  `longest_hit` samples. All of it has to be at least 16 thresholds deep, whatever the shaper. Four
+  will do with a `shaping_shift` of 1, and one with 0. Nothing is proved of other dips. Some are
+  tested, and some do make a hit (see Limits).
 - If an armed channel's signal steps down and stays level, with no pulse on its way, there's no hit
   and the baseline gets all the way there. After `longest_hit` samples, it follows at least half as
   fast as if it were never held. A step with noise or pulses on it is only tested.

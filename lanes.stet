@@ -117,6 +117,10 @@ inline fn lacks_room(baseline: i32, top: i32, threshold: i32) -> Bool {
   (top -% baseline) >> 1 < threshold
 }
 
+// A sample that's 16 thresholds below its baseline is low, without waiting for the shaper to show
+// it. That many may not fit a lane, so the depth is divided instead.
+inline fn is_sharp_dip(signal: i32, threshold: i32) -> Bool { (0 -% signal) >> 4 >= threshold }
+
 // A floor is in whole counts, so that it gets to 0 though the filters never quite do.
 inline fn floor_at(shaped: i32) -> i32 { (max(shaped, 0) >> fraction_bits) << fraction_bits }
 
@@ -276,12 +280,14 @@ inline fn Group.filter_if_quiet(edit self, tile: Frames, settings: Settings) -> 
 
   weights = @weights
   var filtered = copy @lanes.filters, farthest: Row = [0; width], at = 0
-  var highest_baseline = copy filtered.baseline
+  var highest_baseline = copy filtered.baseline, lowest_signal: Row = [0; width]
   for _frame in 0..tile.count {
     invariant at == _frame * tile.stride and filtered.fit(settings.polarity)
     invariant filtered.have_run(@lanes.filters, tile, weights, 0, _frame, settings)
+    invariant every k in 0..width { -full_scale <= lowest_signal[k] <= 0 }
     invariant every k in 0..width {
       farthest[k] >= @threshold[k]
+        or lowest_signal[k] <= -16 * @threshold[k]
         or @lanes.filters.lane(k)
           .stay_within(@threshold[k], tile.levels(weights, k, 0, _frame), settings)
     }
@@ -294,11 +300,13 @@ inline fn Group.filter_if_quiet(edit self, tile: Frames, settings: Settings) -> 
 
     samples = tile.read(at)
     proof filters.read_gives_levels(tile, _frame, samples, weights, settings.polarity)
+    levels = levels_of(samples, weights)
     for k in 0..width {
       highest_baseline[k] = max(highest_baseline[k], filtered.baseline[k])
+      lowest_signal[k] = min(lowest_signal[k], levels[k] -% filtered.baseline[k])
     }
 
-    filtered.step(levels_of(samples, weights), settings)
+    filtered.step(levels, settings)
     for k in 0..width {
       farthest[k] = max(farthest[k], magnitude(filtered.shaped[k]))
     }
@@ -307,6 +315,7 @@ inline fn Group.filter_if_quiet(edit self, tile: Frames, settings: Settings) -> 
   }
 
   if masks.bitmask_x16(k => farthest[k] >= @threshold[k]) != 0 { return false }
+  if masks.bitmask_x16(k => is_sharp_dip(lowest_signal[k], @threshold[k])) != 0 { return false }
   if not @has_room(highest_baseline) { return false }
   @lanes.filters = filtered.row_by_row()
   @lanes.give_back(tile.count, settings)
@@ -427,8 +436,9 @@ inline fn Lanes.step(
 
     // The allowance covers a low sample while any is left, and a quiet sample gives one back.
     is_counting = is_high | (@length[k] != 0)
-    is_quiet = (not is_counting) & (rise > 0 -% threshold)
-    is_covered = (@length[k] == 0) & (@spent[k] < settings.longest_hit) & (rise <= 0 -% threshold)
+    is_low = (rise <= 0 -% threshold) | is_sharp_dip(levels[k] -% baseline, threshold)
+    is_quiet = (not is_counting) & (not is_low)
+    is_covered = (not is_counting) & is_low & (@spent[k] < settings.longest_hit)
     refilled = if is_quiet { max(@spent[k] -% 1, 0) } else { @spent[k] }
     @spent[k] = if is_covered { @spent[k] +% 1 } else { refilled }
 

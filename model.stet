@@ -52,11 +52,19 @@ pub spec fn Filters.after(self, levels: [Int], settings: Settings) -> Filters {
   @after(levels[..levels.size - 1], settings).step(last, settings)
 }
 
-// The shaped signal never gets as far as `threshold` from the baseline, in either direction.
+// The sample itself, unshaped, is 16 thresholds or more below the baseline.
+spec fn Filters.is_sharp_dip(self, level: Int, threshold: Int) -> Bool {
+  @baseline - level >= 16 * threshold
+}
+
+// The shaped signal never gets as far as `threshold` from the baseline, in either direction, and no
+// level is a sharp dip.
 pub spec fn Filters.stay_within(self, threshold: Int, levels: [Int], settings: Settings) -> Bool {
-  levels.is_empty()
-    or (@stay_within(threshold, levels[..levels.size - 1], settings)
-      and -threshold < @after(levels, settings).shaped < threshold)
+  last = levels.last() else return true
+  earlier = levels[..levels.size - 1]
+  @stay_within(threshold, earlier, settings)
+    and -threshold < @after(levels, settings).shaped < threshold
+    and not @after(earlier, settings).is_sharp_dip(last, threshold)
 }
 
 // No level is measured from a baseline that's above `ceiling`.
@@ -133,7 +141,10 @@ pub spec fn Trigger.listens(self, level: Int, settings: Settings) -> Bool {
 }
 
 pub spec fn Trigger.is_low(self, level: Int, settings: Settings) -> Bool {
-  @state is :armed and @filters.shape(level, settings).shaped <= @floor - @threshold
+  shaped = @filters.shape(level, settings).shaped
+  @state is :armed
+    and shaped < @floor + @threshold
+    and (shaped <= @floor - @threshold or @filters.is_sharp_dip(level, @threshold))
 }
 
 // Takes the filters and the state through a sample. The baseline follows it unless it's in a hit,
@@ -355,7 +366,11 @@ pub proof fn no_covered_sample_moves_the_baseline(
 
   spec channel = run(samples, thresholds, index, settings)
   spec (now, next) = (channel.trigger, channel.step(level, settings).trigger)
-  spec is_low = now.state is :armed and next.filters.shaped <= now.floor - thresholds[index] * count
+  spec threshold = thresholds[index] * count
+  spec is_low = now.state is :armed
+    and next.state is :armed
+    and (next.filters.shaped <= now.floor - threshold
+      or now.filters.baseline - level >= 16 * threshold)
   claim if now.state is :settling(_) { next.allowance == settings.longest_hit }
   claim if is_low and now.allowance > 0 {
     next.filters.baseline == now.filters.baseline and next.allowance == now.allowance - 1

@@ -53,7 +53,8 @@ pub fn trace_channel(samples: [u16], channel: Size, counts: u16, settings: Setti
     has_room = baseline + 2 * threshold <= top
     triggers = state is :armed and shaped - floor * count >= threshold
     is_in_hit = triggers or state is :triggered | :recovering(_)
-    is_low = state is :armed and floor * count - shaped >= threshold
+    is_down = floor * count - shaped >= threshold or baseline - level >= 16 * threshold
+    is_low = state is :armed and not triggers and is_down
     if is_low and allowance > 0 {
       allowance -= 1
     } else if not is_in_hit {
@@ -260,4 +261,12 @@ test "a hit neither uses the allowance nor gives any back, but settling fills it
   expect hit_times([50, 40, 40, 70, 40, 40, 40, 40, 50]) == [3]
   expect hit_times([50, 40, 40, 70, 50, 50, 40, 40, 40, 50]) == [3, 9]
   expect hit_times([50, 40, 40, 70, 70, 70, 70, 70, 60, 60, 60, 60, 70]) == [3]
+}
+
+// The last pulse is shaped to 6 in its own sample, and to 12 in the next.
+test "a sample that's 16 thresholds down is low, unless it triggers" {
+  slow = Settings { ..bare, shaping_shift: 6 }
+  expect trace_channel([500, 341, 500], 0, 10, slow).dead == 1
+  expect trace_channel([500, 340, 500], 0, 10, slow).dead == 2
+  expect hits_in([500, 25_500, 340], slow).map(hit => hit.time) == [2]
 }

@@ -78,6 +78,19 @@ test "a quiet stretch gives back just its own length of the allowance" {
   expect_plain_answers(run, stream.chunks(block_frames).map(block => copy block))
 }
 
+// The shaper is too slow to show any of these dips, and the baseline takes each sample that it
+// follows whole. The allowance covers two, so the third takes the baseline down.
+test "a sharp dip is low and uses the allowance, at any sample of a quiet tile" {
+  settings = Settings { baseline_shift: 0, shaping_shift: 8, longest_hit: 2, settling: 1 }
+  (at, depth, length) = (each(16..48), each(319, 320), each(1, 2, 4))
+  var stream = List.filled(80, u16(1000))
+  stream[at..][..length].fill(u16(1000 - depth))
+  expect plain.trace_channel(stream, 0, 20, settings).dead
+    == 1 + if depth == 320 { min(length, 3) } else { 0 }
+
+  expect_plain_answers(Run { thresholds: [20], settings, streams: [stream] }, [stream])
+}
+
 // The hit leaves a floor of 9, which wears off as the baseline catches up. Until then a dip of 15
 // from the baseline is low, and a pulse of 25 isn't a hit.
 test "a floor is kept through tiles that are otherwise quiet" {
