@@ -531,3 +531,27 @@ test "one sample that's 16 thresholds down is dead, though a slow shaper doesn't
 
   expect found.hits.is_empty() and detector.channels().all(report => report.dead == dead)
 }
+
+const late = Hit { time: 2048, channel: 0, height: 1701, length: 24, has_overlap: true }
+
+test "a flash that comes as settling ends has an overlap, and its light is uncertain" {
+  (_, found) = play_four(flat_with([(17_000, 2030)], frames: 8000), Settings {})
+  expect found.has_on_each([late])
+  expect found.events.map(event => (event.light(), event.is_light_uncertain())) == [(6804, true)]
+}
+
+test "only a hit on the very first sample after settling has that overlap" {
+  (start, time, has_overlap) = each((2046, 2048, true), (2047, 2049, false))
+  (_, found) = play_four(flat_with([(1100, start)], frames: 8000), Settings {})
+  expect found.hits.map(hit => (Int(hit.time), hit.height, hit.has_overlap))
+    == List.filled(4, (time, 70, has_overlap))
+}
+
+test "it's the same when a channel settles after a hit that was cut short" {
+  var stream = List.filled(3000, u16(1000)) + List.filled(5000, u16(1500))
+  stream[6054..][..8].fill(17_500)
+  (_, found) = play_four(stream, Settings {})
+
+  step = Hit { time: 3000, channel: 0, height: 500, length: 1024, is_cut_short: true }
+  expect found.has_on_each([step, Hit { ..late, time: 6072 }])
+}
