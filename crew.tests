@@ -539,6 +539,36 @@ test "after a step down of any size, a channel is live again and reads true" (se
   expect 99 <= hit.height <= 101 and detector.channels()[0].dead == dead + 1
 }
 
+// The channel settles at the start of the run, or after a step whose hit is cut short. The same
+// flash comes once near the end of that, and once in a run where it's well clear.
+test "a flash near the end of settling has its true light, or is called uncertain" (seed: u64) {
+  var rng = random.new(seed)
+  settings = Settings {
+    polarity: if rng.chance(0.5) { :positive } else { :negative },
+    shaping_shift: rng.below(4),
+    longest_hit: i32(rng.between(200, 300)),
+    settling: i32(rng.between(50, 200)),
+    coincidence: 1,
+  }
+
+  var signal = List.filled(settings.settling, 1000)
+  if rng.chance(0.5) {
+    signal += [1000] + List.filled(settings.longest_hit + settings.settling, 5000)
+  }
+
+  (settled, rest) = (signal.size, signal[signal.size - 1])
+  (height, length) = (rng.between(200, 60_000 >> rng.below(8)), rng.between(4, 40))
+  events = [settled + 100, settled + rng.between(-length - 8, 2)].map(start => {
+    var lit = signal + List.filled(500, rest)
+    lit[start..][..length].fill(rest + height)
+    run = Run { thresholds: [20], settings, streams: [digitize(lit, settings)] }
+    play(run, run.any_blocks(edit rng)).events.filter(event => event.time >= settled)
+  })
+
+  expect events[0].size == 1 and not events[0][0].is_light_uncertain()
+  expect events[1].all(event => event.is_light_uncertain() or event.light() == events[0][0].light())
+}
+
 // The claims say nothing about a call that panics, so the last two look for one.
 
 // How far the spare lanes read past a block's end depends on both of its sides.

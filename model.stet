@@ -510,3 +510,29 @@ pub proof fn a_tail_makes_no_second_hit(
   spec later = channel.after(levels, settings)
   claim later.hits.size + later.open_hits().size <= channel.hits.size + 1
 }
+
+// When settling ends before the hit at `index`, if it does.
+spec fn settled_before(hits: [Found], index: Int, settings: Settings) -> Int? {
+  before = hits.get(index - 1) else return settings.settling
+  if before.is_cut_short { before.time + before.length + settings.settling } else { none }
+}
+
+// Each hit that triggers on the first sample after any settling has an overlap.
+spec fn warn_of_settling(hits: [Found], settings: Settings) -> Bool {
+  every index, hit in hits {
+    hit.has_overlap or settled_before(hits, index, settings) != hit.time
+  }
+}
+
+// A pulse that began while its channel was settling may read low, so the crew has to be warned.
+pub proof fn a_hit_as_settling_ends_has_an_overlap(
+  samples: [u16],
+  thresholds: [Threshold],
+  index: Int,
+  settings: Settings,
+) {
+  require 0 <= index < thresholds.size
+
+  spec channel = run(samples, thresholds, index, settings)
+  claim warn_of_settling(channel.hits + channel.open_hits(), settings)
+}
