@@ -57,7 +57,8 @@ None.
   as its baseline and settles again, so a step in the baseline can't leave it triggered for good.
   That's the one exception to rule 7, and the sample is only a first guess, which settling corrects.
 - An overlap is a fall of a threshold from the peak and then a rise of a threshold, or a new trigger
-  during recovery. Two pulses that are closer than that look like one larger pulse.
+  during recovery. A second pulse that gives neither leaves no mark.
+- A hit that triggers on the first sample after any settling has an overlap, even if it reads true.
 - A height is that of the shaped pulse, to the nearest count. A short pulse's raw peak is higher.
   Nothing warns that the digitizer clipped.
 - A hit belongs to the review period in which it triggered, and that period's mask applies to it.

@@ -158,7 +158,8 @@ digitizer's time.
    isn't a second hit. Heights still count from the baseline.
    A channel is *recovering* once the signal falls below half the threshold, and armed again
    `recovery` samples later. A second pulse in that time is part of the same hit, which gets an
-   overlap warning.
+   overlap warning. So does a hit that triggers on the first sample after any settling, since its
+   pulse may have begun earlier and read low.
    A channel is *live* while it's armed and its shaped signal is within a threshold of the floor.
    Further below than that the sample is *low*, and so is one that's 16 thresholds below the baseline
    before it's shaped. The channel would miss pulses, so a low sample counts as dead. So does any
@@ -178,7 +179,7 @@ digitizer's time.
 
 Steps 1 and 2 run on groups of 16 channels, one in each SIMD lane. A group takes 16 frames at a
 time, in the cheapest of three ways, which all give exactly the same answers. The first two need
-every lane to be armed, with a floor of 0:
+every lane to have been armed for a sample, and to have a floor of 0:
 - While every sample is within a threshold of its baseline, it follows just the baselines, and
   works out the shapers' values afterward (coasting.stet). That takes a `shaping_shift` of at most
   4, blocks of at least 240 frames at the default one, and baselines that are 32 thresholds or more

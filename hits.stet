@@ -2,7 +2,7 @@ import ./settings { Calibration }
 
 // A pulse on one channel, from its trigger to the end of the channel's recovery.
 pub data Hit {
-  // The sample at which the shaped signal reached the threshold. A run's first sample is 0.
+  // The sample at which the shaped signal had risen by the threshold. A run's first sample is 0.
   time: Size,
   channel: Size,
 
@@ -12,7 +12,8 @@ pub data Hit {
   // How many samples the channel was dead for, starting with the one at `time`.
   length: Int,
 
-  // Another pulse came before this one was over, so `height` may have some of both.
+  // Another pulse came before this one was over, so `height` may have some of both. Or the hit
+  // triggered on the first sample after settling, so `height` may be too low.
   has_overlap: Bool = false,
 
   // The hit reached `longest_hit` or the end of the run, so `height` may be too low.

@@ -50,7 +50,9 @@ type Lanes {
   // These describe the current hit. Rising to `rebound` means that a second pulse has come.
   peak: Row = [no_peak; width],
   rebound: Row = [no_rebound; width],
-  has_overlap: Row = [0; width],
+
+  // Settling sets this ahead of a hit, until the lane has stayed armed for a sample.
+  has_overlap: Row = [1; width],
 }
 
 // Lane k has the channel `first_channel + 2 * k`.
@@ -60,7 +62,8 @@ pub type Group {
   threshold: Row,
   lanes: Lanes,
 
-  // Every lane is armed and has a floor of 0, so the next tile may not need the trigger.
+  // Every lane is armed, has a floor of 0 and hasn't just settled, so the next tile may not need
+  // the trigger.
   is_all_calm: Bool = false,
   no_coast_until: Size = 0,
   pub readonly coast: Coast,
@@ -388,7 +391,8 @@ simd fn Group.trigger(edit self, tile: Frames, settings: Settings, edit hits: Li
   }
 
   for k in 0..width { @dead[k] +%= Int(dead[k]) }
-  @is_all_calm = masks.bitmask_x16(k => (@lanes.length[k] | @lanes.floor[k]) != 0) == 0
+  @is_all_calm =
+    masks.bitmask_x16(k => (@lanes.length[k] | @lanes.floor[k] | @lanes.has_overlap[k]) != 0) == 0
   proof course_ends(course, self, dead, hits)
 }
 
@@ -456,7 +460,7 @@ inline fn Lanes.step(
     // Only a hit has a peak, so only a hit can fall from it.
     @peak[k] = if is_high { max(@peak[k], shaped) } else { @peak[k] }
     overlaps = (shaped >= @rebound[k]) | (is_high & (@since_high[k] > 0))
-    @has_overlap[k] = if overlaps { 1 } else { @has_overlap[k] }
+    @has_overlap[k] = if overlaps { 1 } else if is_counting { @has_overlap[k] } else { 0 }
     rebound = shaped +% threshold
     @rebound[k] = if rebound <= @peak[k] { min(@rebound[k], rebound) } else { @rebound[k] }
     @since_high[k] = if is_high {
@@ -532,6 +536,7 @@ inline fn Group.settle(edit self, lane: Lane16, last: Frames, settings: Settings
   @lanes.length[lane] = -settings.settling
   @lanes.floor[lane] = 0
   @lanes.spent[lane] = 0
+  @lanes.has_overlap[lane] = 1
   @lanes.filters.baseline[lane] = @first_levels(last, settings)[lane]
   @lanes.filters.smoothed[lane] = 0
   @lanes.filters.shaped[lane] = 0

@@ -94,27 +94,6 @@ pub spec fn State.pulse(self) -> Pulse? {
   }
 }
 
-spec fn State.next(self, shaped: Int, floor: Int, threshold: Int, settings: Settings) -> State {
-  match self {
-    :settling(left) => if left == 1 { :armed } else { :settling(left - 1) }
-    :armed => if shaped >= floor + threshold {
-      :triggered(Pulse { length: 1, peak: shaped })
-    } else {
-      :armed
-    }
-    :triggered(pulse) => if shaped < threshold / 2 {
-      :recovering(pulse.observe(shaped, threshold), settings.recovery)
-    } else {
-      :triggered(pulse.observe(shaped, threshold))
-    }
-    :recovering(pulse, left) => if shaped >= threshold {
-      :triggered(Pulse { ..pulse.observe(shaped, threshold), has_overlap: true })
-    } else {
-      :recovering(pulse.observe(shaped, threshold), left - 1)
-    }
-  }
-}
-
 // `allowance` is how many more low samples the baseline will be held for. Only an armed channel has
 // a `floor`, which is what's left of its last hit's tail.
 pub spec data Trigger {
@@ -124,10 +103,32 @@ pub spec data Trigger {
   state: State,
   allowance: Int,
   floor: Int = 0,
+  has_just_settled: Bool = false,
 }
 
 // A floor is in whole counts, rounded down, and is never below 0.
 pub spec fn floor_at(shaped: Int) -> Int { max(shaped, 0) / count * count }
+
+spec fn Trigger.next_state(self, shaped: Int, settings: Settings) -> State {
+  match @state {
+    :settling(left) => if left == 1 { :armed } else { :settling(left - 1) }
+    :armed => if shaped >= @floor + @threshold {
+      :triggered(Pulse { length: 1, peak: shaped, has_overlap: @has_just_settled })
+    } else {
+      :armed
+    }
+    :triggered(pulse) => if shaped < @threshold / 2 {
+      :recovering(pulse.observe(shaped, @threshold), settings.recovery)
+    } else {
+      :triggered(pulse.observe(shaped, @threshold))
+    }
+    :recovering(pulse, left) => if shaped >= @threshold {
+      :triggered(Pulse { ..pulse.observe(shaped, @threshold), has_overlap: true })
+    } else {
+      :recovering(pulse.observe(shaped, @threshold), left - 1)
+    }
+  }
+}
 
 // The highest baseline that leaves the digitizer room for a pulse.
 pub spec fn Trigger.ceiling(self) -> Int { @top - 2 * @threshold }
@@ -151,7 +152,7 @@ pub spec fn Trigger.is_low(self, level: Int, settings: Settings) -> Bool {
 // or is low and the allowance covers it.
 pub spec fn Trigger.sense(self, level: Int, settings: Settings) -> Trigger {
   shaped = @filters.shape(level, settings)
-  state = @state.next(shaped.shaped, @floor, @threshold, settings)
+  state = @next_state(shaped.shaped, settings)
   is_low = @is_low(level, settings)
   is_held = state.pulse() is not none or (is_low and @allowance > 0)
   stays_armed = @state is :armed and state is :armed
@@ -165,7 +166,7 @@ pub spec fn Trigger.sense(self, level: Int, settings: Settings) -> Trigger {
 
   filters = if is_held { shaped } else { @filters.step(level, settings) }
   floor = if stays_armed { min(@floor, floor_at(shaped.shaped)) } else { 0 }
-  Trigger { ..self, filters, state, allowance, floor }
+  Trigger { ..self, filters, state, allowance, floor, has_just_settled: @state is :settling(1) }
 }
 
 // What the trigger says about a hit.

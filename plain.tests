@@ -44,7 +44,7 @@ pub fn trace_channel(samples: [u16], channel: Size, counts: u16, settings: Setti
 
   var found = Trace {}, state = State.settling(settings.settling)
   var baseline = 0, smoothed = 0, shaped = 0, allowance = 0, floor = 0
-  var pulse = Pulse { time: 0, peak: 0 }
+  var pulse = Pulse { time: 0, peak: 0 }, settled_at = 0
   for time, sample in samples {
     level = count * if settings.polarity == :negative { 65_535 - Int(sample) } else { Int(sample) }
     if time == 0 { baseline = level }
@@ -64,10 +64,13 @@ pub fn trace_channel(samples: [u16], channel: Size, counts: u16, settings: Setti
     is_live = state is :armed and has_room and not triggers and not is_low
     if is_live { found.live += 1 } else { found.dead += 1 }
     match state {
-      :settling(1) => (state, allowance, floor) = (:armed, settings.longest_hit, 0)
+      :settling(1) => {
+        (state, allowance, floor) = (:armed, settings.longest_hit, 0)
+        settled_at = time + 1
+      }
       :settling(left) => state = :settling(left - 1)
       :armed => if triggers {
-        pulse = Pulse { time, peak: shaped }
+        pulse = Pulse { time, peak: shaped, has_overlap: time == settled_at }
         state = :triggered
       } else {
         if not is_low and allowance < settings.longest_hit { allowance += 1 }
@@ -200,10 +203,16 @@ test "a pulse has to reach the threshold, in the direction of the polarity" {
 }
 
 test "a second pulse on the tail or during recovery is an overlap, and a wiggle isn't" {
-  expect hits_in([0, 50, 30, 45, 0, 0, 0]).map(hit => hit.has_overlap) == [true]
-  expect hits_in([0, 12, 4, 12, 0, 0, 0]).map(hit => hit.has_overlap) == [true]
-  expect hits_in([0, 50, 30, 39, 0, 0, 0]).map(hit => hit.has_overlap) == [false]
-  expect hits_in([0, 50, 0, 0, 0, 50, 0, 0, 0]).map(hit => hit.has_overlap) == [false, false]
+  expect hits_in([0, 0, 50, 30, 45, 0, 0, 0]).map(hit => hit.has_overlap) == [true]
+  expect hits_in([0, 0, 12, 4, 12, 0, 0, 0]).map(hit => hit.has_overlap) == [true]
+  expect hits_in([0, 0, 50, 30, 39, 0, 0, 0]).map(hit => hit.has_overlap) == [false]
+  expect hits_in([0, 0, 50, 0, 0, 0, 50, 0, 0, 0]).map(hit => hit.has_overlap) == [false, false]
+}
+
+test "a hit on the first sample after any settling has an overlap" {
+  expect hits_in([0, 50, 0, 0, 0, 50]).map(hit => hit.has_overlap) == [true, false]
+  expect hits_in([0, 0] + List.filled(9, u16(50)) + [99]).map(hit => hit.has_overlap)
+    == [false, true]
 }
 
 test "the shaper smooths away a spike of one sample, and keeps a wider pulse" {

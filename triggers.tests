@@ -105,6 +105,17 @@ test "a floor is kept through tiles that are otherwise quiet" {
   expect_plain_answers(run, stream.chunks(block_frames).map(block => copy block))
 }
 
+test "settling can end at any sample of a tile, and only a hit on the next has an overlap" {
+  (settling, wait, block_frames) = (each(16..32), each(0, 1, 16, 100), each(16, 300))
+  settings = Settings { shaping_shift: 0, settling: i32(settling) }
+  stream = List.filled_by(300, time => u16(if time == settling + wait { 1100 } else { 1000 }))
+  expect plain.trace_channel(stream, 0, 20, settings).hits.map(hit => hit.has_overlap)
+    == [wait == 0]
+
+  run = Run { thresholds: [20], settings, streams: [stream] }
+  expect_plain_answers(run, stream.chunks(block_frames).map(block => copy block))
+}
+
 test "overlapping pulses can straddle two blocks at any sample" {
   pulses: List<u16> = [190, 260, 220, 150, 120, 110, 200, 240, 170, 130, 110]
   stream = List.filled(28, u16(100)) + pulses + List.filled(21, u16(100))
