@@ -333,7 +333,8 @@ pub proof fn a_live_channel_can_hear(channel: Channel, level: Int, pulse: Int, s
 }
 
 // The rest of rule 8. A digitizer can't give a sample beyond its range, so wherever one is counted
-// as live, that range has room for two thresholds on top of the baseline.
+// as live, that range has room for two thresholds on top of the baseline. The floor takes up less
+// than one of them.
 pub proof fn a_live_channel_has_room(
   samples: [u16],
   thresholds: [Threshold],
@@ -350,6 +351,7 @@ pub proof fn a_live_channel_has_room(
 
   claim level_of(settings.lowest_sample, settings.polarity) >= needed
     or level_of(settings.highest_sample, settings.polarity) >= needed
+  claim channel.trigger.floor < thresholds[index] * count
 
   run_keeps_its_limits(samples, thresholds, index, settings)
 }
@@ -492,6 +494,26 @@ spec fn Trigger.is_lit(self) -> Bool {
   @state is not :recovering(_, _) and min(@filters.smoothed, @filters.shaped) >= @threshold / 2
 }
 
+// So the next claim applies from the first sample of any hit that doesn't come as settling ends.
+pub proof fn a_trigger_lights_its_channel(
+  samples: [u16],
+  thresholds: [Threshold],
+  index: Int,
+  level: Int,
+  settings: Settings,
+) {
+  require 0 <= index < thresholds.size
+
+  spec channel = run(samples, thresholds, index, settings)
+  spec (now, next) = (channel.trigger, channel.step(level, settings).trigger)
+
+  require now.state is :armed, not now.has_just_settled, next.state is :triggered(_)
+
+  claim next.is_lit()
+
+  run_keeps_its_limits(samples, thresholds, index, settings)
+}
+
 // Rule 14. At any point of a run, a pulse has lit a channel, and from then on it only falls. That's
 // at most one hit, counting the one that may be going on.
 pub proof fn a_tail_makes_no_second_hit(
@@ -510,6 +532,9 @@ pub proof fn a_tail_makes_no_second_hit(
 
   spec later = channel.after(levels, settings)
   claim later.hits.size + later.open_hits().size <= channel.hits.size + 1
+
+  run_keeps_its_limits(samples, thresholds, index, settings)
+  tail_is_followed(channel, levels, tail, tail.last() else 0, thresholds[index], settings)
 }
 
 // When settling ends before the hit at `index`, if it does.
@@ -536,4 +561,11 @@ pub proof fn a_hit_as_settling_ends_has_an_overlap(
 
   spec channel = run(samples, thresholds, index, settings)
   claim warn_of_settling(channel.hits + channel.open_hits(), settings)
+
+  levels = levels_in(samples, thresholds.size, index, settings.polarity)
+  after_warns(
+    Channel.new(thresholds[index], settings).with_baseline(levels.first() else 0),
+    levels,
+    settings,
+  )
 }

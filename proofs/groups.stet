@@ -29,7 +29,7 @@ pub spec fn Group.is_sound(self, time: Int, settings: Settings) -> Bool {
       lane.is_sound(@threshold[k], settings)
         and lane.is_going(settings)
         and 0 <= @dead[k] <= time
-        and (lane.length == 0 or not @is_all_calm)
+        and (lane.is_calm() or not @is_all_calm)
     }
 }
 
@@ -94,7 +94,7 @@ pub spec fn Group.keeps_room(
   }
 }
 
-// The group can take the block's frames from `frame` on. It only coasts while every lane is armed
+// The group can take the block's frames from `frame` on. It only coasts while every lane is calm
 // and has room.
 pub spec fn Group.is_ready(self, block: Frames, frame: Int, settings: Settings) -> Bool {
   opaque
@@ -227,7 +227,7 @@ pub proof fn tile_advances(
   }
 }
 
-// With every lane armed, within its threshold and with room, the filters and the allowance are all
+// With every lane calm, within its threshold and with room, the filters and the allowance are all
 // that the plain version changes.
 proof fn filters_are_enough(
   from: Group,

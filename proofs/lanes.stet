@@ -5,6 +5,7 @@ spec data Lane {
   filters: model.Filters,
   top: Int,
   length: Int,
+  floor: Int,
   bar: Int,
   since_high: Int,
   spent: Int,
@@ -20,6 +21,7 @@ spec fn Lanes.lane(self, k: Int) -> Lane {
     filters: @filters.lane(k),
     top: @top[k],
     length: @length[k],
+    floor: @floor[k],
     bar: @bar[k],
     since_high: @since_high[k],
     spent: @spent[k],
@@ -49,7 +51,16 @@ spec fn Lane.plain(self, threshold: Int, settings: Settings) -> model.Trigger {
   }
 
   allowance = settings.longest_hit - @spent
-  model.Trigger { threshold, top: @top, filters: @filters, state, allowance }
+  has_just_settled = @length == 0 and @has_overlap != 0
+  model.Trigger {
+    threshold,
+    top: @top,
+    filters: @filters,
+    state,
+    allowance,
+    floor: @floor,
+    has_just_settled,
+  }
 }
 
 spec fn Lane.is_sound(self, threshold: Int, settings: Settings) -> Bool {
@@ -59,13 +70,18 @@ spec fn Lane.is_sound(self, threshold: Int, settings: Settings) -> Bool {
     and 0 < threshold <= full_scale
     and -settings.settling <= @length <= settings.longest_hit
     and 0 <= @spent <= settings.longest_hit
+    and 0 <= @floor <= full_scale
+    and (@floor == 0 or @length == 0)
+    and (@has_overlap != 0 or @length >= 0)
     and @bar == (if @length > 0 and @since_high == 0 { threshold / 2 } else { threshold })
     and if @length > 0 {
       0 <= @since_high < @length and @since_high <= settings.recovery + 1 and threshold <= @peak
     } else {
-      @since_high == 0 and @peak == no_peak and @rebound == no_rebound and @has_overlap == 0
+      @since_high == 0 and @peak == no_peak and @rebound == no_rebound
     }
 }
+
+spec fn Lane.is_calm(self) -> Bool { @length == 0 and @floor == 0 and @has_overlap == 0 }
 
 // The lane has no hit that has just ended.
 spec fn Lane.is_going(self, settings: Settings) -> Bool {
@@ -273,7 +289,7 @@ proof fn course_ends(course: Course, group: Group, dead: Row, hits: [Hit]) {
   require from.is_sound(tile.time, settings), group.is_set_up_as(from)
   require course.is_at(Progress { frame: tile.count, lanes: group.lanes, dead, hits })
   require every k in 0..width { group.dead[k] == from.dead[k] + dead[k] }
-  require every k in 0..width { group.lanes.length[k] == 0 or not group.is_all_calm }
+  require every k in 0..width { group.lanes.lane(k).is_calm() or not group.is_all_calm }
 
   claim group.has_run(hits, from, course.hits, tile, tile.count, settings)
 }

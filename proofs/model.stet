@@ -21,14 +21,16 @@ pub proof fn channel_joins(channel: Channel, first: [Int], second: [Int], settin
     == channel.after(first, settings).after(second, settings)
 }
 
-// An armed channel that keeps its room, and whose signal stays within its threshold, is live. Only
-// its filters change, and its allowance comes back.
+// An armed channel with no floor that keeps its room, and whose signal stays within its threshold,
+// is live. Only its filters change, and its allowance comes back.
 pub proof fn quiet_needs_no_trigger(channel: Channel, levels: [Int], settings: Settings) {
   spec trigger = channel.trigger
 
   require trigger.state is :armed, trigger.filters.stay_within(trigger.threshold, levels, settings)
   require trigger.filters.stay_below(trigger.ceiling(), levels, settings)
-  require trigger.allowance <= settings.longest_hit
+  require trigger.allowance <= settings.longest_hit,
+    trigger.floor == 0,
+    not trigger.has_just_settled
 
   claim channel.after(levels, settings) == Channel {
     ..channel,
@@ -65,6 +67,7 @@ pub proof fn hearing_joins(channel: Channel, first: [Int], second: [Int], settin
 pub spec fn Channel.is_idle(self) -> Bool {
   @trigger.filters == Filters { baseline: 0, smoothed: 0, shaped: 0 }
     and @trigger.threshold > 0
+    and @trigger.floor == 0
     and @trigger.state.pulse() is none
     and @hits.is_empty()
 }
@@ -146,16 +149,22 @@ pub proof fn run_is_sound(
   )
 }
 
-spec fn Trigger.has_sound_allowance(self, settings: Settings) -> Bool {
-  0 <= @allowance <= settings.longest_hit
+spec fn Trigger.is_sound(self, settings: Settings) -> Bool {
+  @threshold >= count
+    and 0 <= @floor < @threshold
+    and @state is not :recovering(_, 0)
+    and (@state is not :triggered(_) or @filters.shaped >= @threshold / 2)
+    and (@state is :armed or @floor == 0)
+    and (@state is not :armed or @has_just_settled or @filters.shaped < @floor + @threshold)
+    and 0 <= @allowance <= settings.longest_hit
     and (@state is not :settling(_) or @allowance == settings.longest_hit)
 }
 
 proof fn after_keeps_its_limits(channel: Channel, levels: [Int], settings: Settings) {
-  require channel.trigger.has_sound_allowance(settings)
+  require channel.trigger.is_sound(settings)
 
   spec later = channel.after(levels, settings).trigger
-  claim later.has_sound_allowance(settings)
+  claim later.is_sound(settings)
   claim later.threshold == channel.trigger.threshold and later.top == channel.trigger.top
 
   if levels.size > 0 {
@@ -173,7 +182,7 @@ proof fn run_keeps_its_limits(
 
   spec trigger = run(samples, thresholds, channel, settings).trigger
   claim trigger.threshold == thresholds[channel] * count and trigger.top == top_of(settings)
-  claim trigger.has_sound_allowance(settings)
+  claim trigger.is_sound(settings)
 
   start = Channel.new(thresholds[channel], settings)
   levels = levels_in(samples, thresholds.size, channel, settings.polarity)
@@ -250,7 +259,7 @@ proof fn dip_is_covered(
   spec first = Channel.new(threshold, settings).with_baseline(rest)
   spec channel = first.after(levels, settings)
   spec (trigger, left) = (channel.trigger, settings.settling - levels.size)
-  claim channel.hits.is_empty() and trigger.threshold == threshold * count
+  claim channel.hits.is_empty() and trigger.threshold == threshold * count and trigger.floor == 0
   claim if left > 0 { trigger.state == :settling(left) } else { trigger.state is :armed }
   claim trigger.filters.baseline == rest
     and trigger.filters.smoothed <= 0
@@ -264,6 +273,103 @@ proof fn dip_is_covered(
     if start <= earlier.size < end {
       prove first.after(earlier, settings).trigger.is_low(level, settings)
     }
+  }
+}
+
+// The channel is on a tail that hasn't yet been below `low`, under noise that spans `span`.
+//
+// While a hit can still come or go on, the shaper is at least as high as the tail, or else lit. So
+// once it falls to recover, it's above the tail for good, and so is the floor. The noise can then
+// only take it `span` higher.
+spec fn Trigger.is_on_tail(self, low: Int, span: Int, has_ended: Bool) -> Bool {
+  (smoothed, shaped, tail) = (@filters.smoothed, @filters.shaped, low - @filters.baseline)
+  is_above = tail <= 0 or min(smoothed, shaped) >= tail
+  has_peaked = is_above and smoothed <= max(shaped, 0) + span
+  if has_ended {
+    (@state is :armed or (@state is :settling(_) and tail <= 0 and @floor == 0))
+      and has_peaked
+      and max(max(smoothed, shaped) - span, tail) < @floor + count
+  } else if @state is :recovering(_, _) {
+    has_peaked
+  } else {
+    is_above or min(smoothed, shaped) >= @threshold / 2
+  }
+}
+
+proof fn tail_takes_a_sample(
+  channel: Channel,
+  level: Int,
+  low: Int,
+  has_ended: Bool,
+  settings: Settings,
+) {
+  spec (span, next) = (channel.trigger.threshold - count, channel.step(level, settings))
+
+  require channel.trigger.is_sound(settings), channel.trigger.is_on_tail(low, span, has_ended)
+  require low <= level <= low + span
+
+  claim next.trigger.is_on_tail(low, span, has_ended or next.hits.size > channel.hits.size)
+  claim channel.hits.size <= next.hits.size <= channel.hits.size + Int(not has_ended)
+}
+
+proof fn tail_is_followed(
+  channel: Channel,
+  levels: [Int],
+  tail: [Int],
+  low: Int,
+  threshold: Threshold,
+  settings: Settings,
+) {
+  require channel.trigger.is_sound(settings), channel.trigger.threshold == threshold * count
+  require channel.trigger.is_lit(), is_noisy_tail(levels, tail, threshold)
+  require every each in tail { low <= each }
+
+  spec later = channel.after(levels, settings)
+  claim channel.hits.size <= later.hits.size <= channel.hits.size + 1
+  claim later.trigger.is_on_tail(low, (threshold - 1) * count, later.hits.size > channel.hits.size)
+
+  if levels.size > 0 {
+    last = levels.size - 1
+    tail_is_followed(channel, levels[..last], tail[..last], tail[last], threshold, settings)
+    after_keeps_its_limits(channel, levels[..last], settings)
+    before = channel.after(levels[..last], settings)
+    tail_takes_a_sample(
+      before,
+      levels[last],
+      tail[last],
+      before.hits.size > channel.hits.size,
+      settings,
+    )
+  }
+}
+
+// Each hit that came as settling ended has an overlap, and so will one that's going on or to come.
+spec fn Channel.warns(self, settings: Settings) -> Bool {
+  settled = settled_before(@hits, @hits.size, settings)
+  warn_of_settling(@hits, settings) and match @trigger.state {
+    :settling(left) => left >= 1 and settled == @time + left
+    :armed => if settled is some(time) {
+      time < @time or (time == @time and @trigger.has_just_settled)
+    } else {
+      true
+    }
+    :triggered(pulse) | :recovering(pulse, _) =>
+      pulse.has_overlap or settled != @time - pulse.length
+  }
+}
+
+proof fn step_warns(channel: Channel, level: Int, settings: Settings) {
+  require channel.warns(settings)
+  claim channel.step(level, settings).warns(settings)
+}
+
+proof fn after_warns(channel: Channel, levels: [Int], settings: Settings) {
+  require channel.warns(settings)
+  claim channel.after(levels, settings).warns(settings)
+
+  if levels.last() is some(level) {
+    after_warns(channel, levels[..levels.size - 1], settings)
+    step_warns(channel.after(levels[..levels.size - 1], settings), level, settings)
   }
 }
 
@@ -282,12 +388,14 @@ spec fn steps_followed(channel: Channel, levels: [Int], settings: Settings) -> I
 proof fn step_is_followed(channel: Channel, level: Int, levels: [Int], settings: Settings) {
   spec (first, later) = (channel.trigger, channel.after(levels, settings))
 
-  require first.is_quiet_above(level), first.threshold > 0, first.allowance >= 0
+  require first.is_quiet_above(level), first.threshold > 0, first.allowance >= 0, first.floor >= 0
   require every each in levels { each == level }
 
   spec steps = steps_followed(channel, levels, settings)
   claim later.hits == channel.hits and later.trigger.threshold == first.threshold
-  claim later.trigger.is_quiet_above(level) and later.trigger.allowance >= 0
+  claim later.trigger.is_quiet_above(level)
+    and later.trigger.allowance >= 0
+    and later.trigger.floor >= 0
   claim later.trigger.filters.baseline
     == followed(first.filters.baseline, level, steps, settings.baseline_shift)
   claim 2 * steps >= levels.size - first.allowance + later.trigger.allowance
@@ -346,11 +454,14 @@ pub proof fn run_has_rising_hits(
 
 proof fn no_peak_is_negative(channel: Channel, levels: [Int], settings: Settings) {
   require channel.trigger.threshold > 0,
+    channel.trigger.floor >= 0,
     channel.hits.is_empty(),
     channel.trigger.state is :settling(_)
 
   spec later = channel.after(levels, settings)
-  claim later.trigger.threshold > 0 and every hit in later.hits { hit.height >= 0 }
+  claim later.trigger.threshold > 0
+    and later.trigger.floor >= 0
+    and every hit in later.hits { hit.height >= 0 }
   claim if later.trigger.state.pulse() is some(pulse) { pulse.peak >= 0 }
 
   if levels.size > 0 {
