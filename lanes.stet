@@ -345,6 +345,7 @@ simd fn Group.trigger(edit self, tile: Frames, settings: Settings, edit hits: Li
   spec course = Course { from: self, hits, tile, settings }
   proof course_begins(course)
   while frame < tile.count {
+    // Every lane is where the plain version is, and has no hit left to take.
     invariant course.is_at(Progress { frame, lanes: @lanes, dead, hits })
 
     var lanes = copy @lanes, going: u16 = 0xffff, at = frame * tile.stride

@@ -209,6 +209,7 @@ pub fn Strip.add_open_hits(self, end: Size, settings: Settings, edit hits: List<
     group.add_open_hits(end, settings, edit hits)
   }
 
+  // The spare lanes are idle, so they add nothing.
   prove every channel in @first_channel + @channels..@first_channel + @lanes() {
     found_on(hits, channel) == found_on(old hits, channel)
   } by {

@@ -80,6 +80,7 @@ pub fn Triggers.scan(edit self, samples: [u16], edit hits: Backlog) {
   settings = @settings
   if samples.size >= least_to_share {
     @strips.parallel_each((_index, edit strip) => {
+      // Each strip takes the block by itself, whichever core it's on.
       invariant have_scanned(@strips, _index, old @strips, block, settings)
 
       strip.scan(block, settings)
@@ -94,6 +95,7 @@ pub fn Triggers.scan(edit self, samples: [u16], edit hits: Backlog) {
 
   spec scanned = @strips
   for _index, edit strip in @strips {
+    // The strips that are still to be collected are as the scan left them.
     invariant @strips.size == scanned.size
       and every i in _index..@strips.size { @strips[i] == scanned[i] }
     invariant every i in 0.._index {

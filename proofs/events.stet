@@ -290,7 +290,6 @@ pub proof fn event_is_its_own_flash(event: Event, hits: [Hit], channels: Int, se
     and every hit in event.hits { hits.has(hit) }
 
   (time, end) = (event.time, event.time + settings.window)
-  permutation_sum(arriving(event.hits, time, end), arriving(hits, time, end), light_of)
   more_channels_are_hit(hits, time, end, event.hits, time, end, channels)
 }
 

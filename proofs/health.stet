@@ -479,6 +479,7 @@ pub proof fn counts_decide_the_log(first: Monitor, second: Monitor, settings: Se
 
   // Each log has the other's entries, and both are in order.
   prove every entry in first.log { second.log.has(entry) } by {
+    // The counts and the calls decide each entry.
     counts_decide_entries(first, second, entry, settings)
   }
 

@@ -358,19 +358,11 @@ spec fn Channel.warns(self, settings: Settings) -> Bool {
   }
 }
 
-proof fn step_warns(channel: Channel, level: Int, settings: Settings) {
-  require channel.warns(settings)
-  claim channel.step(level, settings).warns(settings)
-}
-
 proof fn after_warns(channel: Channel, levels: [Int], settings: Settings) {
   require channel.warns(settings)
   claim channel.after(levels, settings).warns(settings)
 
-  if levels.last() is some(level) {
-    after_warns(channel, levels[..levels.size - 1], settings)
-    step_warns(channel.after(levels[..levels.size - 1], settings), level, settings)
-  }
+  if levels.last() is some(level) { after_warns(channel, levels[..levels.size - 1], settings) }
 }
 
 // How many of the levels an armed channel's baseline follows, if there's no hit.

@@ -241,8 +241,6 @@ proof fn lane_gets_its_channel(strip: Strip, frames: Frames, offset: Int, settin
 
   claim frames.without(read_of(g)).levels(strip.groups[g].weights, k, 0, frames.count)
     == strip.levels(offset, frames, settings)
-
-  prove offset == read_of(g) + 2 * k + g % 2
 }
 
 // The first `done` groups have taken the first frame as their baselines.
