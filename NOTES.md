@@ -1,7 +1,10 @@
 # Notes
 
 ## Open questions
-None.
+- Should a channel need its two thresholds of room above its floor, and not its baseline? Today the
+  floor makes no difference to that. So with a `baseline_shift` of 6, a floor of nearly a threshold
+  and barely enough room, a channel has been live for 7 samples while its shaper couldn't show the
+  largest pulse that fits. That's taken as rule 8's exception for a shaper.
 
 ## Rules that must always hold
 1. The hits are exactly those that a plain version finds, one channel and one sample at a time.

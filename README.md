@@ -119,9 +119,15 @@ digitizer's time.
 
 ## Limits
 - **A large pulse triggers a few samples before a small one.** Arrival doesn't correct that, so
-  leave room for it in `window`.
+  leave room for it in `window`. With a slow shaper it can be 50 samples or more, so one flash can
+  be two events, and light isn't in proportion either.
 - **Light reads low where the digitizer clipped.** There's no warning, and it doesn't make an
-  event's light uncertain.
+  event's light uncertain. Nor does the end of a run, for light that was still in a cable.
+- **A pulse on a larger one's tail can leave no trace,** if the shaped signal doesn't rise by a
+  threshold. There's then no overlap, and the light isn't uncertain.
+- **A baseline that's half a threshold behind makes a small flash costly.** On a rising drift, or
+  just after a shallow dip, its hit doesn't end until it's cut short. That's 3,072 dead samples by
+  default, which can hide the next flash.
 - **Some dips can still end in a hit.** A dip, such as pickup or an undershoot, is ignored for up to
   `longest_hit` low samples. One that outlasts that allowance, comes during settling, or sinks too
   slowly to be low takes the baseline down with it, and its end can then look like a pulse. The
@@ -132,10 +138,12 @@ digitizer's time.
 - **Noise that reaches 16 thresholds below the baseline costs live time,** even if a slow shaper
   smooths it away. Each such sample is low, so it's dead and uses the allowance.
 - **A slow baseline needs a longer `settling`.** The default is eight times 2^`baseline_shift`. With
-  much less, a first sample that reads low can give a false hit as settling ends.
-- **A still slower oscillation isn't caught.** A channel is masked if it has a hit cut short more
-  often than once in 16 times `longest_hit + settling`, which is over 20 in a period by default. So a
-  sawtooth with a cycle of 7,000 is masked, but one of 50,000 is called healthy and makes events.
+  much less, a first sample that reads low can give a false hit as settling ends. Even the default
+  is too short for one that's some 3,000 thresholds low.
+- **A very slow oscillation isn't caught.** A channel is masked if it has a hit cut short more often
+  than once in 16 times `longest_hit + settling`, which is over 20 in a period by default. So a
+  sawtooth with a cycle of 47,000 is masked, but a still slower one, of 50,000, is called healthy
+  and makes events.
 - **Frequent long flashes need a larger `longest_hit`.** Real light that's cut short counts toward
   the same limit, so by default a 21st such flash in a period masks its channels for all of it.
 - **A short period can miss a channel that oscillates.** It takes two hits that are cut short in one
@@ -147,7 +155,12 @@ digitizer's time.
   even one that was masked until the crew unmasked it.
 - **A slow shaper may be late to count its channel as dead.** After a large pulse, a channel can be
   reported as live for a while as it goes deaf. A pulse of three thresholds has been missed for 4
-  live samples at a `shaping_shift` of 4, for 30 at 5, and for over 100 at 6.
+  live samples at a `shaping_shift` of 4, for 30 at 5, and for over 100 at 6. With a quick baseline,
+  any shaper can be a few samples late on a channel that has a high floor and barely enough room.
+- **A sensor that goes quiet and comes back leaves no record.** Silence isn't logged, so ask for
+  `misbehaving()` during the run.
+- **Settings that can't work aren't refused,** such as a `recovery` that's as long as `longest_hit`,
+  or a `lowest_sample` that's above `highest_sample`.
 
 ## How it works
 1. **Filter.** Each channel tracks its baseline between pulses, subtracts it, and shapes what's left
@@ -161,9 +174,9 @@ digitizer's time.
    overlap warning. So does a hit that triggers on the first sample after any settling, since its
    pulse may have begun earlier and read low.
    A channel is *live* while it's armed and its shaped signal is within a threshold of the floor.
-   Further below than that the sample is *low*, and so is one that's 16 thresholds below the baseline
-   before it's shaped. The channel would miss pulses, so a low sample counts as dead. So does any
-   while the baseline is less than two thresholds from where the digitizer clips.
+   Further below than that the sample is *low*, and so is one that's 16 thresholds below the
+   baseline before it's shaped. The channel would miss pulses, so a low sample counts as dead. So
+   does any while the baseline is less than two thresholds from where the digitizer clips.
    The baseline is held during a hit, and for an allowance of `longest_hit` low samples, so that the
    end of a dip isn't a hit. After that it follows the signal, to take up a real step down.
 3. **Review.** A channel is noisy in a period if it has more than `most_hits` hits there, or if more
@@ -217,6 +230,12 @@ proofs/.
   exact, so no lane's arithmetic can wrap and change an answer.
 - `push` returns a period's hits as soon as the period is over and every hit that began by then has
   ended. `finish` returns the rest.
+- A pulse that only falls is at most one hit, under noise that spans less than a threshold. That
+  holds from any sample at which both of the shaper's stages are at half a threshold or more, and
+  the channel isn't recovering. A hit's first sample is such a one, unless it comes as settling
+  ends.
+- A hit that triggers on the first sample after any settling has an overlap. That any other flash
+  near then reads true is only tested.
 - No sample of a hit moves the baseline, except that a hit that's cut short leaves its last sample
   as the new one.
 - The allowance is full when settling ends, and no low sample that it covers moves the baseline.
@@ -237,7 +256,7 @@ proofs/.
   digitizer can give. That it hears smaller pulses is only tested, and a slow shaper can miss them
   (see Limits).
 - A live channel has room for two thresholds on top of its baseline, in the range that the settings
-  give for the digitizer.
+  give for the digitizer. Its floor takes up less than one of them.
 
 **Masks**
 - The log has a channel masked for the whole of each period in which it passes either limit, on its
@@ -308,13 +327,17 @@ crew.tests checks what the crew needs through the public calls, with no plain ve
 - Flashes through cables of up to two and a half periods each give one event, whose light is what
   was sent, to within a tenth of a photon for each hit.
 - Oscillating channels are masked and make no event, in periods of three to nine times
-  `longest_hit + settling`. So are slow ones, with a cycle of up to 12 times that, in long periods.
+  `longest_hit + settling`. So are slow ones, with a cycle of 4 to 12 times that, in long periods.
 - Heights are in proportion to their pulses, and noise that spans less than a threshold makes no
-  hit. It costs no live time where there's room for a pulse.
+  hit. It costs no live time where there's room for a pulse. A flash with a long tail is just one
+  hit under such noise, with a `shaping_shift` of up to 3.
+- A flash near the end of settling has its true light or is called uncertain, if it's found at all.
+  That's tried with square pulses and no noise, and a `shaping_shift` of up to 3.
 - Dips of up to `longest_hit` samples make no hit, and hide no flash just before or after them, if
   they start three thresholds deep and stay so, or climb back steadily. That's tried with a
   `shaping_shift` of up to 2 and a `baseline_shift` of 8 or more. After a noisy step down of any
-  size, a channel is live again and reads true.
+  size, a channel is live again and reads true. A dip of 16 thresholds counts as dead, with any
+  filters.
 - A channel that's taken to near the end of its range hears the largest pulse that its digitizer can
   give, wherever it's reported as live. That's tried with a `shaping_shift` of up to 2.
 - A channel reads the same beside any neighbors, and at either polarity or any offset of its range.
