@@ -1,40 +1,35 @@
 # Notes
 
 ## Open questions
-- Should a channel need its two thresholds of room above its floor, and not its baseline? Today the
-  floor makes no difference to that. So with a `baseline_shift` of 6, a floor of nearly a threshold
-  and barely enough room, a channel has been live for 7 samples while its shaper couldn't show the
-  largest pulse that fits. That's taken as rule 8's exception for a shaper.
+There are none.
 
 ## Rules that must always hold
 1. The hits are exactly those that a plain version finds, one channel and one sample at a time.
 2. Where the stream is cut into blocks changes nothing, even if a pulse straddles two of them.
 3. Each channel's live and dead samples add up to the total.
-4. A channel that's masked as noisy never helps form an event.
+4. A channel that's masked as noisy never helps form an event. It's masked for any period in which
+   it passes either limit, on its hits or on those that are cut short, even if the crew unmasks it
+   in that period. So it forms no event with a period's hits if two or more are cut short, and those
+   add up to over a sixteenth of `review_period`, at `longest_hit + settling` samples each.
 5. Every masking is logged, and so is every unmasking.
 6. No flash goes unseen: wherever enough unmasked channels and enough light arrive within a window,
    an event overlaps that window. It has every unmasked hit that arrives from its time to the end of
    its tail, and no other, whichever periods and blocks they fall in. No hit is in two events.
-7. Nothing in a hit, from its first sample to its last, counts toward the channel's baseline. A hit
-   that's cut short still makes its channel start afresh.
+7. Nothing in a hit, from its first sample to its last, counts toward the channel's baseline. The
+   one exception is that a hit that's cut short makes its channel start afresh from its last sample.
 8. However large a pulse is, it doesn't leave its channel deaf while that channel is reported as
-   live, except that a slow shaper may be late to count it as dead.
-9. No low sample that the allowance covers counts toward the baseline, and a lasting step down is
-   still taken up.
-10. A channel that passes either limit in a period, on its hits or on those that are cut short,
-    helps form no event with that period's hits, and its masking is logged. That holds even in the
-    period of a call to `unmask`.
+   live. There are two exceptions. A slow shaper may be late to count the channel as dead. And with
+   a quick baseline, any shaper can be a few samples late on a channel that has a high floor and
+   barely enough room.
+9. No low sample that the allowance covers counts toward the baseline, though a lasting step down is
+   still taken up. So whatever the shaper, one dip in a flat signal makes no hit if it comes after
+   settling, lasts at most `longest_hit` samples, and is 16 thresholds deep throughout.
+10. Once a hit has ended without being cut short, its falling tail makes no second one under noise
+    that spans less than a threshold.
 11. A calibration changes no hit's time, height, length or marks, no entry of the mask log, and no
     channel's report.
 12. Unmasking a channel by hand changes no hit's time, height or length, no channel's live or dead
-    samples, no other channel's mask and no earlier period. A run without the call is judged by its
-    hits alone.
-13. A channel helps form no event with a period's hits if two or more of them are cut short, and
-    those add up to over a sixteenth of `review_period`, at `longest_hit + settling` samples each.
-14. Once a hit has ended without being cut short, its falling tail makes no second one under noise
-    that spans less than a threshold.
-15. Whatever the shaper, one dip in a flat signal makes no hit if it comes after settling, lasts at
-    most `longest_hit` samples, and is 16 thresholds deep throughout.
+    samples, no other channel's mask and no earlier period.
 
 ## Other rules
 - A channel is dead for its first `settling` samples, while it finds its baseline.
@@ -54,6 +49,7 @@
 - A large pulse that comes during settling, or goes on after its hit is cut short, does raise the
   baseline. With a slow shaper, so can the samples before a pulse triggers. Small pulses are missed
   or read low until that wears off, and rule 8 is kept by counting that time as dead.
+- Room for a pulse is measured from the baseline, whatever the floor is.
 - A channel with no room for a pulse is dead, but isn't listed as misbehaving until it's silent. One
   whose threshold is over half of its room is always dead, though it can still have hits.
 - A hit that lasts for `longest_hit` samples is cut short. Its channel then takes the latest sample

@@ -396,9 +396,9 @@ spec fn followed(value: Int, target: Int, steps: Int, shift: Shift) -> Int {
   }
 }
 
-// The rest of rule 9. At any point of a run, an armed channel's signal drops to `level` and stays
-// there. After `longest_hit` samples, its baseline comes down at least half as fast as one that was
-// never held, and there's no hit.
+// Rule 9, for a step down. At any point of a run, an armed channel's signal drops to `level` and
+// stays there. After `longest_hit` samples, its baseline comes down at least half as fast as one
+// that was never held, and there's no hit.
 pub proof fn a_step_down_is_taken_up(
   samples: [u16],
   thresholds: [Threshold],
@@ -462,8 +462,8 @@ spec fn is_brief_dip(
     }
 }
 
-// Rule 15. No light came, so there's no hit, in the dip or at any time after it. Nor has the
-// baseline moved.
+// Rule 9, for one dip. No light came, so there's no hit, in the dip or at any time after it. Nor
+// has the baseline moved.
 pub proof fn a_brief_dip_makes_no_hit(
   levels: [Int],
   rest: Int,
@@ -514,7 +514,7 @@ pub proof fn a_trigger_lights_its_channel(
   run_keeps_its_limits(samples, thresholds, index, settings)
 }
 
-// Rule 14. At any point of a run, a pulse has lit a channel, and from then on it only falls. That's
+// Rule 10. At any point of a run, a pulse has lit a channel, and from then on it only falls. That's
 // at most one hit, counting the one that may be going on.
 pub proof fn a_tail_makes_no_second_hit(
   samples: [u16],

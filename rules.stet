@@ -1,7 +1,7 @@
 // The rules that hold for the whole of any run, in terms of what a caller has given a detector and
 // what it has returned. The claims on `new`, `push`, `unmask` and `finish` tie those two to the
-// real calls. The rules are numbered as in NOTES.md. Rule 3 is claimed by `channels`, and 7 to 9,
-// 14 and 15 in model.stet.
+// real calls. The rules are numbered as in NOTES.md. Rule 3 is claimed by `channels`, and 7 to 10
+// in model.stet.
 part of pulses
 
 // What a detector was started with, apart from its calibration, and all of its blocks joined
@@ -112,8 +112,8 @@ pub proof fn no_masked_channel_forms_an_event(detector: Detector, event: Event) 
   )
 }
 
-// Rule 10. The same without the log or the marks: no event has a hit from a period in which that
-// hit's channel had too many, or too many that were cut short.
+// Rule 4, without the log or the marks. No event has a hit from a period in which that hit's
+// channel had too many, or too many that were cut short.
 pub proof fn no_burst_forms_an_event(detector: Detector, event: Event, hit: Hit) {
   spec (settings, returned) = (detector.settings, detector.returned())
   spec start = hit.time - hit.time % settings.review_period
@@ -129,8 +129,8 @@ pub proof fn no_burst_forms_an_event(detector: Detector, event: Event, hit: Hit)
   prove detector.monitor.has_right_mask(hit.channel, start, settings)
 }
 
-// Rule 13. No event has a hit from a period in which its channel kept being cut short, if those
-// hits and the settling after them would take up more than a sixteenth of the period.
+// Rule 4, without the limits. No event has a hit from a period in which its channel kept being cut
+// short, if those hits and the settling after them would take up over a sixteenth of the period.
 pub proof fn no_stuck_trigger_forms_an_event(detector: Detector, event: Event, hit: Hit) {
   spec (settings, returned) = (detector.settings, detector.returned())
   spec start = hit.time - hit.time % settings.review_period
@@ -145,7 +145,7 @@ pub proof fn no_stuck_trigger_forms_an_event(detector: Detector, event: Event, h
   no_burst_forms_an_event(detector, event, hit)
 }
 
-// Rules 5 and 10. The log alone says which hits are masked, and it has each channel masked for just
+// Rules 4 and 5. The log alone says which hits are masked, and it has each channel masked for just
 // the periods in which it was noisy, going by its hits and the crew's calls. It has no other
 // entries.
 pub proof fn the_log_is_complete(detector: Detector) {
@@ -263,7 +263,7 @@ pub proof fn calibration_changes_only_events(first: Detector, second: Detector) 
 }
 
 // Once a call's period has been judged, whole or short, its channel is unmasked for all of it,
-// unless rule 10 forbids that.
+// unless rule 4 forbids that.
 pub proof fn a_call_unmasks_its_channel(
   detector: Detector,
   channel: Size,
