@@ -1,6 +1,6 @@
 // Calibrated runs, through the public calls alone.
 import ./pulses { Calibration, Delay, Detector, Findings, Gain, Hit, Settings, Threshold }
-import ./runs { Run }
+import ./tests/helpers/runs { Run }
 
 // A run at a level of 1,000, where each of a channel's `pulses` sets eight samples to 1,100. A
 // channel's first gives a hit two samples later, of height 70.

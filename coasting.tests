@@ -2,7 +2,7 @@
 // themselves.
 import random
 import ./filters { fraction_bits, read_width }
-import ./runs
+import ./tests/helpers/runs
 
 const weights = filters.weights_for(false, width, :positive)
 

@@ -4,46 +4,9 @@ import random { Rng }
 import ./pulses {
   Calibration, ChannelReport, Delay, Detector, Event, Gain, Hit, MaskChange, Settings, Threshold,
 }
-import ./runs { Run }
-
-// All that a run returned.
-data Outcome {
-  hits: List<Hit>,
-  events: List<Event>,
-  mask_log: List<MaskChange>,
-  reports: List<ChannelReport>,
-}
-
-fn play(run: Run, blocks: [List<u16>]) -> Outcome {
-  var detector = Detector(run.thresholds, run.settings, run.calibration)
-  var parts = List<pulses.Findings>()
-  for block in blocks {
-    for channel in run.calls_at(detector.samples()) { detector.unmask(channel) }
-    parts.push(detector.push(block))
-  }
-
-  for channel in run.calls_at(detector.samples()) { detector.unmask(channel) }
-  parts.push(detector.finish())
-
-  Outcome {
-    hits: parts.flat_map(part => part.hits),
-    events: parts.flat_map(part => part.events),
-    mask_log: parts.flat_map(part => part.mask_log),
-    reports: detector.channels(),
-  }
-}
-
-fn play_whole(run: Run) -> Outcome { play(run, [run.block(0, run.frames())]) }
-
-// A level of about 1,000, with noise of a fifth of a threshold of 20.
-fn quiet_stream(edit rng: Rng, frames: Size) -> List<u16> {
-  List.filled_by(frames, _ => u16(rng.between(996, 1004)))
-}
-
-// Adds a pulse of eight samples. The default shaper passes 70% of its height.
-fn add_pulse(edit stream: [u16], time: Size, height: Int) {
-  for edit sample in stream[time..][..8] { sample = u16(sample + height) }
-}
+import ./tests/helpers/playing { play, play_whole }
+import ./tests/helpers/runs { Run, any_polarity }
+import ./tests/helpers/signals { add_pulse, digitize, flat_with, quiet_stream }
 
 const watch = Settings { settling: 100, review_period: 1000, most_hits: 6, silent_after: 3000 }
 
@@ -55,21 +18,22 @@ test "each flash is one event of just the healthy channels that saw it" (seed: u
   var streams = channels.map(_ => quiet_stream(edit rng, 3000))
   rng.shuffle(edit channels)
   (chattering, unplugged) = (channels[0], channels[1])
-  for time in 125..2990 by 125 { add_pulse(edit streams[chattering], time, 200) }
+  for time in 125..2990 by 125 { add_pulse(edit streams[chattering], 200, time) }
 
   var healthy = copy channels[2..], flashes = List<(Int, List<Int>)>(), lit_ever = Set<Int>()
   for time in 250..3000 by 250 {
     rng.shuffle(edit healthy)
     lit = healthy[..rng.between(0, healthy.size)].sorted()
     for channel in lit {
-      add_pulse(edit streams[channel], time + rng.below(3), rng.between(100, 60_000))
+      start = time + rng.below(3)
+      add_pulse(edit streams[channel], rng.between(100, 60_000), start)
     }
 
     lit_ever.extend(lit)
     if lit.size >= watch.coincidence { flashes.push((time, lit)) }
   }
 
-  run = Run { thresholds: List.filled(streams.size, Threshold(20)), settings: watch, streams }
+  run = Run.of(streams, watch)
   outcome = play(run, run.any_blocks(edit rng))
   expect outcome.events.size == flashes.size
   for index, (time, lit) in flashes {
@@ -100,14 +64,13 @@ test "flashes through any cables are each one event, with the light that was sen
   for time in 248..1900 by 250 {
     photons = calibration.map(_ => rng.below(4))
     for channel, entry in calibration {
-      add_pulse(edit streams[channel], time + entry.delay, photons[channel] * entry.gain * 10 / 7)
+      add_pulse(edit streams[channel], photons[channel] * entry.gain * 10 / 7, time + entry.delay)
     }
 
     if photons.count(count => count > 0) >= watch.coincidence { flashes.push((time, photons)) }
   }
 
-  thresholds = List.filled(streams.size, Threshold(20))
-  run = Run { thresholds, settings: watch, streams, calibration }
+  run = Run { ..Run.of(streams, watch), calibration }
   outcome = play(run, run.any_blocks(edit rng))
   expect outcome.events.size == flashes.size
   for index, (time, photons) in flashes {
@@ -126,7 +89,7 @@ test "channels that never stop triggering are masked, and make no event" (seed: 
   (longest_hit, settling) = (rng.between(1, 300), rng.between(100, 300))
   cycle = longest_hit + settling
   settings = Settings {
-    polarity: if rng.chance(0.5) { :positive } else { :negative },
+    polarity: any_polarity(edit rng),
     baseline_shift: 5,
     shaping_shift: rng.below(2),
     longest_hit: i32(longest_hit),
@@ -140,7 +103,7 @@ test "channels that never stop triggering are masked, and make no event" (seed: 
     u16(if time / half_wave % 2 == 0 { 32_768 + swing } else { 32_768 - swing })
   })
 
-  run = Run { thresholds: [20, 20], settings, streams: [stream, stream] }
+  run = Run.of([stream, stream], settings)
   outcome = play(run, run.any_blocks(edit rng))
   expect outcome.events.size == 0
   expect outcome.mask_log.map(entry => (entry.time, entry.channel)) == [(0, 0), (0, 1)]
@@ -154,7 +117,7 @@ test "channels that oscillate slowly are masked, and make no event" (seed: u64) 
   (longest_hit, settling) = (rng.between(1, 40), rng.between(20, 60))
   cycle = longest_hit + settling
   settings = Settings {
-    polarity: if rng.chance(0.5) { :positive } else { :negative },
+    polarity: any_polarity(edit rng),
     baseline_shift: 3,
     shaping_shift: rng.below(3),
     longest_hit: i32(longest_hit),
@@ -177,7 +140,7 @@ test "channels that oscillate slowly are masked, and make no event" (seed: u64) 
   })
 
   stream = digitize(signal, settings)
-  outcome = play_whole(Run { thresholds: [20, 20], settings, streams: [stream, stream] })
+  outcome = play_whole(Run.of([stream, stream], settings))
   expect outcome.events.size == 0
   expect outcome.mask_log.map(entry => (entry.time, entry.channel)) == [(0, 0), (0, 1)]
   expect outcome.reports.all(report => report.condition == :noisy)
@@ -185,13 +148,13 @@ test "channels that oscillate slowly are masked, and make no event" (seed: u64) 
 
 test "a mask that comes and goes within one block is logged both times" {
   var streams = List.filled(4, List.filled(5000, u16(1000)))
-  for time in 1100..1900 by 100 { add_pulse(edit streams[2], time, 200) }
+  for time in 1100..1900 by 100 { add_pulse(edit streams[2], 200, time) }
   for edit stream in streams {
-    for time in [1050, 2050] { add_pulse(edit stream, time, 200) }
+    for time in [1050, 2050] { add_pulse(edit stream, 200, time) }
   }
 
   var detector = Detector([20, 20, 20, 20], watch)
-  found = detector.push(Run { thresholds: [], settings: watch, streams }.block(0, 5000))
+  found = detector.push(Run.of(streams, watch).block(0, 5000))
   expect found.mask_log == [
     MaskChange { time: 1000, channel: 2, is_masked: true, hits: 9, cut_short: 0 },
     MaskChange { time: 2000, channel: 2, is_masked: false, hits: 1, cut_short: 0 },
@@ -202,13 +165,11 @@ test "a mask that comes and goes within one block is logged both times" {
 }
 
 test "a height is in proportion to its pulse, over the digitizer's whole range" {
-  var stream = List.filled(400, u16(1000))
   height = each(100, 101, 999, 10_000, 33_333, 64_535)
-  add_pulse(edit stream, 200, height)
+  stream = flat_with([(height, 200)], 400)
 
   // Two stages that each close a quarter of the gap take eight samples of 1 to a peak of 0.6997.
-  [hit] = play_whole(Run { thresholds: [20], settings: watch, streams: [stream] }).hits
-    else panic("not one hit")
+  [hit] = play_whole(Run.of([stream], watch)).hits else panic("not one hit")
   expect (10_000 * hit.height - 6997 * height).abs() <= 10_000 + height
   expect not hit.has_overlap and not hit.is_cut_short
 }
@@ -364,22 +325,13 @@ test "a channel's hits don't overlap, and it's dead for all of them and for sett
   }
 }
 
-// The samples for a signal that's measured from the end of the range that pulses move away from.
-fn digitize(signal: [Int], settings: Settings) -> List<u16> {
-  (lowest, highest) = (Int(settings.lowest_sample), Int(settings.highest_sample))
-  signal.map(level => {
-    sample = if settings.polarity == :positive { lowest + level } else { highest - level }
-    u16(sample.clamp(lowest, highest))
-  })
-}
-
 // A channel rests anywhere, and then light takes it to near the end of its range or past it, at
 // once or too slowly to trigger. At every eighth sample, a copy of the detector is given the
 // largest pulse that the digitizer can show.
 test "wherever a channel is reported as live, its digitizer has room for a pulse" (seed: u64) {
   var rng = random.new(seed)
   settings = Settings {
-    polarity: if rng.chance(0.5) { :positive } else { :negative },
+    polarity: any_polarity(edit rng),
     lowest_sample: if rng.chance(0.5) { 0 } else { 1000 },
     highest_sample: if rng.chance(0.5) { 65_535 } else { 16_383 },
     baseline_shift: rng.between(6, 8),
@@ -413,7 +365,7 @@ test "a flash is one hit, whatever its tail, under noise that spans less than a 
 ) {
   var rng = random.new(seed)
   settings = Settings {
-    polarity: if rng.chance(0.5) { :positive } else { :negative },
+    polarity: any_polarity(edit rng),
     baseline_shift: rng.between(6, 12),
     shaping_shift: rng.below(4),
     recovery: i32(rng.between(1, 32)),
@@ -452,7 +404,7 @@ fn any_dip(edit rng: Rng, length: Size, threshold: Int) -> List<Int> {
 test "dips make no hit, and hide no flash" (seed: u64) {
   var rng = random.new(seed)
   settings = Settings {
-    polarity: if rng.chance(0.5) { :positive } else { :negative },
+    polarity: any_polarity(edit rng),
     baseline_shift: rng.between(8, 12),
     shaping_shift: rng.below(3),
     longest_hit: i32(rng.between(100, 500)),
@@ -494,7 +446,7 @@ test "dips make no hit, and hide no flash" (seed: u64) {
 test "a dip of 16 thresholds makes no hit and is dead, whatever the filters" (seed: u64) {
   var rng = random.new(seed)
   settings = Settings {
-    polarity: if rng.chance(0.5) { :positive } else { :negative },
+    polarity: any_polarity(edit rng),
     baseline_shift: rng.below(13),
     shaping_shift: rng.below(13),
     longest_hit: i32(rng.between(1, 500)),
@@ -519,7 +471,7 @@ test "a dip of 16 thresholds makes no hit and is dead, whatever the filters" (se
 test "after a step down of any size, a channel is live again and reads true" (seed: u64) {
   var rng = random.new(seed)
   settings = Settings {
-    polarity: if rng.chance(0.5) { :positive } else { :negative },
+    polarity: any_polarity(edit rng),
     baseline_shift: rng.between(5, 7),
     shaping_shift: 0,
     longest_hit: i32(rng.between(30, 500)),
@@ -544,7 +496,7 @@ test "after a step down of any size, a channel is live again and reads true" (se
 test "a flash near the end of settling has its true light, or is called uncertain" (seed: u64) {
   var rng = random.new(seed)
   settings = Settings {
-    polarity: if rng.chance(0.5) { :positive } else { :negative },
+    polarity: any_polarity(edit rng),
     shaping_shift: rng.below(4),
     longest_hit: i32(rng.between(200, 300)),
     settling: i32(rng.between(50, 200)),
@@ -561,7 +513,7 @@ test "a flash near the end of settling has its true light, or is called uncertai
   events = [settled + 100, settled + rng.between(-length - 8, 2)].map(start => {
     var lit = signal + List.filled(500, rest)
     lit[start..][..length].fill(rest + height)
-    run = Run { thresholds: [20], settings, streams: [digitize(lit, settings)] }
+    run = Run.of([digitize(lit, settings)], settings)
     play(run, run.any_blocks(edit rng)).events.filter(event => event.time >= settled)
   })
 
@@ -577,8 +529,7 @@ test "any number of channels hears a pulse in a block's last frame" {
   settings = Settings { shaping_shift: 0, settling: 1, coincidence: channels }
   for frames in [2, 17, 33] {
     streams = List.filled(channels, List.filled(frames - 1, u16(1000)) + [1100])
-    outcome =
-      play_whole(Run { thresholds: List.filled(channels, Threshold(20)), settings, streams })
+    outcome = play_whole(Run.of(streams, settings))
     expect outcome.events.map(event => (event.time, event.hits.size)) == [(frames - 1, channels)]
   }
 }
@@ -602,7 +553,7 @@ test "the settings can be at either end of their ranges" {
 
   stream = List.filled_by(40, time => if time == 20 { u16(65_535) } else { 0 })
   run = Run { thresholds: [65_535], settings, streams: [stream] }
-  outcome = play(run, [run.block(0, 21), run.block(21, 40)])
+  outcome = play(run, run.cut_at([21]))
   expect outcome.hits.map(hit => (hit.time, hit.height)) == [(20, 65_535)]
   expect outcome.events.size
     == Int(settings.most_hits > 0 and settings.coincidence == 1 and settings.least_light == 0)

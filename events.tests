@@ -1,6 +1,6 @@
 import random
 import ./plain
-import ./runs
+import ./tests/helpers/runs
 
 const triple = Settings { coincidence: 3, window: 4, event_tail: 4 }
 

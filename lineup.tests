@@ -1,5 +1,5 @@
 import random
-import ./runs
+import ./tests/helpers/runs
 
 test "unmasked hits come out by arrival, as soon as no other can come before them" (seed: u64) {
   var rng = random.new(seed)

@@ -1,7 +1,7 @@
 import math { tau }
 import random
 import ./plain
-import ./runs { Run }
+import ./tests/helpers/runs { Run }
 
 fn Findings.add(edit self, take more: Findings) {
   @hits.append(more.hits)

@@ -1,7 +1,7 @@
 import random
 import ./demo/tank { Tank }
 import ./plain
-import ./runs { Run }
+import ./tests/helpers/runs { Run }
 import ./settings { Polarity }
 
 fn expect_plain_answers(run: Run, blocks: [List<u16>]) {

@@ -1,6 +1,6 @@
 // Unmasking a channel by hand, through the public calls alone.
 import ./pulses { Condition, Detector, Findings, MaskChange, Settings, Threshold }
-import ./runs { Run }
+import ./tests/helpers/runs { Run }
 
 const settings = Settings { review_period: 1000, most_hits: 4 }
 

@@ -1,6 +1,6 @@
 // Makes up runs for the tests. Times are short, so that every state and limit is reached often.
 import random { Rng }
-import ./settings { Calibration, Delay, Gain, Settings, Threshold }
+import /settings { Calibration, Delay, Gain, Polarity, Settings, Threshold }
 
 pub data Run {
   thresholds: List<Threshold>,
@@ -13,11 +13,20 @@ pub data Run {
 // The crew unmasks `channel` after `time` frames.
 pub data Call { time: Size, channel: Size }
 
+// A run whose channels all have a threshold of 20.
+pub fn Run.of(take streams: List<List<u16>>, settings: Settings = Settings {}) -> Run {
+  Run { thresholds: List.filled(streams.size, Threshold(20)), settings, streams }
+}
+
+pub fn any_polarity(edit rng: Rng) -> Polarity {
+  if rng.chance(0.5) { :positive } else { :negative }
+}
+
 fn pick(edit rng: Rng, choices: [Int]) -> Int { choices[rng.below(choices.size)] }
 
 fn any_settings(edit rng: Rng) -> Settings {
   Settings {
-    polarity: if rng.chance(0.5) { :positive } else { :negative },
+    polarity: any_polarity(edit rng),
     lowest_sample: u16(pick(edit rng, [0, 0, 0, 980])),
     highest_sample: u16(pick(edit rng, [65_535, 65_535, 65_535, 30_040, 16_383])),
     baseline_shift: pick(edit rng, [0, 2, 4, 6, 8, 12, 12]),
@@ -172,6 +181,11 @@ pub fn Run.block(self, start: Size, end: Size) -> List<u16> {
 // The channels that the crew unmasks after this many frames.
 pub fn Run.calls_at(self, time: Size) -> List<Size> {
   @calls.filter(call => call.time == time).map(call => call.channel)
+}
+
+// The whole run, cut into blocks after each number of frames in `cuts`.
+pub fn Run.cut_at(self, cuts: [Size]) -> List<List<u16>> {
+  List.filled_by(cuts.size + 1, i => @block(cuts.get(i - 1) else 0, cuts.get(i) else @frames()))
 }
 
 // The whole run, cut into blocks of any size, including empty ones. No call falls inside a block.

@@ -1,0 +1,35 @@
+// Builds one channel's samples.
+import random { Rng }
+import /settings { Settings }
+
+// Adds `height` to the eight samples from `time`. The default shaper passes 70% of that, so 100 on
+// a flat signal gives a hit two samples later, of height 70.
+pub fn add_pulse(edit stream: [u16], height: Int, time: Size) {
+  for edit sample in stream[time..][..8] { sample = u16(sample + height) }
+}
+
+// A flat signal, with a pulse for each `(height, time)`. A negative height makes a dip.
+pub fn flat_with(pulses: [(Int, Int)], frames: Size = 8000, level: u16 = 1000) -> List<u16> {
+  var stream = List.filled(frames, level)
+  for (height, time) in pulses { add_pulse(edit stream, height, time) }
+  stream
+}
+
+// A flat signal, with a pulse of 100 at each of `times`.
+pub fn pulses_at(times: [Int], frames: Size = 8000) -> List<u16> {
+  flat_with(times.map(time => (100, time)), frames)
+}
+
+// A level of about 1,000, with noise of a fifth of a threshold of 20.
+pub fn quiet_stream(edit rng: Rng, frames: Size) -> List<u16> {
+  List.filled_by(frames, _ => u16(rng.between(996, 1004)))
+}
+
+// The samples for a signal that's measured from the end of the range that pulses move away from.
+pub fn digitize(signal: [Int], settings: Settings) -> List<u16> {
+  (lowest, highest) = (Int(settings.lowest_sample), Int(settings.highest_sample))
+  signal.map(level => {
+    sample = if settings.polarity == :positive { lowest + level } else { highest - level }
+    u16(sample.clamp(lowest, highest))
+  })
+}
