@@ -1,16 +1,12 @@
 import math { tau }
 import random
 import ./plain
-import ./tests/helpers/runs { Run }
-
-fn Findings.add(edit self, take more: Findings) {
-  @hits.append(more.hits)
-  @events.append(more.events)
-  @mask_log.append(more.mask_log)
-}
+import ./tests/helpers/playing { Outcome, play, play_whole }
+import ./tests/helpers/runs { Run, any_polarity }
+import ./tests/helpers/signals { add_pulse, digitize, flat_with, pulses_at }
 
 // Makes up a run, with a calibration or without, and plays it in blocks of any size.
-fn play_any(seed: u64, has_calls: Bool) -> (Run, Detector, Findings) {
+fn any_played_run(seed: u64, has_calls: Bool) -> (Run, Outcome) {
   var rng = random.new(seed)
   run = if has_calls {
     runs.run_with_calls(edit rng)
@@ -20,26 +16,19 @@ fn play_any(seed: u64, has_calls: Bool) -> (Run, Detector, Findings) {
     runs.calibrated_run(edit rng)
   }
 
-  var detector = Detector(run.thresholds, run.settings, run.calibration), found = Findings {}
-  for block in run.any_blocks(edit rng) {
-    for channel in run.calls_at(detector.samples()) { detector.unmask(channel) }
-    found.add(detector.push(block))
-  }
-
-  for channel in run.calls_at(detector.samples()) { detector.unmask(channel) }
-  found.add(detector.finish())
-  (run, detector, found)
+  (run, play(run, run.any_blocks(edit rng)))
 }
 
 test "all that's returned matches the plain version, however the stream is cut" (seed: u64) {
-  (run, detector, found) = play_any(seed, has_calls: each(false, true))
+  (run, found) = any_played_run(seed, has_calls: each(false, true))
   var expected = Findings {}, reports = List<ChannelReport>()
   for channel, stream in run.streams {
     trace = plain.trace_channel(stream, channel, run.thresholds[channel], run.settings)
     calls = run.calls.filter(call => call.channel == channel).map(call => call.time)
     verdict = plain.judge(trace.hits, calls, channel, stream.size, run.settings)
-    expect trace.live + trace.dead == detector.samples()
-    expected.add(Findings { hits: verdict.hits, mask_log: verdict.log })
+    expect trace.live + trace.dead == found.samples
+    expected.hits.extend(verdict.hits)
+    expected.mask_log.extend(verdict.log)
     reports.push(ChannelReport {
       channel,
       live: trace.live,
@@ -63,12 +52,12 @@ test "all that's returned matches the plain version, however the stream is cut" 
     expect event.light() == event.hits.sum(plain.light)
   }
 
-  expect detector.channels() == reports
-  expect detector.misbehaving() == reports.filter(report => report.condition is :noisy | :silent)
+  expect found.reports == reports
+  expect found.misbehaving == reports.filter(report => report.condition is :noisy | :silent)
 }
 
 test "by the log alone, no event has a masked channel, and no hit is in two" (seed: u64) {
-  (_, _, found) = play_any(seed, has_calls: each(false, true))
+  (_, found) = any_played_run(seed, has_calls: each(false, true))
   var seen = Set<(Size, Size)>()
   for event in found.events {
     for hit in event.hits {
@@ -97,7 +86,7 @@ const pair = Settings {
 fn spikes(times: [List<Int>]) -> Run {
   streams =
     times.map(own => List.filled_by(100, time => u16(if own.has(time) { 600 } else { 500 })))
-  Run { thresholds: List.filled(times.size, Threshold(20)), settings: pair, streams }
+  Run.of(streams, pair)
 }
 
 test "even the first hit of a noisy burst forms no event, and a calm channel is let back in" {
@@ -139,73 +128,49 @@ test "a refused call changes nothing" {
   expect detector.samples() == 0 and detector.misbehaving().is_empty()
 }
 
-// A flat signal, except that each `(level, time)` sets the eight samples from `time` to `level`.
-fn flat_with(pulses: [(u16, Int)], flat: u16 = 1000, frames: Size = 4500) -> List<u16> {
-  var stream = List.filled(frames, flat)
-  for (level, time) in pulses { stream[time..][..8].fill(level) }
-  stream
-}
-
-// Plays one channel, with a threshold of 20. Returns its hits, and its live and dead samples.
-fn hear(stream: [u16], settings: Settings = Settings {}) -> plain.Trace {
-  var detector = Detector([20], settings), found = detector.push(stream)
-  found.add(detector.finish())
-  report = detector.channels()[0]
-  plain.Trace { hits: found.hits, live: report.live, dead: report.dead }
-}
-
 const faint = Hit { time: 3202, channel: 0, height: 70, length: 35 }
 const bright = Hit { time: 3000, channel: 0, height: 27_986, length: 61 }
 
 test "a small pulse by itself" {
-  expect hear(flat_with([(1100, 3200)])) == plain.Trace { hits: [faint], live: 2417, dead: 2083 }
+  found = play_whole(Run.of([flat_with([(100, 3200)], 4500)]))
+  expect found.hits == [faint] and found.has_listened(live: 2417, dead: 2083)
 }
 
 test "a small pulse after a large one keeps its time and its height" {
-  expect hear(flat_with([(17_000, 3000), (1100, 3200)])).hits
+  expect play_whole(Run.of([flat_with([(16_000, 3000), (100, 3200)], 4500)])).hits
     == [Hit { time: 3000, channel: 0, height: 11_195, length: 57 }, faint]
 }
 
 test "a small pulse after a very large one is found, in either polarity" {
-  expected = plain.Trace { hits: [bright, faint], live: 2356, dead: 2144 }
-  expect hear(flat_with([(41_000, 3000), (1100, 3200)])) == expected
-
-  dips = flat_with([(20_000, 3000), (59_900, 3200)], 60_000)
-  expect hear(dips, Settings { polarity: :negative }) == expected
+  (polarity, level, sign) = each((Polarity.positive, 1000, 1), (Polarity.negative, 60_000, -1))
+  stream = flat_with([(sign * 40_000, 3000), (sign * 100, 3200)], 4500, u16(level))
+  found = play_whole(Run.of([stream], Settings { polarity }))
+  expect found.hits == [bright, faint] and found.has_listened(live: 2356, dead: 2144)
 }
 
 test "a bright flash and then a faint one are two events, with blocks cut inside both" {
-  run = Run {
-    thresholds: List.filled(4, Threshold(20)),
-    settings: Settings {},
-    streams: List.filled(4, flat_with([(41_000, 3000), (1100, 3200)])),
-  }
-
-  var detector = Detector(run.thresholds), found = Findings {}
-  for (start, end) in [(0, 3000), (3000, 3001), (3001, 3203), (3203, 4500)] {
-    found.add(detector.push(run.block(start, end)))
-  }
-
-  found.add(detector.finish())
-  expect found.events.map(event => event.time) == [3000, 3202]
+  run = Run.four_of(flat_with([(40_000, 3000), (100, 3200)], 4500))
+  found = play(run, run.cut_at([3000, 3001, 3203]))
+  expect found.event_times() == [3000, 3202]
   expect found.events.map(event => event.hits)
     == [bright, faint].map(hit => List.filled_by(4, channel => Hit { ..hit, channel }))
 }
 
 test "a slow drift doesn't trigger" {
-  expect hear(List.filled_by(4500, time => u16(1000 + max(time - 2500, 0) / 50))).hits == []
+  stream = List.filled_by(4500, time => u16(1000 + max(time - 2500, 0) / 50))
+  expect play_whole(Run.of([stream])).hits == []
 }
 
 test "a step is cut short, and heights are then counted from the new level" {
   var stream = List.filled(3000, u16(1000)) + List.filled(4000, u16(1500))
-  stream[6500..][..8].fill(1600)
-  expect hear(stream).hits == [
+  add_pulse(edit stream, 100, 6500)
+  expect play_whole(Run.of([stream])).hits == [
     Hit { time: 3000, channel: 0, height: 500, length: 1024, is_cut_short: true },
     Hit { ..faint, time: 6502 },
   ]
 }
 
-// A pulse of any height that the digitizer can take, above a level of 1,000. It rises for up to 16
+// A pulse of any height that the digitizer can take, on a level of 1,000. It rises for up to 16
 // samples, stays for up to `longest_top`, and ends at once or with a tail of under 200 samples.
 fn any_pulse(edit rng: random.Rng, longest_top: Size) -> List<Int> {
   (height, rise) = (rng.between(200, 64_535 >> rng.below(8)), rng.between(1, 16))
@@ -214,44 +179,40 @@ fn any_pulse(edit rng: random.Rng, longest_top: Size) -> List<Int> {
 
   kept = rng.below(16)
   while pulse[pulse.size - 1] > 0 { pulse.push(pulse[pulse.size - 1] * kept / 16) }
-  pulse
-}
-
-// The samples that a digitizer of this polarity gives for a signal.
-fn digitize(signal: [Int], polarity: Polarity) -> List<u16> {
-  signal.map(level => u16(if polarity == :positive { 1000 + level } else { 64_535 - level }))
+  pulse.map(level => 1000 + level)
 }
 
 // The start of a pulse's rise and the end of its tail are outside its hit, so the baseline follows
 // them. They're near or below the threshold, and are worth under a count, whatever its height.
 test "no earlier hit changes how a small pulse reads, whatever its size or shape" (seed: u64) {
   var rng = random.new(seed)
-  settings = Settings { polarity: Polarity.all[rng.below(2)], settling: 16 }
-  before = List.filled(rng.between(16, 48), 0)
+  settings = Settings { polarity: any_polarity(edit rng), settling: 16 }
+  before = List.filled(rng.between(16, 48), 1000)
     + any_pulse(edit rng, 40)
-    + List.filled(rng.between(100, 300), 0)
+    + List.filled(rng.between(100, 300), 1000)
 
-  signal = before + List.filled(8, 100) + List.filled(60, 0)
-  run = Run { thresholds: [20], settings, streams: [digitize(signal, settings.polarity)] }
-  var detector = Detector(run.thresholds, settings), found = Findings {}
-  for block in run.any_blocks(edit rng) { found.add(detector.push(block)) }
-  found.add(detector.finish())
+  signal = before + List.filled(8, 1100) + List.filled(60, 1000)
+  run = Run.of([digitize(signal, settings)], settings)
+  found = play(run, run.any_blocks(edit rng))
 
   expect found.hits.size == 2
   expect found.hits[1].time == before.size + 2
   expect 69 <= found.hits[1].height <= 70
 }
 
+// The live samples that a run's first channel has, if the run ends after this many frames.
+fn live_before(run: Run, end: Size) -> Int { play(run, [run.block(0, end)]).reports[0].live }
+
 // The large pulse comes during settling, or just as that ends, or is cut short and goes on. Each
 // time the baseline follows what isn't in a hit, and is still far too high when settling is over.
 test "a channel that a large pulse has left deaf isn't reported as live" {
   (start, length, missed) = each((1950, 8, 2150), (2040, 8, 2240), (3000, 2000, 6100))
-  var stream = List.filled(12_000, u16(1000))
+  var stream = pulses_at([missed, 11_000], 12_000)
   stream[start..][..length].fill(41_000)
-  for time in [missed, 11_000] { stream[time..][..8].fill(1100) }
 
-  expect hear(stream).hits.filter(hit => hit.time >= missed) == [Hit { ..faint, time: 11_002 }]
-  expect hear(stream[..missed + 8]).live == hear(stream[..missed]).live
+  run = Run.of([stream])
+  expect play_whole(run).hits.filter(hit => hit.time >= missed) == [Hit { ..faint, time: 11_002 }]
+  expect live_before(run, missed + 8) == live_before(run, missed)
 }
 
 // Plays a large pulse, which may come during settling or be long enough to be cut short. At every
@@ -261,24 +222,24 @@ test "wherever a channel is reported as live, it would have heard a pulse" (seed
   var rng = random.new(seed)
   (shaping_shift, probe) = [(0, 42), (2, 60), (4, 400)][rng.below(3)]
   settings = Settings {
-    polarity: Polarity.all[rng.below(2)],
+    polarity: any_polarity(edit rng),
     shaping_shift,
     longest_hit: i32(rng.between(1, 200)),
     settling: i32(rng.between(1, 200)),
   }
 
   pulse = any_pulse(edit rng, [8, 500][rng.below(2)])
-  signal = List.filled(rng.below(250), 0) + pulse + List.filled(2500, 0)
+  signal = List.filled(rng.below(250), 1000) + pulse + List.filled(2500, 1000)
   var detector = Detector([20], settings), is_live = false
   for chunk in signal.chunks(8) {
     var probed = copy detector
     (time, live) = (detector.samples(), detector.channels()[0].live)
-    _ = detector.push(digitize(chunk, settings.polarity))
+    _ = detector.push(digitize(chunk, settings))
     is_live = detector.channels()[0].live - live == chunk.size
 
     // The digitizer may have no room for a probe on top of the pulse.
-    if is_live and chunk.size == 8 and chunk.all(level => level + probe <= 64_535) {
-      _ = probed.push(digitize(chunk.map(level => level + probe), settings.polarity))
+    if is_live and chunk.size == 8 and chunk.all(level => level + probe <= 65_535) {
+      _ = probed.push(digitize(chunk.map(level => level + probe), settings))
       expect probed.finish().hits.any(hit => hit.time >= time)
     }
   }
@@ -289,72 +250,62 @@ test "wherever a channel is reported as live, it would have heard a pulse" (seed
 
 // The pulse is cut short, and the channel settles on it. There's then no room for another on top.
 test "a channel isn't live while a pulse holds its digitizer at or near the end of its range" {
-  (settings, height) = (Settings { polarity: each(Polarity.all) }, each(64_535, 64_520))
-  var signal = List.filled(14_000, 0)
-  signal[3000..10_000].fill(height)
-  signal[8000..8100].fill(64_535)
-  signal[13_500..][..8].fill(100)
-  stream = digitize(signal, settings.polarity)
+  (settings, top) = (Settings { polarity: each(Polarity.all) }, each(65_535, 65_520))
+  var signal = pulses_at([13_500], 14_000).map(sample => Int(sample))
+  signal[3000..10_000].fill(top)
+  signal[8000..8100].fill(65_535)
+  run = Run.of([digitize(signal, settings)], settings)
 
-  expect hear(stream, settings).hits.map(hit => hit.time) == [3000, 13_502]
-  expect hear(stream[..10_000], settings).live == 3000 - settings.settling
-}
-
-// Plays the same stream on four channels with thresholds of 20, in blocks that begin at `starts`.
-fn play_four(stream: [u16], settings: Settings, starts: [Int] = [0]) -> (Detector, Findings) {
-  thresholds = List.filled(4, Threshold(20))
-  run = Run { thresholds, settings, streams: List.filled(4, copy stream) }
-  var detector = Detector(thresholds, settings), found = Findings {}
-  for index, start in starts {
-    found.add(detector.push(run.block(start, starts.get(index + 1) else stream.size)))
-  }
-
-  found.add(detector.finish())
-  (detector, found)
+  expect play_whole(run).hits.map(hit => hit.time) == [3000, 13_502]
+  expect live_before(run, 10_000) == 3000 - settings.settling
 }
 
 test "a dip on four channels is no event, and the flash after it is one, in either polarity" {
-  (polarity, flat, dip, flash) =
-    each((Polarity.positive, 1000, 0, 1100), (Polarity.negative, 60_000, 61_000, 59_900))
-  stream = flat_with([(u16(dip), 3000), (u16(flash), 3200)], u16(flat), 8000)
-  (detector, found) = play_four(stream, Settings { polarity }, [0, 3000, 3004, 3020])
+  (polarity, level, sign) = each((Polarity.positive, 1000, 1), (Polarity.negative, 60_000, -1))
+  stream = flat_with([(sign * -1000, 3000), (sign * 100, 3200)], level: u16(level))
+  run = Run.four_of(stream, Settings { polarity })
+  found = play(run, run.cut_at([3000, 3004, 3020]))
 
-  expect found.events.map(event => event.time) == [3202]
-  expect found.hits == List.filled_by(4, channel => Hit { ..faint, channel })
+  expect found.event_times() == [3202]
+  expect found.has_on_each([faint])
   expect found.events[0].hits == found.hits
-  expect detector.channels().all(report => (report.live, report.dead) == (5890, 2110))
+  expect found.has_listened(live: 5890, dead: 2110)
 }
 
 test "the undershoot after a large pulse gives no second hit" {
-  var stream = flat_with([(17_000, 3000)], frames: 8000)
+  var stream = flat_with([(16_000, 3000)])
   for n in 0..1024 { stream[3008 + n] = u16(744 + n / 4) }
 
-  hit = Hit { time: 3000, channel: 0, height: 11_195, length: 45 }
-  expect hear(stream) == plain.Trace { hits: [hit], live: 4992, dead: 3008 }
+  found = play_whole(Run.of([stream]))
+  expect found.hits == [Hit { time: 3000, channel: 0, height: 11_195, length: 45 }]
+  expect found.has_listened(live: 4992, dead: 3008)
 }
 
 test "a dip that nearly uses up the allowance makes no hit" {
-  var stream = flat_with([(1100, 6500)], frames: 8000)
+  var stream = flat_with([(100, 6500)])
   stream[3000..4000].fill(0)
-  expect hear(stream) == plain.Trace { hits: [Hit { ..faint, time: 6502 }], live: 4898, dead: 3102 }
+
+  found = play_whole(Run.of([stream]))
+  expect found.hits == [Hit { ..faint, time: 6502 }] and found.has_listened(live: 4898, dead: 3102)
 }
 
 test "a dip that outlasts the allowance still ends in a hit" {
-  var stream = flat_with([], frames: 8000)
+  var stream = flat_with([])
   stream[3000..4100].fill(0)
-  expect hear(stream).hits
+  expect play_whole(Run.of([stream])).hits
     == [Hit { time: 4109, channel: 0, height: 248, length: 1024, is_cut_short: true }]
 }
 
 test "a step down is taken up, though there are pulses on it" {
-  var stream = flat_with([], frames: 8000)
+  var stream = flat_with([])
   stream[3000..].fill(940)
-  for time in 3200..8000 by 200 { stream[time..][..8].fill(1140) }
+  for time in 3200..8000 by 200 { add_pulse(edit stream, 200, time) }
 
-  plain.Trace { hits, live, dead } = hear(stream)
+  found = play_whole(Run.of([stream]))
+  hits = found.hits
   expect hits.size == 24 and not hits.any(hit => hit.is_cut_short)
   expect [hits[0], hits[23]].map(hit => (hit.time, hit.height)) == [(3204, 80), (7801, 139)]
-  expect (live, dead) == (3753, 4247)
+  expect found.has_listened(live: 3753, dead: 4247)
 }
 
 // These allow 1 hit that's cut short in a period.
@@ -366,7 +317,7 @@ test "four oscillating channels are masked, and make no event" {
     stream[time] = if (time - 3000) % 16 < 8 { 1200 } else { 800 }
   }
 
-  (detector, found) = play_four(stream, demo_limits)
+  found = play_whole(Run.four_of(stream, demo_limits))
   expect found.events.size == 0
   expect found.hits.all(hit => hit.is_masked)
   expect found.mask_log
@@ -385,14 +336,14 @@ test "four oscillating channels are masked, and make no event" {
         cut_short: 0,
       })
 
-  for report in detector.channels() {
+  for report in found.reports {
     expect (report.hits, report.masked, report.condition) == (13, 40_000, :healthy)
   }
 }
 
 // A flat signal, except that the 1,100 samples from each of `starts` are 1,500.
 fn long_pulses(starts: [Int], frames: Size) -> List<u16> {
-  var stream = flat_with([], frames: frames)
+  var stream = flat_with([], frames)
   for start in starts { stream[start..][..1100].fill(1500) }
   stream
 }
@@ -408,7 +359,7 @@ test "one cut-short hit too many masks a channel, until a period has at most hal
     ([3000, 23_000, 43_000], []),
     ([3000, 7000, 11_000, 15_000, 23_000, 27_000, 43_000], four_entries(0, true, 4)),
   )
-  (_, found) = play_four(long_pulses(starts, 60_000), demo_limits)
+  found = play_whole(Run.four_of(long_pulses(starts, 60_000), demo_limits))
 
   expect found.hits.map(hit => Int(hit.time)) == starts.flat_map(start => List.filled(4, start))
   expect found.hits.all(hit => hit.is_cut_short)
@@ -421,13 +372,13 @@ test "a hit that the end of the run cuts counts too, against a whole period's li
   if has_fourth { stream[15_000..].fill(1100) }
 
   // A period of this length allows 3.
-  (_, found) = play_four(stream, Settings { review_period: 160_000 })
+  found = play_whole(Run.four_of(stream, Settings { review_period: 160_000 }))
   expect found.mask_log.map(entry => entry.cut_short) == if has_fourth { [4, 4, 4, 4] } else { [] }
   expect found.events.size == if has_fourth { 0 } else { 3 }
 }
 
 test "a single long flash is an event, however short the period is" {
-  (_, found) = play_four(long_pulses([3000], 8000), Settings { review_period: 1000 })
+  found = play_whole(Run.four_of(long_pulses([3000], 8000), Settings { review_period: 1000 }))
   expect found.hits.map(hit => (Int(hit.channel), hit.is_cut_short))
     == List.filled_by(4, channel => (channel, true))
   expect found.events.map(event => (event.time, event.hits.size)) == [(3000, 4)]
@@ -439,13 +390,13 @@ test "four channels with a slow sawtooth are masked, and make no event" {
 
   (settings, frames, hits, first_hits) =
     each((Settings {}, 3_000_000, 428, 142), (demo_limits, 60_000, 8, 2))
-  (detector, found) =
-    play_four(List.filled_by(Size(frames), n => u16(3000 - n % 7000 / 5)), settings)
+  stream = List.filled_by(Size(frames), n => u16(3000 - n % 7000 / 5))
+  found = play_whole(Run.four_of(stream, settings))
 
   expect found.events.size == 0
   expect found.hits.all(hit => hit.is_cut_short and hit.is_masked)
   expect found.mask_log == four_entries(0, true, Size(first_hits))
-  expect detector.channels().all(report => report.hits == hits and report.condition == :noisy)
+  expect found.reports.all(report => report.hits == hits and report.condition == :noisy)
 }
 
 test "hum is masked, and so is a fast oscillation in a short last period" {
@@ -457,27 +408,22 @@ test "hum is masked, and so is a fast oscillation in a short last period" {
     flat_with([], frames: 3000) + List.filled_by(397_000, n => u16(800 + n / 8 % 2 * 400))
   }
 
-  (detector, found) = play_four(stream, Settings {})
+  found = play_whole(Run.four_of(stream))
   expect found.events.size == 0
   expect found.mask_log.map(entry => (entry.time, entry.is_masked)) == List.filled(4, (0, true))
-  expect detector.channels().all(report => report.condition == :noisy)
+  expect found.reports.all(report => report.condition == :noisy)
 }
 
 test "by default 20 long flashes in a period are events, and a 21st masks their channels" {
   flashes = each(20, 21)
   stream = long_pulses(List.filled_by(flashes, i => 3000 + 4000 * i), 100_000)
-  (detector, found) = play_four(stream, Settings {})
+  found = play_whole(Run.four_of(stream))
   if flashes == 20 {
     expect found.events.size == 20 and found.mask_log == []
   } else {
     expect found.events.size == 0 and found.mask_log == four_entries(0, true, 21)
-    expect detector.channels().all(report => report.condition == :noisy)
+    expect found.reports.all(report => report.condition == :noisy)
   }
-}
-
-// Whether each of the four channels had just these hits.
-fn Findings.has_on_each(self, expected: [Hit]) -> Bool {
-  @hits == expected.flat_map(hit => List.filled_by(4, channel => Hit { ..hit, channel }))
 }
 
 // A flash at 3,032 with a long tail, under a ripple that makes no hit by itself.
@@ -492,65 +438,66 @@ const tailed = Hit { time: 3032, channel: 0, height: 860, length: 424 }
 
 test "a flash with a long tail under a ripple is one event, in any blocks and either polarity" {
   polarity = each(Polarity.all)
-  starts: List<Int> = each([0], [0, 3455, 3456, 3457, 3469])
+  cuts: List<Size> = each([], [3455, 3456, 3457, 3469])
   stream = rippling_tail().map(x => if polarity == :positive { x } else { 61_000 - x })
-  (detector, found) = play_four(stream, Settings { polarity }, starts)
+  run = Run.four_of(stream, Settings { polarity })
+  found = play(run, run.cut_at(cuts))
 
-  expect found.events.map(event => event.time) == [3032]
+  expect found.event_times() == [3032]
   expect found.has_on_each([tailed])
-  expect detector.channels().all(report => (report.live, report.dead) == (5528, 2472))
+  expect found.has_listened(live: 5528, dead: 2472)
 }
 
 test "a small flash on that tail, or after it, is a second event" {
   (start, time, height, length) = each((3470, 3470, 90, 41), (4000, 4001, 65, 33))
   var stream = rippling_tail()
-  for edit sample in stream[start..][..8] { sample += 100 }
-  (_, found) = play_four(stream, Settings {})
+  add_pulse(edit stream, 100, start)
+  found = play_whole(Run.four_of(stream))
 
-  expect found.events.map(event => event.time) == [3032, time]
+  expect found.event_times() == [3032, time]
   expect found.has_on_each([tailed, Hit { time: Size(time), channel: 0, height, length }])
 }
 
 const slow_shaper = Settings { shaping_shift: 5 }
 
 test "with a slow shaper, a sharp dip is no event, and the flash after it is one" {
-  var stream = flat_with([(5000, 3000)], 10_000, 8000)
+  var stream = flat_with([(-5000, 3000)], level: 10_000)
   stream[5000..][..100].fill(10_100)
-  (detector, found) = play_four(stream, slow_shaper)
+  found = play_whole(Run.four_of(stream, slow_shaper))
 
-  expect found.events.map(event => event.time) == [5026]
+  expect found.event_times() == [5026]
   expect found.has_on_each([Hit { time: 5026, channel: 0, height: 76, length: 182 }])
-  expect detector.channels().all(report => (report.live, report.dead) == (5580, 2420))
+  expect found.has_listened(live: 5580, dead: 2420)
 }
 
 test "one sample that's 16 thresholds down is dead, though a slow shaper doesn't show it" {
   (sample, dead) = each((680, 2049), (681, 2048))
-  var stream = flat_with([], frames: 8000)
+  var stream = flat_with([])
   stream[3000] = u16(sample)
-  (detector, found) = play_four(stream, slow_shaper)
+  found = play_whole(Run.four_of(stream, slow_shaper))
 
-  expect found.hits.is_empty() and detector.channels().all(report => report.dead == dead)
+  expect found.hits.is_empty() and found.reports.all(report => report.dead == dead)
 }
 
 const late = Hit { time: 2048, channel: 0, height: 1701, length: 24, has_overlap: true }
 
 test "a flash that comes as settling ends has an overlap, and its light is uncertain" {
-  (_, found) = play_four(flat_with([(17_000, 2030)], frames: 8000), Settings {})
+  found = play_whole(Run.four_of(flat_with([(16_000, 2030)])))
   expect found.has_on_each([late])
   expect found.events.map(event => (event.light(), event.is_light_uncertain())) == [(6804, true)]
 }
 
 test "only a hit on the very first sample after settling has that overlap" {
   (start, time, has_overlap) = each((2046, 2048, true), (2047, 2049, false))
-  (_, found) = play_four(flat_with([(1100, start)], frames: 8000), Settings {})
+  found = play_whole(Run.four_of(flat_with([(100, start)])))
   expect found.hits.map(hit => (Int(hit.time), hit.height, hit.has_overlap))
     == List.filled(4, (time, 70, has_overlap))
 }
 
 test "it's the same when a channel settles after a hit that was cut short" {
   var stream = List.filled(3000, u16(1000)) + List.filled(5000, u16(1500))
-  stream[6054..][..8].fill(17_500)
-  (_, found) = play_four(stream, Settings {})
+  add_pulse(edit stream, 16_000, 6054)
+  found = play_whole(Run.four_of(stream))
 
   step = Hit { time: 3000, channel: 0, height: 500, length: 1024, is_cut_short: true }
   expect found.has_on_each([step, Hit { ..late, time: 6072 }])

@@ -47,3 +47,16 @@ pub fn play(run: Run, blocks: [List<u16>]) -> Outcome { play_on(detector_for(run
 
 // Plays a run as one block.
 pub fn play_whole(run: Run) -> Outcome { play(run, run.cut_at([])) }
+
+pub fn Outcome.event_times(self) -> List<Int> { @events.map(event => event.time) }
+
+// Every channel had just these hits, which are given as channel 0's.
+pub fn Outcome.has_on_each(self, expected: [Hit]) -> Bool {
+  @hits
+    == expected.flat_map(hit => List.filled_by(@reports.size, channel => Hit { ..hit, channel }))
+}
+
+// Every channel was live and dead for just this many samples.
+pub fn Outcome.has_listened(self, live: Int, dead: Int) -> Bool {
+  @reports.all(report => (report.live, report.dead) == (live, dead))
+}

@@ -18,6 +18,11 @@ pub fn Run.of(take streams: List<List<u16>>, settings: Settings = Settings {}) -
   Run { thresholds: List.filled(streams.size, Threshold(20)), settings, streams }
 }
 
+// Four such channels with the same samples, which are enough for an event by default.
+pub fn Run.four_of(stream: [u16], settings: Settings = Settings {}) -> Run {
+  Run.of(List.filled(4, copy stream), settings)
+}
+
 pub fn any_polarity(edit rng: Rng) -> Polarity {
   if rng.chance(0.5) { :positive } else { :negative }
 }
