@@ -1,9 +1,11 @@
 // Calibrated runs, through the public calls alone.
-import ./pulses { Calibration, Delay, Detector, Findings, Gain, Hit, Settings, Threshold }
+import ./pulses { Calibration, Delay, Detector, Event, Gain, Hit, Settings }
+import ./tests/helpers/playing { Outcome, detector_for, play, play_in_parts }
 import ./tests/helpers/runs { Run }
+import ./tests/helpers/signals { pulses_at }
 
-// A run at a level of 1,000, where each of a channel's `pulses` sets eight samples to 1,100. A
-// channel's first gives a hit two samples later, of height 70.
+// A run at a level of 1,000, where each channel has a pulse of 100 at each of its times in
+// `pulses`.
 data Setup {
   pulses: List<List<Int>>,
   calibration: List<Calibration>? = none,
@@ -15,40 +17,24 @@ fn one_each(times: [Int]) -> List<List<Int>> { times.map(time => List.filled(1, 
 
 fn with_delays(delays: [Delay]) -> List<Calibration> { delays.map(delay => Calibration { delay }) }
 
-// What each block of 1,000 frames returns, and then what `finish` does.
-fn Setup.calls(self) -> List<Findings> {
-  streams = @pulses.map(times => {
-    var stream = List.filled(@frames, u16(1000))
-    for time in times { stream[time..][..8].fill(1100) }
-    stream
-  })
-
-  run = Run { thresholds: List.filled(streams.size, Threshold(20)), settings: @settings, streams }
-  var detector = Detector(run.thresholds, @settings, @calibration), calls = List<Findings>()
-  for start in 0..@frames by 1000 {
-    calls.push(detector.push(run.block(start, min(start + 1000, @frames))))
-  }
-
-  calls + [detector.finish()]
+fn Setup.run(self) -> Run {
+  streams = @pulses.map(times => pulses_at(times, @frames))
+  Run { ..Run.of(streams, @settings), calibration: @calibration }
 }
 
-fn Setup.play(self) -> Findings {
-  calls = @calls()
-  Findings {
-    hits: calls.flat_map(call => call.hits),
-    events: calls.flat_map(call => call.events),
-    mask_log: calls.flat_map(call => call.mask_log),
-  }
+fn Setup.outcome(self) -> Outcome {
+  run = @run()
+  play(run, run.blocks_of(1000))
 }
 
 // Each event's time and channels.
-fn outline(found: Findings) -> List<(Int, List<Size>)> {
-  found.events.map(event => (event.time, event.hits.map(hit => hit.channel)))
+fn outline(events: [Event]) -> List<(Int, List<Size>)> {
+  events.map(event => (event.time, event.hits.map(hit => hit.channel)))
 }
 
 // Each event's light, and whether that's uncertain.
-fn lights(found: Findings) -> List<(Int, Bool)> {
-  found.events.map(event => (event.light(), event.is_light_uncertain()))
+fn lights(events: [Event]) -> List<(Int, Bool)> {
+  events.map(event => (event.light(), event.is_light_uncertain()))
 }
 
 // One flash, which reaches the digitizer through four different cables.
@@ -69,20 +55,20 @@ const extreme = Setup {
 }
 
 test "a hit's arrival and light go by its channel's delay and gain" {
-  expect staggered.play().hits.map(hit => (hit.arrival(), hit.light()))
+  expect staggered.outcome().hits.map(hit => (hit.arrival(), hit.light()))
     == [(3002, 100), (3002, 200), (3002, 18), (3002, 117)]
-  expect extreme.play().hits.map(hit => (hit.arrival(), hit.light()))
+  expect extreme.outcome().hits.map(hit => (hit.arrival(), hit.light()))
     == [(-62_533, 7000), (-62_533, 7000), (-62_533, 0), (-62_533, 0)]
 }
 
 test "without a calibration, a hit's arrival is its time and its light is its height" {
-  expect Setup { ..staggered, calibration: none }.play().hits
+  expect Setup { ..staggered, calibration: none }.outcome().hits
       .map(hit => (hit.arrival(), hit.light()))
     == [(3002, 70), (3012, 70), (3022, 70), (3032, 70)]
 }
 
 test "a masked hit has an arrival and a light too" {
-  hits = Setup { ..staggered, settings: Settings { most_hits: 0 } }.play().hits
+  hits = Setup { ..staggered, settings: Settings { most_hits: 0 } }.outcome().hits
   expect hits.all(hit => hit.is_masked and hit.arrival() == 3002)
   expect hits.map(hit => hit.light()) == [100, 200, 18, 117]
 }
@@ -101,14 +87,14 @@ test "a calibration needs an entry for each channel, but having no channels is r
 }
 
 test "a flash through different cables is an event, and pulses that only coincide aren't" {
-  expect outline(staggered.play()) == [(3002, [0, 1, 2, 3])]
-  expect outline(Setup { ..staggered, calibration: none }.play()) == []
+  expect outline(staggered.outcome().events) == [(3002, [0, 1, 2, 3])]
+  expect outline(Setup { ..staggered, calibration: none }.outcome().events) == []
 
   together = Setup { ..staggered, pulses: one_each([3000, 3000, 3000, 3000]) }
-  expect outline(together.play()) == []
+  expect outline(together.outcome().events) == []
 
-  bare = Setup { ..together, calibration: none }.play()
-  expect outline(bare) == [(3002, [0, 1, 2, 3])] and lights(bare) == [(280, false)]
+  bare = Setup { ..together, calibration: none }.outcome()
+  expect outline(bare.events) == [(3002, [0, 1, 2, 3])] and lights(bare.events) == [(280, false)]
 }
 
 test "the window and the tail go by arrival, while hits are returned by time" {
@@ -116,28 +102,30 @@ test "the window and the tail go by arrival, while hits are returned by time" {
   found = Setup {
     pulses: one_each([first, 3100, 3043, 3003, 3031, 3032]),
     calibration: with_delays([0, 100, 40, 0, 0, 0]),
-  }.play()
+  }.outcome()
 
   expect found.hits.map(hit => hit.channel) == [3, 0, 4, 5, 2, 1]
-  expect outline(found) == if first == 3007 { [(3002, [1, 2, 3, 0, 4])] } else { [] }
-  expect lights(found) == if first == 3007 { [(350, false)] } else { [] }
+  expect outline(found.events) == if first == 3007 { [(3002, [1, 2, 3, 0, 4])] } else { [] }
+  expect lights(found.events) == if first == 3007 { [(350, false)] } else { [] }
 }
 
 test "an event can be before the start of the run" {
-  expect outline(extreme.play()) == [(-62_533, [0, 1, 2, 3])]
+  expect outline(extreme.outcome().events) == [(-62_533, [0, 1, 2, 3])]
 }
 
 test "an event waits just as long as the largest delay needs, and its hits don't wait" {
   (largest, block) = each((2966, 5), (2967, 6))
-  calls = Setup {
+  run = Setup {
     pulses: [[3000], [3000], [3000], [5500], []],
     calibration: with_delays([0, 0, 0, 2500, Delay(largest)]),
     settings: Settings { review_period: 1000 },
-  }.calls()
+  }.run()
 
-  expect calls.map(call => call.hits.size) == [0, 0, 0, 3, 0, 1, 0, 0, 0]
-  for index, call in calls {
-    expect outline(call) == if index == block { [(3002, [0, 1, 2, 3])] } else { [] }
+  var detector = detector_for(run)
+  parts = play_in_parts(edit detector, run, run.blocks_of(1000))
+  expect parts.map(part => part.hits.size) == [0, 0, 0, 3, 0, 1, 0, 0, 0]
+  for index, part in parts {
+    expect outline(part.events) == if index == block { [(3002, [0, 1, 2, 3])] } else { [] }
   }
 }
 
@@ -148,64 +136,66 @@ test "a hit takes the mask of the period in which it triggered, and not of its a
     pulses: [[3980], [3980], [3980], others + [4010]],
     calibration: with_delays([0, 0, 0, 30]),
     settings: Settings { review_period: 1000, most_hits: 2 },
-  }.play()
+  }.outcome()
 
   masked_at = if is_noisy_later { 4000 } else { 3000 }
   expect found.mask_log.map(entry => (entry.time, entry.channel, entry.is_masked))
     == [(masked_at, 3, true), (masked_at + 1000, 3, false)]
-  expect outline(found) == if is_noisy_later { [] } else { [(3982, [0, 1, 2, 3])] }
+  expect outline(found.events) == if is_noisy_later { [] } else { [(3982, [0, 1, 2, 3])] }
 }
 
 test "an event's light is the sum of its hits'" {
-  expect lights(staggered.play()) == [(435, false)]
-  expect lights(extreme.play()) == [(14_000, false)]
+  expect lights(staggered.outcome().events) == [(435, false)]
+  expect lights(extreme.outcome().events) == [(14_000, false)]
 }
 
 test "an overlap makes an event's light uncertain" {
-  found = Setup { ..staggered, pulses: [[3000, 3025], [3010], [3020], [3030]] }.play()
+  found = Setup { ..staggered, pulses: [[3000, 3025], [3010], [3020], [3030]] }.outcome()
   expect found.hits.map(hit => hit.has_overlap) == [true, false, false, false]
-  expect lights(found) == [(435, true)]
+  expect lights(found.events) == [(435, true)]
 }
 
 test "a hit that's cut short makes an event's light uncertain" {
-  found = Setup { ..staggered, frames: 3060 }.play()
+  found = Setup { ..staggered, frames: 3060 }.outcome()
   expect found.hits.map(hit => hit.is_cut_short) == [false, false, false, true]
-  expect lights(found) == [(435, true)]
+  expect lights(found.events) == [(435, true)]
 }
 
 // Five channels with no delays. A hit has a light of 700 on the last, and of 70 on the others.
-fn play_with_least_light(least_light: Size, times: [Int]) -> Findings {
+fn with_least_light(least_light: Size, times: [Int]) -> Setup {
   calibration = [100, 100, 100, 100, 10].map(gain => Calibration { gain: Gain(gain) })
-  Setup { pulses: one_each(times), calibration, settings: Settings { least_light } }.play()
+  Setup { pulses: one_each(times), calibration, settings: Settings { least_light } }
 }
 
 test "the window's light has to reach `least_light`, and the tail's doesn't help" {
   times = [3000, 3000, 3000, 3000, 3020]
-  found = play_with_least_light(280, times)
-  expect outline(found) == [(3002, [0, 1, 2, 3, 4])] and lights(found) == [(980, false)]
-  expect play_with_least_light(281, times).events.is_empty()
+  found = with_least_light(280, times).outcome()
+  expect outline(found.events) == [(3002, [0, 1, 2, 3, 4])]
+    and lights(found.events) == [(980, false)]
+  expect with_least_light(281, times).outcome().events.is_empty()
 }
 
 test "a hit with too little light in its window is passed over, and the next is tried" {
   times = [3000, 3005, 3005, 3005, 3010]
-  whole = play_with_least_light(0, times)
-  expect outline(whole) == [(3002, [0, 1, 2, 3, 4])] and lights(whole) == [(980, false)]
+  whole = with_least_light(0, times).outcome()
+  expect outline(whole.events) == [(3002, [0, 1, 2, 3, 4])]
+    and lights(whole.events) == [(980, false)]
 
-  later = play_with_least_light(281, times)
-  expect outline(later) == [(3007, [1, 2, 3, 4])] and lights(later) == [(910, false)]
+  later = with_least_light(281, times).outcome()
+  expect outline(later.events) == [(3007, [1, 2, 3, 4])] and lights(later.events) == [(910, false)]
 }
 
 // The baseline follows a pulse's first two samples, so the second hit reads a count lower.
 test "a channel's second hit in a window counts toward the light" {
   least_light = each(209, 210)
   settings = Settings { coincidence: 2, least_light, window: 300 }
-  found = Setup { pulses: [[3000, 3200], [3100]], settings }.play()
+  found = Setup { pulses: [[3000, 3200], [3100]], settings }.outcome()
   expect found.hits.map(hit => hit.height) == [70, 70, 69]
-  expect outline(found) == if least_light == 209 { [(3002, [0, 1, 0])] } else { [] }
+  expect outline(found.events) == if least_light == 209 { [(3002, [0, 1, 0])] } else { [] }
 }
 
 test "an overlap in the tail makes the light uncertain, and one just after it doesn't" {
   last = each(3031, 3032)
-  found = Setup { pulses: [[3000], [3000], [3000], [3000], [last, last + 25]] }.play()
-  expect lights(found) == if last == 3031 { [(350, true)] } else { [(280, false)] }
+  found = Setup { pulses: [[3000], [3000], [3000], [3000], [last, last + 25]] }.outcome()
+  expect lights(found.events) == if last == 3031 { [(350, true)] } else { [(280, false)] }
 }

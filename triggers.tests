@@ -29,7 +29,7 @@ test "calm runs in long blocks, which coast, match the plain version" (seed: u64
   var rng = random.new(seed)
   run = runs.calm_run(edit rng)
   cut = rng.below(run.frames())
-  expect_plain_answers(run, [run.block(0, cut), run.block(cut, run.frames())])
+  expect_plain_answers(run, run.cut_at([cut]))
 }
 
 test "a pulse or a dip that just reaches the threshold ends a coast, at any sample of a tile" {
@@ -38,7 +38,7 @@ test "a pulse or a dip that just reaches the threshold ends a coast, at any samp
   settings = Settings { polarity: each(Polarity.all), shaping_shift: 0, settling: 1 }
   expect plain.trace_channel(stream, 0, 20, settings).dead > 1
 
-  expect_plain_answers(Run { thresholds: [20], settings, streams: [stream] }, [stream])
+  expect_plain_answers(Run.of([stream], settings), [stream])
 }
 
 // The baseline keeps up with the samples, so they climb as fast as any can without ending a coast.
@@ -60,8 +60,8 @@ test "a baseline can run out of room, and get it back, at any sample of a tile" 
 
   expect plain.trace_channel(stream, 0, 20, settings).dead == if least_room < 40 { 2 } else { 1 }
 
-  run = Run { thresholds: [20, 20], settings, streams: [stream, stream] }
-  expect_plain_answers(run, run.block(0, 256).chunks(2 * block_frames).map(block => copy block))
+  run = Run.of([stream, stream], settings)
+  expect_plain_answers(run, run.blocks_of(block_frames))
 }
 
 // The first dip uses up the allowance, and the second ends in a hit just if it's longer than the
@@ -74,8 +74,8 @@ test "a quiet stretch gives back just its own length of the allowance" {
   stream[510 + rest..][..rest + extra].fill(900)
   expect plain.trace_channel(stream, 0, 20, settings).hits.size == extra
 
-  run = Run { thresholds: [20], settings, streams: [stream] }
-  expect_plain_answers(run, stream.chunks(block_frames).map(block => copy block))
+  run = Run.of([stream], settings)
+  expect_plain_answers(run, run.blocks_of(block_frames))
 }
 
 // The shaper is too slow to show any of these dips, and the baseline takes each sample that it
@@ -88,7 +88,7 @@ test "a sharp dip is low and uses the allowance, at any sample of a quiet tile" 
   expect plain.trace_channel(stream, 0, 20, settings).dead
     == 1 + if depth == 320 { min(length, 3) } else { 0 }
 
-  expect_plain_answers(Run { thresholds: [20], settings, streams: [stream] }, [stream])
+  expect_plain_answers(Run.of([stream], settings), [stream])
 }
 
 // The hit leaves a floor of 9, which wears off as the baseline catches up. Until then a dip of 15
@@ -101,8 +101,8 @@ test "a floor is kept through tiles that are otherwise quiet" {
   trace = plain.trace_channel(stream, 0, 20, settings)
   expect trace.hits.size == 1 and trace.dead == 19 + Int(probe < 1000)
 
-  run = Run { thresholds: [20], settings, streams: [stream] }
-  expect_plain_answers(run, stream.chunks(block_frames).map(block => copy block))
+  run = Run.of([stream], settings)
+  expect_plain_answers(run, run.blocks_of(block_frames))
 }
 
 test "settling can end at any sample of a tile, and only a hit on the next has an overlap" {
@@ -112,24 +112,19 @@ test "settling can end at any sample of a tile, and only a hit on the next has a
   expect plain.trace_channel(stream, 0, 20, settings).hits.map(hit => hit.has_overlap)
     == [wait == 0]
 
-  run = Run { thresholds: [20], settings, streams: [stream] }
-  expect_plain_answers(run, stream.chunks(block_frames).map(block => copy block))
+  run = Run.of([stream], settings)
+  expect_plain_answers(run, run.blocks_of(block_frames))
 }
 
 test "overlapping pulses can straddle two blocks at any sample" {
   pulses: List<u16> = [190, 260, 220, 150, 120, 110, 200, 240, 170, 130, 110]
   stream = List.filled(28, u16(100)) + pulses + List.filled(21, u16(100))
   settings = Settings { shaping_shift: 1, recovery: 4, settling: 4 }
-  run = Run {
-    thresholds: List.filled(33, Threshold(20)),
-    settings,
-    streams: List.filled(33, stream),
-  }
-
+  run = Run.of(List.filled(33, stream), settings)
   expect plain.trace_channel(stream, 0, 20, settings).hits.map(hit => hit.has_overlap) == [true]
 
   cut = each(0..=60)
-  expect_plain_answers(run, [run.block(0, cut), run.block(cut, 60)])
+  expect_plain_answers(run, run.cut_at([cut]))
 }
 
 test "swings over the digitizer's whole range don't wrap a lane" {
@@ -176,6 +171,6 @@ test "a pulse that just reaches the threshold is seen at any sample of a quiet t
   settings = Settings { polarity, shaping_shift: 0, settling: 1 }
   expect plain.trace_channel(stream, 0, 20, settings).hits.map(hit => hit.time) == [at]
 
-  run = Run { thresholds: [20], settings, streams: [stream] }
+  run = Run.of([stream], settings)
   expect_plain_answers(run, [stream])
 }

@@ -1,12 +1,14 @@
 // Unmasking a channel by hand, through the public calls alone.
-import ./pulses { Condition, Detector, Findings, MaskChange, Settings, Threshold }
-import ./tests/helpers/runs { Run }
+import ./pulses { Condition, Detector, Findings, MaskChange, Settings }
+import ./tests/helpers/playing { Outcome, play, play_on }
+import ./tests/helpers/runs { Call, Run }
+import ./tests/helpers/signals { pulses_at }
 
 const settings = Settings { review_period: 1000, most_hits: 4 }
 
 // Channels 0 to 2 see four flashes. Channel 3 has a burst of five pulses, and then three in each
 // period, which is under the limit but over half of it. One of each three is the flash.
-fn burst_run(extra: [(Int, Int)] = []) -> Run {
+fn burst_run(extra: [(Int, Int)] = [], frames: Size = 8000) -> Run {
   flashes: List<Int> = [4500, 5500, 6500, 7500]
   var pulses = List.filled(3, copy flashes)
   pulses.push(
@@ -14,73 +16,53 @@ fn burst_run(extra: [(Int, Int)] = []) -> Run {
   )
   for (channel, time) in extra { pulses[channel].push(time) }
 
-  streams = pulses.map(times => {
-    var stream = List.filled(8000, u16(1000))
-    for time in times { stream[time..][..8].fill(1100) }
-    stream
-  })
-
-  Run { thresholds: List.filled(4, Threshold(20)), settings, streams }
+  Run.of(pulses.map(times => copy pulses_at(times)[..frames]), settings)
 }
 
 // The log, each event's time, and channel 3's report.
-data Outcome { log: List<MaskChange>, events: List<Int>, condition: Condition, masked: Int }
+data Summary { log: List<MaskChange>, events: List<Int>, condition: Condition, masked: Int }
 
-// Plays the rest of the run, and unmasks `channel` after each number of frames in `calls`.
-fn play_on(
-  take detector: Detector,
-  run: Run,
-  calls: [Size],
-  channel: Int = 3,
-  frames: Size = 8000,
-) -> Outcome {
-  var found = List<Findings>()
-  for time in calls {
-    found.push(detector.push(run.block(detector.samples(), time)))
-    detector.unmask(channel)
-  }
+// Any event of these runs has to have all four channels.
+fn summary_of(found: Outcome) -> Summary {
+  expect found.events.all(event => event.hits.size == 4)
 
-  found.push(detector.push(run.block(detector.samples(), frames)))
-  found.push(detector.finish())
-
-  events = found.flat_map(part => part.events)
-  expect events.all(event => event.hits.size == 4)
-
-  report = detector.channels()[3]
-  Outcome {
-    log: found.flat_map(part => part.mask_log),
-    events: events.map(event => event.time),
+  report = found.reports[3]
+  Summary {
+    log: found.mask_log,
+    events: found.event_times(),
     condition: report.condition,
     masked: report.masked,
   }
 }
 
-fn play(run: Run, calls: [Size], channel: Int = 3, frames: Size = 8000) -> Outcome {
-  play_on(Detector(run.thresholds, run.settings), run, calls, channel, frames)
+// What comes of a run, if the crew unmasks `channel` after each number of frames in `times`.
+fn after_calls(run: Run, times: [Size], channel: Size = 3) -> Summary {
+  calls = times.map(time => Call { time, channel })
+  summary_of(play(Run { ..run, calls }, run.cut_at(times)))
 }
 
 const masking = MaskChange { time: 3000, channel: 3, is_masked: true, hits: 5, cut_short: 0 }
-const still_masked = Outcome { log: [masking], events: [], condition: :noisy, masked: 5000 }
+const still_masked = Summary { log: [masking], events: [], condition: :noisy, masked: 5000 }
 
 fn unmasking(time: Size) -> MaskChange {
   MaskChange { time, channel: 3, is_masked: false, hits: 3, cut_short: 0 }
 }
 
-fn unmasked_at(time: Size, events: [Int]) -> Outcome {
-  Outcome { log: [masking, unmasking(time)], events, condition: :healthy, masked: time - 3000 }
+fn unmasked_at(time: Size, events: [Int]) -> Summary {
+  Summary { log: [masking, unmasking(time)], events, condition: :healthy, masked: time - 3000 }
 }
 
 test "with no call, a channel that never gets down to half of the limit stays masked" {
-  expect play(burst_run(), []) == still_masked
+  expect after_calls(burst_run(), []) == still_masked
 }
 
 test "a call applies from the start of the next sample's period, and several are the same as one" {
   calls: List<Size> = each([5000], [5700], [5999], [5000, 5700, 5999])
-  expect play(burst_run(), calls) == unmasked_at(5000, [5502, 6502, 7502])
+  expect after_calls(burst_run(), calls) == unmasked_at(5000, [5502, 6502, 7502])
 }
 
 test "a call just after a period's last sample is for the next period" {
-  expect play(burst_run(), [6000]) == unmasked_at(6000, [6502, 7502])
+  expect after_calls(burst_run(), [6000]) == unmasked_at(6000, [6502, 7502])
 }
 
 test "the unmasking is returned with its period's hits, and the report changes then" {
@@ -98,21 +80,21 @@ test "the unmasking is returned with its period's hits, and the report changes t
 }
 
 test "a call doesn't reach back to a period that's waiting for a hit to end" {
-  expect play(burst_run([(0, 4990)]), [5000]) == unmasked_at(5000, [5502, 6502, 7502])
+  expect after_calls(burst_run([(0, 4990)]), [5000]) == unmasked_at(5000, [5502, 6502, 7502])
 }
 
 test "a call works though the masking before it hasn't been judged yet" {
-  expect play(burst_run([(0, 3990)]), [4000]) == unmasked_at(4000, [4502, 5502, 6502, 7502])
+  expect after_calls(burst_run([(0, 3990)]), [4000]) == unmasked_at(4000, [4502, 5502, 6502, 7502])
 }
 
 test "a call for a channel that wasn't masked in the period before does nothing, then or later" {
   (time, channel) = each((2500, 3), (5000, 0), (0, 3), (3000, 3), (3999, 3))
-  expect play(burst_run(), [time], channel) == still_masked
+  expect after_calls(burst_run(), [time], channel) == still_masked
 }
 
 test "a call works in a last, short period, unless that has no sample" {
-  expect play(burst_run(), [5700], frames: 5700) == unmasked_at(5000, [5502])
-  expect play(burst_run(), [5000], frames: 5000) == Outcome { ..still_masked, masked: 2000 }
+  expect after_calls(burst_run(frames: 5700), [5700]) == unmasked_at(5000, [5502])
+  expect after_calls(burst_run(frames: 5000), [5000]) == Summary { ..still_masked, masked: 2000 }
 }
 
 test "a call for no such channel is refused, and the run goes on as it would have" {
@@ -120,7 +102,8 @@ test "a call for no such channel is refused, and the run goes on as it would hav
   var detector = Detector(run.thresholds, settings)
   expect detector.push(run.block(0, 5000)).mask_log == [masking]
   expect detector.unmask(each(4, -1, Int.max_value())) fails :no_such_channel
-  expect play_on(detector, run, []) == Outcome { ..still_masked, log: [] }
+  expect summary_of(play_on(detector, run, [run.block(5000, 8000)]))
+    == Summary { ..still_masked, log: [] }
 }
 
 test "once the run has finished, a call for any channel is refused as finished" {
@@ -134,12 +117,12 @@ test "once the run has finished, a call for any channel is refused as finished" 
 test "a channel that passes a limit in the call's period stays masked, until another call" {
   run = burst_run([(3, 5700), (3, 5900)])
   time = each(5000, 5600, 5999)
-  expect play(run, [time]) == still_masked
-  expect play(run, [time, 6000]) == unmasked_at(6000, [6502, 7502])
+  expect after_calls(run, [time]) == still_masked
+  expect after_calls(run, [time, 6000]) == unmasked_at(6000, [6502, 7502])
 }
 
 test "a channel that was unmasked by hand is masked again by its next burst" {
-  expect play(burst_run([(3, 6700), (3, 6900)]), [5000]) == Outcome {
+  expect after_calls(burst_run([(3, 6700), (3, 6900)]), [5000]) == Summary {
     log: [masking, unmasking(5000), MaskChange { ..masking, time: 6000 }],
     events: [5502],
     condition: :noisy,

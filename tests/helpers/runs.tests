@@ -193,6 +193,11 @@ pub fn Run.cut_at(self, cuts: [Size]) -> List<List<u16>> {
   List.filled_by(cuts.size + 1, i => @block(cuts.get(i - 1) else 0, cuts.get(i) else @frames()))
 }
 
+// The whole run, in blocks of this many frames. The last may be shorter.
+pub fn Run.blocks_of(self, frames: Size) -> List<List<u16>> {
+  @block(0, @frames()).chunks(frames * @streams.size).map(block => copy block)
+}
+
 // The whole run, cut into blocks of any size, including empty ones. No call falls inside a block.
 pub fn Run.any_blocks(self, edit rng: Rng) -> List<List<u16>> {
   largest = pick(edit rng, [1, 7, 50, 400])
