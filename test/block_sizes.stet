@@ -2,6 +2,7 @@
 // among the cores and coast, while short ones do neither, and both have to give the same answers.
 import pulses { ChannelReport, Detector, Findings, Settings, Threshold }
 import /demo/tank { Tank }
+import ./checks { check }
 
 const channels = 500
 const frames = 40_000
@@ -36,11 +37,12 @@ fn main() {
   for shaping_shift in 0..=4 {
     settings = Settings { shaping_shift, review_period: 15_000, most_hits: 20 }
     expected = play(recording, 7, settings)
-    if expected.0.events.is_empty() { panic("expected an event for the flash") }
+    check(not expected.0.events.is_empty(), "an event for the flash")
     for block_frames in [1000, 4096, frames] {
-      if play(recording, block_frames, settings) != expected {
-        panic("blocks of {block_frames} differ, with a shaping shift of {shaping_shift}")
-      }
+      check(
+        play(recording, block_frames, settings) == expected,
+        "the same from blocks of {block_frames}, with a shaping shift of {shaping_shift}",
+      )
     }
   }
 }

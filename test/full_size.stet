@@ -3,6 +3,7 @@
 // only now and then, and channels that are stuck, chatter or ring without ever falling quiet.
 // Pickup pulls all the others down once in every block.
 import pulses { Detector, Threshold }
+import ./checks { check }
 
 const channels = 500
 const frames = 4000
@@ -26,10 +27,6 @@ fn sample(channel: Int, frame: Int, is_lit: Bool) -> u16 {
 
 fn block_with(is_lit: fn(Int) -> Bool) -> List<u16> {
   List.filled_by(frames * channels, i => sample(i % channels, i / channels, is_lit(i / channels)))
-}
-
-fn check(holds: Bool, what: Str) {
-  if not holds { panic("expected {what}") }
 }
 
 fn main() {

@@ -2,16 +2,13 @@
 // There's a flash in every 200 samples, so about 80,000 hits are waiting for their events at any
 // time.
 import pulses { Calibration, Delay, Detector, Gain, Settings, Threshold }
+import ./checks { check }
 
 const channels = 500
 const frames = 1000
 const blocks = 1000
 const flash_every = 200
 const longest_delay = 65_535
-
-fn check(holds: Bool, what: Str) {
-  if not holds { panic("expected {what}") }
-}
 
 fn main() {
   calibration = List.filled_by(channels, channel => Calibration {

@@ -2,14 +2,11 @@
 // those periods waiting to be judged. The other channels have a burst in every even period, and are
 // over half of the limit in every odd one.
 import pulses { Detector, Settings, Threshold }
+import ./checks { check }
 
 const channels = 500
 const period = 40
 const periods = 2000
-
-fn check(holds: Bool, what: Str) {
-  if not holds { panic("expected {what}") }
-}
 
 fn period_with(spikes: [Int]) -> List<u16> {
   List.filled_by(period * channels, i => {
