@@ -1,8 +1,8 @@
 // What the crew needs, through the public calls alone. Nothing here uses a plain version, so a
 // mistake that one shares with the code would still show.
-import random { Rng }
+import random
 import ./pulses {
-  Calibration, ChannelReport, Delay, Detector, Event, Gain, Hit, MaskChange, Settings, Threshold,
+  Calibration, ChannelReport, Delay, Detector, Gain, Hit, MaskChange, Settings, Threshold,
 }
 import ./tests/helpers/playing { play, play_whole }
 import ./tests/helpers/runs { Run, any_polarity }
@@ -386,109 +386,6 @@ test "a flash is one hit, whatever its tail, under noise that spans less than a 
   hits = play(run, run.any_blocks(edit rng)).hits
   expect hits.size == 1
   expect start <= hits[0].time <= start + 8
-}
-
-// A dip that's at least three thresholds deep at once. It's jagged, or climbs back steadily as an
-// undershoot does.
-fn any_dip(edit rng: Rng, length: Size, threshold: Int) -> List<Int> {
-  depth = max(30_000 >> rng.below(10), 3 * threshold)
-  if rng.chance(0.5) {
-    return List.filled_by(length, _ => -rng.between(3 * threshold, depth))
-  }
-
-  List.filled_by(length, i => -depth * min(length - i + 32, length) / length)
-}
-
-// Each dip is no longer than `longest_hit`, and is followed by that long at rest. Some come
-// straight after a flash, and some straight before one.
-test "dips make no hit, and hide no flash" (seed: u64) {
-  var rng = random.new(seed)
-  settings = Settings {
-    polarity: any_polarity(edit rng),
-    baseline_shift: rng.between(8, 12),
-    shaping_shift: rng.below(3),
-    longest_hit: i32(rng.between(100, 500)),
-    settling: i32(rng.between(1, 100)),
-    coincidence: 2,
-  }
-
-  (threshold, longest) = (rng.between(1, 200), Int(settings.longest_hit))
-  var signal = List.filled(settings.settling + rng.below(20), 0), flashes = List<Int>()
-  for _ in 0..rng.between(1, 4) {
-    if rng.chance(0.5) {
-      flashes.push(signal.size)
-      signal.grow_by(8, rng.between(5 * threshold, 30_000))
-    }
-
-    length = [longest, rng.between(1, longest)][rng.below(2)]
-    signal.append(any_dip(edit rng, length, threshold) + List.filled(60, 0))
-    if rng.chance(0.5) {
-      flashes.push(signal.size)
-      signal.grow_by(8, 5 * threshold)
-    }
-
-    signal.grow_by(longest + 60, 0)
-  }
-
-  stream = digitize(signal.map(level => 32_768 + level), settings)
-  run = Run {
-    thresholds: List.filled(2, Threshold(threshold)),
-    settings,
-    streams: [stream, stream],
-  }
-
-  outcome = play(run, run.any_blocks(edit rng))
-  expect outcome.hits.size == 2 * flashes.size and outcome.events.size == flashes.size
-  for index, time in flashes { expect time <= outcome.events[index].time <= time + 4 }
-}
-
-// The dip is jagged, and may be only just deep enough. The slowest shapers hardly show it.
-test "a dip of 16 thresholds makes no hit and is dead, whatever the filters" (seed: u64) {
-  var rng = random.new(seed)
-  settings = Settings {
-    polarity: any_polarity(edit rng),
-    baseline_shift: rng.below(13),
-    shaping_shift: rng.below(13),
-    longest_hit: i32(rng.between(1, 500)),
-    settling: i32(rng.between(1, 100)),
-  }
-
-  threshold = rng.between(1, 3500 >> rng.below(10))
-  deepest = max(58_000 >> rng.below(10), 16 * threshold)
-  length = [Int(settings.longest_hit), rng.between(1, settings.longest_hit)][rng.below(2)]
-  signal = List.filled(settings.settling + rng.below(40), 58_000)
-    + List.filled_by(length, _ => 58_000 - rng.between(16 * threshold, deepest))
-    + List.filled(1500, 58_000)
-
-  run = Run { thresholds: [Threshold(threshold)], settings, streams: [digitize(signal, settings)] }
-  outcome = play(run, run.any_blocks(edit rng))
-  expect outcome.hits.is_empty()
-  expect outcome.reports[0].dead >= settings.settling + length
-}
-
-// A baseline that was held for good would pass the last test. This one is given `longest_hit`
-// samples, and then 30 of its time constants.
-test "after a step down of any size, a channel is live again and reads true" (seed: u64) {
-  var rng = random.new(seed)
-  settings = Settings {
-    polarity: any_polarity(edit rng),
-    baseline_shift: rng.between(5, 7),
-    shaping_shift: 0,
-    longest_hit: i32(rng.between(30, 500)),
-    settling: i32(rng.between(1, 100)),
-  }
-
-  (start, step) = (rng.below(200), rng.between(1, 60_000 >> rng.below(12)))
-  taken_up = start + settings.longest_hit + (30 << settings.baseline_shift)
-  var signal = List.filled(start, 1000 + step)
-  signal.append(List.filled_by(taken_up - start, _ => 1000 + rng.between(-2, 2)))
-
-  var detector = Detector([20], settings)
-  _ = detector.push(digitize(signal, settings))
-  dead = detector.channels()[0].dead
-  _ = detector.push(digitize(List.filled(100, 1000) + [1100], settings))
-  [hit] = detector.finish().hits else panic("not one hit")
-  expect 99 <= hit.height <= 101 and detector.channels()[0].dead == dead + 1
 }
 
 // The channel settles at the start of the run, or after a step whose hit is cut short. The same

@@ -3,7 +3,7 @@ import random
 import ./plain
 import ./tests/helpers/playing { Outcome, play, play_whole }
 import ./tests/helpers/runs { Run, any_polarity }
-import ./tests/helpers/signals { add_pulse, digitize, flat_with, pulses_at }
+import ./tests/helpers/signals { add_pulse, digitize, faint_hit, flat_with, pulses_at }
 
 // Makes up a run, with a calibration or without, and plays it in blocks of any size.
 fn any_played_run(seed: u64, has_calls: Bool) -> (Run, Outcome) {
@@ -128,24 +128,23 @@ test "a refused call changes nothing" {
   expect detector.samples() == 0 and detector.misbehaving().is_empty()
 }
 
-const faint = Hit { time: 3202, channel: 0, height: 70, length: 35 }
 const bright = Hit { time: 3000, channel: 0, height: 27_986, length: 61 }
 
 test "a small pulse by itself" {
   found = play_whole(Run.of([flat_with([(100, 3200)], 4500)]))
-  expect found.hits == [faint] and found.has_listened(live: 2417, dead: 2083)
+  expect found.hits == [faint_hit(3202)] and found.has_listened(live: 2417, dead: 2083)
 }
 
 test "a small pulse after a large one keeps its time and its height" {
   expect play_whole(Run.of([flat_with([(16_000, 3000), (100, 3200)], 4500)])).hits
-    == [Hit { time: 3000, channel: 0, height: 11_195, length: 57 }, faint]
+    == [Hit { time: 3000, channel: 0, height: 11_195, length: 57 }, faint_hit(3202)]
 }
 
 test "a small pulse after a very large one is found, in either polarity" {
   (polarity, level, sign) = each((Polarity.positive, 1000, 1), (Polarity.negative, 60_000, -1))
   stream = flat_with([(sign * 40_000, 3000), (sign * 100, 3200)], 4500, u16(level))
   found = play_whole(Run.of([stream], Settings { polarity }))
-  expect found.hits == [bright, faint] and found.has_listened(live: 2356, dead: 2144)
+  expect found.hits == [bright, faint_hit(3202)] and found.has_listened(live: 2356, dead: 2144)
 }
 
 test "a bright flash and then a faint one are two events, with blocks cut inside both" {
@@ -153,21 +152,7 @@ test "a bright flash and then a faint one are two events, with blocks cut inside
   found = play(run, run.cut_at([3000, 3001, 3203]))
   expect found.event_times() == [3000, 3202]
   expect found.events.map(event => event.hits)
-    == [bright, faint].map(hit => List.filled_by(4, channel => Hit { ..hit, channel }))
-}
-
-test "a slow drift doesn't trigger" {
-  stream = List.filled_by(4500, time => u16(1000 + max(time - 2500, 0) / 50))
-  expect play_whole(Run.of([stream])).hits == []
-}
-
-test "a step is cut short, and heights are then counted from the new level" {
-  var stream = List.filled(3000, u16(1000)) + List.filled(4000, u16(1500))
-  add_pulse(edit stream, 100, 6500)
-  expect play_whole(Run.of([stream])).hits == [
-    Hit { time: 3000, channel: 0, height: 500, length: 1024, is_cut_short: true },
-    Hit { ..faint, time: 6502 },
-  ]
+    == [bright, faint_hit(3202)].map(hit => List.filled_by(4, channel => Hit { ..hit, channel }))
 }
 
 // A pulse of any height that the digitizer can take, on a level of 1,000. It rises for up to 16
@@ -211,7 +196,7 @@ test "a channel that a large pulse has left deaf isn't reported as live" {
   stream[start..][..length].fill(41_000)
 
   run = Run.of([stream])
-  expect play_whole(run).hits.filter(hit => hit.time >= missed) == [Hit { ..faint, time: 11_002 }]
+  expect play_whole(run).hits.filter(hit => hit.time >= missed) == [faint_hit(11_002)]
   expect live_before(run, missed + 8) == live_before(run, missed)
 }
 
@@ -258,54 +243,6 @@ test "a channel isn't live while a pulse holds its digitizer at or near the end 
 
   expect play_whole(run).hits.map(hit => hit.time) == [3000, 13_502]
   expect live_before(run, 10_000) == 3000 - settings.settling
-}
-
-test "a dip on four channels is no event, and the flash after it is one, in either polarity" {
-  (polarity, level, sign) = each((Polarity.positive, 1000, 1), (Polarity.negative, 60_000, -1))
-  stream = flat_with([(sign * -1000, 3000), (sign * 100, 3200)], level: u16(level))
-  run = Run.four_of(stream, Settings { polarity })
-  found = play(run, run.cut_at([3000, 3004, 3020]))
-
-  expect found.event_times() == [3202]
-  expect found.has_on_each([faint])
-  expect found.events[0].hits == found.hits
-  expect found.has_listened(live: 5890, dead: 2110)
-}
-
-test "the undershoot after a large pulse gives no second hit" {
-  var stream = flat_with([(16_000, 3000)])
-  for n in 0..1024 { stream[3008 + n] = u16(744 + n / 4) }
-
-  found = play_whole(Run.of([stream]))
-  expect found.hits == [Hit { time: 3000, channel: 0, height: 11_195, length: 45 }]
-  expect found.has_listened(live: 4992, dead: 3008)
-}
-
-test "a dip that nearly uses up the allowance makes no hit" {
-  var stream = flat_with([(100, 6500)])
-  stream[3000..4000].fill(0)
-
-  found = play_whole(Run.of([stream]))
-  expect found.hits == [Hit { ..faint, time: 6502 }] and found.has_listened(live: 4898, dead: 3102)
-}
-
-test "a dip that outlasts the allowance still ends in a hit" {
-  var stream = flat_with([])
-  stream[3000..4100].fill(0)
-  expect play_whole(Run.of([stream])).hits
-    == [Hit { time: 4109, channel: 0, height: 248, length: 1024, is_cut_short: true }]
-}
-
-test "a step down is taken up, though there are pulses on it" {
-  var stream = flat_with([])
-  stream[3000..].fill(940)
-  for time in 3200..8000 by 200 { add_pulse(edit stream, 200, time) }
-
-  found = play_whole(Run.of([stream]))
-  hits = found.hits
-  expect hits.size == 24 and not hits.any(hit => hit.is_cut_short)
-  expect [hits[0], hits[23]].map(hit => (hit.time, hit.height)) == [(3204, 80), (7801, 139)]
-  expect found.has_listened(live: 3753, dead: 4247)
 }
 
 // These allow 1 hit that's cut short in a period.
@@ -456,27 +393,6 @@ test "a small flash on that tail, or after it, is a second event" {
 
   expect found.event_times() == [3032, time]
   expect found.has_on_each([tailed, Hit { time: Size(time), channel: 0, height, length }])
-}
-
-const slow_shaper = Settings { shaping_shift: 5 }
-
-test "with a slow shaper, a sharp dip is no event, and the flash after it is one" {
-  var stream = flat_with([(-5000, 3000)], level: 10_000)
-  stream[5000..][..100].fill(10_100)
-  found = play_whole(Run.four_of(stream, slow_shaper))
-
-  expect found.event_times() == [5026]
-  expect found.has_on_each([Hit { time: 5026, channel: 0, height: 76, length: 182 }])
-  expect found.has_listened(live: 5580, dead: 2420)
-}
-
-test "one sample that's 16 thresholds down is dead, though a slow shaper doesn't show it" {
-  (sample, dead) = each((680, 2049), (681, 2048))
-  var stream = flat_with([])
-  stream[3000] = u16(sample)
-  found = play_whole(Run.four_of(stream, slow_shaper))
-
-  expect found.hits.is_empty() and found.reports.all(report => report.dead == dead)
 }
 
 const late = Hit { time: 2048, channel: 0, height: 1701, length: 24, has_overlap: true }

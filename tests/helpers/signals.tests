@@ -1,9 +1,8 @@
 // Builds one channel's samples.
 import random { Rng }
-import /settings { Settings }
+import /pulses { Hit, Settings }
 
-// Adds `height` to the eight samples from `time`. The default shaper passes 70% of that, so 100 on
-// a flat signal gives a hit two samples later, of height 70.
+// Adds `height` to the eight samples from `time`. The default shaper passes 70% of that.
 pub fn add_pulse(edit stream: [u16], height: Int, time: Size) {
   for edit sample in stream[time..][..8] { sample = u16(sample + height) }
 }
@@ -19,6 +18,9 @@ pub fn flat_with(pulses: [(Int, Int)], frames: Size = 8000, level: u16 = 1000) -
 pub fn pulses_at(times: [Int], frames: Size = 8000) -> List<u16> {
   flat_with(times.map(time => (100, time)), frames)
 }
+
+// What a pulse of 100 on a flat signal gives by default. `time` is two samples after it begins.
+pub fn faint_hit(time: Size) -> Hit { Hit { time, channel: 0, height: 70, length: 35 } }
 
 // A level of about 1,000, with noise of a fifth of a threshold of 20.
 pub fn quiet_stream(edit rng: Rng, frames: Size) -> List<u16> {
