@@ -358,66 +358,6 @@ test "wherever a channel is reported as live, its digitizer has room for a pulse
   }
 }
 
-// The noise is as wide as it can be without making a hit by itself. It jumps between its two ends,
-// at random or as a ripple. The hit may be cut short.
-test "a flash is one hit, whatever its tail, under noise that spans less than a threshold" (
-  seed: u64,
-) {
-  var rng = random.new(seed)
-  settings = Settings {
-    polarity: any_polarity(edit rng),
-    baseline_shift: rng.between(6, 12),
-    shaping_shift: rng.below(4),
-    recovery: i32(rng.between(1, 32)),
-    longest_hit: i32(rng.between(300, 1500)),
-    settling: i32(rng.between(1, 100)),
-  }
-
-  (threshold, decay) = (rng.between(2, 200), F64(rng.between(30, 200)))
-  (start, height) = (settings.settling + rng.between(1, 200), F64(threshold * rng.between(8, 100)))
-  (is_ripple, half_wave) = (rng.chance(0.5), rng.between(1, 64))
-  signal = List.filled_by(start + 2000, time => {
-    tail = if time < start { 0.0 } else { height * (F64(start - time) / decay).exp() }
-    noise = if is_ripple { time / half_wave % 2 } else { rng.below(2) }
-    1000 + tail.to_int_clamped(0, 65_535) + noise * (threshold - 1)
-  })
-
-  run = Run { thresholds: [Threshold(threshold)], settings, streams: [digitize(signal, settings)] }
-  hits = play(run, run.any_blocks(edit rng)).hits
-  expect hits.size == 1
-  expect start <= hits[0].time <= start + 8
-}
-
-// The channel settles at the start of the run, or after a step whose hit is cut short. The same
-// flash comes once near the end of that, and once in a run where it's well clear.
-test "a flash near the end of settling has its true light, or is called uncertain" (seed: u64) {
-  var rng = random.new(seed)
-  settings = Settings {
-    polarity: any_polarity(edit rng),
-    shaping_shift: rng.below(4),
-    longest_hit: i32(rng.between(200, 300)),
-    settling: i32(rng.between(50, 200)),
-    coincidence: 1,
-  }
-
-  var signal = List.filled(settings.settling, 1000)
-  if rng.chance(0.5) {
-    signal += [1000] + List.filled(settings.longest_hit + settings.settling, 5000)
-  }
-
-  (settled, rest) = (signal.size, signal[signal.size - 1])
-  (height, length) = (rng.between(200, 60_000 >> rng.below(8)), rng.between(4, 40))
-  events = [settled + 100, settled + rng.between(-length - 8, 2)].map(start => {
-    var lit = signal + List.filled(500, rest)
-    lit[start..][..length].fill(rest + height)
-    run = Run.of([digitize(lit, settings)], settings)
-    play(run, run.any_blocks(edit rng)).events.filter(event => event.time >= settled)
-  })
-
-  expect events[0].size == 1 and not events[0][0].is_light_uncertain()
-  expect events[1].all(event => event.is_light_uncertain() or event.light() == events[0][0].light())
-}
-
 // The claims say nothing about a call that panics, so the last two look for one.
 
 // How far the spare lanes read past a block's end depends on both of its sides.

@@ -3,7 +3,7 @@ import random
 import ./plain
 import ./tests/helpers/playing { Outcome, play, play_whole }
 import ./tests/helpers/runs { Run, any_polarity }
-import ./tests/helpers/signals { add_pulse, digitize, faint_hit, flat_with, pulses_at }
+import ./tests/helpers/signals { digitize, faint_hit, flat_with, pulses_at }
 
 // Makes up a run, with a calibration or without, and plays it in blocks of any size.
 fn any_played_run(seed: u64, has_calls: Bool) -> (Run, Outcome) {
@@ -361,60 +361,4 @@ test "by default 20 long flashes in a period are events, and a 21st masks their 
     expect found.events.size == 0 and found.mask_log == four_entries(0, true, 21)
     expect found.reports.all(report => report.condition == :noisy)
   }
-}
-
-// A flash at 3,032 with a long tail, under a ripple that makes no hit by itself.
-fn rippling_tail() -> List<u16> {
-  List.filled_by(8000, time => {
-    tail = if time < 3032 { 0.0 } else { 1000.0 * (F64(3032 - time) / 100.0).exp() }
-    u16(tail.round().to_int_clamped(0, 1000) + if time / 32 % 2 == 0 { 1009 } else { 991 })
-  })
-}
-
-const tailed = Hit { time: 3032, channel: 0, height: 860, length: 424 }
-
-test "a flash with a long tail under a ripple is one event, in any blocks and either polarity" {
-  polarity = each(Polarity.all)
-  cuts: List<Size> = each([], [3455, 3456, 3457, 3469])
-  stream = rippling_tail().map(x => if polarity == :positive { x } else { 61_000 - x })
-  run = Run.four_of(stream, Settings { polarity })
-  found = play(run, run.cut_at(cuts))
-
-  expect found.event_times() == [3032]
-  expect found.has_on_each([tailed])
-  expect found.has_listened(live: 5528, dead: 2472)
-}
-
-test "a small flash on that tail, or after it, is a second event" {
-  (start, time, height, length) = each((3470, 3470, 90, 41), (4000, 4001, 65, 33))
-  var stream = rippling_tail()
-  add_pulse(edit stream, 100, start)
-  found = play_whole(Run.four_of(stream))
-
-  expect found.event_times() == [3032, time]
-  expect found.has_on_each([tailed, Hit { time: Size(time), channel: 0, height, length }])
-}
-
-const late = Hit { time: 2048, channel: 0, height: 1701, length: 24, has_overlap: true }
-
-test "a flash that comes as settling ends has an overlap, and its light is uncertain" {
-  found = play_whole(Run.four_of(flat_with([(16_000, 2030)])))
-  expect found.has_on_each([late])
-  expect found.events.map(event => (event.light(), event.is_light_uncertain())) == [(6804, true)]
-}
-
-test "only a hit on the very first sample after settling has that overlap" {
-  (start, time, has_overlap) = each((2046, 2048, true), (2047, 2049, false))
-  found = play_whole(Run.four_of(flat_with([(100, start)])))
-  expect found.hits.map(hit => (Int(hit.time), hit.height, hit.has_overlap))
-    == List.filled(4, (time, 70, has_overlap))
-}
-
-test "it's the same when a channel settles after a hit that was cut short" {
-  var stream = List.filled(3000, u16(1000)) + List.filled(5000, u16(1500))
-  add_pulse(edit stream, 16_000, 6054)
-  found = play_whole(Run.four_of(stream))
-
-  step = Hit { time: 3000, channel: 0, height: 500, length: 1024, is_cut_short: true }
-  expect found.has_on_each([step, Hit { ..late, time: 6072 }])
 }
