@@ -1,14 +1,10 @@
 // What the crew needs, through the public calls alone. Nothing here uses a plain version, so a
 // mistake that one shares with the code would still show.
 import random
-import ./pulses {
-  Calibration, ChannelReport, Delay, Detector, Gain, Hit, MaskChange, Settings, Threshold,
-}
+import ./pulses { Calibration, ChannelReport, Delay, Detector, Gain, Hit, MaskChange, Settings }
 import ./tests/helpers/playing { play, play_whole }
-import ./tests/helpers/runs { Run, any_polarity }
-import ./tests/helpers/signals { add_pulse, digitize, flat_with, quiet_stream }
-
-const watch = Settings { settling: 100, review_period: 1000, most_hits: 6, silent_after: 3000 }
+import ./tests/helpers/runs { Run, any_polarity, watch }
+import ./tests/helpers/signals { add_pulse, digitize, quiet_stream }
 
 // Every 250 samples, light reaches some of the channels. One more chatters all the time, and has a
 // pulse with each flash. Another is unplugged.
@@ -164,40 +160,6 @@ test "a mask that comes and goes within one block is logged both times" {
   expect detector.misbehaving().is_empty() and detector.channels()[2].masked == 1000
 }
 
-test "a height is in proportion to its pulse, over the digitizer's whole range" {
-  height = each(100, 101, 999, 10_000, 33_333, 64_535)
-  stream = flat_with([(height, 200)], 400)
-
-  // Two stages that each close a quarter of the gap take eight samples of 1 to a peak of 0.6997.
-  [hit] = play_whole(Run.of([stream], watch)).hits else panic("not one hit")
-  expect (10_000 * hit.height - 6997 * height).abs() <= 10_000 + height
-  expect not hit.has_overlap and not hit.is_cut_short
-}
-
-test "noise that spans less than a threshold makes no hit, and is live if it has room" (seed: u64) {
-  var rng = random.new(seed)
-  run = runs.calm_run(edit rng)
-  streams = run.thresholds.map(threshold => {
-    lowest = rng.below(65_537 - threshold)
-    List.filled_by(
-      run.frames(),
-      _ => u16(lowest + [0, rng.below(threshold), threshold - 1][rng.below(3)]),
-    )
-  })
-
-  outcome = play_whole(Run { ..run, streams })
-  expect outcome.hits.is_empty()
-
-  top = runs.below_top(0, run.settings)
-  sign = if run.settings.polarity == :positive { 1 } else { -1 }
-  for channel, stream in streams {
-    rooms = stream.map(sample => sign * (top - sample))
-    (needed, report) = (2 * Int(run.thresholds[channel]), outcome.reports[channel])
-    if rooms.all(room => room >= needed) { expect report.dead == run.settings.settling }
-    if rooms.all(room => room < needed) { expect report.live == 0 }
-  }
-}
-
 test "where the stream is cut changes nothing that's returned" (seed: u64) {
   var rng = random.new(seed)
   run = if rng.chance(0.5) { runs.any_run(edit rng) } else { runs.calibrated_run(edit rng) }
@@ -304,58 +266,6 @@ test "neither a digitizer's offset nor its polarity changes what's found" (seed:
   }
 
   expect play_whole(mirrored) == play_whole(run)
-}
-
-test "a channel's hits don't overlap, and it's dead for all of them and for settling" (seed: u64) {
-  var rng = random.new(seed)
-  run = runs.any_run(edit rng)
-  outcome = play(run, run.any_blocks(edit rng))
-  for report in outcome.reports {
-    var armed_from = Int(run.settings.settling), least_dead = min(armed_from, run.frames())
-    for hit in outcome.hits.filter(hit => hit.channel == report.channel) {
-      expect armed_from <= hit.time and hit.time + hit.length <= run.frames()
-      expect hit.height >= run.thresholds[hit.channel]
-      settling = if hit.is_cut_short { Int(run.settings.settling) } else { 0 }
-      armed_from = hit.time + hit.length + settling
-      least_dead += min(armed_from, run.frames()) - hit.time
-    }
-
-    expect least_dead <= report.dead <= run.frames()
-    expect report.live == run.frames() - report.dead
-  }
-}
-
-// A channel rests anywhere, and then light takes it to near the end of its range or past it, at
-// once or too slowly to trigger. At every eighth sample, a copy of the detector is given the
-// largest pulse that the digitizer can show.
-test "wherever a channel is reported as live, its digitizer has room for a pulse" (seed: u64) {
-  var rng = random.new(seed)
-  settings = Settings {
-    polarity: any_polarity(edit rng),
-    lowest_sample: if rng.chance(0.5) { 0 } else { 1000 },
-    highest_sample: if rng.chance(0.5) { 65_535 } else { 16_383 },
-    baseline_shift: rng.between(6, 8),
-    shaping_shift: rng.below(3),
-    longest_hit: i32(rng.between(1, 200)),
-    settling: i32(rng.between(1, 200)),
-  }
-
-  (top, threshold) = (Int(settings.highest_sample - settings.lowest_sample), rng.between(1, 200))
-  rest = top - [rng.below(4 * threshold), rng.below(top)][rng.below(2)]
-  (start, rise) = (rng.below(250), [1, rng.between(1, 1000)][rng.below(2)])
-  height = top - rest + rng.between(-3 * threshold, threshold)
-  signal = List.filled_by(1600, time => rest + height * (time - start).clamp(0, rise) / rise)
-
-  var detector = Detector([Threshold(threshold)], settings)
-  for chunk in signal.chunks(8) {
-    var probed = copy detector
-    (time, live) = (detector.samples(), detector.channels()[0].live)
-    _ = detector.push(digitize(chunk, settings))
-    if detector.channels()[0].live - live == chunk.size {
-      _ = probed.push(digitize(List.filled(32, top), settings))
-      expect probed.finish().hits.any(hit => hit.time >= time)
-    }
-  }
 }
 
 // The claims say nothing about a call that panics, so the last two look for one.

@@ -2,8 +2,8 @@ import math { tau }
 import random
 import ./plain
 import ./tests/helpers/playing { Outcome, play, play_whole }
-import ./tests/helpers/runs { Run, any_polarity }
-import ./tests/helpers/signals { digitize, faint_hit, flat_with, pulses_at }
+import ./tests/helpers/runs { Run }
+import ./tests/helpers/signals { flat_with }
 
 // Makes up a run, with a calibration or without, and plays it in blocks of any size.
 fn any_played_run(seed: u64, has_calls: Bool) -> (Run, Outcome) {
@@ -126,123 +126,6 @@ test "a refused call changes nothing" {
   expect detector.push([1, 2]) fails :finished
   expect detector.finish() fails :finished
   expect detector.samples() == 0 and detector.misbehaving().is_empty()
-}
-
-const bright = Hit { time: 3000, channel: 0, height: 27_986, length: 61 }
-
-test "a small pulse by itself" {
-  found = play_whole(Run.of([flat_with([(100, 3200)], 4500)]))
-  expect found.hits == [faint_hit(3202)] and found.has_listened(live: 2417, dead: 2083)
-}
-
-test "a small pulse after a large one keeps its time and its height" {
-  expect play_whole(Run.of([flat_with([(16_000, 3000), (100, 3200)], 4500)])).hits
-    == [Hit { time: 3000, channel: 0, height: 11_195, length: 57 }, faint_hit(3202)]
-}
-
-test "a small pulse after a very large one is found, in either polarity" {
-  (polarity, level, sign) = each((Polarity.positive, 1000, 1), (Polarity.negative, 60_000, -1))
-  stream = flat_with([(sign * 40_000, 3000), (sign * 100, 3200)], 4500, u16(level))
-  found = play_whole(Run.of([stream], Settings { polarity }))
-  expect found.hits == [bright, faint_hit(3202)] and found.has_listened(live: 2356, dead: 2144)
-}
-
-test "a bright flash and then a faint one are two events, with blocks cut inside both" {
-  run = Run.four_of(flat_with([(40_000, 3000), (100, 3200)], 4500))
-  found = play(run, run.cut_at([3000, 3001, 3203]))
-  expect found.event_times() == [3000, 3202]
-  expect found.events.map(event => event.hits)
-    == [bright, faint_hit(3202)].map(hit => List.filled_by(4, channel => Hit { ..hit, channel }))
-}
-
-// A pulse of any height that the digitizer can take, on a level of 1,000. It rises for up to 16
-// samples, stays for up to `longest_top`, and ends at once or with a tail of under 200 samples.
-fn any_pulse(edit rng: random.Rng, longest_top: Size) -> List<Int> {
-  (height, rise) = (rng.between(200, 64_535 >> rng.below(8)), rng.between(1, 16))
-  var pulse = List.filled_by(rise, i => height * (i + 1) / rise)
-  pulse.grow_by(rng.between(0, longest_top), height)
-
-  kept = rng.below(16)
-  while pulse[pulse.size - 1] > 0 { pulse.push(pulse[pulse.size - 1] * kept / 16) }
-  pulse.map(level => 1000 + level)
-}
-
-// The start of a pulse's rise and the end of its tail are outside its hit, so the baseline follows
-// them. They're near or below the threshold, and are worth under a count, whatever its height.
-test "no earlier hit changes how a small pulse reads, whatever its size or shape" (seed: u64) {
-  var rng = random.new(seed)
-  settings = Settings { polarity: any_polarity(edit rng), settling: 16 }
-  before = List.filled(rng.between(16, 48), 1000)
-    + any_pulse(edit rng, 40)
-    + List.filled(rng.between(100, 300), 1000)
-
-  signal = before + List.filled(8, 1100) + List.filled(60, 1000)
-  run = Run.of([digitize(signal, settings)], settings)
-  found = play(run, run.any_blocks(edit rng))
-
-  expect found.hits.size == 2
-  expect found.hits[1].time == before.size + 2
-  expect 69 <= found.hits[1].height <= 70
-}
-
-// The live samples that a run's first channel has, if the run ends after this many frames.
-fn live_before(run: Run, end: Size) -> Int { play(run, [run.block(0, end)]).reports[0].live }
-
-// The large pulse comes during settling, or just as that ends, or is cut short and goes on. Each
-// time the baseline follows what isn't in a hit, and is still far too high when settling is over.
-test "a channel that a large pulse has left deaf isn't reported as live" {
-  (start, length, missed) = each((1950, 8, 2150), (2040, 8, 2240), (3000, 2000, 6100))
-  var stream = pulses_at([missed, 11_000], 12_000)
-  stream[start..][..length].fill(41_000)
-
-  run = Run.of([stream])
-  expect play_whole(run).hits.filter(hit => hit.time >= missed) == [faint_hit(11_002)]
-  expect live_before(run, missed + 8) == live_before(run, missed)
-}
-
-// Plays a large pulse, which may come during settling or be long enough to be cut short. At every
-// eighth sample, a copy of the detector is given a probe, whose shaped height is just over two
-// thresholds.
-test "wherever a channel is reported as live, it would have heard a pulse" (seed: u64) {
-  var rng = random.new(seed)
-  (shaping_shift, probe) = [(0, 42), (2, 60), (4, 400)][rng.below(3)]
-  settings = Settings {
-    polarity: any_polarity(edit rng),
-    shaping_shift,
-    longest_hit: i32(rng.between(1, 200)),
-    settling: i32(rng.between(1, 200)),
-  }
-
-  pulse = any_pulse(edit rng, [8, 500][rng.below(2)])
-  signal = List.filled(rng.below(250), 1000) + pulse + List.filled(2500, 1000)
-  var detector = Detector([20], settings), is_live = false
-  for chunk in signal.chunks(8) {
-    var probed = copy detector
-    (time, live) = (detector.samples(), detector.channels()[0].live)
-    _ = detector.push(digitize(chunk, settings))
-    is_live = detector.channels()[0].live - live == chunk.size
-
-    // The digitizer may have no room for a probe on top of the pulse.
-    if is_live and chunk.size == 8 and chunk.all(level => level + probe <= 65_535) {
-      _ = probed.push(digitize(chunk.map(level => level + probe), settings))
-      expect probed.finish().hits.any(hit => hit.time >= time)
-    }
-  }
-
-  // It isn't enough to call the channel dead for good.
-  expect is_live
-}
-
-// The pulse is cut short, and the channel settles on it. There's then no room for another on top.
-test "a channel isn't live while a pulse holds its digitizer at or near the end of its range" {
-  (settings, top) = (Settings { polarity: each(Polarity.all) }, each(65_535, 65_520))
-  var signal = pulses_at([13_500], 14_000).map(sample => Int(sample))
-  signal[3000..10_000].fill(top)
-  signal[8000..8100].fill(65_535)
-  run = Run.of([digitize(signal, settings)], settings)
-
-  expect play_whole(run).hits.map(hit => hit.time) == [3000, 13_502]
-  expect live_before(run, 10_000) == 3000 - settings.settling
 }
 
 // These allow 1 hit that's cut short in a period.

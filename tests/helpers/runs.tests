@@ -23,6 +23,9 @@ pub fn Run.four_of(stream: [u16], settings: Settings = Settings {}) -> Run {
   Run.of(List.filled(4, copy stream), settings)
 }
 
+// Settings under which a run of a few thousand samples settles, and has several periods.
+pub const watch = Settings { settling: 100, review_period: 1000, most_hits: 6, silent_after: 3000 }
+
 pub fn any_polarity(edit rng: Rng) -> Polarity {
   if rng.chance(0.5) { :positive } else { :negative }
 }

@@ -27,6 +27,18 @@ pub fn quiet_stream(edit rng: Rng, frames: Size) -> List<u16> {
   List.filled_by(frames, _ => u16(rng.between(996, 1004)))
 }
 
+// A pulse of any height that the digitizer can take, on a level of 1,000. It rises for up to 16
+// samples, stays for up to `longest_top`, and ends at once or with a tail of under 200 samples.
+pub fn any_pulse(edit rng: Rng, longest_top: Size) -> List<Int> {
+  (height, rise) = (rng.between(200, 64_535 >> rng.below(8)), rng.between(1, 16))
+  var pulse = List.filled_by(rise, i => height * (i + 1) / rise)
+  pulse.grow_by(rng.between(0, longest_top), height)
+
+  kept = rng.below(16)
+  while pulse[pulse.size - 1] > 0 { pulse.push(pulse[pulse.size - 1] * kept / 16) }
+  pulse.map(level => 1000 + level)
+}
+
 // The samples for a signal that's measured from the end of the range that pulses move away from.
 pub fn digitize(signal: [Int], settings: Settings) -> List<u16> {
   (lowest, highest) = (Int(settings.lowest_sample), Int(settings.highest_sample))
