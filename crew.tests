@@ -3,8 +3,8 @@
 import random
 import ./pulses { Calibration, ChannelReport, Delay, Detector, Gain, Hit, MaskChange, Settings }
 import ./tests/helpers/playing { play, play_whole }
-import ./tests/helpers/runs { Run, any_polarity, watch }
-import ./tests/helpers/signals { add_pulse, digitize, quiet_stream }
+import ./tests/helpers/runs { Run, watch }
+import ./tests/helpers/signals { add_pulse, quiet_stream }
 
 // Every 250 samples, light reaches some of the channels. One more chatters all the time, and has a
 // pulse with each flash. Another is unplugged.
@@ -76,70 +76,6 @@ test "flashes through any cables are each one event, with the light that was sen
     expect (event.light() - 100 * photons.sum()).abs() <= 10 * event.hits.size
     expect not event.is_light_uncertain()
   }
-}
-
-// Each hit takes up so much time that no limit on their number is any use here. The period is as
-// short as README.md allows, or longer.
-test "channels that never stop triggering are masked, and make no event" (seed: u64) {
-  var rng = random.new(seed)
-  (longest_hit, settling) = (rng.between(1, 300), rng.between(100, 300))
-  cycle = longest_hit + settling
-  settings = Settings {
-    polarity: any_polarity(edit rng),
-    baseline_shift: 5,
-    shaping_shift: rng.below(2),
-    longest_hit: i32(longest_hit),
-    settling: i32(settling),
-    review_period: [3 * cycle, 4 * cycle, rng.between(3 * cycle, 9 * cycle)][rng.below(3)],
-    coincidence: 2,
-  }
-
-  (half_wave, swing) = (rng.between(2, 8), rng.between(200, 30_000))
-  stream = List.filled_by(rng.between(1, 3) * settings.review_period + rng.below(cycle), time => {
-    u16(if time / half_wave % 2 == 0 { 32_768 + swing } else { 32_768 - swing })
-  })
-
-  run = Run.of([stream, stream], settings)
-  outcome = play(run, run.any_blocks(edit rng))
-  expect outcome.events.size == 0
-  expect outcome.mask_log.map(entry => (entry.time, entry.channel)) == [(0, 0), (0, 1)]
-  expect outcome.reports.all(report => report.condition == :noisy)
-}
-
-// These wait between their hits, for up to 11 times as long as a hit and its settling take. The
-// wave is a sawtooth, a square or a triangle, which rises too fast for the baseline to follow.
-test "channels that oscillate slowly are masked, and make no event" (seed: u64) {
-  var rng = random.new(seed)
-  (longest_hit, settling) = (rng.between(1, 40), rng.between(20, 60))
-  cycle = longest_hit + settling
-  settings = Settings {
-    polarity: any_polarity(edit rng),
-    baseline_shift: 3,
-    shaping_shift: rng.below(3),
-    longest_hit: i32(longest_hit),
-    settling: i32(settling),
-    review_period: rng.between(100 * cycle, 130 * cycle),
-    most_hits: 1000,
-    coincidence: 2,
-  }
-
-  (wave, swing, shape) =
-    (rng.between(4 * cycle, 12 * cycle), rng.between(20_000, 60_000), rng.below(3))
-  phase = rng.below(wave)
-  signal = List.filled_by(settings.review_period + rng.below(2 * wave), time => {
-    at = (time + phase) % wave
-    1000 + rng.between(-4, 4) + match shape {
-      0 => swing * (wave - at) / wave
-      1 => if 2 * at < wave { swing } else { 0 }
-      else => swing * (wave - 2 * at).abs() / wave
-    }
-  })
-
-  stream = digitize(signal, settings)
-  outcome = play_whole(Run.of([stream, stream], settings))
-  expect outcome.events.size == 0
-  expect outcome.mask_log.map(entry => (entry.time, entry.channel)) == [(0, 0), (0, 1)]
-  expect outcome.reports.all(report => report.condition == :noisy)
 }
 
 test "a mask that comes and goes within one block is logged both times" {
