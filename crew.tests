@@ -1,7 +1,7 @@
 // What the crew needs, through the public calls alone. Nothing here uses a plain version, so a
 // mistake that one shares with the code would still show.
 import random
-import ./pulses { Calibration, ChannelReport, Delay, Detector, Gain, Hit, MaskChange, Settings }
+import ./pulses { ChannelReport, Detector, Hit, MaskChange, Settings }
 import ./tests/helpers/playing { play, play_whole }
 import ./tests/helpers/runs { Run, watch }
 import ./tests/helpers/signals { add_pulse, quiet_stream }
@@ -45,39 +45,6 @@ test "each flash is one event of just the healthy channels that saw it" (seed: u
   }
 }
 
-// Every 250 samples, some of the channels get one to three photons each. The delays may span
-// several periods. The filters and the noise leave each hit within a tenth of a photon.
-test "flashes through any cables are each one event, with the light that was sent" (seed: u64) {
-  var rng = random.new(seed)
-  longest_delay = [40, 2500][rng.below(2)]
-  calibration = List.filled_by(rng.between(4, 12), _ => Calibration {
-    delay: Delay(rng.between(0, longest_delay)),
-    gain: Gain(rng.between(70, 10_000)),
-  })
-
-  var streams = calibration.map(_ => quiet_stream(edit rng, 2000 + longest_delay))
-  var flashes = List<(Int, List<Int>)>()
-  for time in 248..1900 by 250 {
-    photons = calibration.map(_ => rng.below(4))
-    for channel, entry in calibration {
-      add_pulse(edit streams[channel], photons[channel] * entry.gain * 10 / 7, time + entry.delay)
-    }
-
-    if photons.count(count => count > 0) >= watch.coincidence { flashes.push((time, photons)) }
-  }
-
-  run = Run { ..Run.of(streams, watch), calibration }
-  outcome = play(run, run.any_blocks(edit rng))
-  expect outcome.events.size == flashes.size
-  for index, (time, photons) in flashes {
-    event = outcome.events[index]
-    expect time <= event.time <= time + 2
-    expect event.hits.size == photons.count(count => count > 0)
-    expect (event.light() - 100 * photons.sum()).abs() <= 10 * event.hits.size
-    expect not event.is_light_uncertain()
-  }
-}
-
 test "a mask that comes and goes within one block is logged both times" {
   var streams = List.filled(4, List.filled(5000, u16(1000)))
   for time in 1100..1900 by 100 { add_pulse(edit streams[2], 200, time) }
@@ -100,67 +67,6 @@ test "where the stream is cut changes nothing that's returned" (seed: u64) {
   var rng = random.new(seed)
   run = if rng.chance(0.5) { runs.any_run(edit rng) } else { runs.calibrated_run(edit rng) }
   expect play(run, run.any_blocks(edit rng)) == play_whole(run)
-}
-
-test "a calibration changes no hit, no entry of the log and no report" (seed: u64) {
-  var rng = random.new(seed)
-  run = runs.any_run(edit rng)
-  (calibration, blocks) =
-    (runs.any_calibration(edit rng, run.streams.size), run.any_blocks(edit rng))
-  var bare = Detector(run.thresholds, run.settings)
-  var calibrated = Detector(run.thresholds, run.settings, calibration)
-  for call in 0..=blocks.size {
-    (expected, found) = if blocks.get(call) is some(block) {
-      (bare.push(block), calibrated.push(block))
-    } else {
-      (bare.finish(), calibrated.finish())
-    }
-
-    expect found.hits
-      == expected.hits.map(hit => Hit { ..hit, calibration: calibration[hit.channel] })
-    expect found.mask_log == expected.mask_log
-    expect calibrated.channels() == bare.channels()
-  }
-}
-
-test "unmasking by hand changes only that channel's mask, and no earlier period's" (seed: u64) {
-  var rng = random.new(seed)
-  run = runs.run_with_calls(edit rng)
-  (chosen, period) = (rng.below(run.streams.size), run.settings.review_period)
-  since = rng.below(run.frames() / period + 1) * period
-  fewer = Run {
-    ..run,
-    calls: run.calls.filter(call => call.channel != chosen or call.time < since),
-  }
-
-  (found, expected) = (play(run, run.any_blocks(edit rng)), play(fewer, fewer.any_blocks(edit rng)))
-
-  expect found.mask_log.filter(entry => entry.channel != chosen or entry.time < since)
-    == expected.mask_log.filter(entry => entry.channel != chosen or entry.time < since)
-
-  expect found.hits.size == expected.hits.size
-  for index, hit in found.hits {
-    is_let_in = hit.channel == chosen and hit.time >= since and not hit.is_masked
-    other = expected.hits[index]
-    expect hit == if is_let_in { Hit { ..other, is_masked: false } } else { other }
-  }
-
-  for report in found.reports {
-    other = expected.reports[report.channel]
-    expect (report.live, report.dead, report.hits) == (other.live, other.dead, other.hits)
-    expect report.channel == chosen or report == other
-  }
-}
-
-test "however often the crew unmasks a channel, none of its bursts forms an event" (seed: u64) {
-  var rng = random.new(seed)
-  run = runs.run_with_calls(edit rng)
-  (outcome, period) = (play(run, run.any_blocks(edit rng)), run.settings.review_period)
-  var counts = Map<(Size, Int), Int>()
-  for hit in outcome.hits { counts.increment((hit.channel, hit.time / period)) }
-  for hit in outcome.events.flat_map(event => event.hits) {
-    expect counts[(hit.channel, hit.time / period)] <= run.settings.most_hits
-  }
 }
 
 test "a channel reads the same by itself as beside any others" (seed: u64) {

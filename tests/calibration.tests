@@ -1,8 +1,9 @@
-// Calibrated runs, through the public calls alone.
-import ./pulses { Calibration, Delay, Detector, Event, Gain, Hit, Settings }
-import ./tests/helpers/playing { Outcome, detector_for, play, play_in_parts }
-import ./tests/helpers/runs { Run }
-import ./tests/helpers/signals { pulses_at }
+// Calibrated runs, whose events go by their hits' arrival and light.
+import pulses { Calibration, Delay, Detector, Event, Gain, Hit, Settings }
+import random
+import ./helpers/playing { Outcome, detector_for, play, play_in_parts }
+import ./helpers/runs { Run, watch }
+import ./helpers/signals { add_pulse, pulses_at, quiet_stream }
 
 // A run at a level of 1,000, where each channel has a pulse of 100 at each of its times in
 // `pulses`.
@@ -198,4 +199,58 @@ test "an overlap in the tail makes the light uncertain, and one just after it do
   last = each(3031, 3032)
   found = Setup { pulses: [[3000], [3000], [3000], [3000], [last, last + 25]] }.outcome()
   expect lights(found.events) == if last == 3031 { [(350, true)] } else { [(280, false)] }
+}
+
+test "a calibration changes no hit, no entry of the log and no report" (seed: u64) {
+  var rng = random.new(seed)
+  run = runs.any_run(edit rng)
+  (calibration, blocks) =
+    (runs.any_calibration(edit rng, run.streams.size), run.any_blocks(edit rng))
+  var bare = Detector(run.thresholds, run.settings)
+  var calibrated = Detector(run.thresholds, run.settings, calibration)
+  for call in 0..=blocks.size {
+    (expected, found) = if blocks.get(call) is some(block) {
+      (bare.push(block), calibrated.push(block))
+    } else {
+      (bare.finish(), calibrated.finish())
+    }
+
+    expect found.hits
+      == expected.hits.map(hit => Hit { ..hit, calibration: calibration[hit.channel] })
+    expect found.mask_log == expected.mask_log
+    expect calibrated.channels() == bare.channels()
+  }
+}
+
+// Every 250 samples, some of the channels get one to three photons each. The delays may span
+// several periods. The filters and the noise leave each hit within a tenth of a photon.
+test "flashes through any cables are each one event, with the light that was sent" (seed: u64) {
+  var rng = random.new(seed)
+  longest_delay = [40, 2500][rng.below(2)]
+  calibration = List.filled_by(rng.between(4, 12), _ => Calibration {
+    delay: Delay(rng.between(0, longest_delay)),
+    gain: Gain(rng.between(70, 10_000)),
+  })
+
+  var streams = calibration.map(_ => quiet_stream(edit rng, 2000 + longest_delay))
+  var flashes = List<(Int, List<Int>)>()
+  for time in 248..1900 by 250 {
+    photons = calibration.map(_ => rng.below(4))
+    for channel, entry in calibration {
+      add_pulse(edit streams[channel], photons[channel] * entry.gain * 10 / 7, time + entry.delay)
+    }
+
+    if photons.count(count => count > 0) >= watch.coincidence { flashes.push((time, photons)) }
+  }
+
+  run = Run { ..Run.of(streams, watch), calibration }
+  outcome = play(run, run.any_blocks(edit rng))
+  expect outcome.events.size == flashes.size
+  for index, (time, photons) in flashes {
+    event = outcome.events[index]
+    expect time <= event.time <= time + 2
+    expect event.hits.size == photons.count(count => count > 0)
+    expect (event.light() - 100 * photons.sum()).abs() <= 10 * event.hits.size
+    expect not event.is_light_uncertain()
+  }
 }

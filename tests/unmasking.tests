@@ -1,10 +1,11 @@
-// Unmasking a channel by hand, through the public calls alone.
-import ./pulses { Condition, Detector, Findings, MaskChange, Settings }
-import ./tests/helpers/playing { Outcome, play, play_on }
-import ./tests/helpers/runs { Call, Run }
-import ./tests/helpers/signals { pulses_at }
+// Unmasking a channel by hand.
+import pulses { Condition, Findings, Hit, MaskChange, Settings }
+import random
+import ./helpers/playing { Outcome, detector_for, play, play_on }
+import ./helpers/runs { Call, Run }
+import ./helpers/signals { pulses_at }
 
-const settings = Settings { review_period: 1000, most_hits: 4 }
+const short_periods = Settings { review_period: 1000, most_hits: 4 }
 
 // Channels 0 to 2 see four flashes. Channel 3 has a burst of five pulses, and then three in each
 // period, which is under the limit but over half of it. One of each three is the flash.
@@ -16,7 +17,7 @@ fn burst_run(extra: [(Int, Int)] = [], frames: Size = 8000) -> Run {
   )
   for (channel, time) in extra { pulses[channel].push(time) }
 
-  Run.of(pulses.map(times => copy pulses_at(times)[..frames]), settings)
+  Run.of(pulses.map(times => copy pulses_at(times)[..frames]), short_periods)
 }
 
 // The log, each event's time, and channel 3's report.
@@ -67,7 +68,7 @@ test "a call just after a period's last sample is for the next period" {
 
 test "the unmasking is returned with its period's hits, and the report changes then" {
   run = burst_run()
-  var detector = Detector(run.thresholds, settings)
+  var detector = detector_for(run)
   expect detector.push(run.block(0, 5700)).mask_log == [masking]
 
   detector.unmask(3)
@@ -99,7 +100,7 @@ test "a call works in a last, short period, unless that has no sample" {
 
 test "a call for no such channel is refused, and the run goes on as it would have" {
   run = burst_run()
-  var detector = Detector(run.thresholds, settings)
+  var detector = detector_for(run)
   expect detector.push(run.block(0, 5000)).mask_log == [masking]
   expect detector.unmask(each(4, -1, Int.max_value())) fails :no_such_channel
   expect summary_of(play_on(detector, run, [run.block(5000, 8000)]))
@@ -108,7 +109,7 @@ test "a call for no such channel is refused, and the run goes on as it would hav
 
 test "once the run has finished, a call for any channel is refused as finished" {
   run = burst_run()
-  var detector = Detector(run.thresholds, settings)
+  var detector = detector_for(run)
   _ = detector.push(run.block(0, 8000))
   _ = detector.finish()
   expect detector.unmask(each(3, 4)) fails :finished
@@ -127,5 +128,45 @@ test "a channel that was unmasked by hand is masked again by its next burst" {
     events: [5502],
     condition: :noisy,
     masked: 4000,
+  }
+}
+
+test "unmasking by hand changes only that channel's mask, and no earlier period's" (seed: u64) {
+  var rng = random.new(seed)
+  run = runs.run_with_calls(edit rng)
+  (chosen, period) = (rng.below(run.streams.size), run.settings.review_period)
+  since = rng.below(run.frames() / period + 1) * period
+  fewer = Run {
+    ..run,
+    calls: run.calls.filter(call => call.channel != chosen or call.time < since),
+  }
+
+  (found, expected) = (play(run, run.any_blocks(edit rng)), play(fewer, fewer.any_blocks(edit rng)))
+
+  expect found.mask_log.filter(entry => entry.channel != chosen or entry.time < since)
+    == expected.mask_log.filter(entry => entry.channel != chosen or entry.time < since)
+
+  expect found.hits.size == expected.hits.size
+  for index, hit in found.hits {
+    is_let_in = hit.channel == chosen and hit.time >= since and not hit.is_masked
+    other = expected.hits[index]
+    expect hit == if is_let_in { Hit { ..other, is_masked: false } } else { other }
+  }
+
+  for report in found.reports {
+    other = expected.reports[report.channel]
+    expect (report.live, report.dead, report.hits) == (other.live, other.dead, other.hits)
+    expect report.channel == chosen or report == other
+  }
+}
+
+test "however often the crew unmasks a channel, none of its bursts forms an event" (seed: u64) {
+  var rng = random.new(seed)
+  run = runs.run_with_calls(edit rng)
+  (outcome, period) = (play(run, run.any_blocks(edit rng)), run.settings.review_period)
+  var counts = Map<(Size, Int), Int>()
+  for hit in outcome.hits { counts.increment((hit.channel, hit.time / period)) }
+  for hit in outcome.events.flat_map(event => event.hits) {
+    expect counts[(hit.channel, hit.time / period)] <= run.settings.most_hits
   }
 }
