@@ -321,7 +321,7 @@ proofs/.
 - They show that the code follows model.stet, and not that its filter and trigger suit a detector.
 
 ## What's only tested
-crew.tests checks what the crew needs through the public calls, with no plain version:
+The files in tests/ check what the crew needs through the public calls, with no plain version:
 - Flashes that are planted among noise and faults each give one event, of just the healthy channels
   that saw them, and the faulty channels are named.
 - Flashes through cables of up to two and a half periods each give one event, whose light is what
@@ -344,7 +344,7 @@ crew.tests checks what the crew needs through the public calls, with no plain ve
 - Two ways of cutting a stream give the very same events. The proofs give the rules above for each
   way, but only compare the two in their hits, their logs and their reports.
 
-pulses.tests has two more such tests. In one, a small pulse has to read the same, to within a count,
+There are two more such tests. In one, a small pulse has to read the same, to within a count,
 after a hit of any height that isn't cut short, with the default filters. In the other, a large
 pulse comes at any time, and a pulse of just over twice the threshold has to be heard wherever the
 channel is reported as live.

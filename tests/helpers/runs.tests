@@ -125,6 +125,12 @@ pub fn run_with_calls(edit rng: Rng) -> Run {
   }
 }
 
+// A run with the crew's calls or without them, which may have a calibration either way.
+pub fn any_kind_of_run(edit rng: Rng, has_calls: Bool) -> Run {
+  if has_calls { return run_with_calls(edit rng) }
+  if rng.chance(0.5) { any_run(edit rng) } else { calibrated_run(edit rng) }
+}
+
 // A channel that's nearly always within its threshold. It may be stuck, fall still partway, creep,
 // or have noise that just reaches the threshold. Now and then it has a pulse, a dip or a step.
 pub fn calm_stream(edit rng: Rng, frames: Size, threshold: Int, rests: [Int]) -> List<u16> {
