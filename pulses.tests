@@ -57,3 +57,12 @@ test "a refused call changes nothing" {
   expect detector.finish() fails :finished
   expect detector.samples() == 0 and detector.misbehaving().is_empty()
 }
+
+test "each problem says in words what went wrong" {
+  expect "{Problem.no_channels}" == "a detector needs at least one channel"
+  expect "{Problem.partial_frame}" == "a block needs the same number of samples for every channel"
+  expect "{Problem.finished}" == "the run has already finished"
+  expect "{Problem.mismatched_calibration}"
+    == "a calibration needs exactly one entry for each channel"
+  expect "{Problem.no_such_channel}" == "the detector has no such channel"
+}

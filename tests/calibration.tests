@@ -162,6 +162,18 @@ test "a hit that's cut short makes an event's light uncertain" {
   expect lights(found.events) == [(435, true)]
 }
 
+test "light that's still in a cable when the run ends is left out, and that isn't uncertain" {
+  (frames, hits, light) = each((8000, 6, 420), (3100, 4, 280))
+  whole = Setup {
+    pulses: one_each([3000, 3000, 3000, 3000, 3200, 3200]),
+    calibration: with_delays([0, 0, 0, 0, 200, 200]),
+  }.run()
+
+  events = play(whole, [whole.block(0, Size(frames))]).events
+  expect events.map(event => (event.time, Int(event.hits.size))) == [(3002, hits)]
+  expect lights(events) == [(light, false)]
+}
+
 // Five channels with no delays. A hit has a light of 700 on the last, and of 70 on the others.
 fn with_least_light(least_light: Size, times: [Int]) -> Setup {
   calibration = [100, 100, 100, 100, 10].map(gain => Calibration { gain: Gain(gain) })

@@ -1,9 +1,9 @@
 // A channel that couldn't hear a pulse mustn't be reported as live.
-import pulses { Detector, Polarity, Settings, Threshold }
+import pulses { Detector, Hit, Polarity, Settings, Threshold }
 import random
 import ./helpers/playing { play, play_whole }
 import ./helpers/runs { Run, any_polarity }
-import ./helpers/signals { any_pulse, digitize, faint_hit, pulses_at }
+import ./helpers/signals { any_pulse, digitize, faint_hit, flat_with, pulses_at }
 
 // The live samples that a run's first channel has, if the run ends after this many frames.
 fn live_before(run: Run, end: Size) -> Int { play(run, [run.block(0, end)]).reports[0].live }
@@ -96,4 +96,17 @@ test "wherever a channel is reported as live, its digitizer has room for a pulse
       expect probed.finish().hits.any(hit => hit.time >= time)
     }
   }
+}
+
+test "a channel with no room is never live, but can still have hits and be healthy" {
+  found = play_whole(Run.four_of(flat_with([(39, 3000)]), Settings { highest_sample: 1039 }))
+  expect found.has_on_each([Hit { time: 3005, channel: 0, height: 27, length: 27 }])
+  expect found.events.size == 1
+  expect found.reports.all(report => report.live == 0 and report.condition == :healthy)
+}
+
+test "a channel that's held at an end of its range is live only if pulses move away from that" {
+  (level, live) = each((0, 5952), (65_535, 0))
+  found = play_whole(Run.four_of(flat_with([], level: u16(level))))
+  expect found.reports.all(report => report.live == live)
 }

@@ -3,7 +3,7 @@ import pulses { Hit, Polarity, Settings, Threshold }
 import random { Rng }
 import ./helpers/playing { play, play_whole }
 import ./helpers/runs { Run, any_polarity }
-import ./helpers/signals { digitize, faint_hit, flat_with }
+import ./helpers/signals { add_pulse, digitize, faint_hit, flat_with }
 
 test "a dip on four channels is no event, and the flash after it is one, in either polarity" {
   (polarity, level, sign) = each((Polarity.positive, 1000, 1), (Polarity.negative, 60_000, -1))
@@ -39,6 +39,18 @@ test "a dip that outlasts the allowance still ends in a hit" {
   stream[3000..4100].fill(0)
   expect play_whole(Run.of([stream])).hits
     == [Hit { time: 4109, channel: 0, height: 248, length: 1024, is_cut_short: true }]
+}
+
+test "a large pulse still triggers during a dip, but later, and it reads lower" {
+  clear = play_whole(Run.four_of(flat_with([(400, 3200)])))
+  expect clear.has_on_each([Hit { time: 3200, channel: 0, height: 280, length: 43 }])
+
+  var stream = flat_with([])
+  stream[3000..][..500].fill(900)
+  add_pulse(edit stream, 400, 3200)
+  dipped = play_whole(Run.four_of(stream))
+  expect dipped.has_on_each([Hit { time: 3203, channel: 0, height: 180, length: 29 }])
+  expect dipped.reports.all(report => report.live == 5445)
 }
 
 const slow_shaper = Settings { shaping_shift: 5 }

@@ -1,8 +1,8 @@
 // Which hits form an event. calibration.tests has those whose cables and gains differ.
 import random
-import ./helpers/playing { play }
+import ./helpers/playing { play, play_whole }
 import ./helpers/runs { Run, watch }
-import ./helpers/signals { add_pulse, quiet_stream }
+import ./helpers/signals { add_pulse, pulses_at, quiet_stream }
 
 // Every 250 samples, light reaches some of the channels. One more chatters all the time, and has a
 // pulse with each flash. Another is unplugged.
@@ -41,4 +41,12 @@ test "each flash is one event of just the healthy channels that saw it" (seed: u
     expect (report.condition == :noisy) == (report.channel == chattering)
     expect (report.condition == :healthy) == lit_ever.has(report.channel)
   }
+}
+
+test "a flash that comes as an event's tail ends is divided, and the rest needs its own channels" {
+  times = [3000, 3000, 3000, 3000, 3031, 3031, 3032, 3032, 3032, 3032]
+  (channels, events): (Size, List<(Int, Int)>) =
+    each((10, [(3002, 6), (3034, 4)]), (9, [(3002, 6)]))
+  found = play_whole(Run.of(times[..channels].map(time => pulses_at([time]))))
+  expect found.events.map(event => (event.time, Int(event.hits.size))) == events
 }

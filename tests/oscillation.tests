@@ -1,7 +1,7 @@
 // The limit on hits that are cut short, which masks a channel that oscillates, and one that sees
 // too many long flashes.
 import math { tau }
-import pulses { MaskChange, Settings }
+import pulses { Condition, MaskChange, Settings }
 import random
 import ./helpers/playing { play, play_whole }
 import ./helpers/runs { Run, any_polarity }
@@ -49,6 +49,17 @@ test "four channels with a slow sawtooth are masked, and make no event" {
   expect found.hits.all(hit => hit.is_cut_short and hit.is_masked)
   expect found.mask_log == four_entries(0, true, Size(first_hits))
   expect found.reports.all(report => report.hits == hits and report.condition == :noisy)
+}
+
+test "by default a sawtooth with a cycle of 47,000 is masked, and one of 50,000 makes events" {
+  set_time_limit(120s)
+
+  (cycle, events, log, condition): (Int, Int, List<MaskChange>, Condition) =
+    each((47_000, 0, four_entries(0, true, 21), :noisy), (50_000, 19, [], :healthy))
+  found = play_whole(Run.four_of(List.filled_by(1_000_000, n => u16(20_000 - n % cycle / 5))))
+
+  expect found.events.size == events and found.mask_log == log
+  expect found.reports.all(report => report.condition == condition and report.live == 0)
 }
 
 test "slow hum is masked, and so is a fast oscillation in a short last period" {

@@ -1,10 +1,10 @@
 // Judging each period: when its findings come out, and which channels are noisy or silent in it.
 // oscillation.tests has the limit on hits that are cut short.
-import pulses { Detector, Findings, Hit, MaskChange, Settings }
+import pulses { Condition, Detector, Findings, Hit, MaskChange, Settings }
 import random
-import ./helpers/playing { play }
-import ./helpers/runs { Run, watch }
-import ./helpers/signals { add_pulse }
+import ./helpers/playing { play, play_whole }
+import ./helpers/runs { Run, short_periods, watch }
+import ./helpers/signals { add_pulse, pulses_at }
 
 const pair = Settings {
   shaping_shift: 0,
@@ -85,4 +85,36 @@ test "by the log alone, no event has a masked channel, and no hit is in two" (se
       seen.add((hit.time, hit.channel))
     }
   }
+}
+
+// An entry of the log for each of four channels, none of whose hits were cut short.
+fn entries_on_each(time: Size, is_masked: Bool, hits: Size) -> List<MaskChange> {
+  List.filled_by(4, channel => MaskChange { time, channel, is_masked, hits, cut_short: 0 })
+}
+
+// Eight pulses, 100 samples apart.
+fn burst_from(start: Int) -> Run {
+  Run.four_of(pulses_at(List.filled_by(8, i => start + 100 * i)), short_periods)
+}
+
+test "a burst of twice the limit forms events, if it's split evenly between two periods" {
+  found = play_whole(burst_from(3600))
+  expect found.event_times() == List.filled_by(8, i => 3602 + 100 * i)
+  expect found.mask_log == []
+}
+
+test "a burst that passes the limit in one period is masked in the next, if that has over half" {
+  found = play_whole(burst_from(3500))
+  expect found.events.is_empty()
+  expect found.mask_log == entries_on_each(3000, true, 5) + entries_on_each(5000, false, 0)
+}
+
+test "a channel that's masked and has had no hit lately is noisy, and is silent once unmasked" {
+  (frames, later, condition): (Size, List<MaskChange>, Condition) =
+    each((4000, [], :noisy), (5000, entries_on_each(4000, false, 0), :silent))
+  stream = pulses_at([3100, 3200, 3300, 3400, 3500], frames)
+  found = play_whole(Run.four_of(stream, Settings { ..short_periods, silent_after: 50 }))
+
+  expect found.mask_log == entries_on_each(3000, true, 5) + later
+  expect found.reports.all(report => report.condition == condition and report.masked == 1000)
 }

@@ -1,11 +1,9 @@
 // Unmasking a channel by hand.
-import pulses { Condition, Findings, Hit, MaskChange, Settings }
+import pulses { Condition, Findings, Hit, MaskChange }
 import random
 import ./helpers/playing { Outcome, detector_for, play, play_on }
-import ./helpers/runs { Call, Run }
+import ./helpers/runs { Call, Run, short_periods }
 import ./helpers/signals { pulses_at }
-
-const short_periods = Settings { review_period: 1000, most_hits: 4 }
 
 // Channels 0 to 2 see four flashes. Channel 3 has a burst of five pulses, and then three in each
 // period, which is under the limit but over half of it. One of each three is the flash.

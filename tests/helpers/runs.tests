@@ -26,6 +26,9 @@ pub fn Run.four_of(stream: [u16], settings: Settings = Settings {}) -> Run {
 // Settings under which a run of a few thousand samples settles, and has several periods.
 pub const watch = Settings { settling: 100, review_period: 1000, most_hits: 6, silent_after: 3000 }
 
+// The default trigger, with periods that a fifth hit makes noisy.
+pub const short_periods = Settings { review_period: 1000, most_hits: 4 }
+
 pub fn any_polarity(edit rng: Rng) -> Polarity {
   if rng.chance(0.5) { :positive } else { :negative }
 }
