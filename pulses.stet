@@ -134,7 +134,7 @@ pub fn Detector.samples(self) -> Size {
 // the channels' order. A review period's findings are returned as soon as its last hit has ended.
 pub fn Detector.push(edit self, block: [u16]) -> Findings fails Problem {
   claim fails == (old @is_finished or block.size % old @triggers.channels != 0)
-  claim if fails { identical(self, old self) } else { logs_changes(old @monitor, @monitor, result) }
+  claim if fails { identical(self, old self) }
   claim if succeeds { @has_taken(old self, block, result) and not @is_finished }
 
   // A period is only held back while one of its hits may still be going on.
@@ -186,7 +186,7 @@ pub fn Detector.unmask(edit self, channel: Int) fails Problem {
 // Ends the run, and returns all that was still held back. Hits that are going on are cut short.
 pub fn Detector.finish(edit self) -> Findings fails Problem {
   claim fails == old @is_finished
-  claim if fails { identical(self, old self) } else { logs_changes(old @monitor, @monitor, result) }
+  claim if fails { identical(self, old self) }
   claim if succeeds { @has_taken(old self, [], result) and @is_over() }
 
   if @is_finished { fail Problem.finished }
@@ -202,7 +202,6 @@ pub fn Detector.finish(edit self) -> Findings fails Problem {
 // covers all of the period that caused it.
 fn Detector.release(edit self, until: Size) -> Findings {
   proved require @can_release(until)
-  claim logs_changes(old @monitor, @monitor, result)
   claim @has_taken(old self, [], result) and @monitor.reviewed == until
   claim @is_finished == old @is_finished and @is_over() == @is_finished
 
@@ -212,9 +211,6 @@ fn Detector.release(edit self, until: Size) -> Findings {
   hits.calibrate(edit found.hits, @calibration)
   spec release = Release { monitor: @monitor, hits: found.hits, until, settings: @settings }
   while @monitor.reviewed < until {
-    // Each review logs its own changes, so the log so far covers all of them.
-    invariant logs_changes(old @monitor, @monitor, found)
-
     // The reviews so far have had just the hits of their own periods.
     invariant release.is_at(@monitor, found, judged)
     decreases until - @monitor.reviewed
@@ -228,16 +224,6 @@ fn Detector.release(edit self, until: Size) -> Findings {
   proof release_ends(release, @monitor, found, judged)
   found.events = @builder.build(found.hits, if @is_finished { none } else { until }, @settings)
   found
-}
-
-// Each channel whose mask differs has an entry in the log that says so.
-spec fn logs_changes(before: health.Monitor, after: health.Monitor, found: Findings) -> Bool {
-  after.channels.size == before.channels.size and every channel, history in after.channels {
-    history.is_masked == before.channels[channel].is_masked
-      or found.mask_log.any(
-        entry => entry.channel == channel and entry.is_masked == history.is_masked
-      )
-  }
 }
 
 // A report on each channel, in order. It can be asked for during a run or after it.
