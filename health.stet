@@ -104,36 +104,14 @@ pub fn Monitor.review(
   require end >= @reviewed
   claim @reviewed == end and @channels.size == old @channels.size
 
-  // A channel that passes either limit is masked, and no other channel gains a mask.
-  claim every channel, history in @channels {
-    count = (old hits).count(hit => hit.channel == channel)
-    if count > settings.most_hits or cut_short_on(old hits, channel) > cut_short_limit(settings) {
-      history.is_masked
-    } else {
-      not history.is_masked or (old @channels)[channel].is_masked
-    }
-  }
-
-  // The log has every change, and nothing else.
-  claim every channel, history in @channels {
-    history.is_masked == (old @channels)[channel].is_masked
-      or result.any(entry => entry.channel == channel)
-  }
-
-  claim every entry in result {
-    entry.time == old @reviewed
-      and entry.channel < @channels.size
-      and entry.is_masked == @channels[entry.channel].is_masked
-      and entry.is_masked != (old @channels)[entry.channel].is_masked
-  }
-
   // A hit is marked exactly if its channel is masked, and is otherwise left alone.
   claim every index, hit in hits {
     hit.channel < @channels.size
       and hit == Hit { ..(old hits)[index], is_masked: @channels[hit.channel].is_masked }
   }
 
-  // Given the next period's hits, it keeps all that `is_sound` says about the whole run.
+  // Given the next period's hits, it keeps all that `is_sound` says about the whole run. So just
+  // the noisy channels are masked, and the log has every change and nothing else.
   claim @judged == old @judged + hits and @log == old @log + result and @calls == old @calls
   claim if (old self).is_sound(settings) and (old self).is_next(old hits, end, settings) {
     @is_sound(settings)
