@@ -234,9 +234,23 @@ pub proof fn hits_are_calibrated(detector: Detector, hit: Hit) {
 }
 
 // Rule 11. Two runs that differ only in their calibrations and in where their blocks were cut have
-// the same hits, log and reports. The log says which hits are masked, by `the_log_is_complete`. Nor
-// does it matter how often a channel is unmasked within a period, or when.
+// the same hits, log and reports. The log says which hits are masked, by `the_log_is_complete`.
 pub proof fn calibration_changes_only_events(first: Detector, second: Detector) {
+  spec (one, other) = (first.returned(), second.returned())
+
+  require first.is_over(), second.is_over(), first.given() == second.given()
+  require first.calls() == second.calls()
+
+  claim every channel: Int { found_on(one.hits, channel) == found_on(other.hits, channel) }
+  claim one.mask_log == other.mask_log
+  claim first.channels() == second.channels()
+
+  only_the_period_of_a_call_matters(first, second)
+}
+
+// It doesn't matter when in a period a channel is unmasked, or how often, and nor does a call for a
+// period that gets no sample. The two runs may have any calibrations and blocks.
+pub proof fn only_the_period_of_a_call_matters(first: Detector, second: Detector) {
   spec (one, other) = (first.returned(), second.returned())
 
   require first.is_over(), second.is_over(), first.given() == second.given()
