@@ -1,7 +1,7 @@
 // The rules that hold for the whole of any run, in terms of what a caller has given a detector and
 // what it has returned. The claims on `new`, `push`, `unmask` and `finish` tie those two to the
 // real calls. The rules are numbered as in NOTES.md. Rule 3 is claimed by `channels`, and 7 to 10
-// in model.stet.
+// in channel_rules.stet.
 part of pulses
 
 // What a detector was started with, apart from its calibration, and all of its blocks joined
