@@ -292,13 +292,13 @@ inline fn Group.filter_if_quiet(edit self, tile: Frames, settings: Settings) -> 
       farthest[k] >= @threshold[k]
         or lowest_signal[k] <= -16 * @threshold[k]
         or @lanes.filters.lane(k)
-          .stay_within(@threshold[k], tile.levels(weights, k, 0, _frame), settings)
+          .are_never_high_or_low(@threshold[k], tile.levels(weights, k, 0, _frame), settings)
     }
 
     invariant are_levels(highest_baseline, settings.polarity) and every k in 0..width {
       highest_baseline[k] > @ceiling(k)
         or @lanes.filters.lane(k)
-          .stay_below(@ceiling(k), tile.levels(weights, k, 0, _frame), settings)
+          .keep_baseline_below(@ceiling(k), tile.levels(weights, k, 0, _frame), settings)
     }
 
     samples = tile.read(at)

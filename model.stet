@@ -1,10 +1,13 @@
 // The plain version as the proofs see it: one channel, one sample at a time, in exact numbers. It
 // calls none of the package's code, and is never built. plain.tests has one that the tests can run,
 // and a change to what a channel does has to be made in both.
+//
+// It builds up from the filters to the trigger, a channel and a whole run. channel_rules.stet says
+// what follows from it.
 import ./hits { Hit }
 import ./settings { Polarity, Settings, Shift, Threshold }
 
-part channel_rules, proofs/model
+part channel_rules, proofs/model, proofs/quiet
 
 // The filters work in fractions of a count.
 pub const count = 16_384
@@ -47,31 +50,9 @@ pub spec fn Filters.step(self, level: Int, settings: Settings) -> Filters {
   Filters { ..@shape(level, settings), baseline: follow(@baseline, level, settings.baseline_shift) }
 }
 
-pub spec fn Filters.after(self, levels: [Int], settings: Settings) -> Filters {
-  last = levels.last() else return self
-  @after(levels[..levels.size - 1], settings).step(last, settings)
-}
-
 // The sample itself, unshaped, is 16 thresholds or more below the baseline.
 spec fn Filters.is_sharp_dip(self, level: Int, threshold: Int) -> Bool {
   @baseline - level >= 16 * threshold
-}
-
-// The shaped signal never gets as far as `threshold` from the baseline, in either direction, and no
-// level is a sharp dip.
-pub spec fn Filters.stay_within(self, threshold: Int, levels: [Int], settings: Settings) -> Bool {
-  last = levels.last() else return true
-  earlier = levels[..levels.size - 1]
-  @stay_within(threshold, earlier, settings)
-    and -threshold < @after(levels, settings).shaped < threshold
-    and not @after(earlier, settings).is_sharp_dip(last, threshold)
-}
-
-// No level is measured from a baseline that's above `ceiling`.
-pub spec fn Filters.stay_below(self, ceiling: Int, levels: [Int], settings: Settings) -> Bool {
-  if levels.is_empty() { return true }
-  earlier = levels[..levels.size - 1]
-  @stay_below(ceiling, earlier, settings) and @after(earlier, settings).baseline <= ceiling
 }
 
 // A hit that's going on. `valley` is the lowest point since it fell a threshold below its peak.
@@ -130,6 +111,14 @@ spec fn Trigger.next_state(self, shaped: Int, settings: Settings) -> State {
   }
 }
 
+// An armed channel doesn't trigger, and its signal is a threshold below its floor or dips sharply.
+pub spec fn Trigger.is_low(self, level: Int, settings: Settings) -> Bool {
+  shaped = @filters.shape(level, settings).shaped
+  @state is :armed
+    and shaped < @floor + @threshold
+    and (shaped <= @floor - @threshold or @filters.is_sharp_dip(level, @threshold))
+}
+
 // The highest baseline that leaves the digitizer room for a pulse.
 pub spec fn Trigger.ceiling(self) -> Int { @top - 2 * @threshold }
 
@@ -139,13 +128,6 @@ pub spec fn Trigger.listens(self, level: Int, settings: Settings) -> Bool {
     and @filters.baseline <= @ceiling()
     and @filters.shape(level, settings).shaped < @floor + @threshold
     and not @is_low(level, settings)
-}
-
-pub spec fn Trigger.is_low(self, level: Int, settings: Settings) -> Bool {
-  shaped = @filters.shape(level, settings).shaped
-  @state is :armed
-    and shaped < @floor + @threshold
-    and (shaped <= @floor - @threshold or @filters.is_sharp_dip(level, @threshold))
 }
 
 // Takes the filters and the state through a sample. The baseline follows it unless it's in a hit,
@@ -172,22 +154,6 @@ pub spec fn Trigger.sense(self, level: Int, settings: Settings) -> Trigger {
 // What the trigger says about a hit.
 pub spec data Found { time: Int, height: Int, length: Int, has_overlap: Bool, is_cut_short: Bool }
 
-pub spec fn Found.of(hit: Hit) -> Found {
-  Found {
-    time: hit.time,
-    height: hit.height,
-    length: hit.length,
-    has_overlap: hit.has_overlap,
-    is_cut_short: hit.is_cut_short,
-  }
-}
-
-// The hits of one channel, to compare with the plain version's.
-pub spec fn found_on(hits: [Hit], channel: Int) -> List<Found> {
-  opaque
-  hits.filter(hit => hit.channel == channel).map(hit => Found.of(hit))
-}
-
 pub spec fn Pulse.found(self, end: Int, is_cut_short: Bool) -> Found {
   height = (@peak + count / 2) / count
   Found { time: end - @length, height, length: @length, has_overlap: @has_overlap, is_cut_short }
@@ -195,6 +161,20 @@ pub spec fn Pulse.found(self, end: Int, is_cut_short: Bool) -> Found {
 
 // A channel after `time` samples, with the hits that have ended by then.
 pub spec data Channel { trigger: Trigger, time: Int, live: Int, dead: Int, hits: List<Found> }
+
+pub spec fn Channel.new(threshold: Int, settings: Settings) -> Channel {
+  filters = Filters { baseline: 0, smoothed: 0, shaped: 0 }
+  top = top_of(settings)
+  trigger = Trigger {
+    threshold: threshold * count,
+    top,
+    filters,
+    state: :settling(settings.settling),
+    allowance: settings.longest_hit,
+  }
+
+  Channel { trigger, time: 0, live: 0, dead: 0, hits: [] }
+}
 
 pub spec fn Channel.sense(self, level: Int, settings: Settings) -> Channel {
   is_live = @trigger.listens(level, settings)
@@ -238,20 +218,6 @@ pub spec fn Channel.after(self, levels: [Int], settings: Settings) -> Channel {
 // The hit that's going on, if there's one, as it would be if the run ended now.
 pub spec fn Channel.open_hits(self) -> List<Found> {
   if @trigger.state.pulse() is some(pulse) { [pulse.found(@time, true)] } else { [] }
-}
-
-pub spec fn Channel.new(threshold: Int, settings: Settings) -> Channel {
-  filters = Filters { baseline: 0, smoothed: 0, shaped: 0 }
-  top = top_of(settings)
-  trigger = Trigger {
-    threshold: threshold * count,
-    top,
-    filters,
-    state: :settling(settings.settling),
-    allowance: settings.longest_hit,
-  }
-
-  Channel { trigger, time: 0, live: 0, dead: 0, hits: [] }
 }
 
 pub spec fn Channel.with_baseline(self, baseline: Int) -> Channel {
@@ -298,4 +264,21 @@ pub spec fn run(
   threshold = thresholds.get(channel) else return Channel.new(1, settings)
   Channel.new(threshold, settings)
     .hear(levels_in(samples, thresholds.size, channel, settings.polarity), settings)
+}
+
+// One of the package's hits, in the plain version's terms.
+pub spec fn Found.of(hit: Hit) -> Found {
+  Found {
+    time: hit.time,
+    height: hit.height,
+    length: hit.length,
+    has_overlap: hit.has_overlap,
+    is_cut_short: hit.is_cut_short,
+  }
+}
+
+// The hits of one channel, to compare with the plain version's.
+pub spec fn found_on(hits: [Hit], channel: Int) -> List<Found> {
+  opaque
+  hits.filter(hit => hit.channel == channel).map(hit => Found.of(hit))
 }

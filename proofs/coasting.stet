@@ -189,7 +189,7 @@ spec fn is_calm(from: model.Filters, range: Range, threshold: Int) -> Bool {
 // A shaper stays within its threshold while its samples do.
 proof fn calm_stays_quiet(from: model.Filters, levels: [Int], threshold: Int, settings: Settings) {
   require is_calm(from, range_of(from, levels, settings), threshold)
-  claim from.stay_within(threshold, levels, settings)
+  claim from.are_never_high_or_low(threshold, levels, settings)
 
   if levels.size > 0 {
     calm_stays_quiet(from, levels[..levels.size - 1], threshold, settings)
@@ -212,9 +212,9 @@ proof fn calm_rises_slowly(
   spec limit = from.after(levels[..taken], settings).baseline + (levels.size - taken) * threshold
 
   require range_of(from, levels, settings).highest < threshold, limit <= ceiling
-  require from.stay_below(ceiling, levels[..taken], settings)
+  require from.keep_baseline_below(ceiling, levels[..taken], settings)
 
-  claim from.stay_below(ceiling, levels, settings)
+  claim from.keep_baseline_below(ceiling, levels, settings)
     and from.after(levels, settings).baseline <= limit
 
   if levels.size > taken {
@@ -375,9 +375,11 @@ pub proof fn coast_stays_below(
   require before.is_at(from, thresholds, block, weights, start, settings)
   require after.is_at(from, thresholds, block, weights, end, settings)
   require before.drift.baseline[k] + tile_frames * thresholds[k] <= ceiling
-  require from.lane(k).stay_below(ceiling, block.levels(weights, k, before.start, start), settings)
+  require from.lane(k)
+    .keep_baseline_below(ceiling, block.levels(weights, k, before.start, start), settings)
 
-  claim from.lane(k).stay_below(ceiling, block.levels(weights, k, before.start, end), settings)
+  claim from.lane(k)
+    .keep_baseline_below(ceiling, block.levels(weights, k, before.start, end), settings)
 
   (earlier, levels) =
     (block.levels(weights, k, before.start, start), block.levels(weights, k, before.start, end))
@@ -398,10 +400,11 @@ pub proof fn coast_was_quiet(
 ) {
   require coast.is_at(from, thresholds, block, weights, end, settings)
   claim coast.start <= end
-  claim from.stay_within(thresholds, block, weights, coast.start, end, settings)
+  claim from.are_never_high_or_low(thresholds, block, weights, coast.start, end, settings)
 
   prove every k in 0..width {
-    from.lane(k).stay_within(thresholds[k], block.levels(weights, k, coast.start, end), settings)
+    from.lane(k)
+      .are_never_high_or_low(thresholds[k], block.levels(weights, k, coast.start, end), settings)
   } by {
     calm_stays_quiet(
       from.lane(k),

@@ -176,8 +176,8 @@ pub proof fn filters_take_a_frame(
   }
 }
 
-// No lane's shaped signal gets as far as its threshold in those frames.
-pub spec fn Filters.stay_within(
+// No lane's shaped signal gets as far as its threshold in those frames, and none has a sharp dip.
+pub spec fn Filters.are_never_high_or_low(
   self,
   thresholds: Row,
   frames: Frames,
@@ -187,7 +187,7 @@ pub spec fn Filters.stay_within(
   settings: Settings,
 ) -> Bool {
   every k in 0..width {
-    @lane(k).stay_within(thresholds[k], frames.levels(weights, k, start, end), settings)
+    @lane(k).are_never_high_or_low(thresholds[k], frames.levels(weights, k, start, end), settings)
   }
 }
 

@@ -90,7 +90,8 @@ pub spec fn Group.keeps_room(
   settings: Settings,
 ) -> Bool {
   every k in 0..width {
-    @lanes.filters.lane(k).stay_below(@ceiling(k), frames.levels(@weights, k, start, end), settings)
+    @lanes.filters.lane(k)
+      .keep_baseline_below(@ceiling(k), frames.levels(@weights, k, start, end), settings)
   }
 }
 
@@ -227,7 +228,7 @@ pub proof fn tile_advances(
   }
 }
 
-// With every lane calm, within its threshold and with room, the filters and the allowance are all
+// With every lane calm, never high or low and with room, the filters and the allowance are all
 // that the plain version changes.
 proof fn filters_are_enough(
   from: Group,
@@ -252,7 +253,9 @@ proof fn filters_are_enough(
   require group.lanes.filters.have_run(
     from.lanes.filters, frames, from.weights, start, end, settings,
   )
-  require from.lanes.filters.stay_within(from.threshold, frames, from.weights, start, end, settings)
+  require from.lanes.filters.are_never_high_or_low(
+    from.threshold, frames, from.weights, start, end, settings,
+  )
   require from.keeps_room(frames, start, end, settings)
   claim group.is_sound(frames.time + end, settings)
   claim every hits: List<Hit> {
@@ -299,7 +302,7 @@ proof fn coast_advances(
   began = from.coast.start
   prove every k in 0..width {
     from.lanes.filters.lane(k)
-      .stay_below(from.ceiling(k), block.levels(from.weights, k, began, end), settings)
+      .keep_baseline_below(from.ceiling(k), block.levels(from.weights, k, began, end), settings)
   } by {
     prove from.coast.drift.baseline[k] + 32 * from.threshold[k] <= from.lanes.top[k]
     coasting.coast_stays_below(

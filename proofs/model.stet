@@ -21,33 +21,6 @@ pub proof fn channel_joins(channel: Channel, first: [Int], second: [Int], settin
     == channel.after(first, settings).after(second, settings)
 }
 
-// An armed channel with no floor that keeps its room, and whose signal stays within its threshold,
-// is live. Only its filters change, and its allowance comes back.
-pub proof fn quiet_needs_no_trigger(channel: Channel, levels: [Int], settings: Settings) {
-  spec trigger = channel.trigger
-
-  require trigger.state is :armed, trigger.filters.stay_within(trigger.threshold, levels, settings)
-  require trigger.filters.stay_below(trigger.ceiling(), levels, settings)
-  require trigger.allowance <= settings.longest_hit,
-    trigger.floor == 0,
-    not trigger.has_just_settled
-
-  claim channel.after(levels, settings) == Channel {
-    ..channel,
-    trigger: Trigger {
-      ..trigger,
-      filters: trigger.filters.after(levels, settings),
-      allowance: min(trigger.allowance + levels.size, settings.longest_hit),
-    },
-    time: channel.time + levels.size,
-    live: channel.live + levels.size,
-  }
-
-  if levels.size > 0 {
-    quiet_needs_no_trigger(channel, levels[..levels.size - 1], settings)
-  }
-}
-
 // The two lists have the same hits on every channel but those from `first` up to `end`.
 pub spec fn differ_only_on(before: [Hit], after: [Hit], first: Int, end: Int) -> Bool {
   every channel: Int {
