@@ -1,7 +1,9 @@
 // The rules that hold for the whole of any run, in terms of what a caller has given a detector and
 // what it has returned. The claims on `new`, `push`, `unmask` and `finish` tie those two to the
-// real calls. The rules are numbered as in NOTES.md. Rule 3 is claimed by `channels`, and 7 to 10
-// in channel_rules.stet.
+// real calls.
+//
+// The terms come first, and then the rules in the order of their numbers in NOTES.md. Rule 3 is
+// claimed by `Detector.channels`, and 7 to 10 are in channel_rules.stet.
 part of pulses
 
 // What a detector was started with, apart from its calibration, and all of its blocks joined
@@ -145,9 +147,9 @@ pub proof fn no_stuck_trigger_forms_an_event(detector: Detector, event: Event, h
   no_burst_forms_an_event(detector, event, hit)
 }
 
-// Rules 4 and 5. The log alone says which hits are masked, and it has each channel masked for just
-// the periods in which it was noisy, going by its hits and the crew's calls. It has no other
-// entries.
+// Rule 5, and the rest of rule 4. The log alone says which hits are masked, and it has each channel
+// masked for just the periods in which it was noisy, going by its hits and the crew's calls. It has
+// no other entries.
 pub proof fn the_log_is_complete(detector: Detector) {
   spec (monitor, settings) = (detector.monitor, detector.settings)
   claim monitor.has_right_marks() and monitor.has_right_entries(settings)
@@ -175,8 +177,9 @@ pub proof fn no_flash_goes_unseen(detector: Detector, start: Int) {
   events.flash_is_in_an_event(detector.builder, start, settings)
 }
 
-// An event has every unmasked hit that arrives from its time to the end of its tail, and no other.
-// They're in order of arrival and then of channel, and its time is the first one's arrival.
+// Rule 6, for an event's hits. It has every unmasked hit that arrives from its time to the end of
+// its tail, and no other. They're in order of arrival and then of channel, and its time is the
+// first one's arrival.
 pub proof fn event_has_its_hits(detector: Detector, event: Event) {
   spec returned = detector.returned()
 
@@ -191,7 +194,7 @@ pub proof fn event_has_its_hits(detector: Detector, event: Event) {
   events.events_are_right(detector.builder, detector.settings)
 }
 
-// Events come in order, and no hit is in two.
+// The rest of rule 6. Events come in order, and no hit is in two.
 pub proof fn no_hit_is_in_two_events(detector: Detector, first: Int, second: Int) {
   spec all = detector.returned().events
 
@@ -201,36 +204,6 @@ pub proof fn no_hit_is_in_two_events(detector: Detector, first: Int, second: Int
   claim every hit in all[first].hits { not all[second].hits.has(hit) }
 
   events.events_are_right(detector.builder, detector.settings)
-}
-
-// An event isn't returned until the periods are judged up to its end plus the largest delay. By
-// then, each hit that could open one is in an event that has been returned.
-pub proof fn events_come_on_time(detector: Detector) {
-  spec (given, returned) = (detector.given(), detector.returned())
-  spec (settings, usable) = (given.settings, hits.unmasked(returned.hits))
-  spec wait = settings.window + settings.event_tail + detector.largest_delay()
-
-  claim detector.is_over()
-    or every event in returned.events { event.time + wait <= detector.monitor.reviewed }
-  claim every hit in usable {
-    is_due = detector.is_over() or hit.arrival() + wait <= detector.monitor.reviewed
-    if is_due and events.is_flash(usable, given.thresholds.size, hit.arrival(), settings) {
-      any event in returned.events { event.time <= hit.arrival() < event.end(settings) }
-    }
-  }
-
-  claim (every entry in detector.calibration { entry.delay <= detector.largest_delay() })
-    and any entry in detector.calibration { entry.delay == detector.largest_delay() }
-
-  events.events_are_right(detector.builder, settings)
-}
-
-// A hit's arrival and light go by its own channel's entry, whether it's masked or not.
-pub proof fn hits_are_calibrated(detector: Detector, hit: Hit) {
-  require detector.returned().hits.has(hit)
-  claim detector.calibration.get(hit.channel) is some(entry)
-    and hit.arrival() + entry.delay == hit.time
-    and -entry.gain < 2 * (hit.light() * entry.gain - 100 * hit.height) <= entry.gain
 }
 
 // Rule 11. Two runs that differ only in their calibrations and in where their blocks were cut have
@@ -246,59 +219,6 @@ pub proof fn calibration_changes_only_events(first: Detector, second: Detector) 
   claim first.channels() == second.channels()
 
   only_the_period_of_a_call_matters(first, second)
-}
-
-// It doesn't matter when in a period a channel is unmasked, or how often, and nor does a call for a
-// period that gets no sample. The two runs may have any calibrations and blocks.
-pub proof fn only_the_period_of_a_call_matters(first: Detector, second: Detector) {
-  spec (one, other) = (first.returned(), second.returned())
-
-  require first.is_over(), second.is_over(), first.given() == second.given()
-  require every channel in 0..first.given().thresholds.size {
-    health.have_same_calls(
-      first.calls(),
-      second.calls(),
-      channel,
-      first.samples() - 1,
-      first.settings,
-    )
-  }
-
-  claim every channel: Int { found_on(one.hits, channel) == found_on(other.hits, channel) }
-  claim one.mask_log == other.mask_log
-  claim first.channels() == second.channels()
-
-  prove every channel: Int { found_on(one.hits, channel) == found_on(other.hits, channel) } by {
-    cuts_change_no_hit(first, second, channel)
-  }
-
-  same_hits_have_same_counts(one.hits, other.hits)
-  health.counts_decide_the_log(first.monitor, second.monitor, first.settings)
-}
-
-// Once a call's period has been judged, whole or short, its channel is unmasked for all of it,
-// unless rule 4 forbids that.
-pub proof fn a_call_unmasks_its_channel(
-  detector: Detector,
-  channel: Size,
-  called_at: Size,
-  time: Int,
-) {
-  spec (settings, returned) = (detector.settings, detector.returned())
-  spec start = called_at - called_at % settings.review_period
-  spec end = start + settings.review_period
-
-  require detector.calls().has(health.Call { time: called_at, channel })
-  require channel < detector.given().thresholds.size,
-    start < detector.monitor.reviewed,
-    start <= time < end
-
-  claim health.is_masked_at(returned.mask_log, channel, time)
-    == (health.hits_between(returned.hits, channel, start, end) > settings.most_hits
-      or health.cut_short_between(returned.hits, channel, start, end)
-        > health.cut_short_limit(settings))
-
-  prove detector.monitor.has_right_mask(channel, start, settings)
 }
 
 // Rule 12. Whatever calls two runs of the same samples had, they have the same hits and the same
@@ -331,4 +251,89 @@ pub proof fn calls_change_only_their_own_masks(
   if health.have_same_calls(first.calls(), second.calls(), channel, time, first.settings) {
     health.counts_decide_masks(first.monitor, second.monitor, channel, time, first.settings)
   }
+}
+
+// The rest have no number, and are in README.md.
+
+// An event isn't returned until the periods are judged up to its end plus the largest delay. By
+// then, each hit that could open one is in an event that has been returned.
+pub proof fn events_come_on_time(detector: Detector) {
+  spec (given, returned) = (detector.given(), detector.returned())
+  spec (settings, usable) = (given.settings, hits.unmasked(returned.hits))
+  spec wait = settings.window + settings.event_tail + detector.largest_delay()
+
+  claim detector.is_over()
+    or every event in returned.events { event.time + wait <= detector.monitor.reviewed }
+  claim every hit in usable {
+    is_due = detector.is_over() or hit.arrival() + wait <= detector.monitor.reviewed
+    if is_due and events.is_flash(usable, given.thresholds.size, hit.arrival(), settings) {
+      any event in returned.events { event.time <= hit.arrival() < event.end(settings) }
+    }
+  }
+
+  claim (every entry in detector.calibration { entry.delay <= detector.largest_delay() })
+    and any entry in detector.calibration { entry.delay == detector.largest_delay() }
+
+  events.events_are_right(detector.builder, settings)
+}
+
+// A hit's arrival and light go by its own channel's entry, whether it's masked or not.
+pub proof fn hits_are_calibrated(detector: Detector, hit: Hit) {
+  require detector.returned().hits.has(hit)
+  claim detector.calibration.get(hit.channel) is some(entry)
+    and hit.arrival() + entry.delay == hit.time
+    and -entry.gain < 2 * (hit.light() * entry.gain - 100 * hit.height) <= entry.gain
+}
+
+// Once a call's period has been judged, whole or short, its channel is unmasked for all of it,
+// unless rule 4 forbids that.
+pub proof fn a_call_unmasks_its_channel(
+  detector: Detector,
+  channel: Size,
+  called_at: Size,
+  time: Int,
+) {
+  spec (settings, returned) = (detector.settings, detector.returned())
+  spec start = called_at - called_at % settings.review_period
+  spec end = start + settings.review_period
+
+  require detector.calls().has(health.Call { time: called_at, channel })
+  require channel < detector.given().thresholds.size,
+    start < detector.monitor.reviewed,
+    start <= time < end
+
+  claim health.is_masked_at(returned.mask_log, channel, time)
+    == (health.hits_between(returned.hits, channel, start, end) > settings.most_hits
+      or health.cut_short_between(returned.hits, channel, start, end)
+        > health.cut_short_limit(settings))
+
+  prove detector.monitor.has_right_mask(channel, start, settings)
+}
+
+// It doesn't matter when in a period a channel is unmasked, or how often, and nor does a call for a
+// period that gets no sample. The two runs may have any calibrations and blocks.
+pub proof fn only_the_period_of_a_call_matters(first: Detector, second: Detector) {
+  spec (one, other) = (first.returned(), second.returned())
+
+  require first.is_over(), second.is_over(), first.given() == second.given()
+  require every channel in 0..first.given().thresholds.size {
+    health.have_same_calls(
+      first.calls(),
+      second.calls(),
+      channel,
+      first.samples() - 1,
+      first.settings,
+    )
+  }
+
+  claim every channel: Int { found_on(one.hits, channel) == found_on(other.hits, channel) }
+  claim one.mask_log == other.mask_log
+  claim first.channels() == second.channels()
+
+  prove every channel: Int { found_on(one.hits, channel) == found_on(other.hits, channel) } by {
+    cuts_change_no_hit(first, second, channel)
+  }
+
+  same_hits_have_same_counts(one.hits, other.hits)
+  health.counts_decide_the_log(first.monitor, second.monitor, first.settings)
 }
