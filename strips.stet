@@ -3,8 +3,8 @@
 import cpu/simd512
 import ./backlog { Backlog }
 import ./filters { Frames, read_width, tile_frames, width }
+import ./groups { Group }
 import ./hits { Hit }
-import ./lanes { Group }
 import ./settings { Settings, Threshold }
 import ./coasting
 import ./model { Channel, found_on }
@@ -157,7 +157,7 @@ simd fn Strip.coast_through(edit self, frames: Frames, settings: Settings) {
       proof group_is_ready(pass, self, 2 * index, start, end, 2 * index)
       proof group_is_ready(pass, self, 2 * index, start, end, 2 * index + 1)
       edit pair = @groups[2 * index..][..2]
-      lanes.scan_pair(
+      groups.scan_pair(
         edit pair[0],
         edit pair[1],
         frames.skipping(index * read_width),

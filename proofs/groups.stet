@@ -1,5 +1,5 @@
 // Reads a group as 16 of the plain version's channels, whichever way it takes through a tile.
-part of lanes
+part of groups
 
 // Lane k as the plain version would hold it after `time` samples, given the hits that have ended.
 pub spec fn Group.channel(self, k: Int, time: Int, hits: [Hit], settings: Settings) -> Channel {

@@ -79,7 +79,7 @@ spec fn Strip.has_heard(self, from: Strip, frames: Frames, settings: Settings) -
     }
 }
 
-spec fn Strip.at(self, g: Int, frame: Int) -> lanes.Point {
+spec fn Strip.at(self, g: Int, frame: Int) -> groups.Point {
   require 0 <= g < @groups.size
 
   @groups[g].at(frame, @ended)
@@ -187,7 +187,7 @@ proof fn groups_move(
   } by {
     (from, frames) = (pass.from, pass.frames.without(read_of(g)))
     if first <= g < last {
-      lanes.advances_join(
+      groups.advances_join(
         pass.from.at(g, 0),
         before.at(g, start),
         after.at(g, end),
@@ -214,7 +214,7 @@ proof fn group_scans(pass: Pass, before: Strip, after: Strip, g: Int, tile: Fram
 
   claim pass.is_at(after, g + 1, start, end)
 
-  lanes.tile_advances(
+  groups.tile_advances(
     before.at(g, start),
     after.at(g, end),
     own,
@@ -298,7 +298,7 @@ proof fn pass_ends(from: Strip, pass: Pass, strip: Strip) {
         settings,
       )
   } by {
-    lanes.advance_is_run(
+    groups.advance_is_run(
       group,
       strip.ended,
       pass.from.groups[g],
