@@ -104,7 +104,7 @@ pub fn Group.start(edit self, first: Frames, settings: Settings) {
 
 // Runs two groups that share their reads over the tile of `block` that begins at `start`, coasting
 // where they can, and adds the hits that end in it.
-pub inline fn scan_pair(
+pub inline fn coast_filter_or_trigger(
   edit even: Group,
   edit odd: Group,
   block: Frames,
@@ -151,9 +151,14 @@ pub inline fn scan_pair(
     }
   }
 
-  if not has_even_coasted { even.scan_awake(block, start, settings, edit hits) }
+  if not has_even_coasted {
+    even.filter_or_trigger_between_coasts(block, start, settings, edit hits)
+  }
+
   spec (even_after, odd_before) = (even.at(end, hits), (old odd).at(start, hits))
-  if not has_odd_coasted { odd.scan_awake(block, start, settings, edit hits) }
+  if not has_odd_coasted {
+    odd.filter_or_trigger_between_coasts(block, start, settings, edit hits)
+  }
 
   // Neither group's hits are any concern of the other's.
   proof {
@@ -163,8 +168,9 @@ pub inline fn scan_pair(
   }
 }
 
-// Takes a tile that the group couldn't coast through, and then starts a new coast if it can.
-inline fn Group.scan_awake(
+// Takes a tile that the group couldn't coast through. It first ends any coast that was on, and
+// afterward begins a new one if it can.
+inline fn Group.filter_or_trigger_between_coasts(
   edit self,
   block: Frames,
   start: Size,
@@ -185,7 +191,7 @@ inline fn Group.scan_awake(
     if @is_all_calm { @no_coast_until = tile.time + coast_pause }
     proof tile_advances(awake, @at(end, hits), tile, block, settings)
   } else {
-    @scan(tile, settings, edit hits)
+    @filter_or_trigger(tile, settings, edit hits)
     proof tile_advances(before, @at(end, hits), tile, block, settings)
   }
 
@@ -194,8 +200,13 @@ inline fn Group.scan_awake(
   proof advances_join(before, scanned, @at(end, hits), block, settings)
 }
 
-// Runs the group over a tile, and adds the hits that end in it.
-pub inline fn Group.scan(edit self, tile: Frames, settings: Settings, edit hits: List<Hit>) {
+// Takes a tile while the group isn't coasting, and adds the hits that end in it.
+pub inline fn Group.filter_or_trigger(
+  edit self,
+  tile: Frames,
+  settings: Settings,
+  edit hits: List<Hit>,
+) {
   proved require @is_sound(tile.time, settings)
   claim @has_run(hits, old self, old hits, tile, tile.count, settings)
   claim @adds_only_its_own(old hits, hits) and @coast == old @coast

@@ -11,7 +11,7 @@ test "a calm group coasts, and wakes for a pulse without waking its neighbor" {
 
   var hits = List<Hit>(), coasts = List<(Bool, Bool)>()
   for start in 0..160 by tile_frames {
-    scan_pair(edit even, edit odd, block, start, settings, edit hits)
+    coast_filter_or_trigger(edit even, edit odd, block, start, settings, edit hits)
     coasts.push_unique((even.coast.is_on, odd.coast.is_on))
   }
 

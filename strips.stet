@@ -127,7 +127,7 @@ simd fn Strip.scan_tiles(edit self, frames: Frames, settings: Settings) {
 
       spec before = self
       proof group_is_ready(pass, self, index, start, end, index)
-      group.scan(tile.skipping(index / 2 * read_width), settings, edit @ended)
+      group.filter_or_trigger(tile.skipping(index / 2 * read_width), settings, edit @ended)
       proof group_scans(pass, before, self, index, tile, start)
     }
   }
@@ -157,7 +157,7 @@ simd fn Strip.coast_through(edit self, frames: Frames, settings: Settings) {
       proof group_is_ready(pass, self, 2 * index, start, end, 2 * index)
       proof group_is_ready(pass, self, 2 * index, start, end, 2 * index + 1)
       edit pair = @groups[2 * index..][..2]
-      groups.scan_pair(
+      groups.coast_filter_or_trigger(
         edit pair[0],
         edit pair[1],
         frames.skipping(index * read_width),

@@ -179,7 +179,8 @@ proof fn filters_keep_order(
   }
 }
 
-spec fn is_calm(from: model.Filters, range: Range, threshold: Int) -> Bool {
+// Both of the shaper's stages began within the threshold, and every sample since has been.
+spec fn is_within_threshold(from: model.Filters, range: Range, threshold: Int) -> Bool {
   -threshold < from.smoothed < threshold
     and -threshold < from.shaped < threshold
     and -threshold < range.lowest
@@ -187,19 +188,24 @@ spec fn is_calm(from: model.Filters, range: Range, threshold: Int) -> Bool {
 }
 
 // A shaper stays within its threshold while its samples do.
-proof fn calm_stays_quiet(from: model.Filters, levels: [Int], threshold: Int, settings: Settings) {
-  require is_calm(from, range_of(from, levels, settings), threshold)
+proof fn within_threshold_is_quiet(
+  from: model.Filters,
+  levels: [Int],
+  threshold: Int,
+  settings: Settings,
+) {
+  require is_within_threshold(from, range_of(from, levels, settings), threshold)
   claim from.are_never_high_or_low(threshold, levels, settings)
 
   if levels.size > 0 {
-    calm_stays_quiet(from, levels[..levels.size - 1], threshold, settings)
+    within_threshold_is_quiet(from, levels[..levels.size - 1], threshold, settings)
   }
 
   extremes_enclose(from, levels, settings)
 }
 
 // A baseline rises by less than a threshold in a frame, while its samples are within that of it.
-proof fn calm_rises_slowly(
+proof fn baseline_rises_slowly(
   from: model.Filters,
   levels: [Int],
   taken: Int,
@@ -219,7 +225,7 @@ proof fn calm_rises_slowly(
 
   if levels.size > taken {
     earlier = levels[..levels.size - 1]
-    calm_rises_slowly(from, earlier, taken, threshold, ceiling, settings)
+    baseline_rises_slowly(from, earlier, taken, threshold, ceiling, settings)
     extremes_enclose(from, earlier, settings)
   }
 }
@@ -243,7 +249,7 @@ spec fn Coast.lane_is_at(
   require 0 <= k < width
 
   @drift.lane(k) == range_of(from, block.levels(weights, k, @start, end), settings)
-    and is_calm(from, @drift.lane(k), threshold)
+    and is_within_threshold(from, @drift.lane(k), threshold)
     and every slot in 0..min(memory_tiles(settings), longest_memory) {
       then = end - tile_frames * @age(slot, settings)
       then < @start
@@ -284,7 +290,7 @@ pub spec fn Coast.has_begun(self, from: Filters, thresholds: Row, start: Int) ->
   opaque
   @start == start and every k in 0..width {
     @drift.lane(k) == Range { baseline: from.baseline[k] }
-      and is_calm(from.lane(k), @drift.lane(k), thresholds[k])
+      and is_within_threshold(from.lane(k), @drift.lane(k), thresholds[k])
   }
 }
 
@@ -385,7 +391,7 @@ pub proof fn coast_stays_below(
     (block.levels(weights, k, before.start, start), block.levels(weights, k, before.start, end))
   prove before.lane_is_at(k, from.lane(k), thresholds[k], block, weights, start, settings)
   extremes_enclose(from.lane(k), earlier, settings)
-  calm_rises_slowly(from.lane(k), levels, earlier.size, thresholds[k], ceiling, settings)
+  baseline_rises_slowly(from.lane(k), levels, earlier.size, thresholds[k], ceiling, settings)
 }
 
 // No lane has reached its threshold, in either direction, since the coast began.
@@ -406,7 +412,7 @@ pub proof fn coast_was_quiet(
     from.lane(k)
       .are_never_high_or_low(thresholds[k], block.levels(weights, k, coast.start, end), settings)
   } by {
-    calm_stays_quiet(
+    within_threshold_is_quiet(
       from.lane(k),
       block.levels(weights, k, coast.start, end),
       thresholds[k],
