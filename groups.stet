@@ -25,6 +25,16 @@ part proofs/course, proofs/groups
 // coast ends and no hit follows, the group goes this many frames without coasting.
 const coast_pause = 256
 
+// A group only coasts while each baseline is 2^5 thresholds from where the digitizer clips. One
+// rises by less than a threshold in a frame, so that leaves room for a pulse all through a tile.
+// Checking each frame would make a run a sixth slower.
+const coasting_room_shift = 5
+
+// A spare lane stays at a level of 0. It needs that much room there, or its group could never
+// coast.
+const spare_threshold: i32 = 1 << fraction_bits
+const spare_top: i32 = spare_threshold << coasting_room_shift
+
 // Lane k has the channel `first_channel + 2 * k`.
 pub type Group {
   pub readonly first_channel: Size,
@@ -59,9 +69,7 @@ pub fn Group.new(
   }
 
   used = (thresholds.size + 1 - Int(is_odd)) / 2
-
-  // A spare lane stays at a level of 0. It needs room there, or its group could never coast.
-  var threshold: Row = [1 << fraction_bits; width], top: Row = [32 << fraction_bits; width]
+  var threshold: Row = [spare_threshold; width], top: Row = [spare_top; width]
   for lane in 0..used {
     threshold[lane] = i32(thresholds[2 * lane + Int(is_odd)]) << fraction_bits
     top[lane] = filters.top_level(settings)
@@ -87,10 +95,9 @@ inline fn Group.has_room(self, baselines: Row) -> Bool {
   masks.bitmask_x16(k => lacks_room(baselines[k], @lanes.top[k], @threshold[k])) == 0
 }
 
-// A coasting baseline rises by less than a threshold in a frame, so 32 of those leave room for a
-// pulse all through a tile. Checking each frame would make a run a sixth slower.
 inline fn Group.has_room_to_coast(self, baselines: Row) -> Bool {
-  masks.bitmask_x16(k => (@lanes.top[k] -% baselines[k]) >> 5 < @threshold[k]) == 0
+  masks.bitmask_x16(k => (@lanes.top[k] -% baselines[k]) >> coasting_room_shift < @threshold[k])
+    == 0
 }
 
 // Takes the run's first frame as the first guess at the baseline.
@@ -257,7 +264,7 @@ inline fn Group.filter_if_quiet(edit self, tile: Frames, settings: Settings) -> 
     invariant every k in 0..width { -full_scale <= lowest_signal[k] <= 0 }
     invariant every k in 0..width {
       farthest[k] >= @threshold[k]
-        or lowest_signal[k] <= -16 * @threshold[k]
+        or is_sharp_dip(lowest_signal[k], @threshold[k])
         or @lanes.filters.lane(k)
           .are_never_high_or_low(@threshold[k], tile.levels(weights, k, 0, _frame), settings)
     }

@@ -8,6 +8,9 @@ import ./settings { Settings }
 
 part proofs/lanes
 
+// A sharp dip is 2^4 thresholds deep.
+const sharp_dip_shift = 4
+
 const no_peak: i32 = -0x8000_0000
 const no_rebound: i32 = 0x7fff_ffff
 
@@ -57,9 +60,11 @@ pub inline fn lacks_room(baseline: i32, top: i32, threshold: i32) -> Bool {
   (top -% baseline) >> 1 < threshold
 }
 
-// A sample that's 16 thresholds below its baseline is low, without waiting for the shaper to show
-// it. That many may not fit a lane, so the depth is divided instead.
-pub inline fn is_sharp_dip(signal: i32, threshold: i32) -> Bool { (0 -% signal) >> 4 >= threshold }
+// A sample that's far enough below its baseline is low, without waiting for the shaper to show it.
+// So many thresholds may not fit a lane, so the depth is divided instead.
+pub inline fn is_sharp_dip(signal: i32, threshold: i32) -> Bool {
+  (0 -% signal) >> sharp_dip_shift >= threshold
+}
 
 // A floor is in whole counts, so that it gets to 0 though the filters never quite do.
 inline fn floor_at(shaped: i32) -> i32 { (max(shaped, 0) >> fraction_bits) << fraction_bits }

@@ -304,7 +304,8 @@ proof fn coast_advances(
     from.lanes.filters.lane(k)
       .keep_baseline_below(from.ceiling(k), block.levels(from.weights, k, began, end), settings)
   } by {
-    prove from.coast.drift.baseline[k] + 32 * from.threshold[k] <= from.lanes.top[k]
+    prove from.coast.drift.baseline[k] + (1 << coasting_room_shift) * from.threshold[k]
+      <= from.lanes.top[k]
     coasting.coast_stays_below(
       from.coast,
       group.coast,
