@@ -14,6 +14,14 @@ const sharp_dip_shift = 4
 const no_peak: i32 = -0x8000_0000
 const no_rebound: i32 = 0x7fff_ffff
 
+// The reasons to doubt a hit's height, which is then reported with an overlap. A lane is
+// `unsettled` from when it begins to settle until it has stayed armed for a sample, since a pulse
+// that triggers it by then may have begun earlier. They share a row, as a second one makes a busy
+// run on AVX2 a sixth slower.
+const no_doubt: i32 = 0
+const unsettled: i32 = 1
+const second_pulse: i32 = -1
+
 // Each lane's state, in counters that take fewer instructions to step than named states would:
 //
 //     settling     length < 0
@@ -45,8 +53,8 @@ pub data Lanes {
   peak: Row = [no_peak; width],
   rebound: Row = [no_rebound; width],
 
-  // Settling sets this ahead of a hit, until the lane has stayed armed for a sample.
-  has_overlap: Row = [1; width],
+  // The reason to doubt the current hit, or else one that the lane would trigger on next.
+  doubt: Row = [unsettled; width],
 }
 
 // Every lane starts by settling.
@@ -130,10 +138,13 @@ pub inline fn Lanes.step(
     held = if is_covered { baseline } else { followed }
     @filters.baseline[k] = if is_high { baseline } else { held }
 
+    // A lane that stays armed for a sample is no longer unsettled.
+    doubt = if is_counting { @doubt[k] } else { no_doubt }
+
     // Only a hit has a peak, so only a hit can fall from it.
     @peak[k] = if is_high { max(@peak[k], shaped) } else { @peak[k] }
     overlaps = (shaped >= @rebound[k]) | (is_high & (@since_high[k] > 0))
-    @has_overlap[k] = if overlaps { 1 } else if is_counting { @has_overlap[k] } else { 0 }
+    @doubt[k] = if overlaps { second_pulse } else { doubt }
     rebound = shaped +% threshold
     @rebound[k] = if rebound <= @peak[k] { min(@rebound[k], rebound) } else { @rebound[k] }
     @since_high[k] = if is_high {
@@ -162,7 +173,7 @@ pub inline fn Lanes.hit(self, lane: Lane16, channel: Size, end: Size, settings: 
     channel,
     height: (Int(@peak[lane]) + (1 << (fraction_bits - 1))) >> fraction_bits,
     length: @length[lane],
-    has_overlap: @has_overlap[lane] != 0,
+    has_overlap: @doubt[lane] != no_doubt,
     is_cut_short: @since_high[lane] <= settings.recovery,
   }
 }
@@ -175,7 +186,7 @@ pub inline fn Lanes.leave_hit(edit self, lane: Lane16, threshold: i32) {
   @since_high[lane] = 0
   @peak[lane] = no_peak
   @rebound[lane] = no_rebound
-  @has_overlap[lane] = 0
+  @doubt[lane] = no_doubt
 }
 
 // A hit that never fell has probably lost its baseline, so that lane starts again from the hit's
@@ -184,16 +195,16 @@ pub inline fn Lanes.settle(edit self, lane: Lane16, level: i32, settings: Settin
   @length[lane] = -settings.settling
   @floor[lane] = 0
   @spent[lane] = 0
-  @has_overlap[lane] = 1
+  @doubt[lane] = unsettled
   @filters.baseline[lane] = level
   @filters.smoothed[lane] = 0
   @filters.shaped[lane] = 0
 }
 
-// Every lane is armed, has a floor of 0 and hasn't just settled. While such a lane stays live, only
-// its filters and its allowance change.
+// Every lane is armed, has a floor of 0 and is no longer unsettled. While such a lane stays live,
+// only its filters and its allowance change.
 pub inline fn Lanes.are_calm(self) -> Bool {
-  masks.bitmask_x16(k => (@length[k] | @floor[k] | @has_overlap[k]) != 0) == 0
+  masks.bitmask_x16(k => (@length[k] | @floor[k] | @doubt[k]) != 0) == 0
 }
 
 // Each frame in which a lane was live gives back one of its allowance.
@@ -214,6 +225,6 @@ pub inline fn Lanes.row_by_row(self) -> Lanes {
     spent: @spent,
     peak: @peak,
     rebound: @rebound,
-    has_overlap: @has_overlap,
+    doubt: @doubt,
   }
 }

@@ -11,7 +11,7 @@ pub spec data Lane {
   spent: Int,
   peak: Int,
   rebound: Int,
-  has_overlap: Int,
+  doubt: Int,
 }
 
 pub spec fn Lanes.lane(self, k: Int) -> Lane {
@@ -27,7 +27,7 @@ pub spec fn Lanes.lane(self, k: Int) -> Lane {
     spent: @spent[k],
     peak: @peak[k],
     rebound: @rebound[k],
-    has_overlap: @has_overlap[k],
+    doubt: @doubt[k],
   }
 }
 
@@ -37,7 +37,7 @@ pub spec fn Lane.plain(self, threshold: Int, settings: Settings) -> model.Trigge
     length: @length,
     peak: @peak,
     valley: if @rebound == no_rebound { none } else { @rebound - threshold },
-    has_overlap: @has_overlap != 0,
+    has_overlap: @doubt != no_doubt,
   }
 
   state: model.State = if @length < 0 {
@@ -51,7 +51,7 @@ pub spec fn Lane.plain(self, threshold: Int, settings: Settings) -> model.Trigge
   }
 
   allowance = settings.longest_hit - @spent
-  has_just_settled = @length == 0 and @has_overlap != 0
+  has_just_settled = @length == 0 and @doubt == unsettled
   model.Trigger {
     threshold,
     top: @top,
@@ -72,7 +72,8 @@ pub spec fn Lane.is_sound(self, threshold: Int, settings: Settings) -> Bool {
     and 0 <= @spent <= settings.longest_hit
     and 0 <= @floor <= full_scale
     and (@floor == 0 or @length == 0)
-    and (@has_overlap != 0 or @length >= 0)
+    and (@doubt == unsettled or @length >= 0)
+    and (@doubt == no_doubt or @doubt == unsettled or @length > 0)
     and @bar == (if @length > 0 and @since_high == 0 { threshold / 2 } else { threshold })
     and if @length > 0 {
       0 <= @since_high < @length and @since_high <= settings.recovery + 1 and threshold <= @peak
@@ -81,7 +82,7 @@ pub spec fn Lane.is_sound(self, threshold: Int, settings: Settings) -> Bool {
     }
 }
 
-pub spec fn Lane.is_calm(self) -> Bool { @length == 0 and @floor == 0 and @has_overlap == 0 }
+pub spec fn Lane.is_calm(self) -> Bool { @length == 0 and @floor == 0 and @doubt == no_doubt }
 
 // The lane has no hit that has just ended.
 pub spec fn Lane.is_going(self, settings: Settings) -> Bool {
