@@ -1,5 +1,14 @@
 // Runs the triggers of some neighboring channels over a block. This is one core's share of the
 // work.
+//
+// A strip takes its part of a frame in reads of 32 samples. Each read is shared by two groups, of
+// which the first has its even channels and the second its odd ones:
+//
+//     channel's offset   0  1  2  3  ...  30  31 | 32  33  34  ...
+//     group              0  1  0  1  ...   0   1 |  2   3   2  ...
+//     lane               0  0  1  1  ...  15  15 |  0   0   1  ...
+//
+// The lanes of the last read that come after the strip's last channel are spare.
 import cpu/simd512
 import ./backlog { Backlog }
 import ./filters { Frames, read_width, tile_frames, width }
@@ -19,7 +28,7 @@ pub type Strip {
   pub readonly first_channel: Size,
   pub readonly channels: ProofOnly<Size>,
 
-  // Each read is shared by two groups in a row.
+  // Two for each read.
   groups: List<Group>,
 
   // The hits that have ended, and are waiting to be collected.
@@ -27,6 +36,21 @@ pub type Strip {
 
   // This keeps neighboring strips, which are on different cores, out of each other's cache lines.
   _gap: [u8; 256] = [0; 256],
+}
+
+// The offset at which a group's read begins.
+inline fn read_start(group: Size) -> Int {
+  claim result == read_of(group)
+
+  group / 2 * read_width
+}
+
+// The way back, to the group and the lane that have the channel at `offset`.
+inline fn group_and_lane(offset: Size) -> (Int, Int) {
+  claim result == (group_of(offset), lane_of(offset))
+
+  (read, place) = (offset / read_width, offset % read_width)
+  (2 * read + place % 2, place / 2)
 }
 
 pub fn Strip.new(first_channel: Size, thresholds: [Threshold], settings: Settings) -> Strip {
@@ -38,7 +62,7 @@ pub fn Strip.new(first_channel: Size, thresholds: [Threshold], settings: Setting
   }
 
   var groups = List.filled_by(2 * thresholds.size.ceil_div(read_width), index => {
-    first = index / 2 * read_width
+    first = read_start(index)
     Group(
       first_channel + first,
       thresholds[first..].first_items(read_width),
@@ -102,7 +126,7 @@ simd fn Strip.scan_tiles(edit self, frames: Frames, settings: Settings) {
     for index, edit group in @groups {
       invariant @is_starting(old self, index, frames, settings)
 
-      group.start(frames.skipping(index / 2 * read_width), settings)
+      group.start(frames.skipping(read_start(index)), settings)
     }
   }
 
@@ -127,7 +151,7 @@ simd fn Strip.scan_tiles(edit self, frames: Frames, settings: Settings) {
 
       spec before = self
       proof group_is_ready(pass, self, index, start, end, index)
-      group.filter_or_trigger(tile.skipping(index / 2 * read_width), settings, edit @ended)
+      group.filter_or_trigger(tile.skipping(read_start(index)), settings, edit @ended)
       proof group_scans(pass, before, self, index, tile, start)
     }
   }
@@ -143,7 +167,7 @@ simd fn Strip.coast_through(edit self, frames: Frames, settings: Settings) {
 
   simd512.enable()
   for index, edit group in @groups {
-    group.coast_if_calm(frames.skipping(index / 2 * read_width), 0, settings)
+    group.coast_if_calm(frames.skipping(read_start(index)), 0, settings)
   }
 
   for start in 0..frames.count by tile_frames {
@@ -160,7 +184,7 @@ simd fn Strip.coast_through(edit self, frames: Frames, settings: Settings) {
       groups.coast_filter_or_trigger(
         edit pair[0],
         edit pair[1],
-        frames.skipping(index * read_width),
+        frames.skipping(read_start(2 * index)),
         start,
         settings,
         edit @ended,
@@ -175,7 +199,7 @@ simd fn Strip.coast_through(edit self, frames: Frames, settings: Settings) {
     invariant pass.is_at(self, index, frames.count, frames.count)
 
     spec before = self
-    group.stop_coasting(frames.skipping(index / 2 * read_width), frames.count, settings)
+    group.stop_coasting(frames.skipping(read_start(index)), frames.count, settings)
     proof groups_move(pass, before, self, index, index + 1, frames.count, frames.count)
   }
 }
@@ -201,7 +225,7 @@ pub fn Strip.add_open_hits(self, end: Size, settings: Settings, edit hits: List<
   for _index, group in @groups {
     invariant model.differ_only_on(old hits, hits, @first_channel, @first_channel + @lanes())
     invariant every offset in 0..@lanes() {
-      is_done = offset / read_width * 2 + offset % 2 < _index
+      is_done = group_of(offset) < _index
       open = if is_done { @channel(offset, end, settings).open_hits() } else { [] }
       found_on(hits, @first_channel + offset) == found_on(old hits, @first_channel + offset) + open
     }
@@ -223,5 +247,6 @@ pub fn Strip.dead(self, offset: Size) -> Int {
     every settings: Settings { @channel(offset, time, settings).dead == result }
   }
 
-  @groups[offset / read_width * 2 + offset % 2].dead[offset % read_width / 2]
+  (group, lane) = group_and_lane(offset)
+  @groups[group].dead[lane]
 }

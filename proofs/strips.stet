@@ -4,6 +4,11 @@ part of strips
 // Where group g's reads begin in a frame.
 spec fn read_of(g: Int) -> Int { g / 2 * read_width }
 
+// The group that has the channel at `offset`, and its lane there.
+spec fn group_of(offset: Int) -> Int { offset / read_width * 2 + offset % 2 }
+
+spec fn lane_of(offset: Int) -> Int { offset % read_width / 2 }
+
 // How many lanes there are, of which all but the first `channels` are spare.
 spec fn Strip.lanes(self) -> Int { @groups.size * width }
 
@@ -29,8 +34,8 @@ spec fn Strip.is_at_rest(self, time: Int, settings: Settings) -> Bool {
 // The channel that's `offset` from the strip's first, with the hits that are still to be collected.
 pub spec fn Strip.channel(self, offset: Int, time: Int, settings: Settings) -> Channel {
   opaque
-  group = @groups.get(offset / read_width * 2 + offset % 2) else return Channel.new(1, settings)
-  group.channel(max(offset % read_width / 2, 0), time, @ended, settings)
+  group = @groups.get(group_of(offset)) else return Channel.new(1, settings)
+  group.channel(max(lane_of(offset), 0), time, @ended, settings)
 }
 
 // The strip has taken `time` samples, and its spare lanes have found nothing.
@@ -163,7 +168,7 @@ spec fn Pass.has_moved(
 spec fn adds_only(before: Strip, after: Strip, first: Int, last: Int) -> Bool {
   every channel: Int {
     offset = channel - before.first_channel
-    (offset >= 0 and first <= offset / read_width * 2 + offset % 2 < last)
+    (offset >= 0 and first <= group_of(offset) < last)
       or found_on(after.ended, channel) == found_on(before.ended, channel)
   }
 }
@@ -235,7 +240,7 @@ proof fn pass_widens(pass: Pass, part: Frames, strip: Strip) {
 proof fn lane_gets_its_channel(strip: Strip, frames: Frames, offset: Int, settings: Settings) {
   require strip.is_laid_out(settings), 0 <= offset < strip.lanes()
 
-  spec (g, k) = (offset / read_width * 2 + offset % 2, offset % read_width / 2)
+  spec (g, k) = (group_of(offset), lane_of(offset))
 
   require read_of(g) <= frames.samples.size
 
@@ -313,7 +318,7 @@ proof fn pass_ends(from: Strip, pass: Pass, strip: Strip) {
     strip.channel(offset, end, settings) == from.channel(offset, frames.time, settings)
       .hear(from.levels(offset, frames, settings), settings)
   } by {
-    (g, k) = (offset / read_width * 2 + offset % 2, offset % read_width / 2)
+    (g, k) = (group_of(offset), lane_of(offset))
     (own, levels) = (frames.without(read_of(g)), from.levels(offset, frames, settings))
     lane_gets_its_channel(from, frames, offset, settings)
     before = from.groups[g].channel(k, frames.time, from.ended, settings)
