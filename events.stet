@@ -24,6 +24,9 @@ pub fn Event.is_light_uncertain(self) -> Bool {
   @hits.any(hit => hit.has_overlap or hit.is_cut_short)
 }
 
+// The fewest hits that `build` takes at a time. Each part allocates its own lists, so with four
+// channels, parts of just a few hits take over twice as long. From about 64, larger ones only hold
+// more memory.
 const least_part = 64
 
 // `waiting` has the hits that a later one could still share an event with, in order.
