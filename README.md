@@ -1,17 +1,30 @@
 # pulses
-A Stet package that runs a pulse filter and trigger on every channel of a detector, groups
-simultaneous hits into events, and tells the crew which channels are noisy or silent.
+This Stet package is for a crew that watches hundreds of light sensors for rare flashes. You give it
+the sensors' samples as they come from the digitizer, with a *channel* for each sensor. It finds the
+pulses on each channel, which it calls *hits*, and groups the hits that come together into *events*.
+It also tells you how long each channel was listening, and which channels are noisy or silent. A
+noisy channel is *masked*, which keeps its hits out of events.
 
-Add it to a program with `stet add PATH/TO/THIS/FOLDER lab/pulses`. Then:
+It's proved that the hits are exactly those of a simple, slow version, wherever you cut the stream
+into blocks. It's also proved that a masked channel never helps form an event, and that every
+masking is logged. That the filter and trigger find real flashes among noise is only tested, on
+made-up signals. [What's proved](#whats-proved) has the details, and [Limits](#limits) says where
+the answers can mislead you.
+
+Times are in samples from the start of the run, and heights are in the digitizer's counts.
+
+## Finding a flash
+Add the package to your program with `stet add PATH/TO/THIS/FOLDER lab/pulses`. Then make a
+detector, push each block of samples to it, and finish the run:
 
 ```stet
 import lab/pulses { Detector, Settings }
 
 fn main() {
-  // Four channels, each with a threshold of 20 counts.
+  // There are four channels, each with a threshold of 20 counts. An event needs three of them.
   var detector = Detector([20, 20, 20, 20], Settings { coincidence: 3 })
 
-  // A block is any number of frames, and a frame is one u16 from each channel.
+  // A frame is one u16 from each channel, and a block is any number of frames.
   quiet = List.filled(4 * 3000, u16(1000))
   flash: List<u16> = [1400, 1300, 1000, 1500]
 
@@ -31,49 +44,109 @@ fn print_findings(found: pulses.Findings) {
 }
 ```
 
-demo/main.stet watches 300 made-up sensors, which differ in delay and gain, through flashes and
-faults. To run it:
+It prints:
 
-    stet build demo/main.stet -o tmp/demo && tmp/demo
+```text
+event at 3000, with heights [84, 105, 63]
+channel 0: 3921 live, 2081 dead
+channel 1: 3923 live, 2079 dead
+channel 2: 3954 live, 2048 dead
+channel 3: 3920 live, 2082 dead
+```
 
-## Calls
-Times are in samples from the start of the run, and heights are in the digitizer's counts.
+Three channels saw the flash. Their heights are less than their raw pulses, because the filter
+smooths a pulse that's this short. Every channel was dead for its first 2,048 samples, while it
+found its baseline, and those three were also dead during their hits.
 
+For a larger example, demo/main.stet watches 300 made-up sensors through three flashes and three
+faults. Run it from this folder:
+
+```text
+$ stet build demo/main.stet -o tmp/demo && tmp/demo
+13000: event of 100 hits, light 245.79 photons, 0 overlapping
+20000: channel 7 masked, with 102 hits, 0 cut short
+48000: event of 86 hits, light 231.00 photons, 0 overlapping
+60000: channel 7 unmasked, with 1 hit, 0 cut short
+60000: channel 211 masked, with 37 hits, 0 cut short
+91000: event of 88 hits, light 225.07 photons (uncertain), 1 overlapping
+the channels were live for 97.3% of 100000 samples
+channel 42 is silent: 0 hits, 97952 live, 2048 dead
+channel 211 is noisy: 115 hits, 92472 live, 7528 dead
+```
+
+## The calls
 | Call | What it does |
 |-|-|
-| `Detector(thresholds, settings)` | Starts a run, with a channel for each threshold. settings.stet explains each setting and gives its default. |
-| `Detector(thresholds, settings, calibration)` | The same, with a delay and a gain for each channel. |
-| `push(block)` | Takes the next frames. Returns the `hits`, `events` and `mask_log` entries that have become final, and keeps no copy of them. |
-| `unmask(channel)` | Unmasks a channel by hand, from the start of the period in which the next sample falls. |
-| `finish()` | Ends the run, and returns the rest. |
-| `channels()` | Each channel's live, dead and masked samples, its count of hits and its condition. |
-| `misbehaving()` | The same, for just the channels that are noisy or silent. |
+| `Detector(thresholds, settings)` | It starts a run, with a channel for each threshold. settings.stet explains each setting and gives its default. |
+| `Detector(thresholds, settings, calibration)` | It starts a run in which each channel has its own delay and gain. |
+| `push(block)` | It takes the next frames, and returns the `hits`, `events` and `mask_log` entries that have become final. The detector keeps no copy of them. |
+| `unmask(channel)` | It unmasks a channel by hand. |
+| `finish()` | It ends the run, and returns the rest of the findings. |
+| `channels()` | It reports each channel's live, dead and masked samples, its count of hits, and whether it's healthy, noisy or silent. |
+| `misbehaving()` | It gives those reports for just the noisy and silent channels. |
 
 A hit has a time, a channel, a height and a length, and says if it had an overlap, was cut short or
-was masked (hits.stet). An entry of the mask log gives its period's count of `hits`, and how many
-were `cut_short`. Findings come out one `review_period` at a time, a million samples by default, so
-most pushes return nothing. Shorten the period, and `most_hits` with it, to get them sooner. If a
-digitizer's samples don't span 0 to 65,535, set `lowest_sample` and `highest_sample`, or a channel
-that's held at the end that pulses move toward will count as live. One that's held at the other end
-counts as live either way.
+was masked (hits.stet). The mask log has an entry each time that a channel is masked or unmasked,
+with that period's count of `hits` and how many of them were `cut_short`.
 
-## Unmasking a channel by hand
-A masked channel comes back by itself only after a whole period at or under half of both limits. If
-the crew knows that it's fine, `detector.unmask(channel)` brings it back without that.
-- It applies to all of the review period in which the next sample falls, even a run's last, short
-  one, and to no earlier period.
-- It returns nothing. The log's entry is an ordinary unmasking, which comes with that period's hits,
-  and the channel's report changes then.
-- **A channel that passes either limit in that period stays masked,** so that a fresh burst can't
-  form events. Nothing is logged then, so look for the entry, and call again in a later period.
-- It also does nothing if the channel wasn't masked in the period before, or if the run ends before
-  the period has a sample. A call is never kept for later, and two in a period are the same as one.
-- It's refused with `:finished` once the run is over, or else with `:no_such_channel` if there's no
-  such channel.
+Findings come out one `review_period` at a time, which is a million samples by default, so most
+pushes return nothing. To get them sooner, shorten the period, and lower `most_hits` with it.
+
+If your digitizer's samples don't span 0 to 65,535, set `lowest_sample` and `highest_sample`.
+Otherwise a channel that's held at the end that pulses move toward will count as live. One that's
+held at the other end counts as live either way.
+
+## From samples to events
+The rest of this page uses the words in italics. It speaks of pulses as going up, but you can set
+`polarity` for ones that go down.
+
+**The filter.** Each channel follows its *baseline*, which is where its samples rest between pulses.
+It subtracts that, and the *shaper* smooths what's left in two stages, to give the *shaped signal*.
+A larger `baseline_shift` makes the baseline slower, and a larger `shaping_shift` makes the shaper
+slower. A channel spends its first `settling` samples finding its baseline, and is then *armed*.
+
+**Hits.** An armed channel *triggers* when its shaped signal is a threshold above its *floor*. The
+floor is 0 when settling ends. After a hit it's what's left of that hit's tail, so that noise on a
+tail isn't a second hit. More exactly, it's the lowest that the shaped signal has been since the
+hit's last sample, down to 0. A hit's height is the top of the shaped signal, and always counts from
+the baseline, which is held still during a hit.
+
+Once the signal falls below half the threshold, the channel is *recovering*, and the hit ends
+`recovery` samples later. A second pulse before then is part of the same hit, which gets an
+*overlap* warning. So does a hit that triggers on the first sample after any settling, since its
+pulse may have begun earlier and read low. A hit that lasts for `longest_hit` samples is *cut
+short*. Its channel then takes the latest sample as its baseline, and settles again. The end of the
+run cuts a hit short too.
+
+**Dips.** An armed channel's sample is *low* if its shaped signal is a threshold or more below the
+floor, or if it's 16 thresholds or more below the baseline before it's shaped. If the baseline
+followed a dip down, the end of the dip would look like a pulse. So each channel has an *allowance*
+of `longest_hit` low samples for which its baseline is held still. The allowance is full when
+settling ends. Each low sample uses up one, and each other sample on which the channel stays armed
+gives one back. When none is left the baseline follows the signal, to take up a real step down.
+
+**Listening time.** A channel has *room* for a pulse while its baseline is at least two thresholds
+from where the digitizer clips. A sample is *live* if it isn't low, and its channel stays armed and
+has room. Every other sample is *dead*, since the channel might miss a pulse there.
+
+**Masks.** Channels are *judged* once for each *period* of `review_period` samples, against two
+limits. A channel is *noisy* in a period if it has more than `most_hits` hits there, or if too many
+of them are cut short. That second limit is `review_period / (16 * (longest_hit + settling))`,
+rounded down but at least 1, which is 20 by default. A noisy channel is masked for the whole of that
+period. It stays masked until a whole period is at or under half of both limits, each rounded down,
+or until the crew unmasks it. A channel with no hit for `silent_after` samples is *silent*.
+
+**Events.** The unmasked hits are put in order of *arrival*, which is a hit's time less its
+channel's delay. A hit opens an event if the hits in the `window` that starts with it are on
+`coincidence` different channels, and have `least_light` together. Otherwise the next hit is tried.
+An event also takes the hits that arrive in the `event_tail` samples after its window, though their
+light doesn't help to open it.
 
 ## Calibrating a run
-A calibration has an entry for each channel, and holds for the whole run. One with more or fewer is
-refused with `:mismatched_calibration`. Without one, every delay is 0 and every gain is 100.
+Cables differ in length, and sensors differ in how large a pulse one photon gives. A calibration
+corrects for both. It has an entry for each channel, and holds for the whole run. One with more or
+fewer entries is refused with `:mismatched_calibration`. Without one, every delay is 0 and every
+gain is 100.
 - `delay` is how late the channel's pulses reach the digitizer, from 0 to 65,535 samples.
 - `gain` is the height of one photon's hit, from 1 to 65,535 counts. That's the shaped height, so
   measure it with the run's own `shaping_shift`.
@@ -87,7 +160,7 @@ fn main() {
   // An event needs both channels, and two and a half photons.
   var detector = Detector([20, 20], Settings { coincidence: 2, least_light: 250 }, calibration)
 
-  // One flash, which takes 30 samples longer to come down channel 1's cable.
+  // There's one flash, which takes 30 samples longer to come down channel 1's cable.
   var block = List.filled(2 * 4000, u16(1000))
   for frame in 3000..3008 {
     block[2 * frame] = 1100
@@ -95,8 +168,10 @@ fn main() {
   }
 
   for found in [detector.push(block), detector.finish()] {
-    // Both arrive at 3002, with lights of 100 and 200.
-    for hit in found.hits { Console.print("hit at {hit.arrival()}, light {hit.light()}") }
+    for hit in found.hits {
+      Console.print("hit at {hit.time}, arrival {hit.arrival()}, light {hit.light()}")
+    }
+
     for event in found.events {
       Console.print("event of light {event.light()}, uncertain: {event.is_light_uncertain()}")
     }
@@ -104,22 +179,45 @@ fn main() {
 }
 ```
 
+It prints:
+
+```text
+hit at 3002, arrival 3002, light 100
+hit at 3032, arrival 3002, light 200
+event of light 300, uncertain: false
+```
+
 | Call | What it gives |
 |-|-|
-| `hit.arrival()` | The hit's time less its channel's delay. It may be negative. |
-| `hit.light()` | 100 times its height over its channel's gain, which is hundredths of a photon. It's rounded to the nearest, with halves going up. |
-| `event.light()` | The sum of its hits' light, including the tail's. |
-| `event.is_light_uncertain()` | Whether one of its hits has an overlap or was cut short. |
+| `hit.arrival()` | This is the hit's time less its channel's delay. It may be negative. |
+| `hit.light()` | This is in hundredths of a photon: 100 times the hit's height over its channel's gain. It's rounded to the nearest, with halves going up. |
+| `event.light()` | This is the sum of its hits' light, including those in its tail. |
+| `event.is_light_uncertain()` | This says whether one of its hits has an overlap or was cut short. |
 
-Only events go by arrival. An event's hits are in order of arrival and then of channel, and its
-`time` is the first one's arrival. It's returned once the periods are judged up to its time plus
-`window`, `event_tail` and the run's largest delay, so it may come in a later call than its hits. A
+An event's hits are in order of arrival and then of channel, and its `time` is the first one's
+arrival. It's returned once the periods are judged up to its time plus `window`, `event_tail` and
+the run's largest delay, so it may come in a later call than its hits. Only events go by arrival. A
 hit's `time`, the order of the returned hits, the periods, the masks and the reports all go by the
 digitizer's time.
 
+## Unmasking a channel by hand
+If the crew knows that a masked channel is fine, `detector.unmask(channel)` brings it back without
+waiting for a calm period.
+- The call applies to all of the period in which the next sample falls, even a run's last, short
+  one, and to no earlier period.
+- It returns nothing. The log's entry is an ordinary unmasking, which comes with that period's hits,
+  and the channel's report changes then.
+- **A channel that passes either limit in that period stays masked,** so that a fresh burst can't
+  form events. Nothing is logged then, so look for the entry, and call again in a later period.
+- The call also does nothing if the channel wasn't masked in the period before, or if the run ends
+  before the period has a sample. It's never kept for later, and two in a period are the same as
+  one.
+- It's refused with `:finished` once the run is over, or else with `:no_such_channel` if there's no
+  such channel.
+
 ## Limits
 - **A large pulse triggers a few samples before a small one.** Arrival doesn't correct that, so
-  leave room for it in `window`. With a slow shaper it can be 50 samples or more, so one flash can
+  allow for it in `window`. With a slow shaper it can be 50 samples or more, so one flash can
   be two events, and light isn't in proportion either.
 - **Light reads low where the digitizer clipped.** There's no warning, and it doesn't make an
   event's light uncertain. Nor does the end of a run, for light that was still in a cable.
@@ -162,72 +260,15 @@ digitizer's time.
 - **Settings that can't work aren't refused,** such as a `recovery` that's as long as `longest_hit`,
   or a `lowest_sample` that's above `highest_sample`.
 
-## How it works
-1. **Filter.** Each channel tracks its baseline between pulses, subtracts it, and shapes what's left
-   with two recursive low-pass stages. All of it is in integers.
-2. **Trigger.** An *armed* channel is *triggered* when the shaped signal is a threshold above its
-   *floor*. That's 0 when settling ends. After a hit it's what's left of the tail, which is the
-   lowest that the shaped signal has been since the hit's last sample, down to 0. So noise on a tail
-   isn't a second hit. Heights still count from the baseline.
-   A channel is *recovering* once the signal falls below half the threshold, and armed again
-   `recovery` samples later. A second pulse in that time is part of the same hit, which gets an
-   overlap warning. So does a hit that triggers on the first sample after any settling, since its
-   pulse may have begun earlier and read low.
-   A channel is *live* while it's armed and its shaped signal is within a threshold of the floor.
-   Further below than that the sample is *low*, and so is one that's 16 thresholds below the
-   baseline before it's shaped. The channel would miss pulses, so a low sample counts as dead. So
-   does any while the baseline is less than two thresholds from where the digitizer clips.
-   The baseline is held during a hit, and for an allowance of `longest_hit` low samples, so that the
-   end of a dip isn't a hit. After that it follows the signal, to take up a real step down.
-3. **Review.** A channel is noisy in a period if it has more than `most_hits` hits there, or if more
-   of them are cut short than a second limit allows. That's
-   `review_period / (16 * (longest_hit + settling))`, rounded down but at least 1, and is 20 by
-   default. It's masked for that whole period, and until a whole one is at or under half of both
-   limits, each rounded down, or the crew unmasks it. One with no hit for `silent_after` samples is
-   silent.
-4. **Events.** The unmasked hits are put in order of arrival (lineup.stet). One opens an event if
-   those in the `window` from it are on `coincidence` different channels, and have `least_light`
-   together. Otherwise the next is tried. An event also takes the hits that arrive in the next
-   `event_tail` samples, though their light doesn't help to open it.
-
-Steps 1 and 2 run on groups of 16 channels, one in each SIMD lane. A group takes 16 frames at a
-time, in the cheapest of three ways, which all give exactly the same answers. The first two need
-every lane to have been armed for a sample, and to have a floor of 0:
-- While every sample is within a threshold of its baseline, it follows just the baselines, and
-  works out the shapers' values afterward (coasting.stet). That takes a `shaping_shift` of at most
-  4, blocks of at least 240 frames at the default one, and baselines that are 32 thresholds or more
-  from where the digitizer clips.
-- While every lane stays live, it runs just the filters (filters.stet).
-- Otherwise it runs the trigger too (lanes.stet).
-
-A `push` of 16,000 samples or more is shared among the cores, in strips of 128 channels
-(strips.stet). `STET_CORES` limits how many it uses. Blocks of a few thousand frames are quickest.
-
-bench/main.stet is built like the demo. Its main load is 20 million frames of 500 channels, with
-dark pulses, flashes and a few faults, which takes about a second and 4 MB besides the samples. On a
-shared Xeon it gave roughly this many billion samples a second:
-
-| Load | 4 cores, AVX-512 | 1 core, AVX-512 | 4 cores, AVX2 |
-|-|-:|-:|-:|
-| The main one, in blocks of 4,096 frames | 9 | 3 | 3.7 |
-| With noise that passes the threshold until it's shaped | 7 | 2.3 | 3.3 |
-| In blocks of 16 frames | 3 | 3 | 1.8 |
-| With a pulse in every 100 samples | 1 | 0.7 | 0.7 |
-
-The main load is about as fast with a calibration, and takes some 5% longer with delays of up to
-65,535. A calibrated run also holds the unmasked hits that came within its largest delay.
-
 ## What's proved
-These hold for any samples, thresholds, settings, calibration and calls of `unmask`, wherever the
-stream is cut into blocks. rules.stet states them in terms of all that a detector was given and all
-that it has returned, and model.stet is the plain version that they refer to. The lemmas are in
-proofs/.
+The compiler proves the following for any samples, thresholds, settings, calibration and calls of
+`unmask`, wherever the stream is cut into blocks. The *plain version* is model.stet, which takes one
+channel through one sample at a time, in exact numbers and with no shortcuts.
 
 **Hits**
 - Each channel's hits are exactly the plain version's, in time, height, length, overlap and being
-  cut short. None is lost, repeated or made up, and they come in order. That covers all three ways
-  through a tile, the spare lanes and the sharing among cores. The plain version's numbers are
-  exact, so no lane's arithmetic can wrap and change an answer.
+  cut short. None is lost, repeated or made up, and they come in order. So no shortcut, overflow or
+  sharing of work among the cores changes an answer.
 - `push` returns a period's hits as soon as the period is over and every hit that began by then has
   ended. `finish` returns the rest.
 - A pulse that only falls is at most one hit, under noise that spans less than a threshold. That
@@ -309,47 +350,77 @@ proofs/.
   says which, and it changes nothing.
 
 ## Where the proofs stop
-- They're about calls that return. Indexes and sums that aren't proved safe are checked at run time,
-  and that those checks never fail is only tested. The tests try 1 to 260 channels, and most
-  settings at both ends of their ranges.
+- The proofs are about calls that return. Indexes and sums that aren't proved safe are checked at
+  run time, and that those checks never fail is only tested. The tests try 1 to 260 channels, and
+  most settings at both ends of their ranges.
 - They take the compiler on trust, with its vector code and its parallel loops.
   test/block_sizes.stet checks in a real build that long blocks on several cores give the same
   answers as short ones, and test/full_size.stet runs 1.25 billion samples at the default settings.
   test/long_cables.stet runs 500 channels with delays of up to 65 periods, and
   test/many_calls.stet makes a million calls of `unmask` whose periods all wait to be judged.
-- They say nothing about time or memory. That a calm group does coast is only tested.
+- They say nothing about time or memory. That a quiet signal gets its shortcut is only tested.
 - They show that the code follows model.stet, and not that its filter and trigger suit a detector.
 
 ## What's only tested
-The files in tests/ check what the crew needs through the public calls, with no plain version:
-- Flashes that are planted among noise and faults each give one event, of just the healthy channels
-  that saw them, and the faulty channels are named.
-- Flashes through cables of up to two and a half periods each give one event, whose light is what
-  was sent, to within a tenth of a photon for each hit.
+The tests in tests/ use just the public calls, and no plain version. They check that:
+- Each flash that's planted among noise and faults gives one event, of just the healthy channels
+  that saw it, and the faulty channels are named.
+- Each flash through cables of up to two and a half periods gives one event, whose light is what was
+  sent, to within a tenth of a photon for each hit.
 - Oscillating channels are masked and make no event, in periods of three to nine times
   `longest_hit + settling`. So are slow ones, with a cycle of 4 to 12 times that, in long periods.
-- Heights are in proportion to their pulses, and noise that spans less than a threshold makes no
-  hit. It costs no live time where there's room for a pulse. A flash with a long tail is just one
-  hit under such noise, with a `shaping_shift` of up to 3.
+- Heights are in proportion to their pulses. With the default filters, a small pulse reads the same,
+  to within a count, after a hit of any height that isn't cut short.
+- Noise that spans less than a threshold makes no hit, and costs no live time where there's room. A
+  flash with a long tail is just one hit under such noise, with a `shaping_shift` of up to 3.
 - A flash near the end of settling has its true light or is called uncertain, if it's found at all.
   That's tried with square pulses and no noise, and a `shaping_shift` of up to 3.
 - Dips of up to `longest_hit` samples make no hit, and hide no flash just before or after them, if
   they start three thresholds deep and stay so, or climb back steadily. That's tried with a
-  `shaping_shift` of up to 2 and a `baseline_shift` of 8 or more. After a noisy step down of any
-  size, a channel is live again and reads true. A dip of 16 thresholds counts as dead, with any
-  filters.
+  `shaping_shift` of up to 2 and a `baseline_shift` of 8 or more. A dip of 16 thresholds counts as
+  dead, with any filters.
+- After a noisy step down of any size, a channel is live again and reads true.
+- After a large pulse at any time, one that's shaped to just over twice the threshold is heard
+  wherever the channel is reported as live. That's tried with a `shaping_shift` of 0, 2 and 4.
 - A channel that's taken to near the end of its range hears the largest pulse that its digitizer can
   give, wherever it's reported as live. That's tried with a `shaping_shift` of up to 2.
 - A channel reads the same beside any neighbors, and at either polarity or any offset of its range.
 - Two ways of cutting a stream give the very same events. The proofs give the rules above for each
   way, but only compare the two in their hits, their logs and their reports.
 
-There are two more such tests. In one, a small pulse has to read the same, to within a count,
-after a hit of any height that isn't cut short, with the default filters. In the other, a large
-pulse comes at any time, and a pulse of just over twice the threshold has to be heard wherever the
-channel is reported as live.
+The tests can't run model.stet, so plain.tests has a second plain version, with examples that were
+worked out by hand. In pulses.tests, generated runs have to match it exactly in their hits, live and
+dead samples, mask log, conditions and events. They're cut into blocks of any size, and may have a
+calibration and calls of `unmask`. Those runs are all that ties the two plain versions together.
 
-plain.tests has a second plain version, which the tests can run, and which has examples that were
-worked out by hand. Generated runs, with or without a calibration and calls of `unmask`, and cut
-into blocks of any size, have to match it exactly in their hits, live and dead samples, mask log,
-conditions and events. That's all that ties it to model.stet.
+## Speed
+A `push` of 16,000 samples or more is shared among the cores, and `STET_CORES` limits how many it
+uses. Blocks of a few thousand frames are quickest. The best shortcut is for samples that stay
+within a threshold of their baselines. It takes a `shaping_shift` of at most 4, blocks of at least
+240 frames at the default one, and baselines that are 32 thresholds or more from where the digitizer
+clips.
+
+bench/main.stet is built like the demo. Its main load is 20 million frames of 500 channels, with
+dark pulses, flashes and a few faults, which takes about a second and 4 MB besides the samples. On a
+shared Xeon it gave roughly this many billion samples a second:
+
+| Load | 4 cores, AVX-512 | 1 core, AVX-512 | 4 cores, AVX2 |
+|-|-:|-:|-:|
+| The main one, in blocks of 4,096 frames | 9 | 3 | 3.7 |
+| With noise that passes the threshold until it's shaped | 7 | 2.3 | 3.3 |
+| In blocks of 16 frames | 3 | 3 | 1.8 |
+| With a pulse in every 100 samples | 1 | 0.7 | 0.7 |
+
+The main load is about as fast with a calibration, and takes some 5% longer with delays of up to
+65,535. A calibrated run also holds the unmasked hits that came within its largest delay.
+
+## Finding your way in the code
+The public calls are in pulses.stet. A block is shared among the cores in strips of 128 channels
+(triggers.stet and strips.stet), and those in groups of 16, with a channel in each SIMD lane.
+groups.stet explains the three ways that a group can take its samples, and lanes.stet is the
+trigger. Hits wait in backlog.stet until health.stet has judged their period. Then lineup.stet puts
+them in order of arrival, and events.stet groups them.
+
+The claims about a whole run are in rules.stet, those about one channel are in channel_rules.stet,
+and their lemmas are in proofs/. `stet prove` proves them, and `stet test --scripts` runs the tests.
+NOTES.md has the rules that a change has to keep, and some finer points of behavior.
