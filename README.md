@@ -401,18 +401,20 @@ within a threshold of their baselines. It takes a `shaping_shift` of at most 4, 
 clips.
 
 bench/main.stet is built like the demo. Its main load is 20 million frames of 500 channels, with
-dark pulses, flashes and a few faults, which takes about a second and 4 MB besides the samples. On a
-shared Xeon it gave roughly this many billion samples a second:
+dark pulses, flashes and a few faults, which takes about a second and 4 MB besides the samples. The
+table gives billions of samples a second, as the median of at least seven runs on a shared Xeon,
+where runs can differ by a quarter. For the other columns, run it with `STET_CORES=1`, or build it
+with `--no-avx512`.
 
 | Load | 4 cores, AVX-512 | 1 core, AVX-512 | 4 cores, AVX2 |
 |-|-:|-:|-:|
-| The main one, in blocks of 4,096 frames | 9 | 3 | 3.7 |
-| With noise that passes the threshold until it's shaped | 7 | 2.3 | 3.3 |
-| In blocks of 16 frames | 3 | 3 | 1.8 |
-| With a pulse in every 100 samples | 1 | 0.7 | 0.7 |
+| The main one, in blocks of 4,096 frames (`usual`) | 10 | 3.2 | 7.8 |
+| With noise that passes the threshold until it's shaped (`hissing`) | 7.5 | 2.5 | 5.4 |
+| In blocks of 16 frames (`short_blocks`) | 3.8 | 3.8 | 2.2 |
+| With a pulse in every 100 samples (`busy`) | 1.2 | 0.7 | 0.8 |
 
-The main load is about as fast with a calibration, and takes some 5% longer with delays of up to
-65,535. A calibrated run also holds the unmasked hits that came within its largest delay.
+The main load is about as fast with a calibration, even with delays of up to 65,535. A calibrated
+run also holds the unmasked hits that came within its largest delay.
 
 ## Finding your way in the code
 The public calls are in pulses.stet. A block is shared among the cores in strips of 128 channels
