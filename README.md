@@ -217,8 +217,8 @@ waiting for a calm period.
 
 ## Limits
 - **A large pulse triggers a few samples before a small one.** Arrival doesn't correct that, so
-  allow for it in `window`. With a slow shaper it can be 50 samples or more, so one flash can
-  be two events, and light isn't in proportion either.
+  allow for it in `window`. With a slow shaper it can be 50 samples or more, so one flash can be two
+  events, and light isn't in proportion either.
 - **Light reads low where the digitizer clipped.** There's no warning, and it doesn't make an
   event's light uncertain. Nor does the end of a run, for light that was still in a cable.
 - **A pulse on a larger one's tail can leave no trace,** if the shaped signal doesn't rise by a
