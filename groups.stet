@@ -311,7 +311,6 @@ simd fn Group.trigger(edit self, tile: Frames, settings: Settings, edit hits: Li
   (weights, threshold) = (@weights, @threshold)
   var dead: Row = [0; width], frame = 0
   spec course = Course { from: self, hits, tile, settings }
-  proof course_begins(course)
   while frame < tile.count {
     // Every lane is where the plain version is, and has no hit left to take.
     invariant course.is_at(Progress { frame, lanes: @lanes, dead, hits })

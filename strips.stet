@@ -150,7 +150,6 @@ simd fn Strip.scan_tiles(edit self, frames: Frames, settings: Settings) {
       invariant @is_awake() and pass.is_at(self, index, start, end)
 
       spec before = self
-      proof group_is_ready(pass, self, index, start, end, index)
       group.filter_or_trigger(tile.skipping(read_start(index)), settings, edit @ended)
       proof group_scans(pass, before, self, index, tile, start)
     }

@@ -28,17 +28,6 @@ spec fn Course.is_at(self, now: Progress) -> Bool {
     and every k in 0..width { 0 <= now.dead[k] <= now.frame and @lane_is_at(k, now) }
 }
 
-proof fn course_begins(course: Course) {
-  require course.from.is_sound(course.tile.time, course.settings)
-  claim are_weights(course.from.weights, course.settings.polarity)
-  claim course.is_at(Progress {
-    frame: 0,
-    lanes: course.from.lanes,
-    dead: [0; width],
-    hits: course.hits,
-  })
-}
-
 proof fn course_takes_a_frame(
   course: Course,
   was: Progress,

@@ -421,9 +421,7 @@ proof fn scan_goes_on(
         .hear(from.levels(offset, own, settings)[..end], settings)
   } by {
     (levels, next) = (from.levels(offset, own, settings), before.levels(offset, frames, settings))
-    prove every i in 0..frames.count { next[i] == levels[start + i] } by {
-      filters.part_has_same_samples(own, block, 0, from.first_channel, start + i, offset)
-    }
+    prove every i in 0..frames.count { next[i] == levels[start + i] }
 
     model.hearing_joins(from.channel(offset, block.time, settings), levels[..start], next, settings)
   }
